@@ -1,0 +1,17 @@
+# Notes
+
+## Open questions
+- **Does a handoff move a prospect, or also leave them in the first sequence?** It moves them. So a
+  route is one path, and a prospect who is put in two sequences at once isn't counted.
+- **Do loops that wait, and repeated offers, stop a launch?** No. The spec only refuses a route over
+  the cap, a loop with no wait and an email after an unsubscribe. The reviewer judges the others.
+- **What is a week?** Any 168 hours in a row, and not a calendar week. Two emails that are exactly
+  168 hours apart are in different weeks, so a weekly newsletter counts once.
+
+## Rules that must always hold
+1. No route through the live sequences sends a prospect more emails in a week than the cap.
+2. No loop without waiting time is ever live, whether or not it sends email.
+3. A prospect who unsubscribes gets no further email, in that sequence or any that it hands them to.
+4. Every warning shows a route that a prospect could really take, with exactly the stated count.
+5. Only a reviewer launches a sequence, and only with the steps and the problems that they were shown.
+6. Only a sequence's own marketer changes its steps.
