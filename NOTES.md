@@ -15,3 +15,7 @@
 4. Every warning shows a route that a prospect could really take, with exactly the stated count.
 5. Only a reviewer launches a sequence, and only with the steps and the problems that they were shown.
 6. Only a sequence's own marketer changes its steps.
+
+## Other rules
+- A draft is refused if two steps share an id, if a `next` names no step, or if no route leads from
+  the first step to some other.

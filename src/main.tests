@@ -77,3 +77,11 @@ test "a draft with a malformed step is refused" {
     }
   })
 }
+
+test "a draft whose steps don't join up is refused, and the reply says where" {
+  with_server(() => {
+    reply = save_json(add_marketer("ann"), "welcome", "{hello},{goodbye}")
+    expect reply.status() == 400 and reply.text_at("code") == "unreachable"
+    expect reply.text_at("error") == "No route leads to steps[1]."
+  })
+}

@@ -1,4 +1,5 @@
 // What a sequence is made of, as a marketer writes it.
+import graph { Graph }
 import json { Json }
 
 const name_characters = ascii_set("abcdefghijklmnopqrstuvwxyz0123456789-_")
@@ -33,3 +34,56 @@ pub type Condition = opened | clicked | replied | purchased | unsubscribed | mat
 
 // A prospect begins at the first one.
 pub type Steps = List<Step> where not it.is_empty(), "must have at least one step"
+
+pub fn Step.id(self) -> Str {
+  match self {
+    :email(email) => email.id
+    :wait(wait) => wait.id
+    :branch(branch) => branch.id
+    :handoff(handoff) => handoff.id
+  }
+}
+
+// The steps of the same sequence that can follow this one.
+fn Step.next_ids(self) -> List<Name> {
+  exits: List<Name?> = match self {
+    :email(email) => [email.next]
+    :wait(wait) => [wait.next]
+    :branch(branch) => branch.arms.map(arm => arm.next)
+    :handoff(_) => []
+  }
+
+  exits.filter_map(next => next)
+}
+
+// Each arm of a branch counts as a step too.
+pub fn Step.size(self) -> Int {
+  if self is :branch(branch) { 1 + branch.arms.size } else { 1 }
+}
+
+pub fn total_size(steps: [Step]) -> Int { steps.sum(step => step.size()) }
+
+pub const max_size = 500
+
+// Each number is the position of the step that's at fault.
+pub type Flaw = too_long | repeated_id(Int) | unknown_next(Int) | unreachable(Int)
+
+// A sequence with no flaw has a way from its first step to every other. So a route that begins at
+// any step is one that a prospect could really take.
+pub fn first_flaw(steps: Steps) -> Flaw? {
+  if total_size(steps) > max_size { return :too_long }
+
+  var positions = Map<Text, Int>()
+  for at, step in steps {
+    if positions.has(step.id()) { return :repeated_id(at) }
+    positions[step.id()] = at
+  }
+
+  var links = Graph.new()
+  for at, step in steps {
+    for id in step.next_ids() { links.add(positions.get(id) else return :unknown_next(at)) }
+    links.end_node()
+  }
+
+  links.reached([0]).find(false).map(at => Flaw.unreachable(at))
+}

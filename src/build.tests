@@ -1,0 +1,23 @@
+// Short ways for tests to write steps.
+import ./steps { Arm, Branch, Condition, Email, Handoff, Step, Wait }
+
+pub fn email(id: Text, next: Text? = none, offer: Text? = none) -> Step {
+  :email(Email { id, subject: "About {id}", offer, next })
+}
+
+pub fn pause(id: Text, hours: Int, next: Text? = none) -> Step { :wait(Wait { id, hours, next }) }
+
+pub fn branch(id: Text, arms: [Arm]) -> Step { :branch(Branch { id, arms: copy arms }) }
+
+pub fn arm(when: Condition, next: Text? = none) -> Arm { Arm { when, next } }
+
+pub fn handoff(id: Text, sequence: Text) -> Step { :handoff(Handoff { id, sequence }) }
+
+// Emails with no wait between them, from "e1" on, and then the step `last`.
+pub fn burst(count: Int, last: Step? = none) -> List<Step> {
+  var made = List<Step>()
+  for n in 1..count { made.push(email("e{n}", "e{n + 1}")) }
+  made.push(email("e{count}", last.map(step => copy step.id())))
+  if last is some(step) { made.push(step) }
+  made
+}
