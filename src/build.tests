@@ -1,5 +1,10 @@
 // Short ways for tests to write steps.
+import ./journeys { Sequence }
 import ./steps { Arm, Branch, Condition, Email, Handoff, Step, Wait }
+
+pub fn sequence(name: Text, all: [Step]) -> Sequence {
+  Sequence { name, version: 1, steps: copy all }
+}
 
 pub fn email(id: Text, next: Text? = none, offer: Text? = none) -> Step {
   :email(Email { id, subject: "About {id}", offer, next })

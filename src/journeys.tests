@@ -1,0 +1,37 @@
+import ./build { arm, branch, email, handoff, pause, sequence }
+
+test "a handoff leads to its target's first step, and each arm of a branch has a node" {
+  joined = join([
+    sequence("welcome", [
+      branch("check", [arm(:unsubscribed), arm(:clicked, "pause")]),
+      handoff("go", "trial"),
+      pause("pause", 24, "go"),
+    ]),
+    sequence("trial", [email("check", "go"), handoff("go", "absent")]),
+  ])
+
+  expect joined.network.nodes == [
+    Node { kind: :other, next: [1, 2] },
+    Node { kind: :unsubscribe, next: [] },
+    Node { kind: :other, next: [4] },
+    Node { kind: :other, next: [5] },
+    Node { kind: :wait(24), next: [3] },
+    Node { kind: :email, next: [6] },
+    Node { kind: :other, next: [] },
+  ]
+  expect joined.places.map(place => "{place.sequence}/{place.step}:{place.action}").join(" ")
+    == "welcome/check:branch welcome/check:arm welcome/check:arm welcome/go:handoff "
+      + "welcome/pause:wait trial/check:email trial/go:handoff"
+}
+
+test "sequences are connected through any number of handoffs, but not by sharing a target" {
+  connected = connected_to_first([
+    sequence("c", [handoff("go", "d")]),
+    sequence("a", [handoff("go", "b")]),
+    sequence("b", [handoff("go", "c")]),
+    sequence("d", [handoff("go", "e")]),
+    sequence("e", [email("hello")]),
+    sequence("rival", [handoff("go", "d")]),
+  ])
+  expect connected.map(each_one => each_one.name).join("") == "cabde"
+}

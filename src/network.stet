@@ -1,0 +1,46 @@
+// Sequences with their names taken away: numbered nodes, and the ways from each to the next. Every
+// rule about routes is stated in these terms.
+import graph { Graph }
+import ./steps { Hours }
+
+// `unsubscribe` is the arm of a branch that a prospect takes by unsubscribing.
+pub type Kind = email | wait(Hours) | unsubscribe | other
+
+// A prospect goes on to any one of `next`, and the route ends if there's none.
+pub data Node { kind: Kind, next: List<Int> }
+
+pub fn Node.hours(self) -> Hours {
+  if @kind is :wait(hours) { hours } else { 0 }
+}
+
+pub fn Node.emails(self) -> Int {
+  if @kind is :email { 1 } else { 0 }
+}
+
+pub data Network { nodes: List<Node> }
+  where every node in nodes {
+    every to in node.next { 0 <= to < nodes.size }
+  }
+
+pub fn Network.graph(self) -> Graph { Graph.of(@nodes, (edges, node) => edges.add_all(node.next)) }
+
+// ## Terms for claims
+// A route is the nodes that a prospect passes, in order. It may begin and end anywhere, so any
+// stretch of a route is a route too.
+
+pub spec fn Network.has(self, at: Int) -> Bool { 0 <= at < @nodes.size }
+
+pub spec fn Network.is_route(self, route: [Int]) -> Bool {
+  (every at in route { @has(at) })
+    and every i in 1..route.size { @nodes[route[i - 1]].next.has(route[i]) }
+}
+
+pub spec fn Network.is_email(self, at: Int) -> Bool { @has(at) and @nodes[at].kind is :email }
+
+pub spec fn Network.hours_at(self, at: Int) -> Int {
+  if @has(at) and @nodes[at].kind is :wait(hours) { hours } else { 0 }
+}
+
+pub spec fn Network.emails_on(self, route: [Int]) -> Int { route.count(at => @is_email(at)) }
+
+pub spec fn Network.hours_on(self, route: [Int]) -> Int { route.sum(at => @hours_at(at)) }
