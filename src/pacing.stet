@@ -1,0 +1,83 @@
+// Finds out whether every loop in a network has a wait in it.
+import graph { Graph }
+import ./network { Network }
+
+// The nodes in an order where each comes after those that follow it at once. `ranks` gives each
+// node's position in `order`. There's only such an order if every loop waits.
+pub data Pacing { order: List<Int>, ranks: List<Int> }
+
+pub spec fn Pacing.fits(self, net: Network) -> Bool {
+  @order.size == net.nodes.size
+    and @ranks.size == net.nodes.size
+    and (every rank, at in @order { net.has(at) and @ranks[at] == rank })
+    and (every at, rank in @ranks { 0 <= rank < @order.size and @order[rank] == at })
+    and every at, node in net.nodes {
+      node.hours() > 0 or every to in node.next { @ranks[to] < @ranks[at] }
+    }
+}
+
+pub spec fn every_loop_waits(net: Network) -> Bool {
+  every route: List<Int> {
+    if route.size > 1 and net.is_route(route) and route[0] == route[route.size - 1] {
+      net.hours_on(route[..route.size - 1]) > 0
+    }
+  }
+}
+
+// The moves that a prospect makes with no time passing.
+pub fn instant_moves(net: Network) -> Graph {
+  Graph.of(net.nodes, (edges, node) => if node.hours() == 0 { edges.add_all(node.next) })
+}
+
+// Returns none if some loop has no waiting time.
+pub fn find(net: Network) -> Pacing? {
+  claim if result is some(pacing) { pacing.fits(net) and every_loop_waits(net) }
+
+  sorted = instant_moves(net).reverse_toposort() catch graph.Cycle(_) { return none }
+  order = sorted.map(at => Int(at))
+  var ranks = List.filled(order.size, 0)
+  for rank, at in order { ranks[at] = rank }
+
+  pacing = Pacing { order, ranks }
+  if not pacing.is_right_for(net) { panic("a topological sort puts successors first") }
+  proof loops_wait(net, pacing)
+  pacing
+}
+
+fn Pacing.is_right_for(self, net: Network) -> Bool {
+  claim if result { @fits(net) }
+
+  size = net.nodes.size
+  if @order.size != size or @ranks.size != size { return false }
+  for i in 0..size {
+    if not (0 <= @order[i] < size and @ranks[@order[i]] == i) { return false }
+    if not (0 <= @ranks[i] < size and @order[@ranks[i]] == i) { return false }
+    node = net.nodes[i]
+    if node.hours() == 0 and node.next.any(to => @ranks[to] >= @ranks[i]) { return false }
+  }
+
+  true
+}
+
+proof fn loops_wait(net: Network, pacing: Pacing) {
+  require pacing.fits(net)
+  claim every_loop_waits(net)
+
+  prove every route: List<Int> {
+    if route.size > 1 and net.is_route(route) and route[0] == route[route.size - 1] {
+      net.hours_on(route[..route.size - 1]) > 0
+    }
+  } by {
+    rank_falls(net, pacing, route, route.size - 1)
+  }
+}
+
+// Until a route has waited, each node has a lower rank than the last, so it can't come back.
+proof fn rank_falls(net: Network, pacing: Pacing, route: [Int], moves: Int) {
+  require pacing.fits(net), net.is_route(route), 0 <= moves < route.size
+  claim net.hours_on(route[..moves]) > 0
+    or pacing.ranks[route[moves]] <= pacing.ranks[route[0]] - moves
+  decreases moves
+
+  if moves > 0 { rank_falls(net, pacing, route, moves - 1) }
+}
