@@ -104,7 +104,8 @@ fn places_of(step: Step, sequence: Str) -> List<Place> {
 pub fn connected_to_first(sequences: [Sequence]) -> List<Sequence> {
   joined = join(sequences)
   links = joined.network.graph()
-  (is_after, is_before) = (links.reached([0]), links.reversed().reached([0]))
+  is_first = List.filled_by(links.node_count, at => at == 0)
+  (is_after, is_before) = (links.descendants(is_first), links.ancestors(is_first))
   sequences.filter(sequence => {
     start = joined.start_of(sequence.name)
     is_after[start] or is_before[start]

@@ -17,7 +17,7 @@ pub spec fn Pacing.fits(self, net: Network) -> Bool {
 }
 
 pub spec fn every_loop_waits(net: Network) -> Bool {
-  every route: List<Int> {
+  every route: [Int] {
     if route.size > 1 and net.is_route(route) and route[0] == route[route.size - 1] {
       net.hours_on(route[..route.size - 1]) > 0
     }
@@ -63,7 +63,7 @@ proof fn loops_wait(net: Network, pacing: Pacing) {
   require pacing.fits(net)
   claim every_loop_waits(net)
 
-  prove every route: List<Int> {
+  prove every route: [Int] {
     if route.size > 1 and net.is_route(route) and route[0] == route[route.size - 1] {
       net.hours_on(route[..route.size - 1]) > 0
     }

@@ -9,7 +9,7 @@ import ./pacing { Pacing }
 pub const week_hours = 168
 
 pub spec fn stays_within(net: Network, limit: Int) -> Bool {
-  every route: List<Int> {
+  every route: [Int] {
     if net.is_route(route) and net.hours_on(route) < 7 * 24 { net.emails_on(route) <= limit }
   }
 }
@@ -160,7 +160,7 @@ proof fn table_bounds_every_route(net: Network, most: [List<Int>], limit: Int) {
   require limit >= 0, every count in most[week_hours - 1] { count <= limit }
   claim stays_within(net, limit)
 
-  prove every route: List<Int> {
+  prove every route: [Int] {
     if route.size > 0 and net.is_route(route) and net.hours_on(route) < week_hours {
       net.emails_on(route) <= most[week_hours - 1][route[0]]
     }
