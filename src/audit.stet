@@ -1,0 +1,103 @@
+// Looks for the problems on the routes through the first sequence, and finds an example of each.
+import graph { Graph }
+import ./journeys { Journeys }
+import ./pacing
+import ./unsubscribes
+import ./warnings { Finding, Problem, Warning }
+import ./week
+
+// `most_in_a_week` is none if a loop has no wait, since a week may then have no limit.
+pub data Audit { most_in_a_week: Int?, warnings: List<Warning> }
+
+// A route can pass every step 168 times in a week, so this keeps a reply to a size that can be
+// sent.
+pub const max_steps_shown = 50_000
+pub data TooTangled {}
+
+pub fn run(joined: Journeys, cap: Int) -> Audit {
+  net = joined.network
+  var search = Search.new(joined), most_in_a_week: Int? = none
+  if pacing.find(net) is some(paced) {
+    busiest = week.busiest(net, paced)
+    most_in_a_week = busiest.emails
+    if busiest.emails > cap { search.report(:over_cap, busiest.route) }
+  } else {
+    search.report_loops_without_wait()
+  }
+
+  search.report_unsubscribe_leaks()
+  Audit { most_in_a_week, warnings: take search.found }
+}
+
+type Search {
+  joined: read Journeys,
+  links: Graph,
+  is_after: List<Bool>,  // whether the first sequence can lead to each node, or has it
+  found: List<Warning> = [],
+  steps_shown: Int = 0,
+}
+
+fn Search.new(joined: Journeys) -> Search {
+  links = joined.network.graph()
+  is_after = links.descendants(List.filled_by(links.node_count, at => at == 0))
+  Search { joined, links, is_after }
+}
+
+fn Search.report(edit self, problem: Problem, route: [Int]) {
+  lead_in = @lead_in_to(route[0])
+  @steps_shown += lead_in.size + route.size
+  if @steps_shown > max_steps_shown { fail TooTangled {} }
+  @found.push(warnings.tell(@joined, Finding { problem, lead_in, route: copy route }))
+}
+
+// The shortest way there from the start of the first sequence, or else from the start of its own.
+fn Search.lead_in_to(self, goal: Int) -> List<Int> {
+  start = if @is_after[goal] { 0 } else { @joined.start_of(@joined.places[goal].sequence) }
+  if start == goal { return [] }
+  without_last(
+    @links.shortest_path(start, at => at == goal) else panic("every step can be reached")
+  )
+}
+
+fn without_last(path: [Int]) -> List<Int> { copy path[..path.size - 1] }
+
+fn Search.report_unsubscribe_leaks(edit self) {
+  net = @joined.network
+  for leak in unsubscribes.leaks(net) {
+    route = @links.shortest_path(leak, at => net.nodes[at].kind is :email)
+      else panic("a leak leads to an email")
+    @report(:email_after_unsubscribe, route)
+  }
+}
+
+fn Search.report_loops_without_wait(edit self) {
+  for lap in @laps(pacing.instant_moves(@joined.network)) { @report(:loop_without_wait, lap) }
+}
+
+// Loops that share steps can be combined in countless ways, so this returns enough laps to show
+// each handoff that's on a loop, and one for each other tangle of loops. A lap's last node leads
+// back to its first.
+fn Search.laps(self, moves: Graph) -> List<List<Int>> {
+  tangles = moves.cycles()
+  var looping = List<Int>()
+  for at, tangle in tangles {
+    if tangle is not none and @is_after[at] { looping.push(at) }
+  }
+
+  looping.sort_by(at => @joined.places[at].action != :handoff)
+
+  var laps = List<List<Int>>(), shown = Set<Int>(), tangles_shown = Set<Int?>(), size = 0
+  for start in looping {
+    is_handoff = @joined.places[start].action == :handoff
+    if shown.has(start) or (not is_handoff and tangles_shown.has(tangles[start])) { continue }
+
+    lap = without_last(moves.shortest_path(start, at => at == start) else panic("it's on a cycle"))
+    size += lap.size
+    if size > max_steps_shown { fail TooTangled {} }
+    shown.extend(lap)
+    tangles_shown.add(tangles[start])
+    laps.push(lap)
+  }
+
+  laps
+}

@@ -1,0 +1,51 @@
+import ./build { arm, branch, burst, email, handoff, pause, sequence }
+import ./journeys { Place, Sequence }
+
+fn path(places: [Place]) -> Text {
+  places.map(place => "{place.sequence}.{place.step}").join(" ")
+}
+
+// Each warning as its problem, its count, its lead-in in brackets, and its route.
+fn told(sequences: [Sequence], cap: Int = 100) -> List<Text> {
+  run(journeys.join(sequences), cap).warnings.map(warning => {
+    route = warning.days.flat_map(day => day.steps.map(visit => visit.place.value))
+    "{warning.problem} {warning.emails} [{path(warning.lead_in)}] {path(route)}"
+  })
+}
+
+test "a route at the cap has no warning, and one over it shows its busiest week" {
+  (a, b) = (
+    sequence("a", [email("e", "w"), pause("w", 168, "f"), email("f", "go"), handoff("go", "b")]),
+    sequence("b", burst(2)),
+  )
+  expect told([a, b], 3).is_empty()
+  expect told([a, b], 2) == ["over_cap 3 [a.e a.w] a.f a.go b.e1 b.e2"]
+  expect told([b, a], 2) == ["over_cap 3 [a.e a.w] a.f a.go b.e1 b.e2"]
+}
+
+test "a loop without a wait is shown as one lap, and leaves the week uncounted" {
+  sequences = [
+    sequence("a", [email("e", "go"), handoff("go", "b")]),
+    sequence("b", [pause("w", 0, "go"), handoff("go", "a")]),
+  ]
+  expect told(sequences) == ["loop_without_wait 1 [a.e] a.go b.w b.go a.e"]
+  expect run(journeys.join(sequences), 5).most_in_a_week is none
+}
+
+test "separate loops without a wait each get a warning" {
+  fork = branch("b", [arm(:opened, "e"), arm(:otherwise, "w")])
+  expect told([sequence("a", [fork, email("e", "e"), pause("w", 0, "w")])])
+    == ["loop_without_wait 1 [a.b a.b] a.e", "loop_without_wait 0 [a.b a.b] a.w"]
+}
+
+test "an unsubscribe is followed to its next email" {
+  expect told([
+    sequence("bye", [pause("w", 720, "e"), email("e", "f"), email("f")]),
+    sequence("a", [branch("b", [arm(:unsubscribed, "go")]), handoff("go", "bye")]),
+  ]) == ["email_after_unsubscribe 1 [a.b] a.b a.go bye.w bye.e"]
+}
+
+test "an example that's too long to send is refused, and not cut short" {
+  steps = burst(400, pause("w", 1, "e1"))
+  expect run(journeys.join([sequence("a", steps)]), 5) fails TooTangled {}
+}
