@@ -55,6 +55,14 @@ Sequences is tables.OfMember {
   member_column = "owner_id"
 }
 
+pub type Policies {}
+pub data Policy is Json, Row { weekly_cap: Int }
+
+Policies is tables.Unowned {
+  name = "policy"
+  Public = Policy
+}
+
 pub fn accounts_for_reviewer(reviewer: Staff<Text>) -> sql.Writable<Accounts, sql.Everyone> {
   Accounts.whole().for_staff(reviewer)
 }
@@ -65,3 +73,5 @@ pub fn own_sequences(marketer: SignedIn<Text>) -> sql.Writable<Sequences> {
 
 // Everyone may read every sequence, since the point is to see the whole journey.
 pub fn all_sequences() -> sql.Rows<Stored> { Sequences.whole().any_owner_read<Stored>("true") }
+
+pub fn policy() -> sql.Rows<Policy> { Policies.readable() }

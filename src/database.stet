@@ -31,5 +31,14 @@ pub Migrations is db.Schema {
         create index sequence_by_owner on sequence (owner_id)
         """,
     ),
+    db.step(
+      "create_policy",
+      """
+        create table policy (
+          is_only_row boolean primary key default true check (is_only_row),
+          weekly_cap bigint not null check (weekly_cap >= 0));
+        insert into policy (weekly_cap) values (5)
+        """,
+    ),
   ]
 }

@@ -12,6 +12,7 @@ import server/http
 import ./access { Role }
 import ./accounts
 import ./database
+import ./launches
 import ./sequences
 
 fn add_routes(edit router: http.Router<Text>) {
@@ -20,6 +21,7 @@ fn add_routes(edit router: http.Router<Text>) {
 
   accounts.add_routes(edit router)
   sequences.add_routes(edit router)
+  launches.add_routes(edit router)
   router.health("/healthz", () => true)
 }
 

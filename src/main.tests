@@ -4,6 +4,8 @@ import keys { FakeKeys }
 import server/db { Schema }
 import server/scenarios { Reply, TestClient, anonymous, as_user }
 import server/test_db
+import ./build { burst, email, pause }
+import ./steps { Step }
 
 with scenarios
 
@@ -31,6 +33,12 @@ fn add_marketer(name: Str) -> TestClient {
 fn save_json(client: TestClient, name: Str, steps: Str) -> Reply {
   client.put("/sequences/{name}", "\{\"steps\":[{steps}]}")
 }
+
+fn save(client: TestClient, name: Str, steps: [Step]) -> Reply {
+  save_json(client, name, steps.map(step => json.encode(step)).join(","))
+}
+
+fn review_of(name: Str) -> Reply { reviewer().get("/sequences/{name}/review") }
 
 const hello: Str = `{"type":"email","id":"hello","subject":"Hello"}`
 const goodbye: Str = `{"type":"email","id":"goodbye","subject":"Goodbye"}`
@@ -83,5 +91,25 @@ test "a draft whose steps don't join up is refused, and the reply says where" {
     reply = save_json(add_marketer("ann"), "welcome", "{hello},{goodbye}")
     expect reply.status() == 400 and reply.text_at("code") == "unreachable"
     expect reply.text_at("error") == "No route leads to steps[1]."
+  })
+}
+
+test "a review shows a draft's busiest week, day by day" {
+  with_server(() => {
+    ann = add_marketer("ann")
+    _ = save(ann, "daily", [email("tip", "sleep"), pause("sleep", 24, "tip")])
+    shown = ann.get("/sequences/daily/review")
+    expect shown.json_at("can_launch") == "false"
+    expect shown.int_at("cap") == 5 and shown.int_at("most_in_a_week") == 7
+    expect shown.text_at("warnings.0.problem") == "over_cap"
+    expect shown.int_at("warnings.0.emails") == 7 and shown.int_at("warnings.0.days.size") == 7
+    expect shown.json_at("warnings.0.days.6")
+      == `{"day":7,"emails":1,"steps":[`
+        + `{"hour":0,"sequence":"daily","step":"tip","action":"email","subject":"About tip"}]}`
+
+    expect review_of("absent").status() == 404
+    expect anonymous().get("/sequences/daily/review").status() == 401
+    _ = save(ann, "daily", burst(400, pause("w", 1, "e1")))
+    expect review_of("daily").status() == 422
   })
 }
