@@ -5,6 +5,9 @@
   route is one path, and a prospect who is put in two sequences at once isn't counted.
 - **Do loops that wait, and repeated offers, stop a launch?** No. The spec only refuses a route over
   the cap, a loop with no wait and an email after an unsubscribe. The reviewer judges the others.
+- **What about prospects who are partway through a version that's replaced or stopped?** The service
+  doesn't know of any prospects, so routes are those of the versions that are live together. The
+  emails that someone got from an old version aren't added to those of a new one.
 - **What is a week?** Any 168 hours in a row, and not a calendar week. Two emails that are exactly
   168 hours apart are in different weeks, so a weekly newsletter counts once.
 
@@ -24,3 +27,5 @@
 - A review has one `over_cap` warning, for the busiest week. While a loop has no wait it has none,
   and `most_in_a_week` is null.
 - Loops that share steps get enough warnings to show each of their handoffs, or one if they have none.
+- A handoff to a sequence that isn't live ends its route. It's checked when that sequence launches.
+- A reviewer may write sequences too, and may launch their own.

@@ -55,6 +55,18 @@ Sequences is tables.OfMember {
   member_column = "owner_id"
 }
 
+pub type Launches {}
+
+pub data Launched is Row {
+  name: Text,
+  version: Int,
+  steps: json.AsText<Steps>,
+  reviewer_id: Int,
+  launched_at: Moment,
+}
+
+Launches is tables.Shared { name = "launch" }
+
 pub type Policies {}
 pub data Policy is Json, Row { weekly_cap: Int }
 
@@ -73,5 +85,11 @@ pub fn own_sequences(marketer: SignedIn<Text>) -> sql.Writable<Sequences> {
 
 // Everyone may read every sequence, since the point is to see the whole journey.
 pub fn all_sequences() -> sql.Rows<Stored> { Sequences.whole().any_owner_read<Stored>("true") }
+
+pub fn launches() -> sql.Rows<Launches> { Launches.rows().read_only() }
+
+pub fn launches_for_reviewer(reviewer: Staff<Text>) -> sql.Writable<Launches, sql.Everyone> {
+  Launches.whole().for_staff(reviewer)
+}
 
 pub fn policy() -> sql.Rows<Policy> { Policies.readable() }

@@ -40,5 +40,18 @@ pub Migrations is db.Schema {
         insert into policy (weekly_cap) values (5)
         """,
     ),
+
+    // A live sequence has its own copy of the steps, so that editing the draft doesn't change it.
+    db.step(
+      "create_launch",
+      """
+        create table launch (
+          name text primary key references sequence,
+          version bigint not null,
+          steps jsonb not null,
+          reviewer_id bigint not null references account,
+          launched_at timestamptz not null default now())
+        """,
+    ),
   ]
 }

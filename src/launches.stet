@@ -1,17 +1,20 @@
-// Reviews of a draft, which anyone may read.
+// Anyone may read a draft's review. A reviewer launches the draft by quoting the review's stamp.
 import error
+import json { Json }
 import server/db { Tx }
-import server/http { SignedIn }
-import server/row
+import server/http { SignedIn, Staff }
 import server/verbs { Verbs }
 import ./access { Stored }
 import ./audit { TooTangled }
 import ./journeys { Sequence }
+import ./live { Live }
 import ./review { Review }
+import ./safety
 import ./steps { Name }
 
 pub fn add_routes(edit router: http.Router<Text>) {
   router.read("GET /sequences/:name/review", show_review)
+  router.change("POST /sequences/:name/launch", launch)
 }
 
 fn show_review(_: SignedIn<Text>, request: http.Request, name: Name) -> Review {
@@ -19,17 +22,41 @@ fn show_review(_: SignedIn<Text>, request: http.Request, name: Name) -> Review {
   request.compute(() => review_of(proposal))
 }
 
-// What would be live if a draft were launched. The draft is first.
-data Proposal { sequences: List<Sequence>, cap: Int }
+data Approval is Json { stamp: Text }
+data Receipt is Json { name: Text, live_version: Int, launched_at: Moment }
 
-fn propose(edit tx: Tx, name: Str) -> Proposal {
-  stored = error.found(tx.one<Stored>("select * from {access.all_sequences()} where name = {name}"))
-  draft = Sequence { name, version: stored.version, steps: stored.draft.value }
-  cap = row.required(tx.one<Int>("select weekly_cap from {access.policy()}"))
-  Proposal { sequences: [draft], cap }
+fn launch(reviewer: Staff<Text>, edit tx: Tx, name: Name, approval: Approval) -> Receipt {
+  // What goes live was read in this transaction, cleared, and is what the reviewer was shown.
+  claim before live.launch(_, _, cleared) {
+    any propose(_, proposed) returned proposal {
+      proposed == name
+        and cleared.sequences == proposal.sequences
+        and cleared.cap == proposal.cap
+        and any review_of(shown) returned current {
+          shown == proposal and current.stamp == approval.stamp
+        }
+    }
+  }
+
+  proposal = propose(edit tx, name)
+  if review_of(proposal).stamp != approval.stamp {
+    fail error.conflict("The review has changed, so read it again.", code: "review_changed")
+  }
+
+  // The review only covers connected sequences, but the gate is given all of them.
+  cleared = safety.clear(proposal.sequences, proposal.cap)
+    else fail error.conflict("The review has a problem that blocks a launch.", code: "refused")
+  launched = live.launch(edit tx, reviewer, cleared)
+  Receipt { name, live_version: launched.version, launched_at: launched.launched_at }
 }
 
-fn review_of(proposal: Proposal) -> Review {
+fn propose(edit tx: Tx, name: Str) -> Live {
+  stored = error.found(tx.one<Stored>("select * from {access.all_sequences()} where name = {name}"))
+  live.load(edit tx)
+    .with_draft(Sequence { name, version: stored.version, steps: stored.draft.value })
+}
+
+fn review_of(proposal: Live) -> Review {
   review.of(proposal.sequences, proposal.cap) catch TooTangled(_) { fail too_tangled() }
 }
 

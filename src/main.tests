@@ -1,10 +1,11 @@
 // These tests run the real server beside an empty database, on a simulated network and clock.
 import json
 import keys { FakeKeys }
+import tasks
 import server/db { Schema }
-import server/scenarios { Reply, TestClient, anonymous, as_user }
+import server/scenarios { Reply, TestClient, anonymous, as_user, kill, start }
 import server/test_db
-import ./build { burst, email, pause }
+import ./build { arm, branch, burst, email, handoff, pause }
 import ./steps { Step }
 
 with scenarios
@@ -39,6 +40,19 @@ fn save(client: TestClient, name: Str, steps: [Step]) -> Reply {
 }
 
 fn review_of(name: Str) -> Reply { reviewer().get("/sequences/{name}/review") }
+
+fn stamp_of(name: Str) -> Text { review_of(name).text_at("stamp") }
+
+fn launch_with(client: TestClient, name: Str, stamp: Str) -> Reply {
+  client.post("/sequences/{name}/launch", json.object().text("stamp", stamp).finish())
+}
+
+// Reads the review and launches, and returns "live" or the refusal's code.
+fn launch(name: Str) -> Text { outcome(launch_with(reviewer(), name, stamp_of(name))) }
+
+fn outcome(reply: Reply) -> Text {
+  if reply.status() == 200 { "live" } else { reply.text_at("code") }
+}
 
 const hello: Str = `{"type":"email","id":"hello","subject":"Hello"}`
 const goodbye: Str = `{"type":"email","id":"goodbye","subject":"Goodbye"}`
@@ -111,5 +125,94 @@ test "a review shows a draft's busiest week, day by day" {
     expect anonymous().get("/sequences/daily/review").status() == 401
     _ = save(ann, "daily", burst(400, pause("w", 1, "e1")))
     expect review_of("daily").status() == 422
+  })
+}
+
+test "a sequence can't launch if a live one would hand its prospects over the cap" {
+  with_server(() => {
+    (ann, bo) = (add_marketer("ann"), add_marketer("bo"))
+    _ = save(ann, "welcome", burst(3, handoff("go", "trial")))
+    expect review_of("welcome").json_at("dormant_handoffs") == `["trial"]`
+    expect launch("welcome") == "live"
+    kill()
+    start([])
+
+    _ = save(bo, "trial", burst(3))
+    expect review_of("trial").int_at("warnings.0.emails") == 6
+    expect launch("trial") == "refused"
+    _ = save(bo, "trial", burst(2))
+    expect launch("trial") == "live"
+  })
+}
+
+test "a launch is refused if it closes a loop without a wait, or mails after an unsubscribe" {
+  with_server(() => {
+    ann = add_marketer("ann")
+    _ = save(ann, "a", [branch("b", [arm(:unsubscribed, "go")]), handoff("go", "b")])
+    expect launch("a") == "live"
+
+    _ = save(ann, "b", [handoff("go", "a")])
+    expect review_of("b").text_at("warnings.0.problem") == "loop_without_wait"
+    expect launch("b") == "refused"
+
+    _ = save(ann, "b", [pause("w", 2_000, "e"), email("e")])
+    expect review_of("b").text_at("warnings.0.problem") == "email_after_unsubscribe"
+    expect launch("b") == "refused"
+  })
+}
+
+test "editing a draft leaves its live version as it was, until the edit is launched" {
+  with_server(() => {
+    ann = add_marketer("ann")
+    _ = save(ann, "trial", burst(4))
+    expect launch("trial") == "live"
+    _ = save(ann, "trial", burst(1))
+    _ = save(ann, "welcome", burst(3, handoff("go", "trial")))
+    expect launch("welcome") == "refused"
+    expect launch("trial") == "live" and launch("welcome") == "live"
+  })
+}
+
+test "only a reviewer launches, and only what their review showed" {
+  with_server(() => {
+    ann = add_marketer("ann")
+    _ = save(ann, "welcome", burst(1, handoff("go", "trial")))
+    stamp = stamp_of("welcome")
+    expect launch_with(ann, "welcome", stamp).status() == 403
+    expect launch_with(reviewer(), "absent", stamp).status() == 404
+
+    _ = save(ann, "welcome", burst(2, handoff("go", "trial")))
+    expect outcome(launch_with(reviewer(), "welcome", stamp)) == "review_changed"
+
+    second_stamp = stamp_of("welcome")
+    _ = save(ann, "trial", burst(1))
+    expect launch("trial") == "live"
+    expect outcome(launch_with(reviewer(), "welcome", second_stamp)) == "review_changed"
+    expect test_db.rows("select name from launch").size == 1
+  })
+}
+
+test "of two launches at once that are only safe apart, one goes live" {
+  with_server(() => {
+    ann = add_marketer("ann")
+    _ = save(ann, "a", burst(3, handoff("go", "b")))
+    _ = save(ann, "b", burst(3))
+    (names, stamps) = (["a", "b"], [stamp_of("a"), stamp_of("b")])
+    outcomes = simulate(only: [], () => {
+      tasks.map_index(2, i => outcome(launch_with(reviewer(), names[i], stamps[i])))
+    })
+
+    expect outcomes.sorted() == ["live", "review_changed"]
+    expect test_db.rows("select name from launch").size == 1
+  })
+}
+
+test "a launch can be sent again if its reply is lost" {
+  with_server(() => {
+    _ = save(add_marketer("ann"), "a", burst(1))
+    stamp = stamp_of("a")
+    _ = simulate(only: [:lost_reply], () => launch_with(reviewer(), "a", stamp))
+    expect launch_with(reviewer(), "a", stamp).int_at("live_version") == 1
+    expect test_db.rows("select name from launch").size == 1
   })
 }

@@ -1,0 +1,43 @@
+// What's live, and the cap. Only this module writes either, and only what safety.stet has cleared.
+// Transactions are serializable, so what `load` returned still holds when a write commits.
+import json
+import server/db { Tx }
+import server/http { Staff }
+import server/row
+import ./access { Launched }
+import ./journeys { Sequence }
+import ./safety { Cleared }
+
+pub data Live { sequences: List<Sequence>, cap: Int }
+
+pub fn load(edit tx: Tx) -> Live {
+  launched = tx.all<Launched>("select * from {access.launches()} order by name")
+  Live {
+    sequences: launched.map(it => Sequence {
+      name: it.name,
+      version: it.version,
+      steps: it.steps.value,
+    }),
+    cap: row.required(tx.one<Int>("select weekly_cap from {access.policy()}")),
+  }
+}
+
+// What would be live after a launch. The draft comes first, in place of any version that's live.
+pub fn Live.with_draft(self, draft: Sequence) -> Live {
+  claim result.cap == @cap and result.sequences.size > 0 and result.sequences[0] == draft
+  claim every other in @sequences { other.name == draft.name or result.sequences.has(other) }
+
+  Live { sequences: [draft] + @sequences.filter(other => other.name != draft.name), cap: @cap }
+}
+
+// Makes the first of the cleared sequences live.
+pub fn launch(edit tx: Tx, reviewer: Staff<Text>, cleared: Cleared) -> Launched {
+  sequence = cleared.sequences[0]
+  launches = access.launches_for_reviewer(reviewer)
+  tx.execute("delete from {launches} where name = {sequence.name}")
+  row.required(tx.execute_one<Launched>("""
+    insert into {launches} (name, version, steps, reviewer_id)
+    values ({sequence.name}, {sequence.version}, {json.AsText(copy sequence.steps)}, {reviewer.id}::text::bigint)
+    returning *
+    """))
+}
