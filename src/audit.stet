@@ -26,6 +26,7 @@ pub fn run(joined: Journeys, cap: Int) -> Audit {
   }
 
   search.report_unsubscribe_leaks()
+  search.report_endless_loops()
   Audit { most_in_a_week, warnings: take search.found }
 }
 
@@ -72,6 +73,14 @@ fn Search.report_unsubscribe_leaks(edit self) {
 
 fn Search.report_loops_without_wait(edit self) {
   for lap in @laps(pacing.instant_moves(@joined.network)) { @report(:loop_without_wait, lap) }
+}
+
+// A loop counts even if it has a way out, since a prospect may never take it.
+fn Search.report_endless_loops(edit self) {
+  nodes = @joined.network.nodes
+  for lap in @laps(@links) {
+    if lap.any(at => nodes[at].hours() > 0) { @report(:endless_loop, lap) }
+  }
 }
 
 // Loops that share steps can be combined in countless ways, so this returns enough laps to show

@@ -49,3 +49,29 @@ test "an example that's too long to send is refused, and not cut short" {
   steps = burst(400, pause("w", 1, "e1"))
   expect run(journeys.join([sequence("a", steps)]), 5) fails TooTangled {}
 }
+
+test "a loop that waits is a warning, even if it has a way out" {
+  fork = branch("b", [arm(:purchased), arm(:otherwise, "e")])
+  expect told([sequence("a", [email("e", "w"), pause("w", 168, "b"), fork])])
+    == ["endless_loop 1 [] a.e a.w a.b a.b"]
+}
+
+test "each handoff on a loop is shown, and a shorter loop doesn't hide it" {
+  fork = branch("b", [arm(:opened, "w"), arm(:clicked, "x"), arm(:otherwise, "y")])
+  expect told([
+    sequence("a", [pause("w", 24, "b"), fork, handoff("x", "b"), handoff("y", "c")]),
+    sequence("b", [handoff("go", "a")]),
+    sequence("c", [handoff("go", "a")]),
+  ])
+    == [
+      "endless_loop 0 [a.w a.b a.b] a.x b.go a.w a.b a.b",
+      "endless_loop 0 [a.w a.b a.b] a.y c.go a.w a.b a.b",
+    ]
+}
+
+test "a loop is the draft's problem only if the draft can lead to it" {
+  fork = branch("b", [arm(:opened, "go"), arm(:otherwise, "w")])
+  looping = sequence("looping", [pause("w", 24, "b"), fork, handoff("go", "after")])
+  expect told([sequence("after", [email("e")]), looping]).is_empty()
+  expect told([sequence("before", [handoff("go", "looping")]), looping]).size == 1
+}

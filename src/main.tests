@@ -216,3 +216,13 @@ test "a launch can be sent again if its reply is lost" {
     expect test_db.rows("select name from launch").size == 1
   })
 }
+
+test "a reviewer may launch a weekly loop, having seen it" {
+  with_server(() => {
+    _ = save(add_marketer("ann"), "news", [email("issue", "w"), pause("w", 168, "issue")])
+    shown = review_of("news")
+    expect shown.text_at("warnings.0.problem") == "endless_loop"
+    expect shown.int_at("warnings.0.hours") == 168 and shown.json_at("can_launch") == "true"
+    expect launch("news") == "live"
+  })
+}
