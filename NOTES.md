@@ -29,3 +29,7 @@
 - Loops that share steps get enough warnings to show each of their handoffs, or one if they have none.
 - A handoff to a sequence that isn't live ends its route. It's checked when that sequence launches.
 - A reviewer may write sequences too, and may launch their own.
+- A loop is endless if a prospect could stay on it, even if it has a way out.
+- An offer is repeated if one route has it twice, however far apart, ignoring case and outer spaces.
+  Each such offer gets one warning.
+- A loop or a repeat that's over before the draft begins isn't in the draft's review.

@@ -1,6 +1,7 @@
 // Looks for the problems on the routes through the first sequence, and finds an example of each.
 import graph { Graph }
 import ./journeys { Journeys }
+import ./offers
 import ./pacing
 import ./unsubscribes
 import ./warnings { Finding, Problem, Warning }
@@ -27,6 +28,7 @@ pub fn run(joined: Journeys, cap: Int) -> Audit {
 
   search.report_unsubscribe_leaks()
   search.report_endless_loops()
+  search.report_repeated_offers()
   Audit { most_in_a_week, warnings: take search.found }
 }
 
@@ -40,7 +42,7 @@ type Search {
 
 fn Search.new(joined: Journeys) -> Search {
   links = joined.network.graph()
-  is_after = links.descendants(List.filled_by(links.node_count, at => at == 0))
+  is_after = links.descendants(joined.only_start())
   Search { joined, links, is_after }
 }
 
@@ -68,6 +70,13 @@ fn Search.report_unsubscribe_leaks(edit self) {
     route = @links.shortest_path(leak, at => net.nodes[at].kind is :email)
       else panic("a leak leads to an email")
     @report(:email_after_unsubscribe, route)
+  }
+}
+
+fn Search.report_repeated_offers(edit self) {
+  finder = offers.Finder.new(@joined)
+  for emails in offers.emails_by_offer(@joined) {
+    if finder.repeat(emails) is some(route) { @report(:repeated_offer, route) }
   }
 }
 

@@ -75,3 +75,31 @@ test "a loop is the draft's problem only if the draft can lead to it" {
   expect told([sequence("after", [email("e")]), looping]).is_empty()
   expect told([sequence("before", [handoff("go", "looping")]), looping]).size == 1
 }
+
+test "an offer is repeated across sequences, however it's capitalized and however much later" {
+  before = sequence("before", [email("e", "go", "SAVE20"), handoff("go", "draft")])
+  draft = sequence("draft", [pause("w", 9_000, "e"), email("e", "go"), handoff("go", "after")])
+  after = sequence("after", [email("e", offer: " save20")])
+  expect told([draft, before, after])
+    == ["repeated_offer 3 [] before.e before.go draft.w draft.e draft.go after.e"]
+}
+
+test "an offer on two arms of a branch isn't repeated, but one on a loop is" {
+  fork = branch("b", [arm(:opened, "e"), arm(:otherwise, "f")])
+  expect told([sequence("a", [fork, email("e", offer: "x"), email("f", offer: "x")])]).is_empty()
+  expect told([sequence("a", [email("e", "w", "x"), pause("w", 168, "e")])])
+    == ["endless_loop 1 [] a.e a.w", "repeated_offer 2 [] a.e a.w a.e"]
+}
+
+test "a repeat that's already live doesn't hide the draft's own" {
+  after = sequence("after", [email("e", "f", "x"), email("f", offer: "x")])
+  expect told([sequence("draft", [handoff("go", "after")]), after])
+    == ["repeated_offer 2 [draft.go] after.e after.f"]
+  expect told([sequence("draft", [email("e", "go", "x"), handoff("go", "after")]), after])
+    == ["repeated_offer 2 [] draft.e draft.go after.e"]
+}
+
+test "a repeat that's over before the draft begins isn't its problem" {
+  before = sequence("before", [email("e", "f", "x"), email("f", "go", "x"), handoff("go", "draft")])
+  expect told([sequence("draft", [email("e")]), before]).is_empty()
+}

@@ -104,13 +104,16 @@ fn places_of(step: Step, sequence: Str) -> List<Place> {
 pub fn connected_to_first(sequences: [Sequence]) -> List<Sequence> {
   joined = join(sequences)
   links = joined.network.graph()
-  is_first = List.filled_by(links.node_count, at => at == 0)
+  is_first = joined.only_start()
   (is_after, is_before) = (links.descendants(is_first), links.ancestors(is_first))
   sequences.filter(sequence => {
     start = joined.start_of(sequence.name)
     is_after[start] or is_before[start]
   })
 }
+
+// A flag for each node, which is only set where the first sequence begins.
+pub fn Journeys.only_start(self) -> List<Bool> { List.filled_by(@places.size, at => at == 0) }
 
 pub fn Journeys.start_of(self, sequence: Str) -> Int {
   @starts.get(sequence) else panic("only a sequence that was joined is looked up")

@@ -10,6 +10,7 @@ pub table Problem         | blocks_launch: Bool {
   loop_without_wait       | true
   email_after_unsubscribe | true
   endless_loop            | false
+  repeated_offer          | false
 }
 
 // `lead_in` brings a prospect from the start of a sequence to where `route` shows the problem.
