@@ -8,6 +8,8 @@
 - **What about prospects who are partway through a version that's replaced or stopped?** The service
   doesn't know of any prospects, so routes are those of the versions that are live together. The
   emails that someone got from an old version aren't added to those of a new one.
+- **What is the cap, and who sets it?** It's one number for the firm. It starts at 5, and a reviewer
+  can change it, but not to less than a live route delivers.
 - **What is a week?** Any 168 hours in a row, and not a calendar week. Two emails that are exactly
   168 hours apart are in different weeks, so a weekly newsletter counts once.
 

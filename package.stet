@@ -10,4 +10,4 @@ limits src/main.stet
   nobody may use db.unchecked
 
   // One file changes what's live.
-  only src/live may use src/access.launches_for_reviewer
+  only src/live may use src/access.launches_for_reviewer, src/access.policy_for_reviewer

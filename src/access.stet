@@ -93,3 +93,7 @@ pub fn launches_for_reviewer(reviewer: Staff<Text>) -> sql.Writable<Launches, sq
 }
 
 pub fn policy() -> sql.Rows<Policy> { Policies.readable() }
+
+pub fn policy_for_reviewer(reviewer: Staff<Text>) -> sql.Writable<Policies, sql.Everyone> {
+  Policies.whole().for_staff(reviewer)
+}

@@ -16,19 +16,18 @@ pub const max_steps_shown = 50_000
 pub data TooTangled {}
 
 pub fn run(joined: Journeys, cap: Int) -> Audit {
-  net = joined.network
-  var search = Search.new(joined), most_in_a_week: Int? = none
-  if pacing.find(net) is some(paced) {
-    busiest = week.busiest(net, paced)
-    most_in_a_week = busiest.emails
-    if busiest.emails > cap { search.report(:over_cap, busiest.route) }
-  } else {
-    search.report_loops_without_wait()
-  }
-
+  var search = Search.new(joined)
+  most_in_a_week = search.count_week(cap)
   search.report_unsubscribe_leaks()
   search.report_endless_loops()
   search.report_repeated_offers()
+  Audit { most_in_a_week, warnings: take search.found }
+}
+
+// For a new cap, which can't cause any other kind of problem.
+pub fn run_week_only(joined: Journeys, cap: Int) -> Audit {
+  var search = Search.new(joined)
+  most_in_a_week = search.count_week(cap)
   Audit { most_in_a_week, warnings: take search.found }
 }
 
@@ -63,6 +62,18 @@ fn Search.lead_in_to(self, goal: Int) -> List<Int> {
 }
 
 fn without_last(path: [Int]) -> List<Int> { copy path[..path.size - 1] }
+
+// Reports the busiest week if it's over the cap, or else the loops that keep it from being counted.
+fn Search.count_week(edit self, cap: Int) -> Int? {
+  paced = pacing.find(@joined.network) else {
+    @report_loops_without_wait()
+    return none
+  }
+
+  busiest = week.busiest(@joined.network, paced)
+  if busiest.emails > cap { @report(:over_cap, busiest.route) }
+  busiest.emails
+}
 
 fn Search.report_unsubscribe_leaks(edit self) {
   net = @joined.network

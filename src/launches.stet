@@ -15,6 +15,7 @@ import ./steps { Name }
 pub fn add_routes(edit router: http.Router<Text>) {
   router.read("GET /sequences/:name/review", show_review)
   router.change("POST /sequences/:name/launch", launch)
+  router.change("DELETE /sequences/:name/launch", stop)
 }
 
 fn show_review(_: SignedIn<Text>, request: http.Request, name: Name) -> Review {
@@ -50,6 +51,8 @@ fn launch(reviewer: Staff<Text>, edit tx: Tx, name: Name, approval: Approval) ->
   Receipt { name, live_version: launched.version, launched_at: launched.launched_at }
 }
 
+fn stop(reviewer: Staff<Text>, edit tx: Tx, name: Name) { live.stop(edit tx, reviewer, name) }
+
 fn propose(edit tx: Tx, name: Str) -> Live {
   stored = error.found(tx.one<Stored>("select * from {access.all_sequences()} where name = {name}"))
   live.load(edit tx)
@@ -60,7 +63,7 @@ fn review_of(proposal: Live) -> Review {
   review.of(proposal.sequences, proposal.cap) catch TooTangled(_) { fail too_tangled() }
 }
 
-fn too_tangled() -> error.Error {
+pub fn too_tangled() -> error.Error {
   error.new(
     422,
     "Showing the problems would take over {audit.max_steps_shown} steps. Look for a loop that barely waits.",

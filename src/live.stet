@@ -1,5 +1,5 @@
-// What's live, and the cap. Only this module writes either, and only what safety.stet has cleared.
-// Transactions are serializable, so what `load` returned still holds when a write commits.
+// What's live, and the cap. Only this module writes either, and it only adds what safety.stet has
+// cleared. Transactions are serializable, so what `load` returned still holds when a write commits.
 import json
 import server/db { Tx }
 import server/http { Staff }
@@ -18,8 +18,12 @@ pub fn load(edit tx: Tx) -> Live {
       version: it.version,
       steps: it.steps.value,
     }),
-    cap: row.required(tx.one<Int>("select weekly_cap from {access.policy()}")),
+    cap: cap(edit tx),
   }
+}
+
+pub fn cap(edit tx: Tx) -> Int {
+  row.required(tx.one<Int>("select weekly_cap from {access.policy()}"))
 }
 
 // What would be live after a launch. The draft comes first, in place of any version that's live.
@@ -40,4 +44,13 @@ pub fn launch(edit tx: Tx, reviewer: Staff<Text>, cleared: Cleared) -> Launched 
     values ({sequence.name}, {sequence.version}, {json.AsText(copy sequence.steps)}, {reviewer.id}::text::bigint)
     returning *
     """))
+}
+
+pub fn set_cap(edit tx: Tx, reviewer: Staff<Text>, cleared: Cleared) {
+  tx.must_change("update {access.policy_for_reviewer(reviewer)} set weekly_cap = {cleared.cap}")
+}
+
+// This needs no clearing, since it only takes routes away or ends them sooner.
+pub fn stop(edit tx: Tx, reviewer: Staff<Text>, name: Str) {
+  tx.must_change("delete from {access.launches_for_reviewer(reviewer)} where name = {name}")
 }

@@ -13,6 +13,7 @@ import ./access { Role }
 import ./accounts
 import ./database
 import ./launches
+import ./policy
 import ./sequences
 
 fn add_routes(edit router: http.Router<Text>) {
@@ -22,6 +23,7 @@ fn add_routes(edit router: http.Router<Text>) {
   accounts.add_routes(edit router)
   sequences.add_routes(edit router)
   launches.add_routes(edit router)
+  policy.add_routes(edit router)
   router.health("/healthz", () => true)
 }
 

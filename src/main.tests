@@ -54,6 +54,10 @@ fn outcome(reply: Reply) -> Text {
   if reply.status() == 200 { "live" } else { reply.text_at("code") }
 }
 
+fn set_cap(cap: Int) -> Reply {
+  reviewer().put("/policy", json.object().int("weekly_cap", cap).finish())
+}
+
 const hello: Str = `{"type":"email","id":"hello","subject":"Hello"}`
 const goodbye: Str = `{"type":"email","id":"goodbye","subject":"Goodbye"}`
 
@@ -224,5 +228,39 @@ test "a reviewer may launch a weekly loop, having seen it" {
     expect shown.text_at("warnings.0.problem") == "endless_loop"
     expect shown.int_at("warnings.0.hours") == 168 and shown.json_at("can_launch") == "true"
     expect launch("news") == "live"
+  })
+}
+
+test "the cap can't be lowered past a live route until one of its sequences is stopped" {
+  with_server(() => {
+    ann = add_marketer("ann")
+    _ = save(ann, "a", burst(2, handoff("go", "b")))
+    _ = save(ann, "b", burst(4))
+    expect launch("a") == "live" and launch("b") == "refused"
+    expect ann.put("/policy", `{"weekly_cap":6}`).status() == 403 and set_cap(-1).status() == 400
+    expect set_cap(6).status() == 200 and launch("b") == "live"
+
+    refusal = set_cap(2)
+    expect refusal.status() == 409 and refusal.int_at("warnings.0.emails") == 6
+    expect ann.get("/policy").int_at("weekly_cap") == 6
+
+    expect ann.delete("/sequences/b/launch").status() == 403
+    expect reviewer().delete("/sequences/b/launch").status() == 204
+    expect reviewer().delete("/sequences/b/launch").status() == 404
+    expect set_cap(2).status() == 200 and ann.get("/policy").int_at("weekly_cap") == 2
+  })
+}
+
+test "a launch and a lower cap at once can't both succeed" {
+  with_server(() => {
+    _ = save(add_marketer("ann"), "a", burst(4))
+    stamp = stamp_of("a")
+    statuses = simulate(only: [], () => tasks.map_index(2, i => {
+      if i == 0 { launch_with(reviewer(), "a", stamp).status() } else { set_cap(3).status() }
+    }))
+
+    expect statuses.sorted() == [200, 409]
+    is_live = test_db.rows("select name from launch").size == 1
+    expect reviewer().get("/policy").int_at("weekly_cap") == if is_live { 5 } else { 3 }
   })
 }

@@ -1,0 +1,47 @@
+// The weekly cap. It can't be lowered past a route that's live, so the cap always holds.
+import json { Json }
+import server/db { Tx }
+import server/http { SignedIn, Staff }
+import server/verbs { Verbs }
+import ./access { Policy }
+import ./audit { TooTangled }
+import ./journeys
+import ./launches
+import ./live
+import ./safety
+import ./warnings { Warning }
+
+pub fn add_routes(edit router: http.Router<Text>) {
+  router.query("GET /policy", show)
+  router.change("PUT /policy", set_cap)
+}
+
+fn show(_: SignedIn<Text>, edit tx: Tx) -> Policy { Policy { weekly_cap: live.cap(edit tx) } }
+
+type Cap = Int where it >= 0
+data NewPolicy is Json { weekly_cap: Cap }
+data Refusal is Json { error: Text, code: Text, warnings: List<Warning> }
+
+fn set_cap(reviewer: Staff<Text>, edit tx: Tx, new: NewPolicy) -> http.Response {
+  claim before live.set_cap(_, _, cleared) {
+    any live.load(_) returned current { cleared.sequences == current.sequences }
+  }
+
+  sequences = live.load(edit tx).sequences
+  if safety.clear(sequences, new.weekly_cap) is some(cleared) {
+    live.set_cap(edit tx, reviewer, cleared)
+    return http.json(200, json.encode(new))
+  }
+
+  found = audit.run_week_only(journeys.join(sequences), new.weekly_cap) catch TooTangled(_) {
+    fail launches.too_tangled()
+  }
+
+  refusal = Refusal {
+    error: "A live route is over that cap. Change or stop its sequences first.",
+    code: "refused",
+    warnings: found.warnings,
+  }
+
+  http.json(409, json.encode(refusal))
+}
