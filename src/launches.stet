@@ -4,12 +4,12 @@ import json { Json }
 import server/db { Tx }
 import server/http { SignedIn, Staff }
 import server/verbs { Verbs }
-import ./access { Stored }
 import ./audit { TooTangled }
 import ./journeys { Sequence }
 import ./live { Live }
 import ./review { Review }
 import ./safety
+import ./sequences
 import ./steps { Name }
 
 pub fn add_routes(edit router: http.Router<Text>) {
@@ -53,10 +53,18 @@ fn launch(reviewer: Staff<Text>, edit tx: Tx, name: Name, approval: Approval) ->
 
 fn stop(reviewer: Staff<Text>, edit tx: Tx, name: Name) { live.stop(edit tx, reviewer, name) }
 
+// Every review reads all that's live, so this bounds its time and memory.
+const max_live_steps = 20_000
+
 fn propose(edit tx: Tx, name: Str) -> Live {
-  stored = error.found(tx.one<Stored>("select * from {access.all_sequences()} where name = {name}"))
-  live.load(edit tx)
-    .with_draft(Sequence { name, version: stored.version, steps: stored.draft.value })
+  stored = error.found(sequences.find(edit tx, name))
+  draft = Sequence { name, version: stored.version, steps: stored.draft.value }
+  proposal = live.load(edit tx).with_draft(draft)
+  if proposal.sequences.sum(sequence => steps.total_size(sequence.steps)) > max_live_steps {
+    fail error.new(422, "Only {max_live_steps} steps can be live at once.", "too_many_live_steps")
+  }
+
+  proposal
 }
 
 fn review_of(proposal: Live) -> Review {

@@ -1,6 +1,7 @@
 // These tests run the real server beside an empty database, on a simulated network and clock.
 import json
 import keys { FakeKeys }
+import sql
 import tasks
 import server/db { Schema }
 import server/scenarios { Reply, TestClient, anonymous, as_user, kill, start }
@@ -262,5 +263,62 @@ test "a launch and a lower cap at once can't both succeed" {
     expect statuses.sorted() == [200, 409]
     is_live = test_db.rows("select name from launch").size == 1
     expect reviewer().get("/policy").int_at("weekly_cap") == if is_live { 5 } else { 3 }
+  })
+}
+
+test "everyone can read each sequence's draft and its live version" {
+  with_server(() => {
+    (ann, bo) = (add_marketer("ann"), add_marketer("bo"))
+    _ = save_json(ann, "a", hello)
+    expect launch("a") == "live"
+    _ = save_json(ann, "a", goodbye)
+    _ = save_json(bo, "b", hello)
+
+    shown = bo.get("/sequences/a")
+    expect shown.json_at("steps.0") == goodbye and shown.json_at("live.steps.0") == hello
+    expect shown.int_at("live.reviewer_id") == 1
+
+    first_page = bo.get("/sequences?limit=1")
+    expect first_page.json_at("items") == `[{"name":"a","owner_id":2,"version":2,"live_version":1}]`
+    expect bo.get("/sequences?after={first_page.text_at("next")}").json_at("items")
+      == `[{"name":"b","owner_id":3,"version":1}]`
+    expect anonymous().get("/sequences").status() == 401
+    expect anonymous().get("/sequences/a").status() == 401
+  })
+}
+
+test "only its marketer deletes a sequence, and not while it's live" {
+  with_server(() => {
+    (ann, bo) = (add_marketer("ann"), add_marketer("bo"))
+    _ = save_json(ann, "a", hello)
+    expect launch("a") == "live"
+    expect ann.delete("/sequences/a").text_at("code") == "is_live"
+    _ = reviewer().delete("/sequences/a/launch")
+    expect bo.delete("/sequences/a").status() == 403
+    expect ann.delete("/sequences/a").status() == 204
+    expect ann.get("/sequences/a").status() == 404
+  })
+}
+
+test "when two marketers take a name at once, one of them gets it" {
+  with_server(() => {
+    marketers = [add_marketer("ann"), add_marketer("bo")]
+    statuses = simulate(only: [], () => {
+      tasks.map_index(2, i => save_json(marketers[i], "a", hello).status())
+    })
+
+    expect statuses.sorted() == [200, 403]
+  })
+}
+
+test "a marketer at the quota can still edit, but can't add a sequence" {
+  many: Sql = """
+    insert into sequence (name, owner_id, draft)
+    select 's' || n, 1, '[]' from generate_series(1, 999) n
+    """
+  test_db.run(main, database.Migrations.steps, inserts: [many], () => {
+    expect save_json(reviewer(), "last", hello).status() == 200
+    expect save_json(reviewer(), "more", hello).text_at("code") == "too_many_sequences"
+    expect save_json(reviewer(), "last", goodbye).status() == 200
   })
 }

@@ -2,16 +2,53 @@
 import error
 import json { Json }
 import sql { Row }
-import server/db { Tx }
+import server/db { Page, Tx }
 import server/http { SignedIn }
+import server/owned
 import server/row
 import server/verbs { Verbs }
-import ./access
+import ./access { Launched, Stored }
 import ./steps { Flaw, Name, Steps }
 
 pub fn add_routes(edit router: http.Router<Text>) {
+  router.read("GET /sequences", list)
+  router.query("GET /sequences/:name", show)
   router.change("PUT /sequences/:name", save_draft)
+  router.change("DELETE /sequences/:name", remove)
 }
+
+data Summary is Json, Row { name: Text, owner_id: Int, version: Int, live_version: Int? }
+
+fn list(_: SignedIn<Text>, paging: owned.Wanted<100>) -> Page<Summary> {
+  rows: sql.Rows<Summary> = """
+    select draft.name, draft.owner_id, draft.version, live.version as live_version
+    from {access.all_sequences()} draft left join {access.launches()} live using (name)
+    """
+  db.page<Summary>(rows, "name", paging.page())
+}
+
+data Detail is Json { name: Text, owner_id: Int, version: Int, steps: Steps, live: LiveVersion? }
+data LiveVersion { version: Int, reviewer_id: Int, launched_at: Moment, steps: Steps }
+
+fn show(_: SignedIn<Text>, edit tx: Tx, name: Name) -> Detail {
+  stored = error.found(find(edit tx, name))
+  live = find_launch(edit tx, name).map(launched => LiveVersion {
+    version: launched.version,
+    reviewer_id: launched.reviewer_id,
+    launched_at: launched.launched_at,
+    steps: launched.steps.value,
+  })
+
+  Detail {
+    name,
+    owner_id: stored.owner_id,
+    version: stored.version,
+    steps: stored.draft.value,
+    live,
+  }
+}
+
+const max_sequences_each = 1_000
 
 data Draft is Json { steps: Steps }
 data Saved is Json, Row { name: Text, version: Int }
@@ -27,7 +64,10 @@ fn save_draft(marketer: SignedIn<Text>, edit tx: Tx, name: Name, draft: Draft) -
     where name = {name} returning name, version
     """)
   if updated is some(saved) { return saved }
-  if exists(edit tx, name) { fail not_yours() }
+  if find(edit tx, name) is not none { fail not_yours() }
+  if row.required(tx.one<Int>("select count(*) from {own}")) >= max_sequences_each {
+    fail error.conflict("A marketer can have {max_sequences_each} sequences.", "too_many_sequences")
+  }
 
   row.required(
     tx.execute_one<Saved>(
@@ -46,8 +86,22 @@ fn explain(flaw: Flaw) -> error.Error {
   }
 }
 
-fn exists(edit tx: Tx, name: Str) -> Bool {
-  tx.one<Text>("select name from {access.all_sequences()} where name = {name}") is not none
+fn remove(marketer: SignedIn<Text>, edit tx: Tx, name: Name) {
+  stored = error.found(find(edit tx, name))
+  if "{stored.owner_id}" != marketer.id { fail not_yours() }
+  if find_launch(edit tx, name) is not none {
+    fail error.conflict("A reviewer has to stop the sequence first.", code: "is_live")
+  }
+
+  tx.must_change("delete from {access.own_sequences(marketer)} where name = {name}")
+}
+
+pub fn find(edit tx: Tx, name: Str) -> Stored? {
+  tx.one<Stored>("select * from {access.all_sequences()} where name = {name}")
+}
+
+fn find_launch(edit tx: Tx, name: Str) -> Launched? {
+  tx.one<Launched>("select * from {access.launches()} where name = {name}")
 }
 
 fn not_yours() -> error.Error {
