@@ -1,4 +1,9 @@
-import ./build { arm, branch, burst, email, handoff, sequence }
+import random
+import ./build { arm, branch, burst, email, handoff, pause, sequence }
+import ./model { World }
+import ./safety
+import ./steps { Condition, Step }
+import ./warnings { Problem }
 
 test "a review covers only the sequences that share a journey with the draft" {
   fork = branch("b", [arm(:opened, "x"), arm(:otherwise, "y")])
@@ -23,3 +28,92 @@ test "the stamp changes with the draft's steps, the cap and the journey" {
   ]
   expect Set.of(stamps).size == 4
 }
+
+// ## Against the model
+// A few small sequences, so that they often hand to each other and share offers.
+
+const names: List<Text> = ["a", "b", "c", "d"]
+const waits: List<Int> = [0, 12, 24, 84, 100, 167, 168]
+
+fn pick<T: Copy + Owned>(edit rng: random.Rng, choices: [T]) -> T {
+  choices[rng.below(choices.size)]
+}
+
+// Each step leads to the next, so all can be reached. An arm or the last step may go anywhere.
+fn random_sequence(edit rng: random.Rng, name: Text) -> Sequence {
+  size = 1 + rng.below(5)
+  var made = List<Step>()
+  for at in 0..size {
+    (id, is_last) = ("s{at}", at == size - 1)
+    anywhere: Text? = if rng.below(3) == 0 { none } else { "s{rng.below(size)}" }
+    next: Text? = if is_last { anywhere } else { "s{at + 1}" }
+    offer: Text? = if rng.below(2) == 0 { none } else { "offer {rng.below(3)}" }
+    when: Condition = if rng.below(3) == 0 { :unsubscribed } else { :opened }
+    made.push(match rng.below(if is_last { 12 } else { 5 }) {
+      0 | 1 => email(id, next, offer)
+      2 | 3 => pause(id, pick(edit rng, waits), next)
+      4 => branch(id, [arm(when, anywhere), arm(:otherwise, next)])
+      else => handoff(id, pick(edit rng, names))
+    })
+  }
+
+  sequence(name, made)
+}
+
+// Tries a run of launches, as the server would, and returns the problems that came up.
+fn launch_at_random(seed: u64) -> Set<Problem> {
+  var rng = random.new(seed), live = List<Sequence>(), seen = Set<Problem>()
+  cap = 1 + rng.below(8)
+  for _ in 0..12 {
+    name = pick(edit rng, names)
+    proposed = [random_sequence(edit rng, name)] + live.filter(other => other.name != name)
+    report = of(proposed, cap).report.value
+    expect_as_in_model(report, World { sequences: proposed }, cap)
+    expect (safety.clear(proposed, cap) is not none) == report.can_launch
+    seen.extend(report.warnings.map(warning => warning.problem))
+    if report.can_launch { live = proposed }
+
+    // Stopping a sequence is never checked, so it mustn't be able to do harm.
+    if rng.below(8) == 0 {
+      live.retain(other => other.name != name)
+      expect World { sequences: live }.is_safe(cap)
+    }
+  }
+
+  seen
+}
+
+fn expect_as_in_model(report: Report, world: World, cap: Int) {
+  for warning in report.warnings { world.replay(warning, cap) }
+
+  problems = Set.of(report.warnings.map(warning => warning.problem))
+  expect report.can_launch == world.is_safe(cap)
+  expect problems.has(:loop_without_wait) == world.has_loop_without_wait()
+  expect problems.has(:email_after_unsubscribe) == world.mails_after_unsubscribe()
+
+  repeats = report.warnings.filter(warning => warning.problem == :repeated_offer)
+  offers = repeats.filter_map(warning => warning.days[0].steps[0].place.value.offer)
+  expect offers.sorted() == world.repeated_offers().keys().sorted()
+  if world.has_loop_without_wait() { return }
+
+  expect problems.has(:endless_loop) == world.draft_leads_to_loop()
+  expect problems.has(:over_cap) == (world.most_in_a_week() > cap)
+
+  connected = world.sequences.filter(one => {
+    one.name == report.name or report.connected.any(other => other.name == one.name)
+  })
+
+  expect report.most_in_a_week == World { sequences: connected }.most_in_a_week()
+  for warning in report.warnings {
+    if warning.problem == :over_cap { expect warning.emails == world.most_in_a_week() }
+  }
+}
+
+test "reviews agree with the model, and every kind of problem comes up" {
+  set_time_limit(120s)
+  var seen = Set<Problem>()
+  for seed in 0..200 { seen.add_all(launch_at_random(u64(seed))) }
+  expect seen == Set.of(Problem.all)
+}
+
+test "reviews agree with the model for any seed" (seed: u64) { _ = launch_at_random(seed) }
