@@ -22,8 +22,13 @@ fn add_routes(edit router: http.Router<Text>) {
 
   accounts.add_routes(edit router)
   sequences.add_routes(edit router)
-  launches.add_routes(edit router)
-  policy.add_routes(edit router)
+
+  // These read all that's live, and a write has to check it inside its own transaction.
+  router.with(http.Options { cpu: 20s }, group => {
+    launches.add_routes(edit group)
+    policy.add_routes(edit group)
+  })
+
   router.health("/healthz", () => true)
 }
 
