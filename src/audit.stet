@@ -34,7 +34,8 @@ pub fn run_week_only(joined: Journeys, cap: Int) -> Audit {
 type Search {
   joined: read Journeys,
   links: Graph,
-  is_after: List<Bool>,  // whether the first sequence can lead to each node, or has it
+  is_after: List<Bool>,   // whether the first sequence can lead to each node, or has it
+  came_from: List<Int?>,  // each node's predecessor on a shortest way from node 0
   found: List<Warning> = [],
   steps_shown: Int = 0,
 }
@@ -42,7 +43,19 @@ type Search {
 fn Search.new(joined: Journeys) -> Search {
   links = joined.network.graph()
   is_after = links.descendants(joined.only_start())
-  Search { joined, links, is_after }
+  Search { joined, came_from: shortest_ways(links), links, is_after }
+}
+
+// One search serves all the lead-ins, of which there may be thousands.
+fn shortest_ways(links: Graph) -> List<Int?> {
+  var came_from = List<Int?>.filled(links.node_count, none)
+  for from in links.reachable([0]) {
+    for to in links.successors(from) {
+      if to != 0 and came_from[to] is none { came_from[to] = Int(from) }
+    }
+  }
+
+  came_from
 }
 
 fn Search.report(edit self, problem: Problem, route: [Int]) {
@@ -54,7 +67,17 @@ fn Search.report(edit self, problem: Problem, route: [Int]) {
 
 // The shortest way there from the start of the first sequence, or else from the start of its own.
 fn Search.lead_in_to(self, goal: Int) -> List<Int> {
-  start = if @is_after[goal] { 0 } else { @joined.start_of(@joined.places[goal].sequence) }
+  if @is_after[goal] {
+    var way_back = List<Int>(), at = goal
+    while @came_from[at] is some(previous) {
+      way_back.push(previous)
+      at = previous
+    }
+
+    return way_back.reversed()
+  }
+
+  start = @joined.start_of(@joined.places[goal].sequence)
   if start == goal { return [] }
   without_last(
     @links.shortest_path(start, at => at == goal) else panic("every step can be reached")
@@ -108,6 +131,7 @@ fn Search.report_endless_loops(edit self) {
 // back to its first.
 fn Search.laps(self, moves: Graph) -> List<List<Int>> {
   tangles = moves.cycles()
+  inner = moves.filter_edges((from, edge) => tangles[from] == tangles[edge.target])
   var looping = List<Int>()
   for at, tangle in tangles {
     if tangle is not none and @is_after[at] { looping.push(at) }
@@ -120,7 +144,7 @@ fn Search.laps(self, moves: Graph) -> List<List<Int>> {
     is_handoff = @joined.places[start].action == :handoff
     if shown.has(start) or (not is_handoff and tangles_shown.has(tangles[start])) { continue }
 
-    lap = without_last(moves.shortest_path(start, at => at == start) else panic("it's on a cycle"))
+    lap = without_last(inner.shortest_path(start, at => at == start) else panic("it's on a cycle"))
     size += lap.size
     if size > max_steps_shown { fail TooTangled {} }
     shown.extend(lap)
