@@ -3,6 +3,7 @@ import json
 import keys { FakeKeys }
 import sql
 import tasks
+import server/access_test { Customer }
 import server/db { Schema }
 import server/scenarios { Reply, TestClient, anonymous, as_user, kill, start }
 import server/test_db
@@ -321,4 +322,45 @@ test "a marketer at the quota can still edit, but can't add a sequence" {
     expect save_json(reviewer(), "more", hello).text_at("code") == "too_many_sequences"
     expect save_json(reviewer(), "last", goodbye).status() == 200
   })
+}
+
+test "with nothing live, any cap can be set, and a cap of 0 lets no email launch" {
+  with_server(() => {
+    expect set_cap(0).status() == 200
+    _ = save_json(add_marketer("ann"), "a", hello)
+    expect launch("a") == "refused"
+  })
+}
+
+fn set_up_marketer(name: Str) -> Customer {
+  marketer = add_marketer(name)
+  (launched, drafted) = ("{name.lower_ascii()}-live", "{name.lower_ascii()}-draft")
+  for sequence in [launched, drafted] {
+    expect save_json(marketer, sequence, hello).status() == 200
+  }
+
+  expect launch(launched) == "live"
+  expect save(marketer, drafted, burst(2)).status() == 200
+  expect save(add_marketer("{name}-colleague"), "{drafted}-too", burst(2)).status() == 200
+  _ = marketer.get("/sequences?after={marketer.get("/sequences?limit=1").text_at("next")}")
+
+  others: Sql =
+    "select * from sequence where owner_id <> (select id from account where name = {name})"
+  Customer {
+    people: [marketer],
+    staff: [reviewer()],
+    staff_only: ["/accounts/*", "/sequences/:name/launch", "PUT /policy"],
+    never_changes: [
+      ([marketer], "select * from launch"),
+      ([marketer], "select * from policy"),
+      ([marketer], "select id, name, role, token_hash::text from account"),
+      ([marketer], others),
+    ],
+  }
+}
+
+// This finds each route by itself, including any that's added later.
+test "no route lets a marketer change what's live, the cap, or another's draft" {
+  set_time_limit(5m)
+  access_test.run(with_server, set_up_marketer, [:shared("/*")], read_rows: test_db.rows)
 }
