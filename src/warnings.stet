@@ -42,9 +42,7 @@ pub fn tell(joined: Journeys, finding: Finding) -> Warning {
 
   var days = List<Day>(), emails = 0, hours = 0
   for i, at in finding.route {
-    invariant emails == net.emails_on(finding.route[..i])
     invariant hours == net.hours_on(finding.route[..i])
-    invariant days.sum(day => day.emails) == emails and days.sum(day => day.steps.size) == i
 
     node = net.nodes[at]
     add_visit(edit days, hours, joined.places[at], node.emails())

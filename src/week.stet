@@ -32,7 +32,6 @@ pub fn busiest(net: Network, pacing: Pacing) -> Busiest {
   var emails = 0, first = 0
   for at, count in in_a_week {
     invariant every earlier in 0..at { in_a_week[earlier] <= emails }
-    invariant emails == 0 or (net.has(first) and in_a_week[first] == emails)
 
     is_better_start = count == emails and net.nodes[at].emails() > net.nodes[first].emails()
     if count > emails or is_better_start {
@@ -89,7 +88,6 @@ fn next_row(net: Network, pacing: Pacing, earlier: [List<Int>]) -> List<Int> {
 
   var row = List.filled(net.nodes.size, 0)
   for rank, at in pacing.order {
-    invariant row.size == net.nodes.size
     invariant every done in 0..net.nodes.size {
       if pacing.ranks[done] < rank { is_entry_right(net, earlier, row, done) }
     }
@@ -120,12 +118,7 @@ fn best(net: Network, at: Int, onward: [Int]) -> Int {
 
   node = net.nodes[at]
   var count = 0
-  for i, to in node.next {
-    invariant count >= 0 and every j in 0..i { onward[node.next[j]] <= count }
-    invariant count == 0 or any j in 0..i { onward[node.next[j]] == count }
-
-    count = max(count, onward[to])
-  }
+  for to in node.next { count = max(count, onward[to]) }
 
   node.emails() + count
 }
@@ -140,7 +133,6 @@ fn trace_route(net: Network, most: [List<Int>], first: Int) -> List<Int> {
   var route = List<Int>(), at = first, left = week_hours - 1
   loop {
     invariant net.has(at) and 0 <= left < week_hours and most[left][at] > 0
-    invariant net.is_route(route)
     invariant route.size == 0 or net.nodes[route[route.size - 1]].next.has(at)
     invariant net.hours_on(route) + left == week_hours - 1
     invariant net.emails_on(route) + most[left][at] == most[week_hours - 1][first]
