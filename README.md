@@ -21,7 +21,7 @@ signs in the first reviewer.
 
     api PUT /sequences/welcome '{"steps": [
       {"type": "email", "id": "hello", "subject": "Welcome", "offer": "SAVE20", "next": "pause"},
-      {"type": "wait", "id": "pause", "hours": 24, "next": "check"},
+      {"type": "wait", "id": "pause", "hours": 12, "next": "check"},
       {"type": "branch", "id": "check", "arms": [{"when": "unsubscribed"}, {"when": "clicked", "next": "go"}]},
       {"type": "handoff", "id": "go", "sequence": "tips"}]}'
     api POST /sequences/welcome/launch "{\"stamp\": \"$(stamp welcome)\"}"
