@@ -49,6 +49,8 @@ fn Search.new(joined: Journeys) -> Search {
 // One search serves all the lead-ins, of which there may be thousands.
 fn shortest_ways(links: Graph) -> List<Int?> {
   var came_from = List<Int?>.filled(links.node_count, none)
+
+  // allow(slow-guard): it checks one start.
   for from in links.reachable([0]) {
     for to in links.successors(from) {
       if to != 0 and came_from[to] is none { came_from[to] = Int(from) }

@@ -54,6 +54,7 @@ fn Finder.repeat_from(self, firsts: [Int], emails: Set<Int>) -> List<Int>? {
 
   if following.is_empty() { return none }
 
+  // allow(slow-guard): checking the starts costs less than the search.
   second = Int(try @forward.reachable(following).first_where(at => emails.has(Int(at))))
   is_first = Set.of(firsts)
   way_back = @backward.shortest_path(second, at => is_first.has(at))
