@@ -80,11 +80,18 @@ pub fn World.has_loop_without_wait(self) -> Bool {
   @spots().any(spot => @after(spot, false).has(spot))
 }
 
-pub fn World.mails_after_unsubscribe(self) -> Bool {
-  @spots().any(spot => @moves(spot).any(move => {
-    move.is_unsubscribe and @onward(move.to).any(later => @is_email(later))
-  }))
+// A branch is listed once for each of its unsubscribe arms that leads to an email.
+pub fn World.leaks(self) -> List<Spot> {
+  @spots().flat_map(spot => {
+    leaking = @moves(spot).filter(move => {
+      move.is_unsubscribe and @onward(move.to).any(later => @is_email(later))
+    })
+
+    leaking.map(_ => spot)
+  })
 }
+
+pub fn World.mails_after_unsubscribe(self) -> Bool { not @leaks().is_empty() }
 
 // Sends a prospect down every route from every step, and counts their inbox until the week is up.
 pub fn World.most_in_a_week(self) -> Int {
@@ -103,8 +110,33 @@ pub fn World.is_safe(self, cap: Int) -> Bool {
   not @has_loop_without_wait() and not @mails_after_unsubscribe() and @most_in_a_week() <= cap
 }
 
-pub fn World.draft_leads_to_loop(self) -> Bool {
-  @onward(start_of(@sequences[0])).any(spot => @after(spot).has(spot))
+// For each step on a loop that the draft can lead to, all the steps that share a loop with it.
+pub fn World.tangles(self, may_wait: Bool) -> List<List<Spot>> {
+  @onward(start_of(@sequences[0]))
+    .map(spot => @after(spot, may_wait).keys().filter(other => @after(other, may_wait).has(spot)))
+    .filter(tangle => not tangle.is_empty())
+}
+
+pub fn World.is_handoff(self, spot: Spot) -> Bool { @step_at(spot) is :handoff(_) }
+
+// The other sequences that can lead to the draft, or that it can lead to.
+pub fn World.connected(self) -> List<Sequence> {
+  start = start_of(@sequences[0])
+  @sequences[1..].filter(other => {
+    @after(start).has(start_of(other)) or @after(start_of(other)).has(start)
+  })
+}
+
+// The sequences that these hand prospects to, but that aren't in this world.
+pub fn World.missing_targets(self, sources: [Sequence]) -> Set<Text> {
+  var missing = Set<Text>()
+  for source in sources {
+    for step in source.steps {
+      if step is :handoff(it) and @start(it.sequence) is none { missing.add(it.sequence) }
+    }
+  }
+
+  missing
 }
 
 // Those that a prospect who passes through the draft can get again, in it or after it.
@@ -116,6 +148,12 @@ pub fn World.repeated_offers(self) -> Set<Text> {
     is_on_the_way = onward.has(first) or @after(first).has(start)
     is_repeated = @after(first).any(second => onward.has(second) and @offer(second) == offer)
     if is_on_the_way and is_repeated { offer } else { none }
+  }))
+}
+
+pub fn spots_shown(warning: Warning) -> List<Spot> {
+  warning.days.flat_map(day => day.steps.map(visit => {
+    Spot { sequence: visit.place.value.sequence, step: visit.place.value.step }
   }))
 }
 

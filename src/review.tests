@@ -1,8 +1,8 @@
 import random
 import ./build { arm, branch, burst, email, handoff, pause, sequence }
-import ./model { World }
+import ./model { Spot, World, spots_shown }
 import ./safety
-import ./steps { Condition, Step }
+import ./steps { Arm, Condition, Step }
 import ./warnings { Problem }
 
 test "a review covers only the sequences that share a journey with the draft" {
@@ -39,25 +39,37 @@ fn pick<T: Copy + Owned>(edit rng: random.Rng, choices: [T]) -> T {
   choices[rng.below(choices.size)]
 }
 
-// Each step leads to the next, so all can be reached. An arm or the last step may go anywhere.
+// Each step leads to the next, so all can be reached. An arm or the last step may go anywhere, and
+// a branch may have more arms that lead to handoffs.
 fn random_sequence(edit rng: random.Rng, name: Text) -> Sequence {
   size = 1 + rng.below(5)
-  var made = List<Step>()
+  var made = List<Step>(), exits = List<Step>()
   for at in 0..size {
     (id, is_last) = ("s{at}", at == size - 1)
     anywhere: Text? = if rng.below(3) == 0 { none } else { "s{rng.below(size)}" }
     next: Text? = if is_last { anywhere } else { "s{at + 1}" }
     offer: Text? = if rng.below(2) == 0 { none } else { "offer {rng.below(3)}" }
-    when: Condition = if rng.below(3) == 0 { :unsubscribed } else { :opened }
     made.push(match rng.below(if is_last { 12 } else { 5 }) {
       0 | 1 => email(id, next, offer)
       2 | 3 => pause(id, pick(edit rng, waits), next)
-      4 => branch(id, [arm(when, anywhere), arm(:otherwise, next)])
+      4 => {
+        var arms: List<Arm> = [arm(random_condition(edit rng), anywhere), arm(:otherwise, next)]
+        for _ in 0..rng.below(3) {
+          arms.push(arm(random_condition(edit rng), "x{exits.size}"))
+          exits.push(handoff("x{exits.size}", pick(edit rng, names)))
+        }
+
+        branch(id, arms)
+      }
       else => handoff(id, pick(edit rng, names))
     })
   }
 
-  sequence(name, made)
+  Sequence { name, version: 1 + rng.below(9), steps: made + exits }
+}
+
+fn random_condition(edit rng: random.Rng) -> Condition {
+  if rng.below(3) == 0 { :unsubscribed } else { :opened }
 }
 
 // Tries a run of launches, as the server would, and returns the problems that came up.
@@ -94,19 +106,44 @@ fn expect_as_in_model(report: Report, world: World, cap: Int) {
   repeats = report.warnings.filter(warning => warning.problem == :repeated_offer)
   offers = repeats.filter_map(warning => warning.days[0].steps[0].place.value.offer)
   expect offers.sorted() == world.repeated_offers().keys().sorted()
-  if world.has_loop_without_wait() { return }
 
-  expect problems.has(:endless_loop) == world.draft_leads_to_loop()
-  expect problems.has(:over_cap) == (world.most_in_a_week() > cap)
+  leaks = routes_of(report, [:email_after_unsubscribe]).map(route => route[0])
+  expect in_order(leaks) == in_order(world.leaks())
 
-  connected = world.sequences.filter(one => {
-    one.name == report.name or report.connected.any(other => other.name == one.name)
-  })
+  expect_laps(routes_of(report, [:loop_without_wait]), world, may_wait: false)
+  expect_laps(routes_of(report, [:loop_without_wait, :endless_loop]), world, may_wait: true)
 
-  expect report.most_in_a_week == World { sequences: connected }.most_in_a_week()
-  for warning in report.warnings {
-    if warning.problem == :over_cap { expect warning.emails == world.most_in_a_week() }
+  covered = [world.sequences[0]] + world.connected()
+  expect report.connected
+    == world.connected().map(other => Connected { name: other.name, version: other.version })
+  expect report.dormant_handoffs.sorted() == world.missing_targets(covered).keys().sorted()
+
+  floods = report.warnings.filter(warning => warning.problem == :over_cap)
+  if world.has_loop_without_wait() {
+    expect report.most_in_a_week is none and floods.is_empty()
+    return
   }
+
+  most = world.most_in_a_week()
+  expect floods.map(warning => warning.emails) == if most > cap { [most] } else { List<Int>() }
+  expect report.most_in_a_week == World { sequences: covered }.most_in_a_week()
+}
+
+fn routes_of(report: Report, problems: [Problem]) -> List<List<Spot>> {
+  report.warnings.filter(warning => problems.has(warning.problem)).map(spots_shown)
+}
+
+fn in_order(spots: [Spot]) -> List<Text> { spots.map(it => "{it.sequence}.{it.step}").sorted() }
+
+// Every tangle of loops is shown, with each of its handoffs, and no other loop is.
+fn expect_laps(laps: [List<Spot>], world: World, may_wait: Bool) {
+  (shown, tangles) = (Set.of(laps.flat_map(lap => lap)), world.tangles(may_wait))
+  for tangle in tangles {
+    expect tangle.any(spot => shown.has(spot))
+    expect tangle.all(spot => shown.has(spot) or not world.is_handoff(spot))
+  }
+
+  expect shown.all(spot => tangles.any(tangle => tangle.has(spot)))
 }
 
 test "reviews agree with the model, and every kind of problem comes up" {
