@@ -79,7 +79,7 @@ fn Search.lead_in_to(self, goal: Int) -> List<Int> {
     return way_back.reversed()
   }
 
-  start = @joined.start_of(@joined.places[goal].sequence)
+  start = @joined.start_of(@joined.spots[goal].sequence.name)
   if start == goal { return [] }
   without_last(
     @links.shortest_path(start, at => at == goal) else panic("every step can be reached")
@@ -139,11 +139,11 @@ fn Search.laps(self, moves: Graph) -> List<List<Int>> {
     if tangle is not none and @is_after[at] { looping.push(at) }
   }
 
-  looping.sort_by(at => @joined.places[at].action != :handoff)
+  looping.sort_by(at => @joined.spots[at].step is not :handoff(_))
 
   var laps = List<List<Int>>(), shown = Set<Int>(), tangles_shown = Set<Int?>(), size = 0
   for start in looping {
-    is_handoff = @joined.places[start].action == :handoff
+    is_handoff = @joined.spots[start].step is :handoff(_)
     if shown.has(start) or (not is_handoff and tangles_shown.has(tangles[start])) { continue }
 
     lap = without_last(inner.shortest_path(start, at => at == start) else panic("it's on a cycle"))

@@ -1,5 +1,6 @@
 import ./build { arm, branch, burst, email, handoff, pause, sequence }
-import ./journeys { Place, Sequence }
+import ./journeys { Place }
+import ./routes { Sequence }
 
 fn path(places: [Place]) -> Text {
   places.map(place => "{place.sequence}.{place.step}").join(" ")

@@ -1,5 +1,5 @@
 // Short ways for tests to write steps.
-import ./journeys { Sequence }
+import ./routes { Sequence }
 import ./steps { Arm, Branch, Condition, Email, Handoff, Step, Wait }
 
 pub fn sequence(name: Text, all: [Step]) -> Sequence {

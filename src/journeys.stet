@@ -1,14 +1,12 @@
 // Joins sequences into one network by their handoffs, and remembers which step each node came from.
 import json { Json }
 import ./network { Kind, Network, Node }
-import ./steps { Condition, Step, Steps }
-
-// Its steps have no flaw, since a draft with one is never saved.
-pub data Sequence { name: Text, version: Int, steps: Steps }
+import ./routes { Sequence, Spot }
+import ./steps { Condition, Step }
 
 pub type Action = email | wait | branch | arm | handoff
 
-// A node, in a marketer's words. A branch is one node, and each of its arms is another.
+// A spot, as a warning shows it.
 pub data Place is Json {
   sequence: Text,
   step: Text,
@@ -21,81 +19,166 @@ pub data Place is Json {
   to: Text? = none,
 }
 
-// `places` has one for each node. The first sequence begins at node 0.
-pub data Journeys { network: Network, places: List<Place>, starts: Map<Text, Int> }
+// The network has a node for each spot, at the same position. The first sequence begins at node 0.
+pub type Journeys {
+  pub readonly sequences: [Sequence],
+  pub readonly spots: List<Spot>,
+  pub readonly network: Network,
+  numbers: Map<Address, List<Int>>,
+}
+  claim lists_every_spot(@spots, @sequences)
+  claim mirrors(@network, @spots)
+
+pub spec fn lists_every_spot(spots: [Spot], sequences: [Sequence]) -> Bool {
+  every spot: Spot { spots.has(spot) == spot.is_in(sequences) }
+}
+
+// Each node does what its spot does, and leads just where that does.
+pub spec fn mirrors(net: Network, spots: [Spot]) -> Bool {
+  net.nodes.size == spots.size
+    and every at, spot in spots { is_node_for(net.nodes[at], spot, spots) }
+}
+
+spec fn is_node_for(node: Node, spot: Spot, spots: [Spot]) -> Bool {
+  (node.kind is :email) == spot.is_email()
+    and (node.kind is :unsubscribe) == spot.is_unsubscribe()
+    and node.hours() == spot.hours()
+    and every at, to in spots { node.next.has(at) == spot.leads_to(to) }
+}
 
 // A handoff to a sequence that isn't among these ends its route.
 pub fn join(sequences: [Sequence]) -> Journeys {
-  var starts = Map<Text, Int>(), size = 0
-  for sequence in sequences {
-    starts[sequence.name] = size
-    size += steps.total_size(sequence.steps)
-  }
+  claim result.sequences == sequences
 
-  var nodes = List<Node>(), places = List<Place>()
-  for sequence in sequences {
-    numbers = number_steps(sequence.steps, nodes.size)
-    for step in sequence.steps {
-      nodes.append(nodes_of(step, numbers, starts))
-      places.append(places_of(step, sequence.name))
-    }
-  }
-
-  Journeys { network: Network { nodes }, places, starts }
+  spots = spots_of(sequences)
+  numbers = number_by_address(spots)
+  nodes = spots.map(spot => Node { kind: kind_of(spot), next: numbers_after(spot, numbers) })
+  Journeys { sequences, spots, network: Network { nodes }, numbers }
 }
 
-// The number of each step's node, by the step's id.
-fn number_steps(all: [Step], first: Int) -> Map<Text, Int> {
-  var numbers = Map<Text, Int>(), next = first
-  for step in all {
-    numbers[step.id()] = next
-    next += step.size()
+fn spots_of(sequences: [Sequence]) -> List<Spot> {
+  claim lists_every_spot(result, sequences)
+
+  var spots = List<Spot>()
+  for at, sequence in sequences {
+    invariant lists_every_spot(spots, sequences[..at])
+
+    spots.append(spots_of_sequence(sequence))
+  }
+
+  spots
+}
+
+fn spots_of_sequence(sequence: Sequence) -> List<Spot> {
+  claim every spot: Spot {
+    result.has(spot)
+      == (spot.sequence == sequence and sequence.steps.has(spot.step) and spot.has_own_arm())
+  }
+
+  var spots = List<Spot>()
+  for at, step in sequence.steps {
+    invariant every spot: Spot {
+      spots.has(spot)
+        == (spot.sequence == sequence
+          and sequence.steps[..at].has(spot.step)
+          and spot.has_own_arm())
+    }
+
+    spots.append(spots_of_step(sequence, step))
+  }
+
+  spots
+}
+
+fn spots_of_step(sequence: Sequence, step: Step) -> List<Spot> {
+  claim every spot: Spot {
+    result.has(spot) == (spot.sequence == sequence and spot.step == step and spot.has_own_arm())
+  }
+
+  var spots: List<Spot> = [Spot { sequence, step, arm: none }]
+  if step is :branch(branch) {
+    spots.append(branch.arms.map(arm => Spot { sequence, step, arm }))
+  }
+
+  spots
+}
+
+// How one spot names those that follow it.
+type Address = start(sequence: Str) | step(sequence: Str, id: Str) | arms(sequence: Str, id: Str)
+
+spec fn is_at(spot: Spot, address: Address) -> Bool {
+  match address {
+    :start(name) => spot.sequence.name == name and spot.is_start()
+    :step(name, id) => spot.sequence.name == name and spot.step.id() == id and spot.arm is none
+    :arms(name, id) => spot.sequence.name == name and spot.step.id() == id and spot.arm is not none
+  }
+}
+
+spec fn lists_by_address(numbers: Map<Address, List<Int>>, spots: [Spot]) -> Bool {
+  every address: Address {
+    every at: Int {
+      (numbers.get(address) is some(found) and found.has(at))
+        == (0 <= at < spots.size and is_at(spots[at], address))
+    }
+  }
+}
+
+fn number_by_address(spots: [Spot]) -> Map<Address, List<Int>> {
+  claim lists_by_address(result, spots)
+
+  var numbers = Map<Address, List<Int>>()
+  for at, spot in spots {
+    invariant lists_by_address(numbers, spots[..at])
+
+    (name, id) = (spot.sequence.name[..], spot.step.id())
+    if spot.arm is not none {
+      numbers.get_or_insert(:arms(name, id), []).push(at)
+    } else {
+      numbers.get_or_insert(:step(name, id), []).push(at)
+      if id == spot.sequence.steps[0].id() { numbers.get_or_insert(:start(name), []).push(at) }
+    }
   }
 
   numbers
 }
 
-fn nodes_of(step: Step, numbers: Map<Text, Int>, starts: Map<Text, Int>) -> List<Node> {
-  match step {
-    :email(email) => [node_before(email.next, :email, numbers)]
-    :wait(wait) => [node_before(wait.next, :wait(wait.hours), numbers)]
-    :handoff(handoff) => {
-      next: List<Int> = if starts.get(handoff.sequence) is some(start) { [start] } else { [] }
-      [Node { kind: :other, next }]
-    }
-    :branch(branch) => {
-      first_arm = number_of(branch.id, numbers) + 1
-      fork = Node { kind: :other, next: List.filled_by(branch.arms.size, i => first_arm + i) }
-      [fork] + branch.arms.map(arm => {
-        node_before(
-          arm.next,
-          if arm.when == :unsubscribed { :unsubscribe } else { :other },
-          numbers,
-        )
-      })
-    }
+fn kind_of(spot: Spot) -> Kind {
+  match spot.step {
+    :email(_) => :email
+    :wait(wait) => :wait(wait.hours)
+    :branch(_) | :handoff(_) => if spot.arm?.when == :unsubscribed { :unsubscribe } else { :other }
   }
 }
 
-fn node_before(next: Str?, kind: Kind, numbers: Map<Text, Int>) -> Node {
-  Node { kind, next: if next is some(id) { [number_of(id, numbers)] } else { [] } }
+fn address_after(spot: Spot) -> Address? {
+  name = spot.sequence.name[..]
+  if spot.arm is some(arm) { return :step(name, try arm.next) }
+  match spot.step {
+    :email(email) => :step(name, try email.next)
+    :wait(wait) => :step(name, try wait.next)
+    :branch(branch) => :arms(name, branch.id)
+    :handoff(handoff) => :start(handoff.sequence)
+  }
 }
 
-fn number_of(id: Str, numbers: Map<Text, Int>) -> Int {
-  numbers.get(id) else panic("a saved sequence has every step that it names")
+fn numbers_after(spot: Spot, numbers: Map<Address, List<Int>>) -> List<Int> {
+  address = address_after(spot) else return []
+  if numbers.get(address) is some(found) { return found }
+  if address is not :start(_) { panic("a saved sequence has every step that it names") }
+  []
 }
 
-fn places_of(step: Step, sequence: Str) -> List<Place> {
-  place = Place { sequence, step: step.id(), action: :branch }
-  match step {
-    :email(email) => [Place { ..place, action: :email, subject: email.subject, offer: email.offer }]
-    :wait(wait) => [Place { ..place, action: :wait, hours: wait.hours }]
-    :handoff(handoff) => [Place { ..place, action: :handoff, to: handoff.sequence }]
-    :branch(branch) => {
-      arms =
-        branch.arms.map(arm => Place { ..copy place, action: :arm, when: arm.when, note: arm.note })
-      [place] + arms
-    }
+pub fn place_of(spot: Spot) -> Place {
+  place = Place { sequence: spot.sequence.name, step: spot.step.id(), action: :branch }
+  if spot.arm is some(arm) {
+    return Place { ..place, action: :arm, when: arm.when, note: arm.note }
+  }
+
+  match spot.step {
+    :email(email) => Place { ..place, action: :email, subject: email.subject, offer: email.offer }
+    :wait(wait) => Place { ..place, action: :wait, hours: wait.hours }
+    :handoff(handoff) => Place { ..place, action: :handoff, to: handoff.sequence }
+    :branch(_) => place
   }
 }
 
@@ -113,8 +196,8 @@ pub fn connected_to_first(sequences: [Sequence]) -> List<Sequence> {
 }
 
 // A flag for each node, which is only set where the first sequence begins.
-pub fn Journeys.only_start(self) -> List<Bool> { List.filled_by(@places.size, at => at == 0) }
+pub fn Journeys.only_start(self) -> List<Bool> { List.filled_by(@spots.size, at => at == 0) }
 
 pub fn Journeys.start_of(self, sequence: Str) -> Int {
-  @starts.get(sequence) else panic("only a sequence that was joined is looked up")
+  (@numbers.get(:start(sequence)) else panic("only a sequence that was joined is looked up"))[0]
 }

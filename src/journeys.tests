@@ -19,7 +19,10 @@ test "a handoff leads to its target's first step, and each arm of a branch has a
     Node { kind: :email, next: [6] },
     Node { kind: :other, next: [] },
   ]
-  expect joined.places.map(place => "{place.sequence}/{place.step}:{place.action}").join(" ")
+  expect joined.spots
+      .map(place_of)
+      .map(place => "{place.sequence}/{place.step}:{place.action}")
+      .join(" ")
     == "welcome/check:branch welcome/check:arm welcome/check:arm welcome/go:handoff "
       + "welcome/pause:wait trial/check:email trial/go:handoff"
 }

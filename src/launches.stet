@@ -5,7 +5,7 @@ import server/db { Tx }
 import server/http { SignedIn, Staff }
 import server/verbs { Verbs }
 import ./audit { TooTangled }
-import ./journeys { Sequence }
+import ./routes { Sequence }
 import ./live { Live }
 import ./review { Review }
 import ./safety

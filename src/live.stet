@@ -5,7 +5,7 @@ import server/db { Tx }
 import server/http { Staff }
 import server/row
 import ./access { Launched }
-import ./journeys { Sequence }
+import ./routes { Sequence }
 import ./safety { Cleared }
 
 pub data Live { sequences: List<Sequence>, cap: Int }

@@ -6,8 +6,10 @@ import ./journeys { Journeys }
 // The emails that make each offer. "SAVE20" and "save20 " are one offer.
 pub fn emails_by_offer(joined: Journeys) -> List<Set<Int>> {
   var emails = Map<Text, Set<Int>>()
-  for at, place in joined.places {
-    if place.offer is some(offer) { emails.get_or_insert(unicode.name_key(offer), Set()).add(at) }
+  for at, spot in joined.spots {
+    if spot.step is :email(email) and email.offer is some(offer) {
+      emails.get_or_insert(unicode.name_key(offer), Set()).add(at)
+    }
   }
 
   emails.values()
@@ -26,7 +28,7 @@ pub fn Finder.new(joined: Journeys) -> Finder {
   forward = joined.network.graph()
   Finder {
     backward: forward.reversed(),
-    is_own: joined.places.map(place => place.sequence == joined.places[0].sequence),
+    is_own: joined.spots.map(spot => spot.sequence.name == joined.sequences[0].name),
     is_after: forward.descendants(joined.only_start()),
     is_before: forward.ancestors(joined.only_start()),
     tangles: forward.cycles(),

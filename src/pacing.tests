@@ -1,5 +1,6 @@
 import ./build { arm, branch, email, handoff, pause, sequence }
-import ./journeys { Sequence }
+import ./routes { Sequence }
+import ./journeys
 
 fn is_paced(sequences: [Sequence]) -> Bool { find(journeys.join(sequences).network) is not none }
 

@@ -4,9 +4,10 @@ import format
 import json { Json }
 import sha256
 import ./audit
-import ./journeys { Sequence }
+import ./routes { Sequence }
 import ./steps { Steps }
 import ./warnings { Warning }
+import ./journeys
 
 // The stamp is a hash of the report. A launch quotes it, to show which report was read.
 pub data Review is Json { stamp: Text, report: format.Flat<Report> }
@@ -37,7 +38,7 @@ pub fn of(proposed: [Sequence], cap: Int) -> Review {
   found = audit.run(joined, cap)
 
   names = Set.of(proposed.map(sequence => copy sequence.name))
-  targets = Set.of(joined.places.filter_map(place => place.to))
+  targets = Set.of(connected.flat_map(sequence => steps.targets(sequence.steps)))
   report = Report {
     name: draft.name,
     version: draft.version,

@@ -1,10 +1,11 @@
 // The gate for whatever goes live. A launch or a change of the cap can only be saved with a
 // Cleared, and only `clear` makes one.
-import ./journeys { Sequence }
+import ./routes { Sequence }
 import ./network { Network }
 import ./pacing
 import ./unsubscribes
 import ./week
+import ./journeys
 
 // Sequences that may all be live together under this cap.
 pub type Cleared { pub readonly sequences: List<Sequence>, pub readonly cap: Int }

@@ -56,6 +56,11 @@ fn Step.next_ids(self) -> List<Name> {
   exits.filter_map(next => next)
 }
 
+// The sequences that these steps hand prospects to.
+pub fn targets(steps: [Step]) -> List<Text> {
+  steps.filter_map(step => if step is :handoff(handoff) { copy handoff.sequence } else { none })
+}
+
 // Each arm of a branch counts as a step too.
 pub fn Step.size(self) -> Int {
   if self is :branch(branch) { 1 + branch.arms.size } else { 1 }

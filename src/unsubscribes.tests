@@ -1,5 +1,6 @@
 import ./build { arm, branch, email, handoff, pause, sequence }
-import ./journeys { Sequence }
+import ./routes { Sequence }
+import ./journeys
 
 fn leaks_of(sequences: [Sequence]) -> List<Int> { leaks(journeys.join(sequences).network) }
 

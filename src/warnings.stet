@@ -45,7 +45,7 @@ pub fn tell(joined: Journeys, finding: Finding) -> Warning {
     invariant hours == net.hours_on(finding.route[..i])
 
     node = net.nodes[at]
-    add_visit(edit days, hours, joined.places[at], node.emails())
+    add_visit(edit days, hours, journeys.place_of(joined.spots[at]), node.emails())
     emails += node.emails()
     hours += node.hours()
   }
@@ -55,7 +55,7 @@ pub fn tell(joined: Journeys, finding: Finding) -> Warning {
     blocks_launch: finding.problem.blocks_launch,
     emails,
     hours,
-    lead_in: finding.lead_in.map(at => joined.places[at]),
+    lead_in: finding.lead_in.map(at => journeys.place_of(joined.spots[at])),
     days,
   }
 }

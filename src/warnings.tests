@@ -1,14 +1,20 @@
 import ./build { email, handoff, pause, sequence }
+import ./routes { Sequence }
 
-fn two_sequences() -> Journeys {
-  journeys.join([
+fn two_sequences() -> List<Sequence> {
+  [
     sequence("a", [email("e", "f"), email("f", "w"), pause("w", 49, "go"), handoff("go", "b")]),
     sequence("b", [email("g", offer: "10% off")]),
-  ])
+  ]
 }
 
 test "a route is told day by day, and the lead-in's emails aren't counted" {
-  told = tell(two_sequences(), Finding { problem: :over_cap, lead_in: [0], route: [1, 2, 3, 4] })
+  told = tell(journeys.join(two_sequences()), Finding {
+    problem: :over_cap,
+    lead_in: [0],
+    route: [1, 2, 3, 4],
+  })
+
   expect told.emails == 2 and told.hours == 49 and told.blocks_launch
   expect told.lead_in.map(place => place.step) == ["e"]
   expect told.days.map(day => (day.day, day.emails, day.steps.size)) == [(1, 1, 2), (3, 1, 2)]
@@ -17,7 +23,7 @@ test "a route is told day by day, and the lead-in's emails aren't counted" {
 }
 
 test "a route that skips a step, or names one that isn't there, can't be followed" {
-  net = two_sequences().network
+  net = journeys.join(two_sequences()).network
   expect can_follow(net, [2, 3, 4])
   expect not can_follow(net, [0, 2]) and not can_follow(net, [1, 0]) and not can_follow(net, [5])
 }

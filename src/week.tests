@@ -1,5 +1,6 @@
 import ./build { arm, branch, burst, email, handoff, pause, sequence }
-import ./journeys { Sequence }
+import ./routes { Sequence }
+import ./journeys
 
 fn busiest_of(sequences: [Sequence]) -> Busiest {
   net = journeys.join(sequences).network

@@ -1,0 +1,42 @@
+// What a route is, in terms of the steps and handoffs that marketers wrote. Claims are stated in
+// these terms, so nothing here depends on how sequences are joined or searched.
+import ./steps { Arm, Step, Steps }
+
+// Its steps have no flaw, since a draft with one is never saved.
+pub data Sequence { name: Text, version: Int, steps: Steps }
+
+// Where a prospect can be: at a step of a sequence, or on one of a branch's arms.
+pub data Spot { sequence: read Sequence, step: read Step, arm: read Arm? }
+
+pub spec fn Spot.is_in(self, sequences: [Sequence]) -> Bool {
+  sequences.has(@sequence) and @sequence.steps.has(@step) and @has_own_arm()
+}
+
+pub spec fn Spot.has_own_arm(self) -> Bool {
+  if @arm is some(arm) { @step is :branch(branch) and branch.arms.has(arm) }
+}
+
+pub spec fn Spot.leads_to(self, to: Spot) -> Bool {
+  if @arm is some(arm) { return to.is_step(@sequence.name, arm.next) }
+  match @step {
+    :email(email) => to.is_step(@sequence.name, email.next)
+    :wait(wait) => to.is_step(@sequence.name, wait.next)
+    :branch(branch) =>
+      to.arm is not none and to.sequence.name == @sequence.name and to.step.id() == branch.id
+    :handoff(handoff) => to.is_start() and to.sequence.name == handoff.sequence
+  }
+}
+
+spec fn Spot.is_step(self, sequence: Str, id: Str?) -> Bool {
+  @arm is none and @sequence.name == sequence and id == @step.id()
+}
+
+pub spec fn Spot.is_start(self) -> Bool { @arm is none and @step.id() == @sequence.steps[0].id() }
+
+pub spec fn Spot.is_email(self) -> Bool { @step is :email(_) }
+
+pub spec fn Spot.is_unsubscribe(self) -> Bool { @arm is some(arm) and arm.when == :unsubscribed }
+
+pub spec fn Spot.hours(self) -> Int {
+  if @step is :wait(wait) { wait.hours } else { 0 }
+}
