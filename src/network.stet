@@ -1,5 +1,5 @@
-// Sequences with their names taken away: numbered nodes, and the ways from each to the next. Every
-// rule about routes is stated in these terms.
+// Sequences with their names taken away: numbered nodes, and the ways from each to the next. The
+// searches work on these.
 import graph { Graph }
 import ./steps { Hours }
 
@@ -33,6 +33,14 @@ pub spec fn Network.has(self, at: Int) -> Bool { 0 <= at < @nodes.size }
 pub spec fn Network.is_route(self, route: [Int]) -> Bool {
   (every at in route { @has(at) })
     and every i in 1..route.size { @nodes[route[i - 1]].next.has(route[i]) }
+}
+
+pub spec fn Network.is_lap(self, route: [Int]) -> Bool {
+  route.last() is some(last) and @has(last) and @nodes[last].next.has(route[0])
+}
+
+pub spec fn Network.begins_unsubscribed(self, route: [Int]) -> Bool {
+  route.size > 0 and @has(route[0]) and @nodes[route[0]].kind is :unsubscribe
 }
 
 pub spec fn Network.is_email(self, at: Int) -> Bool { @has(at) and @nodes[at].kind is :email }

@@ -18,9 +18,7 @@ pub spec fn Pacing.fits(self, net: Network) -> Bool {
 
 pub spec fn every_loop_waits(net: Network) -> Bool {
   every route: [Int] {
-    if route.size > 1 and net.is_route(route) and route[0] == route[route.size - 1] {
-      net.hours_on(route[..route.size - 1]) > 0
-    }
+    if net.is_route(route) and net.is_lap(route) { net.hours_on(route) > 0 }
   }
 }
 
@@ -64,9 +62,7 @@ proof fn loops_wait(net: Network, pacing: Pacing) {
   claim every_loop_waits(net)
 
   prove every route: [Int] {
-    if route.size > 1 and net.is_route(route) and route[0] == route[route.size - 1] {
-      net.hours_on(route[..route.size - 1]) > 0
-    }
+    if net.is_route(route) and net.is_lap(route) { net.hours_on(route) > 0 }
   } by {
     rank_falls(net, pacing, route, route.size - 1)
   }

@@ -40,3 +40,44 @@ pub spec fn Spot.is_unsubscribe(self) -> Bool { @arm is some(arm) and arm.when =
 pub spec fn Spot.hours(self) -> Int {
   if @step is :wait(wait) { wait.hours } else { 0 }
 }
+
+// ## Routes
+// A route is the spots that a prospect passes, in order. It may begin and end anywhere, so any
+// stretch of a route is a route too.
+
+pub spec fn is_route(sequences: [Sequence], route: [Spot]) -> Bool {
+  (every spot in route { spot.is_in(sequences) })
+    and every i in 1..route.size { route[i - 1].leads_to(route[i]) }
+}
+
+pub spec fn emails_on(route: [Spot]) -> Int { route.count(spot => spot.is_email()) }
+
+pub spec fn hours_on(route: [Spot]) -> Int { route.sum(spot => spot.hours()) }
+
+// ## The rules
+// These are rules 1 to 3 of NOTES.md.
+
+pub spec fn floods(route: [Spot], cap: Int) -> Bool {
+  hours_on(route) < 7 * 24 and emails_on(route) > cap
+}
+
+// The route is one lap, so its last spot leads back to its first.
+pub spec fn is_lap(route: [Spot]) -> Bool {
+  route.size > 0 and route[route.size - 1].leads_to(route[0])
+}
+
+pub spec fn loops_at_once(route: [Spot]) -> Bool { is_lap(route) and hours_on(route) == 0 }
+
+pub spec fn mails_after_unsubscribe(route: [Spot]) -> Bool {
+  route.size > 0 and route[0].is_unsubscribe() and emails_on(route) > 0
+}
+
+pub spec fn does_harm(route: [Spot], cap: Int) -> Bool {
+  floods(route, cap) or loops_at_once(route) or mails_after_unsubscribe(route)
+}
+
+pub spec fn are_safe(sequences: [Sequence], cap: Int) -> Bool {
+  every route: [Spot] {
+    if is_route(sequences, route) { not does_harm(route, cap) }
+  }
+}

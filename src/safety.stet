@@ -1,15 +1,16 @@
 // The gate for whatever goes live. A launch or a change of the cap can only be saved with a
 // Cleared, and only `clear` makes one.
-import ./routes { Sequence }
+import ./routes { Sequence, Spot }
 import ./network { Network }
 import ./pacing
 import ./unsubscribes
 import ./week
-import ./journeys
+import ./journeys { Journeys }
+import ./mirror
 
 // Sequences that may all be live together under this cap.
 pub type Cleared { pub readonly sequences: List<Sequence>, pub readonly cap: Int }
-  claim is_safe(journeys.join(@sequences).network, @cap)
+  claim routes.are_safe(@sequences, @cap)
 
 pub spec fn is_safe(net: Network, cap: Int) -> Bool {
   week.stays_within(net, cap) and pacing.every_loop_waits(net) and unsubscribes.are_final(net)
@@ -18,36 +19,74 @@ pub spec fn is_safe(net: Network, cap: Int) -> Bool {
 pub fn clear(take sequences: List<Sequence>, cap: Int) -> Cleared? {
   claim if result is some(cleared) { cleared.sequences == old sequences and cleared.cap == cap }
 
-  net = journeys.join(sequences).network
+  joined = journeys.join(sequences)
+  net = joined.network
   paced = try pacing.find(net)
   if week.busiest(net, paced).emails > cap { return none }
   if not unsubscribes.leaks(net).is_empty() { return none }
+  proof network_decides(joined, cap)
   Cleared { sequences, cap }
+}
+
+// The network breaks a rule just when the written sequences do.
+pub proof fn network_decides(joined: Journeys, cap: Int) {
+  claim is_safe(joined.network, cap) == routes.are_safe(joined.sequences, cap)
+
+  prove every route: [Spot] {
+    if is_safe(joined.network, cap) and routes.is_route(joined.sequences, route) {
+      not routes.does_harm(route, cap)
+    }
+  } by {
+    mirror.moves_agree(joined, mirror.numbers_of(joined, route), route)
+    mirror.counts_agree(joined, mirror.numbers_of(joined, route), route)
+  }
+
+  net = joined.network
+  prove every numbers: [Int] {
+    if routes.are_safe(joined.sequences, cap) and net.is_route(numbers) {
+      (net.hours_on(numbers) >= 7 * 24 or net.emails_on(numbers) <= cap)
+        and (not net.is_lap(numbers) or net.hours_on(numbers) > 0)
+        and (not net.begins_unsubscribed(numbers) or net.emails_on(numbers) == 0)
+    }
+  } by {
+    mirror.moves_agree(joined, numbers, mirror.spots_at(joined, numbers))
+    mirror.counts_agree(joined, numbers, mirror.spots_at(joined, numbers))
+  }
 }
 
 // ## The harm, as a prospect would see it
 // These follow one prospect along a route of any length, and don't depend on how it was checked.
 
-// Of any emails that arrive less than seven days from first to last, there are at most `cap`.
-pub proof fn inbox_is_never_flooded(net: Network, cap: Int, route: [Int], first: Int, last: Int) {
-  require is_safe(net, cap), net.is_route(route)
-  require 0 <= first <= last < route.size, net.is_email(route[last])
-  require net.hours_on(route[..last]) - net.hours_on(route[..first]) < 7 * 24
-  claim net.emails_on(route[first..last + 1]) <= cap
+// Of any emails that arrive less than seven days from first to last, there are at most the cap.
+pub proof fn inbox_is_never_flooded(cleared: Cleared, route: [Spot], first: Int, last: Int) {
+  require routes.is_route(cleared.sequences, route)
+  require 0 <= first <= last < route.size, route[last].is_email()
+  require routes.hours_on(route[..last]) - routes.hours_on(route[..first]) < 7 * 24
+  claim routes.emails_on(route[first..last + 1]) <= cleared.cap
 
-  stretch_is_safe(net, cap, route[first..last + 1])
+  stretch_is_harmless(cleared, route, first, last + 1)
 }
 
-pub proof fn leaving_is_final(net: Network, cap: Int, route: [Int], left: Int, later: Int) {
-  require is_safe(net, cap), net.is_route(route), 0 <= left <= later < route.size
-  require net.nodes[route[left]].kind is :unsubscribe
-  claim not net.is_email(route[later])
+// Time passes before a prospect is in the same spot again.
+pub proof fn coming_back_takes_time(cleared: Cleared, route: [Spot], first: Int, again: Int) {
+  require routes.is_route(cleared.sequences, route)
+  require 0 <= first < again < route.size, route[first] == route[again]
+  claim routes.hours_on(route[first..again]) > 0
 
-  stretch_is_safe(net, cap, route[left..later + 1])
+  stretch_is_harmless(cleared, route, first, again)
 }
 
-proof fn stretch_is_safe(net: Network, cap: Int, stretch: [Int]) {
-  require is_safe(net, cap), net.is_route(stretch), stretch.size > 0
-  claim if net.hours_on(stretch) < 7 * 24 { net.emails_on(stretch) <= cap }
-  claim if net.nodes[stretch[0]].kind is :unsubscribe { net.emails_on(stretch) == 0 }
+pub proof fn leaving_is_final(cleared: Cleared, route: [Spot], left: Int, later: Int) {
+  require routes.is_route(cleared.sequences, route)
+  require 0 <= left <= later < route.size, route[left].is_unsubscribe()
+  claim not route[later].is_email()
+
+  stretch_is_harmless(cleared, route, left, later + 1)
+}
+
+proof fn stretch_is_harmless(cleared: Cleared, route: [Spot], from: Int, to: Int) {
+  require routes.is_route(cleared.sequences, route), 0 <= from <= to <= route.size
+  claim not routes.does_harm(route[from..to], cleared.cap)
+
+  prove routes.is_route(cleared.sequences, route[from..to])
 }

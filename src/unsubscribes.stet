@@ -3,9 +3,7 @@ import ./network { Network }
 
 pub spec fn are_final(net: Network) -> Bool {
   every route: [Int] {
-    if route.size > 0 and net.is_route(route) and net.nodes[route[0]].kind is :unsubscribe {
-      net.emails_on(route) == 0
-    }
+    if net.is_route(route) and net.begins_unsubscribed(route) { net.emails_on(route) == 0 }
   }
 }
 
