@@ -24,6 +24,52 @@ pub data Network { nodes: List<Node> }
 
 pub fn Network.graph(self) -> Graph { Graph.of(@nodes, (edges, node) => edges.add_all(node.next)) }
 
+// For each node, those that lead to it.
+pub fn Network.predecessors(self) -> List<List<Int>> {
+  claim result.size == @nodes.size
+  claim every to, sources in result {
+    every from: Int {
+      sources.has(from) == (@has(from) and @nodes[from].next.has(to))
+    }
+  }
+
+  var found = List.filled(@nodes.size, List<Int>())
+  for at, node in @nodes {
+    invariant found.size == @nodes.size
+    invariant every to, sources in found {
+      every from: Int {
+        sources.has(from) == (0 <= from < at and @nodes[from].next.has(to))
+      }
+    }
+
+    for done, next in node.next {
+      invariant found.size == @nodes.size
+      invariant every to, sources in found {
+        every from: Int {
+          sources.has(from)
+            == ((0 <= from < at and @nodes[from].next.has(to))
+              or (from == at and node.next[..done].has(to)))
+        }
+      }
+
+      found[next].push(at)
+    }
+  }
+
+  found
+}
+
+pub fn Network.can_follow(self, route: [Int]) -> Bool {
+  claim result == @is_route(route)
+
+  for i, at in route {
+    if not 0 <= at < @nodes.size { return false }
+    if i > 0 and not @nodes[route[i - 1]].next.has(at) { return false }
+  }
+
+  true
+}
+
 // ## Terms for claims
 // A route is the nodes that a prospect passes, in order. It may begin and end anywhere, so any
 // stretch of a route is a route too.

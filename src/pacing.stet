@@ -29,9 +29,15 @@ pub fn instant_moves(net: Network) -> Graph {
 
 // Returns none if some loop has no waiting time.
 pub fn find(net: Network) -> Pacing? {
-  claim if result is some(pacing) { pacing.fits(net) and every_loop_waits(net) }
+  claim (result is not none) == every_loop_waits(net)
+  claim if result is some(pacing) { pacing.fits(net) }
 
-  sorted = instant_moves(net).reverse_toposort() catch graph.Cycle(_) { return none }
+  sorted = instant_moves(net).reverse_toposort() catch graph.Cycle(cycle) {
+    lap = cycle.nodes.map(at => Int(at))
+    if not is_instant_lap(net, lap) { panic("a sort only fails on a cycle") }
+    return none
+  }
+
   order = sorted.map(at => Int(at))
   var ranks = List.filled(order.size, 0)
   for rank, at in order { ranks[at] = rank }
@@ -40,6 +46,15 @@ pub fn find(net: Network) -> Pacing? {
   if not pacing.is_right_for(net) { panic("a topological sort puts successors first") }
   proof loops_wait(net, pacing)
   pacing
+}
+
+fn is_instant_lap(net: Network, lap: [Int]) -> Bool {
+  claim result == (net.is_route(lap) and net.is_lap(lap) and net.hours_on(lap) == 0)
+
+  last = lap.last() else return false
+  net.can_follow(lap)
+    and net.nodes[last].next.has(lap[0])
+    and lap.all(at => net.nodes[at].hours() == 0)
 }
 
 fn Pacing.is_right_for(self, net: Network) -> Bool {

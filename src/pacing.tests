@@ -22,3 +22,11 @@ test "the check takes only an order that puts successors first" {
   expect not Pacing { order: [0, 1], ranks: [0, 1] }.is_right_for(net)
   expect not Pacing { order: [1, 1], ranks: [1, 0] }.is_right_for(net)
 }
+
+test "a lap is only believed if it closes, with no wait" {
+  fork = branch("b", [arm(:opened, "b"), arm(:otherwise, "w")])
+  net = journeys.join([sequence("a", [fork, pause("w", 1, "b")])]).network
+  expect is_instant_lap(net, [0, 1])
+  expect not is_instant_lap(net, [0, 2]) and not is_instant_lap(net, [0, 2, 3])
+  expect not is_instant_lap(net, [])
+}

@@ -17,14 +17,15 @@ pub spec fn is_safe(net: Network, cap: Int) -> Bool {
 }
 
 pub fn clear(take sequences: List<Sequence>, cap: Int) -> Cleared? {
+  claim (result is not none) == routes.are_safe(old sequences, cap)
   claim if result is some(cleared) { cleared.sequences == old sequences and cleared.cap == cap }
 
   joined = journeys.join(sequences)
+  proof network_decides(joined, cap)
   net = joined.network
   paced = try pacing.find(net)
   if week.busiest(net, paced).emails > cap { return none }
   if not unsubscribes.leaks(net).is_empty() { return none }
-  proof network_decides(joined, cap)
   Cleared { sequences, cap }
 }
 

@@ -1,5 +1,6 @@
 // Finds the unsubscribe arms that lead to another email, however much later.
-import ./network { Network }
+import graph
+import ./network { Kind, Network }
 
 pub spec fn are_final(net: Network) -> Bool {
   every route: [Int] {
@@ -8,54 +9,97 @@ pub spec fn are_final(net: Network) -> Bool {
 }
 
 pub fn leaks(net: Network) -> List<Int> {
-  claim if result.is_empty() { are_final(net) }
-
-  can_email = net.graph().ancestors(net.nodes.map(node => node.kind is :email))
-  if not is_complete(net, can_email) { panic("ancestors marks every node that can reach a goal") }
-
-  var found = List<Int>()
-  for at, node in net.nodes {
-    invariant if found.is_empty() {
-      every earlier in 0..at {
-        not (net.nodes[earlier].kind is :unsubscribe and can_email[earlier])
-      }
-    }
-
-    if node.kind is :unsubscribe and can_email[at] { found.push(at) }
+  claim result.is_empty() == are_final(net)
+  claim every at: Int {
+    result.has(at)
+      == (net.has(at) and net.nodes[at].kind is :unsubscribe and leads_to_email(net, at))
   }
 
+  can_email = lead_to_email(net)
+  found = nodes_of_kind(net, :unsubscribe).filter(at => can_email.has(at))
   prove every route: [Int] {
-    if route.size > 0 and net.is_route(route) and not can_email[route[0]] {
-      net.emails_on(route) == 0
+    if net.is_route(route) and net.begins_unsubscribed(route) and net.emails_on(route) > 0 {
+      leads_to_email(net, route[0]) and found.has(route[0])
     }
-  } by {
-    stays_silent(net, can_email, route)
   }
 
   found
 }
 
-// Whether the marks cover every email, and every node that's followed by a marked one.
-fn is_complete(net: Network, can_email: [Bool]) -> Bool {
-  if can_email.size != net.nodes.size { return false }
-  for at, node in net.nodes {
-    if not can_email[at] and (node.kind is :email or node.next.any(to => can_email[to])) {
-      return false
-    }
+fn nodes_of_kind(net: Network, kind: Kind) -> List<Int> {
+  claim every at: Int {
+    result.has(at) == (net.has(at) and net.nodes[at].kind == kind)
   }
 
-  true
+  List.filled_by(net.nodes.size, at => at).filter(at => net.nodes[at].kind == kind)
 }
 
-proof fn stays_silent(net: Network, can_email: [Bool], route: [Int]) {
-  require can_email.size == net.nodes.size
-  require every at, node in net.nodes {
-    can_email[at] or (node.kind is not :email and every to in node.next { not can_email[to] })
+pub spec fn leads_to_email(net: Network, at: Int) -> Bool {
+  any route: [Int] {
+    net.is_route(route) and route.size > 0 and route[0] == at and net.emails_on(route) > 0
+  }
+}
+
+// Searches backward from the emails.
+fn lead_to_email(net: Network) -> Set<Int> {
+  claim every at: Int { result.has(at) == leads_to_email(net, at) }
+
+  before = net.predecessors()
+  found = graph.reachable(nodes_of_kind(net, :email), at => before[at])
+
+  prove every route: [Int] {
+    if route.size > 0 and net.is_route(route) and not found.has(route[0]) {
+      net.emails_on(route) == 0
+    }
+  } by {
+    stays_silent(net, found, route)
   }
 
-  require route.size > 0, net.is_route(route), not can_email[route[0]]
+  spec order = found.keys()
+  prove is_search_order(net, order)
+  prove every i, at in order { leads_to_email(net, at) } by { reaches_email(net, order, i) }
+  found
+}
+
+proof fn stays_silent(net: Network, found: Set<Int>, route: [Int]) {
+  require every at, node in net.nodes {
+    found.has(at) or (node.kind is not :email and every to in node.next { not found.has(to) })
+  }
+
+  require route.size > 0, net.is_route(route), not found.has(route[0])
   claim net.emails_on(route) == 0
   decreases route.size
 
-  if route.size > 1 { stays_silent(net, can_email, route[1..]) }
+  if route.size > 1 { stays_silent(net, found, route[1..]) }
+}
+
+// Each node is an email, or leads to one that was found before it.
+spec fn is_search_order(net: Network, order: [Int]) -> Bool {
+  every i, at in order {
+    net.has(at) and (net.is_email(at) or any j in 0..i { net.nodes[at].next.has(order[j]) })
+  }
+}
+
+// A route from `order[i]` to an email, through nodes that were found earlier.
+spec fn way_to_email(net: Network, order: [Int], i: Int) -> [Int] {
+  claim if is_search_order(net, order) and 0 <= i < order.size {
+    0 < result.size <= i + 1
+      and result[0] == order[i]
+      and net.is_route(result)
+      and net.emails_on(result) > 0
+  }
+
+  decreases i
+
+  if not (0 <= i < order.size and net.has(order[i])) { return [] }
+  at = order[i]
+  earlier = order[..i].find_where(to => net.nodes[at].next.has(to)) else return [at]
+  [at] + way_to_email(net, order, earlier)
+}
+
+proof fn reaches_email(net: Network, order: [Int], i: Int) {
+  require is_search_order(net, order), 0 <= i < order.size <= 1 << 32
+  claim leads_to_email(net, order[i])
+
+  prove net.is_route(way_to_email(net, order, i))
 }

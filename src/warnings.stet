@@ -3,7 +3,6 @@
 import format
 import json { Json }
 import ./journeys { Journeys, Place }
-import ./network { Network }
 
 pub table Problem         | blocks_launch: Bool {
   over_cap                | true
@@ -38,7 +37,7 @@ pub fn tell(joined: Journeys, finding: Finding) -> Warning {
   claim result.days.sum(day => day.steps.size) == finding.route.size
 
   net = joined.network
-  if not can_follow(net, finding.lead_in + finding.route) { panic("a finding has a real route") }
+  if not net.can_follow(finding.lead_in + finding.route) { panic("a finding has a real route") }
 
   var days = List<Day>(), emails = 0, hours = 0
   for i, at in finding.route {
@@ -69,15 +68,4 @@ fn add_visit(edit days: List<Day>, hours: Int, place: Place, emails: Int) {
   edit today = days[days.size - 1]
   today.emails += emails
   today.steps.push(Visit { hour: hours % 24, place: format.Flat(copy place) })
-}
-
-fn can_follow(net: Network, route: [Int]) -> Bool {
-  claim result == net.is_route(route)
-
-  for i, at in route {
-    if not 0 <= at < net.nodes.size { return false }
-    if i > 0 and not net.nodes[route[i - 1]].next.has(at) { return false }
-  }
-
-  true
 }

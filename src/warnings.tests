@@ -24,6 +24,6 @@ test "a route is told day by day, and the lead-in's emails aren't counted" {
 
 test "a route that skips a step, or names one that isn't there, can't be followed" {
   net = journeys.join(two_sequences()).network
-  expect can_follow(net, [2, 3, 4])
-  expect not can_follow(net, [0, 2]) and not can_follow(net, [1, 0]) and not can_follow(net, [5])
+  expect net.can_follow([2, 3, 4])
+  expect not net.can_follow([0, 2]) and not net.can_follow([1, 0]) and not net.can_follow([5])
 }
