@@ -19,6 +19,13 @@ pub fn add_routes(edit router: http.Router<Text>) {
 }
 
 fn show_review(_: SignedIn<Text>, request: http.Request, name: Name) -> Review {
+  claim if succeeds {
+    any propose(_, proposed) returned proposal {
+      proposed == name
+        and any review_of(shown) returned told { shown == proposal and told == result }
+    }
+  }
+
   proposal = db.snapshot(tx => propose(edit tx, name))
   request.compute(() => review_of(proposal))
 }
@@ -57,6 +64,19 @@ fn stop(reviewer: Staff<Text>, edit tx: Tx, name: Name) { live.stop(edit tx, rev
 const max_live_steps = 20_000
 
 fn propose(edit tx: Tx, name: Str) -> Live {
+  // It's the stored draft with all else that's live, under the stored cap.
+  claim if succeeds {
+    any live.load(_) returned current { current.would_become(result.sequences, result.cap) }
+  }
+
+  claim if succeeds {
+    any sequences.find(_, asked) returned some(stored) {
+      asked == name
+        and result.sequences[0]
+          == Sequence { name, version: stored.version, steps: stored.draft.value }
+    }
+  }
+
   stored = error.found(sequences.find(edit tx, name))
   draft = Sequence { name, version: stored.version, steps: stored.draft.value }
   proposal = live.load(edit tx).with_draft(draft)

@@ -26,10 +26,16 @@ pub fn cap(edit tx: Tx) -> Int {
   row.required(tx.one<Int>("select weekly_cap from {access.policy()}"))
 }
 
-// What would be live after a launch. The draft comes first, in place of any version that's live.
+// Whether these are what's live with their first launched, in place of any version that's live.
+pub spec fn Live.would_become(self, proposed: [Sequence], cap: Int) -> Bool {
+  cap == @cap and proposed.size > 0 and every other: Sequence {
+    proposed[1..].has(other) == (@sequences.has(other) and other.name != proposed[0].name)
+  }
+}
+
+// What would be live after a launch. The draft comes first.
 pub fn Live.with_draft(self, draft: Sequence) -> Live {
-  claim result.cap == @cap and result.sequences.size > 0 and result.sequences[0] == draft
-  claim every other in @sequences { other.name == draft.name or result.sequences.has(other) }
+  claim @would_become(result.sequences, result.cap) and result.sequences[0] == draft
 
   Live { sequences: [draft] + @sequences.filter(other => other.name != draft.name), cap: @cap }
 }

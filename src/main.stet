@@ -13,8 +13,19 @@ import ./access { Role }
 import ./accounts
 import ./database
 import ./launches
+import ./live
 import ./policy
 import ./sequences
+
+// Whichever route launches or sets the cap, the gate was given all that the same transaction last
+// found live.
+claim before live.launch(_, _, cleared) inside db.change {
+  last live.load(_) returned current and current.would_become(cleared.sequences, cleared.cap)
+}
+
+claim before live.set_cap(_, _, cleared) inside db.change {
+  last live.load(_) returned current and cleared.sequences == current.sequences
+}
 
 fn add_routes(edit router: http.Router<Text>) {
   // Every write is safe to repeat as it is.

@@ -24,7 +24,9 @@ data Refusal is Json { error: Text, code: Text, warnings: List<Warning> }
 
 fn set_cap(reviewer: Staff<Text>, edit tx: Tx, new: NewPolicy) -> http.Response {
   claim before live.set_cap(_, _, cleared) {
-    any live.load(_) returned current { cleared.sequences == current.sequences }
+    any live.load(_) returned current {
+      cleared.sequences == current.sequences and cleared.cap == new.weekly_cap
+    }
   }
 
   sequences = live.load(edit tx).sequences
