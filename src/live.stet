@@ -1,5 +1,6 @@
 // What's live, and the cap. Only this module writes either, and it only adds what safety.stet has
-// cleared. Transactions are serializable, so what `load` returned still holds when a write commits.
+// cleared. Each write is read back before it commits, since a proof can't see what a statement
+// does. Transactions are serializable, so what `load` returned still holds at the commit.
 import json
 import server/db { Tx }
 import server/http { Staff }
@@ -11,6 +12,18 @@ import ./safety { Cleared }
 pub data Live { sequences: List<Sequence>, cap: Int }
 
 pub fn load(edit tx: Tx) -> Live {
+  claim if succeeds {
+    any cap(_) returned saved { result.cap == saved }
+  }
+
+  claim if succeeds {
+    any Tx.all<Launched>(_, _) returned rows {
+      result.sequences.size == rows.size and every at, saved in rows {
+        result.sequences[at].name == saved.name and result.sequences[at].steps == saved.steps.value
+      }
+    }
+  }
+
   launched = tx.all<Launched>("select * from {access.launches()} order by name")
   Live {
     sequences: launched.map(it => Sequence {
@@ -40,23 +53,68 @@ pub fn Live.with_draft(self, draft: Sequence) -> Live {
   Live { sequences: [draft] + @sequences.filter(other => other.name != draft.name), cap: @cap }
 }
 
+// Whether the tables have been read, and kept rules 1 to 3.
+spec fn were_found_safe() -> Bool {
+  any load(_) returned saved { routes.are_safe(saved.sequences, saved.cap) }
+}
+
 // Makes the first of the cleared sequences live.
 pub fn launch(edit tx: Tx, reviewer: Staff<Text>, cleared: Cleared) -> Launched {
+  claim if succeeds {
+    after db.Db.write() returned _ { were_found_safe() }
+  }
+
   sequence = cleared.sequences[0]
   launches = access.launches_for_reviewer(reviewer)
   tx.execute("delete from {launches} where name = {sequence.name}")
-  row.required(tx.execute_one<Launched>("""
+  launched = row.required(tx.execute_one<Launched>("""
     insert into {launches} (name, version, steps, reviewer_id)
     values ({sequence.name}, {sequence.version}, {json.AsText(copy sequence.steps)}, {reviewer.id}::text::bigint)
     returning *
     """))
+  read_back(edit tx, cleared.sequences, cleared.cap)
+  launched
 }
 
 pub fn set_cap(edit tx: Tx, reviewer: Staff<Text>, cleared: Cleared) {
+  claim if succeeds {
+    after db.Db.write() returned _ { were_found_safe() }
+  }
+
   tx.must_change("update {access.policy_for_reviewer(reviewer)} set weekly_cap = {cleared.cap}")
+  read_back(edit tx, cleared.sequences, cleared.cap)
 }
 
-// This needs no clearing, since it only takes routes away or ends them sooner.
+// This needs no clearing, since it only takes routes away or ends them sooner. So it also works on
+// tables that another program has made unsafe.
 pub fn stop(edit tx: Tx, reviewer: Staff<Text>, name: Str) {
+  claim if succeeds and were_found_safe() {
+    after db.Db.write() returned _ { were_found_safe() }
+  }
+
+  var remaining = load(edit tx)
+  remaining.sequences.retain(sequence => sequence.name != name)
   tx.must_change("delete from {access.launches_for_reviewer(reviewer)} where name = {name}")
+  read_back(edit tx, remaining.sequences, remaining.cap)
+}
+
+// This panics instead of failing, so that no handler can catch it and go on to commit.
+fn read_back(edit tx: Tx, expected: [Sequence], cap: Int) {
+  saved = load(edit tx)
+  if not saved.is_just(expected, cap) { panic("a write to what's live saves what was expected") }
+  proof routes.fewer_are_safe(saved.sequences, expected, cap)
+}
+
+// The order doesn't matter, and no two that are saved share a name.
+fn Live.is_just(self, expected: [Sequence], cap: Int) -> Bool {
+  claim if result {
+    @cap == cap and every sequence in @sequences { expected.has(sequence) }
+  }
+
+  var positions = Map<Str, Int>()
+  for at, sequence in expected { positions[sequence.name] = at }
+
+  @cap == cap and @sequences.size == expected.size and @sequences.all(sequence => {
+    positions.get(sequence.name) is some(at) and expected[at] == sequence
+  })
 }

@@ -27,6 +27,10 @@ claim before live.set_cap(_, _, cleared) inside db.change {
   last live.load(_) returned current and cleared.sequences == current.sequences
 }
 
+// Only these write what's live or the cap, and each reads back what it saved.
+claim never uses access.launches_for_reviewer except [live.launch, live.stop]
+claim never uses access.policy_for_reviewer except [live.set_cap]
+
 fn add_routes(edit router: http.Router<Text>) {
   // Every write is safe to repeat as it is.
   router.ignore_idempotency_keys()

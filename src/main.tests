@@ -1,6 +1,7 @@
 // These tests run the real server beside an empty database, on a simulated network and clock.
 import json
 import keys { FakeKeys }
+import sim
 import sql
 import tasks
 import server/access_test { Customer }
@@ -329,6 +330,41 @@ test "with nothing live, any cap can be set, and a cap of 0 lets no email launch
     expect set_cap(0).status() == 200
     _ = save_json(add_marketer("ann"), "a", hello)
     expect launch("a") == "refused"
+  })
+}
+
+// The trigger stands in for a statement that doesn't do what it was meant to.
+test "a launch, a stop or a new cap is undone if it saves something else" {
+  sim.allow_panics(3)
+  faulty: Sql = """
+    insert into sequence (name, owner_id, draft)
+    values ('a', 1, '[\{"type":"email","id":"e","subject":"Hello"}]');
+    insert into launch (name, version, steps, reviewer_id) select name, 1, draft, 1 from sequence;
+    create function zero_cap() returns trigger language plpgsql as
+      'begin update policy set weekly_cap = 0 where weekly_cap <> 0; return null; end';
+    create trigger zero_cap after insert or delete on launch for each row execute function zero_cap();
+    create trigger zero_cap after update on policy for each row execute function zero_cap()
+    """
+  test_db.run(main, database.Migrations.steps, inserts: [faulty], () => {
+    _ = save(reviewer(), "b", burst(1))
+    expect launch_with(reviewer(), "b", stamp_of("b")).status() == 500
+    expect reviewer().delete("/sequences/a/launch").status() == 500
+    expect set_cap(4).status() == 500
+    expect test_db.rows("select name, weekly_cap from launch, policy") == [["a", "5"]]
+  })
+}
+
+test "if another program makes what's live unsafe, nothing launches until a reviewer stops it" {
+  unsafe: Sql = """
+    insert into sequence (name, owner_id, draft)
+    values ('spin', 1, '[\{"type":"handoff","id":"go","sequence":"spin"}]');
+    insert into launch (name, version, steps, reviewer_id) select name, 1, draft, 1 from sequence
+    """
+  test_db.run(main, database.Migrations.steps, inserts: [unsafe], () => {
+    _ = save(reviewer(), "a", burst(1))
+    expect launch("a") == "refused" and set_cap(9).status() == 409
+    expect reviewer().delete("/sequences/spin/launch").status() == 204
+    expect launch("a") == "live"
   })
 }
 

@@ -81,3 +81,9 @@ pub spec fn are_safe(sequences: [Sequence], cap: Int) -> Bool {
     if is_route(sequences, route) { not does_harm(route, cap) }
   }
 }
+
+// Taking sequences away can't break a rule.
+pub proof fn fewer_are_safe(fewer: [Sequence], all: [Sequence], cap: Int) {
+  require every sequence in fewer { all.has(sequence) }
+  claim if are_safe(all, cap) { are_safe(fewer, cap) }
+}
