@@ -1,5 +1,5 @@
 import ./build { arm, branch, burst, email, handoff, pause, sequence }
-import ./journeys { Place }
+import ./places { Place }
 import ./routes { Sequence }
 
 fn path(places: [Place]) -> Text {

@@ -1,23 +1,7 @@
 // Joins sequences into one network by their handoffs, and remembers which step each node came from.
-import json { Json }
 import ./network { Kind, Network, Node }
 import ./routes { Sequence, Spot }
-import ./steps { Condition, Step }
-
-pub type Action = email | wait | branch | arm | handoff
-
-// A spot, as a warning shows it.
-pub data Place is Json {
-  sequence: Text,
-  step: Text,
-  action: Action,
-  subject: Text? = none,
-  offer: Text? = none,
-  hours: Int? = none,
-  when: Condition? = none,
-  note: Text? = none,
-  to: Text? = none,
-}
+import ./steps { Step }
 
 // The network has a node for each spot, at the same position. The first sequence begins at node 0.
 pub type Journeys {
@@ -168,20 +152,6 @@ fn numbers_after(spot: Spot, numbers: Map<Address, List<Int>>) -> List<Int> {
   []
 }
 
-pub fn place_of(spot: Spot) -> Place {
-  place = Place { sequence: spot.sequence.name, step: spot.step.id(), action: :branch }
-  if spot.arm is some(arm) {
-    return Place { ..place, action: :arm, when: arm.when, note: arm.note }
-  }
-
-  match spot.step {
-    :email(email) => Place { ..place, action: :email, subject: email.subject, offer: email.offer }
-    :wait(wait) => Place { ..place, action: :wait, hours: wait.hours }
-    :handoff(handoff) => Place { ..place, action: :handoff, to: handoff.sequence }
-    :branch(_) => place
-  }
-}
-
 // The sequences that share a journey with the first: itself, those that can lead a prospect to it,
 // and those that it can lead a prospect to. They keep their order.
 pub fn connected_to_first(sequences: [Sequence]) -> List<Sequence> {
@@ -200,4 +170,11 @@ pub fn Journeys.only_start(self) -> List<Bool> { List.filled_by(@spots.size, at 
 
 pub fn Journeys.start_of(self, sequence: Str) -> Int {
   (@numbers.get(:start(sequence)) else panic("only a sequence that was joined is looked up"))[0]
+}
+
+pub fn Journeys.spots_at(self, numbers: [Int]) -> List<Spot> { numbers.map(at => @spots[at]) }
+
+pub fn Journeys.is_start(self, at: Int) -> Bool {
+  spot = @spots[at]
+  spot.arm is none and spot.step.id() == spot.sequence.steps[0].id()
 }

@@ -1,4 +1,5 @@
 import ./build { arm, branch, email, handoff, pause, sequence }
+import ./places
 
 test "a handoff leads to its target's first step, and each arm of a branch has a node" {
   joined = join([
@@ -20,7 +21,7 @@ test "a handoff leads to its target's first step, and each arm of a branch has a
     Node { kind: :other, next: [] },
   ]
   expect joined.spots
-      .map(place_of)
+      .map(places.of)
       .map(place => "{place.sequence}/{place.step}:{place.action}")
       .join(" ")
     == "welcome/check:branch welcome/check:arm welcome/check:arm welcome/go:handoff "

@@ -1,6 +1,6 @@
 // A slow, plain reading of the spec, to check reviews against. It follows steps by their names, and
 // calls none of the code that it checks.
-import ./journeys { Place }
+import ./places { Place }
 import ./routes { Sequence }
 import ./steps { Step }
 import ./warnings { Warning }

@@ -2,7 +2,10 @@
 // here.
 import format
 import json { Json }
-import ./journeys { Journeys, Place }
+import ./journeys { Journeys }
+import ./mirror
+import ./places { Place }
+import ./routes { Sequence, Spot }
 
 pub table Problem         | blocks_launch: Bool {
   over_cap                | true
@@ -29,43 +32,116 @@ pub data Warning is Json {
 pub data Day { day: Int, emails: Int, steps: List<Visit> }
 pub data Visit is Json { hour: Int, place: format.Flat<Place> }
 
+// ## What a warning promises
+
+// Whether a prospect could really take the route that's shown, from the start of a sequence.
+pub spec fn Warning.is_true_of(self, sequences: [Sequence]) -> Bool {
+  opaque
+
+  any lead_in: [Spot] {
+    any route: [Spot] {
+      is_real(sequences, lead_in, route) and @tells(lead_in, route)
+    }
+  }
+}
+
+spec fn is_real(sequences: [Sequence], lead_in: [Spot], route: [Spot]) -> Bool {
+  route.size > 0 and routes.is_route(sequences, lead_in + route) and (lead_in + route)[0].is_start()
+}
+
+// Whether it shows just these spots, each at its time, and has their counts.
+spec fn Warning.tells(self, lead_in: [Spot], route: [Spot]) -> Bool {
+  @lead_in.size == lead_in.size
+    and (every i, place in @lead_in { place.describes(lead_in[i]) })
+    and are_days_of(@days, route)
+    and @emails == routes.emails_on(route)
+    and @hours == routes.hours_on(route)
+}
+
+spec fn are_days_of(days: [Day], route: [Spot]) -> Bool {
+  shown = timeline(days)
+  shown.size == route.size
+    and (every i, event in shown {
+      event.place.describes(route[i]) and event.hour == routes.hours_on(route[..i])
+    })
+    and every day in days { adds_up(day) }
+}
+
+spec fn adds_up(day: Day) -> Bool {
+  day.emails == day.steps.count(visit => visit.place.value.action == :email)
+    and every visit in day.steps { 0 <= visit.hour < 24 }
+}
+
+// The hour counts from the start of the route.
+spec data Event { hour: Int, place: Place }
+
+spec fn timeline(days: [Day]) -> [Event] {
+  last = days.last() else return []
+  timeline(days[..days.size - 1]) + last.steps.map(visit => Event {
+    hour: (last.day - 1) * 24 + visit.hour,
+    place: visit.place.value,
+  })
+}
+
+// ## Making one
+
 pub fn tell(joined: Journeys, finding: Finding) -> Warning {
+  claim result.is_true_of(joined.sequences)
+  claim result.problem == finding.problem and result.blocks_launch == finding.problem.blocks_launch
   claim joined.network.is_route(finding.lead_in + finding.route)
   claim result.emails == joined.network.emails_on(finding.route)
   claim result.hours == joined.network.hours_on(finding.route)
   claim result.days.sum(day => day.emails) == result.emails
   claim result.days.sum(day => day.steps.size) == finding.route.size
 
-  net = joined.network
-  if not net.can_follow(finding.lead_in + finding.route) { panic("a finding has a real route") }
-
-  var days = List<Day>(), emails = 0, hours = 0
-  for i, at in finding.route {
-    invariant hours == net.hours_on(finding.route[..i])
-
-    node = net.nodes[at]
-    add_visit(edit days, hours, journeys.place_of(joined.spots[at]), node.emails())
-    emails += node.emails()
-    hours += node.hours()
+  whole = finding.lead_in + finding.route
+  if finding.route.is_empty()
+      or not joined.network.can_follow(whole)
+      or not joined.is_start(whole[0]) {
+    panic("a finding has a real route")
   }
 
-  Warning {
+  (lead_in, route) = (joined.spots_at(finding.lead_in), joined.spots_at(finding.route))
+  proof mirror.moves_agree(joined, whole, lead_in + route)
+  proof mirror.counts_agree(joined, finding.route, route)
+
+  var days = List<Day>(), emails = 0, hours = 0
+  for i, spot in route {
+    invariant hours == routes.hours_on(route[..i]) and hours >= 0
+    invariant emails == routes.emails_on(route[..i]) and days.sum(day => day.emails) == emails
+    invariant are_days_of(days, route[..i]) and days.sum(day => day.steps.size) == i
+
+    add_visit(edit days, hours, places.of(spot))
+    if spot.step is :email(_) { emails += 1 }
+    if spot.step is :wait(wait) { hours += wait.hours }
+  }
+
+  warning = Warning {
     problem: finding.problem,
     blocks_launch: finding.problem.blocks_launch,
     emails,
     hours,
-    lead_in: finding.lead_in.map(at => journeys.place_of(joined.spots[at])),
+    lead_in: lead_in.map(places.of),
     days,
   }
+
+  prove is_real(joined.sequences, lead_in, route)
+  prove warning.tells(lead_in, route)
+  warning
 }
 
-fn add_visit(edit days: List<Day>, hours: Int, place: Place, emails: Int) {
-  claim days.sum(day => day.emails) == (old days).sum(day => day.emails) + emails
+fn add_visit(edit days: List<Day>, hours: Int, take place: Place) {
+  proved require hours >= 0, every day in days { adds_up(day) }
+  claim timeline(days) == timeline(old days) + [Event { hour: hours, place: old place }]
+  claim every day in days { adds_up(day) }
+  claim days.sum(day => day.emails)
+    == (old days).sum(day => day.emails) + if (old place).action == :email { 1 } else { 0 }
+
   claim days.sum(day => day.steps.size) == (old days).sum(day => day.steps.size) + 1
 
   number = hours / 24 + 1
   if days.last()?.day != number { days.push(Day { day: number, emails: 0, steps: [] }) }
   edit today = days[days.size - 1]
-  today.emails += emails
-  today.steps.push(Visit { hour: hours % 24, place: format.Flat(copy place) })
+  if place.action == :email { today.emails += 1 }
+  today.steps.push(Visit { hour: hours % 24, place: format.Flat(place) })
 }
