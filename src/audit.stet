@@ -16,34 +16,44 @@ pub const max_steps_shown = 50_000
 pub data TooTangled {}
 
 pub fn run(joined: Journeys, cap: Int) -> Audit {
-  var search = Search.new(joined)
-  most_in_a_week = search.count_week(cap)
+  claim if succeeds {
+    every warning in result.warnings { warning.is_true_of(joined.sequences, cap) }
+  }
+
+  var search = Search.new(joined, cap)
+  most_in_a_week = search.count_week()
   search.report_unsubscribe_leaks()
   search.report_endless_loops()
   search.report_repeated_offers()
-  Audit { most_in_a_week, warnings: take search.found }
+  Audit { most_in_a_week, warnings: search.found }
 }
 
 // For a new cap, which can't cause any other kind of problem.
 pub fn run_week_only(joined: Journeys, cap: Int) -> Audit {
-  var search = Search.new(joined)
-  most_in_a_week = search.count_week(cap)
-  Audit { most_in_a_week, warnings: take search.found }
+  claim if succeeds {
+    every warning in result.warnings { warning.is_true_of(joined.sequences, cap) }
+  }
+
+  var search = Search.new(joined, cap)
+  most_in_a_week = search.count_week()
+  Audit { most_in_a_week, warnings: search.found }
 }
 
 type Search {
   joined: read Journeys,
+  cap: Int,
   links: Graph,
   is_after: List<Bool>,   // whether the first sequence can lead to each node, or has it
   came_from: List<Int?>,  // each node's predecessor on a shortest way from node 0
   found: List<Warning> = [],
   steps_shown: Int = 0,
 }
+  claim every warning in @found { warning.is_true_of(@joined.sequences, @cap) }
 
-fn Search.new(joined: Journeys) -> Search {
+fn Search.new(joined: Journeys, cap: Int) -> Search {
   links = joined.network.graph()
   is_after = links.descendants(joined.only_start())
-  Search { joined, came_from: shortest_ways(links), links, is_after }
+  Search { joined, cap, came_from: shortest_ways(links), links, is_after }
 }
 
 // One search serves all the lead-ins, of which there may be thousands.
@@ -61,10 +71,14 @@ fn shortest_ways(links: Graph) -> List<Int?> {
 }
 
 fn Search.report(edit self, problem: Problem, route: [Int]) {
+  proved require if problem == :over_cap {
+    @joined.network.hours_on(route) < 7 * 24 and @joined.network.emails_on(route) > @cap
+  }
+
   lead_in = @lead_in_to(route[0])
   @steps_shown += lead_in.size + route.size
   if @steps_shown > max_steps_shown { fail TooTangled {} }
-  @found.push(warnings.tell(@joined, Finding { problem, lead_in, route: copy route }))
+  @found.push(warnings.tell(@joined, Finding { problem, lead_in, route: copy route }, @cap))
 }
 
 // The shortest way there from the start of the first sequence, or else from the start of its own.
@@ -89,14 +103,14 @@ fn Search.lead_in_to(self, goal: Int) -> List<Int> {
 fn without_last(path: [Int]) -> List<Int> { copy path[..path.size - 1] }
 
 // Reports the busiest week if it's over the cap, or else the loops that keep it from being counted.
-fn Search.count_week(edit self, cap: Int) -> Int? {
+fn Search.count_week(edit self) -> Int? {
   paced = pacing.find(@joined.network) else {
     @report_loops_without_wait()
     return none
   }
 
   busiest = week.busiest(@joined.network, paced)
-  if busiest.emails > cap { @report(:over_cap, busiest.route) }
+  if busiest.emails > @cap { @report(:over_cap, busiest.route) }
   busiest.emails
 }
 

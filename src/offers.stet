@@ -2,14 +2,22 @@
 import graph { Graph }
 import unicode
 import ./journeys { Journeys }
+import ./routes { Spot }
 
-// The emails that make each offer. "SAVE20" and "save20 " are one offer.
+// "SAVE20" and "save20 " are one offer.
+fn offer_at(spot: Spot) -> Text? {
+  if spot.step is :email(email) { unicode.name_key(try email.offer) } else { none }
+}
+
+pub fn are_same(first: Spot, second: Spot) -> Bool {
+  offer_at(first) is some(offer) and offer_at(second) == offer
+}
+
+// The emails that make each offer.
 pub fn emails_by_offer(joined: Journeys) -> List<Set<Int>> {
   var emails = Map<Text, Set<Int>>()
   for at, spot in joined.spots {
-    if spot.step is :email(email) and email.offer is some(offer) {
-      emails.get_or_insert(unicode.name_key(offer), Set()).add(at)
-    }
+    if offer_at(spot) is some(offer) { emails.get_or_insert(offer, Set()).add(at) }
   }
 
   emails.values()

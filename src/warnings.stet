@@ -4,6 +4,7 @@ import format
 import json { Json }
 import ./journeys { Journeys }
 import ./mirror
+import ./offers
 import ./places { Place }
 import ./routes { Sequence, Spot }
 
@@ -34,14 +35,25 @@ pub data Visit is Json { hour: Int, place: format.Flat<Place> }
 
 // ## What a warning promises
 
-// Whether a prospect could really take the route that's shown, from the start of a sequence.
-pub spec fn Warning.is_true_of(self, sequences: [Sequence]) -> Bool {
+// Whether a prospect could really take the route that's shown, from the start of a sequence, and
+// would meet the problem on it.
+pub spec fn Warning.is_true_of(self, sequences: [Sequence], cap: Int) -> Bool {
   opaque
 
-  any lead_in: [Spot] {
+  @blocks_launch == @problem.blocks_launch and any lead_in: [Spot] {
     any route: [Spot] {
-      is_real(sequences, lead_in, route) and @tells(lead_in, route)
+      is_real(sequences, lead_in, route) and @tells(lead_in, route) and @problem.is_on(route, cap)
     }
+  }
+}
+
+spec fn Problem.is_on(self, route: [Spot], cap: Int) -> Bool {
+  match self {
+    :over_cap => routes.floods(route, cap)
+    :loop_without_wait => routes.loops_at_once(route)
+    :email_after_unsubscribe => routes.mails_after_unsubscribe(route)
+    :endless_loop => routes.is_lap(route) and routes.hours_on(route) > 0
+    :repeated_offer => route.size > 1 and offers.are_same(route[0], route[route.size - 1])
   }
 }
 
@@ -85,8 +97,13 @@ spec fn timeline(days: [Day]) -> [Event] {
 
 // ## Making one
 
-pub fn tell(joined: Journeys, finding: Finding) -> Warning {
-  claim result.is_true_of(joined.sequences)
+pub fn tell(joined: Journeys, finding: Finding, cap: Int) -> Warning {
+  proved require if finding.problem == :over_cap {
+    joined.network.hours_on(finding.route) < 7 * 24
+      and joined.network.emails_on(finding.route) > cap
+  }
+
+  claim result.is_true_of(joined.sequences, cap)
   claim result.problem == finding.problem and result.blocks_launch == finding.problem.blocks_launch
   claim joined.network.is_route(finding.lead_in + finding.route)
   claim result.emails == joined.network.emails_on(finding.route)
@@ -116,6 +133,10 @@ pub fn tell(joined: Journeys, finding: Finding) -> Warning {
     if spot.step is :wait(wait) { hours += wait.hours }
   }
 
+  if not shows_problem(joined, finding, emails, hours) {
+    panic("a finding's route shows its problem")
+  }
+
   warning = Warning {
     problem: finding.problem,
     blocks_launch: finding.problem.blocks_launch,
@@ -127,7 +148,23 @@ pub fn tell(joined: Journeys, finding: Finding) -> Warning {
 
   prove is_real(joined.sequences, lead_in, route)
   prove warning.tells(lead_in, route)
+  proof mirror.moves_agree(joined, finding.route, route)
+  prove finding.problem.is_on(route, cap)
   warning
+}
+
+// The search for the busiest week is proved, so only the others' routes need this check.
+fn shows_problem(joined: Journeys, finding: Finding, emails: Int, hours: Int) -> Bool {
+  (first, last) = (finding.route[0], finding.route[finding.route.size - 1])
+  nodes = joined.network.nodes
+  match finding.problem {
+    :over_cap => true
+    :loop_without_wait => nodes[last].next.has(first) and hours == 0
+    :endless_loop => nodes[last].next.has(first) and hours > 0
+    :email_after_unsubscribe => nodes[first].kind is :unsubscribe and emails > 0
+    :repeated_offer =>
+      finding.route.size > 1 and offers.are_same(joined.spots[first], joined.spots[last])
+  }
 }
 
 fn add_visit(edit days: List<Day>, hours: Int, take place: Place) {
