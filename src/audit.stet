@@ -1,14 +1,35 @@
 // Looks for the problems on the routes through the first sequence, and finds an example of each.
 import graph { Graph }
 import ./journeys { Journeys }
+import ./mirror
 import ./offers
 import ./pacing
+import ./routes { Sequence }
+import ./safety
 import ./unsubscribes
 import ./warnings { Finding, Problem, Warning }
 import ./week
 
 // `most_in_a_week` is none if a loop has no wait, since a week may then have no limit.
 pub data Audit { most_in_a_week: Int?, warnings: List<Warning> }
+
+pub spec fn blocks(found: [Warning]) -> Bool {
+  any warning in found { warning.blocks_launch }
+}
+
+// The count is exact, and if it's over the cap then a warning shows that many emails.
+pub spec fn counts_week(
+  most_in_a_week: Int?,
+  found: [Warning],
+  sequences: [Sequence],
+  cap: Int,
+) -> Bool {
+  most = most_in_a_week else return routes.have_instant_loop(sequences)
+  not routes.have_instant_loop(sequences)
+    and routes.is_most_in_a_week(sequences, most)
+    and (most <= cap
+      or any warning in found { warning.problem == :over_cap and warning.emails == most })
+}
 
 // A route can pass every step 168 times in a week, so this keeps a reply to a size that can be
 // sent.
@@ -20,11 +41,26 @@ pub fn run(joined: Journeys, cap: Int) -> Audit {
     every warning in result.warnings { warning.is_true_of(joined.sequences, cap) }
   }
 
+  claim if succeeds {
+    counts_week(result.most_in_a_week, result.warnings, joined.sequences, cap)
+  }
+
+  claim if succeeds {
+    blocks(result.warnings) == not routes.are_safe(joined.sequences, cap)
+  }
+
   var search = Search.new(joined, cap)
   most_in_a_week = search.count_week()
   search.report_unsubscribe_leaks()
   search.report_endless_loops()
   search.report_repeated_offers()
+  proof safety.network_decides(joined, cap)
+  prove every warning in search.found {
+    if warning.blocks_launch { not routes.are_safe(joined.sequences, cap) }
+  } by {
+    warnings.blocks_for_a_reason(warning, joined.sequences, cap)
+  }
+
   Audit { most_in_a_week, warnings: search.found }
 }
 
@@ -32,6 +68,10 @@ pub fn run(joined: Journeys, cap: Int) -> Audit {
 pub fn run_week_only(joined: Journeys, cap: Int) -> Audit {
   claim if succeeds {
     every warning in result.warnings { warning.is_true_of(joined.sequences, cap) }
+  }
+
+  claim if succeeds {
+    counts_week(result.most_in_a_week, result.warnings, joined.sequences, cap)
   }
 
   var search = Search.new(joined, cap)
@@ -49,6 +89,9 @@ type Search {
   steps_shown: Int = 0,
 }
   claim every warning in @found { warning.is_true_of(@joined.sequences, @cap) }
+  claim every method {
+    identical(@joined, old @joined) and @cap == old @cap and (old @found).is_prefix_of(@found)
+  }
 
 fn Search.new(joined: Journeys, cap: Int) -> Search {
   links = joined.network.graph()
@@ -73,6 +116,13 @@ fn shortest_ways(links: Graph) -> List<Int?> {
 fn Search.report(edit self, problem: Problem, route: [Int]) {
   proved require if problem == :over_cap {
     @joined.network.hours_on(route) < 7 * 24 and @joined.network.emails_on(route) > @cap
+  }
+
+  claim if succeeds {
+    @found.last() is some(warning)
+      and warning.problem == problem
+      and warning.blocks_launch == problem.blocks_launch
+      and warning.emails == @joined.network.emails_on(route)
   }
 
   lead_in = @lead_in_to(route[0])
@@ -104,19 +154,30 @@ fn without_last(path: [Int]) -> List<Int> { copy path[..path.size - 1] }
 
 // Reports the busiest week if it's over the cap, or else the loops that keep it from being counted.
 fn Search.count_week(edit self) -> Int? {
+  claim if succeeds { counts_week(result, @found, @joined.sequences, @cap) }
+  claim if succeeds and not blocks(@found) {
+    pacing.every_loop_waits(@joined.network) and week.stays_within(@joined.network, @cap)
+  }
+
+  proof mirror.pacing_agrees(@joined)
   paced = pacing.find(@joined.network) else {
     @report_loops_without_wait()
     return none
   }
 
   busiest = week.busiest(@joined.network, paced)
+  proof mirror.busiest_agrees(@joined, busiest)
   if busiest.emails > @cap { @report(:over_cap, busiest.route) }
   busiest.emails
 }
 
 fn Search.report_unsubscribe_leaks(edit self) {
+  claim if succeeds and not blocks(@found) { unsubscribes.are_final(@joined.network) }
+
   net = @joined.network
-  for leak in unsubscribes.leaks(net) {
+  for done, leak in unsubscribes.leaks(net) {
+    invariant done == 0 or blocks(@found)
+
     route = @links.shortest_path(leak, at => net.nodes[at].kind is :email)
       else panic("a leak leads to an email")
     @report(:email_after_unsubscribe, route)
@@ -130,14 +191,23 @@ fn Search.report_repeated_offers(edit self) {
   }
 }
 
+// The gate refuses these wherever they are, so they're shown even if the draft can't lead to them.
 fn Search.report_loops_without_wait(edit self) {
-  for lap in @laps(pacing.instant_moves(@joined.network)) { @report(:loop_without_wait, lap) }
+  claim if succeeds { blocks(@found) }
+
+  laps = @laps(pacing.instant_moves(@joined.network), _ => true)
+  if laps.is_empty() { panic("this is only called once such a loop has been found") }
+  for done, lap in laps {
+    invariant done == 0 or blocks(@found)
+
+    @report(:loop_without_wait, lap)
+  }
 }
 
 // A loop counts even if it has a way out, since a prospect may never take it.
 fn Search.report_endless_loops(edit self) {
   nodes = @joined.network.nodes
-  for lap in @laps(@links) {
+  for lap in @laps(@links, at => @is_after[at]) {
     if lap.any(at => nodes[at].hours() > 0) { @report(:endless_loop, lap) }
   }
 }
@@ -145,12 +215,12 @@ fn Search.report_endless_loops(edit self) {
 // Loops that share steps can be combined in countless ways, so this returns enough laps to show
 // each handoff that's on a loop, and one for each other tangle of loops. A lap's last node leads
 // back to its first.
-fn Search.laps(self, moves: Graph) -> List<List<Int>> {
+fn Search.laps(self, moves: Graph, is_wanted: fn(Int) -> Bool) -> List<List<Int>> {
   tangles = moves.cycles()
   inner = moves.filter_edges((from, edge) => tangles[from] == tangles[edge.target])
   var looping = List<Int>()
   for at, tangle in tangles {
-    if tangle is not none and @is_after[at] { looping.push(at) }
+    if tangle is not none and is_wanted(at) { looping.push(at) }
   }
 
   looping.sort_by(at => @joined.spots[at].step is not :handoff(_))

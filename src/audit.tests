@@ -39,6 +39,13 @@ test "separate loops without a wait each get a warning" {
     == ["loop_without_wait 1 [a.b a.b] a.e", "loop_without_wait 0 [a.b a.b] a.w"]
 }
 
+// No route of this server can make such a loop live, but another program could.
+test "a loop without a wait blocks the draft even if it comes before it" {
+  fork = branch("b", [arm(:opened, "go"), arm(:otherwise, "b")])
+  expect told([sequence("draft", [email("e")]), sequence("spin", [fork, handoff("go", "draft")])])
+    == ["loop_without_wait 0 [] spin.b spin.b"]
+}
+
 test "an unsubscribe is followed to its next email" {
   expect told([
     sequence("bye", [pause("w", 720, "e"), email("e", "f"), email("f")]),

@@ -82,6 +82,20 @@ pub spec fn are_safe(sequences: [Sequence], cap: Int) -> Bool {
   }
 }
 
+// Whether some route delivers exactly this many emails in a week, and none delivers more.
+pub spec fn is_most_in_a_week(sequences: [Sequence], emails: Int) -> Bool {
+  (every route: [Spot] {
+    if is_route(sequences, route) { not floods(route, emails) }
+  })
+    and any route: [Spot] {
+      is_route(sequences, route) and hours_on(route) < 7 * 24 and emails_on(route) == emails
+    }
+}
+
+pub spec fn have_instant_loop(sequences: [Sequence]) -> Bool {
+  any route: [Spot] { is_route(sequences, route) and loops_at_once(route) }
+}
+
 // Taking sequences away can't break a rule.
 pub proof fn fewer_are_safe(fewer: [Sequence], all: [Sequence], cap: Int) {
   require every sequence in fewer { all.has(sequence) }
