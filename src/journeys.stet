@@ -152,19 +152,6 @@ fn numbers_after(spot: Spot, numbers: Map<Address, List<Int>>) -> List<Int> {
   []
 }
 
-// The sequences that share a journey with the first: itself, those that can lead a prospect to it,
-// and those that it can lead a prospect to. They keep their order.
-pub fn connected_to_first(sequences: [Sequence]) -> List<Sequence> {
-  joined = join(sequences)
-  links = joined.network.graph()
-  is_first = joined.only_start()
-  (is_after, is_before) = (links.descendants(is_first), links.ancestors(is_first))
-  sequences.filter(sequence => {
-    start = joined.start_of(sequence.name)
-    is_after[start] or is_before[start]
-  })
-}
-
 // A flag for each node, which is only set where the first sequence begins.
 pub fn Journeys.only_start(self) -> List<Bool> { List.filled_by(@spots.size, at => at == 0) }
 

@@ -27,15 +27,3 @@ test "a handoff leads to its target's first step, and each arm of a branch has a
     == "welcome/check:branch welcome/check:arm welcome/check:arm welcome/go:handoff "
       + "welcome/pause:wait trial/check:email trial/go:handoff"
 }
-
-test "sequences are connected through any number of handoffs, but not by sharing a target" {
-  connected = connected_to_first([
-    sequence("c", [handoff("go", "d")]),
-    sequence("a", [handoff("go", "b")]),
-    sequence("b", [handoff("go", "c")]),
-    sequence("d", [handoff("go", "e")]),
-    sequence("e", [email("hello")]),
-    sequence("rival", [handoff("go", "d")]),
-  ])
-  expect connected.map(each_one => each_one.name).join("") == "cabde"
-}

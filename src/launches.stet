@@ -5,9 +5,9 @@ import server/db { Tx }
 import server/http { SignedIn, Staff }
 import server/verbs { Verbs }
 import ./audit { TooTangled }
-import ./routes { Sequence }
 import ./live { Live }
 import ./review { Review }
+import ./routes { Sequence }
 import ./safety
 import ./sequences
 import ./steps { Name }

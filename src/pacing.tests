@@ -1,6 +1,6 @@
 import ./build { arm, branch, email, handoff, pause, sequence }
-import ./routes { Sequence }
 import ./journeys
+import ./routes { Sequence }
 
 fn is_paced(sequences: [Sequence]) -> Bool { find(journeys.join(sequences).network) is not none }
 

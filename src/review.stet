@@ -4,10 +4,11 @@ import format
 import json { Json }
 import sha256
 import ./audit
+import ./connections
+import ./journeys
 import ./routes { Sequence }
 import ./steps { Steps }
 import ./warnings { Warning }
-import ./journeys
 
 // The stamp is a hash of the report. A launch quotes it, to show which report was read.
 pub data Review is Json { stamp: Text, report: format.Flat<Report> }
@@ -28,16 +29,42 @@ pub Report is Json { writes_null = true }
 
 pub data Connected { name: Text, version: Int }
 
+pub spec fn Report.is_true_of(self, proposed: [Sequence], cap: Int) -> Bool {
+  proposed.first() is some(draft)
+    and @name == draft.name
+    and @version == draft.version
+    and @steps == draft.steps
+    and @cap == cap
+    and (every warning in @warnings { warning.is_true_of(proposed, cap) })
+    and @can_launch == not audit.blocks(@warnings)
+    // Whatever keeps the rules can launch. Nothing else can, given that the others keep them.
+    and (if routes.are_safe(proposed, cap) { @can_launch })
+    and (if @can_launch and routes.are_safe(proposed[1..], cap) { routes.are_safe(proposed, cap) })
+    // The week is counted over some of the sequences, which have every route through the draft.
+    and any covered: [Sequence] {
+      (every sequence in covered { proposed.has(sequence) })
+        and connections.cover_first(covered, proposed)
+        and audit.counts_week(@most_in_a_week, @warnings, covered, cap)
+    }
+}
+
 // `proposed` is the draft, and then every other sequence that's live.
 pub fn of(proposed: [Sequence], cap: Int) -> Review {
   require not proposed.is_empty()
+  claim if succeeds { result.report.value.is_true_of(proposed, cap) }
+  claim if succeeds { result.stamp == stamp_of(result.report.value) }
 
   draft = proposed[0]
-  connected = journeys.connected_to_first(proposed)
+  connected = connections.of_first(proposed)
   joined = journeys.join(connected)
   found = audit.run(joined, cap)
+  proof routes.fewer_are_safe(connected, proposed, cap)
+  proof connections.decide_safety(connected, proposed, cap)
+  prove every warning in found.warnings { warning.is_true_of(proposed, cap) } by {
+    warnings.stays_true(warning, connected, proposed, cap)
+  }
 
-  names = Set.of(proposed.map(sequence => copy sequence.name))
+  names = Set.of(proposed.map(sequence => sequence.name[..]))
   targets = Set.of(connected.flat_map(sequence => steps.targets(sequence.steps)))
   report = Report {
     name: draft.name,
@@ -46,10 +73,12 @@ pub fn of(proposed: [Sequence], cap: Int) -> Review {
     cap,
     most_in_a_week: found.most_in_a_week,
     connected: connected[1..].map(other => Connected { name: other.name, version: other.version }),
-    dormant_handoffs: targets.difference(names).keys(),
+    dormant_handoffs: targets.difference(names).map(name => copy name),
     warnings: take found.warnings,
     steps: draft.steps,
   }
 
-  Review { stamp: codec.hex(sha256.sha256(json.encode(report))), report: format.Flat(report) }
+  Review { stamp: stamp_of(report), report: format.Flat(report) }
 }
+
+fn stamp_of(report: Report) -> Text { codec.hex(sha256.sha256(json.encode(report))) }

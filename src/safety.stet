@@ -1,12 +1,12 @@
 // The gate for whatever goes live. A launch or a change of the cap can only be saved with a
 // Cleared, and only `clear` makes one.
-import ./routes { Sequence, Spot }
-import ./network { Network }
-import ./pacing
-import ./unsubscribes
-import ./week
 import ./journeys { Journeys }
 import ./mirror
+import ./network { Network }
+import ./pacing
+import ./routes { Sequence, Spot }
+import ./unsubscribes
+import ./week
 
 // Sequences that may all be live together under this cap.
 pub type Cleared { pub readonly sequences: List<Sequence>, pub readonly cap: Int }

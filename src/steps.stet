@@ -57,8 +57,8 @@ fn Step.next_ids(self) -> List<Name> {
 }
 
 // The sequences that these steps hand prospects to.
-pub fn targets(steps: [Step]) -> List<Text> {
-  steps.filter_map(step => if step is :handoff(handoff) { copy handoff.sequence } else { none })
+pub fn targets(steps: [Step]) -> List<Str> {
+  steps.filter_map(step => if step is :handoff(handoff) { handoff.sequence[..] } else { none })
 }
 
 // Each arm of a branch counts as a step too.

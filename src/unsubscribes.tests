@@ -1,6 +1,6 @@
 import ./build { arm, branch, email, handoff, pause, sequence }
-import ./routes { Sequence }
 import ./journeys
+import ./routes { Sequence }
 
 fn leaks_of(sequences: [Sequence]) -> List<Int> { leaks(journeys.join(sequences).network) }
 

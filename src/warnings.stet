@@ -107,6 +107,18 @@ pub proof fn blocks_for_a_reason(warning: Warning, sequences: [Sequence], cap: I
   }
 }
 
+// More sequences only add routes.
+pub proof fn stays_true(warning: Warning, fewer: [Sequence], all: [Sequence], cap: Int) {
+  require warning.is_true_of(fewer, cap), every sequence in fewer { all.has(sequence) }
+  claim warning.is_true_of(all, cap)
+
+  prove every lead_in: [Spot] {
+    every route: [Spot] {
+      if is_real(fewer, lead_in, route) { is_real(all, lead_in, route) }
+    }
+  }
+}
+
 // ## Making one
 
 pub fn tell(joined: Journeys, finding: Finding, cap: Int) -> Warning {

@@ -1,6 +1,6 @@
 import ./build { arm, branch, burst, email, handoff, pause, sequence }
-import ./routes { Sequence }
 import ./journeys
+import ./routes { Sequence }
 
 fn busiest_of(sequences: [Sequence]) -> Busiest {
   net = journeys.join(sequences).network

@@ -1,0 +1,121 @@
+// Finds the sequences that a draft's review has to cover.
+import graph
+import ./routes { Sequence, Spot }
+import ./steps
+
+// The sequences that share a journey with the first: itself, those that can lead a prospect to it,
+// and those that it can lead a prospect to. They keep their order.
+pub fn of_first(sequences: [Sequence]) -> List<Sequence> {
+  require not sequences.is_empty()
+  claim result.size > 0 and result[0] == sequences[0]
+  claim every sequence in result { sequences.has(sequence) }
+  claim cover_first(result, sequences)
+
+  links = handoffs(sequences)
+  after = reached(sequences[0].name, links)
+  before = reached(sequences[0].name, links.map(link => Link { from: link.to, to: link.from }))
+  connected = sequences.filter(sequence => after.has(sequence.name) or before.has(sequence.name))
+
+  prove are_closed(sequences, before, after)
+  prove every route: [Spot] {
+    every at, spot in route {
+      if routes.is_route(sequences, route) and spot.sequence == sequences[0] {
+        routes.is_route(connected, route)
+      }
+    }
+  } by {
+    stays_among(sequences, before, after, route, at)
+  }
+
+  connected
+}
+
+// Whether every route that passes through the first sequence keeps to the connected ones.
+pub spec fn cover_first(connected: [Sequence], sequences: [Sequence]) -> Bool {
+  every route: [Spot] {
+    every spot in route {
+      if routes.is_route(sequences, route) and sequences.first() == spot.sequence {
+        routes.is_route(connected, route)
+      }
+    }
+  }
+}
+
+data Link { from: Str, to: Str }
+
+fn handoffs(sequences: [Sequence]) -> List<Link> {
+  claim every sequence in sequences {
+    every step in sequence.steps {
+      if step is :handoff(handoff) {
+        result.has(Link { from: sequence.name, to: handoff.sequence })
+      }
+    }
+  }
+
+  sequences.flat_map(sequence => steps.targets(sequence.steps)
+    .map(to => Link { from: sequence.name, to }))
+}
+
+fn reached(start: Str, links: [Link]) -> Set<Text> {
+  claim result.has(start)
+  claim every link in links {
+    if result.has(link.from) { result.has(link.to) }
+  }
+
+  var targets = Map<Text, List<Text>>()
+  for at, link in links {
+    invariant every done in links[..at] {
+      targets.get(done.from) is some(found) and found.has(done.to)
+    }
+
+    targets.get_or_insert(link.from, []).push(link.to)
+  }
+
+  graph.reachable([copy start], name => copy targets.get(name) else [])
+}
+
+// No handoff leads out of `after`, or into `before` from outside it.
+spec fn are_closed(sequences: [Sequence], before: Set<Text>, after: Set<Text>) -> Bool {
+  every sequence in sequences {
+    every step in sequence.steps {
+      if step is :handoff(handoff) {
+        (not after.has(sequence.name) or after.has(handoff.sequence))
+          and (not before.has(handoff.sequence) or before.has(sequence.name))
+      }
+    }
+  }
+}
+
+proof fn stays_among(
+  sequences: [Sequence],
+  before: Set<Text>,
+  after: Set<Text>,
+  route: [Spot],
+  at: Int,
+) {
+  require are_closed(sequences, before, after),
+    routes.is_route(sequences, route),
+    0 <= at < route.size
+  require before.has(route[at].sequence.name), after.has(route[at].sequence.name)
+  claim every i in at..route.size { after.has(route[i].sequence.name) }
+  claim every i in 0..=at { before.has(route[i].sequence.name) }
+
+  prove every i in 1..route.size {
+    (not after.has(route[i - 1].sequence.name) or after.has(route[i].sequence.name))
+      and (not before.has(route[i].sequence.name) or before.has(route[i - 1].sequence.name))
+  }
+}
+
+// If the others are safe by themselves, only the connected sequences can make the first unsafe.
+pub proof fn decide_safety(connected: [Sequence], sequences: [Sequence], cap: Int) {
+  require sequences.size > 0, cover_first(connected, sequences)
+  claim if routes.are_safe(sequences[1..], cap) and routes.are_safe(connected, cap) {
+    routes.are_safe(sequences, cap)
+  }
+
+  prove every route: [Spot] {
+    if routes.is_route(sequences, route) {
+      routes.is_route(connected, route) or routes.is_route(sequences[1..], route)
+    }
+  }
+}
