@@ -41,8 +41,17 @@ fn launch(reviewer: Staff<Text>, edit tx: Tx, name: Name, approval: Approval) ->
         and cleared.sequences == proposal.sequences
         and cleared.cap == proposal.cap
         and any review_of(shown) returned current {
-          shown == proposal and current.stamp == approval.stamp
+          shown == proposal and current.stamp == approval.stamp and current.report.value.can_launch
         }
+    }
+  }
+
+  // A current review that says `can_launch` is never refused, if the other sequences are safe.
+  claim after review_of(proposal) returned current {
+    if current.stamp == approval.stamp
+        and current.report.value.can_launch
+        and routes.are_safe(proposal.sequences[1..], proposal.cap) {
+      live.launch called
     }
   }
 
@@ -88,6 +97,10 @@ fn propose(edit tx: Tx, name: Str) -> Live {
 }
 
 fn review_of(proposal: Live) -> Review {
+  claim if succeeds {
+    result.report.value.is_true_of(proposal.sequences, proposal.cap)
+  }
+
   review.of(proposal.sequences, proposal.cap) catch TooTangled(_) { fail too_tangled() }
 }
 

@@ -8,6 +8,7 @@ import ./audit { TooTangled }
 import ./journeys
 import ./launches
 import ./live
+import ./routes
 import ./safety
 import ./warnings { Warning }
 
@@ -28,6 +29,11 @@ fn set_cap(reviewer: Staff<Text>, edit tx: Tx, new: NewPolicy) -> http.Response 
       cleared.sequences == current.sequences and cleared.cap == new.weekly_cap
     }
   }
+
+  // A cap that what's live keeps is never refused.
+  claim live.set_cap called
+    or live.load failed _
+    or any live.load(_) returned current { not routes.are_safe(current.sequences, new.weekly_cap) }
 
   sequences = live.load(edit tx).sequences
   if safety.clear(sequences, new.weekly_cap) is some(cleared) {
