@@ -55,6 +55,8 @@ data Saved is Json, Row { name: Text, version: Int }
 
 // The version only goes up if the steps differ, so it's safe to send a draft twice.
 fn save_draft(marketer: SignedIn<Text>, edit tx: Tx, name: Name, draft: Draft) -> Saved {
+  claim before db.Db.write() { steps.have_distinct_ids(draft.steps) }
+
   if steps.first_flaw(draft.steps) is some(flaw) { fail explain(flaw) }
 
   own = access.own_sequences(marketer)

@@ -73,13 +73,25 @@ pub const max_size = 500
 // Each number is the position of the step that's at fault.
 pub type Flaw = too_long | repeated_id(Int) | unknown_next(Int) | unreachable(Int)
 
+// So a `next` can only mean one step.
+pub spec fn have_distinct_ids(steps: [Step]) -> Bool {
+  every later in 0..steps.size {
+    every earlier in 0..later { steps[earlier].id() != steps[later].id() }
+  }
+}
+
 // A sequence with no flaw has a way from its first step to every other. So a route that begins at
 // any step is one that a prospect could really take.
 pub fn first_flaw(steps: Steps) -> Flaw? {
+  claim if result is none { have_distinct_ids(steps) }
+
   if total_size(steps) > max_size { return :too_long }
 
   var positions = Map<Text, Int>()
   for at, step in steps {
+    invariant have_distinct_ids(steps[..at])
+      and every earlier in steps[..at] { positions.has(earlier.id()) }
+
     if positions.has(step.id()) { return :repeated_id(at) }
     positions[step.id()] = at
   }
