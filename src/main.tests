@@ -1,6 +1,7 @@
 // These tests run the real server beside an empty database, on a simulated network and clock.
 import json
 import keys { FakeKeys }
+import random
 import sim
 import sql
 import tasks
@@ -9,7 +10,10 @@ import server/db { Schema }
 import server/scenarios { Reply, TestClient, anonymous, as_user, kill, start }
 import server/test_db
 import ./build { arm, branch, burst, email, handoff, pause }
-import ./steps { Step }
+import ./draw { pick, random_sequence }
+import ./model { World }
+import ./routes { Sequence }
+import ./steps { Step, Steps }
 
 with scenarios
 
@@ -367,6 +371,112 @@ test "if another program makes what's live unsafe, nothing launches until a revi
     expect launch("a") == "live"
   })
 }
+
+// ## Against the model
+
+// What's live, straight from the table.
+fn saved_world() -> World {
+  rows = test_db.rows("select name, steps::text from launch order by name")
+  World {
+    sequences: rows.map(columns => {
+      [some(name), some(steps)] = columns else panic("neither column can be null")
+      Sequence { name, version: 1, steps: json.decode<Steps>(steps) }
+    }),
+  }
+}
+
+fn saved_cap() -> Int { reviewer().get("/policy").int_at("weekly_cap") }
+
+// Returns the kinds of reply that came up.
+fn act_at_random(seed: u64, count: Int) -> Set<Text> {
+  var rng = random.new(seed), launched = List<Sequence>(), cap = 5, seen = Set<Text>()
+  ann = add_marketer("ann")
+  for _ in 0..count {
+    name = pick(edit rng, draw.names)
+    draft = Sequence { ..random_sequence(edit rng, name), version: 1 }
+    others = launched.filter(other => other.name != name)
+    expect save(ann, name, draft.steps).status() == 200
+    match rng.below(6) {
+      0 => {
+        status = reviewer().delete("/sequences/{name}/launch").status()
+        expect status == if others.size < launched.size { 204 } else { 404 }
+        launched = others
+        seen.add("stop {status}")
+      }
+      1 => {
+        wanted = rng.below(6)
+        status = set_cap(wanted).status()
+        expect status == if (World { sequences: launched }).is_safe(wanted) { 200 } else { 409 }
+        if status == 200 { cap = wanted }
+        seen.add("cap {status}")
+      }
+      else => {
+        proposed = World { sequences: ([draft] + others).sorted_by(one => copy one.name) }
+        answer = launch(name)
+        expect answer == if proposed.is_safe(cap) { "live" } else { "refused" }
+        if answer == "live" { launched = proposed.sequences }
+        seen.add(answer)
+      }
+    }
+
+    expect saved_world().sequences == launched and saved_cap() == cap
+  }
+
+  seen
+}
+
+test "the tables agree with the model after each edit, launch, stop and new cap" {
+  set_time_limit(120s)
+  with_server(() => {
+    expect act_at_random(1, 120).keys().sorted()
+      == ["cap 200", "cap 409", "live", "refused", "stop 204", "stop 404"]
+  })
+}
+
+test "the tables agree with the model for any seed" (seed: u64) {
+  set_time_limit(120s)
+  with_server(() => _ = act_at_random(seed, 10))
+}
+
+test "a stop, a launch that needs it and a lower cap, all at once, leave what's live safe" {
+  with_server(() => {
+    ann = add_marketer("ann")
+    _ = save(ann, "a", burst(2, handoff("go", "b")))
+    _ = save(ann, "b", burst(3))
+    stamp_of_b_alone = stamp_of("b")
+    expect launch("a") == "live"
+    statuses = simulate(only: [], () => tasks.map_index(3, i => match i {
+      0 => reviewer().delete("/sequences/a/launch").status()
+      1 => launch_with(reviewer(), "b", stamp_of_b_alone).status()
+      else => set_cap(2).status()
+    }))
+
+    expect statuses[0] == 204 and statuses[1..].sorted() == [200, 409]
+    live_names = saved_world().sequences.map(one => one.name).join(" ")
+    expect (live_names, saved_cap()) == if statuses[1] == 200 { ("b", 5) } else { ("", 2) }
+  })
+}
+
+test "an edit at the same time as a launch never goes live unread" {
+  with_server(() => {
+    ann = add_marketer("ann")
+    _ = save(ann, "a", burst(1))
+    stamp = stamp_of("a")
+    replies = simulate(only: [], () => tasks.map_index(2, i => {
+      if i == 0 { launch_with(reviewer(), "a", stamp) } else { save(ann, "a", burst(2)) }
+    }))
+
+    expect replies[1].int_at("version") == 2
+    live_steps = saved_world().sequences.flat_map(one => copy one.steps)
+    if outcome(replies[0]) == "live" {
+      expect live_steps == burst(1)
+    } else {
+      expect outcome(replies[0]) == "review_changed" and live_steps.is_empty()
+    }
+  })
+}
+
+// ## Every route
 
 fn set_up_marketer(name: Str) -> Customer {
   marketer = add_marketer(name)

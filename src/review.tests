@@ -1,8 +1,8 @@
 import random
-import ./build { arm, branch, burst, email, handoff, pause, sequence }
+import ./build { arm, branch, burst, email, handoff, sequence }
+import ./draw { names, pick, random_sequence }
 import ./model { Spot, World, spots_shown }
 import ./safety
-import ./steps { Arm, Condition, Step }
 import ./warnings { Problem }
 
 test "a review covers only the sequences that share a journey with the draft" {
@@ -30,47 +30,6 @@ test "the stamp changes with the draft's steps, the cap and the journey" {
 }
 
 // ## Against the model
-// A few small sequences, so that they often hand to each other and share offers.
-
-const names: List<Text> = ["a", "b", "c", "d"]
-const waits: List<Int> = [0, 12, 24, 84, 100, 167, 168]
-
-fn pick<T: Copy + Owned>(edit rng: random.Rng, choices: [T]) -> T {
-  choices[rng.below(choices.size)]
-}
-
-// Each step leads to the next, so all can be reached. An arm or the last step may go anywhere, and
-// a branch may have more arms that lead to handoffs.
-fn random_sequence(edit rng: random.Rng, name: Text) -> Sequence {
-  size = 1 + rng.below(5)
-  var made = List<Step>(), exits = List<Step>()
-  for at in 0..size {
-    (id, is_last) = ("s{at}", at == size - 1)
-    anywhere: Text? = if rng.below(3) == 0 { none } else { "s{rng.below(size)}" }
-    next: Text? = if is_last { anywhere } else { "s{at + 1}" }
-    offer: Text? = if rng.below(2) == 0 { none } else { "offer {rng.below(3)}" }
-    made.push(match rng.below(if is_last { 12 } else { 5 }) {
-      0 | 1 => email(id, next, offer)
-      2 | 3 => pause(id, pick(edit rng, waits), next)
-      4 => {
-        var arms: List<Arm> = [arm(random_condition(edit rng), anywhere), arm(:otherwise, next)]
-        for _ in 0..rng.below(3) {
-          arms.push(arm(random_condition(edit rng), "x{exits.size}"))
-          exits.push(handoff("x{exits.size}", pick(edit rng, names)))
-        }
-
-        branch(id, arms)
-      }
-      else => handoff(id, pick(edit rng, names))
-    })
-  }
-
-  Sequence { name, version: 1 + rng.below(9), steps: made + exits }
-}
-
-fn random_condition(edit rng: random.Rng) -> Condition {
-  if rng.below(3) == 0 { :unsubscribed } else { :opened }
-}
 
 // Tries a run of launches, as the server would, and returns the problems that came up.
 fn launch_at_random(seed: u64) -> Set<Problem> {

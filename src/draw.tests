@@ -1,0 +1,45 @@
+// Draws a few small sequences, so that they often hand to each other and share offers.
+import random
+import ./build { arm, branch, email, handoff, pause }
+import ./routes { Sequence }
+import ./steps { Arm, Condition, Step }
+
+pub const names: List<Text> = ["a", "b", "c", "d"]
+const waits: List<Int> = [0, 12, 24, 84, 100, 167, 168]
+
+pub fn pick<T: Copy + Owned>(edit rng: random.Rng, choices: [T]) -> T {
+  choices[rng.below(choices.size)]
+}
+
+// Each step leads to the next, so all can be reached. An arm or the last step may go anywhere, and
+// a branch may have more arms that lead to handoffs.
+pub fn random_sequence(edit rng: random.Rng, name: Text) -> Sequence {
+  size = 1 + rng.below(5)
+  var made = List<Step>(), exits = List<Step>()
+  for at in 0..size {
+    (id, is_last) = ("s{at}", at == size - 1)
+    anywhere: Text? = if rng.below(3) == 0 { none } else { "s{rng.below(size)}" }
+    next: Text? = if is_last { anywhere } else { "s{at + 1}" }
+    offer: Text? = if rng.below(2) == 0 { none } else { "offer {rng.below(3)}" }
+    made.push(match rng.below(if is_last { 12 } else { 5 }) {
+      0 | 1 => email(id, next, offer)
+      2 | 3 => pause(id, pick(edit rng, waits), next)
+      4 => {
+        var arms: List<Arm> = [arm(random_condition(edit rng), anywhere), arm(:otherwise, next)]
+        for _ in 0..rng.below(3) {
+          arms.push(arm(random_condition(edit rng), "x{exits.size}"))
+          exits.push(handoff("x{exits.size}", pick(edit rng, names)))
+        }
+
+        branch(id, arms)
+      }
+      else => handoff(id, pick(edit rng, names))
+    })
+  }
+
+  Sequence { name, version: 1 + rng.below(9), steps: made + exits }
+}
+
+fn random_condition(edit rng: random.Rng) -> Condition {
+  if rng.below(3) == 0 { :unsubscribed } else { :opened }
+}
