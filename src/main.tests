@@ -501,12 +501,13 @@ fn set_up_marketer(name: Str) -> Customer {
       ([marketer], "select * from policy"),
       ([marketer], "select id, name, role, token_hash::text from account"),
       ([marketer], others),
+      ([reviewer()], "select * from sequence where owner_id <> 1"),
     ],
   }
 }
 
 // This finds each route by itself, including any that's added later.
-test "no route lets a marketer change what's live, the cap, or another's draft" {
+test "no route lets a marketer change what's live or the cap, or anyone change another's draft" {
   set_time_limit(5m)
   access_test.run(with_server, set_up_marketer, [:shared("/*")], read_rows: test_db.rows)
 }
