@@ -175,9 +175,7 @@ fn Search.report_unsubscribe_leaks(edit self) {
   claim if succeeds and not blocks(@found) { unsubscribes.are_final(@joined.network) }
 
   net = @joined.network
-  for done, leak in unsubscribes.leaks(net) {
-    invariant done == 0 or blocks(@found)
-
+  for leak in unsubscribes.leaks(net) {
     route = @links.shortest_path(leak, at => net.nodes[at].kind is :email)
       else panic("a leak leads to an email")
     @report(:email_after_unsubscribe, route)

@@ -39,7 +39,7 @@ test "separate loops without a wait each get a warning" {
     == ["loop_without_wait 1 [a.b a.b] a.e", "loop_without_wait 0 [a.b a.b] a.w"]
 }
 
-// No route of this server can make such a loop live, but another program could.
+// This server never makes such a loop live, but another program could.
 test "a loop without a wait blocks the draft even if it comes before it" {
   fork = branch("b", [arm(:opened, "go"), arm(:otherwise, "b")])
   expect told([sequence("draft", [email("e")]), sequence("spin", [fork, handoff("go", "draft")])])

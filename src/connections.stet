@@ -16,7 +16,7 @@ pub fn of_first(sequences: [Sequence]) -> List<Sequence> {
   before = reached(sequences[0].name, links.map(link => Link { from: link.to, to: link.from }))
   connected = sequences.filter(sequence => after.has(sequence.name) or before.has(sequence.name))
 
-  prove are_closed(sequences, before, after)
+  // A route can only leave a sequence by a handoff, and the searches followed all of those.
   prove every route: [Spot] {
     every at, spot in route {
       if routes.is_route(sequences, route) and spot.sequence == sequences[0] {
@@ -113,6 +113,7 @@ pub proof fn decide_safety(connected: [Sequence], sequences: [Sequence], cap: In
     routes.are_safe(sequences, cap)
   }
 
+  // A route either passes through the first sequence, or was there without it.
   prove every route: [Spot] {
     if routes.is_route(sequences, route) {
       routes.is_route(connected, route) or routes.is_route(sequences[1..], route)

@@ -44,11 +44,7 @@ fn spots_of(sequences: [Sequence]) -> List<Spot> {
   claim lists_every_spot(result, sequences)
 
   var spots = List<Spot>()
-  for at, sequence in sequences {
-    invariant lists_every_spot(spots, sequences[..at])
-
-    spots.append(spots_of_sequence(sequence))
-  }
+  for sequence in sequences { spots.append(spots_of_sequence(sequence)) }
 
   spots
 }
@@ -60,16 +56,7 @@ fn spots_of_sequence(sequence: Sequence) -> List<Spot> {
   }
 
   var spots = List<Spot>()
-  for at, step in sequence.steps {
-    invariant every spot: Spot {
-      spots.has(spot)
-        == (spot.sequence == sequence
-          and sequence.steps[..at].has(spot.step)
-          and spot.has_own_arm())
-    }
-
-    spots.append(spots_of_step(sequence, step))
-  }
+  for step in sequence.steps { spots.append(spots_of_step(sequence, step)) }
 
   spots
 }

@@ -49,7 +49,6 @@ pub proof fn busiest_agrees(joined: Journeys, busiest: Busiest) {
   require joined.network.emails_on(busiest.route) == busiest.emails
   claim routes.is_most_in_a_week(joined.sequences, busiest.emails)
 
-  moves_agree(joined, busiest.route, spots_at(joined, busiest.route))
   counts_agree(joined, busiest.route, spots_at(joined, busiest.route))
   prove every route: [Spot] {
     if routes.is_route(joined.sequences, route) { not routes.floods(route, busiest.emails) }

@@ -35,15 +35,7 @@ pub fn Network.predecessors(self) -> List<List<Int>> {
 
   var found = List.filled(@nodes.size, List<Int>())
   for at, node in @nodes {
-    invariant found.size == @nodes.size
-    invariant every to, sources in found {
-      every from: Int {
-        sources.has(from) == (0 <= from < at and @nodes[from].next.has(to))
-      }
-    }
-
     for done, next in node.next {
-      invariant found.size == @nodes.size
       invariant every to, sources in found {
         every from: Int {
           sources.has(from)

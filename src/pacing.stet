@@ -76,6 +76,7 @@ proof fn loops_wait(net: Network, pacing: Pacing) {
   require pacing.fits(net)
   claim every_loop_waits(net)
 
+  // A lap that never waited would lead back to a lower rank than it began with.
   prove every route: [Int] {
     if net.is_route(route) and net.is_lap(route) { net.hours_on(route) > 0 }
   } by {

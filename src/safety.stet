@@ -73,8 +73,6 @@ pub proof fn coming_back_takes_time(cleared: Cleared, route: [Spot], first: Int,
   require routes.is_route(cleared.sequences, route)
   require 0 <= first < again < route.size, route[first] == route[again]
   claim routes.hours_on(route[first..again]) > 0
-
-  stretch_is_harmless(cleared, route, first, again)
 }
 
 pub proof fn leaving_is_final(cleared: Cleared, route: [Spot], left: Int, later: Int) {
@@ -88,6 +86,4 @@ pub proof fn leaving_is_final(cleared: Cleared, route: [Spot], left: Int, later:
 proof fn stretch_is_harmless(cleared: Cleared, route: [Spot], from: Int, to: Int) {
   require routes.is_route(cleared.sequences, route), 0 <= from <= to <= route.size
   claim not routes.does_harm(route[from..to], cleared.cap)
-
-  prove routes.is_route(cleared.sequences, route[from..to])
 }

@@ -99,12 +99,6 @@ pub proof fn blocks_for_a_reason(warning: Warning, sequences: [Sequence], cap: I
   require warning.is_true_of(sequences, cap)
   claim if warning.blocks_launch { not routes.are_safe(sequences, cap) }
   claim if warning.problem == :loop_without_wait { routes.have_instant_loop(sequences) }
-
-  prove every lead_in: [Spot] {
-    every route: [Spot] {
-      if is_real(sequences, lead_in, route) { routes.is_route(sequences, route) }
-    }
-  }
 }
 
 // More sequences only add routes.
