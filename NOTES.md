@@ -34,4 +34,6 @@
 - A loop is endless if a prospect could stay on it, even if it has a way out.
 - An offer is repeated if one route has it twice, however far apart, ignoring case and outer spaces.
   Each such offer gets one warning.
-- A loop or a repeat that's over before the draft begins isn't in the draft's review.
+- A loop that waits, or a repeat, isn't in the draft's review if it's over before the draft begins.
+- If another program makes what's live unsafe, any launch or cap that leaves it so is refused, even
+  where the draft's review says `can_launch`. A reviewer can still stop sequences.

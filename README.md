@@ -82,21 +82,45 @@ and nothing launches.
 
 ## What's proved, and what's tested
 
-The proofs are about the numbered network that sequences are joined into. The joining is only tested.
+The claims are about the steps and handoffs that marketers wrote. src/routes.stet defines a route,
+and calls sequences *safe* if no route is over the cap in any 168 hours, every loop waits, and no
+email follows an unsubscribe. A proof covers the requests that finish, and not one that panics or
+runs out of time. Those save nothing.
 
-**Proved**, for any network:
-- The weekly count is exact. No route delivers more in any 168 hours, and the route found delivers that many.
-- A launch or a new cap is only saved once the sequences read in that request have passed a gate. Of
-  whatever passes it, no route is over the cap, every loop waits, and no email follows an unsubscribe.
-  The last two rest on an order and a search that are checked on every call.
-- A launch is only saved if its stamp matches a review of those same sequences.
-- A warning's `emails` and `hours` are those of its route, and its days' counts add up to `emails`.
+**Proved:**
+- The gate clears sequences just when they're safe.
+- Whichever route launches or sets the cap, the gate has cleared the result, given all that the same
+  transaction last read as live. Stopping a sequence can't make the others unsafe.
+- A launch is of the stored draft, and its stamp matches a review of those same sequences that says
+  `can_launch`.
+- A review says `can_launch` if the gate would clear the draft, and just when no warning blocks it.
+  As long as the other live sequences are safe, it says so only if the gate would. A launch with that
+  review's stamp then goes on to be saved, and so does a cap that the live sequences keep.
+- Some route delivers exactly `most_in_a_week` emails in a week, and none through the draft delivers
+  more. If that's over the cap, an `over_cap` warning has that many, within 168 hours.
+- A warning shows the steps that were counted, each on its day and hour. Its `emails` and `hours`,
+  and each day's `emails`, are those of the steps shown.
+- No draft is saved with two steps of one id.
 
-**Checked on every call:** each step of a warning's route leads to the next.
+**Checked on every call.** The proofs rely on these checks, and a request that fails one gets 500:
+- A launch, a stop or a new cap reads both tables back before it commits, and they have to hold just
+  what was meant. From that, it's proved that they're safe at the commit, or after a stop, that they
+  are if they were before. The compiler checks that no other function calls those in src/access.stet
+  that let it write them.
+- The sort that decides whether every loop waits gives a right order, or a real loop. If there's such
+  a loop, the review has found one to show.
+- A warning's route begins at the start of a sequence, and each step leads to the next.
+- A lap closes, with or without a wait as its warning says. An `email_after_unsubscribe` route goes
+  from an unsubscribe to an email, and a `repeated_offer` route has one offer at both ends.
 
 **Only tested:**
-- Against a plain model, on random sequences: that steps and handoffs are joined rightly, that a safe
-  draft isn't refused, that each kind of problem is found and its example shows it, on the right days,
-  and that stopping a sequence does no harm.
-- On Postgres: what the SQL reads and writes, who may do what, and that launches and cap changes made
-  at the same time can't together break a rule. test/largest.py runs the built server at its quotas.
+- Against a plain model, on random sequences: that each tangle of loops, each handoff on one, each
+  leaking unsubscribe arm and each repeated offer is shown, that `connected` and `dormant_handoffs`
+  are exact, and that none of the checks above fails.
+- By examples: which spellings are one offer, a draft's other flaws, the quotas and the 422s, the JSON
+  of a reply, and that the stamp changes with the review.
+- On Postgres: that the SQL reads every launch and the cap, that the tables follow the model through
+  random edits, launches, stops and caps, who may do what, and that those changes can't together
+  break a rule when they're made at the same time. test/largest.py runs the built server at its quotas.
+
+Nothing keeps a migration or another program from making the tables unsafe.
