@@ -84,8 +84,7 @@ and nothing launches.
 
 The claims are about the steps and handoffs that marketers wrote. src/routes.stet defines a route,
 and calls sequences *safe* if no route is over the cap in any 168 hours, every loop waits, and no
-email follows an unsubscribe. A proof covers the requests that finish, and not one that panics or
-runs out of time. Those save nothing.
+email follows an unsubscribe. They don't rule out a panic, which gets 500 and undoes its transaction.
 
 **Proved:**
 - The gate clears sequences just when they're safe.
@@ -95,9 +94,10 @@ runs out of time. Those save nothing.
   `can_launch`.
 - A review says `can_launch` if the gate would clear the draft, and just when no warning blocks it.
   As long as the other live sequences are safe, it says so only if the gate would. A launch with that
-  review's stamp then goes on to be saved, and so does a cap that the live sequences keep.
+  review's stamp then isn't refused, and nor is a cap that the live sequences keep.
 - Some route delivers exactly `most_in_a_week` emails in a week, and none through the draft delivers
-  more. If that's over the cap, an `over_cap` warning has that many, within 168 hours.
+  more. If that's over the cap, an `over_cap` warning has that many, within 168 hours. It's only
+  null if a loop has no wait.
 - A warning shows the steps that were counted, each on its day and hour. Its `emails` and `hours`,
   and each day's `emails`, are those of the steps shown.
 - No draft is saved with two steps of one id.
