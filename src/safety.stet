@@ -73,6 +73,9 @@ pub proof fn coming_back_takes_time(cleared: Cleared, route: [Spot], first: Int,
   require routes.is_route(cleared.sequences, route)
   require 0 <= first < again < route.size, route[first] == route[again]
   claim routes.hours_on(route[first..again]) > 0
+
+  // The stretch in between is a lap.
+  stretch_is_harmless(cleared, route, first, again)
 }
 
 pub proof fn leaving_is_final(cleared: Cleared, route: [Spot], left: Int, later: Int) {
@@ -86,4 +89,7 @@ pub proof fn leaving_is_final(cleared: Cleared, route: [Spot], left: Int, later:
 proof fn stretch_is_harmless(cleared: Cleared, route: [Spot], from: Int, to: Int) {
   require routes.is_route(cleared.sequences, route), 0 <= from <= to <= route.size
   claim not routes.does_harm(route[from..to], cleared.cap)
+
+  // Any stretch of a route is a route too.
+  prove routes.is_route(cleared.sequences, route[from..to])
 }
