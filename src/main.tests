@@ -31,8 +31,10 @@ fn with_token(name: Str, token: Str) -> TestClient {
 
 fn reviewer() -> TestClient { with_token("admin", admin_token) }
 
-fn add_marketer(name: Str) -> TestClient {
-  body = json.object().text("name", name).text("role", "marketer").finish()
+fn add_marketer(name: Str) -> TestClient { add_account(name, "marketer") }
+
+fn add_account(name: Str, role: Str) -> TestClient {
+  body = json.object().text("name", name).text("role", role).finish()
   id = reviewer().post("/accounts", body).int_at("id")
   with_token(name, reviewer().post("/accounts/{id}/token", "").text_at("token"))
 }
@@ -77,6 +79,26 @@ test "only reviewers hand out tokens, and a new token ends the last one" {
     expect reviewer().post("/accounts", `{"name":"ann","role":"marketer"}`).status() == 409
     expect reviewer().post("/accounts/2/token", "").status() == 201
     expect save_json(ann, "welcome", hello).status() == 401
+  })
+}
+
+// Ends the token of account 2 while `send` is still sending its request's body.
+fn send_as_token_ends(client: TestClient, send: concurrent fn(TestClient) -> Reply) -> Reply {
+  replies = tasks.map_index(2, i => {
+    if i == 0 { return send(client.with_slow_body(2s)) }
+    scenarios.wait(500ms)
+    reviewer().post("/accounts/2/token", "")
+  })
+
+  expect replies[1].status() == 201
+  replies[0]
+}
+
+test "a reviewer can't outlast their token by slowly asking for another" {
+  with_server(() => {
+    eve = add_account("eve", "reviewer")
+    expect send_as_token_ends(eve, slow => slow.post("/accounts/2/token", "\{    }")).status()
+      == 401
   })
 }
 
