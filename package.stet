@@ -9,6 +9,9 @@ limits src/main.stet
   only src/access may use server/tables
   nobody may use db.unchecked
 
+  // The library checks a token before the body arrives, so its callers may have lost theirs since.
+  only src/access may use http.SignedIn.admit, http.Staff.admit
+
   // One file changes what's live.
   only src/live may use src/access.launches_for_reviewer, src/access.policy_for_reviewer
 

@@ -102,6 +102,19 @@ test "a reviewer can't outlast their token by slowly asking for another" {
   })
 }
 
+test "no route serves a request whose token ended while it was arriving" {
+  with_server(() => {
+    _ = add_account("eve", "reviewer")
+    for (method, pattern) in scenarios.served_routes() {
+      if pattern == "/healthz" { continue }
+      eve = with_token("eve", reviewer().post("/accounts/2/token", "").text_at("token"))
+      path = scenarios.fill_in_path(pattern, ["2"])[0]
+      reply = send_as_token_ends(eve, slow => slow.call(method, path, "\{    }"))
+      expect (method, pattern, reply.status()) == (method, pattern, 401)
+    }
+  })
+}
+
 test "a draft's version goes up when its steps change, and only its marketer changes them" {
   with_server(() => {
     (ann, bo) = (add_marketer("ann"), add_marketer("bo"))
