@@ -30,6 +30,7 @@
   and `most_in_a_week` is null.
 - Loops that share steps get enough warnings to show each of their handoffs, or one if they have none.
 - A handoff to a sequence that isn't live ends its route. It's checked when that sequence launches.
+- A request gets 401 if its token ends while it's still arriving. One that's already running may finish.
 - A reviewer may write sequences too, and may launch their own.
 - A loop is endless if a prospect could stay on it, even if it has a way out.
 - An offer is repeated if one route has it twice, however far apart, ignoring case and outer spaces.

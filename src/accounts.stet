@@ -3,12 +3,12 @@ import json { Json }
 import sql { Row }
 import server/auth
 import server/db { Tx }
-import server/http { Created, Staff }
+import server/http { Created }
 import server/row
 import server/verbs { Verbs }
-import ./access { Role }
+import ./access { Credential, Reviewer, Role }
 
-pub fn add_routes(edit router: http.Router<Text>) {
+pub fn add_routes(edit router: http.Router<Credential>) {
   router.change("POST /accounts", add_account)
   router.change("POST /accounts/:id/token", replace_token)
 }
@@ -19,7 +19,7 @@ data NewAccount is Json { name: Name, role: Role }
 data Added is Json, Row { id: Int }
 
 // A name can only be used once, so a repeated request gets 409 and adds nobody.
-fn add_account(reviewer: Staff<Text>, edit tx: Tx, new: NewAccount) -> Created<Added> {
+fn add_account(reviewer: Reviewer, edit tx: Tx, new: NewAccount) -> Created<Added> {
   Created(row.required(tx.execute_one<Added>("""
     insert into {access.accounts_for_reviewer(reviewer)} (name, role) values ({new.name}, {new.role})
     returning *
@@ -27,7 +27,7 @@ fn add_account(reviewer: Staff<Text>, edit tx: Tx, new: NewAccount) -> Created<A
 }
 
 // The account's last token stops working. `must_change` fails with 404 if no row matches.
-fn replace_token(reviewer: Staff<Text>, edit tx: Tx, id: Int) -> http.Response {
+fn replace_token(reviewer: Reviewer, edit tx: Tx, id: Int) -> http.Response {
   token = auth.new_token()
   tx.must_change(
     "update {access.accounts_for_reviewer(reviewer)} set token_hash = {token.hash} where id = {id}"

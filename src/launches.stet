@@ -2,8 +2,9 @@
 import error
 import json { Json }
 import server/db { Tx }
-import server/http { SignedIn, Staff }
+import server/http
 import server/verbs { Verbs }
+import ./access { Credential, Marketer, Reviewer }
 import ./audit { TooTangled }
 import ./live { Live }
 import ./review { Review }
@@ -12,13 +13,13 @@ import ./safety
 import ./sequences
 import ./steps { Name }
 
-pub fn add_routes(edit router: http.Router<Text>) {
+pub fn add_routes(edit router: http.Router<Credential>) {
   router.read("GET /sequences/:name/review", show_review)
   router.change("POST /sequences/:name/launch", launch)
   router.change("DELETE /sequences/:name/launch", stop)
 }
 
-fn show_review(_: SignedIn<Text>, request: http.Request, name: Name) -> Review {
+fn show_review(_: Marketer, request: http.Request, name: Name) -> Review {
   claim if succeeds {
     any propose(_, proposed) returned proposal {
       proposed == name
@@ -33,7 +34,7 @@ fn show_review(_: SignedIn<Text>, request: http.Request, name: Name) -> Review {
 data Approval is Json { stamp: Text }
 data Receipt is Json { name: Text, live_version: Int, launched_at: Moment }
 
-fn launch(reviewer: Staff<Text>, edit tx: Tx, name: Name, approval: Approval) -> Receipt {
+fn launch(reviewer: Reviewer, edit tx: Tx, name: Name, approval: Approval) -> Receipt {
   // What goes live was read in this transaction, cleared, and is what the reviewer was shown.
   claim before live.launch(_, _, cleared) {
     any propose(_, proposed) returned proposal {
@@ -67,7 +68,7 @@ fn launch(reviewer: Staff<Text>, edit tx: Tx, name: Name, approval: Approval) ->
   Receipt { name, live_version: launched.version, launched_at: launched.launched_at }
 }
 
-fn stop(reviewer: Staff<Text>, edit tx: Tx, name: Name) { live.stop(edit tx, reviewer, name) }
+fn stop(reviewer: Reviewer, edit tx: Tx, name: Name) { live.stop(edit tx, reviewer, name) }
 
 // Every review reads all that's live, so this bounds its time and memory.
 const max_live_steps = 20_000

@@ -3,9 +3,8 @@
 // does. Transactions are serializable, so what `load` returned still holds at the commit.
 import json
 import server/db { Tx }
-import server/http { Staff }
 import server/row
-import ./access { Launched }
+import ./access { Launched, Reviewer }
 import ./routes { Sequence }
 import ./safety { Cleared }
 
@@ -59,7 +58,7 @@ spec fn were_found_safe() -> Bool {
 }
 
 // Makes the first of the cleared sequences live.
-pub fn launch(edit tx: Tx, reviewer: Staff<Text>, cleared: Cleared) -> Launched {
+pub fn launch(edit tx: Tx, reviewer: Reviewer, cleared: Cleared) -> Launched {
   claim if succeeds {
     after db.Db.write() returned _ { were_found_safe() }
   }
@@ -69,14 +68,14 @@ pub fn launch(edit tx: Tx, reviewer: Staff<Text>, cleared: Cleared) -> Launched 
   tx.execute("delete from {launches} where name = {sequence.name}")
   launched = row.required(tx.execute_one<Launched>("""
     insert into {launches} (name, version, steps, reviewer_id)
-    values ({sequence.name}, {sequence.version}, {json.AsText(copy sequence.steps)}, {reviewer.id}::text::bigint)
+    values ({sequence.name}, {sequence.version}, {json.AsText(copy sequence.steps)}, {reviewer.id})
     returning *
     """))
   read_back(edit tx, cleared.sequences, cleared.cap)
   launched
 }
 
-pub fn set_cap(edit tx: Tx, reviewer: Staff<Text>, cleared: Cleared) {
+pub fn set_cap(edit tx: Tx, reviewer: Reviewer, cleared: Cleared) {
   claim if succeeds {
     after db.Db.write() returned _ { were_found_safe() }
   }
@@ -87,7 +86,7 @@ pub fn set_cap(edit tx: Tx, reviewer: Staff<Text>, cleared: Cleared) {
 
 // This needs no clearing, since it only takes routes away or ends them sooner. So it also works on
 // tables that another program has made unsafe.
-pub fn stop(edit tx: Tx, reviewer: Staff<Text>, name: Str) {
+pub fn stop(edit tx: Tx, reviewer: Reviewer, name: Str) {
   claim if succeeds and were_found_safe() {
     after db.Db.write() returned _ { were_found_safe() }
   }

@@ -9,7 +9,7 @@ import system
 import server/config
 import server/db { Db, Tx }
 import server/http
-import ./access { Role }
+import ./access { Credential, Role }
 import ./accounts
 import ./database
 import ./launches
@@ -31,7 +31,7 @@ claim before live.set_cap(_, _, cleared) inside db.change {
 claim never uses access.launches_for_reviewer except [live.launch, live.stop]
 claim never uses access.policy_for_reviewer except [live.set_cap]
 
-fn add_routes(edit router: http.Router<Text>) {
+fn add_routes(edit router: http.Router<Credential>) {
   // Every write is safe to repeat as it is.
   router.ignore_idempotency_keys()
 

@@ -1,9 +1,9 @@
 // The weekly cap. It can't be lowered past a route that's live, so the cap always holds.
 import json { Json }
 import server/db { Tx }
-import server/http { SignedIn, Staff }
+import server/http
 import server/verbs { Verbs }
-import ./access { Policy }
+import ./access { Credential, Marketer, Policy, Reviewer }
 import ./audit { TooTangled }
 import ./journeys
 import ./launches
@@ -12,18 +12,18 @@ import ./routes
 import ./safety
 import ./warnings { Warning }
 
-pub fn add_routes(edit router: http.Router<Text>) {
+pub fn add_routes(edit router: http.Router<Credential>) {
   router.query("GET /policy", show)
   router.change("PUT /policy", set_cap)
 }
 
-fn show(_: SignedIn<Text>, edit tx: Tx) -> Policy { Policy { weekly_cap: live.cap(edit tx) } }
+fn show(_: Marketer, edit tx: Tx) -> Policy { Policy { weekly_cap: live.cap(edit tx) } }
 
 type Cap = Int where it >= 0
 data NewPolicy is Json { weekly_cap: Cap }
 data Refusal is Json { error: Text, code: Text, warnings: List<Warning> }
 
-fn set_cap(reviewer: Staff<Text>, edit tx: Tx, new: NewPolicy) -> http.Response {
+fn set_cap(reviewer: Reviewer, edit tx: Tx, new: NewPolicy) -> http.Response {
   claim before live.set_cap(_, _, cleared) {
     any live.load(_) returned current {
       cleared.sequences == current.sequences and cleared.cap == new.weekly_cap

@@ -3,14 +3,14 @@ import error
 import json { Json }
 import sql { Row }
 import server/db { Page, Tx }
-import server/http { SignedIn }
+import server/http
 import server/owned
 import server/row
 import server/verbs { Verbs }
-import ./access { Launched, Stored }
+import ./access { Credential, Launched, Marketer, Stored }
 import ./steps { Flaw, Name, Steps }
 
-pub fn add_routes(edit router: http.Router<Text>) {
+pub fn add_routes(edit router: http.Router<Credential>) {
   router.read("GET /sequences", list)
   router.query("GET /sequences/:name", show)
   router.change("PUT /sequences/:name", save_draft)
@@ -19,7 +19,7 @@ pub fn add_routes(edit router: http.Router<Text>) {
 
 data Summary is Json, Row { name: Text, owner_id: Int, version: Int, live_version: Int? }
 
-fn list(_: SignedIn<Text>, paging: owned.Wanted<100>) -> Page<Summary> {
+fn list(_: Marketer, paging: owned.Wanted<100>) -> Page<Summary> {
   rows: sql.Rows<Summary> = """
     select draft.name, draft.owner_id, draft.version, live.version as live_version
     from {access.all_sequences()} draft left join {access.launches()} live using (name)
@@ -30,7 +30,7 @@ fn list(_: SignedIn<Text>, paging: owned.Wanted<100>) -> Page<Summary> {
 data Detail is Json { name: Text, owner_id: Int, version: Int, steps: Steps, live: LiveVersion? }
 data LiveVersion { version: Int, reviewer_id: Int, launched_at: Moment, steps: Steps }
 
-fn show(_: SignedIn<Text>, edit tx: Tx, name: Name) -> Detail {
+fn show(_: Marketer, edit tx: Tx, name: Name) -> Detail {
   stored = error.found(find(edit tx, name))
   live = find_launch(edit tx, name).map(launched => LiveVersion {
     version: launched.version,
@@ -54,7 +54,7 @@ data Draft is Json { steps: Steps }
 data Saved is Json, Row { name: Text, version: Int }
 
 // The version only goes up if the steps differ, so it's safe to send a draft twice.
-fn save_draft(marketer: SignedIn<Text>, edit tx: Tx, name: Name, draft: Draft) -> Saved {
+fn save_draft(marketer: Marketer, edit tx: Tx, name: Name, draft: Draft) -> Saved {
   claim before db.Db.write() { steps.have_distinct_ids(draft.steps) }
 
   if steps.first_flaw(draft.steps) is some(flaw) { fail explain(flaw) }
@@ -88,9 +88,9 @@ fn explain(flaw: Flaw) -> error.Error {
   }
 }
 
-fn remove(marketer: SignedIn<Text>, edit tx: Tx, name: Name) {
+fn remove(marketer: Marketer, edit tx: Tx, name: Name) {
   stored = error.found(find(edit tx, name))
-  if "{stored.owner_id}" != marketer.id { fail not_yours() }
+  if stored.owner_id != marketer.id { fail not_yours() }
   if find_launch(edit tx, name) is not none {
     fail error.conflict("A reviewer has to stop the sequence first.", code: "is_live")
   }
