@@ -82,6 +82,15 @@ test "only reviewers hand out tokens, and a new token ends the last one" {
   })
 }
 
+test "the admin gets no new token, since that couldn't end ADMIN_TOKEN" {
+  with_server(() => {
+    for client in [reviewer(), add_account("eve", "reviewer")] {
+      refusal = client.post("/accounts/1/token", "")
+      expect refusal.status() == 409 and refusal.text_at("code") == "is_admin"
+    }
+  })
+}
+
 // Ends the token of account 2 while `send` is still sending its request's body.
 fn send_as_token_ends(client: TestClient, send: concurrent fn(TestClient) -> Reply) -> Reply {
   replies = tasks.map_index(2, i => {
