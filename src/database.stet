@@ -53,5 +53,15 @@ pub Migrations is db.Schema {
           launched_at timestamptz not null default now())
         """,
     ),
+
+    // ADMIN_TOKEN is the only way to sign in as the admin.
+    db.step(
+      "admin_has_no_stored_token",
+      """
+        update account set token_hash = null where id = 1;
+        alter table account add constraint admin_has_no_stored_token
+          check (id <> 1 or token_hash is null)
+        """,
+    ).ignorable(),
   ]
 }

@@ -91,6 +91,14 @@ test "the admin gets no new token, since that couldn't end ADMIN_TOKEN" {
   })
 }
 
+test "a token that an older build stored for the admin stops working" {
+  stored: Sql = "update account set token_hash = sha256('an old token of the admin')"
+  test_db.run(main, database.Migrations.steps[..5], inserts: [stored], () => {
+    expect with_token("eve", "an old token of the admin").get("/policy").status() == 401
+    expect reviewer().get("/policy").status() == 200
+  })
+}
+
 // Ends the token of account 2 while `send` is still sending its request's body.
 fn send_as_token_ends(client: TestClient, send: concurrent fn(TestClient) -> Reply) -> Reply {
   replies = tasks.map_index(2, i => {
