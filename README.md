@@ -61,7 +61,7 @@ Each takes a bearer token. Everyone who has one can read everything.
 | `GET /policy` | everyone | Shows the `weekly_cap`, which starts at 5 |
 | `PUT /policy` `{weekly_cap}` | reviewers | Changes it. If a live route is over the new cap, it's 409 with that route |
 | `POST /accounts` `{name, role}` | reviewers | Adds a `marketer` or a `reviewer` |
-| `POST /accounts/:id/token` | reviewers | Gives an account a new token, and ends its last |
+| `POST /accounts/:id/token` | reviewers | Gives an account a new token, and ends its last. For the admin it's 409, so change ADMIN_TOKEN and restart |
 
 A review has `can_launch`, `most_in_a_week`, the live sequences that are `connected` to the draft,
 the `dormant_handoffs` to sequences that aren't live, and `warnings`. A warning's `lead_in` brings a

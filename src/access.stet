@@ -21,7 +21,7 @@ pub Role is Json
 pub Role is Row
 
 // The first migration adds this account, which is a reviewer.
-const admin_id = 1
+pub const admin_id = 1
 
 // How a request signed in. There's no hash for the admin's token, which is a setting.
 pub type Credential { account: Int, token_hash: [u8; 32]? }
