@@ -424,6 +424,20 @@ test "if another program makes what's live unsafe, nothing launches until a revi
   })
 }
 
+// The server can't read these steps, since it allows no wait of over ten years.
+test "a reviewer can stop a sequence that another program made live with steps that can't be read" {
+  unreadable: Sql = """
+    insert into sequence (name, owner_id, draft)
+    values ('odd', 1, '[\{"type":"wait","id":"w","hours":100000}]');
+    insert into launch (name, version, steps, reviewer_id) select name, 1, draft, 1 from sequence
+    """
+  test_db.run(main, database.Migrations.steps, inserts: [unreadable], () => {
+    expect reviewer().delete("/sequences/odd/launch").status() == 204
+    _ = save(reviewer(), "a", burst(1))
+    expect launch("a") == "live"
+  })
+}
+
 // ## Against the model
 
 // What's live, straight from the table.
