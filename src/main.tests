@@ -438,6 +438,33 @@ test "a reviewer can stop a sequence that another program made live with steps t
   })
 }
 
+// JSON that another program might save as steps: a sequence with one word changed, or no sequence.
+fn damaged_steps(edit rng: random.Rng) -> Text {
+  if rng.below(4) == 0 { return pick<Text>(edit rng, ["[]", "\{}", "null", "[1]"]) }
+
+  var pieces = json.encode(random_sequence(edit rng, "a").steps).split('"').map(piece => copy piece)
+  quoted = 2 * rng.below(pieces.size / 2) + 1
+  pieces[quoted] = pick<Text>(edit rng, ["", "sms", "Not A Name", "hours", "s0", "s9"])
+  pieces.join("\"")
+}
+
+test "whatever is live, a stop takes that sequence away and leaves the rest" (seed: u64) {
+  set_time_limit(120s)
+  var rng = random.new(seed)
+  planted: List<Sql> = draw.names.map(name => """
+    with drafted as (insert into sequence (name, owner_id, draft) values ({name}, 1, '[]') returning name)
+    insert into launch (name, version, steps, reviewer_id)
+    select name, 1, {damaged_steps(edit rng)}::text::jsonb, 1 from drafted
+    """)
+  test_db.run(main, database.Migrations.steps, inserts: planted, () => {
+    for name in draw.names {
+      others = test_db.rows("select * from launch where name <> {name} order by name")
+      expect reviewer().delete("/sequences/{name}/launch").status() == 204
+      expect test_db.rows("select * from launch order by name") == others
+    }
+  })
+}
+
 // ## Against the model
 
 // What's live, straight from the table.
