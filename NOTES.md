@@ -37,4 +37,5 @@
   Each such offer gets one warning.
 - A loop that waits, or a repeat, isn't in the draft's review if it's over before the draft begins.
 - If another program makes what's live unsafe, any launch or cap that leaves it so is refused, even
-  where the draft's review says `can_launch`. A reviewer can still stop sequences.
+  where the draft's review says `can_launch`. If it saves steps that can't be read, every review,
+  launch and cap gets 500. A reviewer can always stop sequences.

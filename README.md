@@ -104,9 +104,9 @@ email follows an unsubscribe. They don't rule out a panic, which gets 500 and un
 
 **Checked on every call.** The proofs rely on these checks, and a request that fails one gets 500:
 - A launch, a stop or a new cap reads both tables back before it commits, and they have to hold just
-  what was meant. From that, it's proved that they're safe at the commit, or after a stop, that they
-  are if they were before. The compiler checks that no other function calls those in src/access.stet
-  that let it write them.
+  what was meant. From that, it's proved that they're safe when a launch or a cap commits. A stop
+  compares hashes of the steps, and has to leave all as it was but for that sequence. The compiler
+  checks that no other function calls those in src/access.stet that let it write them.
 - The sort that decides whether every loop waits gives a right order, or a real loop. If there's such
   a loop, the review has found one to show.
 - A warning's route begins at the start of a sequence, and each step leads to the next.

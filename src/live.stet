@@ -2,6 +2,7 @@
 // cleared. Each write is read back before it commits, since a proof can't see what a statement
 // does. Transactions are serializable, so what `load` returned still holds at the commit.
 import json
+import sql { Row }
 import server/db { Tx }
 import server/row
 import ./access { Launched, Reviewer }
@@ -84,19 +85,6 @@ pub fn set_cap(edit tx: Tx, reviewer: Reviewer, cleared: Cleared) {
   read_back(edit tx, cleared.sequences, cleared.cap)
 }
 
-// This needs no clearing, since it only takes routes away or ends them sooner. So it also works on
-// tables that another program has made unsafe.
-pub fn stop(edit tx: Tx, reviewer: Reviewer, name: Str) {
-  claim if succeeds and were_found_safe() {
-    after db.Db.write() returned _ { were_found_safe() }
-  }
-
-  var remaining = load(edit tx)
-  remaining.sequences.retain(sequence => sequence.name != name)
-  tx.must_change("delete from {access.launches_for_reviewer(reviewer)} where name = {name}")
-  read_back(edit tx, remaining.sequences, remaining.cap)
-}
-
 // This panics instead of failing, so that no handler can catch it and go on to commit.
 fn read_back(edit tx: Tx, expected: [Sequence], cap: Int) {
   saved = load(edit tx)
@@ -116,4 +104,38 @@ fn Live.is_just(self, expected: [Sequence], cap: Int) -> Bool {
   @cap == cap and @sequences.size == expected.size and @sequences.all(sequence => {
     positions.get(sequence.name) is some(at) and expected[at] == sequence
   })
+}
+
+// ## Stopping
+
+// This needs no clearing, since it only takes routes away or ends them sooner. It's the way out if
+// another program has made the tables unsafe, so it mustn't depend on any steps being readable.
+pub fn stop(edit tx: Tx, reviewer: Reviewer, name: Str) {
+  claim if succeeds {
+    after db.Db.write() returned _ {
+      any outline(_) returned left {
+        outline.calls[0].result is some(first) and left == first.without(name)
+      }
+    }
+  }
+
+  remaining = outline(edit tx).without(name)
+  tx.must_change("delete from {access.launches_for_reviewer(reviewer)} where name = {name}")
+  if outline(edit tx) != remaining { panic("a stop only takes its own sequence away") }
+}
+
+// Both tables, with a hash in place of each sequence's steps.
+data Outline { sequences: List<Fingerprint>, cap: Int }
+data Fingerprint is Row { name: Text, version: Int, hash: Text }
+
+fn outline(edit tx: Tx) -> Outline {
+  sequences = tx.all<Fingerprint>("""
+    select name, version, encode(sha256(convert_to(steps::text, 'UTF8')), 'hex') as hash
+    from {access.launches()} order by name
+    """)
+  Outline { sequences, cap: cap(edit tx) }
+}
+
+fn Outline.without(self, name: Str) -> Outline {
+  Outline { sequences: @sequences.filter(sequence => sequence.name != name), cap: @cap }
 }
