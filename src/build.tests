@@ -26,3 +26,22 @@ pub fn burst(count: Int, last: Step? = none) -> List<Step> {
   if last is some(step) { made.push(step) }
   made
 }
+
+// A year of weekly emails, each with its own offer and a way to unsubscribe, which then begins
+// again.
+pub fn newsletter(name: Text) -> Sequence {
+  var made = List<Step>()
+  for week in 0..52 {
+    made.push(email("e{week}", "b{week}", "{name} offer {week}"))
+    made.push(branch("b{week}", [arm(:unsubscribed), arm(:otherwise, "w{week}")]))
+    made.push(pause("w{week}", 168, "e{(week + 1) % 52}"))
+  }
+
+  sequence(name, made)
+}
+
+// Hands each prospect to one of these sequences.
+pub fn hub(targets: [Text]) -> List<Step> {
+  [branch("pick", targets.map(target => arm(:matches, target)))]
+    + targets.map(target => handoff(target, target))
+}

@@ -1,5 +1,5 @@
 import random
-import ./build { arm, branch, burst, email, handoff, sequence }
+import ./build { arm, branch, burst, email, handoff, hub, newsletter, sequence }
 import ./draw { names, pick, random_sequence }
 import ./model { Spot, World, spots_shown }
 import ./safety
@@ -27,6 +27,15 @@ test "the stamp changes with the draft's steps, the cap and the journey" {
     of([draft, sequence("after", burst(1))], 5).stamp,
   ]
   expect Set.of(stamps).size == 4
+}
+
+test "a draft that leads to four year-long newsletters gets a review, which shows what blocks it" {
+  newsletters = names.map(name => newsletter(name))
+  proposed = [sequence("welcome", hub(names))] + newsletters
+  expect of(proposed, 5).report.value.can_launch
+
+  report = of(proposed, 0).report.value
+  expect not report.can_launch and report.warnings[0].problem == :over_cap
 }
 
 // ## Against the model
