@@ -37,6 +37,7 @@ pub const max_steps_shown = 50_000
 pub data TooTangled {}
 
 pub fn run(joined: Journeys, cap: Int) -> Audit {
+  claim if routes.are_safe(joined.sequences, cap) { succeeds }
   claim if succeeds {
     every warning in result.warnings { warning.is_true_of(joined.sequences, cap) }
   }

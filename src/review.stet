@@ -52,6 +52,7 @@ pub spec fn Report.is_true_of(self, proposed: [Sequence], cap: Int) -> Bool {
 pub fn of(proposed: [Sequence], cap: Int) -> Review {
   require not proposed.is_empty()
   claim if succeeds { result.report.value.is_true_of(proposed, cap) }
+  claim if routes.are_safe(proposed, cap) { succeeds }
   claim if succeeds { result.stamp == stamp_of(result.report.value) }
 
   draft = proposed[0]
