@@ -41,23 +41,20 @@ fn launch(reviewer: Reviewer, edit tx: Tx, name: Name, approval: Approval) -> Re
       proposed == name
         and cleared.sequences == proposal.sequences
         and cleared.cap == proposal.cap
-        and any review_of(shown) returned current {
-          shown == proposal and current.stamp == approval.stamp and current.report.value.can_launch
-        }
+        and approval.stamp == review.stamp_of(proposal.sequences, proposal.cap)
     }
   }
 
-  // A current review that says `can_launch` is never refused, if the other sequences are safe.
-  claim after review_of(proposal) returned current {
-    if current.stamp == approval.stamp
-        and current.report.value.can_launch
-        and routes.are_safe(proposal.sequences[1..], proposal.cap) {
+  // With the current review's stamp, a launch that keeps the rules is never refused.
+  claim after propose(_, _) returned proposal {
+    if approval.stamp == review.stamp_of(proposal.sequences, proposal.cap)
+        and routes.are_safe(proposal.sequences, proposal.cap) {
       live.launch called
     }
   }
 
   proposal = propose(edit tx, name)
-  if review_of(proposal).stamp != approval.stamp {
+  if review.stamp_of(proposal.sequences, proposal.cap) != approval.stamp {
     fail error.conflict("The review has changed, so read it again.", code: "review_changed")
   }
 
@@ -100,6 +97,7 @@ fn propose(edit tx: Tx, name: Str) -> Live {
 fn review_of(proposal: Live) -> Review {
   claim if succeeds {
     result.report.value.is_true_of(proposal.sequences, proposal.cap)
+      and result.stamp == review.stamp_of(proposal.sequences, proposal.cap)
   }
 
   review.of(proposal.sequences, proposal.cap) catch TooTangled(_) { fail too_tangled() }

@@ -10,7 +10,7 @@ import ./routes { Sequence }
 import ./steps { Steps }
 import ./warnings { Warning }
 
-// The stamp is a hash of the report. A launch quotes it, to show which report was read.
+// A launch quotes the stamp, to show which report was read.
 pub data Review is Json { stamp: Text, report: format.Flat<Report> }
 
 pub data Report {
@@ -53,10 +53,11 @@ pub fn of(proposed: [Sequence], cap: Int) -> Review {
   require not proposed.is_empty()
   claim if succeeds { result.report.value.is_true_of(proposed, cap) }
   claim if routes.are_safe(proposed, cap) { succeeds }
-  claim if succeeds { result.stamp == stamp_of(result.report.value) }
+  claim if succeeds { result.stamp == stamp_of(proposed, cap) }
 
-  draft = proposed[0]
-  connected = connections.of_first(proposed)
+  scope = scope_of(proposed, cap)
+  connected = scope.sequences
+  draft = connected[0]
   joined = journeys.join(connected)
   found = audit.run(joined, cap)
   proof routes.fewer_are_safe(connected, proposed, cap)
@@ -65,8 +66,6 @@ pub fn of(proposed: [Sequence], cap: Int) -> Review {
     warnings.stays_true(warning, connected, proposed, cap)
   }
 
-  names = Set.of(proposed.map(sequence => sequence.name[..]))
-  targets = Set.of(connected.flat_map(sequence => steps.targets(sequence.steps)))
   report = Report {
     name: draft.name,
     version: draft.version,
@@ -74,12 +73,34 @@ pub fn of(proposed: [Sequence], cap: Int) -> Review {
     cap,
     most_in_a_week: found.most_in_a_week,
     connected: connected[1..].map(other => Connected { name: other.name, version: other.version }),
-    dormant_handoffs: targets.difference(names).map(name => copy name),
+    dormant_handoffs: scope.dormant_handoffs,
     warnings: take found.warnings,
     steps: draft.steps,
   }
 
-  Review { stamp: stamp_of(report), report: format.Flat(report) }
+  Review { stamp: scope.stamp(), report: format.Flat(report) }
 }
 
-fn stamp_of(report: Report) -> Text { codec.hex(sha256.sha256(json.encode(report))) }
+// All that a report is made from. The draft comes first, and then the sequences connected to it.
+data Scope is Json { sequences: List<Sequence>, dormant_handoffs: List<Text>, cap: Int }
+
+fn scope_of(proposed: [Sequence], cap: Int) -> Scope {
+  require not proposed.is_empty()
+  claim result.sequences.size > 0 and result.sequences[0] == proposed[0] and result.cap == cap
+  claim every sequence in result.sequences { proposed.has(sequence) }
+  claim connections.cover_first(result.sequences, proposed)
+
+  sequences = connections.of_first(proposed)
+  names = Set.of(proposed.map(sequence => sequence.name[..]))
+  targets = Set.of(sequences.flat_map(sequence => steps.targets(sequence.steps)))
+  dormant_handoffs = targets.difference(names).map(name => copy name)
+  Scope { sequences, dormant_handoffs, cap }
+}
+
+fn Scope.stamp(self) -> Text { codec.hex(sha256.sha256(json.encode(self))) }
+
+pub fn stamp_of(proposed: [Sequence], cap: Int) -> Text {
+  require not proposed.is_empty()
+
+  scope_of(proposed, cap).stamp()
+}

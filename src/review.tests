@@ -25,8 +25,9 @@ test "the stamp changes with the draft's steps, the cap and the journey" {
     of([reworded], 5).stamp,
     of([draft], 6).stamp,
     of([draft, sequence("after", burst(1))], 5).stamp,
+    of([draft, sequence("after", [email("another")])], 5).stamp,
   ]
-  expect Set.of(stamps).size == 4
+  expect Set.of(stamps).size == 5
 }
 
 test "a draft that leads to four year-long newsletters gets a review, which shows what blocks it" {
