@@ -26,6 +26,8 @@
   the first step to some other.
 - A review covers the draft, the live sequences that can lead to it, and those that it can lead to.
 - Every arm of a branch is taken to be possible, whatever the prospect did before.
+- The stamp changes with the draft, the cap, any connected sequence and the dormant handoffs. Stopping
+  the draft's own live version doesn't change it, so the same stamp launches it again.
 - A review has one `over_cap` warning, for the busiest week. While a loop has no wait it has none,
   and `most_in_a_week` is null.
 - Loops that share steps get enough warnings to show each of their handoffs, or one if they have none.

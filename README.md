@@ -55,7 +55,7 @@ Each takes a bearer token. Everyone who has one can read everything.
 | `PUT /sequences/:name` `{steps}` | its marketer | Saves the draft. The live version doesn't change |
 | `DELETE /sequences/:name` | its marketer | Deletes a sequence that isn't live |
 | `GET /sequences`, `GET /sequences/:name` | everyone | Lists them (`limit`, and `after` from a page's `next`), or shows a draft and its live version |
-| `GET /sequences/:name/review` | everyone | Shows what launching the draft would do |
+| `GET /sequences/:name/review` | everyone | Shows what launching the draft would do (`after` from a page's `next`) |
 | `POST /sequences/:name/launch` `{stamp}` | reviewers | Makes the draft live. It's 409 `review_changed` unless the review still has that `stamp`, and 409 `refused` if a problem blocks it |
 | `DELETE /sequences/:name/launch` | reviewers | Stops a live sequence |
 | `GET /policy` | everyone | Shows the `weekly_cap`, which starts at 5 |
@@ -76,9 +76,13 @@ exactly `emails` emails and `hours` hours of waiting.
 | `endless_loop` | no | one lap |
 | `repeated_offer` | no | from the offer to its repeat |
 
+If the warnings take over 50,000 steps to show, the review has pages, with those that block a launch
+first. Each page but the last has `next`, and only the last has the `stamp`. Asking for a page gets
+409 `review_changed` if the review is no longer the one that gave its `next`.
+
 A sequence can have 500 steps, a marketer 1,000 sequences, and 20,000 steps can be live, counting each
-arm as a step. A review that would pass that, or whose examples would take over 50,000 steps, gets 422
-and nothing launches.
+arm as a step. A draft that would pass that last limit gets 422 in place of a review, and can't launch.
+So does one that's over the cap in a week that takes more than 50,000 steps to show.
 
 ## What's proved, and what's tested
 
@@ -90,14 +94,16 @@ email follows an unsubscribe. They don't rule out a panic, which gets 500 and un
 - The gate clears sequences just when they're safe.
 - Whichever route launches or sets the cap, the gate has cleared the result, given all that the same
   transaction last read as live. Stopping a sequence can't make the others unsafe.
-- A launch is of the stored draft, and its stamp matches a review of those same sequences that says
-  `can_launch`.
-- A review says `can_launch` if the gate would clear the draft, and just when no warning blocks it.
-  As long as the other live sequences are safe, it says so only if the gate would. A launch with that
-  review's stamp then isn't refused, and nor is a cap that the live sequences keep.
+- A launch is of the stored draft, and quotes the stamp that a review of those same sequences has on
+  its last page and on no other.
+- Within the quota of live steps, a draft that the gate would clear gets a review's first page, which
+  says `can_launch`. A launch with the current stamp then isn't refused, and nor is a cap that the
+  live sequences keep.
+- A review says `can_launch` just when no warning on its first page blocks it. As long as the other
+  live sequences are safe, it says so only if the gate would clear the draft.
 - Some route delivers exactly `most_in_a_week` emails in a week, and none through the draft delivers
-  more. If that's over the cap, an `over_cap` warning has that many, within 168 hours. It's only
-  null if a loop has no wait.
+  more. If that's over the cap, an `over_cap` warning on the first page has that many, within 168
+  hours. It's only null if a loop has no wait.
 - A warning shows the steps that were counted, each on its day and hour. Its `emails` and `hours`,
   and each day's `emails`, are those of the steps shown.
 - No draft is saved with two steps of one id.
@@ -116,7 +122,7 @@ email follows an unsubscribe. They don't rule out a panic, which gets 500 and un
 **Only tested:**
 - Against a plain model, on random sequences: that each tangle of loops, each handoff on one, each
   leaking unsubscribe arm and each repeated offer is shown, that `connected` and `dormant_handoffs`
-  are exact, and that none of the checks above fails.
+  are exact, that a review's pages add up to the whole of it, and that none of the checks above fails.
 - By examples: which spellings are one offer, a draft's other flaws, the quotas and the 422s, the JSON
   of a reply, and that the stamp changes with the review.
 - On Postgres: that the SQL reads every launch and the cap, that the tables follow the model through

@@ -7,7 +7,7 @@ import server/verbs { Verbs }
 import ./access { Credential, Marketer, Reviewer }
 import ./audit { TooTangled }
 import ./live { Live }
-import ./review { Review }
+import ./review { Changed, Review }
 import ./routes { Sequence }
 import ./safety
 import ./sequences
@@ -19,16 +19,19 @@ pub fn add_routes(edit router: http.Router<Credential>) {
   router.change("DELETE /sequences/:name/launch", stop)
 }
 
-fn show_review(_: Marketer, request: http.Request, name: Name) -> Review {
+data Paging is http.Query { after: Text? }
+
+fn show_review(_: Marketer, request: http.Request, name: Name, paging: Paging) -> Review {
   claim if succeeds {
     any propose(_, proposed) returned proposal {
-      proposed == name
-        and any review_of(shown) returned told { shown == proposal and told == result }
+      proposed == name and any review_of(shown, after) returned told {
+        shown == proposal and after == paging.after and told == result
+      }
     }
   }
 
   proposal = db.snapshot(tx => propose(edit tx, name))
-  request.compute(() => review_of(proposal))
+  request.compute(() => review_of(proposal, paging.after))
 }
 
 data Approval is Json { stamp: Text }
@@ -54,9 +57,7 @@ fn launch(reviewer: Reviewer, edit tx: Tx, name: Name, approval: Approval) -> Re
   }
 
   proposal = propose(edit tx, name)
-  if review.stamp_of(proposal.sequences, proposal.cap) != approval.stamp {
-    fail error.conflict("The review has changed, so read it again.", code: "review_changed")
-  }
+  if review.stamp_of(proposal.sequences, proposal.cap) != approval.stamp { fail review_changed() }
 
   // The review only covers connected sequences, but the gate is given all of them.
   cleared = safety.clear(proposal.sequences, proposal.cap)
@@ -94,19 +95,31 @@ fn propose(edit tx: Tx, name: Str) -> Live {
   proposal
 }
 
-fn review_of(proposal: Live) -> Review {
+fn review_of(proposal: Live, after: Str?) -> Review {
+  claim if routes.are_safe(proposal.sequences, proposal.cap) and after is none { succeeds }
   claim if succeeds {
-    result.report.value.is_true_of(proposal.sequences, proposal.cap)
-      and result.stamp == review.stamp_of(proposal.sequences, proposal.cap)
+    result.report.value.is_true_of(proposal.sequences, proposal.cap, after is none)
+      and if result.stamp is some(stamp) {
+        result.next is none and stamp == review.stamp_of(proposal.sequences, proposal.cap)
+      }
   }
 
-  review.of(proposal.sequences, proposal.cap) catch TooTangled(_) { fail too_tangled() }
+  review.of(proposal.sequences, proposal.cap, after) catch e {
+    match e {
+      Changed(_) => fail review_changed()
+      TooTangled(_) => fail too_tangled()
+    }
+  }
+}
+
+fn review_changed() -> error.Error {
+  error.conflict("The review has changed, so read it again.", code: "review_changed")
 }
 
 pub fn too_tangled() -> error.Error {
   error.new(
     422,
-    "Showing the problems would take over {audit.max_steps_shown} steps. Look for a loop that barely waits.",
+    "A route is over the cap, but its week has too many steps to show. Look for a loop that barely waits.",
     code: "too_tangled",
   )
 }

@@ -9,7 +9,7 @@ import server/access_test { Customer }
 import server/db { Schema }
 import server/scenarios { Reply, TestClient, anonymous, as_user, kill, start }
 import server/test_db
-import ./build { arm, branch, burst, email, handoff, pause }
+import ./build { arm, branch, burst, email, handoff, hub, newsletter, pause }
 import ./draw { pick, random_sequence }
 import ./model { World }
 import ./routes { Sequence }
@@ -287,6 +287,31 @@ test "a reviewer may launch a weekly loop, having seen it" {
     expect shown.text_at("warnings.0.problem") == "endless_loop"
     expect shown.int_at("warnings.0.hours") == 168 and shown.json_at("can_launch") == "true"
     expect launch("news") == "live"
+  })
+}
+
+test "a long review has pages, and only the last has the stamp" {
+  set_time_limit(120s)
+  with_server(() => {
+    ann = add_marketer("ann")
+    for name in draw.names {
+      _ = save(ann, name, newsletter(name).steps)
+      expect launch(name) == "live"
+    }
+
+    _ = save(ann, "welcome", hub(draw.names))
+    first = review_of("welcome")
+    expect first.json_at("can_launch") == "true" and not first.contains(`"stamp"`)
+
+    path = "/sequences/welcome/review?after={first.text_at("next")}"
+    expect set_cap(6).status() == 200 and outcome(reviewer().get(path)) == "review_changed"
+    expect outcome(reviewer().get("/sequences/welcome/review?after=1")) == "review_changed"
+    expect set_cap(5).status() == 200
+
+    last = reviewer().get(path)
+    expect first.int_at("warnings.size") + last.int_at("warnings.size") == 4 + 4 * 52
+    expect outcome(launch_with(reviewer(), "welcome", first.text_at("next"))) == "review_changed"
+    expect outcome(launch_with(reviewer(), "welcome", last.text_at("stamp"))) == "live"
   })
 }
 

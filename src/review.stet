@@ -3,15 +3,17 @@ import codec
 import format
 import json { Json }
 import sha256
-import ./audit
+import ./audit { Page }
 import ./connections
 import ./journeys
 import ./routes { Sequence }
+import ./safety
 import ./steps { Steps }
 import ./warnings { Warning }
 
-// A launch quotes the stamp, to show which report was read.
-pub data Review is Json { stamp: Text, report: format.Flat<Report> }
+// One page of a review. Each but the last has `next`, which asks for the page after it. Only the
+// last has the stamp, which a launch quotes to show that they were all read.
+pub data Review is Json { stamp: Text?, next: Text?, report: format.Flat<Report> }
 
 pub data Report {
   name: Text,
@@ -29,14 +31,14 @@ pub Report is Json { writes_null = true }
 
 pub data Connected { name: Text, version: Int }
 
-pub spec fn Report.is_true_of(self, proposed: [Sequence], cap: Int) -> Bool {
+pub spec fn Report.is_true_of(self, proposed: [Sequence], cap: Int, is_first_page: Bool) -> Bool {
   proposed.first() is some(draft)
     and @name == draft.name
     and @version == draft.version
     and @steps == draft.steps
     and @cap == cap
     and (every warning in @warnings { warning.is_true_of(proposed, cap) })
-    and @can_launch == not audit.blocks(@warnings)
+    and (if is_first_page { @can_launch == not audit.blocks(@warnings) })
     // Whatever keeps the rules can launch. Nothing else can, given that the others keep them.
     and (if routes.are_safe(proposed, cap) { @can_launch })
     and (if @can_launch and routes.are_safe(proposed[1..], cap) { routes.are_safe(proposed, cap) })
@@ -44,23 +46,36 @@ pub spec fn Report.is_true_of(self, proposed: [Sequence], cap: Int) -> Bool {
     and any covered: [Sequence] {
       (every sequence in covered { proposed.has(sequence) })
         and connections.cover_first(covered, proposed)
-        and audit.counts_week(@most_in_a_week, @warnings, covered, cap)
+        and audit.counts_week(@most_in_a_week, @warnings, covered, cap, is_first_page)
     }
 }
 
-// `proposed` is the draft, and then every other sequence that's live.
-pub fn of(proposed: [Sequence], cap: Int) -> Review {
+// `after` isn't from this review, as it is now.
+pub data Changed {}
+
+// `proposed` is the draft, and then every other sequence that's live. `after` is a page's `next`.
+pub fn of(
+  proposed: [Sequence],
+  cap: Int,
+  after: Str? = none,
+  page_steps: Int = audit.max_steps_shown,
+) -> Review {
   require not proposed.is_empty()
-  claim if succeeds { result.report.value.is_true_of(proposed, cap) }
-  claim if routes.are_safe(proposed, cap) { succeeds }
-  claim if succeeds { result.stamp == stamp_of(proposed, cap) }
+  claim if succeeds { result.report.value.is_true_of(proposed, cap, after is none) }
+  claim if routes.are_safe(proposed, cap) and after is none { succeeds }
+  claim if succeeds {
+    result.stamp == if result.next is none { some(stamp_of(proposed, cap)) } else { none }
+  }
 
   scope = scope_of(proposed, cap)
+  stamp = scope.stamp()
+  from = if after is some(cursor) { position_of(cursor, stamp) else fail Changed {} } else { 0 }
+
   connected = scope.sequences
   draft = connected[0]
   joined = journeys.join(connected)
-  found = audit.run(joined, cap)
   proof routes.fewer_are_safe(connected, proposed, cap)
+  found = audit.run(joined, cap, Page { from, steps: page_steps })
   proof connections.decide_safety(connected, proposed, cap)
   prove every warning in found.warnings { warning.is_true_of(proposed, cap) } by {
     warnings.stays_true(warning, connected, proposed, cap)
@@ -69,7 +84,7 @@ pub fn of(proposed: [Sequence], cap: Int) -> Review {
   report = Report {
     name: draft.name,
     version: draft.version,
-    can_launch: not found.warnings.any(warning => warning.blocks_launch),
+    can_launch: safety.allows(joined, cap),
     cap,
     most_in_a_week: found.most_in_a_week,
     connected: connected[1..].map(other => Connected { name: other.name, version: other.version }),
@@ -78,7 +93,18 @@ pub fn of(proposed: [Sequence], cap: Int) -> Review {
     steps: draft.steps,
   }
 
-  Review { stamp: scope.stamp(), report: format.Flat(report) }
+  next = found.next.map(position => cursor_at(position, stamp))
+  Review { stamp: if next is none { stamp } else { none }, next, report: format.Flat(report) }
+}
+
+// A cursor is tied to the stamp, so that pages of different reviews can't be read as one.
+fn cursor_at(position: Int, stamp: Str) -> Text {
+  "{position}-{codec.hex(sha256.sha256("{position} {stamp}"))}"
+}
+
+fn position_of(cursor: Str, stamp: Str) -> Int? {
+  position = try cursor.cut('-').0.to_int()
+  if cursor == cursor_at(position, stamp) { position } else { none }
 }
 
 // All that a report is made from. The draft comes first, and then the sequences connected to it.

@@ -30,10 +30,28 @@ test "the stamp changes with the draft's steps, the cap and the journey" {
   expect Set.of(stamps).size == 5
 }
 
+// Follows `next` to the last page, and returns its stamp and one report with all of the warnings.
+fn read_all(proposed: [Sequence], cap: Int, page_steps: Int) -> (Text, Report) {
+  var page = of(proposed, cap, none, page_steps), whole = copy page.report.value
+  while page.next is some(next) {
+    expect page.stamp is none
+    page = of(proposed, cap, copy next, page_steps)
+    warnings = page.report.value.warnings
+    expect not warnings.is_empty() and page.report.value == Report { ..copy whole, warnings }
+    expect warnings.size == 1 or warnings.sum(size_of) <= page_steps
+    whole.warnings.extend(warnings)
+  }
+
+  (page.stamp else panic("the last page has the stamp"), whole)
+}
+
+fn size_of(warning: Warning) -> Int { warning.lead_in.size + spots_shown(warning).size }
+
 test "a draft that leads to four year-long newsletters gets a review, which shows what blocks it" {
   newsletters = names.map(name => newsletter(name))
   proposed = [sequence("welcome", hub(names))] + newsletters
-  expect of(proposed, 5).report.value.can_launch
+  (_, whole) = read_all(proposed, 5, audit.max_steps_shown)
+  expect whole.can_launch and whole.warnings.size == 4 + 4 * 52
 
   report = of(proposed, 0).report.value
   expect not report.can_launch and report.warnings[0].problem == :over_cap
@@ -50,6 +68,7 @@ fn launch_at_random(seed: u64) -> Set<Problem> {
     proposed = [random_sequence(edit rng, name)] + live.filter(other => other.name != name)
     report = of(proposed, cap).report.value
     expect_as_in_model(report, World { sequences: proposed }, cap)
+    expect read_all(proposed, cap, rng.below(30)) == (stamp_of(proposed, cap), report)
     expect (safety.clear(proposed, cap) is not none) == report.can_launch
     seen.extend(report.warnings.map(warning => warning.problem))
     if report.can_launch { live = proposed }

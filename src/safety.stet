@@ -20,13 +20,16 @@ pub fn clear(take sequences: List<Sequence>, cap: Int) -> Cleared? {
   claim (result is not none) == routes.are_safe(old sequences, cap)
   claim if result is some(cleared) { cleared.sequences == old sequences and cleared.cap == cap }
 
-  joined = journeys.join(sequences)
+  if allows(journeys.join(sequences), cap) { Cleared { sequences, cap } } else { none }
+}
+
+pub fn allows(joined: Journeys, cap: Int) -> Bool {
+  claim result == routes.are_safe(joined.sequences, cap)
+
   proof network_decides(joined, cap)
   net = joined.network
-  paced = try pacing.find(net)
-  if week.busiest(net, paced).emails > cap { return none }
-  if not unsubscribes.leaks(net).is_empty() { return none }
-  Cleared { sequences, cap }
+  paced = pacing.find(net) else return false
+  week.busiest(net, paced).emails <= cap and unsubscribes.leaks(net).is_empty()
 }
 
 // The network breaks a rule just when the written sequences do.

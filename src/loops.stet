@@ -1,0 +1,38 @@
+// Chooses the laps that a review shows. Loops that share steps can be combined in countless ways,
+// so these are enough to show each handoff that's on a loop, and one for each other tangle of
+// loops.
+import graph { Graph }
+import ./journeys { Journeys }
+
+// Only where each lap starts is kept, since there may be thousands of long ones.
+pub type Laps { inner: Graph, pub readonly starts: List<Int> }
+
+pub fn Laps.new(joined: Journeys, moves: Graph, is_wanted: fn(Int) -> Bool) -> Laps {
+  tangles = moves.cycles()
+  inner = moves.filter_edges((from, edge) => tangles[from] == tangles[edge.target])
+  var looping = List<Int>()
+  for at, tangle in tangles {
+    if tangle is not none and is_wanted(at) { looping.push(at) }
+  }
+
+  looping.sort_by(at => joined.spots[at].step is not :handoff(_))
+
+  var laps = Laps { inner, starts: [] }
+  var is_shown = List.filled(tangles.size, false), tangles_shown = Set<Int?>()
+  for start in looping {
+    is_handoff = joined.spots[start].step is :handoff(_)
+    if is_shown[start] or (not is_handoff and tangles_shown.has(tangles[start])) { continue }
+
+    for at in laps.from(start) { is_shown[at] = true }
+    tangles_shown.add(tangles[start])
+    laps.starts.push(start)
+  }
+
+  laps
+}
+
+// A lap's last node leads back to its first.
+pub fn Laps.from(self, start: Int) -> List<Int> {
+  closed = @inner.shortest_path(start, at => at == start) else panic("it's on a cycle")
+  copy closed[..closed.size - 1]
+}
