@@ -99,9 +99,7 @@ fn review_of(proposal: Live, after: Str?) -> Review {
   claim if routes.are_safe(proposal.sequences, proposal.cap) and after is none { succeeds }
   claim if succeeds {
     result.report.value.is_true_of(proposal.sequences, proposal.cap, after is none)
-      and if result.stamp is some(stamp) {
-        result.next is none and stamp == review.stamp_of(proposal.sequences, proposal.cap)
-      }
+      and result.is_stamped_for(proposal.sequences, proposal.cap)
   }
 
   review.of(proposal.sequences, proposal.cap, after) catch e {

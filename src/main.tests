@@ -119,6 +119,22 @@ test "a reviewer can't outlast their token by slowly asking for another" {
   })
 }
 
+test "if a reviewer asks for a new token just as theirs is ended, they're still locked out" {
+  with_server(() => {
+    clients = [add_account("eve", "reviewer"), reviewer()]
+    replies = simulate(only: [], () => {
+      tasks.map_index(2, i => clients[i].post("/accounts/2/token", ""))
+    })
+
+    expect with_token("next", replies[1].text_at("token")).get("/policy").status() == 200
+    if replies[0].status() == 201 {
+      expect with_token("eve", replies[0].text_at("token")).get("/policy").status() == 401
+    } else {
+      expect replies[0].status() == 401
+    }
+  })
+}
+
 test "no route serves a request whose token ended while it was arriving" {
   with_server(() => {
     _ = add_account("eve", "reviewer")

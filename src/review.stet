@@ -15,6 +15,10 @@ import ./warnings { Warning }
 // last has the stamp, which a launch quotes to show that they were all read.
 pub data Review is Json { stamp: Text?, next: Text?, report: format.Flat<Report> }
 
+pub spec fn Review.is_stamped_for(self, proposed: [Sequence], cap: Int) -> Bool {
+  proposed.size > 0 and @stamp == if @next is none { some(stamp_of(proposed, cap)) } else { none }
+}
+
 pub data Report {
   name: Text,
   version: Int,
@@ -63,9 +67,7 @@ pub fn of(
   require not proposed.is_empty()
   claim if succeeds { result.report.value.is_true_of(proposed, cap, after is none) }
   claim if routes.are_safe(proposed, cap) and after is none { succeeds }
-  claim if succeeds {
-    result.stamp == if result.next is none { some(stamp_of(proposed, cap)) } else { none }
-  }
+  claim if succeeds { result.is_stamped_for(proposed, cap) }
 
   scope = scope_of(proposed, cap)
   stamp = scope.stamp()

@@ -30,6 +30,11 @@ test "the stamp changes with the draft's steps, the cap and the journey" {
   expect Set.of(stamps).size == 5
 }
 
+test "the stamp changes when a handoff that the review calls dormant stops being so" {
+  (draft, before) = (sequence("draft", burst(1)), sequence("before", hub(["draft", "aside"])))
+  expect stamp_of([draft, before], 5) != stamp_of([draft, before, sequence("aside", burst(1))], 5)
+}
+
 // Follows `next` to the last page, and returns its stamp and one report with all of the warnings.
 fn read_all(proposed: [Sequence], cap: Int, page_steps: Int) -> (Text, Report) {
   var page = of(proposed, cap, none, page_steps), whole = copy page.report.value

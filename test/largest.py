@@ -136,12 +136,14 @@ def longest_chain():
     status, refusal = timed("the longest loop", lambda: call("GET", f"/sequences/{last}/review"))
     assert (status, refusal["code"]) == (422, "too_tangled")
 
-    # Two offers are repeated from one end of the chain to the other.
-    offers = [f"0.{at} {LONGEST_LABEL}"[:200] for at in range(2)]
+    # Three offers are repeated from one end of the chain to the other, and two fit on a page.
+    offers = [f"0.{at} {LONGEST_LABEL}"[:200] for at in range(3)]
     save(last, [email(offer=offer) for offer in offers])
-    shown = timed("the longest review", lambda: review(last))
-    assert [warning["emails"] for warning in shown["warnings"]] == [in_all - (STEPS - 1) + 1] * 2
-    timed("its launch", lambda: ok("POST", f"/sequences/{last}/launch", {"stamp": shown["stamp"]}))
+    first = timed("the longest page", lambda: review(last))
+    second = ok("GET", f"/sequences/{last}/review?after={first['next']}")
+    counts = [[warning["emails"] for warning in page["warnings"]] for page in (first, second)]
+    assert counts == [[in_all - (STEPS - 1) + 1] * 2, [in_all - (STEPS - 1) + 1]]
+    timed("its launch", lambda: ok("POST", f"/sequences/{last}/launch", {"stamp": second["stamp"]}))
 
 
 def most_offers():
