@@ -127,6 +127,6 @@ email follows an unsubscribe. They don't rule out a panic, which gets 500 and un
   of a reply, and that the stamp changes with the review.
 - On Postgres: that the SQL reads every launch and the cap, that the tables follow the model through
   random edits, launches, stops and caps, who may do what, and that those changes can't together
-  break a rule when they're made at the same time. test/largest.py runs the built server at its quotas.
+  break a rule when they're made at the same time. The scripts in test/ run the built server at its quotas.
 
 Nothing keeps a migration or another program from making the tables unsafe.
