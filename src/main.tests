@@ -422,6 +422,22 @@ test "a marketer at the quota can still edit, but can't add a sequence" {
   })
 }
 
+test "a review reads every live sequence, with as many as the quota allows" {
+  set_time_limit(120s)
+  many: Sql = """
+    insert into sequence (name, owner_id, draft)
+    select 's' || n, 1, '[\{"type":"handoff","id":"go","sequence":"last"}]' from generate_series(1, 19999) n;
+    insert into launch (name, version, steps, reviewer_id) select name, 1, draft, 1 from sequence
+    """
+  test_db.run(main, database.Migrations.steps, inserts: [many], () => {
+    ann = add_marketer("ann")
+    _ = save(ann, "last", burst(1))
+    expect review_of("last").int_at("connected.size") == 19_999
+    _ = save(ann, "last", burst(2))
+    expect review_of("last").text_at("code") == "too_many_live_steps"
+  })
+}
+
 test "with nothing live, any cap can be set, and a cap of 0 lets no email launch" {
   with_server(() => {
     expect set_cap(0).status() == 200
