@@ -7,11 +7,22 @@
   the cap, a loop with no wait and an email after an unsubscribe. The reviewer judges the others.
 - **What about prospects who are partway through a version that's replaced or stopped?** The service
   doesn't know of any prospects, so routes are those of the versions that are live together. The
-  emails that someone got from an old version aren't added to those of a new one.
+  emails that someone got from an old version aren't added to those of a new one. So
+  if `a` sends 5 and hands to `b` an hour later, a reviewer can stop `a` and launch a `b` that sends
+  5, and someone still in `a` gets 10. The alternative is to count an old version until its routes end.
 - **What is the cap, and who sets it?** It's one number for the firm. It starts at 5, and a reviewer
   can change it, but not to less than a live route delivers.
 - **What is a week?** Any 168 hours in a row, and not a calendar week. Two emails that are exactly
   168 hours apart are in different weeks, so a weekly newsletter counts once.
+- **May a reviewer act as someone else?** Any reviewer can give any account but the admin's a new
+  token, and is shown it. So they can edit a marketer's draft, or launch in another reviewer's name,
+  and that person's own token stops working. The alternative is to leave tokens to the admin.
+- **How is someone removed?** By giving their account a token that nobody keeps. Accounts can't be
+  listed or deleted, so those that a reviewer added before leaving can only be found in the database.
+- **Should one account's reviews be limited?** They aren't. A marketer can write a draft whose review
+  is over 100 MB, and asking for dozens at once delays other callers by a few seconds.
+- **Will another program write these tables?** It's assumed not. If one makes what's live unsafe, the
+  refusals that follow may not name the sequence at fault. The alternative is a report on all that's live.
 
 ## Rules that must always hold
 1. No route through the live sequences sends a prospect more emails in a week than the cap.

@@ -80,6 +80,7 @@ If the warnings take over 50,000 steps to show, the review has pages, with those
 first. Each page but the last has `next`, and only the last has the `stamp`. Asking for a page gets
 409 `review_changed` if the review is no longer the one that gave its `next`.
 
+A request's body can be 1 MiB, a subject, offer or note 200 characters, and a wait ten years.
 A sequence can have 500 steps, a marketer 1,000 sequences, and 20,000 steps can be live, counting each
 arm as a step. A draft that would pass that last limit gets 422 in place of a review, and can't launch.
 So does one that's over the cap in a week that takes more than 50,000 steps to show.
@@ -96,9 +97,9 @@ email follows an unsubscribe. They don't rule out a panic, which gets 500 and un
   transaction last read as live. Stopping a sequence can't make the others unsafe.
 - A launch is of the stored draft, and quotes the stamp that a review of those same sequences has on
   its last page and on no other.
-- Within the quota of live steps, a draft that the gate would clear gets a review's first page, which
-  says `can_launch`. A launch with the current stamp then isn't refused, and nor is a cap that the
-  live sequences keep.
+- If the gate would clear a draft, working out its review's first page can't fail, and that says
+  `can_launch`. Once the draft has been read and is within the quota, a launch with the current stamp
+  isn't refused. Nor is a cap that the live sequences keep.
 - A review says `can_launch` just when no warning on its first page blocks it. As long as the other
   live sequences are safe, it says so only if the gate would clear the draft.
 - Some route delivers exactly `most_in_a_week` emails in a week, and none through the draft delivers
@@ -122,11 +123,13 @@ email follows an unsubscribe. They don't rule out a panic, which gets 500 and un
 **Only tested:**
 - Against a plain model, on random sequences: that each tangle of loops, each handoff on one, each
   leaking unsubscribe arm and each repeated offer is shown, that `connected` and `dormant_handoffs`
-  are exact, that a review's pages add up to the whole of it, and that none of the checks above fails.
+  are exact, that a review's pages add up to the whole of it, and that none of the checks above
+  fails.
 - By examples: which spellings are one offer, a draft's other flaws, the quotas and the 422s, the JSON
   of a reply, and that the stamp changes with the review.
 - On Postgres: that the SQL reads every launch and the cap, that the tables follow the model through
-  random edits, launches, stops and caps, who may do what, and that those changes can't together
-  break a rule when they're made at the same time. The scripts in test/ run the built server at its quotas.
+  random edits, launches, stops and caps, who may do what, that a token which has ended is refused,
+  that a stop works whatever is live, and that those changes can't together break a rule when they're
+  made at the same time. The scripts in test/ run the built server at its quotas.
 
 Nothing keeps a migration or another program from making the tables unsafe.
