@@ -89,7 +89,8 @@ So does one that's over the cap in a week that takes more than 50,000 steps to s
 
 The claims are about the steps and handoffs that marketers wrote. src/routes.stet defines a route,
 and calls sequences *safe* if no route is over the cap in any 168 hours, every loop waits, and no
-email follows an unsubscribe. They don't rule out a panic, which gets 500 and undoes its transaction.
+email follows an unsubscribe. They don't rule out a panic, which gets 500 and undoes its transaction,
+or a busy server running short of time or memory.
 
 **Proved:**
 - The gate clears sequences just when they're safe.

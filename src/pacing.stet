@@ -80,6 +80,7 @@ proof fn loops_wait(net: Network, pacing: Pacing) {
   prove every route: [Int] {
     if net.is_route(route) and net.is_lap(route) { net.hours_on(route) > 0 }
   } by {
+    // This follows the lap to its last node.
     rank_falls(net, pacing, route, route.size - 1)
   }
 }

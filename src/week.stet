@@ -31,6 +31,7 @@ pub fn busiest(net: Network, pacing: Pacing) -> Busiest {
   // Of several that tie, the week is shown from an email, and from the earliest in the network.
   var emails = 0, first = 0
   for at, count in in_a_week {
+    // No start so far gives more.
     invariant every earlier in 0..at { in_a_week[earlier] <= emails }
 
     is_better_start = count == emails and net.nodes[at].emails() > net.nodes[first].emails()
@@ -133,6 +134,8 @@ fn trace_route(net: Network, most: [List<Int>], first: Int) -> List<Int> {
   var route = List<Int>(), at = first, left = week_hours - 1
   loop {
     invariant net.has(at) and 0 <= left < week_hours and most[left][at] > 0
+
+    // The route so far leads to `at`.
     invariant route.size == 0 or net.nodes[route[route.size - 1]].next.has(at)
     invariant net.hours_on(route) + left == week_hours - 1
     invariant net.emails_on(route) + most[left][at] == most[week_hours - 1][first]
