@@ -29,14 +29,28 @@ fn with_token(name: Str, token: Str) -> TestClient {
   as_user(name).with_header("authorization", "Bearer {token}")
 }
 
-fn reviewer() -> TestClient { with_token("admin", admin_token) }
+fn admin() -> TestClient { with_token("admin", admin_token) }
+
+// The admin is a reviewer too, so a test that only needs one doesn't have to add any.
+fn reviewer() -> TestClient { admin() }
 
 fn add_marketer(name: Str) -> TestClient { add_account(name, "marketer") }
 
 fn add_account(name: Str, role: Str) -> TestClient {
   body = json.object().text("name", name).text("role", role).finish()
-  id = reviewer().post("/accounts", body).int_at("id")
-  with_token(name, reviewer().post("/accounts/{id}/token", "").text_at("token"))
+  give_token(name, admin().post("/accounts", body).int_at("id"))
+}
+
+fn give_token(name: Str, id: Int) -> TestClient {
+  reply = admin().post("/accounts/{id}/token", "")
+  expect reply.status() == 201
+  with_token(name, reply.text_at("token"))
+}
+
+fn can_sign_in(client: TestClient) -> Bool {
+  status = client.get("/policy").status()
+  expect status is 200 | 401
+  status == 200
 }
 
 // Each step is a JSON object.
@@ -79,6 +93,38 @@ test "only reviewers hand out tokens, and a new token ends the last one" {
     expect reviewer().post("/accounts", `{"name":"ann","role":"marketer"}`).status() == 409
     expect reviewer().post("/accounts/2/token", "").status() == 201
     expect save_json(ann, "welcome", hello).status() == 401
+  })
+}
+
+// Adds the marketer Ann (2), who has saved `welcome`, and the reviewers Rex (3) and Sue (4).
+fn add_team() -> (TestClient, TestClient, TestClient) {
+  ann = add_marketer("ann")
+  expect save_json(ann, "welcome", hello).status() == 200
+  (ann, add_account("rex", "reviewer"), add_account("sue", "reviewer"))
+}
+
+test "a reviewer gets nobody's token, whatever the id" {
+  with_server(() => {
+    (ann, rex, sue) = add_team()
+    for id in ["2", "4", "3", "1", "999", "-1", "99999999999999999999"] {
+      expect (id, rex.post("/accounts/{id}/token", "").status()) == (id, 403)
+    }
+
+    expect can_sign_in(ann) and can_sign_in(rex) and can_sign_in(sue)
+  })
+}
+
+test "a reviewer can't add a spare account" {
+  with_server(() => {
+    (ann, rex, _) = add_team()
+    spare = `{"name":"spare","role":"reviewer"}`
+    for body in [spare, `{"name":"ann","role":"marketer"}`, "\{"] {
+      expect rex.post("/accounts", body).status() == 403
+      expect ann.post("/accounts", body).status() == 403
+    }
+
+    expect anonymous().post("/accounts", spare).status() == 401
+    expect test_db.rows("select id from account").size == 4
   })
 }
 
