@@ -686,23 +686,26 @@ fn set_up_marketer(name: Str) -> Customer {
   expect save(add_marketer("{name}-colleague"), "{drafted}-too", burst(2)).status() == 200
   _ = marketer.get("/sequences?after={marketer.get("/sequences?limit=1").text_at("next")}")
 
+  rex = add_account("{name}-reviewer", "reviewer")
   others: Sql =
     "select * from sequence where owner_id <> (select id from account where name = {name})"
   Customer {
     people: [marketer],
-    staff: [reviewer()],
+    staff: [admin(), rex],
     staff_only: ["/accounts/*", "/sequences/:name/launch", "PUT /policy"],
+    refused: [(rex, "/accounts/*")],
     never_changes: [
       ([marketer], "select * from launch"),
       ([marketer], "select * from policy"),
-      ([marketer], "select id, name, role, token_hash::text from account"),
+      ([marketer, rex], "select id, name, role, token_hash::text from account"),
       ([marketer], others),
-      ([reviewer()], "select * from sequence where owner_id <> 1"),
+      ([admin()], "select * from sequence where owner_id <> 1"),
     ],
   }
 }
 
-// This finds each route by itself, including any that's added later.
+// This finds each route by itself, including any that's added later. It also checks that none lets
+// anyone but the admin change an account or its token.
 test "no route lets a marketer change what's live or the cap, or anyone change another's draft" {
   set_time_limit(5m)
   access_test.run(with_server, set_up_marketer, [:shared("/*")], read_rows: test_db.rows)
