@@ -13,7 +13,7 @@ import server/verbs
 import ./steps { Steps }
 
 // ## Callers
-// A handler takes a Marketer or a Reviewer. A reviewer is what the library calls Staff.
+// A handler takes a Marketer, a Reviewer or an Admin. A reviewer is what the library calls Staff.
 
 // In order of rank, since the library knows a role by its number.
 pub type Role = marketer | reviewer
@@ -70,6 +70,20 @@ pub Reviewer is verbs.Caller<Credential> {
   }
 }
 
+// Whoever signed in with ADMIN_TOKEN.
+pub check Admin { by: Staff<Credential> }
+
+pub Admin is verbs.Caller<Credential> {
+  checks = ["current token", "admin"]
+  fn admit(take by: Staff<Credential>, _given: (), edit tx: Tx) -> Admin {
+    by.id.confirm(edit tx)  // A token that has ended gets 401 here, as on every other route.
+    if not by.id.is_admin() { fail error.forbidden() }
+    Admin { by }
+  }
+}
+
+fn Credential.is_admin(self) -> Bool { @account == admin_id and @token_hash is none }
+
 // A token can end after `sign_in`, so each handler's own transaction looks for it again.
 fn Credential.confirm(self, edit tx: Tx) {
   hash = @token_hash else return
@@ -114,8 +128,9 @@ Policies is tables.Unowned {
   Public = Policy
 }
 
-pub fn accounts_for_reviewer(reviewer: Reviewer) -> sql.Writable<Accounts, sql.Everyone> {
-  Accounts.whole().for_staff(reviewer.by)
+// Whoever can write an account can sign in as anyone, so this is the only way to write one.
+pub fn accounts_for_admin(admin: Admin) -> sql.Writable<Accounts, sql.Everyone> {
+  Accounts.whole().for_staff(admin.by)
 }
 
 pub fn own_sequences(marketer: Marketer) -> sql.Writable<Sequences> {

@@ -22,7 +22,7 @@ data Added is Json, Row { id: Int }
 // A name can only be used once, so a repeated request gets 409 and adds nobody.
 fn add_account(reviewer: Reviewer, edit tx: Tx, new: NewAccount) -> Created<Added> {
   Created(row.required(tx.execute_one<Added>("""
-    insert into {access.accounts_for_reviewer(reviewer)} (name, role) values ({new.name}, {new.role})
+    insert into {access.accounts_for_admin(reviewer)} (name, role) values ({new.name}, {new.role})
     returning *
     """)))
 }
@@ -35,7 +35,7 @@ fn replace_token(reviewer: Reviewer, edit tx: Tx, id: Int) -> http.Response {
 
   token = auth.new_token()
   tx.must_change(
-    "update {access.accounts_for_reviewer(reviewer)} set token_hash = {token.hash} where id = {id}"
+    "update {access.accounts_for_admin(reviewer)} set token_hash = {token.hash} where id = {id}"
   )
   http.json_with_token(201, "token", token)
 }
