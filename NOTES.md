@@ -14,9 +14,6 @@
   can change it, but not to less than a live route delivers.
 - **What is a week?** Any 168 hours in a row, and not a calendar week. Two emails that are exactly
   168 hours apart are in different weeks, so a weekly newsletter counts once.
-- **May a reviewer act as someone else?** Any reviewer can give any account but the admin's a new
-  token, and is shown it. So they can edit a marketer's draft, or launch in another reviewer's name,
-  and that person's own token stops working. The alternative is to leave tokens to the admin.
 - **How is someone removed?** By giving their account a token that nobody keeps. Accounts can't be
   listed or deleted, so those that a reviewer added before leaving can only be found in the database.
 - **Should one account's reviews be limited?** They aren't. A marketer can write a draft whose review
@@ -31,6 +28,7 @@
 4. Every warning shows a route that a prospect could really take, with exactly the stated count.
 5. Only a reviewer launches a sequence, and only with the steps and the problems that they were shown.
 6. Only a sequence's own marketer changes its steps.
+7. Nobody but the admin can add an account, or get or end any account's token, by any route.
 
 ## Other rules
 - A draft is refused if two steps share an id, if a `next` names no step, or if no route leads from

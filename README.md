@@ -11,8 +11,11 @@ they launch a sequence. It keeps its data in Postgres 14 or later.
     export ADMIN_TOKEN=$(openssl rand -hex 16)
     DATABASE_URL=postgres://localhost/pileup out/main
 
-It creates its tables, and listens on 127.0.0.1:8080 unless HOST or PORT says otherwise. ADMIN_TOKEN
-signs in the first reviewer.
+It creates its tables, and listens on 127.0.0.1:8080 unless HOST or PORT says otherwise.
+
+Whoever signs in with ADMIN_TOKEN is the admin. The admin is a reviewer, and is the only one who adds
+accounts and gives out tokens. So **the admin can act as anyone,** by giving them a new token and
+using it. The record of a launch then names that person, and their own token stops working.
 
 ## An example
 
@@ -60,8 +63,8 @@ Each takes a bearer token. Everyone who has one can read everything.
 | `DELETE /sequences/:name/launch` | reviewers | Stops a live sequence |
 | `GET /policy` | everyone | Shows the `weekly_cap`, which starts at 5 |
 | `PUT /policy` `{weekly_cap}` | reviewers | Changes it. If a live route is over the new cap, it's 409 with that route |
-| `POST /accounts` `{name, role}` | reviewers | Adds a `marketer` or a `reviewer` |
-| `POST /accounts/:id/token` | reviewers | Gives an account a new token, and ends its last. For the admin it's 409, so change ADMIN_TOKEN and restart |
+| `POST /accounts` `{name, role}` | the admin | Adds a `marketer` or a `reviewer` |
+| `POST /accounts/:id/token` | the admin | Gives an account a new token, and ends its last. For the admin it's 409, so change ADMIN_TOKEN and restart |
 
 A review has `can_launch`, `most_in_a_week`, the live sequences that are `connected` to the draft,
 the `dormant_handoffs` to sequences that aren't live, and `warnings`. A warning's `lead_in` brings a

@@ -1,4 +1,4 @@
-// Reviewers add accounts, and hand out their tokens.
+// The admin adds accounts, and hands out their tokens.
 import error
 import json { Json }
 import sql { Row }
@@ -7,7 +7,7 @@ import server/db { Tx }
 import server/http { Created }
 import server/row
 import server/verbs { Verbs }
-import ./access { Credential, Reviewer, Role }
+import ./access { Admin, Credential, Role }
 
 pub fn add_routes(edit router: http.Router<Credential>) {
   router.change("POST /accounts", add_account)
@@ -20,22 +20,22 @@ data NewAccount is Json { name: Name, role: Role }
 data Added is Json, Row { id: Int }
 
 // A name can only be used once, so a repeated request gets 409 and adds nobody.
-fn add_account(reviewer: Reviewer, edit tx: Tx, new: NewAccount) -> Created<Added> {
+fn add_account(admin: Admin, edit tx: Tx, new: NewAccount) -> Created<Added> {
   Created(row.required(tx.execute_one<Added>("""
-    insert into {access.accounts_for_admin(reviewer)} (name, role) values ({new.name}, {new.role})
+    insert into {access.accounts_for_admin(admin)} (name, role) values ({new.name}, {new.role})
     returning *
     """)))
 }
 
 // The account's last token stops working. `must_change` fails with 404 if no row matches.
-fn replace_token(reviewer: Reviewer, edit tx: Tx, id: Int) -> http.Response {
+fn replace_token(admin: Admin, edit tx: Tx, id: Int) -> http.Response {
   if id == access.admin_id {
     fail error.conflict("To replace the admin's token, change ADMIN_TOKEN.", code: "is_admin")
   }
 
   token = auth.new_token()
   tx.must_change(
-    "update {access.accounts_for_admin(reviewer)} set token_hash = {token.hash} where id = {id}"
+    "update {access.accounts_for_admin(admin)} set token_hash = {token.hash} where id = {id}"
   )
   http.json_with_token(201, "token", token)
 }

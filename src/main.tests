@@ -84,14 +84,14 @@ fn set_cap(cap: Int) -> Reply {
 const hello: Str = `{"type":"email","id":"hello","subject":"Hello"}`
 const goodbye: Str = `{"type":"email","id":"goodbye","subject":"Goodbye"}`
 
-test "only reviewers hand out tokens, and a new token ends the last one" {
+test "only the admin hands out tokens, and a new token ends the last one" {
   with_server(() => {
     ann = add_marketer("ann")
     expect save_json(ann, "welcome", hello).status() == 200
     expect save_json(anonymous(), "welcome", hello).status() == 401
     expect ann.post("/accounts/2/token", "").status() == 403
-    expect reviewer().post("/accounts", `{"name":"ann","role":"marketer"}`).status() == 409
-    expect reviewer().post("/accounts/2/token", "").status() == 201
+    expect admin().post("/accounts", `{"name":"ann","role":"marketer"}`).status() == 409
+    expect admin().post("/accounts/2/token", "").status() == 201
     expect save_json(ann, "welcome", hello).status() == 401
   })
 }
@@ -130,10 +130,8 @@ test "a reviewer can't add a spare account" {
 
 test "the admin gets no new token, since that couldn't end ADMIN_TOKEN" {
   with_server(() => {
-    for client in [reviewer(), add_account("eve", "reviewer")] {
-      refusal = client.post("/accounts/1/token", "")
-      expect refusal.status() == 409 and refusal.text_at("code") == "is_admin"
-    }
+    refusal = admin().post("/accounts/1/token", "")
+    expect refusal.status() == 409 and refusal.text_at("code") == "is_admin"
   })
 }
 
@@ -150,7 +148,7 @@ fn send_as_token_ends(client: TestClient, send: concurrent fn(TestClient) -> Rep
   replies = tasks.map_index(2, i => {
     if i == 0 { return send(client.with_slow_body(2s)) }
     scenarios.wait(500ms)
-    reviewer().post("/accounts/2/token", "")
+    admin().post("/accounts/2/token", "")
   })
 
   expect replies[1].status() == 201
@@ -167,17 +165,13 @@ test "a reviewer can't outlast their token by slowly asking for another" {
 
 test "if a reviewer asks for a new token just as theirs is ended, they're still locked out" {
   with_server(() => {
-    clients = [add_account("eve", "reviewer"), reviewer()]
+    clients = [add_account("eve", "reviewer"), admin()]
     replies = simulate(only: [], () => {
       tasks.map_index(2, i => clients[i].post("/accounts/2/token", ""))
     })
 
     expect with_token("next", replies[1].text_at("token")).get("/policy").status() == 200
-    if replies[0].status() == 201 {
-      expect with_token("eve", replies[0].text_at("token")).get("/policy").status() == 401
-    } else {
-      expect replies[0].status() == 401
-    }
+    expect replies[0].status() is 401 | 403 and not can_sign_in(clients[0])
   })
 }
 
@@ -186,7 +180,7 @@ test "no route serves a request whose token ended while it was arriving" {
     _ = add_account("eve", "reviewer")
     for (method, pattern) in scenarios.served_routes() {
       if pattern == "/healthz" { continue }
-      eve = with_token("eve", reviewer().post("/accounts/2/token", "").text_at("token"))
+      eve = give_token("eve", 2)
       path = scenarios.fill_in_path(pattern, ["2"])[0]
       reply = send_as_token_ends(eve, slow => slow.call(method, path, "\{    }"))
       expect (method, pattern, reply.status()) == (method, pattern, 401)
