@@ -29,6 +29,7 @@
 5. Only a reviewer launches a sequence, and only with the steps and the problems that they were shown.
 6. Only a sequence's own marketer changes its steps.
 7. Nobody but the admin can add an account, or get or end any account's token, by any route.
+8. The list of accounts never shows a token or its hash.
 
 ## Other rules
 - A draft is refused if two steps share an id, if a `next` names no step, or if no route leads from

@@ -51,7 +51,7 @@ A prospect begins at the first step. Each step has an `id`, and a route ends whe
 
 ## Routes
 
-Each takes a bearer token. Everyone who has one can read everything.
+Each takes a bearer token. Everyone who has one can read everything but the list of accounts.
 
 | Route | Who | What it does |
 |-|-|-|
@@ -63,6 +63,7 @@ Each takes a bearer token. Everyone who has one can read everything.
 | `DELETE /sequences/:name/launch` | reviewers | Stops a live sequence |
 | `GET /policy` | everyone | Shows the `weekly_cap`, which starts at 5 |
 | `PUT /policy` `{weekly_cap}` | reviewers | Changes it. If a live route is over the new cap, it's 409 with that route |
+| `GET /accounts` | the admin | Lists each one's `id`, `name`, `role` and `has_token`, which says if it can sign in. They're in order of id, in pages as sequences are |
 | `POST /accounts` `{name, role}` | the admin | Adds a `marketer` or a `reviewer` |
 | `POST /accounts/:id/token` | the admin | Gives an account a new token, and ends its last. For the admin it's 409, so change ADMIN_TOKEN and restart |
 

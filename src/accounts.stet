@@ -3,15 +3,28 @@ import error
 import json { Json }
 import sql { Row }
 import server/auth
-import server/db { Tx }
+import server/db { Page, Tx }
 import server/http { Created }
+import server/owned
 import server/row
 import server/verbs { Verbs }
 import ./access { Admin, Credential, Role }
 
 pub fn add_routes(edit router: http.Router<Credential>) {
+  router.read("GET /accounts", list)
   router.change("POST /accounts", add_account)
   router.change("POST /accounts/:id/token", replace_token)
+}
+
+data Summary is Json, Row { id: Int, name: Text, role: Role, has_token: Bool }
+
+// The admin's token is a setting, so it isn't in the table.
+fn list(admin: Admin, paging: owned.Wanted<100>) -> Page<Summary> {
+  rows: sql.Rows<Summary> = """
+    select id, name, role, token_hash is not null or id = {access.admin_id} as has_token
+    from {access.accounts_for_admin(admin)}
+    """
+  db.page<Summary>(rows, "id", paging.page())
 }
 
 type Name = Text where 1 <= it.char_count() <= 100

@@ -128,6 +128,45 @@ test "a reviewer can't add a spare account" {
   })
 }
 
+test "only the admin lists the accounts, in pages that say who can sign in" {
+  with_server(() => {
+    (ann, rex, _) = add_team()
+    expect rex.get("/accounts").status() == 403 and ann.get("/accounts").status() == 403
+    expect rex.get("/accounts?limit=0").status() == 403
+    expect anonymous().get("/accounts").status() == 401
+    expect admin().post("/accounts", `{"name":"bo","role":"marketer"}`).status() == 201
+
+    first = admin().get("/accounts?limit=3")
+    expect first.json_at("items")
+      == `[{"id":1,"name":"admin","role":"reviewer","has_token":true},`
+        + `{"id":2,"name":"ann","role":"marketer","has_token":true},`
+        + `{"id":3,"name":"rex","role":"reviewer","has_token":true}]`
+    expect admin().get("/accounts?limit=3&after={first.text_at("next")}").body
+      == `{"items":[{"id":4,"name":"sue","role":"reviewer","has_token":true},`
+        + `{"id":5,"name":"bo","role":"marketer","has_token":false}]}`
+  })
+}
+
+test "the pages of accounts have each one once, in order of id" {
+  many: Sql =
+    "insert into account (name, role) select 'm' || n, 'marketer' from generate_series(2, 250) n"
+  test_db.run(main, database.Migrations.steps, inserts: [many], () => {
+    _ = give_token("m2", 2)  // This moves its row to the end of the table.
+    var page = admin().get("/accounts"), pages: List<List<Int>> = [ids_on(page)]
+    while page.contains(`"next"`) {
+      page = admin().get("/accounts?after={page.text_at("next")}")
+      pages.push(ids_on(page))
+    }
+
+    expect pages.map(ids => ids.size) == [100, 100, 50]
+    expect pages.flat_map(ids => copy ids) == List.filled_by(250, at => at + 1)
+  })
+}
+
+fn ids_on(page: Reply) -> List<Int> {
+  List.filled_by(page.int_at("items.size"), at => page.int_at("items.{at}.id"))
+}
+
 test "the admin gets no new token, since that couldn't end ADMIN_TOKEN" {
   with_server(() => {
     refusal = admin().post("/accounts/1/token", "")
@@ -681,6 +720,8 @@ fn set_up_marketer(name: Str) -> Customer {
   _ = marketer.get("/sequences?after={marketer.get("/sequences?limit=1").text_at("next")}")
 
   rex = add_account("{name}-reviewer", "reviewer")
+  _ = admin().get("/accounts?after={admin().get("/accounts?limit=1").text_at("next")}")
+
   others: Sql =
     "select * from sequence where owner_id <> (select id from account where name = {name})"
   Customer {
