@@ -14,8 +14,6 @@
   can change it, but not to less than a live route delivers.
 - **What is a week?** Any 168 hours in a row, and not a calendar week. Two emails that are exactly
   168 hours apart are in different weeks, so a weekly newsletter counts once.
-- **How is someone removed?** By giving their account a token that nobody keeps. Accounts can't be
-  listed or deleted, so those that a reviewer added before leaving can only be found in the database.
 - **Should one account's reviews be limited?** They aren't. A marketer can write a draft whose review
   is over 100 MB, and asking for dozens at once delays other callers by a few seconds.
 - **Will another program write these tables?** It's assumed not. If one makes what's live unsafe, the
@@ -29,7 +27,7 @@
 5. Only a reviewer launches a sequence, and only with the steps and the problems that they were shown.
 6. Only a sequence's own marketer changes its steps.
 7. Nobody but the admin can add an account, or get or end any account's token, by any route.
-8. The list of accounts never shows a token or its hash.
+8. A token that has ended never works again, and the list of accounts never shows a token or its hash.
 
 ## Other rules
 - A draft is refused if two steps share an id, if a `next` names no step, or if no route leads from

@@ -14,8 +14,8 @@ they launch a sequence. It keeps its data in Postgres 14 or later.
 It creates its tables, and listens on 127.0.0.1:8080 unless HOST or PORT says otherwise.
 
 Whoever signs in with ADMIN_TOKEN is the admin. The admin is a reviewer, and is the only one who adds
-accounts and gives out tokens. So **the admin can act as anyone,** by giving them a new token and
-using it. The record of a launch then names that person, and their own token stops working.
+accounts and gives out or ends tokens. So **the admin can act as anyone,** by giving them a new token
+and using it. The record of a launch then names that person, and their own token stops working.
 
 ## An example
 
@@ -66,6 +66,10 @@ Each takes a bearer token. Everyone who has one can read everything but the list
 | `GET /accounts` | the admin | Lists each one's `id`, `name`, `role` and `has_token`, which says if it can sign in. They're in order of id, in pages as sequences are |
 | `POST /accounts` `{name, role}` | the admin | Adds a `marketer` or a `reviewer` |
 | `POST /accounts/:id/token` | the admin | Gives an account a new token, and ends its last. For the admin it's 409, so change ADMIN_TOKEN and restart |
+| `DELETE /accounts/:id/token` | the admin | Ends an account's token, if it has one, and gives no new one. For the admin it's 409 too |
+
+To remove someone, end their token. The account stays, and so do its drafts, its live sequences and
+the record of what it launched. The admin can give it a token again.
 
 A review has `can_launch`, `most_in_a_week`, the live sequences that are `connected` to the draft,
 the `dormant_handoffs` to sequences that aren't live, and `warnings`. A warning's `lead_in` brings a

@@ -1,4 +1,4 @@
-// The admin adds accounts, and hands out their tokens.
+// The admin adds and lists accounts, and hands out and ends their tokens.
 import error
 import json { Json }
 import sql { Row }
@@ -14,6 +14,7 @@ pub fn add_routes(edit router: http.Router<Credential>) {
   router.read("GET /accounts", list)
   router.change("POST /accounts", add_account)
   router.change("POST /accounts/:id/token", replace_token)
+  router.change("DELETE /accounts/:id/token", end_token)
 }
 
 data Summary is Json, Row { id: Int, name: Text, role: Role, has_token: Bool }
@@ -40,15 +41,23 @@ fn add_account(admin: Admin, edit tx: Tx, new: NewAccount) -> Created<Added> {
     """)))
 }
 
-// The account's last token stops working. `must_change` fails with 404 if no row matches.
+// The account's last token stops working.
 fn replace_token(admin: Admin, edit tx: Tx, id: Int) -> http.Response {
+  token = auth.new_token()
+  set_token_hash(edit tx, admin, id, token.hash)
+  http.json_with_token(201, "token", token)
+}
+
+// The account stays, since its sequences and the record of its launches refer to it.
+fn end_token(admin: Admin, edit tx: Tx, id: Int) { set_token_hash(edit tx, admin, id, none) }
+
+// `must_change` fails with 404 if no row matches.
+fn set_token_hash(edit tx: Tx, admin: Admin, id: Int, hash: [u8; 32]?) {
   if id == access.admin_id {
     fail error.conflict("To replace the admin's token, change ADMIN_TOKEN.", code: "is_admin")
   }
 
-  token = auth.new_token()
   tx.must_change(
-    "update {access.accounts_for_admin(admin)} set token_hash = {token.hash} where id = {id}"
+    "update {access.accounts_for_admin(admin)} set token_hash = {hash} where id = {id}"
   )
-  http.json_with_token(201, "token", token)
 }

@@ -103,11 +103,17 @@ fn add_team() -> (TestClient, TestClient, TestClient) {
   (ann, add_account("rex", "reviewer"), add_account("sue", "reviewer"))
 }
 
-test "a reviewer gets nobody's token, whatever the id" {
+test "only the admin gets or ends a token, whatever the id" {
   with_server(() => {
     (ann, rex, sue) = add_team()
     for id in ["2", "4", "3", "1", "999", "-1", "99999999999999999999"] {
-      expect (id, rex.post("/accounts/{id}/token", "").status()) == (id, 403)
+      for method in ["POST", "DELETE"] {
+        statuses = [rex, ann, anonymous()].map(client => {
+          client.call(method, "/accounts/{id}/token", "").status()
+        })
+
+        expect (method, id, statuses) == (method, id, [403, 403, 401])
+      }
     }
 
     expect can_sign_in(ann) and can_sign_in(rex) and can_sign_in(sue)
@@ -174,6 +180,60 @@ test "the admin gets no new token, since that couldn't end ADMIN_TOKEN" {
   })
 }
 
+test "the admin's token can't be ended, and nor can that of an id that no account has" {
+  with_server(() => {
+    refusal = admin().delete("/accounts/1/token")
+    expect refusal.status() == 409 and refusal.text_at("code") == "is_admin"
+    expect admin().delete("/accounts/999/token").status() == 404
+    expect can_sign_in(admin())
+  })
+}
+
+test "a reviewer whose token is ended is locked out, and what they did stays" {
+  with_server(() => {
+    (_, rex, sue) = add_team()
+    expect launch_with(rex, "welcome", stamp_of("welcome")).status() == 200
+    expect rex.put("/policy", `{"weekly_cap":6}`).status() == 200
+    for _ in 0..2 { expect admin().delete("/accounts/3/token").status() == 204 }
+
+    expect not can_sign_in(rex)
+    expect admin().get("/accounts").json_at("items.2")
+      == `{"id":3,"name":"rex","role":"reviewer","has_token":false}`
+    expect sue.get("/sequences/welcome").int_at("live.reviewer_id") == 3 and saved_cap() == 6
+    expect sue.delete("/sequences/welcome/launch").status() == 204
+  })
+}
+
+test "a marketer whose token is ended keeps her sequences, and can be given another" {
+  with_server(() => {
+    (ann, _, _) = add_team()
+    expect launch("welcome") == "live"
+    expect admin().delete("/accounts/2/token").status() == 204
+    shown = admin().get("/sequences/welcome")
+    expect shown.json_at("steps.0") == hello and shown.json_at("live.steps.0") == hello
+
+    back = give_token("ann", 2)
+    expect not can_sign_in(ann)
+    saved = save_json(back, "welcome", goodbye)
+    expect saved.status() == 200 and saved.int_at("version") == 2
+  })
+}
+
+test "a spare that a reviewer added on an older build works, until the admin finds and ends it" {
+  stored: Sql = """
+    insert into account (name, role, token_hash)
+    values ('spare', 'reviewer', sha256('the token that Rex kept'))
+    """
+  test_db.run(main, database.Migrations.steps, inserts: [stored], () => {
+    spare = with_token("rex", "the token that Rex kept")
+    expect spare.put("/policy", `{"weekly_cap":6}`).status() == 200
+    expect admin().get("/accounts").json_at("items.1")
+      == `{"id":2,"name":"spare","role":"reviewer","has_token":true}`
+    expect admin().delete("/accounts/2/token").status() == 204
+    expect spare.put("/policy", `{"weekly_cap":50}`).status() == 401 and saved_cap() == 6
+  })
+}
+
 test "a token that an older build stored for the admin stops working" {
   stored: Sql = "update account set token_hash = sha256('an old token of the admin')"
   test_db.run(main, database.Migrations.steps[..5], inserts: [stored], () => {
@@ -182,23 +242,43 @@ test "a token that an older build stored for the admin stops working" {
   })
 }
 
+// The ways to end a token.
+table Ending | method: Str | status: Int {
+  replace    | "POST"      | 201
+  remove     | "DELETE"    | 204
+}
+
 // Ends the token of account 2 while `send` is still sending its request's body.
-fn send_as_token_ends(client: TestClient, send: concurrent fn(TestClient) -> Reply) -> Reply {
+fn send_as_token_ends(
+  client: TestClient,
+  ending: Ending,
+  send: concurrent fn(TestClient) -> Reply,
+) -> Reply {
   replies = tasks.map_index(2, i => {
     if i == 0 { return send(client.with_slow_body(2s)) }
     scenarios.wait(500ms)
-    admin().post("/accounts/2/token", "")
+    admin().call(ending.method, "/accounts/2/token", "")
   })
 
-  expect replies[1].status() == 201
+  expect replies[1].status() == ending.status
   replies[0]
 }
 
 test "a reviewer can't outlast their token by slowly asking for another" {
   with_server(() => {
     eve = add_account("eve", "reviewer")
-    expect send_as_token_ends(eve, slow => slow.post("/accounts/2/token", "\{    }")).status()
+    expect send_as_token_ends(eve, :replace, slow => slow.post("/accounts/2/token", "\{    }"))
+        .status()
       == 401
+  })
+}
+
+test "a cap that's still arriving when its reviewer's token is ended isn't set" {
+  with_server(() => {
+    sue = add_account("sue", "reviewer")
+    expect sue.put("/policy", `{"weekly_cap":6}`).status() == 200
+    reply = send_as_token_ends(sue, :remove, slow => slow.put("/policy", `{"weekly_cap":50}`))
+    expect reply.status() == 401 and saved_cap() == 6
   })
 }
 
@@ -215,13 +295,14 @@ test "if a reviewer asks for a new token just as theirs is ended, they're still 
 }
 
 test "no route serves a request whose token ended while it was arriving" {
+  ending = each(Ending.all)
   with_server(() => {
     _ = add_account("eve", "reviewer")
     for (method, pattern) in scenarios.served_routes() {
       if pattern == "/healthz" { continue }
       eve = give_token("eve", 2)
       path = scenarios.fill_in_path(pattern, ["2"])[0]
-      reply = send_as_token_ends(eve, slow => slow.call(method, path, "\{    }"))
+      reply = send_as_token_ends(eve, ending, slow => slow.call(method, path, "\{    }"))
       expect (method, pattern, reply.status()) == (method, pattern, 401)
     }
   })
