@@ -786,6 +786,59 @@ test "an edit at the same time as a launch never goes live unread" {
   })
 }
 
+// Each step gives or ends a token, as the admin or with any token that was ever given. Then just
+// each account's latest token has to work, unless the admin has ended it.
+test "only the admin's changes to tokens count, and one that has ended stays so" (seed: u64) {
+  set_time_limit(120s)
+  var rng = random.new(seed)
+  with_server(() => {
+    (ann, rex, sue) = add_team()
+    var given: List<TestClient> = [ann, rex, sue]
+    var latest = Map.of_pairs([(2, 0), (3, 1), (4, 2)])  // by account, its position in `given`
+    for _ in 0..8 {
+      (id, ending) = (2 + rng.below(3), pick(edit rng, Ending.all))
+      if rng.below(3) == 0 {
+        at = rng.below(given.size)
+        expect given[at].call(ending.method, "/accounts/{id}/token", "").status()
+          == if latest.values().has(at) { 403 } else { 401 }
+      } else if ending is :replace {
+        latest[id] = given.size
+        given.push(give_token("holder {given.size}", id))
+      } else {
+        expect admin().delete("/accounts/{id}/token").status() == 204
+        _ = latest.swap_remove(id)
+      }
+
+      for at, client in given { expect can_sign_in(client) == latest.values().has(at) }
+
+      listed = admin().get("/accounts")
+      for account in 2..=4 {
+        expect listed.json_at("items.{account - 1}.has_token") == "{latest.has(account)}"
+      }
+    }
+
+    kill()
+    start([])
+    for at, client in given { expect can_sign_in(client) == latest.values().has(at) }
+  })
+}
+
+test "if a token is ended and replaced at once, it stops, and the list says if the new one works" {
+  with_server(() => {
+    eve = add_account("eve", "reviewer")
+    replies = simulate(only: [], () => tasks.map_index(3, i => match i {
+      0 => admin().post("/accounts/2/token", "")
+      1 => admin().delete("/accounts/2/token")
+      else => eve.put("/policy", `{"weekly_cap":50}`)
+    }))
+
+    expect replies[1].status() == 204 and not can_sign_in(eve)
+    expect admin().get("/accounts").json_at("items.1.has_token")
+      == "{can_sign_in(with_token("next", replies[0].text_at("token")))}"
+    expect (replies[2].status(), saved_cap()) is (200, 50) | (401, 5)
+  })
+}
+
 // ## Every route
 
 fn set_up_marketer(name: Str) -> Customer {
