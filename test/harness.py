@@ -12,11 +12,11 @@ PORTS = [int(os.environ["PORT"]), int(os.environ["PORT"]) + 1]
 SEQUENCES, STEPS = 40, 500
 
 
-def call(method, path, body=None, port=PORTS[0]):
+def call(method, path, body=None, port=PORTS[0], token=TOKEN):
     request = urllib.request.Request(
         f"http://127.0.0.1:{port}{path}",
         None if body is None else json.dumps(body, ensure_ascii=False).encode(),
-        {"authorization": f"Bearer {TOKEN}", "content-type": "application/json"},
+        {"authorization": f"Bearer {token}", "content-type": "application/json"},
         method=method,
     )
     try:
