@@ -1,23 +1,7 @@
 # Notes
 
 ## Open questions
-- **Does a handoff move a prospect, or also leave them in the first sequence?** It moves them. So a
-  route is one path, and a prospect who is put in two sequences at once isn't counted.
-- **Do loops that wait, and repeated offers, stop a launch?** No. The spec only refuses a route over
-  the cap, a loop with no wait and an email after an unsubscribe. The reviewer judges the others.
-- **What about prospects who are partway through a version that's replaced or stopped?** The service
-  doesn't know of any prospects, so routes are those of the versions that are live together. The
-  emails that someone got from an old version aren't added to those of a new one. So
-  if `a` sends 5 and hands to `b` an hour later, a reviewer can stop `a` and launch a `b` that sends
-  5, and someone still in `a` gets 10. The alternative is to count an old version until its routes end.
-- **What is the cap, and who sets it?** It's one number for the firm. It starts at 5, and a reviewer
-  can change it, but not to less than a live route delivers.
-- **What is a week?** Any 168 hours in a row, and not a calendar week. Two emails that are exactly
-  168 hours apart are in different weeks, so a weekly newsletter counts once.
-- **Should one account's reviews be limited?** They aren't. A marketer can write a draft whose review
-  is over 100 MB, and asking for dozens at once delays other callers by a few seconds.
-- **Will another program write these tables?** It's assumed not. If one makes what's live unsafe, the
-  refusals that follow may not name the sequence at fault. The alternative is a report on all that's live.
+None.
 
 ## Rules that must always hold
 1. No route through the live sequences sends a prospect more emails in a week than the cap.
@@ -30,6 +14,17 @@
 8. A token that has ended never works again, and the list of accounts never shows a token or its hash.
 
 ## Other rules
+- A week is any 168 hours in a row, and not a calendar week. Two emails that are exactly 168 hours
+  apart are in different weeks, so a weekly newsletter counts once.
+- The firm has one cap. It can't be lowered to less than a live route delivers.
+- Loops that wait, and repeated offers, warn and don't block a launch.
+- A handoff moves a prospect out of the sequence that they were in. So a route is one path, and a
+  prospect who is put in two sequences at once isn't counted.
+- The service knows of no prospects, so it counts the versions that are live together. The emails that
+  someone got from a replaced or stopped version aren't added to those of a new one.
+- A week that's over the cap and too long to show gets 422, with no example.
+- One account's reviews aren't limited, though dozens of large ones at once delay other callers.
+- An account is never deleted, and its token works until the admin ends it, whoever gave it out.
 - A draft is refused if two steps share an id, if a `next` names no step, or if no route leads from
   the first step to some other.
 - A review covers the draft, the live sequences that can lead to it, and those that it can lead to.
@@ -46,6 +41,6 @@
 - An offer is repeated if one route has it twice, however far apart, ignoring case and outer spaces.
   Each such offer gets one warning.
 - A loop that waits, or a repeat, isn't in the draft's review if it's over before the draft begins.
-- If another program makes what's live unsafe, any launch or cap that leaves it so is refused, even
-  where the draft's review says `can_launch`. If it saves steps that can't be read, every review,
-  launch and cap gets 500. A reviewer can always stop sequences.
+- No other program writes the tables. If one does and makes what's live unsafe, any launch or cap that
+  leaves it so is refused, even where the draft's review says `can_launch`. If it saves steps that
+  can't be read, every review, launch and cap gets 500. A reviewer can always stop sequences.

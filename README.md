@@ -5,6 +5,11 @@ service follows those handoffs. It finds the most emails that any route delivers
 with loops and repeated offers, and shows a reviewer a day-by-day example of each problem before
 they launch a sequence. It keeps its data in Postgres 14 or later.
 
+**Someone who is partway through a replaced or stopped version can get more than the cap.** The
+service knows of no prospects, so it only counts the versions that are live together. Say that the cap
+is 5, and that `a` sends 5 emails and hands to `b` an hour later. A reviewer can stop `a` and launch
+a `b` that sends 5, and someone who is still in `a` then gets 10 emails in that week.
+
 ## Running it
 
     stet release
