@@ -142,8 +142,11 @@ or a busy server running short of time or memory.
 - By examples: which spellings are one offer, a draft's other flaws, the quotas and the 422s, the JSON
   of a reply, and that the stamp changes with the review.
 - On Postgres: that the SQL reads every launch and the cap, that the tables follow the model through
-  random edits, launches, stops and caps, who may do what, that a token which has ended is refused,
-  that a stop works whatever is live, and that those changes can't together break a rule when they're
-  made at the same time. The scripts in test/ run the built server at its quotas.
+  random edits, launches, stops and caps, who may do what, that a stop works whatever is live, and
+  that those changes can't together break a rule when they're made at the same time. The scripts in
+  test/ run the built server at its quotas.
+- Also on Postgres: that no route lets anyone but the admin change an account or a token, that a token
+  which has ended stays refused, and that the list of accounts has just its four fields. The compiler
+  checks that the one function that lets a statement write the accounts is given an `Admin`.
 
 Nothing keeps a migration or another program from making the tables unsafe.
