@@ -113,7 +113,7 @@ type Search {
 
 fn Search.new(joined: Journeys, cap: Int, page: Page) -> Search {
   links = joined.network.graph()
-  is_after = links.descendants(joined.only_start())
+  is_after = links.descendants(joined.only_beginning())
   Search { joined, cap, page, came_from: shortest_ways(links), links, is_after }
 }
 
@@ -176,7 +176,7 @@ fn Search.lead_in_to(self, goal: Int) -> List<Int> {
     return way_back.reversed()
   }
 
-  start = @joined.start_of(@joined.spots[goal].sequence.name)
+  start = @joined.beginning_of(@joined.spots[goal].sequence.name)
   if start == goal { return [] }
   way = @links.shortest_path(start, at => at == goal) else panic("every step can be reached")
   copy way[..way.size - 1]

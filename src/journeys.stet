@@ -75,11 +75,11 @@ fn spots_of_step(sequence: Sequence, step: Step) -> List<Spot> {
 }
 
 // How one spot names those that follow it.
-type Address = start(sequence: Str) | step(sequence: Str, id: Str) | arms(sequence: Str, id: Str)
+type Address = first(sequence: Str) | step(sequence: Str, id: Str) | arms(sequence: Str, id: Str)
 
 spec fn is_at(spot: Spot, address: Address) -> Bool {
   match address {
-    :start(name) => spot.sequence.name == name and spot.is_start()
+    :first(name) => spot.sequence.name == name and spot.is_beginning()
     :step(name, id) => spot.sequence.name == name and spot.step.id() == id and spot.arm is none
     :arms(name, id) => spot.sequence.name == name and spot.step.id() == id and spot.arm is not none
   }
@@ -106,7 +106,7 @@ fn number_by_address(spots: [Spot]) -> Map<Address, List<Int>> {
       numbers.get_or_insert(:arms(name, id), []).push(at)
     } else {
       numbers.get_or_insert(:step(name, id), []).push(at)
-      if id == spot.sequence.steps[0].id() { numbers.get_or_insert(:start(name), []).push(at) }
+      if id == spot.sequence.steps[0].id() { numbers.get_or_insert(:first(name), []).push(at) }
     }
   }
 
@@ -128,27 +128,27 @@ fn address_after(spot: Spot) -> Address? {
     :email(email) => :step(name, try email.next)
     :wait(wait) => :step(name, try wait.next)
     :branch(branch) => :arms(name, branch.id)
-    :handoff(handoff) => :start(handoff.sequence)
+    :handoff(handoff) => :first(handoff.sequence)
   }
 }
 
 fn numbers_after(spot: Spot, numbers: Map<Address, List<Int>>) -> List<Int> {
   address = address_after(spot) else return []
   if numbers.get(address) is some(found) { return found }
-  if address is not :start(_) { panic("a saved sequence has every step that it names") }
+  if address is not :first(_) { panic("a saved sequence has every step that it names") }
   []
 }
 
 // A flag for each node, which is only set where the first sequence begins.
-pub fn Journeys.only_start(self) -> List<Bool> { List.filled_by(@spots.size, at => at == 0) }
+pub fn Journeys.only_beginning(self) -> List<Bool> { List.filled_by(@spots.size, at => at == 0) }
 
-pub fn Journeys.start_of(self, sequence: Str) -> Int {
-  (@numbers.get(:start(sequence)) else panic("only a sequence that was joined is looked up"))[0]
+pub fn Journeys.beginning_of(self, sequence: Str) -> Int {
+  (@numbers.get(:first(sequence)) else panic("only a sequence that was joined is looked up"))[0]
 }
 
 pub fn Journeys.spots_at(self, numbers: [Int]) -> List<Spot> { numbers.map(at => @spots[at]) }
 
-pub fn Journeys.is_start(self, at: Int) -> Bool {
+pub fn Journeys.is_beginning(self, at: Int) -> Bool {
   spot = @spots[at]
   spot.arm is none and spot.step.id() == spot.sequence.steps[0].id()
 }

@@ -37,8 +37,8 @@ pub fn Finder.new(joined: Journeys) -> Finder {
   Finder {
     backward: forward.reversed(),
     is_own: joined.spots.map(spot => spot.sequence.name == joined.sequences[0].name),
-    is_after: forward.descendants(joined.only_start()),
-    is_before: forward.ancestors(joined.only_start()),
+    is_after: forward.descendants(joined.only_beginning()),
+    is_before: forward.ancestors(joined.only_beginning()),
     tangles: forward.cycles(),
     forward,
   }

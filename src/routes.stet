@@ -23,7 +23,7 @@ pub spec fn Spot.leads_to(self, to: Spot) -> Bool {
     :wait(wait) => to.is_step(@sequence.name, wait.next)
     :branch(branch) =>
       to.arm is not none and to.sequence.name == @sequence.name and to.step.id() == branch.id
-    :handoff(handoff) => to.is_start() and to.sequence.name == handoff.sequence
+    :handoff(handoff) => to.is_beginning() and to.sequence.name == handoff.sequence
   }
 }
 
@@ -31,7 +31,9 @@ spec fn Spot.is_step(self, sequence: Str, id: Str?) -> Bool {
   @arm is none and @sequence.name == sequence and id == @step.id()
 }
 
-pub spec fn Spot.is_start(self) -> Bool { @arm is none and @step.id() == @sequence.steps[0].id() }
+pub spec fn Spot.is_beginning(self) -> Bool {
+  @arm is none and @step.id() == @sequence.steps[0].id()
+}
 
 pub spec fn Spot.is_email(self) -> Bool { @step is :email(_) }
 

@@ -58,7 +58,9 @@ spec fn Problem.is_on(self, route: [Spot], cap: Int) -> Bool {
 }
 
 spec fn is_real(sequences: [Sequence], lead_in: [Spot], route: [Spot]) -> Bool {
-  route.size > 0 and routes.is_route(sequences, lead_in + route) and (lead_in + route)[0].is_start()
+  route.size > 0
+    and routes.is_route(sequences, lead_in + route)
+    and (lead_in + route)[0].is_beginning()
 }
 
 // Whether it shows just these spots, each at its time, and has their counts.
@@ -132,7 +134,7 @@ pub fn tell(joined: Journeys, finding: Finding, cap: Int) -> Warning {
   whole = finding.lead_in + finding.route
   if finding.route.is_empty()
       or not joined.network.can_follow(whole)
-      or not joined.is_start(whole[0]) {
+      or not joined.is_beginning(whole[0]) {
     panic("a finding has a real route")
   }
 
