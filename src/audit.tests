@@ -1,9 +1,16 @@
-import ./build { arm, branch, burst, email, handoff, pause, sequence }
+import ./build { arm, branch, burst, email, handoff, pause, sequence, start }
 import ./places { Place }
 import ./routes { Sequence }
 
+// A step on strand 1 that starts strand 2 is shown as "1:sequence.step+2".
 fn path(places: [Place]) -> Text {
-  places.map(place => "{place.sequence}.{place.step}").join(" ")
+  places
+    .map(place => {
+      strand = place.strand.map(number => "{number}:") else ""
+      starts = place.starts.map(number => "+{number}") else ""
+      "{strand}{place.sequence}.{place.step}{starts}"
+    })
+    .join(" ")
 }
 
 // Each warning as its problem, its count, its lead-in in brackets, and its route.
@@ -110,4 +117,27 @@ test "a repeat that's already live doesn't hide the draft's own" {
 test "a repeat that's over before the draft begins isn't its problem" {
   before = sequence("before", [email("e", "f", "x"), email("f", "go", "x"), handoff("go", "draft")])
   expect told([sequence("draft", [email("e")]), before]).is_empty()
+}
+
+// ## Starts
+
+test "one path goes through either side of a start, and shows just the strands that it's on" {
+  leaving = [branch("b", [arm(:unsubscribed, "s")]), start("s", "quiet", "t"), start("t", "promo")]
+  expect told([
+    sequence("a", leaving),
+    sequence("quiet", [pause("w", 1)]),
+    sequence("promo", [handoff("go", "last")]),
+    sequence("last", [email("e")]),
+  ]) == ["email_after_unsubscribe 1 [1:a.b] 1:a.b 1:a.s 1:a.t+2 2:promo.go 2:last.e"]
+}
+
+test "a loop may go through a start, and each start on one is shown as a handoff would be" {
+  expect told([sequence("me", [start("s", "me")])]) == ["loop_without_wait 0 [] 1:me.s"]
+
+  fork = branch("b", [arm(:opened, "x"), arm(:otherwise, "y")])
+  expect told([sequence("a", [pause("w", 24, "b"), fork, start("x", "b", "w"), start("y", "a")])])
+    == [
+      "endless_loop 0 [1:a.w 1:a.b 1:a.b] 1:a.x 1:a.w 1:a.b 1:a.b",
+      "endless_loop 0 [1:a.w 1:a.b 1:a.b] 1:a.y+2 2:a.w 2:a.b 2:a.b",
+    ]
 }

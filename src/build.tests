@@ -1,6 +1,6 @@
 // Short ways for tests to write steps.
 import ./routes { Sequence }
-import ./steps { Arm, Branch, Condition, Email, Handoff, Step, Wait }
+import ./steps { Arm, Branch, Condition, Email, Handoff, Start, Step, Wait }
 
 pub fn sequence(name: Text, all: [Step]) -> Sequence {
   Sequence { name, version: 1, steps: copy all }
@@ -17,6 +17,10 @@ pub fn branch(id: Text, arms: [Arm]) -> Step { :branch(Branch { id, arms: copy a
 pub fn arm(when: Condition, next: Text? = none) -> Arm { Arm { when, next } }
 
 pub fn handoff(id: Text, sequence: Text) -> Step { :handoff(Handoff { id, sequence }) }
+
+pub fn start(id: Text, sequence: Text, next: Text? = none) -> Step {
+  :start(Start { id, sequence, next })
+}
 
 // Emails with no wait between them, from "e1" on, and then the step `last`.
 pub fn burst(count: Int, last: Step? = none) -> List<Step> {

@@ -16,7 +16,8 @@ pub fn of_first(sequences: [Sequence]) -> List<Sequence> {
   before = reached(sequences[0].name, links.map(link => Link { from: link.to, to: link.from }))
   connected = sequences.filter(sequence => after.has(sequence.name) or before.has(sequence.name))
 
-  // A route can only leave a sequence by a handoff, and the searches followed all of those.
+  // A route can only leave a sequence by a handoff or a start, and the searches followed all of
+  // those.
   prove every route: [Spot] {
     every at, spot in route {
       if routes.is_route(sequences, route) and spot.sequence == sequences[0] {
@@ -46,9 +47,7 @@ data Link { from: Str, to: Str }
 fn handoffs(sequences: [Sequence]) -> List<Link> {
   claim every sequence in sequences {
     every step in sequence.steps {
-      if step is :handoff(handoff) {
-        result.has(Link { from: sequence.name, to: handoff.sequence })
-      }
+      if step.target() is some(to) { result.has(Link { from: sequence.name, to }) }
     }
   }
 
@@ -74,13 +73,13 @@ fn reached(start: Str, links: [Link]) -> Set<Text> {
   graph.reachable([copy start], name => copy targets.get(name) else [])
 }
 
-// No handoff leads out of `after`, or into `before` from outside it.
+// No handoff or start leads out of `after`, or into `before` from outside it.
 spec fn are_closed(sequences: [Sequence], before: Set<Text>, after: Set<Text>) -> Bool {
   every sequence in sequences {
     every step in sequence.steps {
-      if step is :handoff(handoff) {
-        (not after.has(sequence.name) or after.has(handoff.sequence))
-          and (not before.has(handoff.sequence) or before.has(sequence.name))
+      if step.target() is some(target) {
+        (not after.has(sequence.name) or after.has(target))
+          and (not before.has(target) or before.has(sequence.name))
       }
     }
   }

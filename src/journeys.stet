@@ -1,5 +1,6 @@
-// Joins sequences into one network by their handoffs, and remembers which step each node came from.
-import ./network { Kind, Network, Node }
+// Joins sequences into one network by their handoffs and starts, and remembers which step each node
+// came from.
+import ./network { Kind, Network, Node, Sides }
 import ./routes { Sequence, Spot }
 import ./steps { Step }
 
@@ -26,17 +27,22 @@ pub spec fn mirrors(net: Network, spots: [Spot]) -> Bool {
 spec fn is_node_for(node: Node, spot: Spot, spots: [Spot]) -> Bool {
   (node.kind is :email) == spot.is_email()
     and (node.kind is :unsubscribe) == spot.is_unsubscribe()
+    and (node.kind is :start(_)) == (spot.step is :start(_))
     and node.hours() == spot.hours()
-    and every at, to in spots { node.next.has(at) == spot.leads_to(to) }
+    and every at, to in spots {
+      node.next.has(at) == spot.leads_to(to)
+        and node.side(:onward).has(at) == spot.goes_on_to(to)
+        and node.side(:started).has(at) == spot.starts(to)
+    }
 }
 
-// A handoff to a sequence that isn't among these ends its route.
+// A handoff to a sequence that isn't among these ends its route, and a start of one starts nothing.
 pub fn join(sequences: [Sequence]) -> Journeys {
   claim result.sequences == sequences
 
   spots = spots_of(sequences)
   numbers = number_by_address(spots)
-  nodes = spots.map(spot => Node { kind: kind_of(spot), next: numbers_after(spot, numbers) })
+  nodes = spots.map(spot => node_for(spot, numbers))
   Journeys { sequences, spots, network: Network { nodes }, numbers }
 }
 
@@ -113,12 +119,19 @@ fn number_by_address(spots: [Spot]) -> Map<Address, List<Int>> {
   numbers
 }
 
-fn kind_of(spot: Spot) -> Kind {
-  match spot.step {
+fn node_for(spot: Spot, numbers: Map<Address, List<Int>>) -> Node {
+  onward = numbers_at(address_after(spot), numbers)
+  kind: Kind = match spot.step {
     :email(_) => :email
     :wait(wait) => :wait(wait.hours)
     :branch(_) | :handoff(_) => if spot.arm?.when == :unsubscribed { :unsubscribe } else { :other }
+    :start(start) => {
+      started = numbers_at(Address.first(start.sequence), numbers)
+      return Node { next: onward + started, kind: :start(Sides { onward, started }) }
+    }
   }
+
+  Node { kind, next: onward }
 }
 
 fn address_after(spot: Spot) -> Address? {
@@ -129,11 +142,12 @@ fn address_after(spot: Spot) -> Address? {
     :wait(wait) => :step(name, try wait.next)
     :branch(branch) => :arms(name, branch.id)
     :handoff(handoff) => :first(handoff.sequence)
+    :start(start) => :step(name, try start.next)
   }
 }
 
-fn numbers_after(spot: Spot, numbers: Map<Address, List<Int>>) -> List<Int> {
-  address = address_after(spot) else return []
+fn numbers_at(named: Address?, numbers: Map<Address, List<Int>>) -> List<Int> {
+  address = named else return []
   if numbers.get(address) is some(found) { return found }
   if address is not :first(_) { panic("a saved sequence has every step that it names") }
   []

@@ -1,4 +1,4 @@
-import ./build { arm, branch, email, handoff, pause, sequence }
+import ./build { arm, branch, email, handoff, pause, sequence, start }
 import ./places
 
 test "a handoff leads to its target's first step, and each arm of a branch has a node" {
@@ -21,9 +21,19 @@ test "a handoff leads to its target's first step, and each arm of a branch has a
     Node { kind: :other, next: [] },
   ]
   expect joined.spots
-      .map(places.of)
+      .map(spot => places.of(spot, places.Strand {}))
       .map(place => "{place.sequence}/{place.step}:{place.action}")
       .join(" ")
     == "welcome/check:branch welcome/check:arm welcome/check:arm welcome/go:handoff "
       + "welcome/pause:wait trial/check:email trial/go:handoff"
+}
+
+test "a start leads to both of its sides, and starts nothing if its sequence isn't there" {
+  joined =
+    join([sequence("a", [start("s", "b", "t"), start("t", "absent")]), sequence("b", [email("e")])])
+
+  expect joined.network.nodes[..2] == [
+    Node { kind: :start(Sides { onward: [1], started: [2] }), next: [1, 2] },
+    Node { kind: :start(Sides { onward: [], started: [] }), next: [] },
+  ]
 }

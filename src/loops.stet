@@ -1,6 +1,6 @@
 // Chooses the laps that a review shows. Loops that share steps can be combined in countless ways,
-// so these are enough to show each handoff that's on a loop, and one for each other tangle of
-// loops.
+// so these are enough to show each handoff or start that's on a loop, and one for each other
+// tangle of loops.
 import graph { Graph }
 import ./journeys { Journeys }
 
@@ -15,12 +15,12 @@ pub fn Laps.new(joined: Journeys, moves: Graph, is_wanted: fn(Int) -> Bool) -> L
     if tangle is not none and is_wanted(at) { looping.push(at) }
   }
 
-  looping.sort_by(at => joined.spots[at].step is not :handoff(_))
+  looping.sort_by(at => joined.spots[at].step.target() is none)
 
   var laps = Laps { inner, starts: [] }
   var is_shown = List.filled(tangles.size, false), tangles_shown = Set<Int?>()
   for start in looping {
-    is_handoff = joined.spots[start].step is :handoff(_)
+    is_handoff = joined.spots[start].step.target() is not none
     if is_shown[start] or (not is_handoff and tangles_shown.has(tangles[start])) { continue }
 
     for at in laps.from(start) { is_shown[at] = true }

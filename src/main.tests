@@ -333,6 +333,8 @@ test "a draft with a malformed step is refused" {
       `{"type":"branch","id":"a","arms":[]}`,
       `{"type":"branch","id":"a","arms":[{"when":"unsubscribe"}]}`,
       `{"type":"handoff","id":"a","sequence":"Trial"}`,
+      `{"type":"start","id":"a","sequence":"Trial"}`,
+      `{"type":"start","id":"a"}`,
     ] {
       expect save_json(ann, "welcome", steps).status() == 400
     }

@@ -17,6 +17,7 @@ fn id_of(step: Step) -> Text {
     :wait(it) => it.id
     :branch(it) => it.id
     :handoff(it) => it.id
+    :start(it) => it.id
   }
 }
 
@@ -50,6 +51,10 @@ fn World.moves(self, spot: Spot) -> List<Move> {
     :email(email) => beside(spot, email.next)
     :wait(wait) => beside(spot, wait.next)
     :handoff(handoff) => @start(handoff.sequence)
+    :start(start) => {
+      sides = [beside(spot, start.next), @start(start.sequence)]
+      return sides.filter_map(side => Move { to: try side })
+    }
     :branch(branch) => return branch.arms.filter_map(arm => {
       Move { to: try beside(spot, arm.next), is_unsubscribe: arm.when == :unsubscribed }
     })
@@ -118,7 +123,7 @@ pub fn World.tangles(self, may_wait: Bool) -> List<List<Spot>> {
     .filter(tangle => not tangle.is_empty())
 }
 
-pub fn World.is_handoff(self, spot: Spot) -> Bool { @step_at(spot) is :handoff(_) }
+pub fn World.is_handoff(self, spot: Spot) -> Bool { @step_at(spot) is :handoff(_) | :start(_) }
 
 // The other sequences that can lead to the draft, or that it can lead to.
 pub fn World.connected(self) -> List<Sequence> {
@@ -134,6 +139,7 @@ pub fn World.missing_targets(self, sources: [Sequence]) -> Set<Text> {
   for source in sources {
     for step in source.steps {
       if step is :handoff(it) and @start(it.sequence) is none { missing.add(it.sequence) }
+      if step is :start(it) and @start(it.sequence) is none { missing.add(it.sequence) }
     }
   }
 

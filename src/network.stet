@@ -4,10 +4,22 @@ import graph { Graph }
 import ./steps { Hours }
 
 // `unsubscribe` is the arm of a branch that a prospect takes by unsubscribing.
-pub type Kind = email | wait(Hours) | unsubscribe | other
+pub type Kind = email | wait(Hours) | unsubscribe | start(Sides) | other
 
-// A prospect goes on to any one of `next`, and the route ends if there's none.
+pub type Side = onward | started
+pub data Sides { onward: List<Int>, started: List<Int> }
+
+// A route goes on to any one of `next`, and ends if there's none. A prospect takes both sides of a
+// start, so its `next` has them both.
 pub data Node { kind: Kind, next: List<Int> }
+  where kind is not :start(sides) or next == sides.onward + sides.started
+
+pub fn Node.side(self, side: Side) -> [Int] {
+  match side {
+    :onward => if @kind is :start(sides) { sides.onward } else { @next }
+    :started => if @kind is :start(sides) { sides.started } else { @next[..0] }
+  }
+}
 
 pub fn Node.hours(self) -> Hours {
   if @kind is :wait(hours) { hours } else { 0 }

@@ -3,7 +3,7 @@ import json { Json }
 import ./routes { Spot }
 import ./steps { Condition }
 
-pub type Action = email | wait | branch | arm | handoff
+pub type Action = email | wait | branch | arm | handoff | start
 
 pub data Place is Json {
   sequence: Text,
@@ -15,7 +15,12 @@ pub data Place is Json {
   when: Condition? = none,
   note: Text? = none,
   to: Text? = none,
+  strand: Int? = none,
+  starts: Int? = none,
 }
+
+// The strand that a step is on, and the one that it starts if that's shown too.
+pub data Strand { number: Int? = none, starts: Int? = none }
 
 pub spec fn Place.describes(self, spot: Spot) -> Bool {
   if @sequence != spot.sequence.name or @step != spot.step.id() { return false }
@@ -27,14 +32,22 @@ pub spec fn Place.describes(self, spot: Spot) -> Bool {
     :email(email) => @action == :email and @subject == email.subject and @offer == email.offer
     :wait(wait) => @action == :wait and @hours == wait.hours
     :handoff(handoff) => @action == :handoff and @to == handoff.sequence
+    :start(start) => @action == :start and @to == start.sequence
     :branch(_) => @action == :branch
   }
 }
 
-pub fn of(spot: Spot) -> Place {
+pub fn of(spot: Spot, strand: Strand) -> Place {
   claim result.describes(spot)
 
-  place = Place { sequence: spot.sequence.name, step: spot.step.id(), action: :branch }
+  place = Place {
+    sequence: spot.sequence.name,
+    step: spot.step.id(),
+    action: :branch,
+    strand: strand.number,
+    starts: strand.starts,
+  }
+
   if spot.arm is some(arm) {
     return Place { ..place, action: :arm, when: arm.when, note: arm.note }
   }
@@ -43,6 +56,7 @@ pub fn of(spot: Spot) -> Place {
     :email(email) => Place { ..place, action: :email, subject: email.subject, offer: email.offer }
     :wait(wait) => Place { ..place, action: :wait, hours: wait.hours }
     :handoff(handoff) => Place { ..place, action: :handoff, to: handoff.sequence }
+    :start(start) => Place { ..place, action: :start, to: start.sequence }
     :branch(_) => place
   }
 }

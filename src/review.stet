@@ -26,7 +26,7 @@ pub data Report {
   cap: Int,
   most_in_a_week: Int?,
   connected: List<Connected>,
-  dormant_handoffs: List<Text>,  // sequences that are handed to, but aren't live
+  dormant_handoffs: List<Text>,  // sequences that are handed to or started, but aren't live
   warnings: List<Warning>,
   steps: Steps,
 }

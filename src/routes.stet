@@ -16,7 +16,15 @@ pub spec fn Spot.has_own_arm(self) -> Bool {
   if @arm is some(arm) { @step is :branch(branch) and branch.arms.has(arm) }
 }
 
-pub spec fn Spot.leads_to(self, to: Spot) -> Bool {
+// A start leads to both of its sides.
+pub spec fn Spot.leads_to(self, to: Spot) -> Bool { @goes_on_to(to) or @starts(to) }
+
+pub spec fn Spot.starts(self, to: Spot) -> Bool {
+  @step is :start(start) and to.is_beginning() and to.sequence.name == start.sequence
+}
+
+// The prospect stays on the same strand.
+pub spec fn Spot.goes_on_to(self, to: Spot) -> Bool {
   if @arm is some(arm) { return to.is_step(@sequence.name, arm.next) }
   match @step {
     :email(email) => to.is_step(@sequence.name, email.next)
@@ -24,6 +32,7 @@ pub spec fn Spot.leads_to(self, to: Spot) -> Bool {
     :branch(branch) =>
       to.arm is not none and to.sequence.name == @sequence.name and to.step.id() == branch.id
     :handoff(handoff) => to.is_beginning() and to.sequence.name == handoff.sequence
+    :start(start) => to.is_step(@sequence.name, start.next)
   }
 }
 

@@ -15,7 +15,7 @@ pub type Label = Text
 pub type Hours = Int where 0 <= it <= 87_600  // ten years
 
 // Wherever `next` is left out, the route ends.
-pub type Step = email(Email) | wait(Wait) | branch(Branch) | handoff(Handoff)
+pub type Step = email(Email) | wait(Wait) | branch(Branch) | handoff(Handoff) | start(Start)
 pub Step is Json { tag = :member("type") }
 
 pub data Email { id: Name, subject: Label, offer: Label? = none, next: Name? = none }
@@ -24,6 +24,9 @@ pub data Branch { id: Name, arms: Arms }
 
 // The prospect leaves this sequence, and begins the other at its first step.
 pub data Handoff { id: Name, sequence: Name }
+
+// The prospect begins the other sequence at once, and also goes on to `next`.
+pub data Start { id: Name, sequence: Name, next: Name? = none }
 
 pub type Arms = List<Arm> where not it.is_empty(), "must have at least one arm"
 pub data Arm { when: Condition, note: Label? = none, next: Name? = none }
@@ -41,6 +44,7 @@ pub fn Step.id(self) -> Str {
     :wait(wait) => wait.id
     :branch(branch) => branch.id
     :handoff(handoff) => handoff.id
+    :start(start) => start.id
   }
 }
 
@@ -51,15 +55,22 @@ fn Step.next_ids(self) -> List<Name> {
     :wait(wait) => [wait.next]
     :branch(branch) => branch.arms.map(arm => arm.next)
     :handoff(_) => []
+    :start(start) => [start.next]
   }
 
   exits.filter_map(next => next)
 }
 
-// The sequences that these steps hand prospects to.
-pub fn targets(steps: [Step]) -> List<Str> {
-  steps.filter_map(step => if step is :handoff(handoff) { handoff.sequence[..] } else { none })
+// The sequence that this step hands a prospect to, or starts.
+pub fn Step.target(self) -> Str? {
+  match self {
+    :handoff(handoff) => handoff.sequence[..]
+    :start(start) => start.sequence[..]
+    :email(_) | :wait(_) | :branch(_) => none
+  }
 }
+
+pub fn targets(steps: [Step]) -> List<Str> { steps.filter_map(step => step.target()) }
 
 // Each arm of a branch counts as a step too.
 pub fn Step.size(self) -> Int {

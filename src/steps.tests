@@ -1,4 +1,4 @@
-import ./build { arm, branch, burst, email, handoff, pause }
+import ./build { arm, branch, burst, email, handoff, pause, start }
 
 test first_flaw {
   [email("a", "b"), pause("b", 1, "a")]               => none
@@ -8,6 +8,9 @@ test first_flaw {
   [branch("a", [arm(:opened), arm(:otherwise, "b")])] => :unknown_next(0)
   [handoff("a", "b"), email("b")]                     => :unreachable(1)
   [email("a"), email("b", "c"), email("c", "b")]      => :unreachable(1)
+  [start("a", "other", "b"), email("b")]              => none
+  [start("a", "other", "b")]                          => :unknown_next(0)
+  [start("a", "b"), email("b")]                       => :unreachable(1)
 }
 
 test "arms count toward a sequence's size" {

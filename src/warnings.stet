@@ -7,6 +7,7 @@ import ./mirror
 import ./offers
 import ./places { Place }
 import ./routes { Sequence, Spot }
+import ./stories { Story }
 
 pub table Problem         | blocks_launch: Bool {
   over_cap                | true
@@ -142,13 +143,14 @@ pub fn tell(joined: Journeys, finding: Finding, cap: Int) -> Warning {
   proof mirror.moves_agree(joined, whole, lead_in + route)
   proof mirror.counts_agree(joined, finding.route, route)
 
+  strands = Story.along(joined.network, whole).strands(joined.network)
   var days = List<Day>(), emails = 0, hours = 0
   for i, spot in route {
     invariant hours == routes.hours_on(route[..i]) and hours >= 0
     invariant emails == routes.emails_on(route[..i]) and days.sum(day => day.emails) == emails
     invariant are_days_of(days, route[..i]) and days.sum(day => day.steps.size) == i
 
-    add_visit(edit days, hours, places.of(spot))
+    add_visit(edit days, hours, places.of(spot, strands[lead_in.size + i]))
     if spot.step is :email(_) { emails += 1 }
     if spot.step is :wait(wait) { hours += wait.hours }
   }
@@ -162,7 +164,7 @@ pub fn tell(joined: Journeys, finding: Finding, cap: Int) -> Warning {
     blocks_launch: finding.problem.blocks_launch,
     emails,
     hours,
-    lead_in: lead_in.map(places.of),
+    lead_in: List.filled_by(lead_in.size, i => places.of(lead_in[i], strands[i])),
     days,
   }
 
