@@ -49,3 +49,23 @@ pub fn hub(targets: [Text]) -> List<Step> {
   [branch("pick", targets.map(target => arm(:matches, target)))]
     + targets.map(target => handoff(target, target))
 }
+
+// Steps that run in the order given, as in "email SAVE20, wait 24, check, start tips, handoff bye".
+// A check is a branch whose `unsubscribed` arm ends, and a last "again" goes back to the first
+// step.
+pub fn written(text: Str) -> List<Step> {
+  parts = text.split_text(", ").list()
+  count = parts.count(part => part != "again")
+  List.filled_by(count, at => {
+    (id, (kind, detail)) = ("s{at}", parts[at].cut(' '))
+    next: Text? = if at + 1 < parts.size { "s{(at + 1) % count}" } else { none }
+    match (kind, detail) {
+      ("email", offer) => email(id, next, offer.map(it => copy it))
+      ("wait", some(hours)) => pause(id, hours.to_int() else panic("not a number"), next)
+      ("check", none) => branch(id, [arm(:unsubscribed), arm(:otherwise, next)])
+      ("start", some(target)) => start(id, target, next)
+      ("handoff", some(target)) => handoff(id, target)
+      else => panic("no such step")
+    }
+  })
+}

@@ -1,10 +1,11 @@
 // Finds the sequences that a draft's review has to cover.
 import graph
+import ./journeys
 import ./routes { Sequence, Spot }
 import ./steps
 
 // The sequences that share a journey with the first: itself, those that can lead a prospect to it,
-// and those that it can lead a prospect to. They keep their order.
+// those that it can lead a prospect to, and those that can run beside it. They keep their order.
 pub fn of_first(sequences: [Sequence]) -> List<Sequence> {
   require not sequences.is_empty()
   claim result.size > 0 and result[0] == sequences[0]
@@ -14,7 +15,9 @@ pub fn of_first(sequences: [Sequence]) -> List<Sequence> {
   links = handoffs(sequences)
   after = reached(sequences[0].name, links)
   before = reached(sequences[0].name, links.map(link => Link { from: link.to, to: link.from }))
-  connected = sequences.filter(sequence => after.has(sequence.name) or before.has(sequence.name))
+  beside = beside_first(sequences)
+  connected =
+    sequences.filter(it => after.has(it.name) or before.has(it.name) or beside.has(it.name))
 
   // A route can only leave a sequence by a handoff or a start, and the searches followed all of
   // those.
@@ -40,6 +43,24 @@ pub spec fn cover_first(connected: [Sequence], sequences: [Sequence]) -> Bool {
       }
     }
   }
+}
+
+// The sequences that one side of a start can lead to, if its other side can lead to the first. This
+// goes by steps, since a start's `next` may lead to only some of its sequence's handoffs.
+fn beside_first(sequences: [Sequence]) -> Set<Text> {
+  if not sequences.any(sequence => sequence.steps.any(step => step is :start(_))) { return Set() }
+
+  joined = journeys.join(sequences)
+  (nodes, sources) = (joined.network.nodes, joined.network.predecessors())
+  leading = graph.reachable([0], at => sources[at])
+  var others = List<Int>()
+  for node in nodes {
+    :start(sides) = node.kind else continue
+    if sides.onward.any(at => leading.has(at)) { others.extend(sides.started) }
+    if sides.started.any(at => leading.has(at)) { others.extend(sides.onward) }
+  }
+
+  Set.of(graph.reachable(others, at => nodes[at].next).map(at => joined.spots[at].sequence.name))
 }
 
 data Link { from: Str, to: Str }

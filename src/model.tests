@@ -125,11 +125,22 @@ pub fn World.tangles(self, may_wait: Bool) -> List<List<Spot>> {
 
 pub fn World.is_handoff(self, spot: Spot) -> Bool { @step_at(spot) is :handoff(_) | :start(_) }
 
-// The other sequences that can lead to the draft, or that it can lead to.
+// A start's two sides, each way round, if it has both.
+fn World.pairs_at(self, spot: Spot) -> List<(Spot, Spot)> {
+  if @step_at(spot) is not :start(_) { return [] }
+  [one, other] = @moves(spot) else return []
+  [(one.to, other.to), (other.to, one.to)]
+}
+
+fn World.pairs(self) -> List<(Spot, Spot)> { @spots().flat_map(spot => @pairs_at(spot)) }
+
+// The other sequences that can lead to the draft, that it can lead to, or that can run beside it.
 pub fn World.connected(self) -> List<Sequence> {
   start = start_of(@sequences[0])
   @sequences[1..].filter(other => {
-    @after(start).has(start_of(other)) or @after(start_of(other)).has(start)
+    @after(start).has(start_of(other))
+      or @after(start_of(other)).has(start)
+      or @pairs().any(((a, b)) => @onward(a).has(start) and @onward(b).has(start_of(other)))
   })
 }
 
