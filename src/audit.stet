@@ -4,15 +4,17 @@ import ./journeys { Journeys }
 import ./loops { Laps }
 import ./mirror
 import ./offers
+import ./overlaps { LongWays }
 import ./pacing
 import ./routes { Sequence }
 import ./safety
+import ./stories { Example }
 import ./unsubscribes
 import ./warnings { Finding, Problem, Warning }
 import ./week
 
-// `most_in_a_week` is none if a loop has no wait, since a week may then have no limit. `next` is
-// where the next page of warnings begins, if there is one.
+// `most_in_a_week` is none if a loop has no wait or an overlap is long, since a week may then have
+// no limit. `next` is where the next page of warnings begins, if there is one.
 pub data Audit { most_in_a_week: Int?, warnings: List<Warning>, next: Int? }
 
 // A route can pass every step 168 times in a week, and each offer can have a route through every
@@ -22,8 +24,8 @@ pub const max_steps_shown = 50_000
 // A page has as many warnings as fit in `steps`, and at least one. Those that block come first.
 pub data Page { from: Int = 0, steps: Int = max_steps_shown }
 
-// The busiest week is over the cap, and has more than `max_steps_shown` steps by itself.
-pub data TooTangled {}
+// A problem blocks the launch, and its example has more than `max_steps_shown` steps by itself.
+pub data TooTangled { problem: Problem = :over_cap }
 
 pub spec fn blocks(found: [Warning]) -> Bool {
   any warning in found { warning.blocks_launch }
@@ -97,6 +99,7 @@ type Search {
   links: Graph,
   is_after: List<Bool>,   // whether the first sequence can lead to each node, or has it
   came_from: List<Int?>,  // each node's predecessor on a shortest way from node 0
+  overlaps: List<Int>,    // for each start, how long both of its sides can go on
   found: List<Warning> = [],
   steps_shown: Int = 0,
   suspects: Int = 0,  // how many places that may have a problem it has come to
@@ -114,7 +117,15 @@ type Search {
 fn Search.new(joined: Journeys, cap: Int, page: Page) -> Search {
   links = joined.network.graph()
   is_after = links.descendants(joined.only_beginning())
-  Search { joined, cap, page, came_from: shortest_ways(links), links, is_after }
+  Search {
+    joined,
+    cap,
+    page,
+    came_from: shortest_ways(links),
+    links,
+    is_after,
+    overlaps: overlaps.lengths(joined.network),
+  }
 }
 
 // One search serves all the lead-ins, of which there may be thousands.
@@ -155,13 +166,29 @@ fn Search.report(edit self, problem: Problem, route: [Int]) {
   }
 
   lead_in = @lead_in_to(route[0])
-  @steps_shown += lead_in.size + route.size
-  if @steps_shown > @page.steps and not @found.is_empty() {
-    @next = @suspects - 1
-    return
+  if @makes_room(lead_in.size + route.size) {
+    @found.push(warnings.tell(@joined, Finding { problem, lead_in, route: copy route }, @cap))
   }
+}
 
-  @found.push(warnings.tell(@joined, Finding { problem, lead_in, route: copy route }, @cap))
+// The same, for a problem between strands. `found` is none if its search gave up for its length.
+fn Search.report_example(edit self, problem: Problem, found: Example?) {
+  example = found else fail TooTangled { problem }
+  steps = example.story.events.size
+  if problem.blocks_launch and steps > max_steps_shown { fail TooTangled { problem } }
+  if @makes_room(steps) {
+    @found.push(warnings.tell_example(@joined, problem, example))
+  }
+}
+
+// Returns false, and ends the page before the latest suspect, if these steps don't fit on it.
+fn Search.makes_room(edit self, steps: Int) -> Bool {
+  claim @found == old @found and if @found.is_empty() { result }
+
+  @steps_shown += steps
+  if @steps_shown <= @page.steps or @found.is_empty() { return true }
+  @next = @suspects - 1
+  false
 }
 
 // The shortest way there from the start of the first sequence, or else from the start of its own.
@@ -182,7 +209,8 @@ fn Search.lead_in_to(self, goal: Int) -> List<Int> {
   copy way[..way.size - 1]
 }
 
-// Reports the busiest week if it's over the cap, or else the loops that keep it from being counted.
+// Reports the busiest week if it's over the cap, or else the loops and overlaps that keep it from
+// being counted.
 fn Search.count_week(edit self) -> Int? {
   proved require @found.is_empty()
   claim if fails { not week.stays_within(@joined.network, @cap) }
@@ -199,6 +227,12 @@ fn Search.count_week(edit self) -> Int? {
   proof mirror.pacing_agrees(@joined)
   paced = pacing.find(@joined.network) else {
     @report_loops_without_wait()
+    @report_long_overlaps()
+    return none
+  }
+
+  if @overlaps.any(hours => hours > overlaps.max_hours) {
+    @report_long_overlaps()
     return none
   }
 
@@ -225,6 +259,19 @@ fn Search.report_loops_without_wait(edit self) {
     }
 
     if @next_suspect() { @report(:loop_without_wait, laps.from(start)) }
+  }
+}
+
+fn Search.report_long_overlaps(edit self) {
+  net = @joined.network
+  starts = List.filled_by(net.nodes.size, at => at).filter(at => @overlaps[at] > overlaps.max_hours)
+  if starts.is_empty() { return }
+
+  ways = LongWays.new(net, max_steps_shown)
+  for start in starts {
+    if @next_suspect() {
+      @report_example(:long_overlap, ways.example(@lead_in_to(start), start))
+    }
   }
 }
 

@@ -1,4 +1,4 @@
-import ./build { arm, branch, burst, email, handoff, pause, sequence, start }
+import ./build { arm, branch, burst, email, handoff, pause, sequence, start, written }
 import ./places { Place }
 import ./routes { Sequence }
 
@@ -62,7 +62,7 @@ test "an unsubscribe is followed to its next email" {
 
 test "an example that's too long to send is refused, and not cut short" {
   steps = burst(400, pause("w", 1, "e1"))
-  expect run(journeys.join([sequence("a", steps)]), 5) fails TooTangled {}
+  expect run(journeys.join([sequence("a", steps)]), 5) fails TooTangled { problem: :over_cap }
 }
 
 test "a loop that waits is a warning, even if it has a way out" {
@@ -140,4 +140,41 @@ test "a loop may go through a start, and each start on one is shown as a handoff
       "endless_loop 0 [1:a.w 1:a.b 1:a.b] 1:a.x 1:a.w 1:a.b 1:a.b",
       "endless_loop 0 [1:a.w 1:a.b 1:a.b] 1:a.y+2 2:a.w 2:a.b 2:a.b",
     ]
+}
+
+test "a long overlap follows each side from its start until it passes the limit" {
+  sequences = [
+    sequence("a", written("email, start b, wait 2000, email, wait 161, email")),
+    sequence("b", written("wait 2100, handoff c")),
+    sequence("c", written("wait 500, email")),
+  ]
+  expect told(sequences, 0)
+    == ["long_overlap 1 [1:a.s0] 1:a.s1+2 2:b.s0 1:a.s2 1:a.s3 1:a.s4 2:b.s1 2:c.s0"]
+
+  found = run(journeys.join(sequences), 0)
+  expect found.most_in_a_week is none and found.warnings[0].hours == 2_600
+}
+
+test "a loop without a wait doesn't hide a long overlap" {
+  fork = branch("b", [arm(:opened, "b"), arm(:otherwise, "w")])
+  expect told([
+    sequence("a", written("start b, wait 2161")),
+    sequence("b", [fork, pause("w", 2_161)]),
+  ])
+    == [
+      "loop_without_wait 0 [1:a.s0+2] 2:b.b 2:b.b",
+      "long_overlap 0 [] 1:a.s0+2 2:b.b 2:b.b 2:b.w 1:a.s1",
+    ]
+}
+
+// Each side is an hourly loop, of which 2,161 laps are shown.
+fn overlap_with_laps(one: Int, other: Int) -> Audit {
+  laps = [one, other].map(steps => burst(steps - 1, pause("w", 1, "e1")))
+  run(journeys.join([sequence("a", [start("s", "b", "e1")] + laps[0]), sequence("b", laps[1])]), 5)
+}
+
+test "a long overlap is too long to show if its two sides are together" {
+  expect overlap_with_laps(11, 12).warnings[0].days.sum(day => day.steps.size) == 1 + 23 * 2_161
+  expect overlap_with_laps(12, 12) fails TooTangled { problem: :long_overlap }
+  expect overlap_with_laps(2, 24) fails TooTangled { problem: :long_overlap }
 }

@@ -105,7 +105,7 @@ fn review_of(proposal: Live, after: Str?) -> Review {
   review.of(proposal.sequences, proposal.cap, after) catch e {
     match e {
       Changed(_) => fail review_changed()
-      TooTangled(_) => fail too_tangled()
+      TooTangled(tangled) => fail too_tangled(tangled)
     }
   }
 }
@@ -114,7 +114,15 @@ fn review_changed() -> error.Error {
   error.conflict("The review has changed, so read it again.", code: "review_changed")
 }
 
-pub fn too_tangled() -> error.Error {
+pub fn too_tangled(tangled: TooTangled) -> error.Error {
+  if tangled.problem != :over_cap {
+    return error.new(
+      422,
+      "A problem between strands blocks a launch, but has too many steps to show. Look for a loop that barely waits.",
+      code: "too_tangled",
+    )
+  }
+
   error.new(
     422,
     "A route is over the cap, but its week has too many steps to show. Look for a loop that barely waits.",

@@ -217,6 +217,7 @@ pub fn World.replay(self, warning: Warning, cap: Int) {
     :over_cap => expect emails > cap and hour < 7 * 24
     :loop_without_wait => expect @follows(last, first) and hour == 0
     :endless_loop => expect @follows(last, first) and hour > 0
+    :long_overlap => panic("one path has no overlap")
     :email_after_unsubscribe => expect first.when == :unsubscribed and last.action == :email
     :repeated_offer => {
       expect first.offer is not none and last.offer == first.offer

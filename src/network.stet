@@ -7,6 +7,11 @@ import ./steps { Hours }
 pub type Kind = email | wait(Hours) | unsubscribe | start(Sides) | other
 
 pub type Side = onward | started
+
+pub fn Side.other(self) -> Side {
+  if self == :onward { :started } else { :onward }
+}
+
 pub data Sides { onward: List<Int>, started: List<Int> }
 
 // A route goes on to any one of `next`, and ends if there's none. A prospect takes both sides of a
@@ -35,6 +40,8 @@ pub data Network { nodes: List<Node> }
   }
 
 pub fn Network.graph(self) -> Graph { Graph.of(@nodes, (edges, node) => edges.add_all(node.next)) }
+
+pub fn Network.has_starts(self) -> Bool { @nodes.any(node => node.kind is :start(_)) }
 
 // For each node, those that lead to it.
 pub fn Network.predecessors(self) -> List<List<Int>> {

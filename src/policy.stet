@@ -41,8 +41,8 @@ fn set_cap(reviewer: Reviewer, edit tx: Tx, new: NewPolicy) -> http.Response {
     return http.json(200, json.encode(new))
   }
 
-  found = audit.run_week_only(journeys.join(sequences), new.weekly_cap) catch TooTangled(_) {
-    fail launches.too_tangled()
+  found = audit.run_week_only(journeys.join(sequences), new.weekly_cap) catch TooTangled(tangled) {
+    fail launches.too_tangled(tangled)
   }
 
   refusal = Refusal {

@@ -139,11 +139,11 @@ fn expect_laps(laps: [List<Spot>], world: World, may_wait: Bool) {
   expect shown.all(spot => tangles.any(tangle => tangle.has(spot)))
 }
 
-test "reviews agree with the model, and every kind of problem comes up" {
+test "reviews agree with the model, and every problem of one path comes up" {
   set_time_limit(120s)
   var seen = Set<Problem>()
   for seed in 0..200 { seen.add_all(launch_at_random(u64(seed))) }
-  expect seen == Set.of(Problem.all)
+  expect seen == Set.of(Problem.all.filter(problem => problem != :long_overlap))
 }
 
 test "reviews agree with the model for any seed" (seed: u64) { _ = launch_at_random(seed) }

@@ -3,6 +3,7 @@
 import ./journeys { Journeys }
 import ./mirror
 import ./network { Network }
+import ./overlaps
 import ./pacing
 import ./routes { Sequence, Spot }
 import ./unsubscribes
@@ -29,7 +30,13 @@ pub fn allows(joined: Journeys, cap: Int) -> Bool {
   proof network_decides(joined, cap)
   net = joined.network
   paced = pacing.find(net) else return false
-  week.busiest(net, paced).emails <= cap and unsubscribes.leaks(net).is_empty()
+  week.busiest(net, paced).emails <= cap
+    and unsubscribes.leaks(net).is_empty()
+    and (not net.has_starts() or allows_strands(joined))
+}
+
+fn allows_strands(joined: Journeys) -> Bool {
+  overlaps.lengths(joined.network).all(hours => hours <= overlaps.max_hours)
 }
 
 // The network breaks a rule just when the written sequences do.

@@ -8,6 +8,23 @@ pub data Event { at: Int, hour: Int, after: Int?, side: Side }
 // Only the first event comes after no other.
 pub data Story { events: List<Event> = [] }
 
+// A story that's in order of time. Its problem begins at the event `from`, and the rest is its
+// lead-in.
+pub data Example { story: Story, from: Int }
+
+// Two routes from a start: `route` from its `side`, and `other_route` from the other.
+pub data Fork { start: Int, side: Side, route: List<Int>, other_route: List<Int> }
+
+// It's in order of time, and within an hour the events of `route` come first.
+pub fn Fork.story(self, net: Network, lead_in: [Int]) -> Story {
+  var story = Story.along(net, lead_in + [@start])
+  for (side, route) in [(@side, @route[..]), (@side.other(), @other_route[..])] {
+    _ = story.follow(net, story.add(net, lead_in.size, side, route[0]), route[1..])
+  }
+
+  story.in_order()
+}
+
 pub fn Story.along(net: Network, route: [Int]) -> Story {
   var story = Story {}
   _ = story.follow(net, story.add(net, none, :onward, route[0]), route[1..])
@@ -30,6 +47,47 @@ pub fn Story.follow(edit self, net: Network, from: Int, route: [Int]) -> Int {
   }
 
   last
+}
+
+// Sorts the events by their hours. Those of one hour stay in the order that they were added.
+pub fn Story.in_order(self) -> Story {
+  order = List.filled_by(@events.size, i => i).sorted_by(i => @events[i].hour)
+  var positions = List.filled(order.size, 0)
+  for position, i in order { positions[i] = position }
+
+  Story {
+    events: order.map(i => Event {
+      ..@events[i],
+      after: @events[i].after.map(it => positions[it]),
+    }),
+  }
+}
+
+// Whether a prospect could live through these events, in this order, from the first one.
+pub fn Story.can_happen(self, net: Network) -> Bool {
+  var taken = Set<(Int, Side)>()
+  for i, event in @events {
+    if not 0 <= event.at < net.nodes.size or (event.after is none) != (i == 0) { return false }
+    previous = event.after else continue
+    if not (0 <= previous < i and taken.add((previous, event.side))) { return false }
+    if not net.nodes[@events[previous].at].side(event.side).has(event.at) { return false }
+    if event.hour != @events[previous].end(net) or event.hour < @events[i - 1].hour { return false }
+  }
+
+  true
+}
+
+// The hours from the event `from` to the end of the last wait on one of its sides.
+pub fn Story.hours_beyond(self, net: Network, from: Int, side: Side) -> Int {
+  var is_on_side = List<Bool>(), hours = 0
+  for i, event in @events {
+    is_on_side.push(
+      event.after is some(it) and (is_on_side[it] or (it == from and event.side == side))
+    )
+    if is_on_side[i] { hours = max(hours, event.end(net) - @events[from].hour) }
+  }
+
+  hours
 }
 
 // The hour at which the prospect moves on.

@@ -4,14 +4,17 @@ import format
 import json { Json }
 import ./journeys { Journeys }
 import ./mirror
+import ./network { Side }
 import ./offers
+import ./overlaps
 import ./places { Place }
 import ./routes { Sequence, Spot }
-import ./stories { Story }
+import ./stories { Example, Story }
 
 pub table Problem         | blocks_launch: Bool {
   over_cap                | true
   loop_without_wait       | true
+  long_overlap            | true
   email_after_unsubscribe | true
   endless_loop            | false
   repeated_offer          | false
@@ -52,6 +55,7 @@ spec fn Problem.is_on(self, route: [Spot], cap: Int) -> Bool {
   match self {
     :over_cap => routes.floods(route, cap)
     :loop_without_wait => routes.loops_at_once(route)
+    :long_overlap => false
     :email_after_unsubscribe => routes.mails_after_unsubscribe(route)
     :endless_loop => routes.is_lap(route) and routes.hours_on(route) > 0
     :repeated_offer => route.size > 1 and offers.are_same(route[0], route[route.size - 1])
@@ -183,9 +187,45 @@ fn shows_problem(joined: Journeys, finding: Finding, emails: Int, hours: Int) ->
     :over_cap => true
     :loop_without_wait => nodes[last].next.has(first) and hours == 0
     :endless_loop => nodes[last].next.has(first) and hours > 0
+    :long_overlap => false
     :email_after_unsubscribe => nodes[first].kind is :unsubscribe and emails > 0
     :repeated_offer =>
       finding.route.size > 1 and offers.are_same(joined.spots[first], joined.spots[last])
+  }
+}
+
+// For a problem that may take several strands to show.
+pub fn tell_example(joined: Journeys, problem: Problem, example: Example) -> Warning {
+  (net, events, from) = (joined.network, example.story.events, example.from)
+  if not example.story.can_happen(net) or not joined.is_beginning(events[0].at) {
+    panic("an example has a real story")
+  }
+
+  strands = example.story.strands(net)
+  var days = List<Day>(), emails = 0, hours = 0
+  for i in from..events.size {
+    event = events[i]
+    add_visit(
+      edit days,
+      event.hour - events[from].hour,
+      places.of(joined.spots[event.at], strands[i]),
+    )
+    emails += net.nodes[event.at].emails()
+    hours = max(hours, event.end(net) - events[from].hour)
+  }
+
+  if not example_shows(joined, problem, example) { panic("an example shows its problem") }
+
+  lead_in = List.filled_by(from, i => places.of(joined.spots[events[i].at], strands[i]))
+  Warning { problem, blocks_launch: problem.blocks_launch, emails, hours, lead_in, days }
+}
+
+fn example_shows(joined: Journeys, problem: Problem, example: Example) -> Bool {
+  (net, story) = (joined.network, example.story)
+  match problem {
+    :long_overlap =>
+      Side.all.all(side => story.hours_beyond(net, example.from, side) > overlaps.max_hours)
+    else => false
   }
 }
 
