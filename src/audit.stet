@@ -5,7 +5,8 @@ import ./loops { Laps }
 import ./mirror
 import ./offers
 import ./overlaps { LongWays }
-import ./pacing
+import ./pacing { Pacing }
+import ./pileups
 import ./routes { Sequence }
 import ./safety
 import ./stories { Example }
@@ -175,9 +176,14 @@ fn Search.report(edit self, problem: Problem, route: [Int]) {
 fn Search.report_example(edit self, problem: Problem, found: Example?) {
   example = found else fail TooTangled { problem }
   steps = example.story.events.size
-  if problem.blocks_launch and steps > max_steps_shown { fail TooTangled { problem } }
+  if problem.blocks_launch
+      and steps > max_steps_shown
+      and example.story.passes_start(@joined.network) {
+    fail TooTangled { problem }
+  }
+
   if @makes_room(steps) {
-    @found.push(warnings.tell_example(@joined, problem, example))
+    @found.push(warnings.tell_example(@joined, problem, example, @cap))
   }
 }
 
@@ -231,10 +237,7 @@ fn Search.count_week(edit self) -> Int? {
     return none
   }
 
-  if @overlaps.any(hours => hours > overlaps.max_hours) {
-    @report_long_overlaps()
-    return none
-  }
+  if @joined.network.has_starts() { return @count_strands(paced) }
 
   busiest = week.busiest(@joined.network, paced)
   proof mirror.busiest_agrees(@joined, busiest)
@@ -244,6 +247,22 @@ fn Search.count_week(edit self) -> Int? {
   }
 
   busiest.emails
+}
+
+fn Search.count_strands(edit self, paced: Pacing) -> Int? {
+  (net, overlap) = (@joined.network, @overlaps.max() else 0)
+  if overlap > overlaps.max_hours {
+    @report_long_overlaps()
+    return none
+  }
+
+  // A week with more emails than this is both over the cap and too long to show.
+  pileup = pileups.busiest(net, paced, overlap, max(@cap, max_steps_shown)) else fail TooTangled {}
+  if pileup.emails > @cap and @next_suspect() {
+    @report_example(:over_cap, pileup.example(net, @lead_in_to(pileup.first), max_steps_shown))
+  }
+
+  pileup.emails
 }
 
 // The gate refuses these wherever they are, so they're shown even if the draft can't lead to them.

@@ -178,3 +178,41 @@ test "a long overlap is too long to show if its two sides are together" {
   expect overlap_with_laps(12, 12) fails TooTangled { problem: :long_overlap }
   expect overlap_with_laps(2, 24) fails TooTangled { problem: :long_overlap }
 }
+
+test "the busiest week leaves out the strands and the steps that add nothing to it" {
+  expect told(
+    [
+      sequence(
+        "a",
+        written("start early, start quiet, wait 200, start late, email, wait 9, check"),
+      ),
+      sequence("early", written("email")),
+      sequence("quiet", written("wait 300, start late")),
+      sequence("late", written("wait 5, email, wait 900")),
+    ],
+    2,
+  )
+    == [
+      "over_cap 3 [1:a.s0 1:a.s1+2 2:quiet.s0 1:a.s2 1:a.s3+3 3:late.s0] 1:a.s4 3:late.s1 2:quiet.s1+4 4:late.s0 4:late.s1",
+    ]
+}
+
+test "a week that passes no start has no strands, even if there are starts elsewhere" {
+  expect told(
+    [
+      sequence("a", written("email, email, wait 168, start b, email")),
+      sequence("b", written("wait 1")),
+    ],
+    1,
+  ) == ["over_cap 2 [] a.s0 a.s1"]
+}
+
+test "a week with starts is too long to show if it is with its lead-in, unless it keeps the cap" {
+  hourly = sequence("b", burst(23, pause("w", 1, "e1")))
+  late = [sequence("a", written("start b, wait 2160, email")), hourly]
+  expect run(journeys.join(late), 5) fails TooTangled { problem: :over_cap }
+  expect run(journeys.join(late), 23 * 168 + 1).most_in_a_week == 23 * 168 + 1
+
+  sooner = [sequence("a", written("start b, wait 2000, email")), hourly]
+  expect run(journeys.join(sooner), 5).warnings[0].emails == 23 * 168 + 1
+}

@@ -38,8 +38,9 @@ fn add_routes(edit router: http.Router<Credential>) {
   accounts.add_routes(edit router)
   sequences.add_routes(edit router)
 
-  // These read all that's live, and a write has to check it inside its own transaction.
-  router.with(http.Options { cpu: 20s }, group => {
+  // These read all that's live, and a write has to check it inside its own transaction. Counting
+  // strands at the quota takes up to 100 MB, or 400 MB under a cap of over 65,535.
+  router.with(http.Options { cpu: 20s, memory: 1 << 30 }, group => {
     launches.add_routes(edit group)
     policy.add_routes(edit group)
   })

@@ -9,7 +9,7 @@ import server/access_test { Customer }
 import server/db { Schema }
 import server/scenarios { Reply, TestClient, anonymous, as_user, kill, start }
 import server/test_db
-import ./build { arm, branch, burst, email, handoff, hub, newsletter, pause }
+import ./build { arm, branch, burst, email, handoff, hub, newsletter, pause, written }
 import ./draw { pick, random_sequence }
 import ./model { World }
 import ./routes { Sequence }
@@ -681,6 +681,130 @@ test "whatever is live, a stop takes that sequence away and leaves the rest" (se
       expect reviewer().delete("/sequences/{name}/launch").status() == 204
       expect test_db.rows("select * from launch order by name") == others
     }
+  })
+}
+
+// ## Starts
+
+// The admin saves a draft, in the words of `written`, and reads its review.
+fn draft(name: Str, steps: Str) -> Reply {
+  expect save(admin(), name, written(steps)).status() == 200
+  review_of(name)
+}
+
+fn make_live(name: Str, steps: Str) {
+  expect outcome(launch_with(reviewer(), name, draft(name, steps).text_at("stamp"))) == "live"
+}
+
+// Each warning as its problem, its emails and its hours.
+fn problems(shown: Reply) -> List<Text> {
+  List.filled_by(shown.int_at("warnings.size"), i => {
+    at = "warnings.{i}"
+    "{shown.text_at("{at}.problem")} {shown.int_at("{at}.emails")} {shown.int_at("{at}.hours")}"
+  })
+}
+
+test "a sequence that starts another and carries on is counted with it" {
+  with_server(() => {
+    make_live("webinar", "email, wait 24, email, wait 24, email")
+    shown = draft("welcome", "email, start webinar, wait 48, email, wait 48, email")
+    expect shown.int_at("most_in_a_week") == 6 and problems(shown) == ["over_cap 6 96"]
+    days = List.filled_by(shown.int_at("warnings.0.days.size"), i => "warnings.0.days.{i}")
+    expect days.map(day => (shown.int_at("{day}.day"), shown.int_at("{day}.emails")))
+      == [(1, 2), (2, 1), (3, 2), (5, 1)]
+    expect shown.json_at("warnings.0.days.0.steps.1")
+      == `{"hour":0,"sequence":"welcome","step":"s1","action":"start","to":"webinar","strand":1,"starts":2}`
+    for day in days {
+      for i in 0..shown.int_at("{day}.steps.size") {
+        is_own = shown.text_at("{day}.steps.{i}.sequence") == "welcome"
+        expect shown.int_at("{day}.steps.{i}.strand") == if is_own { 1 } else { 2 }
+      }
+    }
+
+    expect launch("welcome") == "refused"
+    expect set_cap(6).status() == 200 and launch("welcome") == "live"
+    refusal = set_cap(5)
+    expect refusal.status() == 409 and problems(refusal) == ["over_cap 6 96"]
+  })
+}
+
+test "strands are counted as their waits really line up" {
+  with_server(() => {
+    make_live("late", "wait 1000, email, wait 1, email, wait 1, email")
+    shown = draft("trial", "start late, wait 1167, email, email, email")
+    expect problems(shown) == ["over_cap 6 167"]
+    expect shown.json_at("warnings.0.lead_in")
+      == `[{"sequence":"trial","step":"s0","action":"start","to":"late","strand":1,"starts":2},`
+        + `{"sequence":"late","step":"s0","action":"wait","hours":1000,"strand":2},`
+        + `{"sequence":"trial","step":"s1","action":"wait","hours":1167,"strand":1}]`
+
+    expect draft("trial", "start late, wait 1168, email, email, email").int_at("most_in_a_week")
+      == 5
+    expect launch("trial") == "live"
+  })
+}
+
+test "a review covers a sequence that runs beside the draft, and its stamp changes with that" {
+  with_server(() => {
+    expect draft("hub", "start x, handoff y").json_at("dormant_handoffs") == `["x","y"]`
+    expect launch("hub") == "live"
+    make_live("x", "email, email, email")
+
+    shown = draft("y", "email, email, email")
+    expect shown.json_at("connected") == `[{"name":"hub","version":1},{"name":"x","version":1}]`
+    expect shown.int_at("most_in_a_week") == 6 and launch("y") == "refused"
+
+    cut = draft("y", "email, email")
+    expect cut.int_at("most_in_a_week") == 5 and cut.json_at("can_launch") == "true"
+    make_live("x", "email")
+    expect outcome(launch_with(reviewer(), "y", cut.text_at("stamp"))) == "review_changed"
+  })
+}
+
+test "a loop may start a short sequence on every lap, but it has to wait" {
+  with_server(() => {
+    make_live("ping", "email, wait 100, email")
+    shown = draft("drum", "start ping, wait 48, again")
+    expect shown.int_at("most_in_a_week") == 8
+    expect problems(shown) == ["over_cap 8 148", "endless_loop 0 48"]
+    expect problems(draft("me", "start me")) == ["loop_without_wait 0 0"]
+  })
+}
+
+test "an overlap may last 90 days, and not an hour more" {
+  with_server(() => {
+    make_live("news", "email, wait 168, again")
+    allowed = draft("intro", "start news, wait 2160, email")
+    expect allowed.int_at("most_in_a_week") == 2 and allowed.json_at("can_launch") == "true"
+
+    shown = draft("intro", "start news, wait 2161, email")
+    expect problems(shown) == ["long_overlap 13 2184", "endless_loop 1 168"]
+    expect shown.json_at("most_in_a_week") == "null" and launch("intro") == "refused"
+  })
+}
+
+test "starts that double 69 times are too tangled to show, unless they send nothing" {
+  set_time_limit(120s)
+  with_server(() => {
+    for n in 1..=69 { make_live("s{n}", "start s{n + 1}, start s{n + 1}") }
+
+    refusal = draft("s70", "email")
+    expect refusal.status() == 422 and refusal.text_at("code") == "too_tangled"
+    expect draft("s70", "wait 1").int_at("most_in_a_week") == 0 and launch("s70") == "live"
+  })
+}
+
+test "of two launches at once that would run side by side over the cap, one goes live" {
+  with_server(() => {
+    make_live("hub", "start x, handoff y")
+    names = ["x", "y"]
+    stamps = names.map(name => draft(name, "email, email, email").text_at("stamp"))
+    outcomes = simulate(only: [], () => {
+      tasks.map_index(2, i => outcome(launch_with(reviewer(), names[i], stamps[i])))
+    })
+
+    expect outcomes.sorted() == ["live", "review_changed"]
+    expect test_db.rows("select name from launch").size == 2
   })
 }
 

@@ -4,7 +4,8 @@ import ./journeys { Journeys }
 import ./mirror
 import ./network { Network }
 import ./overlaps
-import ./pacing
+import ./pacing { Pacing }
+import ./pileups
 import ./routes { Sequence, Spot }
 import ./unsubscribes
 import ./week
@@ -32,11 +33,13 @@ pub fn allows(joined: Journeys, cap: Int) -> Bool {
   paced = pacing.find(net) else return false
   week.busiest(net, paced).emails <= cap
     and unsubscribes.leaks(net).is_empty()
-    and (not net.has_starts() or allows_strands(joined))
+    and (not net.has_starts() or allows_strands(joined, paced, cap))
 }
 
-fn allows_strands(joined: Journeys) -> Bool {
-  overlaps.lengths(joined.network).all(hours => hours <= overlaps.max_hours)
+fn allows_strands(joined: Journeys, paced: Pacing, cap: Int) -> Bool {
+  net = joined.network
+  overlap = overlaps.lengths(net).max() else 0
+  overlap <= overlaps.max_hours and pileups.busiest(net, paced, overlap, cap) is not none
 }
 
 // The network breaks a rule just when the written sequences do.

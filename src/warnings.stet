@@ -195,7 +195,7 @@ fn shows_problem(joined: Journeys, finding: Finding, emails: Int, hours: Int) ->
 }
 
 // For a problem that may take several strands to show.
-pub fn tell_example(joined: Journeys, problem: Problem, example: Example) -> Warning {
+pub fn tell_example(joined: Journeys, problem: Problem, example: Example, cap: Int) -> Warning {
   (net, events, from) = (joined.network, example.story.events, example.from)
   if not example.story.can_happen(net) or not joined.is_beginning(events[0].at) {
     panic("an example has a real story")
@@ -214,7 +214,13 @@ pub fn tell_example(joined: Journeys, problem: Problem, example: Example) -> War
     hours = max(hours, event.end(net) - events[from].hour)
   }
 
-  if not example_shows(joined, problem, example) { panic("an example shows its problem") }
+  is_shown = if problem == :over_cap {
+    hours < 7 * 24 and emails > cap
+  } else {
+    example_shows(joined, problem, example)
+  }
+
+  if not is_shown { panic("an example shows its problem") }
 
   lead_in = List.filled_by(from, i => places.of(joined.spots[events[i].at], strands[i]))
   Warning { problem, blocks_launch: problem.blocks_launch, emails, hours, lead_in, days }
