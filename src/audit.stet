@@ -10,6 +10,7 @@ import ./pileups
 import ./routes { Sequence }
 import ./safety
 import ./stories { Example }
+import ./stragglers { Stragglers }
 import ./unsubscribes
 import ./warnings { Finding, Problem, Warning }
 import ./week
@@ -67,6 +68,7 @@ pub fn run(joined: Journeys, cap: Int, page: Page = Page {}) -> Audit {
   var search = Search.new(joined, cap, page)
   most_in_a_week = search.count_week()
   search.report_unsubscribe_leaks()
+  search.report_stragglers()
   search.report_endless_loops()
   search.report_repeated_offers()
   prove every warning in search.found {
@@ -143,6 +145,24 @@ fn shortest_ways(links: Graph) -> List<Int?> {
   came_from
 }
 
+// The shortest way there from the start of the first sequence, or else from the start of its own.
+fn shortest_lead_in(joined: Journeys, links: Graph, came_from: [Int?], goal: Int) -> List<Int> {
+  if came_from[goal] is not none {
+    var way_back = List<Int>(), at = goal
+    while came_from[at] is some(previous) {
+      way_back.push(previous)
+      at = previous
+    }
+
+    return way_back.reversed()
+  }
+
+  start = joined.beginning_of(joined.spots[goal].sequence.name)
+  if start == goal { return [] }
+  way = links.shortest_path(start, at => at == goal) else panic("every step can be reached")
+  copy way[..way.size - 1]
+}
+
 // Moves on to the next place that may have a problem, and returns whether it belongs to this page.
 // Pages go by these and not by warnings, so that a late one needn't repeat the earlier searches.
 fn Search.next_suspect(edit self) -> Bool {
@@ -197,22 +217,8 @@ fn Search.makes_room(edit self, steps: Int) -> Bool {
   false
 }
 
-// The shortest way there from the start of the first sequence, or else from the start of its own.
 fn Search.lead_in_to(self, goal: Int) -> List<Int> {
-  if @is_after[goal] {
-    var way_back = List<Int>(), at = goal
-    while @came_from[at] is some(previous) {
-      way_back.push(previous)
-      at = previous
-    }
-
-    return way_back.reversed()
-  }
-
-  start = @joined.beginning_of(@joined.spots[goal].sequence.name)
-  if start == goal { return [] }
-  way = @links.shortest_path(start, at => at == goal) else panic("every step can be reached")
-  copy way[..way.size - 1]
+  shortest_lead_in(@joined, @links, @came_from, goal)
 }
 
 // Reports the busiest week if it's over the cap, or else the loops and overlaps that keep it from
@@ -309,6 +315,29 @@ fn Search.report_unsubscribe_leaks(edit self) {
     route = @links.shortest_path(leak, at => net.nodes[at].kind is :email)
       else panic("a leak leads to an email")
     @report(:email_after_unsubscribe, route)
+  }
+}
+
+// Reports the arms that only leak to another strand. A start that comes after an unsubscribe is
+// left out, since any email beyond it is on one path from that earlier arm.
+fn Search.report_stragglers(edit self) {
+  (net, overlap) = (@joined.network, @overlaps.max() else 0)
+  if not net.has_starts() or overlap > overlaps.max_hours { return }
+  paced = pacing.find(net) else return
+
+  subscribed = @links.filter_edges((from, _) => net.nodes[from].kind is not :unsubscribe)
+  is_searched =
+    subscribed.descendants(List.filled_by(net.nodes.size, at => @joined.is_beginning(at)))
+  stragglers = Stragglers.new(net, paced, overlap, is_searched)
+  (came_from, reported) = (shortest_ways(subscribed), Set.of(unsubscribes.leaks(net)))
+  for arm in stragglers.leaks() {
+    if reported.has(arm) or not @next_suspect() { continue }
+    example = stragglers.example(
+      arm,
+      max_steps_shown,
+      start => shortest_lead_in(@joined, subscribed, came_from, start),
+    )
+    @report_example(:email_after_unsubscribe, example)
   }
 }
 

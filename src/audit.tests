@@ -184,7 +184,7 @@ test "the busiest week leaves out the strands and the steps that add nothing to 
     [
       sequence(
         "a",
-        written("start early, start quiet, wait 200, start late, email, wait 9, check"),
+        written("start early, start quiet, wait 200, start late, email, wait 9, wait 1"),
       ),
       sequence("early", written("email")),
       sequence("quiet", written("wait 300, start late")),
@@ -215,4 +215,43 @@ test "a week with starts is too long to show if it is with its lead-in, unless i
 
   sooner = [sequence("a", written("start b, wait 2000, email")), hourly]
   expect run(journeys.join(sooner), 5).warnings[0].emails == 23 * 168 + 1
+}
+
+test "a leak to another strand is shown from the arm, with that hour's emails in its lead-in" {
+  expect told([
+    sequence("a", written("start b, wait 24, check")),
+    sequence("b", written("wait 24, email, check, wait 1, email, email")),
+  ])
+    == [
+      "email_after_unsubscribe 1 [1:a.s0+2 2:b.s0 1:a.s1 2:b.s1 2:b.s2 2:b.s2 2:b.s3 1:a.s2] 1:a.s2 2:b.s4",
+    ]
+}
+
+test "an arm that leaks on its own path and to another strand gets one warning" {
+  draft = [start("s", "b", "c"), branch("c", [arm(:unsubscribed, "e")]), email("e")]
+  expect told([sequence("a", draft), sequence("b", written("wait 1, email"))])
+    == ["email_after_unsubscribe 1 [1:a.s 1:a.c] 1:a.c 1:a.e"]
+}
+
+test "the lead-in to a leak doesn't pass an earlier unsubscribe, even if that's the shorter way" {
+  fork = branch("b", [arm(:unsubscribed, "s0"), arm(:otherwise, "w")])
+  draft = [fork, pause("w", 1, "s0")] + written("start b, check")
+  expect told([sequence("a", draft), sequence("b", written("wait 1, email"))])[1]
+    == "email_after_unsubscribe 1 [1:a.b 1:a.b 1:a.w 1:a.s0+2 2:b.s0 1:a.s1] 1:a.s1 2:b.s1"
+}
+
+test "a leak that takes too many steps to reach is too long to show" {
+  hourly = sequence(
+    "b",
+    List.filled_by(23, n => pause("w{n}", 0, "w{n + 1}")) + [
+      pause("w23", 1, "b"),
+      branch("b", [arm(:unsubscribed), arm(:opened, "w0"), arm(:otherwise, "x")]),
+      pause("x", 1, "e"),
+      email("e"),
+    ],
+  )
+  expect told([sequence("a", written("start b, wait 1800, check")), hourly], 1).size == 2
+  expect told([sequence("a", written("start b, wait 2160, check")), hourly], 1) fails TooTangled {
+    problem: :email_after_unsubscribe,
+  }
 }

@@ -783,6 +783,20 @@ test "an overlap may last 90 days, and not an hour more" {
   })
 }
 
+test "an unsubscribe on one strand has to stop the emails of another" {
+  with_server(() => {
+    make_live("tips", "wait 48, email")
+    expect problems(draft("poll", "start tips, wait 24, check")) == ["email_after_unsubscribe 1 24"]
+    expect launch("poll") == "refused"
+    expect problems(draft("poll", "start tips, wait 48, check")).is_empty()
+
+    make_live("tips", "wait 48, check, email")
+    expect problems(draft("poll", "start tips, wait 24, check")).is_empty()
+    make_live("tips", "check, wait 48, email")
+    expect problems(review_of("poll")) == ["email_after_unsubscribe 1 24"]
+  })
+}
+
 test "starts that double 69 times are too tangled to show, unless they send nothing" {
   set_time_limit(120s)
   with_server(() => {

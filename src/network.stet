@@ -43,6 +43,12 @@ pub fn Network.graph(self) -> Graph { Graph.of(@nodes, (edges, node) => edges.ad
 
 pub fn Network.has_starts(self) -> Bool { @nodes.any(node => node.kind is :start(_)) }
 
+// At a later hour than an unsubscribe, a branch takes its own `unsubscribed` arm if it has one.
+pub fn Network.next_once_unsubscribed(self, node: Node) -> List<Int> {
+  arms = node.next.filter(to => @nodes[to].kind is :unsubscribe)
+  if arms.is_empty() { node.next } else { arms }
+}
+
 // For each node, those that lead to it.
 pub fn Network.predecessors(self) -> List<List<Int>> {
   claim result.size == @nodes.size

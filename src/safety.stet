@@ -7,6 +7,7 @@ import ./overlaps
 import ./pacing { Pacing }
 import ./pileups
 import ./routes { Sequence, Spot }
+import ./stragglers { Stragglers }
 import ./unsubscribes
 import ./week
 
@@ -39,7 +40,9 @@ pub fn allows(joined: Journeys, cap: Int) -> Bool {
 fn allows_strands(joined: Journeys, paced: Pacing, cap: Int) -> Bool {
   net = joined.network
   overlap = overlaps.lengths(net).max() else 0
-  overlap <= overlaps.max_hours and pileups.busiest(net, paced, overlap, cap) is not none
+  overlap <= overlaps.max_hours
+    and pileups.busiest(net, paced, overlap, cap) is not none
+    and Stragglers.new(net, paced, overlap, List.filled(net.nodes.size, true)).leaks().is_empty()
 }
 
 // The network breaks a rule just when the written sequences do.

@@ -90,6 +90,16 @@ pub fn Story.hours_beyond(self, net: Network, from: Int, side: Side) -> Int {
   hours
 }
 
+// Whether the prospect first unsubscribes at this hour, if at all, and every later branch heeds
+// that.
+pub fn Story.heeds_unsubscribe(self, net: Network, hour: Int) -> Bool {
+  @events.all(event => {
+    if event.hour < hour { return net.nodes[event.at].kind is not :unsubscribe }
+    previous = event.after else return true
+    event.hour == hour or net.next_once_unsubscribed(net.nodes[@events[previous].at]).has(event.at)
+  })
+}
+
 // The hour at which the prospect moves on.
 pub fn Event.end(self, net: Network) -> Int { @hour + net.nodes[@at].hours() }
 

@@ -228,9 +228,14 @@ pub fn tell_example(joined: Journeys, problem: Problem, example: Example, cap: I
 
 fn example_shows(joined: Journeys, problem: Problem, example: Example) -> Bool {
   (net, story) = (joined.network, example.story)
+  (first, last) = (story.events[example.from], story.events[story.events.size - 1])
   match problem {
     :long_overlap =>
       Side.all.all(side => story.hours_beyond(net, example.from, side) > overlaps.max_hours)
+    :email_after_unsubscribe => net.nodes[first.at].kind is :unsubscribe
+      and net.nodes[last.at].kind is :email
+      and last.hour > first.hour
+      and story.heeds_unsubscribe(net, first.hour)
     else => false
   }
 }
