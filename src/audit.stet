@@ -355,6 +355,14 @@ fn Search.report_endless_loops(edit self) {
 fn Search.report_repeated_offers(edit self) {
   finder = offers.Finder.new(@joined)
   for emails in offers.emails_by_offer(@joined) {
-    if @next_suspect() and finder.repeat(emails) is some(route) { @report(:repeated_offer, route) }
+    if not @next_suspect() { continue }
+    repeat = finder.repeat(emails) else continue
+    match repeat {
+      :along(route) => @report(:repeated_offer, route)
+      :beside(fork) => @report_example(
+        :repeated_offer,
+        offers.example(@joined.network, @lead_in_to(fork.start), fork),
+      )
+    }
   }
 }

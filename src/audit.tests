@@ -255,3 +255,37 @@ test "a leak that takes too many steps to reach is too long to show" {
     problem: :email_after_unsubscribe,
   }
 }
+
+test "an offer that both sides of a start reach is repeated, even by one email" {
+  promo = sequence("promo", written("email x"))
+  expect told([sequence("a", written("start promo, wait 1, start promo")), promo])
+    == ["repeated_offer 2 [1:a.s0+2] 2:promo.s0 1:a.s1 1:a.s2+3 3:promo.s0"]
+  expect told([
+    sequence("a", written("start b, email X")),
+    sequence("b", written("wait 9, email, handoff promo")),
+    promo,
+  ]) == ["repeated_offer 3 [1:a.s0+2] 1:a.s1 2:b.s0 2:b.s1 2:b.s2 2:promo.s0"]
+}
+
+test "a repeat beside the draft is its problem only if one of the emails is in it or after it" {
+  others = [
+    sequence("hub", written("start x, email old, handoff draft")),
+    sequence("x", written("email old, email new")),
+  ]
+  expect told([sequence("draft", written("email"))] + others).is_empty()
+  expect told([sequence("draft", written("email new"))] + others)
+    == ["repeated_offer 3 [1:hub.s0+2 1:hub.s1 1:hub.s2] 1:draft.s0 2:x.s0 2:x.s1"]
+}
+
+test "a repeat between strands that's already live doesn't hide the draft's own" {
+  promo = sequence("promo", written("email x"))
+  twice = sequence("twice", written("start promo, start promo"))
+  expect told([sequence("draft", written("handoff twice")), twice, promo])
+    == ["repeated_offer 2 [1:draft.s0 1:twice.s0+2] 2:promo.s0 1:twice.s1+3 3:promo.s0"]
+  expect told([sequence("draft", written("start twice, email x")), twice, promo])[0]
+    .ends_with("1:draft.s1")
+
+  along = sequence("along", written("email x, email x"))
+  expect told([sequence("draft", written("start along, email x")), along])
+    == ["repeated_offer 2 [1:draft.s0+2] 2:along.s0 1:draft.s1"]
+}

@@ -797,6 +797,18 @@ test "an unsubscribe on one strand has to stop the emails of another" {
   })
 }
 
+test "an offer on both sides of a start only warns, and an unsubscribe can't start an email" {
+  with_server(() => {
+    make_live("promo", "email SAVE20")
+    expect problems(draft("sale", "start promo, wait 24, email save20")) == ["repeated_offer 2 24"]
+    expect launch("sale") == "live"
+
+    _ = save(admin(), "bye", [branch("b", [arm(:unsubscribed, "s0")])] + written("start promo"))
+    expect problems(review_of("bye")) == ["email_after_unsubscribe 1 0"]
+      and launch("bye") == "refused"
+  })
+}
+
 test "starts that double 69 times are too tangled to show, unless they send nothing" {
   set_time_limit(120s)
   with_server(() => {

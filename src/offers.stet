@@ -1,8 +1,11 @@
-// Finds routes through the first sequence on which a prospect gets the same offer twice.
+// Finds ways for a prospect who passes through the first sequence to get the same offer twice, on
+// one route or on the two sides of a start.
 import graph { Graph }
 import unicode
 import ./journeys { Journeys }
+import ./network { Network, Side }
 import ./routes { Spot }
+import ./stories { Example, Fork }
 
 // "SAVE20" and "save20 " are one offer.
 fn offer_at(spot: Spot) -> Text? {
@@ -23,6 +26,27 @@ pub fn emails_by_offer(joined: Journeys) -> List<Set<Int>> {
   emails.values()
 }
 
+pub type Repeat = along(List<Int>) | beside(Fork)
+
+// A start that has both its sides. `side` begins at the node `one`, and the other at `other`.
+data Parting { start: Int, side: Side, one: Int, other: Int }
+
+fn partings_of(net: Network) -> List<Parting> {
+  var found = List<Parting>()
+  for start, node in net.nodes {
+    :start(sides) = node.kind else continue
+    if sides.started.first() is some(one) and sides.onward.first() is some(other) {
+      found.push(Parting { start, side: :started, one, other })
+    }
+  }
+
+  found
+}
+
+fn Parting.flipped(self) -> Parting {
+  Parting { start: @start, side: @side.other(), one: @other, other: @one }
+}
+
 pub type Finder {
   forward: Graph,
   backward: Graph,
@@ -30,29 +54,41 @@ pub type Finder {
   is_after: List<Bool>,
   is_before: List<Bool>,
   tangles: List<Int?>,
+  partings_after: List<Parting>,
+  partings_before: List<Parting>,  // those whose `one` can lead to the first sequence
 }
 
 pub fn Finder.new(joined: Journeys) -> Finder {
   forward = joined.network.graph()
+  is_after = forward.descendants(joined.only_beginning())
+  is_before = forward.ancestors(joined.only_beginning())
+  partings = partings_of(joined.network)
   Finder {
     backward: forward.reversed(),
     is_own: joined.spots.map(spot => spot.sequence.name == joined.sequences[0].name),
-    is_after: forward.descendants(joined.only_beginning()),
-    is_before: forward.ancestors(joined.only_beginning()),
+    partings_after: partings.filter(it => is_after[it.start]),
+    partings_before: (partings + partings.map(it => it.flipped())).filter(it => is_before[it.one]),
+    is_after,
+    is_before,
     tangles: forward.cycles(),
     forward,
   }
 }
 
-// A route from one of an offer's emails to the next. It prefers a repeat that the first sequence
-// causes, so that one which was already live further on doesn't hide it.
-pub fn Finder.repeat(self, emails: Set<Int>) -> List<Int>? {
+// How a prospect gets one of an offer's emails, and then another. It prefers a repeat that the
+// first sequence causes, so that one which was already live further on doesn't hide it.
+pub fn Finder.repeat(self, emails: Set<Int>) -> Repeat? {
   all = emails.keys()
-  if all.size == 1 and @tangles[all[0]] is none { return none }
+  is_on_routes = all.size > 1 or @tangles[all[0]] is not none
+  if is_on_routes
+      and (@repeat_from(all.filter(at => @is_own[at]), emails) else @repeat_across(emails))
+        is some(route) {
+    return :along(route)
+  }
 
-  @repeat_from(all.filter(at => @is_own[at]), emails)
-    else @repeat_across(emails)
-    else @repeat_from(all.filter(at => @is_after[at]), emails)
+  if @repeat_beside(emails) is some(fork) { return :beside(fork) }
+  if not is_on_routes { return none }
+  :along(try @repeat_from(all.filter(at => @is_after[at]), emails))
 }
 
 // The shortest route from one of `firsts` to one of `emails`.
@@ -80,4 +116,44 @@ fn Finder.repeat_across(self, emails: Set<Int>) -> List<Int>? {
   if emails.has(0) { return way_in }
   way_on = try @forward.shortest_path(0, at => emails.has(at))
   way_in + way_on[1..]
+}
+
+// Both sides of a start reach the offer, and at least one does in the first sequence or after it.
+fn Finder.repeat_beside(self, emails: Set<Int>) -> Fork? {
+  if @partings_after.is_empty() and @partings_before.is_empty() { return none }
+  if not emails.any(at => @is_after[at]) { return none }
+
+  can_offer = @backward.reached(emails.keys())
+  inner = @partings_after.first_where(it => can_offer[it.one] and can_offer[it.other])
+  if inner is not some(own) or not @is_own[own.start] {
+    if @partings_before.first_where(it => can_offer[it.other]) is some(parting) {
+      way_in = @way(parting.one, at => at == 0)
+      return @fork(parting, way_in + @way(0, at => emails.has(at))[1..], emails)
+    }
+  }
+
+  parting = try inner
+  @fork(parting, @way(parting.one, at => emails.has(at)), emails)
+}
+
+fn Finder.fork(self, parting: Parting, take route: List<Int>, emails: Set<Int>) -> Fork {
+  other_route = @way(parting.other, at => emails.has(at))
+  Fork { start: parting.start, side: parting.side, route, other_route }
+}
+
+fn Finder.way(self, from: Int, is_goal: fn(Int) -> Bool) -> List<Int> {
+  if is_goal(from) { return [from] }
+  @forward.shortest_path(from, is_goal) else panic("the goal is known to be reachable")
+}
+
+// It goes from the earlier of the fork's two offers to the later.
+pub fn example(net: Network, lead_in: [Int], fork: Fork) -> Example {
+  hours =
+    [fork.route[..], fork.other_route[..]].map(route => route.sum(at => Int(net.nodes[at].hours())))
+  in_order = if hours[0] <= hours[1] { fork } else { fork.flipped() }
+  story = in_order.story(net, lead_in)
+  first = in_order.route[in_order.route.size - 1]
+  beyond = story.events[lead_in.size..].find_where(event => event.at == first)
+    else panic("the story has both routes")
+  Example { story, from: lead_in.size + beyond }
 }

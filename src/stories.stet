@@ -15,6 +15,10 @@ pub data Example { story: Story, from: Int }
 // Two routes from a start: `route` from its `side`, and `other_route` from the other.
 pub data Fork { start: Int, side: Side, route: List<Int>, other_route: List<Int> }
 
+pub fn Fork.flipped(self) -> Fork {
+  Fork { start: @start, side: @side.other(), route: @other_route, other_route: @route }
+}
+
 // It's in order of time, and within an hour the events of `route` come first.
 pub fn Fork.story(self, net: Network, lead_in: [Int]) -> Story {
   var story = Story.along(net, lead_in + [@start])

@@ -236,7 +236,9 @@ fn example_shows(joined: Journeys, problem: Problem, example: Example) -> Bool {
       and net.nodes[last.at].kind is :email
       and last.hour > first.hour
       and story.heeds_unsubscribe(net, first.hour)
-    else => false
+    :repeated_offer => example.from < story.events.size - 1
+      and offers.are_same(joined.spots[first.at], joined.spots[last.at])
+    :over_cap | :loop_without_wait | :endless_loop => false
   }
 }
 
