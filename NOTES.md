@@ -41,8 +41,8 @@
   whether an unsubscribe on one strand stops another's emails.
 - A prospect may match no arm of a branch. So a branch that has only an `unsubscribed` arm doesn't
   excuse what other strands send.
-- Between strands, only a prospect's first unsubscribe gets `email_after_unsubscribe`. That's one with
-  none at an earlier hour, and none before the two strands part. No arm gets two warnings.
+- Between strands, only a prospect's first unsubscribe gets `email_after_unsubscribe`, or each of
+  those in that first hour. No arm gets two warnings.
 - The stamp changes with the draft, the cap, any connected sequence and the dormant handoffs. Stopping
   the draft's own live version doesn't change it, so the same stamp launches it again.
 - A review has one `over_cap` warning, for the busiest week. While a loop has no wait or an overlap is

@@ -1,6 +1,7 @@
 // Looks for the problems on the routes through the first sequence, and finds an example of each.
 import graph { Graph }
 import ./journeys { Journeys }
+import ./lead_ins { LeadIns, Subscribed }
 import ./loops { Laps }
 import ./mirror
 import ./offers
@@ -100,9 +101,9 @@ type Search {
   cap: Int,
   page: Page,
   links: Graph,
-  is_after: List<Bool>,   // whether the first sequence can lead to each node, or has it
-  came_from: List<Int?>,  // each node's predecessor on a shortest way from node 0
-  overlaps: List<Int>,    // for each start, how long both of its sides can go on
+  is_after: List<Bool>,  // whether the first sequence can lead to each node, or has it
+  lead_ins: LeadIns,
+  overlaps: List<Int>,  // for each start, how long both of its sides can go on
   found: List<Warning> = [],
   steps_shown: Int = 0,
   suspects: Int = 0,  // how many places that may have a problem it has come to
@@ -124,43 +125,11 @@ fn Search.new(joined: Journeys, cap: Int, page: Page) -> Search {
     joined,
     cap,
     page,
-    came_from: shortest_ways(links),
+    lead_ins: LeadIns.new(joined, links),
     links,
     is_after,
     overlaps: overlaps.lengths(joined.network),
   }
-}
-
-// One search serves all the lead-ins, of which there may be thousands.
-fn shortest_ways(links: Graph) -> List<Int?> {
-  var came_from = List<Int?>.filled(links.node_count, none)
-
-  // allow(slow-guard): it checks one start.
-  for from in links.reachable([0]) {
-    for to in links.successors(from) {
-      if to != 0 and came_from[to] is none { came_from[to] = Int(from) }
-    }
-  }
-
-  came_from
-}
-
-// The shortest way there from the start of the first sequence, or else from the start of its own.
-fn shortest_lead_in(joined: Journeys, links: Graph, came_from: [Int?], goal: Int) -> List<Int> {
-  if came_from[goal] is not none {
-    var way_back = List<Int>(), at = goal
-    while came_from[at] is some(previous) {
-      way_back.push(previous)
-      at = previous
-    }
-
-    return way_back.reversed()
-  }
-
-  start = joined.beginning_of(joined.spots[goal].sequence.name)
-  if start == goal { return [] }
-  way = links.shortest_path(start, at => at == goal) else panic("every step can be reached")
-  copy way[..way.size - 1]
 }
 
 // Moves on to the next place that may have a problem, and returns whether it belongs to this page.
@@ -186,7 +155,7 @@ fn Search.report(edit self, problem: Problem, route: [Int]) {
       and warning.emails == @joined.network.emails_on(route)
   }
 
-  lead_in = @lead_in_to(route[0])
+  lead_in = @lead_ins.to(route[0])
   if @makes_room(lead_in.size + route.size) {
     @found.push(warnings.tell(@joined, Finding { problem, lead_in, route: copy route }, @cap))
   }
@@ -215,10 +184,6 @@ fn Search.makes_room(edit self, steps: Int) -> Bool {
   if @steps_shown <= @page.steps or @found.is_empty() { return true }
   @next = @suspects - 1
   false
-}
-
-fn Search.lead_in_to(self, goal: Int) -> List<Int> {
-  shortest_lead_in(@joined, @links, @came_from, goal)
 }
 
 // Reports the busiest week if it's over the cap, or else the loops and overlaps that keep it from
@@ -265,7 +230,7 @@ fn Search.count_strands(edit self, paced: Pacing) -> Int? {
   // A week with more emails than this is both over the cap and too long to show.
   pileup = pileups.busiest(net, paced, overlap, max(@cap, max_steps_shown)) else fail TooTangled {}
   if pileup.emails > @cap and @next_suspect() {
-    @report_example(:over_cap, pileup.example(net, @lead_in_to(pileup.first), max_steps_shown))
+    @report_example(:over_cap, pileup.example(net, @lead_ins.to(pileup.first), max_steps_shown))
   }
 
   pileup.emails
@@ -295,7 +260,7 @@ fn Search.report_long_overlaps(edit self) {
   ways = LongWays.new(net, max_steps_shown)
   for start in starts {
     if @next_suspect() {
-      @report_example(:long_overlap, ways.example(@lead_in_to(start), start))
+      @report_example(:long_overlap, ways.example(@lead_ins.to(start), start))
     }
   }
 }
@@ -318,25 +283,19 @@ fn Search.report_unsubscribe_leaks(edit self) {
   }
 }
 
-// Reports the arms that only leak to another strand. A start that comes after an unsubscribe is
-// left out, since any email beyond it is on one path from that earlier arm.
+// Reports the arms that only leak to another strand.
 fn Search.report_stragglers(edit self) {
   (net, overlap) = (@joined.network, @overlaps.max() else 0)
   if not net.has_starts() or overlap > overlaps.max_hours { return }
   paced = pacing.find(net) else return
 
-  subscribed = @links.filter_edges((from, _) => net.nodes[from].kind is not :unsubscribe)
-  is_searched =
-    subscribed.descendants(List.filled_by(net.nodes.size, at => @joined.is_beginning(at)))
-  stragglers = Stragglers.new(net, paced, overlap, is_searched)
-  (came_from, reported) = (shortest_ways(subscribed), Set.of(unsubscribes.leaks(net)))
+  subscribed = Subscribed.new(@joined)
+  latest = subscribed.latest(overlap)
+  stragglers = Stragglers.new(net, paced, overlap, latest)
+  reported = Set.of(unsubscribes.leaks(net))
   for arm in stragglers.leaks() {
     if reported.has(arm) or not @next_suspect() { continue }
-    example = stragglers.example(
-      arm,
-      max_steps_shown,
-      start => shortest_lead_in(@joined, subscribed, came_from, start),
-    )
+    example = stragglers.example(arm, max_steps_shown, start => subscribed.lead_in_to(start))
     @report_example(:email_after_unsubscribe, example)
   }
 }
@@ -361,7 +320,7 @@ fn Search.report_repeated_offers(edit self) {
       :along(route) => @report(:repeated_offer, route)
       :beside(fork) => @report_example(
         :repeated_offer,
-        offers.example(@joined.network, @lead_in_to(fork.start), fork),
+        offers.example(@joined.network, @lead_ins.to(fork.start), fork),
       )
     }
   }

@@ -289,3 +289,12 @@ test "a repeat between strands that's already live doesn't hide the draft's own"
   expect told([sequence("draft", written("start along, email x")), along])
     == ["repeated_offer 2 [1:draft.s0+2] 2:along.s0 1:draft.s1"]
 }
+
+test "an unsubscribe in the lead-in only hides those of a later hour" {
+  other = sequence("b", written("wait 2, email"))
+  counts = ["start b, check", "start b, wait 1, check", "wait 1, start b, check"].map(rest => {
+    told([sequence("a", [branch("first", [arm(:unsubscribed, "s0")])] + written(rest)), other]).size
+  })
+
+  expect counts == [2, 1, 1]
+}

@@ -29,7 +29,7 @@ fn fewest_of(row: [Steps], choices: [Int]) -> Steps {
 pub type Stragglers {
   net: read Network,
   sources: List<List<Int>>,
-  is_searched: [Bool],  // for each start, whether to look at the strands that part there
+  latest: [Int],        // for each start, the most hours after it that an unsubscribe is looked for
   forced: Graph,        // the moves that are left once a prospect has unsubscribed
   can_email: Set<Int>,  // the nodes from which a strand can email someone who has already left
 
@@ -41,12 +41,7 @@ pub type Stragglers {
 }
 
 // `overlap` is the longest that both sides of any start can go on.
-pub fn Stragglers.new(
-  net: Network,
-  pacing: Pacing,
-  overlap: Int,
-  is_searched: [Bool],
-) -> Stragglers {
+pub fn Stragglers.new(net: Network, pacing: Pacing, overlap: Int, latest: [Int]) -> Stragglers {
   sources = net.predecessors()
   emails = List.filled_by(net.nodes.size, at => at).filter(at => net.nodes[at].kind is :email)
   forced = net.nodes.map(node => net.next_once_unsubscribed(node))
@@ -60,7 +55,7 @@ pub fn Stragglers.new(
   var found = Stragglers {
     net,
     sources,
-    is_searched,
+    latest,
     forced: Graph.of_lists(forced),
     can_email,
     lingering,
@@ -121,7 +116,7 @@ fn Stragglers.steps_by(self, from: Int, at: Int, left: Int) -> Steps {
   if left_before >= @exposed.size or is_too_soon(@net, from, left_before) { return impossible }
 
   var steps = @exposed[left_before][from]
-  if @is_searched[from] and @net.nodes[from].kind is :start(sides) {
+  if left <= @latest[from] and @net.nodes[from].kind is :start(sides) {
     if sides.onward.has(at) {
       steps = min(steps, fewest_of(@lingering[left], sides.started))
     }
@@ -175,7 +170,7 @@ pub fn Stragglers.example(
 // If `from` is the start where the entry for `at` began, the side that lingers.
 fn Stragglers.lingering_side(self, from: Int, at: Int, left: Int) -> Side? {
   node = @net.nodes[from]
-  if not @is_searched[from] or node.kind is not :start(_) { return none }
+  if left > @latest[from] or node.kind is not :start(_) { return none }
   Side.all.first_where(side => {
     node.side(side.other()).has(at)
       and fewest_of(@lingering[left], node.side(side)) < @exposed[left][from]
