@@ -1,6 +1,6 @@
 // Draws a few small sequences, so that they often hand to each other and share offers.
 import random
-import ./build { arm, branch, email, handoff, pause }
+import ./build { arm, branch, email, handoff, pause, start }
 import ./routes { Sequence }
 import ./steps { Arm, Condition, Step }
 
@@ -38,6 +38,32 @@ pub fn random_sequence(edit rng: random.Rng, name: Text) -> Sequence {
   }
 
   Sequence { name, version: 1 + rng.below(9), steps: made + exits }
+}
+
+const strand_waits: List<Int> = [0, 12, 24, 24, 48, 84, 167, 168, 1_080, 2_160]
+
+// The same, with starts. They mostly lead to later names, so that many can go live together.
+pub fn random_starter(edit rng: random.Rng, name: Text) -> Sequence {
+  size = 1 + rng.below(6)
+  later = names.filter(other => other > name) + ["absent"]
+  var made = List<Step>()
+  for at in 0..size {
+    (id, is_last) = ("s{at}", at == size - 1)
+    anywhere: Text? = if rng.below(4) > 0 { none } else { "s{rng.below(size)}" }
+    next: Text? = if is_last { anywhere } else { "s{at + 1}" }
+    offer: Text? = if rng.below(3) > 0 { none } else { "offer {rng.below(3)}" }
+    target = if rng.below(8) == 0 { pick(edit rng, names) } else { pick(edit rng, later) }
+    made.push(match rng.below(if is_last { 14 } else { 12 }) {
+      0..=2 => email(id, next, offer)
+      3..=5 => pause(id, pick(edit rng, strand_waits), next)
+      6 | 7 => branch(id, [arm(:unsubscribed, anywhere), arm(:otherwise, next)])
+      8 => branch(id, [arm(:opened, anywhere), arm(random_condition(edit rng), next)])
+      9..=11 => start(id, target, next)
+      else => handoff(id, target)
+    })
+  }
+
+  Sequence { name, version: 1, steps: made }
 }
 
 fn random_condition(edit rng: random.Rng) -> Condition {

@@ -21,15 +21,15 @@ fn id_of(step: Step) -> Text {
   }
 }
 
-fn start_of(sequence: Sequence) -> Spot {
+pub fn start_of(sequence: Sequence) -> Spot {
   Spot { sequence: sequence.name, step: id_of(sequence.steps[0]) }
 }
 
-fn World.start(self, name: Str) -> Spot? {
+pub fn World.start(self, name: Str) -> Spot? {
   start_of(try @sequences.first_where(it => it.name == name))
 }
 
-fn World.step_at(self, spot: Spot) -> Step {
+pub fn World.step_at(self, spot: Spot) -> Step {
   found = @sequences.first_where(it => it.name == spot.sequence) else panic("no such sequence")
   found.steps.first_where(step => id_of(step) == spot.step) else panic("no such step")
 }
@@ -38,13 +38,13 @@ fn World.hours(self, spot: Spot) -> Int {
   if @step_at(spot) is :wait(wait) { wait.hours } else { 0 }
 }
 
-fn World.is_email(self, spot: Spot) -> Bool { @step_at(spot) is :email(_) }
+pub fn World.is_email(self, spot: Spot) -> Bool { @step_at(spot) is :email(_) }
 
 fn World.offer(self, spot: Spot) -> Text? {
   if @step_at(spot) is :email(it) { it.offer } else { none }
 }
 
-fn beside(spot: Spot, next: Str?) -> Spot? { Spot { sequence: spot.sequence, step: try next } }
+pub fn beside(spot: Spot, next: Str?) -> Spot? { Spot { sequence: spot.sequence, step: try next } }
 
 fn World.moves(self, spot: Spot) -> List<Move> {
   to: Spot? = match @step_at(spot) {
@@ -76,7 +76,7 @@ fn World.after(self, spot: Spot, may_wait: Bool = true) -> Set<Spot> {
   found
 }
 
-fn World.onward(self, spot: Spot) -> List<Spot> { [spot] + @after(spot).keys() }
+pub fn World.onward(self, spot: Spot) -> List<Spot> { [spot] + @after(spot).keys() }
 
 fn World.spots(self) -> List<Spot> {
   Set.of(@sequences.flat_map(it => @onward(start_of(it)))).keys()
@@ -100,6 +100,7 @@ pub fn World.leaks(self) -> List<Spot> {
 pub fn World.mails_after_unsubscribe(self) -> Bool { not @leaks().is_empty() }
 
 // Sends a prospect down every route from every step, and counts their inbox until the week is up.
+// That's one path at a time, so prospects.tests has the count for sequences with starts.
 pub fn World.most_in_a_week(self) -> Int {
   var most = 0, seen = Set<(Spot, Int, Int)>(), pending = @spots().map(spot => (spot, 0, 0))
   while pending.pop() is some((spot, hour, inbox)) {
@@ -134,6 +135,21 @@ fn World.pairs_at(self, spot: Spot) -> List<(Spot, Spot)> {
 
 fn World.pairs(self) -> List<(Spot, Spot)> { @spots().flat_map(spot => @pairs_at(spot)) }
 
+fn World.is_long(self, side: Spot) -> Bool {
+  var seen = Set<(Spot, Int)>(), pending: List<(Spot, Int)> = [(side, 0)]
+  while pending.pop() is some((spot, hours)) {
+    if not seen.add((spot, hours)) { continue }
+    if hours + @hours(spot) > 90 * 24 { return true }
+    for move in @moves(spot) { pending.push((move.to, hours + @hours(spot))) }
+  }
+
+  false
+}
+
+pub fn World.long_overlaps(self) -> List<Spot> {
+  @spots().filter(spot => @pairs_at(spot).any(((a, b)) => @is_long(a) and @is_long(b)))
+}
+
 // The other sequences that can lead to the draft, that it can lead to, or that can run beside it.
 pub fn World.connected(self) -> List<Sequence> {
   start = start_of(@sequences[0])
@@ -166,7 +182,30 @@ pub fn World.repeated_offers(self) -> Set<Text> {
     is_on_the_way = onward.has(first) or @after(first).has(start)
     is_repeated = @after(first).any(second => onward.has(second) and @offer(second) == offer)
     if is_on_the_way and is_repeated { offer } else { none }
-  }))
+  })).union(@offers_side_by_side())
+}
+
+fn World.offers_from(self, spot: Spot) -> Set<Text> {
+  Set.of(@onward(spot).filter_map(it => @offer(it)))
+}
+
+// Those that both sides of a start can reach, with at least one in the draft or after it.
+fn World.offers_side_by_side(self) -> Set<Text> {
+  start = start_of(@sequences[0])
+  var offers = Set<Text>()
+  for spot in @spots() {
+    for (a, b) in @pairs_at(spot) {
+      if @onward(start).has(spot) {
+        offers.add_all(@offers_from(a).intersection(@offers_from(b)))
+      }
+
+      if @onward(a).has(start) {
+        offers.add_all(@offers_from(start).intersection(@offers_from(b)))
+      }
+    }
+  }
+
+  offers
 }
 
 pub fn spots_shown(warning: Warning) -> List<Spot> {
@@ -188,19 +227,66 @@ fn World.follows(self, from: Place, to: Place) -> Bool {
     and (from.action == :branch) == (to.action == :arm)
 }
 
-// Takes a prospect along the warning's route, and expects all that it says to happen.
+fn spot_of(place: Place) -> Spot { Spot { sequence: place.sequence, step: place.step } }
+
+// A step of an example, with its hour from the beginning of the lead-in, and the step it came from.
+data Lived { place: Place, hour: Int, after: Int? }
+
+// Follows each strand unbroken through all of an example's steps, which have to be in order of
+// time.
+fn World.live_through(self, whole: [Place]) -> List<Lived> {
+  expect @start(whole[0].sequence)?.step == whole[0].step and whole[0].action != :arm
+
+  has_strands = whole.any(place => place.action == :start)
+  var lived = List<Lived>(), latest = Map<Int, Int>(), started = Map<Int, Int>()
+  for i, place in whole {
+    expect (place.strand is not none) == has_strands
+    strand = place.strand else 1
+    after = latest.get(strand) else started.get(strand)
+    var hour = 0
+    if after is some(previous) {
+      from = whole[previous]
+      expect @follows(from, place)
+      if @step_at(spot_of(from)) is :start(it) {
+        expect from.action == :start and from.to == it.sequence
+        side = if latest.has(strand) { beside(spot_of(from), it.next) } else { @start(it.sequence) }
+        expect side == spot_of(place)
+      }
+
+      hour = lived[previous].hour + @hours(spot_of(from))
+      expect hour >= lived[i - 1].hour
+    } else {
+      expect i == 0 and strand == 1
+    }
+
+    lived.push(Lived { place, hour, after })
+    latest[strand] = i
+    if place.starts is some(number) {
+      expect place.action == :start and number == started.size + 2
+      started[number] = i
+    }
+  }
+
+  expect latest.size == started.size + 1
+  lived
+}
+
+// Takes a prospect through the warning's example, and expects all that it says to happen.
 pub fn World.replay(self, warning: Warning, cap: Int) {
-  var route = List<Place>(), hour = 0, emails = 0
+  route = warning.days.flat_map(day => day.steps.map(visit => visit.place.value))
+  lived = @live_through(warning.lead_in + route)
+  began = lived[warning.lead_in.size].hour
+
+  var at = warning.lead_in.size, hour = 0, emails = 0
   for day in warning.days {
     emails_before = emails
     for visit in day.steps {
-      place = visit.place.value
-      spot = Spot { sequence: place.sequence, step: place.step }
-      expect 0 <= visit.hour < 24 and (day.day - 1) * 24 + visit.hour == hour
+      (place, spot) = (lived[at].place, spot_of(lived[at].place))
+      expect 0 <= visit.hour < 24 and (day.day - 1) * 24 + visit.hour == lived[at].hour - began
       expect (place.action == :email) == @is_email(spot) and place.offer == @offer(spot)
       if @is_email(spot) { emails += 1 }
-      hour += @hours(spot)
-      route.push(place)
+      hour = max(hour, lived[at].hour - began + @hours(spot))
+      at += 1
     }
 
     expect day.emails == emails - emails_before
@@ -208,20 +294,47 @@ pub fn World.replay(self, warning: Warning, cap: Int) {
 
   expect warning.emails == emails and warning.hours == hour
 
-  whole = warning.lead_in + route
-  expect @start(whole[0].sequence)?.step == whole[0].step and whole[0].action != :arm
-  for i in 1..whole.size { expect @follows(whole[i - 1], whole[i]) }
+  // The steps that no other comes from. Each has to be one that the problem needs.
+  passed = Set.of(lived.filter_map(it => it.after))
+  ends = List.filled_by(lived.size, i => i).filter(i => not passed.has(i))
+  expect ends.all(i => i >= warning.lead_in.size)
 
   (first, last) = (route[0], route[route.size - 1])
   match warning.problem {
-    :over_cap => expect emails > cap and hour < 7 * 24
-    :loop_without_wait => expect @follows(last, first) and hour == 0
-    :endless_loop => expect @follows(last, first) and hour > 0
-    :long_overlap => panic("one path has no overlap")
-    :email_after_unsubscribe => expect first.when == :unsubscribed and last.action == :email
+    :over_cap => {
+      expect emails > cap and hour < 7 * 24
+      expect ends.all(i => lived[i].place.action == :email)
+    }
+    :loop_without_wait => expect @follows(last, first) and hour == 0 and ends.size == 1
+    :endless_loop => expect @follows(last, first) and hour > 0 and ends.size == 1
+    :long_overlap => {
+      expect ends.size == 2 and lived.count(it => it.after == warning.lead_in.size) == 2
+      for i in ends {
+        waited = lived[i].hour - began
+        expect waited <= 90 * 24 < waited + @hours(spot_of(lived[i].place))
+      }
+    }
+    :email_after_unsubscribe => {
+      expect first.when == :unsubscribed and last.action == :email and emails == 1
+      if ends.size > 1 {
+        expect ends == [warning.lead_in.size, lived.size - 1] and hour > 0
+        for it in lived { expect @heeds_unsubscribe(it, began) }
+      }
+    }
     :repeated_offer => {
       expect first.offer is not none and last.offer == first.offer
       expect route.count(place => place.offer == first.offer) == 2
+      expect ends.all(i => lived[i].place.offer == first.offer)
     }
   }
+}
+
+fn World.heeds_unsubscribe(self, lived: Lived, hour: Int) -> Bool {
+  is_leaving = lived.place.when == :unsubscribed
+  if lived.hour < hour { return not is_leaving }
+  :branch(branch) = @step_at(spot_of(lived.place)) else return true
+  lived.hour == hour
+    or lived.place.action == :branch
+    or is_leaving
+    or branch.arms.all(arm => arm.when != :unsubscribed)
 }

@@ -1,7 +1,8 @@
 import random
 import ./build { arm, branch, burst, email, handoff, hub, newsletter, sequence }
-import ./draw { names, pick, random_sequence }
+import ./draw { names, pick, random_sequence, random_starter }
 import ./model { Spot, World, spots_shown }
+import ./prospects
 import ./safety
 import ./warnings { Problem }
 
@@ -88,20 +89,16 @@ fn launch_at_random(seed: u64) -> Set<Problem> {
   seen
 }
 
-fn expect_as_in_model(report: Report, world: World, cap: Int) {
+// What one path at a time can show, which is the same with or without starts.
+fn expect_paths_as_in_model(report: Report, world: World, cap: Int) {
   for warning in report.warnings { world.replay(warning, cap) }
 
-  problems = Set.of(report.warnings.map(warning => warning.problem))
-  expect report.can_launch == world.is_safe(cap)
-  expect problems.has(:loop_without_wait) == world.has_loop_without_wait()
-  expect problems.has(:email_after_unsubscribe) == world.mails_after_unsubscribe()
+  expect report.warnings.any(it => it.problem == :loop_without_wait)
+    == world.has_loop_without_wait()
 
   repeats = report.warnings.filter(warning => warning.problem == :repeated_offer)
   offers = repeats.filter_map(warning => warning.days[0].steps[0].place.value.offer)
   expect offers.sorted() == world.repeated_offers().keys().sorted()
-
-  leaks = routes_of(report, [:email_after_unsubscribe]).map(route => route[0])
-  expect in_order(leaks) == in_order(world.leaks())
 
   expect_laps(routes_of(report, [:loop_without_wait]), world, may_wait: false)
   expect_laps(routes_of(report, [:loop_without_wait, :endless_loop]), world, may_wait: true)
@@ -110,7 +107,14 @@ fn expect_as_in_model(report: Report, world: World, cap: Int) {
   expect report.connected
     == world.connected().map(other => Connected { name: other.name, version: other.version })
   expect report.dormant_handoffs.sorted() == world.missing_targets(covered).keys().sorted()
+}
 
+fn expect_as_in_model(report: Report, world: World, cap: Int) {
+  expect_paths_as_in_model(report, world, cap)
+  expect report.can_launch == world.is_safe(cap)
+  expect first_steps(report, :email_after_unsubscribe) == in_order(world.leaks())
+
+  covered = [world.sequences[0]] + world.connected()
   floods = report.warnings.filter(warning => warning.problem == :over_cap)
   if world.has_loop_without_wait() {
     expect report.most_in_a_week is none and floods.is_empty()
@@ -124,6 +128,10 @@ fn expect_as_in_model(report: Report, world: World, cap: Int) {
 
 fn routes_of(report: Report, problems: [Problem]) -> List<List<Spot>> {
   report.warnings.filter(warning => problems.has(warning.problem)).map(spots_shown)
+}
+
+fn first_steps(report: Report, problem: Problem) -> List<Text> {
+  in_order(routes_of(report, [problem]).map(route => route[0]))
 }
 
 fn in_order(spots: [Spot]) -> List<Text> { spots.map(it => "{it.sequence}.{it.step}").sorted() }
@@ -147,3 +155,85 @@ test "reviews agree with the model, and every problem of one path comes up" {
 }
 
 test "reviews agree with the model for any seed" (seed: u64) { _ = launch_at_random(seed) }
+
+// ## With starts, against a prospect's every life
+
+// Tries a run of launches, and counts the kinds of answer that came up.
+fn launch_starters_at_random(seed: u64, edit seen: Map<Text, Int>) {
+  var rng = random.new(seed), live = List<Sequence>()
+  cap = 2 + rng.below(6)
+  for _ in 0..12 {
+    name = pick(edit rng, names)
+    proposed = [random_starter(edit rng, name)] + live.filter(other => other.name != name)
+    cleared = safety.clear(proposed, cap)
+    (_, report) = read_all(proposed, cap, rng.below(100)) catch audit.TooTangled(_) {
+      expect cleared is none
+      most = prospects.most_in_a_week(World { sequences: proposed })
+      expect most is not some(emails) or emails > cap
+      continue
+    }
+
+    expect (cleared is not none) == report.can_launch
+    expect report.can_launch == report.warnings.all(warning => not warning.blocks_launch)
+    seen.increment(expect_strands_as_in_model(report, World { sequences: proposed }, cap))
+    for warning in report.warnings.filter(is_side_by_side) { seen.increment(warning.problem.name) }
+    if report.can_launch { live = proposed }
+
+    // Stopping a sequence is never checked, so it mustn't be able to do harm.
+    if rng.below(8) == 0 {
+      live.retain(other => other.name != name)
+      expect safety.clear(live, cap) is not none
+    }
+  }
+}
+
+// Whether a strand goes on after it has started another that's shown.
+fn is_side_by_side(warning: Warning) -> Bool {
+  places = warning.lead_in + warning.days.flat_map(day => day.steps.map(visit => visit.place.value))
+  List.filled_by(places.size, i => i).any(i => {
+    places[i].starts is not none and places[i + 1..].any(later => later.strand == places[i].strand)
+  })
+}
+
+// Returns how far the model got.
+fn expect_strands_as_in_model(report: Report, world: World, cap: Int) -> Str {
+  from constants
+
+  expect_paths_as_in_model(report, world, cap)
+  expect first_steps(report, :long_overlap) == in_order(world.long_overlaps())
+
+  leaks = first_steps(report, :email_after_unsubscribe)
+  floods = report.warnings.filter(warning => warning.problem == :over_cap)
+  if world.has_loop_without_wait() or not world.long_overlaps().is_empty() {
+    expect report.most_in_a_week is none and floods.is_empty() and leaks == in_order(world.leaks())
+    return "uncounted"
+  }
+
+  between = prospects.leaks_between_strands(world) else return "gave up"
+  expect leaks == in_order(world.leaks() + between)
+
+  most = prospects.most_in_a_week(world) else return "gave up"
+  expect floods.map(warning => warning.emails) == if most > cap { [most] } else { List<Int>() }
+
+  covered = World { sequences: [world.sequences[0]] + world.connected() }
+  expect report.most_in_a_week == (prospects.most_in_a_week(covered) else return "gave up")
+  "counted"
+}
+
+test "reviews with starts agree with the model, and every problem between strands comes up" {
+  set_time_limit(5m)
+  var seen = Map<Text, Int>()
+  for seed in 0..200 { launch_starters_at_random(u64(seed), edit seen) }
+
+  for kind in ["over_cap", "long_overlap", "email_after_unsubscribe", "repeated_offer"] {
+    expect (seen.get(kind) else 0) >= 20
+  }
+
+  expect (seen.get("gave up") else 0) * 50 < (seen.get("counted") else 0)
+}
+
+test "reviews with starts agree with the model for any seed" (seed: u64) {
+  set_time_limit(5m)
+  var seen = Map<Text, Int>()
+  launch_starters_at_random(seed, edit seen)
+}

@@ -117,16 +117,21 @@ pub fn Story.strands(self, net: Network) -> List<Strand> {
   var strands = List.filled(@events.size, Strand {})
   if not @passes_start(net) { return strands }
 
+  starts_shown = Set.of(@events.filter(it => it.side == :started).filter_map(it => it.after))
   var count = 1
-  strands[0].number = count
   for i, event in @events {
-    previous = event.after else continue
-    if event.side == :started {
+    strands[i].number = match event.after {
+      none => 1
+      some(previous) => if event.side == :started {
+        strands[previous].starts
+      } else {
+        strands[previous].number
+      }
+    }
+
+    if starts_shown.has(i) {
       count += 1
-      strands[previous].starts = count
-      strands[i].number = count
-    } else {
-      strands[i].number = strands[previous].number
+      strands[i].starts = count
     }
   }
 
