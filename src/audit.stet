@@ -1,7 +1,7 @@
 // Looks for the problems on the routes through the first sequence, and finds an example of each.
 import graph { Graph }
 import ./journeys { Journeys }
-import ./lead_ins { LeadIns, Subscribed }
+import ./lead_ins { LeadIns }
 import ./loops { Laps }
 import ./mirror
 import ./offers
@@ -18,7 +18,7 @@ import ./week
 
 // `most_in_a_week` is none if a loop has no wait or an overlap is long, since a week may then have
 // no limit. `next` is where the next page of warnings begins, if there is one.
-pub data Audit { most_in_a_week: Int?, warnings: List<Warning>, next: Int? }
+pub data Audit { can_launch: Bool, most_in_a_week: Int?, warnings: List<Warning>, next: Int? }
 
 // A route can pass every step 168 times in a week, and each offer can have a route through every
 // step, so this keeps a reply to a size that can be sent.
@@ -69,7 +69,7 @@ pub fn run(joined: Journeys, cap: Int, page: Page = Page {}) -> Audit {
   var search = Search.new(joined, cap, page)
   most_in_a_week = search.count_week()
   search.report_unsubscribe_leaks()
-  search.report_stragglers()
+  has_stragglers = search.report_stragglers()
   search.report_endless_loops()
   search.report_repeated_offers()
   prove every warning in search.found {
@@ -78,22 +78,26 @@ pub fn run(joined: Journeys, cap: Int, page: Page = Page {}) -> Audit {
     warnings.blocks_for_a_reason(warning, joined.sequences, cap)
   }
 
-  Audit { most_in_a_week, warnings: search.found, next: search.next }
+  can_launch = most_in_a_week is some(most)
+    and most <= cap
+    and not has_stragglers
+    and unsubscribes.leaks(joined.network).is_empty()
+  Audit { can_launch, most_in_a_week, warnings: search.found, next: search.next }
 }
 
 // For a new cap, which can't cause any other kind of problem.
-pub fn run_week_only(joined: Journeys, cap: Int) -> Audit {
+pub fn run_week_only(joined: Journeys, cap: Int) -> List<Warning> {
   claim if succeeds {
-    every warning in result.warnings { warning.is_true_of(joined.sequences, cap) }
+    every warning in result { warning.is_true_of(joined.sequences, cap) }
   }
 
   claim if succeeds {
-    counts_week(result.most_in_a_week, result.warnings, joined.sequences, cap, true)
+    any most: Int? { counts_week(most, result, joined.sequences, cap, true) }
   }
 
   var search = Search.new(joined, cap, Page {})
-  most_in_a_week = search.count_week()
-  Audit { most_in_a_week, warnings: search.found, next: search.next }
+  _ = search.count_week()
+  search.found
 }
 
 type Search {
@@ -283,21 +287,21 @@ fn Search.report_unsubscribe_leaks(edit self) {
   }
 }
 
-// Reports the arms that only leak to another strand.
-fn Search.report_stragglers(edit self) {
+// Reports the arms that only leak to another strand, and returns whether any arm leaks to one.
+fn Search.report_stragglers(edit self) -> Bool {
   (net, overlap) = (@joined.network, @overlaps.max() else 0)
-  if not net.has_starts() or overlap > overlaps.max_hours { return }
-  paced = pacing.find(net) else return
+  if not net.has_starts() or overlap > overlaps.max_hours { return false }
+  paced = pacing.find(net) else return false
 
-  subscribed = Subscribed.new(@joined)
-  latest = subscribed.latest(overlap)
-  stragglers = Stragglers.new(net, paced, overlap, latest)
-  reported = Set.of(unsubscribes.leaks(net))
-  for arm in stragglers.leaks() {
-    if reported.has(arm) or not @next_suspect() { continue }
-    example = stragglers.example(arm, max_steps_shown, start => subscribed.lead_in_to(start))
-    @report_example(:email_after_unsubscribe, example)
+  stragglers = Stragglers.new(@joined, paced, overlap)
+  (leaks, reported) = (stragglers.leaks(), Set.of(unsubscribes.leaks(net)))
+  for arm in leaks {
+    if not reported.has(arm) and @next_suspect() {
+      @report_example(:email_after_unsubscribe, stragglers.example(arm, max_steps_shown))
+    }
   }
+
+  not leaks.is_empty()
 }
 
 // A loop counts even if it has a way out, since a prospect may never take it.

@@ -48,7 +48,7 @@ fn set_cap(reviewer: Reviewer, edit tx: Tx, new: NewPolicy) -> http.Response {
   refusal = Refusal {
     error: "A live route is over that cap. Change or stop its sequences first.",
     code: "refused",
-    warnings: found.warnings,
+    warnings: found,
   }
 
   http.json(409, json.encode(refusal))

@@ -7,7 +7,6 @@ import ./audit { Page }
 import ./connections
 import ./journeys
 import ./routes { Sequence }
-import ./safety
 import ./steps { Steps }
 import ./warnings { Warning }
 
@@ -86,7 +85,7 @@ pub fn of(
   report = Report {
     name: draft.name,
     version: draft.version,
-    can_launch: safety.allows(joined, cap),
+    can_launch: found.can_launch,
     cap,
     most_in_a_week: found.most_in_a_week,
     connected: connected[1..].map(other => Connected { name: other.name, version: other.version }),

@@ -26,7 +26,7 @@ pub fn clear(take sequences: List<Sequence>, cap: Int) -> Cleared? {
   if allows(journeys.join(sequences), cap) { Cleared { sequences, cap } } else { none }
 }
 
-pub fn allows(joined: Journeys, cap: Int) -> Bool {
+fn allows(joined: Journeys, cap: Int) -> Bool {
   claim result == routes.are_safe(joined.sequences, cap)
 
   proof network_decides(joined, cap)
@@ -42,7 +42,7 @@ fn allows_strands(joined: Journeys, paced: Pacing, cap: Int) -> Bool {
   overlap = overlaps.lengths(net).max() else 0
   overlap <= overlaps.max_hours
     and pileups.busiest(net, paced, overlap, cap) is not none
-    and Stragglers.new(net, paced, overlap, List.filled(net.nodes.size, overlap)).leaks().is_empty()
+    and Stragglers.new(joined, paced, overlap).leaks().is_empty()
 }
 
 // The network breaks a rule just when the written sequences do.

@@ -5,6 +5,8 @@
 // branches come after it. So the tables have a row for each number of hours `left` until it
 // happens.
 import graph { Graph }
+import ./journeys { Journeys }
+import ./lead_ins { Subscribed }
 import ./network { Network, Side }
 import ./pacing { Pacing }
 import ./stories { Example, Fork }
@@ -29,7 +31,8 @@ fn fewest_of(row: [Steps], choices: [Int]) -> Steps {
 pub type Stragglers {
   net: read Network,
   sources: List<List<Int>>,
-  latest: [Int],        // for each start, the most hours after it that an unsubscribe is looked for
+  subscribed: Subscribed,
+  latest: List<Int>,    // for each start, the most hours after it that a first unsubscribe can come
   forced: Graph,        // the moves that are left once a prospect has unsubscribed
   can_email: Set<Int>,  // the nodes from which a strand can email someone who has already left
 
@@ -41,7 +44,8 @@ pub type Stragglers {
 }
 
 // `overlap` is the longest that both sides of any start can go on.
-pub fn Stragglers.new(net: Network, pacing: Pacing, overlap: Int, latest: [Int]) -> Stragglers {
+pub fn Stragglers.new(joined: Journeys, pacing: Pacing, overlap: Int) -> Stragglers {
+  (net, subscribed) = (joined.network, Subscribed.new(joined))
   sources = net.predecessors()
   emails = List.filled_by(net.nodes.size, at => at).filter(at => net.nodes[at].kind is :email)
   forced = net.nodes.map(node => net.next_once_unsubscribed(node))
@@ -55,7 +59,8 @@ pub fn Stragglers.new(net: Network, pacing: Pacing, overlap: Int, latest: [Int])
   var found = Stragglers {
     net,
     sources,
-    latest,
+    latest: subscribed.latest(overlap),
+    subscribed,
     forced: Graph.of_lists(forced),
     can_email,
     lingering,
@@ -133,12 +138,7 @@ fn Stragglers.steps_by(self, from: Int, at: Int, left: Int) -> Steps {
 
 // It goes from the arm to the other strand's next email, and is none if it takes over `max_steps`
 // to get to the arm.
-pub fn Stragglers.example(
-  self,
-  arm: Int,
-  max_steps: Int,
-  lead_in_to: fn(Int) -> List<Int>,
-) -> Example? {
+pub fn Stragglers.example(self, arm: Int, max_steps: Int) -> Example? {
   if @exposed[0][arm] > max_steps { return none }
 
   var way_back: List<Int> = [arm], left = 0
@@ -155,7 +155,7 @@ pub fn Stragglers.example(
         other_route: way_back.reversed(),
       }
 
-      lead_in = lead_in_to(from)
+      lead_in = @subscribed.lead_in_to(from)
       story = fork.story(@net, lead_in)
 
       // The arm is the last event of its hour, so what's sent in that hour is in the lead-in.

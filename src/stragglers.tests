@@ -8,8 +8,7 @@ fn leaks_in(sequences: [Sequence]) -> Text {
   joined = journeys.join(sequences)
   net = joined.network
   paced = pacing.find(net) else panic("these loops all wait")
-  everywhere = List.filled(net.nodes.size, overlaps.max_hours)
-  Stragglers.new(net, paced, overlaps.lengths(net).max() else 0, everywhere)
+  Stragglers.new(joined, paced, overlaps.lengths(net).max() else 0)
     .leaks()
     .map(at => "{joined.spots[at].sequence.name}.{joined.spots[at].step.id()}")
     .join(" ")
