@@ -10,6 +10,7 @@ import urllib.request
 TOKEN = "the-admin-token-of-this-script"
 PORTS = [int(os.environ["PORT"]), int(os.environ["PORT"]) + 1]
 SEQUENCES, STEPS = 40, 500
+LAST = SEQUENCES - 1
 
 
 def call(method, path, body=None, port=PORTS[0], token=TOKEN):
@@ -66,9 +67,19 @@ def save(name, steps):
     """Numbers the steps, and leads each to the next unless it says otherwise."""
     for at, step in enumerate(steps):
         step["id"] = f"s{at}"
-        if step["type"] != "handoff" and at + 1 < len(steps):
+        if step["type"] not in ("handoff", "branch") and at + 1 < len(steps):
             step.setdefault("next", f"s{at + 1}")
     ok("PUT", f"/sequences/{name}", {"steps": steps})
+
+
+def save_fork(name, steps):
+    """Begins with a branch that has an arm for each step. A wait leads back to itself."""
+    for at, step in enumerate(steps):
+        step["id"] = f"s{at}"
+        if step["type"] == "wait":
+            step["next"] = step["id"]
+    arms = [{"when": "matches", "next": step["id"]} for step in steps]
+    ok("PUT", f"/sequences/{name}", {"steps": [{"type": "branch", "id": "fork", "arms": arms}, *steps]})
 
 
 def review(name):
@@ -79,6 +90,14 @@ def launch(name):
     ok("POST", f"/sequences/{name}/launch", {"stamp": review(name)["stamp"]})
 
 
+def remove_all():
+    while sequences := ok("GET", "/sequences?limit=100")["items"]:
+        for sequence in sequences:
+            if "live_version" in sequence:
+                ok("DELETE", f"/sequences/{sequence['name']}/launch")
+            ok("DELETE", f"/sequences/{sequence['name']}")
+
+
 def email(subject="Hello", offer=None):
     return {"type": "email", "subject": subject, "offer": offer}
 
@@ -87,8 +106,31 @@ def handoff(name):
     return {"type": "handoff", "sequence": name}
 
 
+def start_of(name):
+    return {"type": "start", "sequence": name}
+
+
+def wait(hours):
+    return {"type": "wait", "hours": hours}
+
+
 def timed(what, action):
     began = time.monotonic()
     result = action()
     print(f"{what}: {time.monotonic() - began:.2f} s")
     return result
+
+
+def fill_quota(steps_of, then):
+    """Launches a chain from `part0` that leaves room for one more sequence, and ends with `then`."""
+    for n in range(LAST):
+        save(f"part{n}", steps_of(n) + [handoff(f"part{n + 1}") if n + 1 < LAST else then])
+        launch(f"part{n}")
+
+
+def prompt_review(what, name):
+    """Returns the review, or a refusal's status and code. Either has to come within 10 seconds."""
+    began = time.monotonic()
+    status, reply = timed(what, lambda: call("GET", f"/sequences/{name}/review"))
+    assert time.monotonic() - began < 10, what
+    return reply if status == 200 else (status, reply["code"])

@@ -2,24 +2,8 @@
 """Runs the built server at its quotas, and races two copies of it on one database."""
 from concurrent.futures import ThreadPoolExecutor
 
-from harness import PORTS, SEQUENCES, STEPS, call, email, handoff, launch, ok, review, save, serving, timed
-
-
-def save_fork(name, steps):
-    """Begins with a branch that has an arm for each step. A wait leads back to itself."""
-    for at, step in enumerate(steps):
-        step["id"] = f"s{at}"
-        if step["type"] == "wait":
-            step["next"] = step["id"]
-    arms = [{"when": "matches", "next": step["id"]} for step in steps]
-    ok("PUT", f"/sequences/{name}", {"steps": [{"type": "branch", "id": "fork", "arms": arms}, *steps]})
-
-
-def remove_all():
-    for sequence in ok("GET", "/sequences?limit=100")["items"]:
-        if "live_version" in sequence:
-            ok("DELETE", f"/sequences/{sequence['name']}/launch")
-        ok("DELETE", f"/sequences/{sequence['name']}")
+from harness import PORTS, SEQUENCES, STEPS, call, email, handoff, launch, ok
+from harness import remove_all, review, save, save_fork, serving, timed
 
 
 def race():
