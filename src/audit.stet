@@ -5,7 +5,7 @@ import ./lead_ins { LeadIns }
 import ./loops { Laps }
 import ./mirror
 import ./offers
-import ./overlaps { LongWays }
+import ./overlaps { LongWays, Overlaps }
 import ./pacing { Pacing }
 import ./pileups
 import ./routes { Sequence }
@@ -107,13 +107,14 @@ type Search {
   links: Graph,
   is_after: List<Bool>,  // whether the first sequence can lead to each node, or has it
   lead_ins: LeadIns,
-  overlaps: List<Int>,  // for each start, how long both of its sides can go on
+  overlaps: Overlaps,
   found: List<Warning> = [],
   steps_shown: Int = 0,
   suspects: Int = 0,  // how many places that may have a problem it has come to
   next: Int? = none,
 }
   claim every warning in @found { warning.is_true_of(@joined.sequences, @cap) }
+  claim @overlaps.are_true_of(@joined)
   claim @suspects >= 0 and (@next is none or not @found.is_empty())
   claim every method {
     identical(@joined, old @joined)
@@ -132,7 +133,7 @@ fn Search.new(joined: Journeys, cap: Int, page: Page) -> Search {
     lead_ins: LeadIns.new(joined, links),
     links,
     is_after,
-    overlaps: overlaps.lengths(joined.network),
+    overlaps: overlaps.find(joined),
   }
 }
 
@@ -225,14 +226,17 @@ fn Search.count_week(edit self) -> Int? {
 }
 
 fn Search.count_strands(edit self, paced: Pacing) -> Int? {
-  (net, overlap) = (@joined.network, @overlaps.max() else 0)
+  proved require paced.fits(@joined.network)
+
+  (net, overlap) = (@joined.network, @overlaps.longest)
   if overlap > overlaps.max_hours {
     @report_long_overlaps()
     return none
   }
 
   // A week with more emails than this is both over the cap and too long to show.
-  pileup = pileups.busiest(net, paced, overlap, max(@cap, max_steps_shown)) else fail TooTangled {}
+  pileup = pileups.busiest(@joined, paced, overlap, max(@cap, max_steps_shown))
+    else fail TooTangled {}
   if pileup.emails > @cap and @next_suspect() {
     @report_example(:over_cap, pileup.example(net, @lead_ins.to(pileup.first), max_steps_shown))
   }
@@ -257,12 +261,10 @@ fn Search.report_loops_without_wait(edit self) {
 }
 
 fn Search.report_long_overlaps(edit self) {
-  net = @joined.network
-  starts = List.filled_by(net.nodes.size, at => at).filter(at => @overlaps[at] > overlaps.max_hours)
-  if starts.is_empty() { return }
+  if @overlaps.long_starts.is_empty() { return }
 
-  ways = LongWays.new(net, max_steps_shown)
-  for start in starts {
+  ways = LongWays.new(@joined.network, max_steps_shown)
+  for start in copy @overlaps.long_starts {
     if @next_suspect() {
       @report_example(:long_overlap, ways.example(@lead_ins.to(start), start))
     }
@@ -289,7 +291,7 @@ fn Search.report_unsubscribe_leaks(edit self) {
 
 // Reports the arms that only leak to another strand, and returns whether any arm leaks to one.
 fn Search.report_stragglers(edit self) -> Bool {
-  (net, overlap) = (@joined.network, @overlaps.max() else 0)
+  (net, overlap) = (@joined.network, @overlaps.longest)
   if not net.has_starts() or overlap > overlaps.max_hours { return false }
   paced = pacing.find(net) else return false
 

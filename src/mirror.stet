@@ -1,6 +1,7 @@
 // The searches work on a numbered network, and the rules are about written steps. These lemmas
-// carry a route from either to the other.
+// carry a route or a life from either to the other.
 import ./journeys { Journeys }
+import ./lives { Life }
 import ./pacing
 import ./routes { Spot }
 import ./week { Busiest }
@@ -78,5 +79,74 @@ pub proof fn pacing_agrees(joined: Journeys) {
   } by {
     moves_agree(joined, lap, spots_at(joined, lap))
     counts_agree(joined, lap, spots_at(joined, lap))
+  }
+}
+
+// ## Lives
+
+pub spec fn is_life_from(joined: Journeys, at: Int, life: Life) -> Bool {
+  joined.network.has(at)
+    and life is :at(spot, _, _)
+    and spot == joined.spots[at]
+    and life.is_in(joined.sequences)
+}
+
+// Whether a side that leads to any of these nodes could go on with this life.
+pub spec fn is_life_among(joined: Journeys, choices: [Int], life: Life) -> Bool {
+  life is :over or any at in choices { is_life_from(joined, at, life) }
+}
+
+pub spec fn node_of(joined: Journeys, life: Life) -> Int {
+  claim if life is not :over and life.is_in(joined.sequences) { is_life_from(joined, result, life) }
+
+  if life is :at(spot, _, _) { joined.spots.find(spot) else 0 } else { 0 }
+}
+
+// A life goes on from its node's sides.
+pub proof fn sides_of(joined: Journeys, at: Int, onward: Life, started: Life) {
+  require joined.network.has(at), Life.at(joined.spots[at], onward, started).is_in(joined.sequences)
+
+  spec node = joined.network.nodes[at]
+  claim onward is :over
+    or (is_life_from(joined, node_of(joined, onward), onward)
+      and node.side(:onward).has(node_of(joined, onward))
+      and node.next.has(node_of(joined, onward)))
+  claim started is :over
+    or (is_life_from(joined, node_of(joined, started), started)
+      and node.side(:started).has(node_of(joined, started))
+      and node.next.has(node_of(joined, started))
+      and node.kind is :start(_))
+  claim joined.spots[at].hours() == node.hours()
+  claim joined.spots[at].is_email() == (node.kind is :email)
+  claim joined.spots[at].is_unsubscribe() == (node.kind is :unsubscribe)
+}
+
+// Any lives from a node's two sides make one from the node.
+pub proof fn sides_join(joined: Journeys, at: Int, onward: Life, started: Life) {
+  require joined.network.has(at)
+  require is_life_among(joined, joined.network.nodes[at].side(:onward), onward)
+  require is_life_among(joined, joined.network.nodes[at].side(:started), started)
+  claim is_life_from(joined, at, :at(joined.spots[at], onward, started))
+
+  spec node = joined.network.nodes[at]
+  claim joined.spots[at].hours() == node.hours()
+  claim joined.spots[at].is_email() == (node.kind is :email)
+  claim joined.spots[at].is_unsubscribe() == (node.kind is :unsubscribe)
+}
+
+// A life from `to`, with the move from `from` before it.
+pub spec fn led_from(joined: Journeys, from: Int, to: Int, life: Life) -> Life {
+  claim if joined.network.has(from)
+      and joined.network.nodes[from].next.has(to)
+      and is_life_from(joined, to, life) {
+    is_life_from(joined, from, result)
+  }
+
+  if not joined.network.has(from) { return :over }
+  spot = joined.spots[from]
+  if joined.network.nodes[from].side(:onward).has(to) {
+    :at(spot, life, :over)
+  } else {
+    :at(spot, :over, life)
   }
 }

@@ -87,6 +87,22 @@ pub fn Network.can_follow(self, route: [Int]) -> Bool {
   true
 }
 
+// The largest of these nodes' values, or 0.
+pub fn most_of(values: [Int], choices: [Int]) -> Int {
+  claim is_most_of(values, choices, result)
+
+  var most = 0
+  for at in choices { most = max(most, values[at]) }
+
+  most
+}
+
+pub spec fn is_most_of(values: [Int], choices: [Int], most: Int) -> Bool {
+  most >= 0
+    and (every at in choices { 0 <= at < values.size and values[at] <= most })
+    and (most == 0 or any at in choices { values[at] == most })
+}
+
 // ## Terms for claims
 // A route is the nodes that a prospect passes, in order. It may begin and end anywhere, so any
 // stretch of a route is a route too.

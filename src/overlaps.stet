@@ -1,41 +1,98 @@
 // Finds out how long both sides of a start can go on together.
-import ./network { Network, Side }
+import ./journeys { Journeys }
+import ./lives { Life }
+import ./mirror
+import ./network { Network, Side, most_of }
 import ./stories { Example, Fork }
+
+part proofs/overlaps
 
 // A side is long if some route from it waits for more than this, which is 90 days.
 pub const max_hours = 2_160
 
-// For each start, how long its shorter side can go on, counted to an hour past the limit. It's 0
-// for any other node.
-pub fn lengths(net: Network) -> List<Int> {
-  if not net.has_starts() { return List.filled(net.nodes.size, 0) }
+// `longest` is the longest that both sides of any start can go on, counted to an hour past the
+// limit.
+pub data Overlaps { longest: Int, long_starts: List<Int> }
 
-  longest = longest_waits(net)
-  net.nodes.map(node => {
-    min(longest_of(node.side(:onward), longest), longest_of(node.side(:started), longest))
-  })
+pub spec fn Overlaps.are_true_of(self, joined: Journeys) -> Bool {
+  @longest >= 0
+    and @long_starts.is_empty() == (@longest <= max_hours)
+    and @long_starts.is_empty() == lives.overlaps_end_within(joined.sequences, 90 * 24)
+    and if @long_starts.is_empty() { lives.overlaps_end_within(joined.sequences, @longest) }
 }
 
-fn longest_of(side: [Int], longest: [Int]) -> Int {
-  var hours = 0
-  for at in side { hours = max(hours, longest[at]) }
+pub fn find(joined: Journeys) -> Overlaps {
+  claim result.are_true_of(joined)
 
-  hours
+  nodes = joined.network.nodes
+  waits = if joined.network.has_starts() { longest_waits(joined) } else { [] }
+  var longest = 0, long_starts = List<Int>()
+  for at, node in nodes {
+    invariant longest >= 0 and long_starts.is_empty() == (longest <= max_hours)
+    invariant if longest > max_hours { not lives.overlaps_end_within(joined.sequences, max_hours) }
+    invariant every done in 0..at {
+      every life: Life {
+        if mirror.is_life_from(joined, done, life) { min(life.overlap(), max_hours + 1) <= longest }
+      }
+    }
+
+    if node.kind is not :start(_) {
+      proof has_no_overlap(joined, at)
+      continue
+    }
+
+    (onward, started) = (most_of(waits, node.side(:onward)), most_of(waits, node.side(:started)))
+    proof length_is_exact(joined, waits, at, onward, started)
+    longest = max(longest, min(onward, started))
+    if min(onward, started) > max_hours { long_starts.push(at) }
+  }
+
+  prove every life: Life {
+    if life is not :over and life.is_in(joined.sequences) {
+      min(life.overlap(), max_hours + 1) <= longest
+    }
+  } by {
+    prove mirror.is_life_from(joined, mirror.node_of(joined, life), life)
+  }
+
+  Overlaps { longest, long_starts }
 }
 
 // For each node, the most hours that a route from it waits, counted to an hour past the limit. So
 // an entry can only rise that many times, even on a loop.
-fn longest_waits(net: Network) -> List<Int> {
+fn longest_waits(joined: Journeys) -> List<Int> {
+  claim are_longest(joined, result)
+
+  net = joined.network
   sources = net.predecessors()
   var longest = net.nodes.map(node => min(Int(node.hours()), max_hours + 1))
+  prove every at, hours in longest { can_wait(joined, at, hours) } by {
+    waits_alone(joined, at, hours)
+  }
+
   var pending = List.filled_by(net.nodes.size, at => at)
   var is_pending = List.filled(net.nodes.size, true)
   while pending.pop() is some(at) {
+    invariant are_real(joined, longest) and is_pending.size == net.nodes.size
+    invariant every to in 0..net.nodes.size {
+      if is_pending[to] { pending.has(to) } else { allows_for(net, longest, to) }
+    }
+
     is_pending[at] = false
-    for from in sources[at] {
+    for done, from in sources[at] {
+      invariant are_real(joined, longest) and is_pending.size == net.nodes.size
+      invariant every to in 0..net.nodes.size {
+        if is_pending[to] { pending.has(to) } else { to == at or allows_for(net, longest, to) }
+      }
+
+      invariant is_pending[at] or every earlier in sources[at][..done] {
+        longest[earlier] >= min(net.hours_at(earlier) + longest[at], max_hours + 1)
+      }
+
       hours = min(net.nodes[from].hours() + longest[at], max_hours + 1)
       if hours <= longest[from] { continue }
 
+      proof waits_on(joined, from, at, longest[at], hours)
       longest[from] = hours
       if not is_pending[from] { pending.push(from) }
       is_pending[from] = true

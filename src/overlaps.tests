@@ -2,10 +2,10 @@ import ./build { arm, branch, burst, pause, sequence, written }
 import ./journeys
 import ./steps { Step }
 
-// The length of the overlap that begins at the first step of `draft`, which may start `other`.
+// The longest overlap in `draft`, which may start `other`.
 fn length_of(draft: Str, other: Str) -> Int {
   sequences = [sequence("draft", written(draft)), sequence("other", written(other))]
-  lengths(journeys.join(sequences).network)[0]
+  find(journeys.join(sequences)).longest
 }
 
 test length_of {
@@ -19,7 +19,8 @@ test length_of {
   "start other, wait 9000", "email, again"               => 0
   "start other", "wait 9000"                             => 0
   "start absent, wait 9000", "wait 9000"                 => 0
-  "wait 9000, start other, wait 9000", "wait 9000"       => 0
+  "wait 9000, start other, wait 9000", "wait 9000"       => 2_161
+  "wait 9000, start other, wait 9", "wait 9000"          => 9
 }
 
 fn steps_to_show(other: [Step]) -> Int? {

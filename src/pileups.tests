@@ -4,9 +4,9 @@ import ./overlaps
 import ./routes { Sequence }
 
 fn most_of_all(sequences: [Sequence], limit: Int = 1_000) -> Int? {
-  net = journeys.join(sequences).network
-  paced = pacing.find(net) else panic("these loops all wait")
-  busiest(net, paced, overlaps.lengths(net).max() else 0, limit)?.emails
+  joined = journeys.join(sequences)
+  paced = pacing.find(joined.network) else panic("these loops all wait")
+  busiest(joined, paced, overlaps.find(joined).longest, limit)?.emails
 }
 
 fn most_with(draft: Str, other: Str) -> Int? {

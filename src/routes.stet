@@ -48,6 +48,14 @@ pub spec fn Spot.is_email(self) -> Bool { @step is :email(_) }
 
 pub spec fn Spot.is_unsubscribe(self) -> Bool { @arm is some(arm) and arm.when == :unsubscribed }
 
+// It's another arm of a branch that has an `unsubscribed` one.
+pub spec fn Spot.needs_subscriber(self) -> Bool {
+  @arm is some(arm)
+    and arm.when != :unsubscribed
+    and @step is :branch(branch)
+    and any other in branch.arms { other.when == :unsubscribed }
+}
+
 pub spec fn Spot.hours(self) -> Int {
   if @step is :wait(wait) { wait.hours } else { 0 }
 }

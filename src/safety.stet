@@ -38,10 +38,11 @@ fn allows(joined: Journeys, cap: Int) -> Bool {
 }
 
 fn allows_strands(joined: Journeys, paced: Pacing, cap: Int) -> Bool {
-  net = joined.network
-  overlap = overlaps.lengths(net).max() else 0
+  proved require paced.fits(joined.network)
+
+  overlap = overlaps.find(joined).longest
   overlap <= overlaps.max_hours
-    and pileups.busiest(net, paced, overlap, cap) is not none
+    and pileups.busiest(joined, paced, overlap, cap) is not none
     and Stragglers.new(joined, paced, overlap).leaks().is_empty()
 }
 

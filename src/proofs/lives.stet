@@ -1,0 +1,90 @@
+// Facts about lives that don't depend on how they're searched.
+part of lives
+
+// More sequences only add lives.
+pub proof fn stays_in(life: Life, fewer: [Sequence], all: [Sequence]) {
+  require life.is_in(fewer), every sequence in fewer { all.has(sequence) }
+  claim life.is_in(all)
+
+  if life is :at(_, onward, started) {
+    stays_in(onward, fewer, all)
+    stays_in(started, fewer, all)
+  }
+}
+
+// Taking sequences away can't break a rule.
+pub proof fn fewer_are_safe(fewer: [Sequence], all: [Sequence], cap: Int) {
+  require every sequence in fewer { all.has(sequence) }
+  claim if are_safe(all, cap) { are_safe(fewer, cap) }
+
+  prove every life: Life {
+    if life.is_in(fewer) { life.is_in(all) }
+  } by {
+    stays_in(life, fewer, all)
+  }
+}
+
+// Nothing happens once a life is over.
+pub proof fn is_over_by(life: Life, hour: Int) {
+  claim if hour > life.hours() { not life.unsubscribes_at(hour) }
+  claim if hour >= life.hours() { not life.emails_after(hour) }
+  claim if hour >= life.hours() + 7 * 24 { life.emails_in_week(hour) == 0 }
+
+  if life is :at(spot, onward, started) {
+    is_over_by(onward, hour - spot.hours())
+    is_over_by(started, hour - spot.hours())
+  }
+}
+
+// It makes no difference how long before a life begins the prospect unsubscribed.
+pub proof fn past_is_past(life: Life, hour: Int, other: Int) {
+  require hour < 0, other < 0
+  claim life.heeds(hour) == life.heeds(other)
+  claim life.emails_after(hour) == life.emails_after(other)
+
+  if life is :at(spot, onward, started) {
+    past_is_past(onward, hour - spot.hours(), other - spot.hours())
+    past_is_past(started, hour - spot.hours(), other - spot.hours())
+  }
+}
+
+// Whether no life has more than `most` emails in a week that ends before this hour.
+pub spec fn bounds_weeks(sequences: [Sequence], hours: Int, most: Int) -> Bool {
+  most >= 0 and every life: Life {
+    every left in 0..hours {
+      if life.is_in(sequences) { life.emails_in_week(left) <= most }
+    }
+  }
+}
+
+// By a later week, one side of a start is over, so the week is that of a life from the other.
+proof fn bounds_later_week(sequences: [Sequence], overlap: Int, most: Int, life: Life, left: Int) {
+  require overlaps_end_within(sequences, overlap), bounds_weeks(sequences, overlap + 7 * 24, most)
+  require life.is_in(sequences), overlap >= 0
+  claim life.emails_in_week(left) <= most
+
+  if left >= overlap + 7 * 24 and life is :at(spot, onward, started) {
+    rest = left - spot.hours()
+    prove life.overlap() <= overlap
+    bounds_later_week(sequences, overlap, most, onward, rest)
+    bounds_later_week(sequences, overlap, most, started, rest)
+    is_over_by(onward, rest)
+    is_over_by(started, rest)
+  }
+}
+
+pub proof fn bounds_every_week(sequences: [Sequence], overlap: Int, most: Int) {
+  require overlaps_end_within(sequences, overlap), bounds_weeks(sequences, overlap + 7 * 24, most)
+  require overlap >= 0
+  claim stay_within(sequences, most)
+  claim not stay_within(sequences, -1)
+
+  prove Life.over.is_in(sequences) and Life.over.emails_in_week(0) == 0
+  prove every life: Life {
+    every left: Int {
+      if life.is_in(sequences) { life.emails_in_week(left) <= most }
+    }
+  } by {
+    bounds_later_week(sequences, overlap, most, life, left)
+  }
+}
