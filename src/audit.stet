@@ -289,14 +289,14 @@ fn Search.report_unsubscribe_leaks(edit self) {
   }
 }
 
-// Reports the arms that only leak to another strand, and returns whether any arm leaks to one.
+// Reports the arms that only leak to another strand, and returns whether any life has a leak.
 fn Search.report_stragglers(edit self) -> Bool {
   (net, overlap) = (@joined.network, @overlaps.longest)
   if not net.has_starts() or overlap > overlaps.max_hours { return false }
   paced = pacing.find(net) else return false
 
   stragglers = Stragglers.new(@joined, paced, overlap)
-  (leaks, reported) = (stragglers.leaks(), Set.of(unsubscribes.leaks(net)))
+  (leaks, reported) = (stragglers.leaks, Set.of(unsubscribes.leaks(net)))
   for arm in leaks {
     if not reported.has(arm) and @next_suspect() {
       @report_example(:email_after_unsubscribe, stragglers.example(arm, max_steps_shown))

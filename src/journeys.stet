@@ -166,3 +166,14 @@ pub fn Journeys.is_beginning(self, at: Int) -> Bool {
   spot = @spots[at]
   spot.arm is none and spot.step.id() == spot.sequence.steps[0].id()
 }
+
+// At a later hour than an unsubscribe, a branch takes its own `unsubscribed` arm, and no other.
+pub fn Journeys.needs_subscriber(self, at: Int) -> Bool {
+  claim 0 <= at < @spots.size and result == @spots[at].needs_subscriber()
+
+  spot = @spots[at]
+  spot.arm is some(arm)
+    and arm.when != :unsubscribed
+    and spot.step is :branch(branch)
+    and branch.arms.any(other => other.when == :unsubscribed)
+}

@@ -38,38 +38,3 @@ pub fn LeadIns.to(self, goal: Int) -> List<Int> {
   way = @links.shortest_path(beginning, at => at == goal) else panic("every step can be reached")
   way[..way.size - 1].map(at => at % size)
 }
-
-// The lead-ins to a prospect's first unsubscribe, which can't pass one at an earlier hour. Their
-// graph has a second copy of the network, for someone who has unsubscribed within the hour.
-pub type Subscribed { lead_ins: LeadIns, is_reached: List<Bool>, size: Int }
-
-pub fn Subscribed.new(joined: Journeys) -> Subscribed {
-  size = joined.spots.size
-  links = Graph.filled_by(2 * size, (edges, at) => {
-    node = joined.network.nodes[at % size]
-    if at < size and node.kind is not :unsubscribe {
-      edges.add_all(node.next)
-    } else if node.hours() == 0 {
-      edges.add_all(node.next.map(to => size + to))
-    }
-  })
-
-  is_reached =
-    links.descendants(List.filled_by(2 * size, at => at < size and joined.is_beginning(at)))
-  Subscribed { lead_ins: LeadIns.new(joined, links), is_reached, size }
-}
-
-// For each node, the most hours after it that a first unsubscribe can come, or -1 if none can.
-pub fn Subscribed.latest(self, limit: Int) -> List<Int> {
-  List.filled_by(@size, at => if @is_reached[at] {
-    limit
-  } else if @is_reached[@size + at] {
-    0
-  } else {
-    -1
-  })
-}
-
-pub fn Subscribed.lead_in_to(self, goal: Int) -> List<Int> {
-  @lead_ins.to(if @is_reached[goal] { goal } else { @size + goal })
-}

@@ -97,10 +97,13 @@ pub spec fn Life.leaks(self, hour: Int) -> Bool {
 // Only a life from the beginning of a sequence shows which unsubscribe is the first.
 pub spec fn Life.is_whole(self) -> Bool { self is :at(spot, _, _) and spot.is_beginning() }
 
+// Unlike an Int, it may be any number of hours.
+pub spec data Time { hour: Int }
+
 pub spec fn have_leak(sequences: [Sequence]) -> Bool {
   any life: Life {
-    any hour: Int {
-      life.is_in(sequences) and life.is_whole() and life.leaks(hour)
+    any time: Time {
+      life.is_in(sequences) and life.is_whole() and life.leaks(time.hour)
     }
   }
 }

@@ -43,20 +43,9 @@ pub fn Network.graph(self) -> Graph { Graph.of(@nodes, (edges, node) => edges.ad
 
 pub fn Network.has_starts(self) -> Bool { @nodes.any(node => node.kind is :start(_)) }
 
-// At a later hour than an unsubscribe, a branch takes its own `unsubscribed` arm if it has one.
-pub fn Network.next_once_unsubscribed(self, node: Node) -> List<Int> {
-  arms = node.next.filter(to => @nodes[to].kind is :unsubscribe)
-  if arms.is_empty() { node.next } else { arms }
-}
-
 // For each node, those that lead to it.
 pub fn Network.predecessors(self) -> List<List<Int>> {
-  claim result.size == @nodes.size
-  claim every to, sources in result {
-    every from: Int {
-      sources.has(from) == (@has(from) and @nodes[from].next.has(to))
-    }
-  }
+  claim @are_predecessors(result)
 
   var found = List.filled(@nodes.size, List<Int>())
   for at, node in @nodes {
@@ -87,6 +76,24 @@ pub fn Network.can_follow(self, route: [Int]) -> Bool {
   true
 }
 
+// `starts` and all that they lead to, nearest first. `links` lists what each number leads to.
+pub fn reachable(starts: [Int], links: [List<Int>]) -> Set<Int> {
+  claim every start in starts { result.has(start) }
+  claim every from, targets in links {
+    if result.has(from) {
+      every to in targets { result.has(to) }
+    }
+  }
+
+  claim every i, at in result.keys() {
+    starts.has(at) or any j in 0..i {
+      links.get(result.keys()[j]) is some(targets) and targets.has(at)
+    }
+  }
+
+  graph.reachable(starts, at => copy links.get(at) else [])
+}
+
 // The largest of these nodes' values, or 0.
 pub fn most_of(values: [Int], choices: [Int]) -> Int {
   claim is_most_of(values, choices, result)
@@ -108,6 +115,14 @@ pub spec fn is_most_of(values: [Int], choices: [Int], most: Int) -> Bool {
 // stretch of a route is a route too.
 
 pub spec fn Network.has(self, at: Int) -> Bool { 0 <= at < @nodes.size }
+
+pub spec fn Network.are_predecessors(self, lists: [List<Int>]) -> Bool {
+  lists.size == @nodes.size and every to, sources in lists {
+    every from: Int {
+      sources.has(from) == (@has(from) and @nodes[from].next.has(to))
+    }
+  }
+}
 
 pub spec fn Network.is_route(self, route: [Int]) -> Bool {
   (every at in route { @has(at) })

@@ -43,7 +43,7 @@ fn allows_strands(joined: Journeys, paced: Pacing, cap: Int) -> Bool {
   overlap = overlaps.find(joined).longest
   overlap <= overlaps.max_hours
     and pileups.busiest(joined, paced, overlap, cap) is not none
-    and Stragglers.new(joined, paced, overlap).leaks().is_empty()
+    and Stragglers.new(joined, paced, overlap).leaks.is_empty()
 }
 
 // The network breaks a rule just when the written sequences do.

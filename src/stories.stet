@@ -1,4 +1,5 @@
 // What one prospect lives through in an example, on as many strands as it needs.
+import ./journeys { Journeys }
 import ./network { Network, Side }
 import ./places { Strand }
 
@@ -96,11 +97,13 @@ pub fn Story.hours_beyond(self, net: Network, from: Int, side: Side) -> Int {
 
 // Whether the prospect first unsubscribes at this hour, if at all, and every later branch heeds
 // that.
-pub fn Story.heeds_unsubscribe(self, net: Network, hour: Int) -> Bool {
+pub fn Story.heeds_unsubscribe(self, joined: Journeys, hour: Int) -> Bool {
   @events.all(event => {
-    if event.hour < hour { return net.nodes[event.at].kind is not :unsubscribe }
-    previous = event.after else return true
-    event.hour == hour or net.next_once_unsubscribed(net.nodes[@events[previous].at]).has(event.at)
+    if event.hour < hour {
+      return joined.network.nodes[event.at].kind is not :unsubscribe
+    }
+
+    event.hour == hour or not joined.needs_subscriber(event.at)
   })
 }
 

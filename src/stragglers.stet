@@ -6,10 +6,14 @@
 // happens.
 import graph { Graph }
 import ./journeys { Journeys }
-import ./lead_ins { Subscribed }
+import ./lives { Life, Time }
+import ./mirror
 import ./network { Network, Side }
 import ./pacing { Pacing }
 import ./stories { Example, Fork }
+import ./subscribers { Ways }
+
+part proofs/stragglers
 
 // An entry is the fewest steps that something takes, so that an example is as short as it can be.
 type Steps = u16
@@ -22,6 +26,9 @@ fn one_more(steps: Steps) -> Steps {
 }
 
 fn fewest_of(row: [Steps], choices: [Int]) -> Steps {
+  claim every at in choices { 0 <= at < row.size }
+  claim (result != impossible) == any at in choices { row[at] != impossible }
+
   var fewest = impossible
   for at in choices { fewest = min(fewest, row[at]) }
 
@@ -29,61 +36,89 @@ fn fewest_of(row: [Steps], choices: [Int]) -> Steps {
 }
 
 pub type Stragglers {
-  net: read Network,
+  joined: read Journeys,
   sources: List<List<Int>>,
-  subscribed: Subscribed,
-  latest: List<Int>,    // for each start, the most hours after it that a first unsubscribe can come
-  forced: Graph,        // the moves that are left once a prospect has unsubscribed
-  can_email: Set<Int>,  // the nodes from which a strand can email someone who has already left
+  latest: List<Int>,  // for each node, the most hours after it that a first unsubscribe can come
+  ways: Ways,
+  forced: Graph,  // the moves that are left once a prospect has unsubscribed
 
   // The steps from each node until its strand has waited past the unsubscribe, and can still email.
   lingering: List<List<Steps>>,
 
   // The steps on both sides of a start that bring one strand to each node, while the other lingers.
   exposed: List<List<Steps>>,
+
+  // The arms that a prospect can take first, and then get an email at a later hour on any strand.
+  pub readonly leaks: List<Int>,
 }
 
 // `overlap` is the longest that both sides of any start can go on.
 pub fn Stragglers.new(joined: Journeys, pacing: Pacing, overlap: Int) -> Stragglers {
-  (net, subscribed) = (joined.network, Subscribed.new(joined))
+  proved require pacing.fits(joined.network)
+  proved require overlap >= 0, lives.overlaps_end_within(joined.sequences, overlap)
+  claim result.leaks.is_empty() == not lives.have_leak(joined.sequences)
+
+  net = joined.network
+  latest = subscribers.latest_first_unsubscribes(joined)
+  lingering = lingering_rows(joined, pacing, overlap)
   sources = net.predecessors()
-  emails = List.filled_by(net.nodes.size, at => at).filter(at => net.nodes[at].kind is :email)
-  forced = net.nodes.map(node => net.next_once_unsubscribed(node))
-  can_email = graph.reachable(emails, at => sources[at].filter(from => forced[from].has(at)))
+  exposed = exposed_rows(joined, pacing, sources, latest, lingering)
+  leaks = List.filled_by(net.nodes.size, at => at).filter(at => {
+    net.nodes[at].kind is :unsubscribe
+      and (exposed[0][at] != impossible or (latest[at] >= 0 and lingering[0][at] != impossible))
+  })
 
-  var lingering = List<List<Steps>>()
-  for _ in 0..=overlap {
-    lingering.push(lingering_row(net, pacing, can_email, lingering))
+  prove every at in 0..net.nodes.size { leaks.has(at) == is_leak(joined, latest, exposed, at) }
+  proof if leaks.is_empty() {
+    no_leak_is_missed(joined, latest, exposed)
+  } else {
+    leak_is_real(joined, latest, exposed, leaks[0])
   }
 
-  var found = Stragglers {
-    net,
+  Stragglers {
+    joined,
     sources,
-    latest: subscribed.latest(overlap),
-    subscribed,
-    forced: Graph.of_lists(forced),
-    can_email,
+    latest,
     lingering,
-    exposed: List.filled(overlap + 1, List.filled(net.nodes.size, impossible)),
+    exposed,
+    ways: Ways.new(joined),
+    forced: net.graph().filter_edges((_, edge) => not joined.needs_subscriber(edge.target)),
+    leaks,
   }
+}
 
-  for left in reverse 0..=overlap {
-    for _, at in reverse pacing.order {
-      var fewest = impossible
-      for from in found.sources[at] { fewest = min(fewest, found.steps_by(from, at, left)) }
+// The nodes from which a strand can email someone who has already unsubscribed.
+fn emailers(joined: Journeys) -> Set<Int> {
+  claim are_emailers(joined, result)
 
-      found.exposed[left][at] = fewest
+  nodes = joined.network.nodes
+  sources = joined.network.predecessors()
+  links = sources.map(list => list.filter(from => not joined.needs_subscriber(from)))
+  emails = List.filled_by(nodes.size, at => at).filter(at => nodes[at].kind is :email)
+  found = network.reachable(emails, links)
+
+  prove every to, list in links {
+    every from: Int {
+      list.has(from) == (may_pass(joined, from, -1) and nodes[from].next.has(to))
     }
   }
 
-  found
-}
+  prove every at in emails { may_pass(joined, at, -1) and joined.network.is_email(at) }
+  prove has_every_emailer(joined, found)
+  prove every at in 0..nodes.size {
+    every life: Life {
+      if mirror.is_life_from(joined, at, life) and life.heeds(-1) and life.emails_after(-1) {
+        found.has(at)
+      }
+    }
+  } by {
+    emailer_is_found(joined, found, at, life, -1)
+  }
 
-// The arms that a prospect can take first, and then get an email on another strand at a later hour.
-pub fn Stragglers.leaks(self) -> List<Int> {
-  List
-    .filled_by(@net.nodes.size, at => at)
-    .filter(at => @net.nodes[at].kind is :unsubscribe and @exposed[0][at] != impossible)
+  spec order = found.keys()
+  prove is_search_order(joined, order)
+  prove every i, at in order { can_linger(joined, at, -1) } by { found_can_email(joined, order, i) }
+  found
 }
 
 // Any unsubscribe before the last hour would be the first, so neither strand may pass one.
@@ -91,19 +126,50 @@ fn is_too_soon(net: Network, at: Int, left: Int) -> Bool {
   left > 0 and net.nodes[at].kind is :unsubscribe
 }
 
+fn lingering_rows(joined: Journeys, pacing: Pacing, overlap: Int) -> List<List<Steps>> {
+  proved require pacing.fits(joined.network), overlap >= 0
+  claim result.size == overlap + 1 and are_lingering_rows(joined, result)
+
+  can_email = emailers(joined)
+  var rows = List<List<Steps>>()
+  for left in 0..overlap + 1 {
+    invariant rows.size == left and are_lingering_rows(joined, rows)
+
+    rows.push(lingering_row(joined, pacing, can_email, rows))
+  }
+
+  rows
+}
+
 fn lingering_row(
-  net: Network,
+  joined: Journeys,
   pacing: Pacing,
   can_email: Set<Int>,
   earlier: [List<Steps>],
 ) -> List<Steps> {
-  left = earlier.size
+  proved require pacing.fits(joined.network),
+    are_emailers(joined, can_email),
+    are_lingering_rows(joined, earlier)
+  claim is_lingering_row(joined, earlier.size, result)
+
+  (net, left) = (joined.network, earlier.size)
   var row = List.filled(net.nodes.size, impossible)
-  for at in pacing.order {
+  for rank, at in pacing.order {
+    invariant row.size == net.nodes.size and every done in 0..net.nodes.size {
+      if pacing.ranks[done] < rank { (row[done] != impossible) == can_linger(joined, done, left) }
+    }
+
     node = net.nodes[at]
+    proof lingers_by_a_successor(joined, at, left)
     row[at] = if is_too_soon(net, at, left) {
       impossible
     } else if node.hours() > left {
+      prove every to in node.next {
+        can_email.has(to) == can_linger(joined, to, left - node.hours())
+      } by {
+        lingers_in_any_past(joined, to, left - node.hours())
+      }
+
       if node.next.any(to => can_email.has(to)) { 1 } else { impossible }
     } else if node.hours() == 0 {
       one_more(fewest_of(row, node.next))
@@ -115,20 +181,91 @@ fn lingering_row(
   row
 }
 
+// A strand is exposed by what came before it, so this goes through the hours and the nodes the
+// other way round.
+fn exposed_rows(
+  joined: Journeys,
+  pacing: Pacing,
+  sources: [List<Int>],
+  latest: [Int],
+  lingering: [List<Steps>],
+) -> List<List<Steps>> {
+  proved require pacing.fits(joined.network),
+    subscribers.are_latest(joined, latest),
+    are_lingering_rows(joined, lingering)
+  proved require joined.network.are_predecessors(sources)
+  claim result.size == lingering.size and are_real(joined, result)
+  claim every left in 0..result.size {
+    every at in 0..joined.network.nodes.size { is_settled(joined, latest, result, at, left) }
+  }
+
+  size = joined.network.nodes.size
+  var rows = List.filled(lingering.size, List.filled(size, impossible))
+  for left in reverse 0..lingering.size {
+    invariant rows.size == lingering.size and are_real(joined, rows)
+    invariant every done in left..rows.size {
+      every at in 0..size { is_settled(joined, latest, rows, at, done) }
+    }
+
+    for rank, at in reverse pacing.order {
+      invariant rows.size == lingering.size and are_real(joined, rows)
+      invariant every done in left + 1..rows.size {
+        every other in 0..size { is_settled(joined, latest, rows, other, done) }
+      }
+
+      invariant every done in 0..size {
+        if pacing.ranks[done] >= rank { is_settled(joined, latest, rows, done, left) }
+      }
+
+      var fewest = impossible
+      for i, from in sources[at] {
+        invariant if fewest != impossible and can_leave(joined, at, left) {
+          lives.have_leak(joined.sequences)
+        }
+
+        invariant fewest != impossible or every earlier in sources[at][..i] {
+          not exposes(joined, latest, rows, earlier, at, left)
+        }
+
+        steps = steps_by(joined, latest, lingering, rows, from, at, left)
+        proof if steps != impossible { exposure_is_real(joined, latest, rows, from, at, left) }
+        fewest = min(fewest, steps)
+      }
+
+      rows[left][at] = fewest
+    }
+  }
+
+  rows
+}
+
 // The entry of `exposed` for `at`, if the strand comes to it from `from`.
-fn Stragglers.steps_by(self, from: Int, at: Int, left: Int) -> Steps {
-  left_before = left + @net.nodes[from].hours()
-  if left_before >= @exposed.size or is_too_soon(@net, from, left_before) { return impossible }
+fn steps_by(
+  joined: Journeys,
+  latest: [Int],
+  lingering: [List<Steps>],
+  exposed: [List<Steps>],
+  from: Int,
+  at: Int,
+  left: Int,
+) -> Steps {
+  claim if left >= 0 and are_lingering_rows(joined, lingering) {
+    (result != impossible) == exposes(joined, latest, exposed, from, at, left)
+  }
 
-  var steps = @exposed[left_before][from]
-  if left <= @latest[from] and @net.nodes[from].kind is :start(sides) {
+  node = joined.network.nodes[from]
+  left_before = left + node.hours()
+  if left_before >= exposed.size or is_too_soon(joined.network, from, left_before) {
+    return impossible
+  }
+
+  var steps = exposed[left_before][from]
+  if left <= latest[from] and node.kind is :start(sides) {
     if sides.onward.has(at) {
-      steps = min(steps, fewest_of(@lingering[left], sides.started))
+      steps = min(steps, fewest_of(lingering[left], sides.started))
     }
 
-    if sides.started.has(at) {
-      steps = min(steps, fewest_of(@lingering[left], sides.onward))
-    }
+    if sides.started.has(at) { steps = min(steps, fewest_of(lingering[left], sides.onward)) }
   }
 
   one_more(steps)
@@ -136,17 +273,17 @@ fn Stragglers.steps_by(self, from: Int, at: Int, left: Int) -> Steps {
 
 // ## Showing a leak
 
-// It goes from the arm to the other strand's next email, and is none if it takes over `max_steps`
-// to get to the arm.
+// For an arm whose own path has no email. It goes from there to the other strand's next, and is
+// none if it takes over `max_steps` to get to the arm.
 pub fn Stragglers.example(self, arm: Int, max_steps: Int) -> Example? {
   if @exposed[0][arm] > max_steps { return none }
 
   var way_back: List<Int> = [arm], left = 0
   loop {
     at = way_back[way_back.size - 1]
-    from =
-      @sources[at].min_by(it => @steps_by(it, at, left)) else panic("an entry comes from a source")
-    left += @net.nodes[from].hours()
+    from = @sources[at].min_by(it => steps_by(@joined, @latest, @lingering, @exposed, it, at, left))
+      else panic("an entry comes from a source")
+    left += @joined.network.nodes[from].hours()
     if @lingering_side(from, at, left) is some(side) {
       fork = Fork {
         start: from,
@@ -155,8 +292,8 @@ pub fn Stragglers.example(self, arm: Int, max_steps: Int) -> Example? {
         other_route: way_back.reversed(),
       }
 
-      lead_in = @subscribed.lead_in_to(from)
-      story = fork.story(@net, lead_in)
+      lead_in = @ways.to(from)
+      story = fork.story(@joined.network, lead_in)
 
       // The arm is the last event of its hour, so what's sent in that hour is in the lead-in.
       hour = story.events[lead_in.size].hour + left
@@ -169,7 +306,7 @@ pub fn Stragglers.example(self, arm: Int, max_steps: Int) -> Example? {
 
 // If `from` is the start where the entry for `at` began, the side that lingers.
 fn Stragglers.lingering_side(self, from: Int, at: Int, left: Int) -> Side? {
-  node = @net.nodes[from]
+  node = @joined.network.nodes[from]
   if left > @latest[from] or node.kind is not :start(_) { return none }
   Side.all.first_where(side => {
     node.side(side.other()).has(at)
@@ -178,15 +315,17 @@ fn Stragglers.lingering_side(self, from: Int, at: Int, left: Int) -> Side? {
 }
 
 fn Stragglers.lingering_route(self, start: Int, side: Side, hours: Int) -> List<Int> {
-  var route = List<Int>(), choices = @net.nodes[start].side(side), left = hours
+  var route = List<Int>(), choices = @joined.network.nodes[start].side(side), left = hours
   while left >= 0 {
     at = choices.min_by(it => @lingering[left][it]) else panic("an entry comes from a successor")
     route.push(at)
-    choices = @net.nodes[at].next
-    left -= @net.nodes[at].hours()
+    choices = @joined.network.nodes[at].next
+    left -= @joined.network.nodes[at].hours()
   }
 
-  rest = @forced.shortest_path(route[route.size - 1], at => @net.nodes[at].kind is :email)
-    else panic("a strand only lingers if it can email")
+  rest = @forced.shortest_path(
+    route[route.size - 1],
+    at => @joined.network.nodes[at].kind is :email,
+  ) else panic("a strand only lingers if it can email")
   route + rest[1..]
 }

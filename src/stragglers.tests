@@ -8,8 +8,7 @@ fn leaks_in(sequences: [Sequence]) -> Text {
   joined = journeys.join(sequences)
   net = joined.network
   paced = pacing.find(net) else panic("these loops all wait")
-  Stragglers.new(joined, paced, overlaps.find(joined).longest)
-    .leaks()
+  Stragglers.new(joined, paced, overlaps.find(joined).longest).leaks
     .map(at => "{joined.spots[at].sequence.name}.{joined.spots[at].step.id()}")
     .join(" ")
 }

@@ -235,7 +235,7 @@ fn example_shows(joined: Journeys, problem: Problem, example: Example) -> Bool {
     :email_after_unsubscribe => net.nodes[first.at].kind is :unsubscribe
       and net.nodes[last.at].kind is :email
       and last.hour > first.hour
-      and story.heeds_unsubscribe(net, first.hour)
+      and story.heeds_unsubscribe(joined, first.hour)
     :repeated_offer => example.from < story.events.size - 1
       and offers.are_same(joined.spots[first.at], joined.spots[last.at])
     :over_cap | :loop_without_wait | :endless_loop => false
