@@ -2,6 +2,7 @@
 import graph { Graph }
 import ./journeys { Journeys }
 import ./lead_ins { LeadIns }
+import ./lives
 import ./loops { Laps }
 import ./mirror
 import ./offers
@@ -43,9 +44,12 @@ pub spec fn counts_week(
   cap: Int,
   is_first_page: Bool,
 ) -> Bool {
-  most = most_in_a_week else return routes.have_instant_loop(sequences)
-  not routes.have_instant_loop(sequences)
-    and routes.is_most_in_a_week(sequences, most)
+  is_countable =
+    not routes.have_instant_loop(sequences) and lives.overlaps_end_within(sequences, 90 * 24)
+  most = most_in_a_week else return not is_countable
+  is_countable
+    and lives.is_most_in_a_week(sequences, most)
+    and (routes.have_starts(sequences) or routes.is_most_in_a_week(sequences, most))
     and if is_first_page and most > cap {
       any warning in found { warning.problem == :over_cap and warning.emails == most }
     }
@@ -61,28 +65,44 @@ pub fn run(joined: Journeys, cap: Int, page: Page = Page {}) -> Audit {
     counts_week(result.most_in_a_week, result.warnings, joined.sequences, cap, page.from == 0)
   }
 
+  claim if succeeds { result.can_launch == routes.are_safe(joined.sequences, cap) }
   claim if succeeds and page.from == 0 {
     blocks(result.warnings) == not routes.are_safe(joined.sequences, cap)
   }
 
-  proof safety.network_decides(joined, cap)
   var search = Search.new(joined, cap, page)
   most_in_a_week = search.count_week()
-  search.report_unsubscribe_leaks()
-  has_stragglers = search.report_stragglers()
+  leaks = unsubscribes.leaks(joined.network)
+  search.report_unsubscribe_leaks(leaks)
+  has_stragglers = search.report_stragglers(leaks)
   search.report_endless_loops()
   search.report_repeated_offers()
-  prove every warning in search.found {
-    if warning.blocks_launch { not routes.are_safe(joined.sequences, cap) }
-  } by {
-    warnings.blocks_for_a_reason(warning, joined.sequences, cap)
+
+  can_launch =
+    most_in_a_week is some(most) and most <= cap and leaks.is_empty() and not has_stragglers
+  proof safety.network_decides(joined, cap)
+  proof if most_in_a_week is some(most) and most <= cap { week_is_safe(joined, cap) }
+  proof if leaks.is_empty() and not joined.network.has_starts() {
+    unsubscribes.no_life_leaks(joined)
   }
 
-  can_launch = most_in_a_week is some(most)
-    and most <= cap
-    and not has_stragglers
-    and unsubscribes.leaks(joined.network).is_empty()
   Audit { can_launch, most_in_a_week, warnings: search.found, next: search.next }
+}
+
+proof fn week_is_safe(joined: Journeys, cap: Int) {
+  require lives.stay_within(joined.sequences, cap), not routes.have_instant_loop(joined.sequences)
+  claim week.stays_within(joined.network, cap) and pacing.every_loop_waits(joined.network)
+
+  mirror.pacing_agrees(joined)
+  lives.routes_stay_within(joined.sequences, cap)
+  prove every route: [Int] {
+    if joined.network.is_route(route) and joined.network.hours_on(route) < 7 * 24 {
+      joined.network.emails_on(route) <= cap
+    }
+  } by {
+    mirror.moves_agree(joined, route, mirror.spots_at(joined, route))
+    mirror.counts_agree(joined, route, mirror.spots_at(joined, route))
+  }
 }
 
 // For a new cap, which can't cause any other kind of problem.
@@ -114,6 +134,7 @@ type Search {
   next: Int? = none,
 }
   claim every warning in @found { warning.is_true_of(@joined.sequences, @cap) }
+  claim if blocks(@found) { not routes.are_safe(@joined.sequences, @cap) }
   claim @overlaps.are_true_of(@joined)
   claim @suspects >= 0 and (@next is none or not @found.is_empty())
   claim every method {
@@ -162,12 +183,22 @@ fn Search.report(edit self, problem: Problem, route: [Int]) {
 
   lead_in = @lead_ins.to(route[0])
   if @makes_room(lead_in.size + route.size) {
-    @found.push(warnings.tell(@joined, Finding { problem, lead_in, route: copy route }, @cap))
+    warning = warnings.tell(@joined, Finding { problem, lead_in, route: copy route }, @cap)
+    proof warnings.blocks_for_a_reason(warning, @joined.sequences, @cap)
+    @found.push(warning)
   }
 }
 
 // The same, for a problem between strands. `found` is none if its search gave up for its length.
 fn Search.report_example(edit self, problem: Problem, found: Example?) {
+  proved require if problem.blocks_launch { not routes.are_safe(@joined.sequences, @cap) }
+  claim if fails { problem.blocks_launch or found is none }
+  claim if succeeds and (old @found).is_empty() {
+    @found.first() is some(warning)
+      and warning.problem == problem
+      and warning.blocks_launch == problem.blocks_launch
+  }
+
   example = found else fail TooTangled { problem }
   steps = example.story.events.size
   if problem.blocks_launch
@@ -195,15 +226,13 @@ fn Search.makes_room(edit self, steps: Int) -> Bool {
 // being counted.
 fn Search.count_week(edit self) -> Int? {
   proved require @found.is_empty()
-  claim if fails { not week.stays_within(@joined.network, @cap) }
+  claim if fails { not routes.are_safe(@joined.sequences, @cap) }
   claim if succeeds {
     counts_week(result, @found, @joined.sequences, @cap, @page.from == 0)
   }
 
-  claim if succeeds and @page.from == 0 and not blocks(@found) {
-    @found.is_empty()
-      and pacing.every_loop_waits(@joined.network)
-      and week.stays_within(@joined.network, @cap)
+  claim if succeeds and @page.from == 0 {
+    if result is some(most) and most <= @cap { @found.is_empty() } else { blocks(@found) }
   }
 
   proof mirror.pacing_agrees(@joined)
@@ -217,6 +246,12 @@ fn Search.count_week(edit self) -> Int? {
 
   busiest = week.busiest(@joined.network, paced)
   proof mirror.busiest_agrees(@joined, busiest)
+  proof mirror.starts_agree(@joined)
+  proof week.bounds_every_life(@joined, busiest.emails)
+  proof if lives.stay_within(@joined.sequences, busiest.emails - 1) {
+    lives.routes_stay_within(@joined.sequences, busiest.emails - 1)
+  }
+
   if busiest.emails > @cap and @next_suspect() {
     if busiest.route.size > max_steps_shown { fail TooTangled {} }
     @report(:over_cap, busiest.route)
@@ -226,8 +261,18 @@ fn Search.count_week(edit self) -> Int? {
 }
 
 fn Search.count_strands(edit self, paced: Pacing) -> Int? {
-  proved require paced.fits(@joined.network)
+  proved require paced.fits(@joined.network), @joined.network.has_starts(), @found.is_empty()
+  proved require not routes.have_instant_loop(@joined.sequences)
+  claim if fails { not routes.are_safe(@joined.sequences, @cap) }
+  claim if succeeds {
+    counts_week(result, @found, @joined.sequences, @cap, @page.from == 0)
+  }
 
+  claim if succeeds and @page.from == 0 {
+    if result is some(most) and most <= @cap { @found.is_empty() } else { blocks(@found) }
+  }
+
+  proof mirror.starts_agree(@joined)
   (net, overlap) = (@joined.network, @overlaps.longest)
   if overlap > overlaps.max_hours {
     @report_long_overlaps()
@@ -239,6 +284,7 @@ fn Search.count_strands(edit self, paced: Pacing) -> Int? {
     else fail TooTangled {}
   if pileup.emails > @cap and @next_suspect() {
     @report_example(:over_cap, pileup.example(net, @lead_ins.to(pileup.first), max_steps_shown))
+    if @found[0].emails != pileup.emails { panic("the example has all of the week's emails") }
   }
 
   pileup.emails
@@ -261,23 +307,32 @@ fn Search.report_loops_without_wait(edit self) {
 }
 
 fn Search.report_long_overlaps(edit self) {
+  claim if fails { not routes.are_safe(@joined.sequences, @cap) }
+  claim if succeeds and @page.from == 0 and (old @found).is_empty() {
+    blocks(@found) or lives.overlaps_end_within(@joined.sequences, 90 * 24)
+  }
+
   if @overlaps.long_starts.is_empty() { return }
 
   ways = LongWays.new(@joined.network, max_steps_shown)
-  for start in copy @overlaps.long_starts {
+  for done, start in copy @overlaps.long_starts {
+    invariant if @page.from == 0 and (old @found).is_empty() {
+      if done == 0 { @found.is_empty() } else { blocks(@found) }
+    }
+
     if @next_suspect() {
       @report_example(:long_overlap, ways.example(@lead_ins.to(start), start))
     }
   }
 }
 
-fn Search.report_unsubscribe_leaks(edit self) {
-  claim if @page.from == 0 and (old @found).is_empty() and not blocks(@found) {
-    unsubscribes.are_final(@joined.network)
+fn Search.report_unsubscribe_leaks(edit self, leaks: [Int]) {
+  claim if @page.from == 0 and (old @found).is_empty() {
+    if leaks.is_empty() { @found.is_empty() } else { blocks(@found) }
   }
 
   net = @joined.network
-  for done, leak in unsubscribes.leaks(net) {
+  for done, leak in leaks {
     invariant if @page.from == 0 and (old @found).is_empty() {
       if done == 0 { @found.is_empty() } else { blocks(@found) }
     }
@@ -289,15 +344,37 @@ fn Search.report_unsubscribe_leaks(edit self) {
   }
 }
 
-// Reports the arms that only leak to another strand, and returns whether any life has a leak.
-fn Search.report_stragglers(edit self) -> Bool {
+// Reports the arms that only leak to another strand, and not the `own_path` ones that have been
+// reported. Returns whether it found that some life has a leak.
+fn Search.report_stragglers(edit self, own_path: [Int]) -> Bool {
+  claim if fails or result { not routes.are_safe(@joined.sequences, @cap) }
+  claim if succeeds
+      and not result
+      and @joined.network.has_starts()
+      and pacing.every_loop_waits(@joined.network)
+      and lives.overlaps_end_within(@joined.sequences, 90 * 24) {
+    not lives.have_leak(@joined.sequences)
+  }
+
+  claim if succeeds
+      and result
+      and @page.from == 0
+      and (old @found).is_empty()
+      and own_path.is_empty() {
+    blocks(@found)
+  }
+
   (net, overlap) = (@joined.network, @overlaps.longest)
   if not net.has_starts() or overlap > overlaps.max_hours { return false }
   paced = pacing.find(net) else return false
 
   stragglers = Stragglers.new(@joined, paced, overlap)
-  (leaks, reported) = (stragglers.leaks, Set.of(unsubscribes.leaks(net)))
-  for arm in leaks {
+  (leaks, reported) = (stragglers.leaks, Set.of(own_path))
+  for done, arm in leaks {
+    invariant if @page.from == 0 and (old @found).is_empty() and own_path.is_empty() {
+      if done == 0 { @found.is_empty() } else { blocks(@found) }
+    }
+
     if not reported.has(arm) and @next_suspect() {
       @report_example(:email_after_unsubscribe, stragglers.example(arm, max_steps_shown))
     }
@@ -318,6 +395,8 @@ fn Search.report_endless_loops(edit self) {
 }
 
 fn Search.report_repeated_offers(edit self) {
+  claim succeeds
+
   finder = offers.Finder.new(@joined)
   for emails in offers.emails_by_offer(@joined) {
     if not @next_suspect() { continue }

@@ -1,8 +1,13 @@
 // Finds the sequences that a draft's review has to cover.
 import graph
-import ./journeys
+import ./journeys { Journeys }
+import ./lives { Life }
+import ./mirror
+import ./network { Node }
 import ./routes { Sequence, Spot }
 import ./steps
+
+part proofs/connections
 
 // The sequences that share a journey with the first: itself, those that can lead a prospect to it,
 // those that it can lead a prospect to, and those that can run beside it. They keep their order.
@@ -31,36 +36,72 @@ pub fn of_first(sequences: [Sequence]) -> List<Sequence> {
     stays_among(sequences, before, after, route, at)
   }
 
+  prove every life: Life {
+    if life.is_in(sequences) and life.visits(sequences[0]) { life.is_in(connected) }
+  } by {
+    visitor_is_covered(life, sequences, before, after, beside, connected)
+  }
+
   connected
 }
 
-// Whether every route that passes through the first sequence keeps to the connected ones.
+// Whether every route and every life that passes through the first sequence keeps to the connected
+// ones.
 pub spec fn cover_first(connected: [Sequence], sequences: [Sequence]) -> Bool {
-  every route: [Spot] {
+  (every route: [Spot] {
     every spot in route {
       if routes.is_route(sequences, route) and sequences.first() == spot.sequence {
         routes.is_route(connected, route)
       }
     }
-  }
+  })
+    and every life: Life {
+      if sequences.size > 0 and life.is_in(sequences) and life.visits(sequences[0]) {
+        life.is_in(connected)
+      }
+    }
 }
 
 // The sequences that one side of a start can lead to, if its other side can lead to the first. This
 // goes by steps, since a start's `next` may lead to only some of its sequence's handoffs.
 fn beside_first(sequences: [Sequence]) -> Set<Text> {
+  require not sequences.is_empty()
+  claim has_all_beside(sequences, result)
+
   if not sequences.any(sequence => sequence.steps.any(step => step is :start(_))) { return Set() }
 
-  joined = journeys.join(sequences)
-  (nodes, sources) = (joined.network.nodes, joined.network.predecessors())
-  leading = graph.reachable([0], at => sources[at])
+  beside_first_in(journeys.join(sequences))
+}
+
+fn beside_first_in(joined: Journeys) -> Set<Text> {
+  require not joined.sequences.is_empty()
+  claim has_all_beside(joined.sequences, result)
+
+  (nodes, all) = (joined.network.nodes, List.filled_by(joined.spots.size, at => at))
+  own = all.filter(at => joined.spots[at].sequence.name == joined.sequences[0].name)
+  sources = joined.network.predecessors()
+  leading = network.reachable(own, sources)
+  prove every at, spot in joined.spots {
+    if spot.sequence == joined.sequences[0] { own.has(at) }
+  }
+
+  prove every from, node in nodes {
+    every to in node.next { sources[to].has(from) }
+  }
+
   var others = List<Int>()
-  for node in nodes {
+  for done, node in nodes {
+    invariant every earlier in nodes[..done] { has_other_sides(earlier, leading, others) }
+
     :start(sides) = node.kind else continue
     if sides.onward.any(at => leading.has(at)) { others.extend(sides.started) }
     if sides.started.any(at => leading.has(at)) { others.extend(sides.onward) }
   }
 
-  Set.of(graph.reachable(others, at => nodes[at].next).map(at => joined.spots[at].sequence.name))
+  following = network.reachable(others, nodes.map(node => node.next))
+  names = Set.of(all.filter(at => following.has(at)).map(at => joined.spots[at].sequence.name))
+  proof finds_all_beside(joined, leading, others, following, names)
+  names
 }
 
 data Link { from: Str, to: Str }
@@ -138,5 +179,12 @@ pub proof fn decide_safety(connected: [Sequence], sequences: [Sequence], cap: In
     if routes.is_route(sequences, route) {
       routes.is_route(connected, route) or routes.is_route(sequences[1..], route)
     }
+  }
+
+  // And so does a life.
+  prove every life: Life {
+    if life.is_in(sequences) and not life.visits(sequences[0]) { life.is_in(sequences[1..]) }
+  } by {
+    stranger_was_there(life, sequences)
   }
 }

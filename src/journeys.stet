@@ -121,17 +121,16 @@ fn number_by_address(spots: [Spot]) -> Map<Address, List<Int>> {
 
 fn node_for(spot: Spot, numbers: Map<Address, List<Int>>) -> Node {
   onward = numbers_at(address_after(spot), numbers)
-  kind: Kind = match spot.step {
-    :email(_) => :email
-    :wait(wait) => :wait(wait.hours)
-    :branch(_) | :handoff(_) => if spot.arm?.when == :unsubscribed { :unsubscribe } else { :other }
+  match spot.step {
+    :email(_) => Node { kind: :email, next: onward }
+    :wait(wait) => Node { kind: :wait(wait.hours), next: onward }
+    :branch(_) if spot.arm?.when == :unsubscribed => Node { kind: :unsubscribe, next: onward }
+    :branch(_) | :handoff(_) => Node { kind: :other, next: onward }
     :start(start) => {
-      started = numbers_at(Address.first(start.sequence), numbers)
-      return Node { next: onward + started, kind: :start(Sides { onward, started }) }
+      sides = Sides { onward, started: numbers_at(Address.first(start.sequence), numbers) }
+      Node { next: sides.onward + sides.started, kind: :start(sides) }
     }
   }
-
-  Node { kind, next: onward }
 }
 
 fn address_after(spot: Spot) -> Address? {

@@ -17,6 +17,11 @@ pub spec fn Life.is_in(self, sequences: [Sequence]) -> Bool {
     and started.is_in(sequences)
 }
 
+pub spec fn Life.visits(self, sequence: Sequence) -> Bool {
+  self is :at(spot, onward, started)
+    and (spot.sequence == sequence or onward.visits(sequence) or started.visits(sequence))
+}
+
 // How long its longest strand waits.
 pub spec fn Life.hours(self) -> Int {
   claim result >= 0

@@ -150,3 +150,17 @@ pub spec fn led_from(joined: Journeys, from: Int, to: Int, life: Life) -> Life {
     :at(spot, :over, life)
   }
 }
+
+pub proof fn starts_agree(joined: Journeys) {
+  claim if joined.network.has_starts() {
+    routes.have_starts(joined.sequences)
+  } else {
+    lives.overlaps_end_within(joined.sequences, 0)
+  }
+
+  prove every life: Life {
+    if not joined.network.has_starts() and life.is_in(joined.sequences) { life.overlap() <= 0 }
+  } by {
+    if life is :at(_, onward, started) { sides_of(joined, node_of(joined, life), onward, started) }
+  }
+}

@@ -17,7 +17,8 @@ pub data Sides { onward: List<Int>, started: List<Int> }
 // A route goes on to any one of `next`, and ends if there's none. A prospect takes both sides of a
 // start, so its `next` has them both.
 pub data Node { kind: Kind, next: List<Int> }
-  where kind is not :start(sides) or next == sides.onward + sides.started
+  where kind is not :start(sides)
+    or (sides.onward.all(to => next.has(to)) and sides.started.all(to => next.has(to)))
 
 pub fn Node.side(self, side: Side) -> [Int] {
   match side {

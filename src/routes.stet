@@ -1,5 +1,6 @@
 // What a route is, in terms of the steps and handoffs that marketers wrote. Claims are stated in
 // these terms, so nothing here depends on how sequences are joined or searched.
+import ./lives
 import ./steps { Arm, Step, Steps }
 
 // Its steps have no flaw, since a draft with one is never saved.
@@ -74,7 +75,7 @@ pub spec fn emails_on(route: [Spot]) -> Int { route.count(spot => spot.is_email(
 pub spec fn hours_on(route: [Spot]) -> Int { route.sum(spot => spot.hours()) }
 
 // ## The rules
-// These are rules 1 to 3 of NOTES.md.
+// These are rules 1 to 3 of NOTES.md along one path. lives.stet has the rules for all strands.
 
 pub spec fn floods(route: [Spot], cap: Int) -> Bool {
   hours_on(route) < 7 * 24 and emails_on(route) > cap
@@ -96,6 +97,10 @@ pub spec fn does_harm(route: [Spot], cap: Int) -> Bool {
 }
 
 pub spec fn are_safe(sequences: [Sequence], cap: Int) -> Bool {
+  are_paths_safe(sequences, cap) and lives.are_safe(sequences, cap)
+}
+
+pub spec fn are_paths_safe(sequences: [Sequence], cap: Int) -> Bool {
   every route: [Spot] {
     if is_route(sequences, route) { not does_harm(route, cap) }
   }
@@ -115,8 +120,16 @@ pub spec fn have_instant_loop(sequences: [Sequence]) -> Bool {
   any route: [Spot] { is_route(sequences, route) and loops_at_once(route) }
 }
 
+pub spec fn have_starts(sequences: [Sequence]) -> Bool {
+  any sequence in sequences {
+    any step in sequence.steps { step is :start(_) }
+  }
+}
+
 // Taking sequences away can't break a rule.
 pub proof fn fewer_are_safe(fewer: [Sequence], all: [Sequence], cap: Int) {
   require every sequence in fewer { all.has(sequence) }
   claim if are_safe(all, cap) { are_safe(fewer, cap) }
+
+  lives.fewer_are_safe(fewer, all, cap)
 }

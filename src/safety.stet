@@ -1,6 +1,7 @@
 // The gate for whatever goes live. A launch or a change of the cap can only be saved with a
 // Cleared, and only `clear` makes one.
 import ./journeys { Journeys }
+import ./lives { Life }
 import ./mirror
 import ./network { Network }
 import ./overlaps
@@ -32,23 +33,29 @@ fn allows(joined: Journeys, cap: Int) -> Bool {
   proof network_decides(joined, cap)
   net = joined.network
   paced = pacing.find(net) else return false
-  week.busiest(net, paced).emails <= cap
-    and unsubscribes.leaks(net).is_empty()
-    and (not net.has_starts() or allows_strands(joined, paced, cap))
+  most = week.busiest(net, paced).emails
+  if most > cap or not unsubscribes.leaks(net).is_empty() { return false }
+  if net.has_starts() { return allows_strands(joined, paced, cap) }
+
+  proof mirror.starts_agree(joined)
+  proof week.bounds_every_life(joined, most)
+  proof unsubscribes.no_life_leaks(joined)
+  true
 }
 
 fn allows_strands(joined: Journeys, paced: Pacing, cap: Int) -> Bool {
   proved require paced.fits(joined.network)
+  claim result == lives.are_safe(joined.sequences, cap)
 
   overlap = overlaps.find(joined).longest
-  overlap <= overlaps.max_hours
-    and pileups.busiest(joined, paced, overlap, cap) is not none
-    and Stragglers.new(joined, paced, overlap).leaks.is_empty()
+  if overlap > overlaps.max_hours { return false }
+  most = pileups.busiest(joined, paced, overlap, cap)?.emails else return false
+  most <= cap and Stragglers.new(joined, paced, overlap).leaks.is_empty()
 }
 
-// The network breaks a rule just when the written sequences do.
+// The network breaks a rule along one path just when the written sequences do.
 pub proof fn network_decides(joined: Journeys, cap: Int) {
-  claim is_safe(joined.network, cap) == routes.are_safe(joined.sequences, cap)
+  claim is_safe(joined.network, cap) == routes.are_paths_safe(joined.sequences, cap)
 
   prove every route: [Spot] {
     if is_safe(joined.network, cap) and routes.is_route(joined.sequences, route) {
@@ -61,7 +68,7 @@ pub proof fn network_decides(joined: Journeys, cap: Int) {
 
   net = joined.network
   prove every numbers: [Int] {
-    if routes.are_safe(joined.sequences, cap) and net.is_route(numbers) {
+    if routes.are_paths_safe(joined.sequences, cap) and net.is_route(numbers) {
       (net.hours_on(numbers) >= 7 * 24 or net.emails_on(numbers) <= cap)
         and (not net.is_lap(numbers) or net.hours_on(numbers) > 0)
         and (not net.begins_unsubscribed(numbers) or net.emails_on(numbers) == 0)
@@ -109,4 +116,5 @@ proof fn stretch_is_harmless(cleared: Cleared, route: [Spot], from: Int, to: Int
 
   // Any stretch of a route is a route too.
   prove routes.is_route(cleared.sequences, route[from..to])
+  prove routes.are_paths_safe(cleared.sequences, cleared.cap)
 }

@@ -2,6 +2,7 @@
 import ./journeys { Journeys }
 import ./network { Network, Side }
 import ./places { Strand }
+import ./routes { Sequence, Spot }
 
 // The prospect reaches the node `at`, by one side of the event whose position is `after`.
 pub data Event { at: Int, hour: Int, after: Int?, side: Side }
@@ -70,8 +71,15 @@ pub fn Story.in_order(self) -> Story {
 
 // Whether a prospect could live through these events, in this order, from the first one.
 pub fn Story.can_happen(self, net: Network) -> Bool {
+  claim if result { are_in_network(@events, net) }
+
   var taken = Set<(Int, Side)>()
   for i, event in @events {
+    invariant are_in_network(@events[..i], net)
+    invariant every earlier in @events[..i] {
+      if earlier.after is some(it) { taken.has((it, earlier.side)) }
+    }
+
     if not 0 <= event.at < net.nodes.size or (event.after is none) != (i == 0) { return false }
     previous = event.after else continue
     if not (0 <= previous < i and taken.add((previous, event.side))) { return false }
@@ -139,4 +147,56 @@ pub fn Story.strands(self, net: Network) -> List<Strand> {
   }
 
   strands
+}
+
+// ## Terms for claims
+
+// Each event but the first follows an earlier one, which nothing else follows on that side.
+spec fn branch_in_order(events: [Event]) -> Bool {
+  every i in 1..events.size {
+    events[i].after is some(previous)
+      and 0 <= previous < i
+      and events[i - 1].hour <= events[i].hour
+      and every j in 1..i {
+        events[j].after != events[i].after or events[j].side != events[i].side
+      }
+  }
+}
+
+pub spec fn are_in_network(events: [Event], net: Network) -> Bool {
+  branch_in_order(events)
+    and (every event in events { net.has(event.at) })
+    and every i in 1..events.size {
+      events[i].after is some(previous)
+        and net.nodes[events[previous].at].side(events[i].side).has(events[i].at)
+        and events[i].hour == events[previous].hour + net.hours_at(events[previous].at)
+    }
+}
+
+// Whether a prospect could be at each of these spots at its event's hour, from the beginning of a
+// sequence.
+pub spec fn can_be_lived(sequences: [Sequence], events: [Event], spots: [Spot]) -> Bool {
+  spots.size > 0
+    and events.size == spots.size
+    and spots[0].is_beginning()
+    and branch_in_order(events)
+    and (every spot in spots { spot.is_in(sequences) })
+    and (every i in 1..events.size {
+      every j in 0..i { events[j].hour <= events[i].hour }
+    })
+    and every i in 1..events.size {
+      events[i].after is some(previous)
+        and events[i].hour == events[previous].hour + spots[previous].hours()
+        and if events[i].side == :started {
+          spots[previous].starts(spots[i])
+        } else {
+          spots[previous].goes_on_to(spots[i])
+        }
+    }
+}
+
+pub proof fn is_lived_as_written(joined: Journeys, events: [Event], spots: [Spot]) {
+  require are_in_network(events, joined.network), spots.size > 0, events.size == spots.size
+  require spots[0].is_beginning(), every i, event in events { spots[i] == joined.spots[event.at] }
+  claim can_be_lived(joined.sequences, events, spots)
 }

@@ -1,5 +1,8 @@
 // Finds the unsubscribe arms that lead to another email, however much later.
 import graph
+import ./journeys { Journeys }
+import ./lives { Life, Time }
+import ./mirror
 import ./network { Kind, Network }
 
 pub spec fn are_final(net: Network) -> Bool {
@@ -10,6 +13,7 @@ pub spec fn are_final(net: Network) -> Bool {
 
 pub fn leaks(net: Network) -> List<Int> {
   claim result.is_empty() == are_final(net)
+  claim if result.is_empty() { are_sealed(net) }
   claim every at: Int {
     result.has(at)
       == (net.has(at) and net.nodes[at].kind is :unsubscribe and leads_to_email(net, at))
@@ -17,6 +21,7 @@ pub fn leaks(net: Network) -> List<Int> {
 
   can_email = lead_to_email(net)
   found = nodes_of_kind(net, :unsubscribe).filter(at => can_email.has(at))
+  prove if found.is_empty() { seals(net, can_email) }
   prove every route: [Int] {
     if net.is_route(route) and net.begins_unsubscribed(route) and net.emails_on(route) > 0 {
       leads_to_email(net, route[0]) and found.has(route[0])
@@ -43,6 +48,7 @@ pub spec fn leads_to_email(net: Network, at: Int) -> Bool {
 // Searches backward from the emails.
 fn lead_to_email(net: Network) -> Set<Int> {
   claim every at: Int { result.has(at) == leads_to_email(net, at) }
+  claim is_closed(net, result)
 
   before = net.predecessors()
   found = graph.reachable(nodes_of_kind(net, :email), at => before[at])
@@ -61,11 +67,14 @@ fn lead_to_email(net: Network) -> Set<Int> {
   found
 }
 
-proof fn stays_silent(net: Network, found: Set<Int>, route: [Int]) {
-  require every at, node in net.nodes {
+spec fn is_closed(net: Network, found: Set<Int>) -> Bool {
+  every at, node in net.nodes {
     found.has(at) or (node.kind is not :email and every to in node.next { not found.has(to) })
   }
+}
 
+proof fn stays_silent(net: Network, found: Set<Int>, route: [Int]) {
+  require is_closed(net, found)
   require route.size > 0, net.is_route(route), not found.has(route[0])
   claim net.emails_on(route) == 0
   decreases route.size
@@ -102,4 +111,49 @@ proof fn reaches_email(net: Network, order: [Int], i: Int) {
   claim leads_to_email(net, order[i])
 
   prove net.is_route(way_to_email(net, order, i))
+}
+
+// ## Without starts
+// A life is then one route. But a life may be longer than any list, so this goes by the search.
+
+pub spec fn are_sealed(net: Network) -> Bool {
+  opaque
+
+  any found: Set<Int> { seals(net, found) }
+}
+
+spec fn seals(net: Network, found: Set<Int>) -> Bool {
+  is_closed(net, found)
+    and every at, node in net.nodes { node.kind is not :unsubscribe or not found.has(at) }
+}
+
+pub proof fn no_life_leaks(joined: Journeys) {
+  require are_sealed(joined.network), not joined.network.has_starts()
+  claim not lives.have_leak(joined.sequences)
+
+  prove every found: Set<Int> {
+    every life: Life {
+      every time: Time {
+        if seals(joined.network, found) and life is not :over and life.is_in(joined.sequences) {
+          not life.leaks(time.hour)
+        }
+      }
+    }
+  } by {
+    life_stays_silent(joined, found, mirror.node_of(joined, life), life, time.hour)
+  }
+}
+
+proof fn life_stays_silent(joined: Journeys, found: Set<Int>, at: Int, life: Life, hour: Int) {
+  require seals(joined.network, found),
+    not joined.network.has_starts(),
+    mirror.is_life_from(joined, at, life)
+  claim if life.emails_after(hour) { found.has(at) and not life.unsubscribes_at(hour) }
+
+  if life is :at(spot, onward, started) {
+    mirror.sides_of(joined, at, onward, started)
+    if onward is not :over {
+      life_stays_silent(joined, found, mirror.node_of(joined, onward), onward, hour - spot.hours())
+    }
+  }
 }

@@ -39,9 +39,13 @@ pub data Visit is Json { hour: Int, place: format.Flat<Place> }
 
 // ## What a warning promises
 
+pub spec fn Warning.is_true_of(self, sequences: [Sequence], cap: Int) -> Bool {
+  @is_true_route(sequences, cap) or @is_true_story(sequences, cap)
+}
+
 // Whether a prospect could really take the route that's shown, from the start of a sequence, and
 // would meet the problem on it.
-pub spec fn Warning.is_true_of(self, sequences: [Sequence], cap: Int) -> Bool {
+pub spec fn Warning.is_true_route(self, sequences: [Sequence], cap: Int) -> Bool {
   opaque
 
   @blocks_launch == @problem.blocks_launch and any lead_in: [Spot] {
@@ -102,8 +106,75 @@ spec fn timeline(days: [Day]) -> [Event] {
   })
 }
 
+// The same, for what's shown on any number of strands. Each event is at the spot in its position.
+pub spec fn Warning.is_true_story(self, sequences: [Sequence], cap: Int) -> Bool {
+  opaque
+
+  @blocks_launch == @problem.blocks_launch and any events: [stories.Event] {
+    any spots: [Spot] {
+      stories.can_be_lived(sequences, events, spots)
+        and @tells_story(events, spots)
+        and @is_met_in(events, spots, cap)
+    }
+  }
+}
+
+spec fn Warning.tells_story(self, events: [stories.Event], spots: [Spot]) -> Bool {
+  from = @lead_in.size
+  from < spots.size
+    and events.size == spots.size
+    and (every i, place in @lead_in { place.describes(spots[i]) })
+    and are_days_in(@days, events, spots, from, spots.size)
+    and @emails == routes.emails_on(spots[from..])
+    and is_span(@hours, events, spots, from, spots.size)
+}
+
+spec fn are_days_in(
+  days: [Day],
+  events: [stories.Event],
+  spots: [Spot],
+  from: Int,
+  to: Int,
+) -> Bool {
+  shown = timeline(days)
+  0 <= from <= to <= spots.size
+    and events.size == spots.size
+    and shown.size == to - from
+    and (every i, event in shown {
+      event.place.describes(spots[from + i])
+        and event.hour == events[from + i].hour - events[from].hour
+    })
+    and every day in days { adds_up(day) }
+}
+
+// The hours run until the last of these events is over.
+spec fn is_span(hours: Int, events: [stories.Event], spots: [Spot], from: Int, to: Int) -> Bool {
+  0 <= from <= to <= spots.size
+    and events.size == spots.size
+    and (every i in from..to {
+      events[i].hour + spots[i].hours() - events[from].hour <= hours
+    })
+    and (hours == 0 or any i in from..to {
+      events[i].hour + spots[i].hours() - events[from].hour == hours
+    })
+}
+
+spec fn Warning.is_met_in(self, events: [stories.Event], spots: [Spot], cap: Int) -> Bool {
+  (first, last) = (@lead_in.size, spots.size - 1)
+  if first > last or events.size != spots.size { return false }
+  match @problem {
+    :over_cap => @hours < 7 * 24 and @emails > cap
+    :long_overlap => spots[first].step is :start(_) and @hours > 90 * 24
+    :email_after_unsubscribe => spots[first].is_unsubscribe()
+      and spots[last].is_email()
+      and events[last].hour > events[first].hour
+    :repeated_offer => first < last and offers.are_same(spots[first], spots[last])
+    :loop_without_wait | :endless_loop => false
+  }
+}
+
 pub proof fn blocks_for_a_reason(warning: Warning, sequences: [Sequence], cap: Int) {
-  require warning.is_true_of(sequences, cap)
+  require warning.is_true_route(sequences, cap)
   claim if warning.blocks_launch { not routes.are_safe(sequences, cap) }
   claim if warning.problem == :loop_without_wait { routes.have_instant_loop(sequences) }
 }
@@ -118,6 +189,12 @@ pub proof fn stays_true(warning: Warning, fewer: [Sequence], all: [Sequence], ca
       if is_real(fewer, lead_in, route) { is_real(all, lead_in, route) }
     }
   }
+
+  prove every events: [stories.Event] {
+    every spots: [Spot] {
+      if stories.can_be_lived(fewer, events, spots) { stories.can_be_lived(all, events, spots) }
+    }
+  }
 }
 
 // ## Making one
@@ -128,7 +205,7 @@ pub fn tell(joined: Journeys, finding: Finding, cap: Int) -> Warning {
       and joined.network.emails_on(finding.route) > cap
   }
 
-  claim result.is_true_of(joined.sequences, cap)
+  claim result.is_true_route(joined.sequences, cap)
   claim result.problem == finding.problem and result.blocks_launch == finding.problem.blocks_launch
   claim joined.network.is_route(finding.lead_in + finding.route)
   claim result.emails == joined.network.emails_on(finding.route)
@@ -196,49 +273,54 @@ fn shows_problem(joined: Journeys, finding: Finding, emails: Int, hours: Int) ->
 
 // For a problem that may take several strands to show.
 pub fn tell_example(joined: Journeys, problem: Problem, example: Example, cap: Int) -> Warning {
+  claim result.is_true_story(joined.sequences, cap)
+  claim result.problem == problem and result.blocks_launch == problem.blocks_launch
+
   (net, events, from) = (joined.network, example.story.events, example.from)
-  if not example.story.can_happen(net) or not joined.is_beginning(events[0].at) {
+  if not example.story.can_happen(net)
+      or not joined.is_beginning(events[0].at)
+      or not 0 <= from < events.size {
     panic("an example has a real story")
   }
 
+  spots = events.map(event => joined.spots[event.at])
+  proof stories.is_lived_as_written(joined, events, spots)
   strands = example.story.strands(net)
   var days = List<Day>(), emails = 0, hours = 0
   for i in from..events.size {
-    event = events[i]
-    add_visit(
-      edit days,
-      event.hour - events[from].hour,
-      places.of(joined.spots[event.at], strands[i]),
-    )
-    emails += net.nodes[event.at].emails()
-    hours = max(hours, event.end(net) - events[from].hour)
+    invariant are_days_in(days, events, spots, from, i) and is_span(hours, events, spots, from, i)
+    invariant emails == routes.emails_on(spots[from..i])
+
+    hour = events[i].hour - events[from].hour
+    add_visit(edit days, hour, places.of(spots[i], strands[i]))
+    if spots[i].step is :email(_) { emails += 1 }
+    hours = max(hours, if spots[i].step is :wait(wait) { hour + wait.hours } else { hour })
   }
 
-  is_shown = if problem == :over_cap {
-    hours < 7 * 24 and emails > cap
-  } else {
-    example_shows(joined, problem, example)
-  }
+  lead_in = List.filled_by(from, i => places.of(spots[i], strands[i]))
+  warning = Warning { problem, blocks_launch: problem.blocks_launch, emails, hours, lead_in, days }
+  if not warning.is_shown_by(joined, example, cap) { panic("an example shows its problem") }
 
-  if not is_shown { panic("an example shows its problem") }
-
-  lead_in = List.filled_by(from, i => places.of(joined.spots[events[i].at], strands[i]))
-  Warning { problem, blocks_launch: problem.blocks_launch, emails, hours, lead_in, days }
+  prove warning.tells_story(events, spots)
+  prove warning.is_met_in(events, spots, cap)
+  warning
 }
 
-fn example_shows(joined: Journeys, problem: Problem, example: Example) -> Bool {
+fn Warning.is_shown_by(self, joined: Journeys, example: Example, cap: Int) -> Bool {
   (net, story) = (joined.network, example.story)
   (first, last) = (story.events[example.from], story.events[story.events.size - 1])
-  match problem {
-    :long_overlap =>
-      Side.all.all(side => story.hours_beyond(net, example.from, side) > overlaps.max_hours)
+  match @problem {
+    :over_cap => @hours < 7 * 24 and @emails > cap
+    :long_overlap => net.nodes[first.at].kind is :start(_)
+      and @hours > overlaps.max_hours
+      and Side.all.all(side => story.hours_beyond(net, example.from, side) > overlaps.max_hours)
     :email_after_unsubscribe => net.nodes[first.at].kind is :unsubscribe
       and net.nodes[last.at].kind is :email
       and last.hour > first.hour
       and story.heeds_unsubscribe(joined, first.hour)
     :repeated_offer => example.from < story.events.size - 1
       and offers.are_same(joined.spots[first.at], joined.spots[last.at])
-    :over_cap | :loop_without_wait | :endless_loop => false
+    :loop_without_wait | :endless_loop => false
   }
 }
 

@@ -2,6 +2,9 @@
 //
 // There are too many routes to try, so this fills in a table. `most[left][at]` is the most emails
 // that a route from the node `at` can deliver if it waits for no more than `left` hours in all.
+import ./journeys { Journeys }
+import ./lives { Life }
+import ./mirror
 import ./network { Network }
 import ./pacing { Pacing }
 
@@ -21,7 +24,7 @@ pub fn busiest(net: Network, pacing: Pacing) -> Busiest {
   proved require pacing.fits(net)
 
   // No route delivers more, and this one delivers exactly that many.
-  claim stays_within(net, result.emails)
+  claim stays_within(net, result.emails) and has_table_within(net, result.emails)
   claim net.is_route(result.route) and net.hours_on(result.route) < 7 * 24
   claim net.emails_on(result.route) == result.emails
 
@@ -42,6 +45,7 @@ pub fn busiest(net: Network, pacing: Pacing) -> Busiest {
   }
 
   proof table_bounds_every_route(net, most, emails)
+  prove is_table_within(net, most, emails)
   Busiest { emails, route: if emails == 0 { [] } else { trace_route(net, most, first) } }
 }
 
@@ -172,5 +176,70 @@ proof fn table_bounds_route(net: Network, most: [List<Int>], route: [Int], left:
 
   if route.size > 1 {
     table_bounds_route(net, most, route[1..], left - net.hours_at(route[0]))
+  }
+}
+
+// ## Without starts
+// A life is then one route. But a life may be longer than any list, so this goes by the table.
+
+pub spec fn has_table_within(net: Network, limit: Int) -> Bool {
+  opaque
+
+  any most: [List<Int>] { is_table_within(net, most, limit) }
+}
+
+spec fn is_table_within(net: Network, most: [List<Int>], limit: Int) -> Bool {
+  most.size == week_hours
+    and is_filled(net, most)
+    and limit >= 0
+    and every count in most[week_hours - 1] { count <= limit }
+}
+
+pub proof fn bounds_every_life(joined: Journeys, limit: Int) {
+  require has_table_within(joined.network, limit), not joined.network.has_starts()
+  claim lives.stay_within(joined.sequences, limit) and limit >= 0
+
+  prove every most: [List<Int>] {
+    every life: Life {
+      every hour in 0..week_hours {
+        if is_table_within(joined.network, most, limit)
+            and life is not :over
+            and life.is_in(joined.sequences) {
+          life.emails_in_week(hour) <= limit
+        }
+      }
+    }
+  } by {
+    table_bounds_life(joined, most, mirror.node_of(joined, life), life, hour, week_hours - 1)
+  }
+
+  mirror.starts_agree(joined)
+  lives.bounds_every_week(joined.sequences, 0, limit)
+}
+
+proof fn table_bounds_life(
+  joined: Journeys,
+  most: [List<Int>],
+  at: Int,
+  life: Life,
+  hour: Int,
+  left: Int,
+) {
+  require is_filled(joined.network, most), not joined.network.has_starts()
+  require mirror.is_life_from(joined, at, life), hour <= left, 0 <= left < most.size
+  claim life.emails_in_week(hour) <= most[left][at]
+
+  if life is :at(spot, onward, started) {
+    mirror.sides_of(joined, at, onward, started)
+    if onward is not :over and spot.hours() <= left {
+      table_bounds_life(
+        joined,
+        most,
+        mirror.node_of(joined, onward),
+        onward,
+        hour - spot.hours(),
+        left - spot.hours(),
+      )
+    }
   }
 }

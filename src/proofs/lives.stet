@@ -88,3 +88,49 @@ pub proof fn bounds_every_week(sequences: [Sequence], overlap: Int, most: Int) {
     bounds_later_week(sequences, overlap, most, life, left)
   }
 }
+
+// The life of a prospect who takes this route, and leaves the other side of each start alone.
+spec fn life_along(route: [Spot]) -> Life {
+  claim if route.size == 0 {
+    result is :over
+  } else {
+    result is :at(spot, _, _) and spot == route[0]
+  }
+
+  decreases route.size
+
+  if route.size == 0 { return :over }
+  rest = life_along(route[1..])
+  if route.size > 1 and route[0].goes_on_to(route[1]) {
+    :at(route[0], rest, :over)
+  } else {
+    :at(route[0], :over, rest)
+  }
+}
+
+proof fn route_is_life(sequences: [Sequence], route: [Spot], left: Int) {
+  require routes.is_route(sequences, route), routes.hours_on(route) <= left < 7 * 24
+  claim left >= 0 and life_along(route).is_in(sequences)
+  claim life_along(route).emails_in_week(left) == routes.emails_on(route)
+  decreases route.size
+
+  if route.size > 0 {
+    route_is_life(sequences, route[1..], left - route[0].hours())
+  }
+}
+
+// A route is a life too, so none has more emails in a week.
+pub proof fn routes_stay_within(sequences: [Sequence], limit: Int) {
+  require stay_within(sequences, limit)
+  claim every route: [Spot] {
+    if routes.is_route(sequences, route) { not routes.floods(route, limit) }
+  }
+
+  prove every route: [Spot] {
+    if routes.is_route(sequences, route) and routes.hours_on(route) < 7 * 24 {
+      routes.emails_on(route) <= limit
+    }
+  } by {
+    route_is_life(sequences, route, 7 * 24 - 1)
+  }
+}
