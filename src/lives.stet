@@ -75,11 +75,14 @@ pub spec fn Life.heeds(self, hour: Int) -> Bool {
 // ## The rules
 // These are rules 1, 3 and 9 of NOTES.md, over all of a prospect's strands.
 
+// Unlike an Int, it may be any number of hours.
+pub spec data Time { hour: Int }
+
 // Whether no life has more than this many emails in a week.
 pub spec fn stay_within(sequences: [Sequence], limit: Int) -> Bool {
   every life: Life {
-    every last_hour: Int {
-      if life.is_in(sequences) { life.emails_in_week(last_hour) <= limit }
+    every time: Time {
+      if life.is_in(sequences) { life.emails_in_week(time.hour) <= limit }
     }
   }
 }
@@ -101,9 +104,6 @@ pub spec fn Life.leaks(self, hour: Int) -> Bool {
 
 // Only a life from the beginning of a sequence shows which unsubscribe is the first.
 pub spec fn Life.is_whole(self) -> Bool { self is :at(spot, _, _) and spot.is_beginning() }
-
-// Unlike an Int, it may be any number of hours.
-pub spec data Time { hour: Int }
 
 pub spec fn have_leak(sequences: [Sequence]) -> Bool {
   any life: Life {

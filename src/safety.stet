@@ -118,3 +118,67 @@ proof fn stretch_is_harmless(cleared: Cleared, route: [Spot], from: Int, to: Int
   prove routes.is_route(cleared.sequences, route[from..to])
   prove routes.are_paths_safe(cleared.sequences, cleared.cap)
 }
+
+// ## The same, on many strands
+
+// The hour of each email in a life that begins at `hour`.
+pub spec fn inbox(life: Life, hour: Int) -> [Int] {
+  :at(spot, onward, started) = life else return []
+  later = inbox(onward, hour + spot.hours()) + inbox(started, hour + spot.hours())
+  if spot.is_email() { [hour] + later } else { later }
+}
+
+// Whichever strands they come from, at most the cap of emails arrive in the seven days from any
+// hour.
+pub proof fn strands_never_flood(cleared: Cleared, life: Life, first: Int) {
+  require life.is_in(cleared.sequences)
+  claim inbox(life, 0).count(hour => first <= hour < first + 7 * 24) <= cleared.cap
+
+  inbox_has_the_week(life, 0, first)
+  prove life.emails_in_week(lives.Time { hour: first + 7 * 24 - 1 }.hour) <= cleared.cap
+}
+
+// If the branches do their part, no strand's email arrives at a later hour than the unsubscribe.
+pub proof fn leaving_stops_every_strand(cleared: Cleared, life: Life, left: Int) {
+  require life.is_in(cleared.sequences),
+    life.is_whole(),
+    life.unsubscribes_at(left),
+    life.heeds(left)
+  claim every hour in inbox(life, 0) { hour <= left }
+
+  prove not life.leaks(lives.Time { hour: left }.hour)
+
+  inbox_has_the_last(life, 0, left)
+}
+
+// Of any two routes from the two sides of a start, one is over within 90 days.
+pub proof fn one_side_ends(cleared: Cleared, start: Spot, onward: [Spot], started: [Spot]) {
+  require start.is_in(cleared.sequences), onward.size > 0, started.size > 0
+  require routes.is_route(cleared.sequences, onward), start.goes_on_to(onward[0])
+  require routes.is_route(cleared.sequences, started), start.starts(started[0])
+  claim routes.hours_on(onward) <= 90 * 24 or routes.hours_on(started) <= 90 * 24
+
+  lives.route_is_as_long(cleared.sequences, onward)
+  lives.route_is_as_long(cleared.sequences, started)
+  both = Life.at(start, lives.life_along(onward), lives.life_along(started))
+  prove both.is_in(cleared.sequences) and both.overlap() <= 90 * 24
+}
+
+proof fn inbox_has_the_week(life: Life, began: Int, first: Int) {
+  claim inbox(life, began).count(hour => first <= hour < first + 7 * 24)
+    == life.emails_in_week(first + 7 * 24 - 1 - began)
+
+  if life is :at(spot, onward, started) {
+    inbox_has_the_week(onward, began + spot.hours(), first)
+    inbox_has_the_week(started, began + spot.hours(), first)
+  }
+}
+
+proof fn inbox_has_the_last(life: Life, began: Int, last: Int) {
+  claim life.emails_after(last - began) or every hour in inbox(life, began) { hour <= last }
+
+  if life is :at(spot, onward, started) {
+    inbox_has_the_last(onward, began + spot.hours(), last)
+    inbox_has_the_last(started, began + spot.hours(), last)
+  }
+}

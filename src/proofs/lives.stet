@@ -79,18 +79,18 @@ pub proof fn bounds_every_week(sequences: [Sequence], overlap: Int, most: Int) {
   claim stay_within(sequences, most)
   claim not stay_within(sequences, -1)
 
-  prove Life.over.is_in(sequences) and Life.over.emails_in_week(0) == 0
+  prove Life.over.is_in(sequences) and Life.over.emails_in_week(Time { hour: 0 }.hour) == 0
   prove every life: Life {
-    every left: Int {
-      if life.is_in(sequences) { life.emails_in_week(left) <= most }
+    every time: Time {
+      if life.is_in(sequences) { life.emails_in_week(time.hour) <= most }
     }
   } by {
-    bounds_later_week(sequences, overlap, most, life, left)
+    bounds_later_week(sequences, overlap, most, life, time.hour)
   }
 }
 
 // The life of a prospect who takes this route, and leaves the other side of each start alone.
-spec fn life_along(route: [Spot]) -> Life {
+pub spec fn life_along(route: [Spot]) -> Life {
   claim if route.size == 0 {
     result is :over
   } else {
@@ -106,6 +106,14 @@ spec fn life_along(route: [Spot]) -> Life {
   } else {
     :at(route[0], :over, rest)
   }
+}
+
+pub proof fn route_is_as_long(sequences: [Sequence], route: [Spot]) {
+  require routes.is_route(sequences, route)
+  claim life_along(route).is_in(sequences) and life_along(route).hours() == routes.hours_on(route)
+  decreases route.size
+
+  if route.size > 0 { route_is_as_long(sequences, route[1..]) }
 }
 
 proof fn route_is_life(sequences: [Sequence], route: [Spot], left: Int) {
@@ -132,5 +140,6 @@ pub proof fn routes_stay_within(sequences: [Sequence], limit: Int) {
     }
   } by {
     route_is_life(sequences, route, 7 * 24 - 1)
+    prove life_along(route).emails_in_week(Time { hour: 7 * 24 - 1 }.hour) <= limit
   }
 }

@@ -87,8 +87,14 @@ proof fn sides_add_up(joined: Journeys, at: Int, left: Int, onward: Int, started
 }
 
 proof fn is_reached(joined: Journeys, at: Int, left: Int, count: Int, limit: Int) {
-  require is_most(joined, at, left, count), count > limit, 0 <= left <= Int.max_value()
+  require is_most(joined, at, left, count), count > limit
   claim not lives.stay_within(joined.sequences, limit)
+
+  prove every life: Life {
+    if lives.stay_within(joined.sequences, limit) and life.is_in(joined.sequences) {
+      life.emails_in_week(lives.Time { hour: left }.hour) <= limit
+    }
+  }
 }
 
 proof fn row_bounds_week(joined: Journeys, left: Int, counts: [Int], before: Int, most: Int) {
