@@ -184,6 +184,8 @@ fn Search.report(edit self, problem: Problem, route: [Int]) {
   lead_in = @lead_ins.to(route[0])
   if @makes_room(lead_in.size + route.size) {
     warning = warnings.tell(@joined, Finding { problem, lead_in, route: copy route }, @cap)
+
+    // A route that shows a blocking problem breaks a rule.
     proof warnings.blocks_for_a_reason(warning, @joined.sequences, @cap)
     @found.push(warning)
   }
@@ -332,11 +334,7 @@ fn Search.report_unsubscribe_leaks(edit self, leaks: [Int]) {
   }
 
   net = @joined.network
-  for done, leak in leaks {
-    invariant if @page.from == 0 and (old @found).is_empty() {
-      if done == 0 { @found.is_empty() } else { blocks(@found) }
-    }
-
+  for leak in leaks {
     if not @next_suspect() { continue }
     route = @links.shortest_path(leak, at => net.nodes[at].kind is :email)
       else panic("a leak leads to an email")

@@ -81,9 +81,6 @@ fn beside_first_in(joined: Journeys) -> Set<Text> {
   own = all.filter(at => joined.spots[at].sequence.name == joined.sequences[0].name)
   sources = joined.network.predecessors()
   leading = network.reachable(own, sources)
-  prove every at, spot in joined.spots {
-    if spot.sequence == joined.sequences[0] { own.has(at) }
-  }
 
   prove every from, node in nodes {
     every to in node.next { sources[to].has(from) }

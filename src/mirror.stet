@@ -157,10 +157,4 @@ pub proof fn starts_agree(joined: Journeys) {
   } else {
     lives.overlaps_end_within(joined.sequences, 0)
   }
-
-  prove every life: Life {
-    if not joined.network.has_starts() and life.is_in(joined.sequences) { life.overlap() <= 0 }
-  } by {
-    if life is :at(_, onward, started) { sides_of(joined, node_of(joined, life), onward, started) }
-  }
 }

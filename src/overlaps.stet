@@ -36,10 +36,7 @@ pub fn find(joined: Journeys) -> Overlaps {
       }
     }
 
-    if node.kind is not :start(_) {
-      proof has_no_overlap(joined, at)
-      continue
-    }
+    if node.kind is not :start(_) { continue }
 
     (onward, started) = (most_of(waits, node.side(:onward)), most_of(waits, node.side(:started)))
     proof length_is_exact(joined, waits, at, onward, started)
@@ -51,8 +48,6 @@ pub fn find(joined: Journeys) -> Overlaps {
     if life is not :over and life.is_in(joined.sequences) {
       min(life.overlap(), max_hours + 1) <= longest
     }
-  } by {
-    prove mirror.is_life_from(joined, mirror.node_of(joined, life), life)
   }
 
   Overlaps { longest, long_starts }

@@ -31,6 +31,8 @@ pub fn busiest(joined: Journeys, pacing: Pacing, overlap: Int, limit: Int) -> Pi
   var rows = List<Row>(), emails = 0, first = 0, first_left = 0
   for left in 0..overlap + week_hours {
     invariant rows.size == left and are_rows(joined, rows)
+
+    // No week so far has more, and one has that many.
     invariant lives.bounds_weeks(joined.sequences, left, emails)
     invariant emails == 0 or not lives.stay_within(joined.sequences, emails - 1)
 
@@ -39,7 +41,6 @@ pub fn busiest(joined: Journeys, pacing: Pacing, overlap: Int, limit: Int) -> Pi
 
     // Of several that tie, it's the week that ends soonest after its node.
     if counts.find_max_by(count => count) is some(at) and counts[at] > emails {
-      proof is_reached(joined, at, left, counts[at], counts[at] - 1)
       emails = counts[at]
       first = at
       first_left = left
@@ -80,10 +81,7 @@ fn next_row(joined: Journeys, pacing: Pacing, earlier: [Row], limit: Int) -> Lis
     proof side_is_exact(joined, node.side(:onward), left, counts, onward)
     proof side_is_exact(joined, node.side(:started), left, counts, started)
     proof sides_add_up(joined, at, left, onward, started)
-    if onward > limit - started - own {
-      proof is_reached(joined, at, left, own + onward + started, limit)
-      return none
-    }
+    if onward > limit - started - own { return none }
 
     counts[at] = own + onward + started
   }
@@ -104,7 +102,6 @@ fn after_wait(joined: Journeys, at: Int, earlier: [Row]) -> Int {
     side_is_exact(joined, node.next, left, earlier[left].counts(), most)
   }
 
-  proof late_side_is_empty(joined, node.side(:started), left)
   proof sides_add_up(joined, at, earlier.size, most, 0)
   most
 }

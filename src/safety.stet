@@ -62,7 +62,6 @@ pub proof fn network_decides(joined: Journeys, cap: Int) {
       not routes.does_harm(route, cap)
     }
   } by {
-    mirror.moves_agree(joined, mirror.numbers_of(joined, route), route)
     mirror.counts_agree(joined, mirror.numbers_of(joined, route), route)
   }
 
@@ -89,6 +88,7 @@ pub proof fn inbox_is_never_flooded(cleared: Cleared, route: [Spot], first: Int,
   require routes.hours_on(route[..last]) - routes.hours_on(route[..first]) < 7 * 24
   claim routes.emails_on(route[first..last + 1]) <= cleared.cap
 
+  // Those emails are on one stretch of the route.
   stretch_is_harmless(cleared, route, first, last + 1)
 }
 
@@ -116,7 +116,6 @@ proof fn stretch_is_harmless(cleared: Cleared, route: [Spot], from: Int, to: Int
 
   // Any stretch of a route is a route too.
   prove routes.is_route(cleared.sequences, route[from..to])
-  prove routes.are_paths_safe(cleared.sequences, cleared.cap)
 }
 
 // ## The same, on many strands
@@ -135,7 +134,6 @@ pub proof fn strands_never_flood(cleared: Cleared, life: Life, first: Int) {
   claim inbox(life, 0).count(hour => first <= hour < first + 7 * 24) <= cleared.cap
 
   inbox_has_the_week(life, 0, first)
-  prove life.emails_in_week(lives.Time { hour: first + 7 * 24 - 1 }.hour) <= cleared.cap
 }
 
 // If the branches do their part, no strand's email arrives at a later hour than the unsubscribe.
@@ -145,8 +143,6 @@ pub proof fn leaving_stops_every_strand(cleared: Cleared, life: Life, left: Int)
     life.unsubscribes_at(left),
     life.heeds(left)
   claim every hour in inbox(life, 0) { hour <= left }
-
-  prove not life.leaks(lives.Time { hour: left }.hour)
 
   inbox_has_the_last(life, 0, left)
 }
@@ -158,7 +154,10 @@ pub proof fn one_side_ends(cleared: Cleared, start: Spot, onward: [Spot], starte
   require routes.is_route(cleared.sequences, started), start.starts(started[0])
   claim routes.hours_on(onward) <= 90 * 24 or routes.hours_on(started) <= 90 * 24
 
+  // Each route is a life.
   lives.route_is_as_long(cleared.sequences, onward)
+
+  // So they can be the two sides of one.
   lives.route_is_as_long(cleared.sequences, started)
   both = Life.at(start, lives.life_along(onward), lives.life_along(started))
   prove both.is_in(cleared.sequences) and both.overlap() <= 90 * 24

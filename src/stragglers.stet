@@ -68,7 +68,6 @@ pub fn Stragglers.new(joined: Journeys, pacing: Pacing, overlap: Int) -> Straggl
       and (exposed[0][at] != impossible or (latest[at] >= 0 and lingering[0][at] != impossible))
   })
 
-  prove every at in 0..net.nodes.size { leaks.has(at) == is_leak(joined, latest, exposed, at) }
   proof if leaks.is_empty() {
     no_leak_is_missed(joined, latest, exposed)
   } else {
@@ -103,8 +102,6 @@ fn emailers(joined: Journeys) -> Set<Int> {
     }
   }
 
-  prove every at in emails { may_pass(joined, at, -1) and joined.network.is_email(at) }
-  prove has_every_emailer(joined, found)
   prove every at in 0..nodes.size {
     every life: Life {
       if mirror.is_life_from(joined, at, life) and life.heeds(-1) and life.emails_after(-1) {
@@ -116,7 +113,6 @@ fn emailers(joined: Journeys) -> Set<Int> {
   }
 
   spec order = found.keys()
-  prove is_search_order(joined, order)
   prove every i, at in order { can_linger(joined, at, -1) } by { found_can_email(joined, order, i) }
   found
 }
@@ -202,16 +198,12 @@ fn exposed_rows(
   size = joined.network.nodes.size
   var rows = List.filled(lingering.size, List.filled(size, impossible))
   for left in reverse 0..lingering.size {
-    invariant rows.size == lingering.size and are_real(joined, rows)
     invariant every done in left..rows.size {
       every at in 0..size { is_settled(joined, latest, rows, at, done) }
     }
 
     for rank, at in reverse pacing.order {
       invariant rows.size == lingering.size and are_real(joined, rows)
-      invariant every done in left + 1..rows.size {
-        every other in 0..size { is_settled(joined, latest, rows, other, done) }
-      }
 
       invariant every done in 0..size {
         if pacing.ranks[done] >= rank { is_settled(joined, latest, rows, done, left) }

@@ -151,7 +151,6 @@ proof fn life_stays_silent(joined: Journeys, found: Set<Int>, at: Int, life: Lif
   claim if life.emails_after(hour) { found.has(at) and not life.unsubscribes_at(hour) }
 
   if life is :at(spot, onward, started) {
-    mirror.sides_of(joined, at, onward, started)
     if onward is not :over {
       life_stays_silent(joined, found, mirror.node_of(joined, onward), onward, hour - spot.hours())
     }

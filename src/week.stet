@@ -45,7 +45,6 @@ pub fn busiest(net: Network, pacing: Pacing) -> Busiest {
   }
 
   proof table_bounds_every_route(net, most, emails)
-  prove is_table_within(net, most, emails)
   Busiest { emails, route: if emails == 0 { [] } else { trace_route(net, most, first) } }
 }
 
@@ -213,7 +212,6 @@ pub proof fn bounds_every_life(joined: Journeys, limit: Int) {
     table_bounds_life(joined, most, mirror.node_of(joined, life), life, hour, week_hours - 1)
   }
 
-  mirror.starts_agree(joined)
   lives.bounds_every_week(joined.sequences, 0, limit)
 }
 
@@ -230,7 +228,6 @@ proof fn table_bounds_life(
   claim life.emails_in_week(hour) <= most[left][at]
 
   if life is :at(spot, onward, started) {
-    mirror.sides_of(joined, at, onward, started)
     if onward is not :over and spot.hours() <= left {
       table_bounds_life(
         joined,

@@ -33,7 +33,6 @@ proof fn visitor_is_leading(
   claim leading.has(at)
 
   if life is :at(_, onward, started) {
-    mirror.sides_of(joined, at, onward, started)
     if onward.visits(first) {
       visitor_is_leading(joined, leading, first, mirror.node_of(joined, onward), onward)
     }
@@ -61,7 +60,6 @@ proof fn follower_keeps_to(
   claim keeps_to(life, names)
 
   if life is :at(_, onward, started) {
-    mirror.sides_of(joined, at, onward, started)
     if onward is not :over {
       follower_keeps_to(joined, following, names, mirror.node_of(joined, onward), onward)
     }
@@ -124,7 +122,6 @@ proof fn finds_all_beside(
         mirror.node_of(joined, started),
       )
       mirror.sides_of(joined, at, onward, started)
-      prove has_other_sides(joined.network.nodes[at], leading, others)
       if onward.visits(first) {
         visitor_is_leading(joined, leading, first, a, onward)
         follower_keeps_to(joined, following, names, b, started)
@@ -186,9 +183,13 @@ proof fn visitor_is_covered(
       keeper_is_in(life, sequences, after, connected)
     } else if onward.visits(sequences[0]) {
       visitor_is_covered(onward, sequences, before, after, beside, connected)
+
+      // The other side runs beside the first sequence.
       keeper_is_in(started, sequences, beside, connected)
     } else {
       visitor_is_covered(started, sequences, before, after, beside, connected)
+
+      // The other side runs beside the first sequence.
       keeper_is_in(onward, sequences, beside, connected)
     }
   }

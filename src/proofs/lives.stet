@@ -65,7 +65,6 @@ proof fn bounds_later_week(sequences: [Sequence], overlap: Int, most: Int, life:
 
   if left >= overlap + 7 * 24 and life is :at(spot, onward, started) {
     rest = left - spot.hours()
-    prove life.overlap() <= overlap
     bounds_later_week(sequences, overlap, most, onward, rest)
     bounds_later_week(sequences, overlap, most, started, rest)
     is_over_by(onward, rest)
@@ -140,6 +139,5 @@ pub proof fn routes_stay_within(sequences: [Sequence], limit: Int) {
     }
   } by {
     route_is_life(sequences, route, 7 * 24 - 1)
-    prove life_along(route).emails_in_week(Time { hour: 7 * 24 - 1 }.hour) <= limit
   }
 }

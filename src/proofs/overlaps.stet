@@ -36,7 +36,6 @@ proof fn waits_alone(joined: Journeys, at: Int, hours: Int) {
   claim can_wait(joined, at, hours)
 
   prove mirror.is_life_from(joined, at, :at(joined.spots[at], :over, :over))
-  prove Life.at(joined.spots[at], :over, :over).hours() >= hours
 }
 
 proof fn waits_on(joined: Journeys, from: Int, to: Int, rest: Int, hours: Int) {
@@ -59,7 +58,6 @@ proof fn none_waits_longer(joined: Journeys, longest: [Int], at: Int, life: Life
   claim min(life.hours(), max_hours + 1) <= longest[at]
 
   if life is :at(_, onward, started) {
-    mirror.sides_of(joined, at, onward, started)
     if onward is not :over {
       none_waits_longer(joined, longest, mirror.node_of(joined, onward), onward)
     }
@@ -134,16 +132,5 @@ proof fn both_are_long(joined: Journeys, at: Int, a: Int, b: Int) {
     both = Life.at(joined.spots[at], one, other)
     mirror.sides_join(joined, at, one, other)
     prove both.is_in(joined.sequences) and both.overlap() > max_hours
-  }
-}
-
-proof fn has_no_overlap(joined: Journeys, at: Int) {
-  require joined.network.has(at), joined.network.nodes[at].kind is not :start(_)
-  claim is_length(joined, at, 0)
-
-  prove every life: Life {
-    if mirror.is_life_from(joined, at, life) { life.overlap() <= 0 }
-  } by {
-    if life is :at(_, onward, started) { mirror.sides_of(joined, at, onward, started) }
   }
 }

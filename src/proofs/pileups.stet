@@ -63,12 +63,6 @@ proof fn sides_add_up(joined: Journeys, at: Int, left: Int, onward: Int, started
 
   prove every life: Life {
     if mirror.is_life_from(joined, at, life) { life.emails_in_week(left) <= count }
-  } by {
-    if life is :at(_, one, other) {
-      mirror.sides_of(joined, at, one, other)
-      prove mirror.is_life_among(joined, node.side(:onward), one)
-      prove mirror.is_life_among(joined, node.side(:started), other)
-    }
   }
 
   prove every one: Life {
@@ -82,18 +76,6 @@ proof fn sides_add_up(joined: Journeys, at: Int, left: Int, onward: Int, started
     }
   } by {
     mirror.sides_join(joined, at, one, other)
-    prove Life.at(joined.spots[at], one, other).emails_in_week(left) == count
-  }
-}
-
-proof fn is_reached(joined: Journeys, at: Int, left: Int, count: Int, limit: Int) {
-  require is_most(joined, at, left, count), count > limit
-  claim not lives.stay_within(joined.sequences, limit)
-
-  prove every life: Life {
-    if lives.stay_within(joined.sequences, limit) and life.is_in(joined.sequences) {
-      life.emails_in_week(lives.Time { hour: left }.hour) <= limit
-    }
   }
 }
 
@@ -101,11 +83,4 @@ proof fn row_bounds_week(joined: Journeys, left: Int, counts: [Int], before: Int
   require lives.bounds_weeks(joined.sequences, left, before), before <= most
   require is_row(joined, left, counts), every count in counts { count <= most }
   claim lives.bounds_weeks(joined.sequences, left + 1, most)
-
-  prove every life: Life {
-    if life is not :over and life.is_in(joined.sequences) { life.emails_in_week(left) <= most }
-  } by {
-    at = mirror.node_of(joined, life)
-    prove is_most(joined, at, left, counts[at])
-  }
 }

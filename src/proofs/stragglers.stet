@@ -96,7 +96,6 @@ proof fn emailer_is_found(joined: Journeys, found: Set<Int>, at: Int, life: Life
   claim if life.heeds(left) and life.emails_after(left) { found.has(at) }
 
   if life is :at(spot, onward, started) {
-    mirror.sides_of(joined, at, onward, started)
     if onward is not :over {
       emailer_is_found(joined, found, mirror.node_of(joined, onward), onward, left - spot.hours())
     }
@@ -270,7 +269,6 @@ proof fn sides_leak(joined: Journeys, start: Int, a: Int, b: Int, left: Int) {
     }
   } by {
     mirror.sides_join(joined, start, one, other)
-    prove Life.at(joined.spots[start], one, other).leaks(left)
   }
 }
 
@@ -324,21 +322,16 @@ proof fn leaver_is_not_exposed(
   claim if life.heeds(left) and life.unsubscribes_at(left) { not is_set(exposed, left, at) }
 
   if life is :at(spot, onward, started) and life.heeds(left) and is_set(exposed, left, at) {
-    mirror.sides_of(joined, at, onward, started)
     rest = left - spot.hours()
     prove not is_leak(joined, latest, exposed, at)
     if onward.unsubscribes_at(rest) {
       to = mirror.node_of(joined, onward)
       leaver_is_not_exposed(joined, latest, exposed, to, onward, rest)
-      prove is_settled(joined, latest, exposed, to, rest)
-        and exposes(joined, latest, exposed, at, to, rest)
     }
 
     if started.unsubscribes_at(rest) {
       to = mirror.node_of(joined, started)
       leaver_is_not_exposed(joined, latest, exposed, to, started, rest)
-      prove is_settled(joined, latest, exposed, to, rest)
-        and exposes(joined, latest, exposed, at, to, rest)
     }
   }
 }
@@ -365,17 +358,12 @@ proof fn sides_do_not_leak(
     (at, beside) = (mirror.node_of(joined, leaver), mirror.node_of(joined, other))
     if Life.at(joined.spots[start], leaver, other).is_in(joined.sequences) {
       mirror.sides_of(joined, start, leaver, other)
-      prove Life.at(joined.spots[start], leaver, other).overlap() < exposed.size
     } else {
       mirror.sides_of(joined, start, other, leaver)
-      prove Life.at(joined.spots[start], other, leaver).overlap() < exposed.size
     }
 
     lives.is_over_by(leaver, left)
     lives.is_over_by(other, left)
-    prove 0 <= left < exposed.size
-    prove can_linger(joined, beside, left)
-    prove is_beside_lingerer(joined, start, at, left)
     prove is_settled(joined, latest, exposed, at, left)
       and exposes(joined, latest, exposed, start, at, left)
     leaver_is_not_exposed(joined, latest, exposed, at, leaver, left)
@@ -395,10 +383,8 @@ proof fn subscriber_has_no_leak(
   claim not life.leaks(left)
 
   if life is :at(spot, onward, started) and life.leaks(left) {
-    mirror.sides_of(joined, at, onward, started)
-    if spot.is_unsubscribe() {
-      prove left == 0 and can_linger(joined, at, 0) and is_leak(joined, latest, exposed, at)
-    } else {
+    // An unsubscribe here would be among the leaks. Any other is on one of the two sides.
+    if not spot.is_unsubscribe() {
       rest = left - spot.hours()
       if onward is not :over {
         subscriber_has_no_leak(

@@ -56,14 +56,6 @@ proof fn leads_back_to_beginning(joined: Journeys, order: [Int], i: Int, left: I
     (from, to) = (node_in(joined, order[j]), node_in(joined, order[i]))
     leads_back_to_beginning(joined, order, j, left + joined.network.hours_at(from))
     leak_leads_back(joined, from, to, left)
-  } else {
-    prove every life: Life {
-      if mirror.is_life_from(joined, order[i], life) and life.leaks(left) {
-        lives.have_leak(joined.sequences)
-      }
-    } by {
-      prove life.is_whole() and life.leaks(Time { hour: left }.hour)
-    }
   }
 }
 
