@@ -23,7 +23,7 @@
 ## Other rules
 - A week is any 168 hours in a row, and not a calendar week. Two emails that are exactly 168 hours
   apart are in different weeks, so a weekly newsletter counts once.
-- The firm has one cap. It can't be lowered to less than a live route delivers.
+- The firm has one cap. It can't be lowered to less than the live sequences deliver.
 - Loops that wait, and repeated offers, warn and don't block a launch.
 - Only a start puts a prospect on two paths at once. One who is put in two sequences in some other way
   isn't counted.

@@ -1,9 +1,10 @@
 # Campaign Email Pileup
 
-Marketers each write email sequences, and one sequence can hand a prospect to another. This HTTP
-service follows those handoffs. It finds the most emails that any route delivers in a week, along
-with loops and repeated offers, and shows a reviewer a day-by-day example of each problem before
-they launch a sequence. It keeps its data in Postgres 14 or later.
+Marketers each write email sequences, and one sequence can hand a prospect to another, or start
+another and carry on. This HTTP service follows those handoffs and starts. It finds the most emails
+that a prospect can get in a week, along with loops and repeated offers, and shows a reviewer a
+day-by-day example of each problem before they launch a sequence. It keeps its data in Postgres 14
+or later.
 
 **Someone who is partway through a replaced or stopped version can get more than the cap.** The
 service knows of no prospects, so it only counts the versions that are live together. Say that the cap
@@ -53,6 +54,35 @@ A prospect begins at the first step. Each step has an `id`, and a route ends whe
 | `wait` | whole `hours`, and optionally `next` |
 | `branch` | `arms`, each with `when`, and optionally `note` and `next`. `when` is `opened`, `clicked`, `replied`, `purchased`, `unsubscribed`, `otherwise`, or `matches` for a condition that the note describes |
 | `handoff` | the `sequence` that the prospect moves to |
+| `start` | the `sequence` that the prospect begins at once, and optionally `next`, which they also go on to |
+
+## Starts
+
+A start's sequence and its `next` are its two *sides*, and each path that the prospect is then on is a
+*strand*. Strands take arms independently, and may hand off or start more. Starting a sequence that
+the prospect is already in runs it twice. Starting one that isn't live starts nothing.
+
+- **The cap counts all of a prospect's strands together,** in any 168 hours, as their waits really
+  line up. So do `most_in_a_week` and a change of the cap.
+- **An overlap must end.** A side is long if some route from it, through handoffs and starts, waits
+  for over 2,160 hours (90 days) in all. A start with two long sides is a `long_overlap`.
+- **An unsubscribe covers every strand.** Once one strand takes an `unsubscribed` arm, any branch that's
+  reached at a later hour takes its own, if it has one. If another strand can still send an email at a
+  later hour, the first arm gets `email_after_unsubscribe`. So put a branch with an `unsubscribed` arm
+  between each wait and the email after it. The same hour isn't later.
+- **An offer that both sides of a start can reach** is a `repeated_offer`.
+- **Along one path,** a start leads to both sides, as if it were a branch. That's how loops are found,
+  and emails that follow an unsubscribe or repeat an offer on the same path.
+
+A review counts a start as a handoff. It also covers each live sequence that one side of a start can
+lead to, if the other side can lead to the draft. While there's a long overlap or a loop without a
+wait, `most_in_a_week` is null, and neither `over_cap` nor an unsubscribe between strands is shown.
+
+In an example that passes a start, every step has a `strand` number, beginning at 1. A strand keeps
+its number through handoffs and `next`. A start has the `action` `start` and `to`, and if the strand
+that it begins is shown, `starts` is that strand's number. Steps are in order of time, and those
+before the problem are in `lead_in`, whichever strand they're on. Strands that the problem doesn't
+need are left out.
 
 ## Routes
 
@@ -67,7 +97,7 @@ Each takes a bearer token. Everyone who has one can read everything but the list
 | `POST /sequences/:name/launch` `{stamp}` | reviewers | Makes the draft live. It's 409 `review_changed` unless the review still has that `stamp`, and 409 `refused` if a problem blocks it |
 | `DELETE /sequences/:name/launch` | reviewers | Stops a live sequence |
 | `GET /policy` | everyone | Shows the `weekly_cap`, which starts at 5 |
-| `PUT /policy` `{weekly_cap}` | reviewers | Changes it. If a live route is over the new cap, it's 409 with that route |
+| `PUT /policy` `{weekly_cap}` | reviewers | Changes it. If what's live is over the new cap, it's 409 with its busiest week |
 | `GET /accounts` | the admin | Lists each one's `id`, `name`, `role` and `has_token`, which says if it can sign in. They're in order of id, in pages as sequences are |
 | `POST /accounts` `{name, role}` | the admin | Adds a `marketer` or a `reviewer` |
 | `POST /accounts/:id/token` | the admin | Gives an account a new token, and ends its last. For the admin it's 409, so change ADMIN_TOKEN and restart |
@@ -78,13 +108,14 @@ the record of what it launched. The admin can give it a token again.
 
 A review has `can_launch`, `most_in_a_week`, the live sequences that are `connected` to the draft,
 the `dormant_handoffs` to sequences that aren't live, and `warnings`. A warning's `lead_in` brings a
-prospect from the start of a sequence to the problem. Its `days` show the problem itself, with
-exactly `emails` emails and `hours` hours of waiting.
+prospect from the beginning of a sequence to the problem. Its `days` show the problem itself. They have
+exactly `emails` emails, and span `hours` hours, up to the end of their last wait.
 
 | `problem` | Blocks a launch | Its days show |
 |-|-|-|
 | `over_cap` | yes | the busiest week |
 | `loop_without_wait` | yes | one lap |
+| `long_overlap` | yes | the start, and each side until it passes 90 days |
 | `email_after_unsubscribe` | yes | from the unsubscribe to the next email |
 | `endless_loop` | no | one lap |
 | `repeated_offer` | no | from the offer to its repeat |
@@ -96,14 +127,24 @@ first. Each page but the last has `next`, and only the last has the `stamp`. Ask
 A request's body can be 1 MiB, a subject, offer or note 200 characters, and a wait ten years.
 A sequence can have 500 steps, a marketer 1,000 sequences, and 20,000 steps can be live, counting each
 arm as a step. A draft that would pass that last limit gets 422 in place of a review, and can't launch.
-So does one that's over the cap in a week that takes more than 50,000 steps to show.
+So does one that's over the cap in a week that takes more than 50,000 steps to show, or that has any
+blocking example with starts that's as long, counting its `lead_in`. That's 422 `too_tangled`.
+
+With 20,000 live steps and an overlap of 90 days, a review or a launch takes about 2 seconds and
+250 MB, or 400 MB under a cap of over 65,535.
 
 ## What's proved, and what's tested
 
-The claims are about the steps and handoffs that marketers wrote. src/routes.stet defines a route,
-and calls sequences *safe* if no route is over the cap in any 168 hours, every loop waits, and no
-email follows an unsubscribe. They don't rule out a panic, which gets 500 and undoes its transaction,
-or a busy server running short of time or memory.
+The claims are about the steps that marketers wrote. src/routes.stet defines a *route*, which is one
+path, and src/lives.stet a *life*, which is all of a prospect's strands together. Sequences are *safe* if:
+- no life has more than the cap in any 168 hours
+- every loop waits
+- no start has two sides that can both go on for over 90 days
+- no email follows an unsubscribe on a route, and none on any strand comes at a later hour than the
+  first unsubscribe, given that later branches take their `unsubscribed` arms.
+
+The claims hold with or without starts. They don't rule out a panic, which gets 500 and undoes its
+transaction, or a busy server running short of time or memory.
 
 **Proved:**
 - The gate clears sequences just when they're safe.
@@ -116,9 +157,9 @@ or a busy server running short of time or memory.
   isn't refused. Nor is a cap that the live sequences keep.
 - A review says `can_launch` just when no warning on its first page blocks it. As long as the other
   live sequences are safe, it says so only if the gate would clear the draft.
-- Some route delivers exactly `most_in_a_week` emails in a week, and none through the draft delivers
-  more. If that's over the cap, an `over_cap` warning on the first page has that many, within 168
-  hours. It's only null if a loop has no wait.
+- Some life has exactly `most_in_a_week` emails in a week, and none through the draft has more. If
+  that's over the cap, an `over_cap` warning on the first page has that many, within 168 hours. It's
+  only null if a loop has no wait or an overlap is long.
 - A warning shows the steps that were counted, each on its day and hour. Its `emails` and `hours`,
   and each day's `emails`, are those of the steps shown.
 - No draft is saved with two steps of one id.
@@ -130,21 +171,29 @@ or a busy server running short of time or memory.
   checks that no other function calls those in src/access.stet that let it write them.
 - The sort that decides whether every loop waits gives a right order, or a real loop. If there's such
   a loop, the review has found one to show.
-- A warning's route begins at the start of a sequence, and each step leads to the next.
-- A lap closes, with or without a wait as its warning says. An `email_after_unsubscribe` route goes
-  from an unsubscribe to an email, and a `repeated_offer` route has one offer at both ends.
+- A warning's route begins at the first step of a sequence, and each step leads to the next. On several
+  strands, each step follows an earlier one at the right hour, no side of a step is taken twice, and
+  they're all in order of time.
+- A lap closes, with or without a wait as its warning says. An `email_after_unsubscribe` example goes
+  from an unsubscribe to an email, and a `repeated_offer` example has one offer at both ends.
+- With starts, an `over_cap` example has all of the busiest week's emails within 168 hours, and both
+  sides of a `long_overlap` pass 90 days. In a leak between strands, the email is at a later hour, no
+  unsubscribe is at an earlier one, and every later branch takes its `unsubscribed` arm.
 
 **Only tested:**
 - Against a plain model, on random sequences: that each tangle of loops, each handoff on one, each
   leaking unsubscribe arm and each repeated offer is shown, that `connected` and `dormant_handoffs`
   are exact, that a review's pages add up to the whole of it, and that none of the checks above
   fails.
+- With starts, against a model that takes a prospect through every way that their strands could go:
+  all of that again, that each long overlap, each arm that leaks to another strand and each offer on
+  two sides is shown, that `strand` and `starts` are right, and that no needless strand is shown.
 - By examples: which spellings are one offer, a draft's other flaws, the quotas and the 422s, the JSON
   of a reply, and that the stamp changes with the review.
 - On Postgres: that the SQL reads every launch and the cap, that the tables follow the model through
   random edits, launches, stops and caps, who may do what, that a stop works whatever is live, and
   that those changes can't together break a rule when they're made at the same time. The scripts in
-  test/ run the built server at its quotas.
+  test/ run the built server at its quotas, and give each review with starts 10 seconds.
 - Also on Postgres: that no route lets anyone but the admin change an account or a token, that a token
   which has ended stays refused, and that the list of accounts has just its four fields. The compiler
   checks that the one function that lets a statement write the accounts is given an `Admin`.

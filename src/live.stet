@@ -53,7 +53,7 @@ pub fn Live.with_draft(self, draft: Sequence) -> Live {
   Live { sequences: [draft] + @sequences.filter(other => other.name != draft.name), cap: @cap }
 }
 
-// Whether the tables have been read, and kept rules 1 to 3.
+// Whether the tables have been read, and kept rules 1 to 3 and 9.
 spec fn were_found_safe() -> Bool {
   any load(_) returned saved { routes.are_safe(saved.sequences, saved.cap) }
 }

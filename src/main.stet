@@ -1,5 +1,5 @@
-// Follows email sequences into the ones that they hand prospects to, and keeps a sequence from
-// launching if that would flood someone. Any number of copies can share the database. NOTES.md
+// Follows email sequences into the ones that they hand prospects to or start, and keeps a sequence
+// from launching if that would flood someone. Any number of copies can share the database. NOTES.md
 // lists the rules that must always hold.
 
 import cores
@@ -38,8 +38,8 @@ fn add_routes(edit router: http.Router<Credential>) {
   accounts.add_routes(edit router)
   sequences.add_routes(edit router)
 
-  // These read all that's live, and a write has to check it inside its own transaction. Counting
-  // strands at the quota takes up to 100 MB, or 400 MB under a cap of over 65,535.
+  // These read all that's live, and a write has to check it inside its own transaction. Searching
+  // strands at the quota takes up to 250 MB, or 400 MB under a cap of over 65,535.
   router.with(http.Options { cpu: 20s, memory: 1 << 30 }, group => {
     launches.add_routes(edit group)
     policy.add_routes(edit group)
