@@ -30,7 +30,8 @@
 - The service knows of no prospects, so it counts the versions that are live together. The emails that
   someone got from a replaced or stopped version aren't added to those of a new one.
 - A week that's over the cap and too long to show gets 422, with no example. So does any blocking
-  example with starts, and its `lead_in` counts toward its length.
+  example with starts, and its `lead_in` counts toward its length. If earlier warnings fill a page,
+  it's a later page that gets the 422.
 - One account's reviews aren't limited, though dozens of large ones at once delay other callers.
 - An account is never deleted, and its token works until the admin ends it, whoever gave it out.
 - A draft is refused if two steps share an id, if a `next` names no step, or if no route leads from

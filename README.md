@@ -130,8 +130,8 @@ arm as a step. A draft that would pass that last limit gets 422 in place of a re
 So does one that's over the cap in a week that takes more than 50,000 steps to show, or that has any
 blocking example with starts that's as long, counting its `lead_in`. That's 422 `too_tangled`.
 
-With 20,000 live steps and an overlap of 90 days, a review or a launch takes about 2 seconds and
-250 MB, or 400 MB under a cap of over 65,535.
+With 20,000 live steps and an overlap of 90 days, a review or a launch takes up to about 3 seconds
+and 250 MB, or 400 MB under a cap of over 65,535.
 
 ## What's proved, and what's tested
 
