@@ -116,6 +116,9 @@ proof fn stretch_is_harmless(cleared: Cleared, route: [Spot], from: Int, to: Int
 
   // Any stretch of a route is a route too.
   prove routes.is_route(cleared.sequences, route[from..to])
+
+  // Only the rules along one path matter here.
+  prove routes.are_paths_safe(cleared.sequences, cleared.cap)
 }
 
 // ## The same, on many strands
