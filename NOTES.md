@@ -1,12 +1,9 @@
 # Notes
 
 ## Open questions
-1. Should a draft's review show the loops and repeated offers of a sequence that only runs beside it?
-   It doesn't, since the draft has no part in them. It does show an offer that such a sequence shares
-   with the draft, or with one that the draft leads to.
-2. Is an email after an unsubscribe excused on one path if a later branch has an `unsubscribed` arm
-   that ends it? It is between strands, but one path is still refused, even through a start, as it was
-   before there were starts.
+1. Does rule 5 cover a resume? It's taken to. What launched during a stop can form a loop or a repeated
+   offer with the stopped version, which no review has shown. That resume is refused, though such a
+   problem only warns at a launch. If it should succeed, a problem can go live unseen.
 
 ## Rules that must always hold
 1. The live sequences never send a prospect more emails in a week than the cap, over all their strands.
@@ -19,6 +16,8 @@
 7. Nobody but the admin can add an account, or get or end any account's token, by any route.
 8. A token that has ended never works again, and the list of accounts never shows a token or its hash.
 9. Nothing is ever live in which both sides of a start can go on for over 90 days.
+10. A resume puts back exactly the steps that were stopped, and never the draft's.
+11. A resume that doesn't succeed changes nothing.
 
 ## Other rules
 - A week is any 168 hours in a row, and not a calendar week. Two emails that are exactly 168 hours
@@ -38,27 +37,34 @@
   the first step to some other.
 - A review covers the draft, the live sequences that can lead to it, those that it can lead to, and those
   that one side of a start can lead to if the other side can lead to the draft.
+- A review leaves out the loops and repeats that lie wholly beside the draft.
 - Every arm of a branch is taken to be possible, whatever the prospect did before, except in asking
-  whether an unsubscribe on one strand stops another's emails.
+  whether an unsubscribe on one strand stops another's emails. So an email after an unsubscribe on one
+  path is refused, whatever later branches do.
 - A prospect may match no arm of a branch. So a branch that has only an `unsubscribed` arm doesn't
   excuse what other strands send.
 - Between strands, only a prospect's first unsubscribe gets `email_after_unsubscribe`, or each of
   those in that first hour. No arm gets two warnings.
 - The stamp changes with the draft, the cap, any connected sequence and the dormant handoffs. Stopping
   the draft's own live version doesn't change it, so the same stamp launches it again.
+- A resume is refused if it would break rule 1, 2, 3 or 9, or pass the quota of live steps, given the
+  cap and what's live by then. The stopped version is kept, so it can be tried again.
+- For rule 5, any reviewer may resume what another launched. A loop or a repeat counts as shown if the
+  versions that it runs through have all been live at once. So a new version of one makes it new.
 - A review has one `over_cap` warning, for the busiest week. While a loop has no wait or an overlap is
   long it has none, and `most_in_a_week` is null.
 - Each start with two long sides gets one `long_overlap`. Its `hours` run to the end of its last wait.
 - Loops that share steps get enough warnings to show each of their handoffs and starts, or one if they
   have none.
 - A handoff to a sequence that isn't live ends its route, and a start of one starts nothing. Each is
-  checked when that sequence launches.
+  checked when that sequence launches or resumes.
 - A request gets 401 if its token ends while it's still arriving. One that's already running may finish.
 - A reviewer may write sequences too, and may launch their own.
 - A loop is endless if a prospect could stay on it, even if it has a way out.
 - An offer is repeated if one route has it twice, or both sides of a start can reach it, however far
   apart, ignoring case and outer spaces. Each such offer gets one warning.
 - A loop that waits, or a repeat, isn't in the draft's review if it's over before the draft begins.
-- No other program writes the tables. If one does and makes what's live unsafe, any launch or cap that
-  leaves it so is refused, even where the draft's review says `can_launch`. If it saves steps that
-  can't be read, every review, launch and cap gets 500. A reviewer can always stop sequences.
+- No other program writes the tables. If one does and makes what's live unsafe, any launch, resume or
+  cap that leaves it so is refused, even where the draft's review says `can_launch`. If it saves steps
+  that can't be read, every review, launch, resume and cap gets 500. A reviewer can always stop
+  sequences. Such a version is then shown as `stopped` without its `steps`, and only its resume gets 500.
