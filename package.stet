@@ -14,6 +14,7 @@ limits src/main.stet
 
   // One file changes what's live.
   only src/live may use src/access.launches_for_reviewer, src/access.policy_for_reviewer
+  only src/live may use src/access.stopped_for_reviewer
 
   // Each of these has one caller, whose claim says what it's given.
   only src/launches may use src/live.launch

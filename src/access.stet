@@ -120,6 +120,11 @@ pub data Launched is Row {
 
 Launches is tables.Shared { name = "launch" }
 
+// It has the same columns as Launches.
+pub type Stopped {}
+
+Stopped is tables.Shared { name = "stopped" }
+
 pub type Policies {}
 pub data Policy is Json, Row { weekly_cap: Int }
 
@@ -144,6 +149,12 @@ pub fn launches() -> sql.Rows<Launches> { Launches.rows().read_only() }
 
 pub fn launches_for_reviewer(reviewer: Reviewer) -> sql.Writable<Launches, sql.Everyone> {
   Launches.whole().for_staff(reviewer.by)
+}
+
+pub fn stopped() -> sql.Rows<Stopped> { Stopped.rows().read_only() }
+
+pub fn stopped_for_reviewer(reviewer: Reviewer) -> sql.Writable<Stopped, sql.Everyone> {
+  Stopped.whole().for_staff(reviewer.by)
 }
 
 pub fn policy() -> sql.Rows<Policy> { Policies.readable() }

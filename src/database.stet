@@ -63,5 +63,19 @@ pub Migrations is db.Schema {
           check (id <> 1 or token_hash is null)
         """,
     ).ignorable(),
+
+    // The launch that a stop took down. An older build would launch without clearing it, and a
+    // later resume would then put back the wrong version.
+    db.step(
+      "create_stopped",
+      """
+        create table stopped (
+          name text primary key references sequence on delete cascade,
+          version bigint not null,
+          steps jsonb not null,
+          reviewer_id bigint not null references account,
+          launched_at timestamptz not null)
+        """,
+    ).block_rollback(),
   ]
 }

@@ -72,6 +72,7 @@ pub fn launch(edit tx: Tx, reviewer: Reviewer, cleared: Cleared) -> Launched {
     values ({sequence.name}, {sequence.version}, {json.AsText(copy sequence.steps)}, {reviewer.id})
     returning *
     """))
+  clear_stopped(edit tx, reviewer, sequence.name)
   read_back(edit tx, cleared.sequences, cleared.cap)
   launched
 }
@@ -119,21 +120,37 @@ pub fn stop(edit tx: Tx, reviewer: Reviewer, name: Str) {
     }
   }
 
-  remaining = outline(edit tx).without(name)
+  before = outline(edit tx)
+  clear_stopped(edit tx, reviewer, name)  // An older build that's still serving may have left one.
+  tx.execute("""
+    insert into {access.stopped_for_reviewer(reviewer)} (name, version, steps, reviewer_id, launched_at)
+    select name, version, steps, reviewer_id, launched_at from {access.launches()} where name = {name}
+    """)
   tx.must_change("delete from {access.launches_for_reviewer(reviewer)} where name = {name}")
-  if outline(edit tx) != remaining { panic("a stop only takes its own sequence away") }
+  if outline(edit tx) != before.without(name) { panic("a stop only takes its own sequence away") }
+  if outline_of_stopped(edit tx, name) != before.sequences.first_where(it => it.name == name) {
+    panic("a stop keeps the version that it takes down")
+  }
 }
 
-// Both tables, with a hash in place of each sequence's steps.
+fn clear_stopped(edit tx: Tx, reviewer: Reviewer, name: Str) {
+  tx.execute("delete from {access.stopped_for_reviewer(reviewer)} where name = {name}")
+}
+
+// What's live and the cap, with a hash in place of each sequence's steps.
 data Outline { sequences: List<Fingerprint>, cap: Int }
 data Fingerprint is Row { name: Text, version: Int, hash: Text }
 
+const fingerprint: Sql =
+  "name, version, encode(sha256(convert_to(steps::text, 'UTF8')), 'hex') as hash"
+
 fn outline(edit tx: Tx) -> Outline {
-  sequences = tx.all<Fingerprint>("""
-    select name, version, encode(sha256(convert_to(steps::text, 'UTF8')), 'hex') as hash
-    from {access.launches()} order by name
-    """)
+  sequences = tx.all<Fingerprint>("select {fingerprint} from {access.launches()} order by name")
   Outline { sequences, cap: cap(edit tx) }
+}
+
+fn outline_of_stopped(edit tx: Tx, name: Str) -> Fingerprint? {
+  tx.one<Fingerprint>("select {fingerprint} from {access.stopped()} where name = {name}")
 }
 
 fn Outline.without(self, name: Str) -> Outline {

@@ -29,6 +29,7 @@ claim before live.set_cap(_, _, cleared) inside db.change {
 
 // Only these write what's live or the cap, and each reads back what it saved.
 claim never uses access.launches_for_reviewer except [live.launch, live.stop]
+claim never uses access.stopped_for_reviewer except [live.launch, live.stop]
 claim never uses access.policy_for_reviewer except [live.set_cap]
 
 fn add_routes(edit router: http.Router<Credential>) {

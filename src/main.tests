@@ -652,6 +652,8 @@ test "a reviewer can stop a sequence that another program made live with steps t
     """
   test_db.run(main, database.Migrations.steps, inserts: [unreadable], () => {
     expect reviewer().delete("/sequences/odd/launch").status() == 204
+    expect save_json(reviewer(), "odd", hello).status() == 200
+    expect detail_of("odd").int_at("stopped.version") == 1
     _ = save(reviewer(), "a", burst(1))
     expect launch("a") == "live"
   })
@@ -678,8 +680,10 @@ test "whatever is live, a stop takes that sequence away and leaves the rest" (se
   test_db.run(main, database.Migrations.steps, inserts: planted, () => {
     for name in draw.names {
       others = test_db.rows("select * from launch where name <> {name} order by name")
+      own = test_db.rows("select * from launch where name = {name}")
       expect reviewer().delete("/sequences/{name}/launch").status() == 204
       expect test_db.rows("select * from launch order by name") == others
+      expect test_db.rows("select * from stopped where name = {name}") == own
     }
   })
 }
@@ -831,6 +835,61 @@ test "of two launches at once that would run side by side over the cap, one goes
 
     expect outcomes.sorted() == ["live", "review_changed"]
     expect test_db.rows("select name from launch").size == 2
+  })
+}
+
+// ## Stopped versions
+
+fn stop(name: Str) {
+  expect reviewer().delete("/sequences/{name}/launch").status() == 204
+}
+
+fn detail_of(name: Str) -> Reply { reviewer().get("/sequences/{name}") }
+
+fn listed() -> Text { reviewer().get("/sequences").json_at("items") }
+
+test "a stop keeps the version that it takes down, until the next launch" {
+  with_server(() => {
+    make_live("welcome", "email, wait 24, email")
+    was_live = detail_of("welcome").json_at("live")
+    expect not detail_of("welcome").contains(`"stopped"`)
+
+    stop("welcome")
+    expect reviewer().delete("/sequences/welcome/launch").status() == 404
+    _ = draft("welcome", "email")
+    expect detail_of("welcome").json_at("stopped") == was_live
+    expect not detail_of("welcome").contains(`"live"`)
+    expect listed() == `[{"name":"welcome","owner_id":1,"version":2,"stopped_version":1}]`
+
+    expect launch("welcome") == "live" and not detail_of("welcome").contains(`"stopped"`)
+    expect listed() == `[{"name":"welcome","owner_id":1,"version":2,"live_version":2}]`
+  })
+}
+
+test "a stop is undone if it keeps other steps" {
+  sim.allow_panics(1)
+  faulty: Sql = """
+    create function empty_steps() returns trigger language plpgsql as
+      'begin new.steps = ''[]''; return new; end';
+    create trigger empty_steps before insert on stopped for each row execute function empty_steps()
+    """
+  test_db.run(main, database.Migrations.steps, inserts: [faulty], () => {
+    make_live("a", "email")
+    expect reviewer().delete("/sequences/a/launch").status() == 500
+    expect listed() == `[{"name":"a","owner_id":1,"version":1,"live_version":1}]`
+  })
+}
+
+test "a stop replaces a version that an older build's launch left behind" {
+  both: Sql = """
+    insert into sequence (name, owner_id, version, draft)
+    values ('a', 1, 2, '[\{"type":"email","id":"e","subject":"Hello"}]');
+    insert into launch (name, version, steps, reviewer_id) select name, 2, draft, 1 from sequence;
+    insert into stopped select name, 1, steps, 1, launched_at from launch
+    """
+  test_db.run(main, database.Migrations.steps, inserts: [both], () => {
+    stop("a")
+    expect detail_of("a").int_at("stopped.version") == 2
   })
 }
 

@@ -17,22 +17,39 @@ pub fn add_routes(edit router: http.Router<Credential>) {
   router.change("DELETE /sequences/:name", remove)
 }
 
-data Summary is Json, Row { name: Text, owner_id: Int, version: Int, live_version: Int? }
+data Summary is Json, Row {
+  name: Text,
+  owner_id: Int,
+  version: Int,
+  live_version: Int?,
+  stopped_version: Int?,
+}
 
 fn list(_: Marketer, paging: owned.Wanted<100>) -> Page<Summary> {
   rows: sql.Rows<Summary> = """
-    select draft.name, draft.owner_id, draft.version, live.version as live_version
-    from {access.all_sequences()} draft left join {access.launches()} live using (name)
+    select draft.name, draft.owner_id, draft.version, live.version as live_version,
+      kept.version as stopped_version
+    from {access.all_sequences()} draft
+      left join {access.launches()} live using (name)
+      left join {access.stopped()} kept using (name)
     """
   db.page<Summary>(rows, "name", paging.page())
 }
 
-data Detail is Json { name: Text, owner_id: Int, version: Int, steps: Steps, live: LiveVersion? }
-data LiveVersion { version: Int, reviewer_id: Int, launched_at: Moment, steps: Steps }
+data Detail is Json {
+  name: Text,
+  owner_id: Int,
+  version: Int,
+  steps: Steps,
+  live: Version?,
+  stopped: Version?,
+}
+
+data Version { version: Int, reviewer_id: Int, launched_at: Moment, steps: Steps? }
 
 fn show(_: Marketer, edit tx: Tx, name: Name) -> Detail {
   stored = error.found(find(edit tx, name))
-  live = find_launch(edit tx, name).map(launched => LiveVersion {
+  live = find_launch(edit tx, name).map(launched => Version {
     version: launched.version,
     reviewer_id: launched.reviewer_id,
     launched_at: launched.launched_at,
@@ -45,6 +62,21 @@ fn show(_: Marketer, edit tx: Tx, name: Name) -> Detail {
     version: stored.version,
     steps: stored.draft.value,
     live,
+    stopped: show_stopped(edit tx, name),
+  }
+}
+
+data Unparsed is Row { version: Int, reviewer_id: Int, launched_at: Moment, steps: Text }
+
+// A stop is the way out if another program has launched steps that can't be read. Those are left
+// out here, so that they don't go on hiding the draft.
+fn show_stopped(edit tx: Tx, name: Str) -> Version? {
+  kept = try tx.one<Unparsed>("select * from {access.stopped()} where name = {name}")
+  Version {
+    version: kept.version,
+    reviewer_id: kept.reviewer_id,
+    launched_at: kept.launched_at,
+    steps: json.try_decode<Steps>(kept.steps),
   }
 }
 
