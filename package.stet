@@ -17,5 +17,5 @@ limits src/main.stet
   only src/live may use src/access.stopped_for_reviewer
 
   // Each of these has one caller, whose claim says what it's given.
-  only src/launches may use src/live.launch
+  only src/launches may use src/live.launch, src/live.resume
   only src/policy may use src/live.set_cap

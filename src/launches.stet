@@ -1,4 +1,5 @@
-// Anyone may read a draft's review. A reviewer launches the draft by quoting the review's stamp.
+// Anyone may read a draft's review. A reviewer launches the draft by quoting the review's stamp,
+// and may later stop it and resume it.
 import error
 import json { Json }
 import server/db { Tx }
@@ -17,6 +18,7 @@ pub fn add_routes(edit router: http.Router<Credential>) {
   router.read("GET /sequences/:name/review", show_review)
   router.change("POST /sequences/:name/launch", launch)
   router.change("DELETE /sequences/:name/launch", stop)
+  router.change("POST /sequences/:name/resume", resume)
 }
 
 data Paging is http.Query { after: Text? }
@@ -68,6 +70,24 @@ fn launch(reviewer: Reviewer, edit tx: Tx, name: Name, approval: Approval) -> Re
 
 fn stop(reviewer: Reviewer, edit tx: Tx, name: Name) { live.stop(edit tx, reviewer, name) }
 
+// The cap and the other sequences may have changed since the stop, so this passes the gate again.
+fn resume(reviewer: Reviewer, edit tx: Tx, name: Name) -> Receipt {
+  _ = error.found(sequences.find(edit tx, name))
+  if sequences.find_launch(edit tx, name) is not none {
+    fail error.conflict("The sequence is already live.", code: "is_live")
+  }
+
+  kept = sequences.find_stopped(edit tx, name)
+    else fail error.conflict("The sequence has no stopped version.", code: "not_stopped")
+  proposal = beside_live(edit tx, Sequence { name, version: kept.version, steps: kept.steps.value })
+  cleared = safety.clear(proposal.sequences, proposal.cap) else fail error.conflict(
+    "The stopped version now has a problem that blocks it.",
+    code: "refused",
+  )
+  resumed = live.resume(edit tx, reviewer, cleared)
+  Receipt { name, live_version: resumed.version, launched_at: resumed.launched_at }
+}
+
 // Every review reads all that's live, so this bounds its time and memory.
 const max_live_steps = 20_000
 
@@ -86,8 +106,11 @@ fn propose(edit tx: Tx, name: Str) -> Live {
   }
 
   stored = error.found(sequences.find(edit tx, name))
-  draft = Sequence { name, version: stored.version, steps: stored.draft.value }
-  proposal = live.load(edit tx).with_draft(draft)
+  beside_live(edit tx, Sequence { name, version: stored.version, steps: stored.draft.value })
+}
+
+fn beside_live(edit tx: Tx, first: Sequence) -> Live {
+  proposal = live.load(edit tx).with_draft(first)
   if proposal.sequences.sum(sequence => steps.total_size(sequence.steps)) > max_live_steps {
     fail error.new(422, "Only {max_live_steps} steps can be live at once.", "too_many_live_steps")
   }

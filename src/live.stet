@@ -77,6 +77,24 @@ pub fn launch(edit tx: Tx, reviewer: Reviewer, cleared: Cleared) -> Launched {
   launched
 }
 
+// The first of the cleared sequences is a stopped version, which goes live with the record that it
+// had.
+pub fn resume(edit tx: Tx, reviewer: Reviewer, cleared: Cleared) -> Launched {
+  claim if succeeds {
+    after db.Db.write() returned _ { were_found_safe() }
+  }
+
+  name = cleared.sequences[0].name
+  resumed = row.required(tx.execute_one<Launched>("""
+    insert into {access.launches_for_reviewer(reviewer)} (name, version, steps, reviewer_id, launched_at)
+    select name, version, steps, reviewer_id, launched_at from {access.stopped()} where name = {name}
+    returning *
+    """))
+  clear_stopped(edit tx, reviewer, name)
+  read_back(edit tx, cleared.sequences, cleared.cap)
+  resumed
+}
+
 pub fn set_cap(edit tx: Tx, reviewer: Reviewer, cleared: Cleared) {
   claim if succeeds {
     after db.Db.write() returned _ { were_found_safe() }

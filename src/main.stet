@@ -17,9 +17,13 @@ import ./live
 import ./policy
 import ./sequences
 
-// Whichever route launches or sets the cap, the gate was given all that the same transaction last
-// found live.
+// Whichever route launches, resumes or sets the cap, the gate was given all that the same
+// transaction last found live.
 claim before live.launch(_, _, cleared) inside db.change {
+  last live.load(_) returned current and current.would_become(cleared.sequences, cleared.cap)
+}
+
+claim before live.resume(_, _, cleared) inside db.change {
   last live.load(_) returned current and current.would_become(cleared.sequences, cleared.cap)
 }
 
@@ -28,8 +32,8 @@ claim before live.set_cap(_, _, cleared) inside db.change {
 }
 
 // Only these write what's live or the cap, and each reads back what it saved.
-claim never uses access.launches_for_reviewer except [live.launch, live.stop]
-claim never uses access.stopped_for_reviewer except [live.launch, live.stop]
+claim never uses access.launches_for_reviewer except [live.launch, live.resume, live.stop]
+claim never uses access.stopped_for_reviewer except [live.launch, live.resume, live.stop]
 claim never uses access.policy_for_reviewer except [live.set_cap]
 
 fn add_routes(edit router: http.Router<Credential>) {

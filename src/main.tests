@@ -653,7 +653,7 @@ test "a reviewer can stop a sequence that another program made live with steps t
   test_db.run(main, database.Migrations.steps, inserts: [unreadable], () => {
     expect reviewer().delete("/sequences/odd/launch").status() == 204
     expect save_json(reviewer(), "odd", hello).status() == 200
-    expect detail_of("odd").int_at("stopped.version") == 1
+    expect detail_of("odd").int_at("stopped.version") == 1 and refusal_to_resume("odd") == "500"
     _ = save(reviewer(), "a", burst(1))
     expect launch("a") == "live"
   })
@@ -844,6 +844,11 @@ fn stop(name: Str) {
   expect reviewer().delete("/sequences/{name}/launch").status() == 204
 }
 
+fn resume_as(client: TestClient, name: Str) -> Reply { client.post("/sequences/{name}/resume", "") }
+
+// Returns "live" or the refusal's code.
+fn resume(name: Str) -> Text { outcome(resume_as(reviewer(), name)) }
+
 fn detail_of(name: Str) -> Reply { reviewer().get("/sequences/{name}") }
 
 fn listed() -> Text { reviewer().get("/sequences").json_at("items") }
@@ -863,6 +868,172 @@ test "a stop keeps the version that it takes down, until the next launch" {
 
     expect launch("welcome") == "live" and not detail_of("welcome").contains(`"stopped"`)
     expect listed() == `[{"name":"welcome","owner_id":1,"version":2,"live_version":2}]`
+
+    stop("welcome")
+    expect resume_as(reviewer(), "welcome").int_at("live_version") == 2
+  })
+}
+
+test "a resume puts back the launch that was stopped, and leaves the draft alone" {
+  with_server(() => {
+    (ann, rex, sue) = add_team()
+    _ = save(ann, "welcome", written("email, wait 24, email"))
+    receipt = launch_with(rex, "welcome", stamp_of("welcome"))
+    _ = save(ann, "welcome", burst(3))
+    before = detail_of("welcome")
+    stop("welcome")
+    scenarios.wait(24h)
+
+    resumed = resume_as(sue, "welcome")
+    expect resumed.status() == 200 and resumed.body == receipt.body
+    expect detail_of("welcome").body == before.body
+    expect listed() == `[{"name":"welcome","owner_id":2,"version":3,"live_version":2}]`
+  })
+}
+
+test "only a reviewer resumes, and only what's stopped" {
+  with_server(() => {
+    (ann, _, _) = add_team()
+    expect refusal_to_resume("welcome") == "409 not_stopped"
+    expect launch("welcome") == "live" and refusal_to_resume("welcome") == "409 is_live"
+
+    stop("welcome")
+    expect reviewer().delete("/sequences/welcome/launch").status() == 404
+    expect resume_as(ann, "welcome").status() == 403
+    expect resume_as(anonymous(), "welcome").status() == 401
+    expect resume("welcome") == "live" and resume_as(reviewer(), "nothing").status() == 404
+  })
+}
+
+// Returns the status and any code, and expects that no table has changed.
+fn refusal_to_resume(name: Str) -> Text {
+  tables: List<Sql> = [
+    "select * from sequence order by name",
+    "select * from launch order by name",
+    "select * from stopped order by name",
+    "select * from policy",
+  ]
+  before = tables.map(query => test_db.rows(query))
+  reply = resume_as(reviewer(), name)
+  expect tables.map(query => test_db.rows(query)) == before
+  if reply.status() == 500 { "500" } else { "{reply.status()} {reply.text_at("code")}" }
+}
+
+test "a stopped sequence isn't live until it's resumed, in either order" {
+  (first, second) = each(("welcome", "tips"), ("tips", "welcome"))
+  with_server(() => {
+    make_live("welcome", "email, wait 24, handoff tips")
+    make_live("tips", "email, wait 24, email")
+    stop("welcome")
+    stop("tips")
+
+    expect resume(first) == "live"
+    if first == "welcome" {
+      alone = review_of("welcome")
+      expect alone.json_at("dormant_handoffs") == `["tips"]` and alone.int_at("most_in_a_week") == 1
+    }
+
+    expect resume(second) == "live"
+    joined = review_of("welcome")
+    expect joined.json_at("connected") == `[{"name":"tips","version":1}]`
+    expect joined.int_at("most_in_a_week") == 3
+  })
+}
+
+test "deleting a sequence clears its stopped version" {
+  with_server(() => {
+    (ann, _, _) = add_team()
+    expect launch("welcome") == "live"
+    stop("welcome")
+    expect ann.delete("/sequences/welcome").status() == 204
+
+    expect save_json(add_marketer("bo"), "welcome", goodbye).status() == 200
+    expect not detail_of("welcome").contains(`"stopped"`)
+    expect refusal_to_resume("welcome") == "409 not_stopped"
+  })
+}
+
+test "a stopped weekly loop can be resumed after a restart" {
+  with_server(() => {
+    make_live("news", "email, wait 168, again")
+    stop("news")
+    kill()
+    start([])
+    expect resume_as(reviewer(), "news").int_at("live_version") == 1
+  })
+}
+
+test "a resume is refused while what has launched since would make it break a rule" {
+  (stopped, since) = each(
+    ("email, email, email, handoff b", "email, email, email"),
+    ("start b, email, email, email", "email, email, email"),
+    ("handoff b", "handoff a"),
+    ("start b, wait 24, check", "wait 48, email"),
+    ("start b, wait 2161", "wait 2161"),
+  )
+  with_server(() => {
+    make_live("a", stopped)
+    stop("a")
+    make_live("b", since)
+    _ = draft("a", "wait 1")  // The gate would clear this.
+    expect refusal_to_resume("a") == "409 refused"
+    stop("b")
+    expect resume("a") == "live" and refusal_to_resume("b") == "409 refused"
+  })
+}
+
+test "a resume is refused while it's over a cap that was lowered since" {
+  with_server(() => {
+    make_live("a", "email, email, email")
+    stop("a")
+    expect set_cap(2).status() == 200 and refusal_to_resume("a") == "409 refused"
+    expect set_cap(3).status() == 200 and resume("a") == "live"
+  })
+}
+
+test "a resume is refused while it would pass the quota of live steps" {
+  set_time_limit(120s)
+  many: Sql = """
+    insert into sequence (name, owner_id, draft)
+    select 's' || n, 1, '[\{"type":"wait","id":"w","hours":1}]' from generate_series(1, 19999) n;
+    insert into launch (name, version, steps, reviewer_id) select name, 1, draft, 1 from sequence
+    """
+  test_db.run(main, database.Migrations.steps, inserts: [many], () => {
+    ann = add_marketer("ann")
+    for name in ["a", "b"] { _ = save_json(ann, name, hello) }
+    expect launch("a") == "live"
+    stop("a")
+    expect launch("b") == "live" and refusal_to_resume("a") == "422 too_many_live_steps"
+    stop("b")
+    expect resume("a") == "live"
+  })
+}
+
+test "a sequence that was live before the upgrade can be resumed, but not one stopped before it" {
+  stored: Sql = """
+    insert into sequence (name, owner_id, draft)
+    select name, 1, '[\{"type":"email","id":"e","subject":"Hello"}]' from unnest(array['on', 'off']) name;
+    insert into launch (name, version, steps, reviewer_id) select name, 1, draft, 1 from sequence
+    where name = 'on'
+    """
+  test_db.run(main, database.Migrations.steps[..6], inserts: [stored], () => {
+    stop("on")
+    expect resume("on") == "live" and resume("off") == "not_stopped"
+  })
+}
+
+test "a resume is undone if it saves other steps" {
+  sim.allow_panics(1)
+  faulty: Sql = """
+    insert into sequence (name, owner_id, draft)
+    values ('a', 1, '[\{"type":"email","id":"e","subject":"Draft"}]');
+    insert into stopped values ('a', 1, '[\{"type":"email","id":"e","subject":"Kept"}]', 1, now());
+    create function use_draft() returns trigger language plpgsql as
+      'begin new.steps = (select draft from sequence); return new; end';
+    create trigger use_draft before insert on launch for each row execute function use_draft()
+    """
+  test_db.run(main, database.Migrations.steps, inserts: [faulty], () => {
+    expect refusal_to_resume("a") == "500"
   })
 }
 
@@ -1062,6 +1233,8 @@ fn set_up_marketer(name: Str) -> Customer {
   expect launch(launched) == "live"
   expect save(marketer, drafted, burst(2)).status() == 200
   expect save(add_marketer("{name}-colleague"), "{drafted}-too", burst(2)).status() == 200
+  expect launch("{drafted}-too") == "live"
+  stop("{drafted}-too")
   _ = marketer.get("/sequences?after={marketer.get("/sequences?limit=1").text_at("next")}")
 
   rex = add_account("{name}-reviewer", "reviewer")
@@ -1069,13 +1242,20 @@ fn set_up_marketer(name: Str) -> Customer {
 
   others: Sql =
     "select * from sequence where owner_id <> (select id from account where name = {name})"
+  stopped_of_others: Sql = """
+    select stopped.* from stopped join sequence using (name)
+    where owner_id <> (select id from account where name = {name})
+    """
   Customer {
     people: [marketer],
     staff: [admin(), rex],
-    staff_only: ["/accounts/*", "/sequences/:name/launch", "PUT /policy"],
+    staff_only: [
+      "/accounts/*", "/sequences/:name/launch", "/sequences/:name/resume", "PUT /policy",
+    ],
     refused: [(rex, "/accounts/*")],
     never_changes: [
       ([marketer], "select * from launch"),
+      ([marketer], stopped_of_others),
       ([marketer], "select * from policy"),
       ([marketer, rex], "select id, name, role, token_hash::text from account"),
       ([marketer], others),

@@ -134,8 +134,12 @@ pub fn find(edit tx: Tx, name: Str) -> Stored? {
   tx.one<Stored>("select * from {access.all_sequences()} where name = {name}")
 }
 
-fn find_launch(edit tx: Tx, name: Str) -> Launched? {
+pub fn find_launch(edit tx: Tx, name: Str) -> Launched? {
   tx.one<Launched>("select * from {access.launches()} where name = {name}")
+}
+
+pub fn find_stopped(edit tx: Tx, name: Str) -> Launched? {
+  tx.one<Launched>("select * from {access.stopped()} where name = {name}")
 }
 
 fn not_yours() -> error.Error {
