@@ -14,7 +14,8 @@ limits src/main.stet
 
   // One file changes what's live.
   only src/live may use src/access.launches_for_reviewer, src/access.policy_for_reviewer
-  only src/live may use src/access.stopped_for_reviewer
+  only src/live may use src/access.stopped_for_reviewer, src/spells.begin, src/spells.end
+  only src/spells may use src/access.spells_for_reviewer
 
   // Each of these has one caller, whose claim says what it's given.
   only src/launches may use src/live.launch, src/live.resume

@@ -125,6 +125,10 @@ pub type Stopped {}
 
 Stopped is tables.Shared { name = "stopped" }
 
+pub type Spells {}
+
+Spells is tables.Shared { name = "spell" }
+
 pub type Policies {}
 pub data Policy is Json, Row { weekly_cap: Int }
 
@@ -155,6 +159,12 @@ pub fn stopped() -> sql.Rows<Stopped> { Stopped.rows().read_only() }
 
 pub fn stopped_for_reviewer(reviewer: Reviewer) -> sql.Writable<Stopped, sql.Everyone> {
   Stopped.whole().for_staff(reviewer.by)
+}
+
+pub fn spells() -> sql.Rows<Spells> { Spells.rows().read_only() }
+
+pub fn spells_for_reviewer(reviewer: Reviewer) -> sql.Writable<Spells, sql.Everyone> {
+  Spells.whole().for_staff(reviewer.by)
 }
 
 pub fn policy() -> sql.Rows<Policy> { Policies.readable() }

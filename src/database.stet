@@ -77,5 +77,19 @@ pub Migrations is db.Schema {
           launched_at timestamptz not null)
         """,
     ).block_rollback(),
+
+    // When each version that's live or stopped has been live. See spells.stet.
+    db.step(
+      "create_spell",
+      """
+        create table spell (
+          id bigserial primary key,
+          name text not null references sequence on delete cascade,
+          version bigint not null,
+          last_id bigint);
+        create index spell_by_name on spell (name);
+        insert into spell (name, version) select name, version from launch
+        """,
+    ),
   ]
 }

@@ -12,6 +12,7 @@ import ./review { Changed, Review }
 import ./routes { Sequence }
 import ./safety
 import ./sequences
+import ./spells
 import ./steps { Name }
 
 pub fn add_routes(edit router: http.Router<Credential>) {
@@ -84,6 +85,13 @@ fn resume(reviewer: Reviewer, edit tx: Tx, name: Name) -> Receipt {
     "The stopped version now has a problem that blocks it.",
     code: "refused",
   )
+  if not spells.load(edit tx).has_seen_problems_of(proposal.sequences) {
+    fail error.conflict(
+      "With what has launched since, it makes a loop or a repeated offer that no review has shown.",
+      code: "unreviewed",
+    )
+  }
+
   resumed = live.resume(edit tx, reviewer, cleared)
   Receipt { name, live_version: resumed.version, launched_at: resumed.launched_at }
 }

@@ -8,6 +8,7 @@ import server/row
 import ./access { Launched, Reviewer }
 import ./routes { Sequence }
 import ./safety { Cleared }
+import ./spells
 
 pub data Live { sequences: List<Sequence>, cap: Int }
 
@@ -73,6 +74,7 @@ pub fn launch(edit tx: Tx, reviewer: Reviewer, cleared: Cleared) -> Launched {
     returning *
     """))
   clear_stopped(edit tx, reviewer, sequence.name)
+  spells.begin(edit tx, reviewer, sequence)
   read_back(edit tx, cleared.sequences, cleared.cap)
   launched
 }
@@ -91,6 +93,7 @@ pub fn resume(edit tx: Tx, reviewer: Reviewer, cleared: Cleared) -> Launched {
     returning *
     """))
   clear_stopped(edit tx, reviewer, name)
+  spells.begin(edit tx, reviewer, cleared.sequences[0])
   read_back(edit tx, cleared.sequences, cleared.cap)
   resumed
 }
@@ -145,6 +148,7 @@ pub fn stop(edit tx: Tx, reviewer: Reviewer, name: Str) {
     select name, version, steps, reviewer_id, launched_at from {access.launches()} where name = {name}
     """)
   tx.must_change("delete from {access.launches_for_reviewer(reviewer)} where name = {name}")
+  spells.end(edit tx, reviewer, name)
   if outline(edit tx) != before.without(name) { panic("a stop only takes its own sequence away") }
   if outline_of_stopped(edit tx, name) != before.sequences.first_where(it => it.name == name) {
     panic("a stop keeps the version that it takes down")

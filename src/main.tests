@@ -911,6 +911,7 @@ fn refusal_to_resume(name: Str) -> Text {
     "select * from sequence order by name",
     "select * from launch order by name",
     "select * from stopped order by name",
+    "select * from spell order by id",
     "select * from policy",
   ]
   before = tables.map(query => test_db.rows(query))
@@ -988,6 +989,55 @@ test "a resume is refused while it's over a cap that was lowered since" {
     stop("a")
     expect set_cap(2).status() == 200 and refusal_to_resume("a") == "409 refused"
     expect set_cap(3).status() == 200 and resume("a") == "live"
+  })
+}
+
+test "a resume can't make a loop live that no review has shown, until one has" {
+  with_server(() => {
+    make_live("a", "email, wait 168, handoff b")
+    stop("a")
+    make_live("b", "handoff a")
+    expect refusal_to_resume("a") == "409 unreviewed"
+
+    stop("b")
+    expect resume("a") == "live" and refusal_to_resume("b") == "409 unreviewed"
+    expect problems(review_of("b")) == ["endless_loop 1 168"] and launch("b") == "live"
+    stop("a")
+    expect resume("a") == "live"
+  })
+}
+
+test "a repeat that was live comes back in any order, but not with a new version" {
+  (first, second) = each(("a", "b"), ("b", "a"))
+  with_server(() => {
+    make_live("a", "email SAVE20, handoff b")
+    make_live("b", "email SAVE20")
+    for comes_back in ["resumed", "launched"] {
+      stop("a")
+      stop("b")
+      expect (if comes_back == "resumed" { resume(first) } else { launch(first) }) == "live"
+      expect resume(second) == "live"
+    }
+
+    stop("a")
+    make_live("b", "email SAVE20, wait 1")
+    expect refusal_to_resume("a") == "409 unreviewed"
+    make_live("b", "email SAVE30")
+    expect resume("a") == "live"
+  })
+}
+
+test "a loop that was live before the upgrade counts as shown" {
+  stored: Sql = """
+    insert into sequence (name, owner_id, draft) values
+      ('a', 1, '[\{"type":"wait","id":"w","hours":1,"next":"go"},\{"type":"handoff","id":"go","sequence":"b"}]'),
+      ('b', 1, '[\{"type":"handoff","id":"go","sequence":"a"}]');
+    insert into launch (name, version, steps, reviewer_id) select name, 1, draft, 1 from sequence
+    """
+  test_db.run(main, database.Migrations.steps[..6], inserts: [stored], () => {
+    stop("a")
+    stop("b")
+    expect resume("a") == "live" and resume("b") == "live"
   })
 }
 
