@@ -12,6 +12,7 @@ import server/test_db
 import ./build { arm, branch, burst, email, handoff, hub, newsletter, pause, written }
 import ./draw { pick, random_sequence }
 import ./model { World }
+import ./review
 import ./routes { Sequence }
 import ./steps { Step, Steps }
 
@@ -1118,13 +1119,35 @@ test "a stop replaces a version that an older build's launch left behind" {
 
 // What's live, straight from the table.
 fn saved_world() -> World {
-  rows = test_db.rows("select name, steps::text from launch order by name")
   World {
-    sequences: rows.map(columns => {
-      [some(name), some(steps)] = columns else panic("neither column can be null")
-      Sequence { name, version: 1, steps: json.decode<Steps>(steps) }
-    }),
+    sequences: saved_sequences("select name, version, steps::text from launch order by name"),
   }
+}
+
+fn saved_sequences(query: Sql) -> List<Sequence> {
+  test_db.rows(query).map(columns => {
+    [some(name), some(version), some(steps)] = columns else panic("no column can be null")
+    Sequence {
+      name,
+      version: version.to_int() else panic("a version is a number"),
+      steps: json.decode<Steps>(steps),
+    }
+  })
+}
+
+fn by_name(all: [Sequence]) -> List<Sequence> { all.sorted_by(one => copy one.name) }
+
+// The first of `proposed` is stopped, and `past` has all that has ever been live together.
+fn answer_to_resume(proposed: [Sequence], cap: Int, past: [List<Sequence>]) -> Text {
+  world = World { sequences: copy proposed }
+  if not world.is_safe(cap) { return "refused" }
+
+  for warning in review.of(proposed, cap).report.value.warnings {
+    involved = proposed.filter(one => model.spots_shown(warning).any(it => it.sequence == one.name))
+    if not past.any(together => involved.all(one => together.has(one))) { return "unreviewed" }
+  }
+
+  "live"
 }
 
 fn saved_cap() -> Int { reviewer().get("/policy").int_at("weekly_cap") }
@@ -1132,16 +1155,20 @@ fn saved_cap() -> Int { reviewer().get("/policy").int_at("weekly_cap") }
 // Returns the kinds of reply that came up.
 fn act_at_random(seed: u64, count: Int) -> Set<Text> {
   var rng = random.new(seed), launched = List<Sequence>(), cap = 5, seen = Set<Text>()
+  var stopped = List<Sequence>(), past = List<List<Sequence>>()
   ann = add_marketer("ann")
   for _ in 0..count {
     name = pick(edit rng, draw.names)
-    draft = Sequence { ..random_sequence(edit rng, name), version: 1 }
+    drawn = random_sequence(edit rng, name)
+    saved = save(ann, name, drawn.steps)
+    expect saved.status() == 200
+    draft = Sequence { ..drawn, version: saved.int_at("version") }
     others = launched.filter(other => other.name != name)
-    expect save(ann, name, draft.steps).status() == 200
-    match rng.below(6) {
-      0 => {
+    match rng.below(9) {
+      0 | 2 => {
         status = reviewer().delete("/sequences/{name}/launch").status()
         expect status == if others.size < launched.size { 204 } else { 404 }
+        stopped = by_name(stopped + launched.filter(one => one.name == name))
         launched = others
         seen.add("stop {status}")
       }
@@ -1152,8 +1179,19 @@ fn act_at_random(seed: u64, count: Int) -> Set<Text> {
         if status == 200 { cap = wanted }
         seen.add("cap {status}")
       }
+      3 | 4 => {
+        (kept, answer) = (stopped.filter(one => one.name == name), resume(name))
+        if kept.is_empty() {
+          expect answer == if others.size < launched.size { "is_live" } else { "not_stopped" }
+        } else {
+          expect answer == answer_to_resume(kept + others, cap, past)
+        }
+
+        if answer == "live" { launched = by_name(kept + others) }
+        seen.add("resume {answer}")
+      }
       else => {
-        proposed = World { sequences: ([draft] + others).sorted_by(one => copy one.name) }
+        proposed = World { sequences: by_name([draft] + others) }
         answer = launch(name)
         expect answer == if proposed.is_safe(cap) { "live" } else { "refused" }
         if answer == "live" { launched = proposed.sequences }
@@ -1161,23 +1199,29 @@ fn act_at_random(seed: u64, count: Int) -> Set<Text> {
       }
     }
 
+    past.push(launched)
+    stopped.retain(one => launched.all(other => other.name != one.name))
     expect saved_world().sequences == launched and saved_cap() == cap
+    expect saved_sequences("select name, version, steps::text from stopped order by name")
+      == stopped
   }
 
   seen
 }
 
-test "the tables agree with the model after each edit, launch, stop and new cap" {
+test "the tables agree with the model after each edit, launch, stop, resume and new cap" {
   set_time_limit(120s)
   with_server(() => {
-    expect act_at_random(1, 120).keys().sorted()
-      == ["cap 200", "cap 409", "live", "refused", "stop 204", "stop 404"]
+    expect act_at_random(1, 300).keys().sorted() == [
+      "cap 200", "cap 409", "live", "refused", "resume is_live", "resume live",
+      "resume not_stopped", "resume refused", "resume unreviewed", "stop 204", "stop 404",
+    ]
   })
 }
 
 test "the tables agree with the model for any seed" (seed: u64) {
   set_time_limit(120s)
-  with_server(() => _ = act_at_random(seed, 10))
+  with_server(() => _ = act_at_random(seed, 15))
 }
 
 test "a stop, a launch that needs it and a lower cap, all at once, leave what's live safe" {
@@ -1196,6 +1240,65 @@ test "a stop, a launch that needs it and a lower cap, all at once, leave what's 
     expect statuses[0] == 204 and statuses[1..].sorted() == [200, 409]
     live_names = saved_world().sequences.map(one => one.name).join(" ")
     expect (live_names, saved_cap()) == if statuses[1] == 200 { ("b", 5) } else { ("", 2) }
+  })
+}
+
+test "of two resumes at once that only work apart, one goes live" {
+  (a, b, refusal) = each(
+    ("email, email, email, handoff b", "email, email, email", "refused"),
+    ("wait 1, handoff b", "handoff a", "unreviewed"),
+  )
+  with_server(() => {
+    names = ["a", "b"]
+    for i, steps in [a, b] {
+      make_live(names[i], steps)
+      stop(names[i])
+    }
+
+    outcomes = simulate(only: [], () => tasks.map_index(2, i => resume(names[i])))
+    expect outcomes.sorted() == ["live", refusal]
+    expect test_db.rows("select from launch").size == 1
+    expect test_db.rows("select from stopped").size == 1
+  })
+}
+
+test "a resume and a lower cap at once can't both succeed" {
+  with_server(() => {
+    make_live("a", "email, email, email")
+    stop("a")
+    statuses = simulate(only: [], () => tasks.map_index(2, i => {
+      if i == 0 { resume_as(reviewer(), "a").status() } else { set_cap(2).status() }
+    }))
+
+    expect statuses.sorted() == [200, 409]
+    expect (saved_world().sequences.size, saved_cap())
+      == if statuses[0] == 200 { (1, 5) } else { (0, 2) }
+  })
+}
+
+test "a resume at the same time as a launch of the draft leaves the draft live" {
+  with_server(() => {
+    make_live("a", "email")
+    stop("a")
+    stamp = draft("a", "email, email").text_at("stamp")
+    outcomes = simulate(only: [], () => tasks.map_index(2, i => {
+      if i == 0 { resume("a") } else { outcome(launch_with(reviewer(), "a", stamp)) }
+    }))
+
+    expect outcomes[0] is "live" | "is_live" and outcomes[1] == "live"
+    expect listed() == `[{"name":"a","owner_id":1,"version":2,"live_version":2}]`
+  })
+}
+
+test "a resume and a deletion at once can't both succeed" {
+  with_server(() => {
+    make_live("a", "email")
+    stop("a")
+    statuses = simulate(only: [], () => tasks.map_index(2, i => {
+      (if i == 0 { resume_as(reviewer(), "a") } else { admin().delete("/sequences/a") }).status()
+    }))
+
+    expect (statuses[0], statuses[1], saved_world().sequences.size) is (200, 409, 1) | (404, 204, 0)
   })
 }
 
