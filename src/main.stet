@@ -36,6 +36,8 @@ claim never uses access.launches_for_reviewer except [live.launch, live.resume, 
 claim never uses access.stopped_for_reviewer except [live.launch, live.resume, live.stop]
 claim never uses access.policy_for_reviewer except [live.set_cap]
 
+const max_search_time = 20s
+
 fn add_routes(edit router: http.Router<Credential>) {
   // Every write is safe to repeat as it is.
   router.ignore_idempotency_keys()
@@ -45,7 +47,7 @@ fn add_routes(edit router: http.Router<Credential>) {
 
   // These read all that's live, and a write has to check it inside its own transaction. Searching
   // strands at the quota takes up to 250 MB, or 400 MB under a cap of over 65,535.
-  router.with(http.Options { cpu: 20s, memory: 1 << 30 }, group => {
+  router.with(http.Options { cpu: max_search_time, memory: 1 << 30 }, group => {
     launches.add_routes(edit group)
     policy.add_routes(edit group)
   })
@@ -71,6 +73,9 @@ fn main() {
   // Transactions behave as if they ran one at a time, across all copies of the server. So what a
   // handler has checked is still true when it commits.
   var opened = db.open_from_settings(db.all_serializable())
+
+  // The gate runs between two statements, and at the quota it can take longer than the default 3 s.
+  opened.idle_transaction_timeout = max_search_time
   opened.migrate<database.Migrations>()
 
   // Up to four cores serve requests. They share what's created above, and the database's

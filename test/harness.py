@@ -87,7 +87,14 @@ def review(name):
 
 
 def launch(name):
-    ok("POST", f"/sequences/{name}/launch", {"stamp": review(name)["stamp"]})
+    page = review(name)
+    while "next" in page:
+        page = ok("GET", f"/sequences/{name}/review?after={page['next']}")
+    ok("POST", f"/sequences/{name}/launch", {"stamp": page["stamp"]})
+
+
+def stop(name):
+    ok("DELETE", f"/sequences/{name}/launch")
 
 
 def remove_all():

@@ -1,6 +1,6 @@
 #!/usr/bin/env python3
 """Runs the built server on the longest route and the largest replies that its quotas allow."""
-from harness import PORTS, SEQUENCES, STEPS, call, email, handoff, launch, ok, review, save, serving, timed
+from harness import PORTS, SEQUENCES, STEPS, call, email, handoff, launch, ok, review, save, serving, stop, timed
 
 LONGEST_LABEL = "\U0001F4E7" * 200
 
@@ -34,6 +34,12 @@ def longest_chain():
     counts = [[warning["emails"] for warning in page["warnings"]] for page in (first, second)]
     assert counts == [[in_all - (STEPS - 1) + 1] * 2, [in_all - (STEPS - 1) + 1]]
     timed("its launch", lambda: ok("POST", f"/sequences/{last}/launch", {"stamp": second["stamp"]}))
+
+    was_live = ok("GET", "/sequences/part0")["live"]
+    timed("the largest stop", lambda: stop("part0"))
+    assert ok("GET", "/sequences/part0")["stopped"] == was_live
+    timed("its resume", lambda: ok("POST", "/sequences/part0/resume"))
+    assert ok("GET", "/sequences/part0")["live"] == was_live
 
 
 with serving(PORTS[:1]):
