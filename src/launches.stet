@@ -12,7 +12,7 @@ import ./review { Changed, Review }
 import ./routes { Sequence }
 import ./safety
 import ./sequences
-import ./spells
+import ./spells { History }
 import ./steps { Name }
 
 pub fn add_routes(edit router: http.Router<Credential>) {
@@ -73,6 +73,29 @@ fn stop(reviewer: Reviewer, edit tx: Tx, name: Name) { live.stop(edit tx, review
 
 // The cap and the other sequences may have changed since the stop, so this passes the gate again.
 fn resume(reviewer: Reviewer, edit tx: Tx, name: Name) -> Receipt {
+  // What goes live is the stopped version that this transaction read, and so never the draft.
+  claim before live.resume(_, _, cleared) {
+    any sequences.find_stopped(_, asked) returned some(kept) {
+      asked == name
+        and cleared.sequences.first()
+          == Sequence { name, version: kept.version, steps: kept.steps.value }
+    }
+  }
+
+  claim before live.resume(_, _, cleared) {
+    any History.has_seen_problems_of(_, proposed) returned true { proposed == cleared.sequences }
+  }
+
+  // A resume that's refused has written nothing.
+  claim live.resume called or db.Db.write never called
+
+  // A resume that keeps the rules, with no problem that's new, is never refused.
+  claim after beside_live(_, _) returned proposal {
+    if routes.are_safe(proposal.sequences, proposal.cap) {
+      live.resume called or spells.load failed _ or History.has_seen_problems_of returned false
+    }
+  }
+
   _ = error.found(sequences.find(edit tx, name))
   if sequences.find_launch(edit tx, name) is not none {
     fail error.conflict("The sequence is already live.", code: "is_live")

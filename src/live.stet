@@ -134,10 +134,11 @@ fn Live.is_just(self, expected: [Sequence], cap: Int) -> Bool {
 // another program has made the tables unsafe, so it mustn't depend on any steps being readable.
 pub fn stop(edit tx: Tx, reviewer: Reviewer, name: Str) {
   claim if succeeds {
-    after db.Db.write() returned _ {
-      any outline(_) returned left {
-        outline.calls[0].result is some(first) and left == first.without(name)
-      }
+    outline.calls[0].result is some(first) and after db.Db.write() returned _ {
+      (any outline(_) returned left { left == first.without(name) })
+        and any outline_of_stopped(_, asked) returned some(kept) {
+          asked == name and first.sequences.has(kept)
+        }
     }
   }
 
@@ -150,7 +151,7 @@ pub fn stop(edit tx: Tx, reviewer: Reviewer, name: Str) {
   tx.must_change("delete from {access.launches_for_reviewer(reviewer)} where name = {name}")
   spells.end(edit tx, reviewer, name)
   if outline(edit tx) != before.without(name) { panic("a stop only takes its own sequence away") }
-  if outline_of_stopped(edit tx, name) != before.sequences.first_where(it => it.name == name) {
+  if outline_of_stopped(edit tx, name) is not some(kept) or not before.sequences.has(kept) {
     panic("a stop keeps the version that it takes down")
   }
 }
