@@ -84,6 +84,35 @@ that it begins is shown, `starts` is that strand's number. Steps are in order of
 before the problem are in `lead_in`, whichever strand they're on. Strands that the problem doesn't
 need are left out.
 
+## Stopping and resuming
+
+    api DELETE /sequences/welcome/launch
+    api POST /sequences/welcome/resume
+
+A stop keeps the version that it takes down. It isn't live, but `GET /sequences/:name` shows it as
+`stopped`, in the same form as `live`, and the list has its `stopped_version`. A resume makes it live
+again with the `version`, steps, `reviewer_id` and `launched_at` that it had, and replies as a launch
+does. The draft doesn't change.
+
+A sequence keeps one stopped version at most. Resuming, launching or deleting the sequence clears it,
+and saving a draft doesn't. Stops from before there were resumes kept nothing. A build from then won't
+start on an upgraded database, and any that's still serving should be stopped, since its launches don't
+clear a stopped version.
+
+**A resume can be refused,** since the cap and the other sequences can change during a stop. Nothing
+then changes, so it can be tried again.
+
+| Refusal | Why |
+|-|-|
+| 409 `is_live` | The sequence is live |
+| 409 `not_stopped` | It has no stopped version |
+| 409 `refused` | With what's live now and today's cap, it has a problem that would block a launch |
+| 409 `unreviewed` | It would have an `endless_loop` or a `repeated_offer` that no review has shown, because that runs through versions which have never been live at once |
+| 422 `too_many_live_steps` | It would pass the quota of live steps |
+
+A review is always of the draft. So to see the problem, have the marketer save the `stopped` steps as
+the draft. If it only warns, that draft can then be launched.
+
 ## Routes
 
 Each takes a bearer token. Everyone who has one can read everything but the list of accounts.
@@ -92,10 +121,11 @@ Each takes a bearer token. Everyone who has one can read everything but the list
 |-|-|-|
 | `PUT /sequences/:name` `{steps}` | its marketer | Saves the draft. The live version doesn't change |
 | `DELETE /sequences/:name` | its marketer | Deletes a sequence that isn't live |
-| `GET /sequences`, `GET /sequences/:name` | everyone | Lists them (`limit`, and `after` from a page's `next`), or shows a draft and its live version |
+| `GET /sequences`, `GET /sequences/:name` | everyone | Lists them (`limit`, and `after` from a page's `next`), or shows a draft and its live or stopped version |
 | `GET /sequences/:name/review` | everyone | Shows what launching the draft would do (`after` from a page's `next`) |
 | `POST /sequences/:name/launch` `{stamp}` | reviewers | Makes the draft live. It's 409 `review_changed` unless the review still has that `stamp`, and 409 `refused` if a problem blocks it |
-| `DELETE /sequences/:name/launch` | reviewers | Stops a live sequence |
+| `DELETE /sequences/:name/launch` | reviewers | Stops a live sequence, and keeps that version |
+| `POST /sequences/:name/resume` | reviewers | Makes the stopped version live again |
 | `GET /policy` | everyone | Shows the `weekly_cap`, which starts at 5 |
 | `PUT /policy` `{weekly_cap}` | reviewers | Changes it. If what's live is over the new cap, it's 409 with its busiest week |
 | `GET /accounts` | the admin | Lists each one's `id`, `name`, `role` and `has_token`, which says if it can sign in. They're in order of id, in pages as sequences are |
@@ -130,8 +160,8 @@ arm as a step. A draft that would pass that last limit gets 422 in place of a re
 So does one that's over the cap in a week that takes more than 50,000 steps to show, or that has any
 blocking example with starts that's as long, counting its `lead_in`. That's 422 `too_tangled`.
 
-With 20,000 live steps and an overlap of 90 days, a review or a launch takes up to about 3 seconds
-and 250 MB, or 400 MB under a cap of over 65,535.
+With 20,000 live steps and an overlap of 90 days, a review, a launch or a resume takes up to about
+3 seconds and 250 MB, or 400 MB under a cap of over 65,535.
 
 ## What's proved, and what's tested
 
@@ -148,10 +178,13 @@ transaction, or a busy server running short of time or memory.
 
 **Proved:**
 - The gate clears sequences just when they're safe.
-- Whichever route launches or sets the cap, the gate has cleared the result, given all that the same
-  transaction last read as live. Stopping a sequence can't make the others unsafe.
+- Whichever route launches, resumes or sets the cap, the gate has cleared the result, given all that
+  the same transaction last read as live. Stopping a sequence can't make the others unsafe.
 - A launch is of the stored draft, and quotes the stamp that a review of those same sequences has on
   its last page and on no other.
+- A resume is of the version that its transaction read as stopped, and one that's refused writes
+  nothing. Once that version has been read and is within the quota, a safe one is refused only if the
+  search for unseen problems finds one, and it only resumes if that finds none. The search is only tested.
 - If the gate would clear a draft, working out its review's first page can't fail, and that says
   `can_launch`. Once the draft has been read and is within the quota, a launch with the current stamp
   isn't refused. Nor is a cap that the live sequences keep.
@@ -165,10 +198,11 @@ transaction, or a busy server running short of time or memory.
 - No draft is saved with two steps of one id.
 
 **Checked on every call.** The proofs rely on these checks, and a request that fails one gets 500:
-- A launch, a stop or a new cap reads both tables back before it commits, and they have to hold just
-  what was meant. From that, it's proved that they're safe when a launch or a cap commits. A stop
-  compares hashes of the steps, and has to leave all as it was but for that sequence. The compiler
-  checks that no other function calls those in src/access.stet that let it write them.
+- A launch, a resume, a stop or a new cap reads back what's live and the cap before it commits, and
+  they have to be just what was meant. From that, it's proved that they're safe when a launch, a resume
+  or a cap commits. A stop compares hashes of the steps. It has to leave all as it was but for that
+  sequence, and to keep the version and the steps that it took down. The compiler checks that no other
+  function calls those in src/access.stet that let it write these tables.
 - The sort that decides whether every loop waits gives a right order, or a real loop. If there's such
   a loop, the review has found one to show.
 - A warning's route begins at the first step of a sequence, and each step leads to the next. On several
@@ -191,9 +225,11 @@ transaction, or a busy server running short of time or memory.
 - By examples: which spellings are one offer, a draft's other flaws, the quotas and the 422s, the JSON
   of a reply, and that the stamp changes with the review.
 - On Postgres: that the SQL reads every launch and the cap, that the tables follow the model through
-  random edits, launches, stops and caps, who may do what, that a stop works whatever is live, and
-  that those changes can't together break a rule when they're made at the same time. The scripts in
+  random edits, launches, stops, resumes and caps, who may do what, that a stop works whatever is live,
+  and that those changes can't together break a rule when they're made at the same time. The scripts in
   test/ run the built server at its quotas, and give each review with starts 10 seconds.
+- Also on Postgres: which resumes get `unreviewed`, what clears a stopped version, and that a resume
+  keeps the launch's `reviewer_id` and `launched_at`.
 - Also on Postgres: that no route lets anyone but the admin change an account or a token, that a token
   which has ended stays refused, and that the list of accounts has just its four fields. The compiler
   checks that the one function that lets a statement write the accounts is given an `Admin`.

@@ -1,6 +1,7 @@
-// What's live, and the cap. Only this module writes either, and it only adds what safety.stet has
-// cleared. Each write is read back before it commits, since a proof can't see what a statement
-// does. Transactions are serializable, so what `load` returned still holds at the commit.
+// What's live, what's stopped, and the cap. Only this module writes them, and it only makes live
+// what safety.stet has cleared. What's live is read back before a write commits, since a proof
+// can't see what a statement does. Transactions are serializable, so what `load` returned still
+// holds at the commit.
 import json
 import sql { Row }
 import server/db { Tx }
