@@ -173,36 +173,42 @@ path, and src/lives.stet a *life*, which is all of a prospect's strands together
 - no email follows an unsubscribe on a route, and none on any strand comes at a later hour than the
   first unsubscribe, given that later branches take their `unsubscribed` arms.
 
-The claims hold with or without starts. They don't rule out a panic, which gets 500 and undoes its
-transaction, or a busy server running short of time or memory.
+To *unsubscribe* is to take an `unsubscribed` arm, so nothing is proved of someone who leaves where a
+sequence has none. The *gate* is the check that a launch, a resume or a new cap has to pass.
+
+The claims hold with or without starts. They share two gaps:
+- They're about what a request read from the database. That the SQL reads the right draft, stopped
+  version, live sequences and cap is only tested.
+- They don't rule out a panic, which gets 500 and undoes its transaction, or a request running short
+  of time or memory.
 
 **Proved:**
 - The gate clears sequences just when they're safe.
-- Whichever route launches, resumes or sets the cap, the gate has cleared the result, given all that
-  the same transaction last read as live. Stopping a sequence can't make the others unsafe.
-- A launch is of the stored draft, and quotes the stamp that a review of those same sequences has on
-  its last page and on no other.
-- A resume is of the version that its transaction read as stopped, and one that's refused writes
-  nothing. Once that version has been read and is within the quota, a safe one is refused only if the
-  search for unseen problems finds one, and it only resumes if that finds none. The search is only tested.
-- If the gate would clear a draft, working out its review's first page can't fail, and that says
-  `can_launch`. Once the draft has been read and is within the quota, a launch with the current stamp
-  isn't refused. Nor is a cap that the live sequences keep.
+- Every launch, resume and new cap passes the gate, together with all else that's live. Stopping a
+  sequence can't make the others unsafe.
+- A launch is of the stored draft, and needs the stamp of its current review, which only the last
+  page has. That the stamp changes when the review does is only tested.
+- A resume is of the stopped version, and one that's refused writes nothing.
+- A safe draft that's within the quota gets a review whose first page says `can_launch`, and its launch
+  with the current stamp isn't refused. Nor is a cap under which the live sequences are safe.
+- A safe resume that's within the quota is refused only as `unreviewed`. Every resume has to pass that
+  check, but it isn't proved that the check finds the right loops and repeats.
 - A review says `can_launch` just when no warning on its first page blocks it. As long as the other
   live sequences are safe, it says so only if the gate would clear the draft.
-- Some life has exactly `most_in_a_week` emails in a week, and none through the draft has more. If
-  that's over the cap, an `over_cap` warning on the first page has that many, within 168 hours. It's
-  only null if a loop has no wait or an overlap is long.
+- No life that passes through the draft has more than `most_in_a_week` emails in a week. Some life has
+  exactly that many, though it may not pass through the draft. If that's over the cap, an `over_cap`
+  warning on the first page has that many, within 168 hours. The count is only null if a loop has no
+  wait or an overlap is long.
 - A warning shows the steps that were counted, each on its day and hour. Its `emails` and `hours`,
   and each day's `emails`, are those of the steps shown.
 - No draft is saved with two steps of one id.
 
 **Checked on every call.** The proofs rely on these checks, and a request that fails one gets 500:
-- A launch, a resume, a stop or a new cap reads back what's live and the cap before it commits, and
-  they have to be just what was meant. From that, it's proved that they're safe when a launch, a resume
-  or a cap commits. A stop compares hashes of the steps. It has to leave all as it was but for that
-  sequence, and to keep the version and the steps that it took down. The compiler checks that no other
-  function calls those in src/access.stet that let it write these tables.
+- Before it commits, a launch, a resume or a new cap reads back what's live and the cap. They have to
+  be just what the gate cleared, so what's saved is safe.
+- A stop reads back too, comparing hashes of the steps. It has to take down only its own sequence, and
+  to keep that version and its steps. The compiler checks that only these four kinds of change call the
+  functions in src/access.stet that write what's live, what's stopped or the cap.
 - The sort that decides whether every loop waits gives a right order, or a real loop. If there's such
   a loop, the review has found one to show.
 - A warning's route begins at the first step of a sequence, and each step leads to the next. On several
@@ -228,8 +234,10 @@ transaction, or a busy server running short of time or memory.
   random edits, launches, stops, resumes and caps, who may do what, that a stop works whatever is live,
   and that those changes can't together break a rule when they're made at the same time. The scripts in
   test/ run the built server at its quotas, and give each review with starts 10 seconds.
-- Also on Postgres: which resumes get `unreviewed`, what clears a stopped version, and that a resume
-  keeps the launch's `reviewer_id` and `launched_at`.
+- Also on Postgres: what clears a stopped version, and that a resume keeps the launch's `reviewer_id`
+  and `launched_at`.
+- Also on Postgres: which resumes get `unreviewed`, but only for the laps and repeats that a review of
+  the stopped version would show. A new one can hide behind an old one and go live (REVIEWS.md, bug 1).
 - Also on Postgres: that no route lets anyone but the admin change an account or a token, that a token
   which has ended stays refused, and that the list of accounts has just its four fields. The compiler
   checks that the one function that lets a statement write the accounts is given an `Admin`.
