@@ -84,3 +84,77 @@ All of it was over HTTP, on the built server and Postgres.
   took under 2 s. With 40 large reviews asked for at once, a stop took 0.03 s.
 
 I didn't try tables that another program had written, or an upgrade from an older build.
+
+## 2027-01-07, again, at 1e69934
+
+This looked where the review above didn't. It found one new bug, which is minor and lets nothing
+unsafe go live. The code hasn't changed, so both bugs above are still open. Inputs are written as above.
+
+### Bug
+
+**3. A flood that takes 11 steps to show gets 422 and no example, if a longer way to it comes first.**
+
+1. Launch `trial`, which begins with a branch of two arms and ends with three emails.
+   - The first arm leads to an hourly poll: wait 1, then 12 branches in a row. In each, the first arm
+     goes on, or from the last one back to the wait, and the second leads to the emails.
+   - The second arm leads to wait 2160, and then the emails.
+2. Save `main` (start `trial`, wait 2160, three emails), and ask for its review.
+
+The right answer is an `over_cap` warning with 6 emails. SPEC.md promises an example of each problem,
+and NOTES.md only excuses a week that's too long to show. This one takes 11 steps, with its `lead_in`.
+
+It got 422 `too_tangled`, "its week has too many steps to show", which names no sequence and takes the
+place of the whole review. With the first branch's two arms swapped, it gets the 11 steps. If both are
+live under a cap of 6, lowering that to 5 likewise gets 422 in one order, and 409 with the week in the other.
+
+It happens without starts too. Take an email, then a branch whose first arm leads round a loop (wait 1,
+160 branches of one arm, and back to that branch), and whose second leads to five emails. That gets
+422, or 8 steps with the arms swapped.
+
+The long way is a real route as well, and README.md's "any blocking example" can be read to allow the
+422. So the owner may prefer to say that.
+
+### More on bug 2
+
+A resume can come right up to its 20 s limit. Under a cap of 28, launch a ring of 666 sequences with
+names of about 64 characters. Each has 28 emails whose offers all differ, wait 168, and a handoff to the
+next, with all but its first step listed in random order. (I worked out the last one's stamp, to skip its
+pages.) Stop one, launch `new` (start that one, wait 2160), and resume it. That got 200 after 19.8 s, from
+a release build. Other such rings took 11 to 18 s. None failed.
+
+### For the owner to decide
+
+I saw each of these.
+
+- **A draft that will be sent for ever can have no warning.** Launch `p` (wait 168, start `d`, and back to
+  its first step) while `d` isn't live. Its `endless_loop` has 0 emails. The review of `d` (email) then
+  has no warnings, and once `d` is live, the lap of `p` still has 0 emails. So no example ever shows the
+  weekly email. NOTES.md leaves out loops that lie wholly beside the draft, but this one starts it.
+- **A safe draft's review can take 2,790 pages.** Under a cap of 7, link 40 sequences in a ring. Each has
+  99 days of a check for an unsubscribe, an email with its own offer, and wait 24. Each offer's warning
+  shows the whole lap, so reaching the last sequence's stamp took 160 s and 7 GB. A ring of 4, which is
+  13 months of daily deals, took 20 pages and 71 MB.
+- **Resuming many sequences at once can fail near the quota,** as after an outage. With 19,300 live steps
+  and one overlap of 90 days, I sent 20 resumes of unlinked sequences of one email. Eight got 503 after
+  about 30 s, and changed nothing. Meanwhile a stop took 5 s, and `/healthz` got 503. Ten at once all worked.
+- **Offers that look the same can count as different,** and so get no warning: `20% off` with a no-break
+  space or two spaces in it, `SAVE20` with a zero-width space after it, and `İNDİRİM` with `indirim`.
+
+### What I tried, and found right
+
+All of it was over HTTP, on a release build and Postgres.
+
+- The examples themselves. I replayed about 172,000 warnings, from 117,000 random reviews and 60,000
+  refused caps, against the saved steps: each move and hour, the counts, `strand` and `starts`, and that
+  no strand was needless. `connected` and `dormant_handoffs` were exact. Waits were near a week and 90 days.
+- Upgrades from 5982e1e, d53926d and fe7fd44. Tokens and live versions were kept, and those stopped and
+  resumed with their loops and repeats. An old build wouldn't start again. One left serving can make a
+  resume put back an older version, as README.md warns.
+- Tables that another program had written: unreadable steps, a `next` that names nothing, a loop with no
+  wait, and too low a cap. A stop was the way out of each. It only got 500 with the cap's row deleted.
+- On two copies, 400 races of two marketers for one name, 400 of a delete with a new owner's save, a
+  resume and a launch, and 1,100 saves racing for a marketer's 1,000 sequences.
+- Cutting the database's connections 153 times during 10,000 stops and resumes. No version was lost, and
+  each 503 had either changed nothing or said that it may have been done.
+- The longest labels at the quota, with replies of up to 127 MB. The slowest page of a review took 4.2 s.
+- Odd spellings of the admin's id, and paging by name under another collation.
