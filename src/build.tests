@@ -50,6 +50,15 @@ pub fn hub(targets: [Text]) -> List<Step> {
     + targets.map(target => handoff(target, target))
 }
 
+pub fn either(id: Text, clicked: Text, otherwise: Text) -> Step {
+  branch(id, [arm(:clicked, clicked), arm(:otherwise, otherwise)])
+}
+
+// The branch "pick", which hands off to one of two sequences.
+pub fn handoff_to_either(one: Text, other: Text) -> List<Step> {
+  [either("pick", one, other), handoff(one, one), handoff(other, other)]
+}
+
 // Steps that run in the order given, as in "email SAVE20, wait 24, check, start tips, handoff bye".
 // A check is a branch whose `unsubscribed` arm ends, and a last "again" goes back to the first
 // step.

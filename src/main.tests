@@ -9,7 +9,9 @@ import server/access_test { Customer }
 import server/db { Schema }
 import server/scenarios { Reply, TestClient, anonymous, as_user, kill, start }
 import server/test_db
-import ./build { arm, branch, burst, email, handoff, hub, newsletter, pause, written }
+import ./build {
+  arm, branch, burst, email, handoff, handoff_to_either, hub, newsletter, pause, written,
+}
 import ./draw { pick, random_sequence }
 import ./model { World }
 import ./review
@@ -697,8 +699,10 @@ fn draft(name: Str, steps: Str) -> Reply {
   review_of(name)
 }
 
-fn make_live(name: Str, steps: Str) {
-  expect outcome(launch_with(reviewer(), name, draft(name, steps).text_at("stamp"))) == "live"
+fn make_live(name: Str, steps: Str) { make_steps_live(name, written(steps)) }
+
+fn make_steps_live(name: Str, steps: [Step]) {
+  expect save(admin(), name, steps).status() == 200 and launch(name) == "live"
 }
 
 // Each warning as its problem, its emails and its hours.
@@ -1024,6 +1028,43 @@ test "a repeat that was live comes back in any order, but not with a new version
     make_live("b", "email SAVE20, wait 1")
     expect refusal_to_resume("a") == "409 unreviewed"
     make_live("b", "email SAVE30")
+    expect resume("a") == "live"
+  })
+}
+
+test "an old repeat on one arm doesn't hide a new one on another" {
+  (one, other) = each(("b", "c"), ("c", "b"))
+  with_server(() => {
+    make_live("b", "email SAVE20")
+    make_steps_live("a", [email("e", "pick", "SAVE20")] + handoff_to_either(one, other))
+    stop("a")
+    make_live("c", "email SAVE20")
+    expect refusal_to_resume("a") == "409 unreviewed"
+    make_live("c", "email OTHER")
+    expect resume("a") == "live"
+  })
+}
+
+test "the stopped version's own repeat doesn't hide a new one that leads into it" {
+  with_server(() => {
+    make_live("a", "email SAVE20, wait 24, email SAVE20")
+    stop("a")
+    make_live("c", "email SAVE20, handoff a")
+    expect refusal_to_resume("a") == "409 unreviewed"
+    make_live("c", "email OTHER, handoff a")
+    expect resume("a") == "live"
+  })
+}
+
+test "a loop is new even if each of its handoffs has been shown on some other lap" {
+  with_server(() => {
+    make_live("a", "wait 24, handoff b")
+    make_steps_live("b", handoff_to_either("d", "c"))
+    make_steps_live("d", [pause("w", 168, "pick")] + handoff_to_either("a", "b"))
+    stop("a")
+    make_live("c", "email, handoff d")
+    expect refusal_to_resume("a") == "409 unreviewed"
+    stop("c")
     expect resume("a") == "live"
   })
 }
