@@ -66,6 +66,20 @@ pub fn random_starter(edit rng: random.Rng, name: Text) -> Sequence {
   Sequence { name, version: 1, steps: made }
 }
 
+// A sequence of either kind for each name, in any order.
+pub fn random_sequences(edit rng: random.Rng) -> List<Sequence> {
+  var made = List<Sequence>()
+  for name in names {
+    is_plain = rng.below(3) == 0
+    made.push(
+      if is_plain { random_sequence(edit rng, name) } else { random_starter(edit rng, name) }
+    )
+  }
+
+  rng.shuffle(edit made)
+  made
+}
+
 fn random_condition(edit rng: random.Rng) -> Condition {
   if rng.below(3) == 0 { :unsubscribed } else { :opened }
 }

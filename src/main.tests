@@ -14,7 +14,6 @@ import ./build {
 }
 import ./draw { pick, random_sequence }
 import ./model { World }
-import ./review
 import ./routes { Sequence }
 import ./steps { Step, Steps }
 
@@ -1183,12 +1182,9 @@ fn answer_to_resume(proposed: [Sequence], cap: Int, past: [List<Sequence>]) -> T
   world = World { sequences: copy proposed }
   if not world.is_safe(cap) { return "refused" }
 
-  for warning in review.of(proposed, cap).report.value.warnings {
-    involved = proposed.filter(one => model.spots_shown(warning).any(it => it.sequence == one.name))
-    if not past.any(together => involved.all(one => together.has(one))) { return "unreviewed" }
-  }
-
-  "live"
+  gathered = world.gathered() + [proposed[0].name]
+  involved = proposed.filter(one => gathered.has(one.name))
+  if past.any(together => involved.all(one => together.has(one))) { "live" } else { "unreviewed" }
 }
 
 fn saved_cap() -> Int { reviewer().get("/policy").int_at("weekly_cap") }

@@ -208,6 +208,53 @@ fn World.offers_side_by_side(self) -> Set<Text> {
   offers
 }
 
+// Where a route ends, and the sequences that it runs through, in order of name.
+data Way { end: Spot, through: List<Text> }
+
+// Every route from a spot, including the one that goes no further.
+fn World.ways(self, spot: Spot) -> List<Way> {
+  var found = Set<Way>(), pending: List<Way> = [Way { end: spot, through: [spot.sequence] }]
+  while pending.pop() is some(way) {
+    if not found.add(way) { continue }
+    for move in @moves(way.end) {
+      through = Set.of(way.through + [move.to.sequence]).keys().sorted()
+      pending.push(Way { end: move.to, through })
+    }
+  }
+
+  found.keys()
+}
+
+// For each loop and each repeat that begins at a spot, the sequences that it runs through.
+fn World.loops_and_repeats(self, spot: Spot) -> List<List<Text>> {
+  var found = List<List<Text>>()
+  for way in @moves(spot).flat_map(move => @ways(move.to)) {
+    if way.end == spot or @share_offer(spot, way.end) { found.push(way.through) }
+  }
+
+  for (a, b) in @pairs_at(spot) {
+    others = @ways(b)
+    for one in @ways(a) {
+      for other in others {
+        if @share_offer(one.end, other.end) { found.push(one.through + other.through) }
+      }
+    }
+  }
+
+  found.map(through => through + [spot.sequence])
+}
+
+fn World.share_offer(self, one: Spot, other: Spot) -> Bool {
+  @offer(one) is some(offer) and @offer(other) == offer
+}
+
+// The other sequences on every loop and repeat that runs through the first, in order of name.
+pub fn World.gathered(self) -> List<Text> {
+  own = @sequences[0].name
+  problems = @spots().flat_map(spot => @loops_and_repeats(spot)).filter(it => it.has(own))
+  Set.of(problems.flat_map(through => through)).keys().filter(name => name != own).sorted()
+}
+
 pub fn spots_shown(warning: Warning) -> List<Spot> {
   warning.days.flat_map(day => day.steps.map(visit => {
     Spot { sequence: visit.place.value.sequence, step: visit.place.value.step }

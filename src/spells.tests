@@ -1,5 +1,7 @@
+import random
 import ./build { sequence, written }
-import ./draw { names }
+import ./draw { names, random_sequences }
+import ./model { World }
 
 // Each change stops that sequence if it's live, and otherwise makes it live.
 fn history_of(changes: [Text]) -> History {
@@ -61,4 +63,17 @@ test "a problem that was already live, or only the stopped version's own, isn't 
 test "a loop is new if its sequences have only been live in pairs" {
   ring: List<Str> = ["wait 1, handoff b", "handoff c", "handoff a"]
   expect not is_seen(["a", "b", "b", "c", "a", "b"], ring)
+}
+
+test "a newcomer blocks a resume just when it shares a loop or a repeat with it" (seed: u64) {
+  set_time_limit(120s)
+  var rng = random.new(seed)
+  for _ in 0..20 {
+    proposed = random_sequences(edit rng)
+    gathered = World { sequences: proposed }.gathered()
+    for newcomer in proposed[1..] {
+      changes = names.filter(name => name != newcomer.name) + [proposed[0].name, newcomer.name]
+      expect history_of(changes).has_seen_problems_of(proposed) == not gathered.has(newcomer.name)
+    }
+  }
 }
