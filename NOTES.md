@@ -1,10 +1,5 @@
 # Notes
 
-## Open questions
-1. Does rule 5 cover a resume? It's taken to. What launched during a stop can form a loop or a repeated
-   offer with the stopped version, which no review has shown. That resume is refused, though such a
-   problem only warns at a launch. If it should succeed, a problem can go live unseen.
-
 ## Rules that must always hold
 1. The live sequences never send a prospect more emails in a week than the cap, over all their strands.
 2. No loop without waiting time is ever live, whether or not it sends email.
@@ -12,6 +7,7 @@
    starts, and none at a later hour on any other strand.
 4. Every warning shows what a prospect could really live through, with exactly the stated count.
 5. Only a reviewer launches a sequence, and only with the steps and the problems that they were shown.
+   No resume makes a loop or a repeated offer live through versions that have never been live at once.
 6. Only a sequence's own marketer changes its steps.
 7. Nobody but the admin can add an account, or get or end any account's token, by any route.
 8. A token that has ended never works again, and the list of accounts never shows a token or its hash.
@@ -49,8 +45,8 @@
   the draft's own live version doesn't change it, so the same stamp launches it again.
 - A resume is refused if it would break rule 1, 2, 3 or 9, or pass the quota of live steps, given the
   cap and what's live by then. The stopped version is kept, so it can be tried again.
-- For rule 5, any reviewer may resume what another launched. A loop or a repeat counts as shown if the
-  versions that it runs through have all been live at once. So a new version of one makes it new.
+- For rule 5, any reviewer may resume what another launched. It goes by versions, so a new version of
+  a sequence makes its loops and repeats new, however little has changed.
 - A review has one `over_cap` warning, for the busiest week. While a loop has no wait or an overlap is
   long it has none, and `most_in_a_week` is null.
 - Each start with two long sides gets one `long_overlap`. Its `hours` run to the end of its last wait.

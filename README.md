@@ -107,8 +107,13 @@ then changes, so it can be tried again.
 | 409 `is_live` | The sequence is live |
 | 409 `not_stopped` | It has no stopped version |
 | 409 `refused` | With what's live now and today's cap, it has a problem that would block a launch |
-| 409 `unreviewed` | It would have an `endless_loop` or a `repeated_offer` that no review has shown, because that runs through versions which have never been live at once |
+| 409 `unreviewed` | It's safe, but the versions on its loops and repeated offers have never all been live at once |
 | 422 `too_many_live_steps` | It would pass the quota of live steps |
+
+`unreviewed` takes every loop and repeat that runs through the stopped version, whether or not a review
+would pick it as an example, and gathers all the versions that those run through. A loop may pass a
+step more than once. A repeat runs from an offer to any later one like it, or from a start to the
+offer on both sides.
 
 A review is always of the draft. So to see the problem, have the marketer save the `stopped` steps as
 the draft. If it only warns, that draft can then be launched.
@@ -236,8 +241,7 @@ The claims hold with or without starts. They share two gaps:
   test/ run the built server at its quotas, and give each review with starts 10 seconds.
 - Also on Postgres: what clears a stopped version, and that a resume keeps the launch's `reviewer_id`
   and `launched_at`.
-- Also on Postgres: which resumes get `unreviewed`, but only for the laps and repeats that a review of
-  the stopped version would show. A new one can hide behind an old one and go live (REVIEWS.md, bug 1).
+- Against a model that lists every loop and repeat, and also on Postgres: which resumes get `unreviewed`.
 - Also on Postgres: that no route lets anyone but the admin change an account or a token, that a token
   which has ended stays refused, and that the list of accounts has just its four fields. The compiler
   checks that the one function that lets a statement write the accounts is given an `Admin`.

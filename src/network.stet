@@ -44,6 +44,26 @@ pub fn Network.graph(self) -> Graph { Graph.of(@nodes, (edges, node) => edges.ad
 
 pub fn Network.has_starts(self) -> Bool { @nodes.any(node => node.kind is :start(_)) }
 
+// A start that has both its sides. `side` begins at the node `one`, and the other at `other`.
+pub data Parting { start: Int, side: Side, one: Int, other: Int }
+
+fn Parting.flipped(self) -> Parting {
+  Parting { start: @start, side: @side.other(), one: @other, other: @one }
+}
+
+// Each is listed both ways round.
+pub fn Network.partings(self) -> List<Parting> {
+  var found = List<Parting>()
+  for start, node in @nodes {
+    :start(sides) = node.kind else continue
+    if sides.started.first() is some(one) and sides.onward.first() is some(other) {
+      found.push(Parting { start, side: :started, one, other })
+    }
+  }
+
+  found + found.map(it => it.flipped())
+}
+
 // For each node, those that lead to it.
 pub fn Network.predecessors(self) -> List<List<Int>> {
   claim @are_predecessors(result)

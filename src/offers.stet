@@ -3,7 +3,7 @@
 import graph { Graph }
 import unicode
 import ./journeys { Journeys }
-import ./network { Network, Side }
+import ./network { Network, Parting }
 import ./routes { Spot }
 import ./stories { Example, Fork }
 
@@ -28,25 +28,6 @@ pub fn emails_by_offer(joined: Journeys) -> List<Set<Int>> {
 
 pub type Repeat = along(List<Int>) | beside(Fork)
 
-// A start that has both its sides. `side` begins at the node `one`, and the other at `other`.
-data Parting { start: Int, side: Side, one: Int, other: Int }
-
-fn partings_of(net: Network) -> List<Parting> {
-  var found = List<Parting>()
-  for start, node in net.nodes {
-    :start(sides) = node.kind else continue
-    if sides.started.first() is some(one) and sides.onward.first() is some(other) {
-      found.push(Parting { start, side: :started, one, other })
-    }
-  }
-
-  found
-}
-
-fn Parting.flipped(self) -> Parting {
-  Parting { start: @start, side: @side.other(), one: @other, other: @one }
-}
-
 pub type Finder {
   forward: Graph,
   backward: Graph,
@@ -62,12 +43,12 @@ pub fn Finder.new(joined: Journeys) -> Finder {
   forward = joined.network.graph()
   is_after = forward.descendants(joined.only_beginning())
   is_before = forward.ancestors(joined.only_beginning())
-  partings = partings_of(joined.network)
+  partings = joined.network.partings()
   Finder {
     backward: forward.reversed(),
     is_own: joined.spots.map(spot => spot.sequence.name == joined.sequences[0].name),
-    partings_after: partings.filter(it => is_after[it.start]),
-    partings_before: (partings + partings.map(it => it.flipped())).filter(it => is_before[it.one]),
+    partings_after: partings.filter(it => it.side == :started and is_after[it.start]),
+    partings_before: partings.filter(it => is_before[it.one]),
     is_after,
     is_before,
     tangles: forward.cycles(),

@@ -1,13 +1,12 @@
 // Keeps a resume from making a loop or a repeated offer live that no reviewer has seen. A launch's
-// review shows those among what's live with it, so the new ones are those that run through versions
-// which have never been live at once.
+// review shows those among what's live with it. So the versions on all the loops and repeats
+// through a stopped version have to have been live at once.
 import sql { Row }
 import server/db { Tx }
 import ./access { Reviewer }
 import ./connections
-import ./journeys { Journeys }
-import ./loops { Laps }
-import ./offers
+import ./involved
+import ./journeys
 import ./routes { Sequence }
 
 // A time for which a sequence's latest launched version was live. Ids go up as spells begin, and
@@ -43,25 +42,8 @@ pub fn History.has_seen_problems_of(self, proposed: [Sequence]) -> Bool {
   connected = connections.of_first(proposed)
   if @were_live_at_once(connected.map(sequence => sequence.name[..])) { return true }
 
-  // These are the laps and the repeats that a review of it would show.
-  joined = journeys.join(connected)
-  links = joined.network.graph()
-  is_after = links.descendants(joined.only_beginning())
-  laps = Laps.new(joined, links, at => is_after[at])
-  finder = offers.Finder.new(joined)
-  laps.starts.all(start => @has_seen(joined, laps.from(start)))
-    and offers.emails_by_offer(joined).all(emails => match finder.repeat(emails) {
-      none => true
-      some(:along(route)) => @has_seen(joined, route)
-      some(:beside(fork)) => @has_seen(joined, [fork.start] + fork.route + fork.other_route)
-    })
-}
-
-// A problem that the stopped version has no part in is live already.
-fn History.has_seen(self, joined: Journeys, nodes: [Int]) -> Bool {
-  var names = nodes.map(at => joined.spots[at].sequence.name[..])
-  names.dedup()
-  not names.has(joined.sequences[0].name) or @were_live_at_once(names)
+  others = involved.with_first(journeys.join(connected))
+  @were_live_at_once([proposed[0].name[..]] + others.map(name => name[..]))
 }
 
 // Moves on to the next time that one of them was live, until all of them are.

@@ -77,3 +77,9 @@ test "a newcomer blocks a resume just when it shares a loop or a repeat with it"
     }
   }
 }
+
+test "a new repeat is found however many other offers come before it" {
+  many = List.filled_by(130, n => "email {n}").join(", ") + ", handoff b"
+  offer = each(0, 63, 64, 127, 129, 130)
+  expect is_seen(["a", "a", "b"], [many, "email {offer}"]) == (offer == 130)
+}
