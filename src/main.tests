@@ -10,7 +10,7 @@ import server/db { Schema }
 import server/scenarios { Reply, TestClient, anonymous, as_user, kill, start }
 import server/test_db
 import ./build {
-  arm, branch, burst, email, handoff, handoff_to_either, hub, newsletter, pause, written,
+  arm, branch, burst, either, email, handoff, handoff_to_either, hub, newsletter, pause, written,
 }
 import ./draw { pick, random_sequence }
 import ./model { World }
@@ -779,6 +779,23 @@ test "a loop may start a short sequence on every lap, but it has to wait" {
   })
 }
 
+test "a draft is warned of a live loop that begins it on every lap, and not of one that's over" {
+  with_server(() => {
+    make_live("p", "wait 168, start d, again")
+    shown = draft("d", "email")
+    expect shown.json_at("can_launch") == "true" and shown.int_at("most_in_a_week") == 1
+    expect problems(shown) == ["endless_loop 0 168"]
+    expect shown.json_at("warnings.0.days.0.steps.0")
+      == `{"hour":0,"sequence":"p","step":"s1","action":"start","to":"d","strand":1}`
+
+    make_live("p", "wait 168, start p, handoff d")
+    expect problems(review_of("d")) == ["endless_loop 0 168"]
+
+    make_steps_live("p", [pause("w", 168, "b"), either("b", "w", "go"), handoff("go", "d")])
+    expect problems(review_of("d")).is_empty()
+  })
+}
+
 test "an overlap may last 90 days, and not an hour more" {
   with_server(() => {
     make_live("news", "email, wait 168, again")
@@ -1065,6 +1082,19 @@ test "a loop is new even if each of its handoffs has been shown on some other la
     expect refusal_to_resume("a") == "409 unreviewed"
     stop("c")
     expect resume("a") == "live"
+  })
+}
+
+test "a loop that begins the stopped version on every lap has to have been live with it" {
+  with_server(() => {
+    make_live("d", "email")
+    stop("d")
+    make_live("p", "wait 168, start d, again")
+    expect refusal_to_resume("d") == "409 unreviewed"
+
+    expect launch("d") == "live"
+    stop("d")
+    expect resume("d") == "live"
   })
 }
 
