@@ -135,6 +135,14 @@ fn World.pairs_at(self, spot: Spot) -> List<(Spot, Spot)> {
 
 fn World.pairs(self) -> List<(Spot, Spot)> { @spots().flat_map(spot => @pairs_at(spot)) }
 
+// The starts that one side comes back to, while the other can lead to the draft.
+pub fn World.feeders(self) -> List<Spot> {
+  draft = start_of(@sequences[0])
+  @spots().filter(spot => {
+    @pairs_at(spot).any(((a, b)) => @onward(a).has(spot) and @onward(b).has(draft))
+  })
+}
+
 fn World.is_long(self, side: Spot) -> Bool {
   var seen = Set<(Spot, Int)>(), pending: List<(Spot, Int)> = [(side, 0)]
   while pending.pop() is some((spot, hours)) {
@@ -236,7 +244,8 @@ fn World.loops_and_repeats(self, spot: Spot) -> List<List<Text>> {
     others = @ways(b)
     for one in @ways(a) {
       for other in others {
-        if @share_offer(one.end, other.end) { found.push(one.through + other.through) }
+        is_feeding = one.end == spot and other.end == start_of(@sequences[0])
+        if is_feeding or @share_offer(one.end, other.end) { found.push(one.through + other.through) }
       }
     }
   }

@@ -136,7 +136,8 @@ fn first_steps(report: Report, problem: Problem) -> List<Text> {
 
 fn in_order(spots: [Spot]) -> List<Text> { spots.map(it => "{it.sequence}.{it.step}").sorted() }
 
-// Every tangle of loops is shown, with each of its handoffs, and no other loop is.
+// Every tangle of loops is shown, with each of its handoffs. So is each start that begins the draft
+// on every lap, and no other loop is.
 fn expect_laps(laps: [List<Spot>], world: World, may_wait: Bool) {
   (shown, tangles) = (Set.of(laps.flat_map(lap => lap)), world.tangles(may_wait))
   for tangle in tangles {
@@ -144,7 +145,12 @@ fn expect_laps(laps: [List<Spot>], world: World, may_wait: Bool) {
     expect tangle.all(spot => shown.has(spot) or not world.is_handoff(spot))
   }
 
-  expect shown.all(spot => tangles.any(tangle => tangle.has(spot)))
+  feeders = if may_wait { world.feeders() } else { List<Spot>() }
+  expect feeders.all(spot => shown.has(spot))
+  for lap in laps {
+    expect lap.any(spot => feeders.has(spot))
+      or lap.all(spot => tangles.any(tangle => tangle.has(spot)))
+  }
 }
 
 test "reviews agree with the model, and every problem of one path comes up" {
