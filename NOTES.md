@@ -14,6 +14,7 @@
 9. Nothing is ever live in which both sides of a start can go on for over 90 days.
 10. A resume puts back exactly the steps that were stopped, and never the draft's.
 11. A resume that doesn't succeed changes nothing.
+12. A draft that a live loop can begin again and again always has a warning.
 
 ## Other rules
 - A week is any 168 hours in a row, and not a calendar week. Two emails that are exactly 168 hours
@@ -51,7 +52,7 @@
   long it has none, and `most_in_a_week` is null.
 - Each start with two long sides gets one `long_overlap`. Its `hours` run to the end of its last wait.
 - Loops that share steps get enough warnings to show each of their handoffs and starts, or one if they
-  have none.
+  have none. If the draft can't lead to them, they only get enough to show each start that begins it.
 - A handoff to a sequence that isn't live ends its route, and a start of one starts nothing. Each is
   checked when that sequence launches or resumes.
 - A request gets 401 if its token ends while it's still arriving. One that's already running may finish.

@@ -71,6 +71,9 @@ the prospect is already in runs it twice. Starting one that isn't live starts no
   later hour, the first arm gets `email_after_unsubscribe`. So put a branch with an `unsubscribed` arm
   between each wait and the email after it. The same hour isn't later.
 - **An offer that both sides of a start can reach** is a `repeated_offer`.
+- **A loop can begin the draft again and again.** If one side of a start comes back to it, and the other
+  can lead to the draft, that start is on the lap of an `endless_loop`. A lap is one path, so its `emails`
+  leave out what its other strands send. They can be 0, though the draft sends an email on every lap.
 - **Along one path,** a start leads to both sides, as if it were a branch. That's how loops are found,
   and emails that follow an unsubscribe or repeat an offer on the same path.
 
@@ -111,9 +114,10 @@ then changes, so it can be tried again.
 | 422 `too_many_live_steps` | It would pass the quota of live steps |
 
 `unreviewed` takes every loop and repeat that runs through the stopped version, whether or not a review
-would pick it as an example, and gathers all the versions that those run through. A loop may pass a
-step more than once. A repeat runs from an offer to any later one like it, or from a start to the
-offer on both sides.
+would pick it as an example, and gathers all the versions that those run through. A repeat runs from
+an offer to any later one like it, or from a start to the offer on both sides. A loop may pass a step
+more than once. One that can begin the stopped version again and again runs through it too, and through
+the sequences on the way to it.
 
 A review is always of the draft. So to see the problem, have the marketer save the `stopped` steps as
 the draft. If it only warns, that draft can then be launched.
@@ -231,8 +235,9 @@ The claims hold with or without starts. They share two gaps:
   are exact, that a review's pages add up to the whole of it, and that none of the checks above
   fails.
 - With starts, against a model that takes a prospect through every way that their strands could go:
-  all of that again, that each long overlap, each arm that leaks to another strand and each offer on
-  two sides is shown, that `strand` and `starts` are right, and that no needless strand is shown.
+  all of that again, that each long overlap, each arm that leaks to another strand, each offer on
+  two sides and each start that keeps beginning the draft is shown, that `strand` and `starts` are right,
+  and that no needless strand is shown.
 - By examples: which spellings are one offer, a draft's other flaws, the quotas and the 422s, the JSON
   of a reply, and that the stamp changes with the review.
 - On Postgres: that the SQL reads every launch and the cap, that the tables follow the model through

@@ -384,7 +384,8 @@ fn Search.report_stragglers(edit self, own_path: [Int]) -> Bool {
 // A loop counts even if it has a way out, since a prospect may never take it.
 fn Search.report_endless_loops(edit self) {
   nodes = @joined.network.nodes
-  laps = Laps.new(@joined, @links, at => @is_after[at])
+  feeders = Set.of(loops.feeders(@joined, @links).map(it => it.start))
+  laps = Laps.new(@joined, @links, at => @is_after[at] or feeders.has(at))
   for start in laps.starts {
     if not @next_suspect() { continue }
     lap = laps.from(start)

@@ -1,4 +1,4 @@
-import ./build { arm, branch, burst, email, handoff, pause, sequence, start, written }
+import ./build { arm, branch, burst, either, email, handoff, pause, sequence, start, written }
 import ./places { Place }
 import ./routes { Sequence }
 
@@ -84,7 +84,7 @@ test "each handoff on a loop is shown, and a shorter loop doesn't hide it" {
     ]
 }
 
-test "a loop is the draft's problem only if the draft can lead to it" {
+test "a loop with no start is the draft's problem only if the draft can lead to it" {
   fork = branch("b", [arm(:opened, "go"), arm(:otherwise, "w")])
   looping = sequence("looping", [pause("w", 24, "b"), fork, handoff("go", "after")])
   expect told([sequence("after", [email("e")]), looping]).is_empty()
@@ -140,6 +140,24 @@ test "a loop may go through a start, and each start on one is shown as a handoff
       "endless_loop 0 [1:a.w 1:a.b 1:a.b] 1:a.x 1:a.w 1:a.b 1:a.b",
       "endless_loop 0 [1:a.w 1:a.b 1:a.b] 1:a.y+2 2:a.w 2:a.b 2:a.b",
     ]
+}
+
+test "each start that keeps beginning the draft is on a lap, and a lap beside it isn't shown" {
+  (draft, via) = (sequence("draft", written("email")), sequence("via", written("handoff draft")))
+  steps = [pause("w", 168, "b"), either("b", "x", "y"), start("x", "draft", "w")]
+  first = "endless_loop 0 [1:p.w 1:p.b 1:p.b] 1:p.x 1:p.w 1:p.b 1:p.b"
+  expect told([draft, sequence("p", steps + [start("y", "via", "w")]), via])
+    == [first, first.replace("p.x", "p.y")]
+  expect told([
+    draft,
+    sequence("p", steps + [start("y", "aside", "w")]),
+    sequence("aside", written("email")),
+  ]) == [first]
+}
+
+test "a loop on one side of a start isn't the draft's problem unless it comes back to the start" {
+  once = sequence("once", [start("s", "draft", "w"), pause("w", 168, "w")])
+  expect told([sequence("draft", written("email")), once]).is_empty()
 }
 
 test "a long overlap follows each side from its start until it passes the limit" {

@@ -2,13 +2,14 @@
 // too many of those to list, so this finds the nodes that are on any of them.
 import graph { Components, Graph }
 import ./journeys { Journeys }
+import ./loops
 import ./network { Parting }
 import ./offers
 
 // Their names, in order, and without the first sequence's own.
 pub fn with_first(joined: Journeys) -> List<Text> {
   search = Search.new(joined)
-  var is_involved = search.on_loops()
+  var is_involved = search.on_loops(joined)
   for batch in offers.emails_by_offer(joined).chunks(offers_at_once) {
     for at, repeated in search.on_repeats(batch) {
       if repeated != 0 { is_involved[at] = true }
@@ -45,15 +46,19 @@ fn Search.new(joined: Journeys) -> Search {
   }
 }
 
-// Whether each node is on a loop through the first sequence. A loop may pass a step more than once.
-fn Search.on_loops(self) -> List<Bool> {
-  tangles = @forward.links.cycles()
-  var wanted = Set<Int?>()
+// Whether each node is on a loop through the first sequence, or on one that keeps beginning it, or
+// on the way from that. A loop may pass a step more than once, so it takes in its whole tangle.
+fn Search.on_loops(self, joined: Journeys) -> List<Bool> {
+  links = @forward.links
+  (tangles, feeders) = (links.cycles(), loops.feeders(joined, links))
+  var wanted = Set.of(feeders.map(it => tangles[it.start]))
   for at, tangle in tangles {
     if @is_own[at] and tangle is not none { wanted.add(tangle) }
   }
 
-  tangles.map(tangle => wanted.has(tangle))
+  is_fed = links.reached(feeders.map(it => it.other))
+  is_before = links.ancestors(joined.only_beginning())
+  List.filled_by(tangles.size, at => wanted.has(tangles[at]) or (is_fed[at] and is_before[at]))
 }
 
 // For each node, the offers that have a repeat through both it and the first sequence. `batch` has

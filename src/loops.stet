@@ -3,6 +3,16 @@
 // tangle of loops.
 import graph { Graph }
 import ./journeys { Journeys }
+import ./network { Parting }
+
+// The starts that can begin the first sequence again and again. The side `one` comes back to the
+// start, and `other` can lead to that sequence.
+pub fn feeders(joined: Journeys, moves: Graph) -> List<Parting> {
+  (tangles, is_before) = (moves.cycles(), moves.ancestors(joined.only_beginning()))
+  joined.network.partings().filter(it => {
+    tangles[it.start] is some(tangle) and tangles[it.one] == tangle and is_before[it.other]
+  })
+}
 
 // Only where each lap starts is kept, since there may be thousands of long ones.
 pub type Laps { inner: Graph, pub readonly starts: List<Int> }

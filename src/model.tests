@@ -245,7 +245,9 @@ fn World.loops_and_repeats(self, spot: Spot) -> List<List<Text>> {
     for one in @ways(a) {
       for other in others {
         is_feeding = one.end == spot and other.end == start_of(@sequences[0])
-        if is_feeding or @share_offer(one.end, other.end) { found.push(one.through + other.through) }
+        if is_feeding or @share_offer(one.end, other.end) {
+          found.push(one.through + other.through)
+        }
       }
     }
   }
