@@ -834,6 +834,26 @@ test "an offer on both sides of a start only warns, and an unsubscribe can't sta
   })
 }
 
+test "offers that differ only by odd spaces are one offer, and keep their spelling" {
+  (first, second, is_repeat) = each(
+    ("20% off", "20%\u{A0}off", true),
+    ("20% off", "20%  off", true),
+    ("SAVE20", "SAVE20\u{200B}", true),
+    ("SAVE20", "SAVE 20", false),
+    ("İNDİRİM", "indirim", false),
+  )
+  with_server(() => {
+    shown = draft("a", "email {first}, email {second}")
+    expect problems(shown).join(", ") == if is_repeat { "repeated_offer 2 0" } else { "" }
+    for at, offer in [first, second] {
+      expect detail_of("a").text_at("steps.{at}.offer") == offer
+      if is_repeat {
+        expect shown.text_at("warnings.0.days.0.steps.{at}.offer") == offer
+      }
+    }
+  })
+}
+
 test "starts that double 69 times are too tangled to show, unless they send nothing" {
   set_time_limit(120s)
   with_server(() => {
