@@ -59,7 +59,7 @@
 - A reviewer may write sequences too, and may launch their own.
 - A loop is endless if a prospect could stay on it, even if it has a way out.
 - An offer is repeated if one route has it twice, or both sides of a start can reach it, however far
-  apart, ignoring case and outer spaces. Each such offer gets one warning.
+  apart. Each such offer gets one warning.
 - A loop that waits, or a repeat, isn't in the draft's review if it's over before the draft begins.
 - No other program writes the tables. If one does and makes what's live unsafe, any launch, resume or
   cap that leaves it so is refused, even where the draft's review says `can_launch`. If it saves steps

@@ -159,6 +159,12 @@ exactly `emails` emails, and span `hours` hours, up to the end of their last wai
 | `endless_loop` | no | one lap |
 | `repeated_offer` | no | from the offer to its repeat |
 
+In comparing offers, U+00AD, U+200B to U+200D, U+2060 and U+FEFF are dropped. Then each run of white
+space, including no-break spaces, counts as one space. Case and outer spaces are ignored, as is whether
+an accented letter was typed as one character or two. Other look-alikes differ, such as a Latin and a
+Cyrillic `a`, `İNDİRİM` and `indirim`, or `SAVE20` and `SAVE 20`. Steps and examples keep the marketer's
+spelling.
+
 If the warnings take over 50,000 steps to show, the review has pages, with those that block a launch
 first. Each page but the last has `next`, and only the last has the `stamp`. Asking for a page gets
 409 `review_changed` if the review is no longer the one that gave its `next`.

@@ -7,9 +7,20 @@ import ./network { Network, Parting }
 import ./routes { Spot }
 import ./stories { Example, Fork }
 
-// "SAVE20" and "save20 " are one offer.
 fn offer_at(spot: Spot) -> Text? {
-  if spot.step is :email(email) { unicode.name_key(try email.offer) } else { none }
+  if spot.step is :email(email) { key_of(try email.offer) } else { none }
+}
+
+// "20% OFF" and "20%  off " are one offer. Hidden characters go first, since one can split a run of
+// spaces.
+fn key_of(offer: Str) -> Text {
+  visible = unicode.split_where(offer, is_hidden).join("")
+  unicode.name_key(unicode.words(visible).join(" "))
+}
+
+// The soft hyphen, and the zero-width characters that pasted text brings.
+fn is_hidden(letter: Char) -> Bool {
+  letter is '\u{AD}' | '\u{200B}'..='\u{200D}' | '\u{2060}' | '\u{FEFF}'
 }
 
 pub fn are_same(first: Spot, second: Spot) -> Bool {
