@@ -16,6 +16,7 @@ import ./draw { pick, random_sequence }
 import ./model { World }
 import ./routes { Sequence }
 import ./steps { Step, Steps }
+import ./warnings { Warning }
 
 with scenarios
 
@@ -946,7 +947,7 @@ test "only a reviewer resumes, and only what's stopped" {
   })
 }
 
-// Returns the status and any code, and expects that no table has changed.
+// Returns the status, and any code and reasons, and expects that no table has changed.
 fn refusal_to_resume(name: Str) -> Text {
   tables: List<Sql> = [
     "select * from sequence order by name",
@@ -958,8 +959,17 @@ fn refusal_to_resume(name: Str) -> Text {
   before = tables.map(query => test_db.rows(query))
   reply = resume_as(reviewer(), name)
   expect tables.map(query => test_db.rows(query)) == before
-  if reply.status() == 500 { "500" } else { "{reply.status()} {reply.text_at("code")}" }
+  if reply.status() == 500 { return "500" }
+
+  code = reply.text_at("code")
+  match code {
+    "refused" => "{reply.status()} {code} [{problems(reply).join(", ")}]"
+    "unreviewed" => "{reply.status()} {code} [{sequences_in(reply).join(", ")}]"
+    else => "{reply.status()} {code}"
+  }
 }
+
+fn sequences_in(reply: Reply) -> List<Text> { json.decode<List<Text>>(reply.json_at("sequences")) }
 
 test "a stopped sequence isn't live until it's resumed, in either order" {
   (first, second) = each(("welcome", "tips"), ("tips", "welcome"))
@@ -1006,21 +1016,21 @@ test "a stopped weekly loop can be resumed after a restart" {
 }
 
 test "a resume is refused while what has launched since would make it break a rule" {
-  (stopped, since) = each(
-    ("email, email, email, handoff b", "email, email, email"),
-    ("start b, email, email, email", "email, email, email"),
-    ("handoff b", "handoff a"),
-    ("start b, wait 24, check", "wait 48, email"),
-    ("start b, wait 2161", "wait 2161"),
+  (stopped, since, problem) = each(
+    ("email, email, email, handoff b", "email, email, email", "over_cap 6 0"),
+    ("start b, email, email, email", "email, email, email", "over_cap 6 0"),
+    ("handoff b", "handoff a", "loop_without_wait 0 0"),
+    ("start b, wait 24, check", "wait 48, email", "email_after_unsubscribe 1 24"),
+    ("start b, wait 2161", "wait 2161", "long_overlap 0 2161"),
   )
   with_server(() => {
     make_live("a", stopped)
     stop("a")
     make_live("b", since)
     _ = draft("a", "wait 1")  // The gate would clear this.
-    expect refusal_to_resume("a") == "409 refused"
+    expect refusal_to_resume("a") == "409 refused [{problem}]"
     stop("b")
-    expect resume("a") == "live" and refusal_to_resume("b") == "409 refused"
+    expect resume("a") == "live" and refusal_to_resume("b") == "409 refused [{problem}]"
   })
 }
 
@@ -1028,8 +1038,49 @@ test "a resume is refused while it's over a cap that was lowered since" {
   with_server(() => {
     make_live("a", "email, email, email")
     stop("a")
-    expect set_cap(2).status() == 200 and refusal_to_resume("a") == "409 refused"
+    expect set_cap(2).status() == 200 and refusal_to_resume("a") == "409 refused [over_cap 3 0]"
     expect set_cap(3).status() == 200 and resume("a") == "live"
+  })
+}
+
+test "a refused resume shows the stopped steps, and leaves them and the draft as they were" {
+  with_server(() => {
+    make_live("a", "email, email, email, handoff b")
+    _ = draft("a", "email")
+    stop("a")
+    make_live("b", "email, email, email")
+    expect refusal_to_resume("a") == "409 refused [over_cap 6 0]"
+
+    shown = model.spots_shown(warnings_in(resume_as(reviewer(), "a"))[0])
+    expect shown.map(it => "{it.sequence}.{it.step}").join(" ")
+      == "a.s0 a.s1 a.s2 a.s3 b.s0 b.s1 b.s2"
+  })
+}
+
+fn warnings_in(reply: Reply) -> List<Warning> {
+  json.decode<List<Warning>>(reply.json_at("warnings"))
+}
+
+test "a resume whose week is too long to show is still refused, with no warning" {
+  with_server(() => {
+    expect set_cap(100_000).status() == 200
+    make_steps_live("a", burst(400, pause("w", 1, "e1")))
+    stop("a")
+    expect set_cap(5).status() == 200 and refusal_to_resume("a") == "409 refused []"
+  })
+}
+
+test "a resume that another program's sequence blocks doesn't blame a loop that only warns" {
+  unsafe: Sql = """
+    insert into sequence (name, owner_id, draft) values
+      ('spin', 1, '[\{"type":"handoff","id":"go","sequence":"spin"}]'),
+      ('a', 1, '[\{"type":"wait","id":"w","hours":1,"next":"w"}]');
+    insert into launch select name, 1, draft, 1, now() from sequence where name = 'spin';
+    insert into stopped select name, 1, draft, 1, now() from sequence where name = 'a'
+    """
+  test_db.run(main, database.Migrations.steps, inserts: [unsafe], () => {
+    expect problems(review_of("a")) == ["endless_loop 0 1"]
+    expect refusal_to_resume("a") == "409 refused []"
   })
 }
 
@@ -1038,10 +1089,10 @@ test "a resume can't make a loop live that no review has shown, until one has" {
     make_live("a", "email, wait 168, handoff b")
     stop("a")
     make_live("b", "handoff a")
-    expect refusal_to_resume("a") == "409 unreviewed"
+    expect refusal_to_resume("a") == "409 unreviewed [b]"
 
     stop("b")
-    expect resume("a") == "live" and refusal_to_resume("b") == "409 unreviewed"
+    expect resume("a") == "live" and refusal_to_resume("b") == "409 unreviewed [a]"
     expect problems(review_of("b")) == ["endless_loop 1 168"] and launch("b") == "live"
     stop("a")
     expect resume("a") == "live"
@@ -1062,7 +1113,7 @@ test "a repeat that was live comes back in any order, but not with a new version
 
     stop("a")
     make_live("b", "email SAVE20, wait 1")
-    expect refusal_to_resume("a") == "409 unreviewed"
+    expect refusal_to_resume("a") == "409 unreviewed [b]"
     make_live("b", "email SAVE30")
     expect resume("a") == "live"
   })
@@ -1075,7 +1126,7 @@ test "an old repeat on one arm doesn't hide a new one on another" {
     make_steps_live("a", [email("e", "pick", "SAVE20")] + handoff_to_either(one, other))
     stop("a")
     make_live("c", "email SAVE20")
-    expect refusal_to_resume("a") == "409 unreviewed"
+    expect refusal_to_resume("a") == "409 unreviewed [b, c]"
     make_live("c", "email OTHER")
     expect resume("a") == "live"
   })
@@ -1086,7 +1137,7 @@ test "the stopped version's own repeat doesn't hide a new one that leads into it
     make_live("a", "email SAVE20, wait 24, email SAVE20")
     stop("a")
     make_live("c", "email SAVE20, handoff a")
-    expect refusal_to_resume("a") == "409 unreviewed"
+    expect refusal_to_resume("a") == "409 unreviewed [c]"
     make_live("c", "email OTHER, handoff a")
     expect resume("a") == "live"
   })
@@ -1099,7 +1150,7 @@ test "a loop is new even if each of its handoffs has been shown on some other la
     make_steps_live("d", [pause("w", 168, "pick")] + handoff_to_either("a", "b"))
     stop("a")
     make_live("c", "email, handoff d")
-    expect refusal_to_resume("a") == "409 unreviewed"
+    expect refusal_to_resume("a") == "409 unreviewed [b, c, d]"
     stop("c")
     expect resume("a") == "live"
   })
@@ -1110,7 +1161,7 @@ test "a loop that begins the stopped version on every lap has to have been live 
     make_live("d", "email")
     stop("d")
     make_live("p", "wait 168, start d, again")
-    expect refusal_to_resume("d") == "409 unreviewed"
+    expect refusal_to_resume("d") == "409 unreviewed [p]"
 
     expect launch("d") == "live"
     stop("d")
