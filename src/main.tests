@@ -14,6 +14,7 @@ import ./build {
 }
 import ./draw { pick, random_sequence }
 import ./model { World }
+import ./review
 import ./routes { Sequence }
 import ./steps { Step, Steps }
 import ./warnings { Warning }
@@ -1288,6 +1289,16 @@ fn answer_to_resume(proposed: [Sequence], cap: Int, past: [List<Sequence>]) -> T
   if past.any(together => involved.all(one => together.has(one))) { "live" } else { "unreviewed" }
 }
 
+fn expect_reasons(reply: Reply, world: World, cap: Int) {
+  if outcome(reply) == "unreviewed" { expect sequences_in(reply) == world.gathered() }
+  if outcome(reply) == "refused" {
+    shown = warnings_in(reply)
+    expect shown == review.of(world.sequences, cap).report.value.warnings[..1]
+    expect shown[0].blocks_launch
+    world.replay(shown[0], cap)
+  }
+}
+
 fn saved_cap() -> Int { reviewer().get("/policy").int_at("weekly_cap") }
 
 // Returns the kinds of reply that came up.
@@ -1318,11 +1329,13 @@ fn act_at_random(seed: u64, count: Int) -> Set<Text> {
         seen.add("cap {status}")
       }
       3 | 4 => {
-        (kept, answer) = (stopped.filter(one => one.name == name), resume(name))
+        (kept, reply) = (stopped.filter(one => one.name == name), resume_as(reviewer(), name))
+        answer = outcome(reply)
         if kept.is_empty() {
           expect answer == if others.size < launched.size { "is_live" } else { "not_stopped" }
         } else {
           expect answer == answer_to_resume(kept + others, cap, past)
+          expect_reasons(reply, World { sequences: kept + others }, cap)
         }
 
         if answer == "live" { launched = by_name(kept + others) }
