@@ -109,8 +109,8 @@ then changes, so it can be tried again.
 |-|-|
 | 409 `is_live` | The sequence is live |
 | 409 `not_stopped` | It has no stopped version |
-| 409 `refused` | With what's live now and today's cap, it has a problem that would block a launch |
-| 409 `unreviewed` | It's safe, but the versions on its loops and repeated offers have never all been live at once |
+| 409 `refused` | With what's live now and today's cap, it has a problem that would block a launch. `warnings` has the first warning that a review of the stopped steps would show. It's empty if that one wouldn't block a launch, or is too long to show |
+| 409 `unreviewed` | It's safe, but the versions on its loops and repeated offers have never all been live at once. `sequences` names the others among them, each once, in order of name |
 | 422 `too_many_live_steps` | It would pass the quota of live steps |
 
 `unreviewed` takes every loop and repeat that runs through the stopped version, whether or not a review
@@ -119,8 +119,9 @@ an offer to any later one like it, or from a start to the offer on both sides. A
 more than once. One that can begin the stopped version again and again runs through it too, and through
 the sequences on the way to it.
 
-A review is always of the draft. So to see the problem, have the marketer save the `stopped` steps as
-the draft. If it only warns, that draft can then be launched.
+A review is always of the draft. So to see every problem, or to accept an `unreviewed` one, have the
+marketer save the `stopped` steps as the draft. **That overwrites their draft, so they should keep a copy
+of it first.** If the review only warns, the stopped steps can then be launched.
 
 ## Routes
 
@@ -203,7 +204,8 @@ The claims hold with or without starts. They share two gaps:
   sequence can't make the others unsafe.
 - A launch is of the stored draft, and needs the stamp of its current review, which only the last
   page has. That the stamp changes when the review does is only tested.
-- A resume is of the stopped version, and one that's refused writes nothing.
+- A resume is of the stopped version, and one that's refused writes nothing. What's proved or checked of
+  a review's warnings holds for a refused resume's too. That it's the review's first is only tested.
 - A safe draft that's within the quota gets a review whose first page says `can_launch`, and its launch
   with the current stamp isn't refused. Nor is a cap under which the live sequences are safe.
 - A safe resume that's within the quota is refused only as `unreviewed`. Every resume has to pass that
@@ -252,7 +254,8 @@ The claims hold with or without starts. They share two gaps:
   test/ run the built server at its quotas, and give each review with starts 10 seconds.
 - Also on Postgres: what clears a stopped version, and that a resume keeps the launch's `reviewer_id`
   and `launched_at`.
-- Against a model that lists every loop and repeat, and also on Postgres: which resumes get `unreviewed`.
+- Against a model that lists every loop and repeat, and also on Postgres: which resumes get `unreviewed`,
+  and their `sequences`.
 - Also on Postgres: that no route lets anyone but the admin change an account or a token, that a token
   which has ended stays refused, and that the list of accounts has just its four fields. The compiler
   checks that the one function that lets a statement write the accounts is given an `Admin`.

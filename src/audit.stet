@@ -120,6 +120,21 @@ pub fn run_week_only(joined: Journeys, cap: Int) -> List<Warning> {
   search.found
 }
 
+// For a refused resume. It has the first warning that `run` comes to, if that blocks a launch and
+// can be shown.
+pub fn first_blocker(joined: Journeys, cap: Int) -> List<Warning> {
+  claim every warning in result { warning.is_true_of(joined.sequences, cap) }
+
+  var search = Search.new(joined, cap, Page { steps: 0 })
+  {
+    _ = search.count_week()
+    search.report_unsubscribe_leaks(unsubscribes.leaks(joined.network))
+    if search.found.is_empty() { _ = search.report_stragglers([]) }
+  } catch TooTangled(_) {}
+
+  search.found
+}
+
 type Search {
   joined: read Journeys,
   cap: Int,

@@ -14,6 +14,7 @@ import ./safety
 import ./sequences
 import ./spells { History }
 import ./steps { Name }
+import ./warnings { Warning }
 
 pub fn add_routes(edit router: http.Router<Credential>) {
   router.read("GET /sequences/:name/review", show_review)
@@ -72,7 +73,7 @@ fn launch(reviewer: Reviewer, edit tx: Tx, name: Name, approval: Approval) -> Re
 fn stop(reviewer: Reviewer, edit tx: Tx, name: Name) { live.stop(edit tx, reviewer, name) }
 
 // The cap and the other sequences may have changed since the stop, so this passes the gate again.
-fn resume(reviewer: Reviewer, edit tx: Tx, name: Name) -> Receipt {
+fn resume(reviewer: Reviewer, edit tx: Tx, name: Name) -> http.Response {
   // What goes live is the stopped version that this transaction read, and so never the draft.
   claim before live.resume(_, _, cleared) {
     any sequences.find_stopped(_, asked) returned some(kept) {
@@ -83,7 +84,7 @@ fn resume(reviewer: Reviewer, edit tx: Tx, name: Name) -> Receipt {
   }
 
   claim before live.resume(_, _, cleared) {
-    any History.has_seen_problems_of(_, proposed) returned true { proposed == cleared.sequences }
+    any History.unreviewed(_, proposed) returned none { proposed == cleared.sequences }
   }
 
   // A resume that's refused has written nothing.
@@ -92,7 +93,14 @@ fn resume(reviewer: Reviewer, edit tx: Tx, name: Name) -> Receipt {
   // A resume that keeps the rules, with no problem that's new, is never refused.
   claim after beside_live(_, _) returned proposal {
     if routes.are_safe(proposal.sequences, proposal.cap) {
-      live.resume called or spells.load failed _ or History.has_seen_problems_of returned false
+      live.resume called or spells.load failed _ or History.unreviewed returned some(_)
+    }
+  }
+
+  // A refusal's warning is true of the stopped version and what's live.
+  claim before refused(_, shown) {
+    any beside_live(_, _) returned proposal {
+      every warning in shown { warning.is_true_of(proposal.sequences, proposal.cap) }
     }
   }
 
@@ -104,19 +112,31 @@ fn resume(reviewer: Reviewer, edit tx: Tx, name: Name) -> Receipt {
   kept = sequences.find_stopped(edit tx, name)
     else fail error.conflict("The sequence has no stopped version.", code: "not_stopped")
   proposal = beside_live(edit tx, Sequence { name, version: kept.version, steps: kept.steps.value })
-  cleared = safety.clear(proposal.sequences, proposal.cap) else fail error.conflict(
+  cleared = safety.clear(proposal.sequences, proposal.cap) else return refused(
     "The stopped version now has a problem that blocks it.",
-    code: "refused",
+    review.first_blocker(proposal.sequences, proposal.cap),
   )
-  if not spells.load(edit tx).has_seen_problems_of(proposal.sequences) {
-    fail error.conflict(
-      "With what has launched since, it makes a loop or a repeated offer that no review has shown.",
-      code: "unreviewed",
-    )
+  if spells.load(edit tx).unreviewed(proposal.sequences) is some(others) {
+    return unreviewed(others)
   }
 
   resumed = live.resume(edit tx, reviewer, cleared)
-  Receipt { name, live_version: resumed.version, launched_at: resumed.launched_at }
+  receipt = Receipt { name, live_version: resumed.version, launched_at: resumed.launched_at }
+  http.json(200, json.encode(receipt))
+}
+
+data Refused is Json { error: Text, code: Text = "refused", warnings: List<Warning> }
+data Unreviewed is Json { error: Text, code: Text = "unreviewed", sequences: List<Text> }
+
+// These two are replies and not failures, so they don't undo what their transaction has written.
+pub fn refused(why: Str, take shown: List<Warning>) -> http.Response {
+  http.json(409, json.encode(Refused { error: why, warnings: shown }))
+}
+
+fn unreviewed(take others: List<Text>) -> http.Response {
+  why =
+    "With what has launched since, it makes a loop or a repeated offer that no review has shown."
+  http.json(409, json.encode(Unreviewed { error: why, sequences: others }))
 }
 
 // Every review reads all that's live, so this bounds its time and memory.

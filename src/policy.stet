@@ -10,7 +10,6 @@ import ./launches
 import ./live
 import ./routes
 import ./safety
-import ./warnings { Warning }
 
 pub fn add_routes(edit router: http.Router<Credential>) {
   router.query("GET /policy", show)
@@ -21,7 +20,6 @@ fn show(_: Marketer, edit tx: Tx) -> Policy { Policy { weekly_cap: live.cap(edit
 
 type Cap = Int where it >= 0
 data NewPolicy is Json { weekly_cap: Cap }
-data Refusal is Json { error: Text, code: Text, warnings: List<Warning> }
 
 fn set_cap(reviewer: Reviewer, edit tx: Tx, new: NewPolicy) -> http.Response {
   claim before live.set_cap(_, _, cleared) {
@@ -45,11 +43,5 @@ fn set_cap(reviewer: Reviewer, edit tx: Tx, new: NewPolicy) -> http.Response {
     fail launches.too_tangled(tangled)
   }
 
-  refusal = Refusal {
-    error: "A live route is over that cap. Change or stop its sequences first.",
-    code: "refused",
-    warnings: found,
-  }
-
-  http.json(409, json.encode(refusal))
+  launches.refused("A live route is over that cap. Change or stop its sequences first.", found)
 }

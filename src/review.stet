@@ -98,6 +98,20 @@ pub fn of(
   Review { stamp: if next is none { stamp } else { none }, next, report: format.Flat(report) }
 }
 
+// The first warning of that review, if it blocks a launch and can be shown.
+pub fn first_blocker(proposed: [Sequence], cap: Int) -> List<Warning> {
+  require not proposed.is_empty()
+  claim every warning in result { warning.is_true_of(proposed, cap) }
+
+  connected = connections.of_first(proposed)
+  found = audit.first_blocker(journeys.join(connected), cap)
+  prove every warning in found { warning.is_true_of(proposed, cap) } by {
+    warnings.stays_true(warning, connected, proposed, cap)
+  }
+
+  found
+}
+
 // A cursor is tied to the stamp, so that pages of different reviews can't be read as one.
 fn cursor_at(position: Int, stamp: Str) -> Text {
   "{position}-{codec.hex(sha256.sha256("{position} {stamp}"))}"

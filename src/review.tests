@@ -181,6 +181,8 @@ fn launch_starters_at_random(seed: u64, edit seen: Map<Text, Int>) {
 
     expect (cleared is not none) == report.can_launch
     expect report.can_launch == report.warnings.all(warning => not warning.blocks_launch)
+    expect first_blocker(proposed, cap)
+      == report.warnings.first_items(1).filter(it => it.blocks_launch)
     seen.increment(expect_strands_as_in_model(report, World { sequences: proposed }, cap))
     for warning in report.warnings.filter(is_side_by_side) { seen.increment(warning.problem.name) }
     if report.can_launch { live = proposed }

@@ -35,15 +35,17 @@ pub fn load(edit tx: Tx) -> History {
   History { spells: all.group_by(spell => copy spell.name) }
 }
 
-// `proposed` is a stopped version, and then all that's live.
-pub fn History.has_seen_problems_of(self, proposed: [Sequence]) -> Bool {
+// `proposed` is a stopped version, and then all that's live. If the versions on its loops and
+// repeats have never all been live at once, this names the others among them.
+pub fn History.unreviewed(self, proposed: [Sequence]) -> List<Text>? {
   require not proposed.is_empty()
 
   connected = connections.of_first(proposed)
-  if @were_live_at_once(connected.map(sequence => sequence.name[..])) { return true }
+  if @were_live_at_once(connected.map(sequence => sequence.name[..])) { return none }
 
   others = involved.with_first(journeys.join(connected))
-  @were_live_at_once([proposed[0].name[..]] + others.map(name => name[..]))
+  if @were_live_at_once([proposed[0].name[..]] + others.map(name => name[..])) { return none }
+  others
 }
 
 // Moves on to the next time that one of them was live, until all of them are.

@@ -36,7 +36,7 @@ test "spells say just which sequences have been live at once" (picks: List<Pick>
 
 fn is_seen(changes: [Text], steps: [Str]) -> Bool {
   proposed = List.filled_by(steps.size, at => sequence(names[at], written(steps[at])))
-  history_of(changes).has_seen_problems_of(proposed)
+  history_of(changes).unreviewed(proposed) is none
 }
 
 test "a loop or a repeat is new if its sequences have never been live at once" {
@@ -73,7 +73,8 @@ test "a newcomer blocks a resume just when it shares a loop or a repeat with it"
     gathered = World { sequences: proposed }.gathered()
     for newcomer in proposed[1..] {
       changes = names.filter(name => name != newcomer.name) + [proposed[0].name, newcomer.name]
-      expect history_of(changes).has_seen_problems_of(proposed) == not gathered.has(newcomer.name)
+      expect history_of(changes).unreviewed(proposed)
+        == if gathered.has(newcomer.name) { some(gathered) } else { none }
     }
   }
 }
