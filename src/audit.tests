@@ -258,8 +258,9 @@ test "the lead-in to a leak doesn't pass an earlier unsubscribe, even if that's 
     == "email_after_unsubscribe 1 [1:a.b 1:a.b 1:a.w 1:a.s0+2 2:b.s0 1:a.s1] 1:a.s1 2:b.s1"
 }
 
-test "a leak that takes too many steps to reach is too long to show" {
-  hourly = sequence(
+// An hourly loop of 26 steps, which has an email on its way out.
+fn slow_leaker() -> Sequence {
+  sequence(
     "b",
     List.filled_by(23, n => pause("w{n}", 0, "w{n + 1}")) + [
       pause("w23", 1, "b"),
@@ -268,8 +269,23 @@ test "a leak that takes too many steps to reach is too long to show" {
       email("e"),
     ],
   )
+}
+
+test "a leak that takes too many steps to reach is too long to show" {
+  hourly = slow_leaker()
   expect told([sequence("a", written("start b, wait 1800, check")), hourly], 1).size == 2
   expect told([sequence("a", written("start b, wait 2160, check")), hourly], 1) fails TooTangled {
+    problem: :email_after_unsubscribe,
+  }
+}
+
+test "a leak that's too long to show doesn't take a flood's page with it" {
+  sequences = [sequence("a", written("email, email, start b, wait 2160, check")), slow_leaker()]
+  first = run(journeys.join(sequences), 2)
+  expect first.warnings.map(warning => (warning.problem, warning.emails)) == [(:over_cap, 3)]
+
+  from = first.next else panic("the leak has the next page")
+  expect run(journeys.join(sequences), 2, Page { from }) fails TooTangled {
     problem: :email_after_unsubscribe,
   }
 }

@@ -863,6 +863,7 @@ test "starts that double 69 times are too tangled to show, unless they send noth
 
     refusal = draft("s70", "email")
     expect refusal.status() == 422 and refusal.text_at("code") == "too_tangled"
+    expect refusal.text_at("error").contains("starts")
     expect draft("s70", "wait 1").int_at("most_in_a_week") == 0 and launch("s70") == "live"
   })
 }
@@ -1255,6 +1256,46 @@ test "a stop replaces a version that an older build's launch left behind" {
     stop("a")
     expect detail_of("a").int_at("stopped.version") == 2
   })
+}
+
+// ## Floods that have a long example and a short one
+
+// The draft sends 6 in a week, which has to be shown in this many steps wherever it's refused.
+fn expect_flood_shown(name: Str, steps: [Step], size: Int) {
+  expect save(admin(), name, steps).status() == 200
+  reviewed = review_of(name)
+  expect reviewed.status() == 200 and reviewed.json_at("can_launch") == "false"
+
+  expect set_cap(6).status() == 200 and launch(name) == "live"
+  lowered = set_cap(5)
+  stop(name)
+  expect set_cap(5).status() == 200
+  resumed = resume_as(reviewer(), name)
+  for reply in [lowered, resumed] { expect reply.status() == 409 and outcome(reply) == "refused" }
+
+  for reply in [reviewed, lowered, resumed] {
+    [warning] = warnings_in(reply).filter(it => it.problem == :over_cap) else panic("no flood")
+    expect warning.emails == 6 and warning.lead_in.size + model.spots_shown(warning).size == size
+  }
+}
+
+test "a flood between strands is shown whichever arm comes first" {
+  (one, other) = each(("poll", "long"), ("long", "poll"))
+  poll = List.filled_by(12, n => either("b{n}", if n < 11 { "b{n + 1}" } else { "poll" }, "e1"))
+  trial = [either("b", one, other), pause("poll", 1, "b0")] + poll + [pause("long", 2_160, "e1")]
+  with_server(() => {
+    make_steps_live("trial", trial + burst(3))
+    expect_flood_shown("main", written("start trial, wait 2160, email, email, email"), 11)
+  })
+}
+
+test "a flood on one path is shown whichever arm comes first" {
+  (one, other) = each(("w", "e1"), ("e1", "w"))
+  lap = List.filled_by(160, n => branch("b{n}", [
+    arm(:otherwise, if n < 159 { "b{n + 1}" } else { "b" }),
+  ]))
+  steps = [email("e", "b"), either("b", one, other), pause("w", 1, "b0")] + lap + burst(5)
+  with_server(() => expect_flood_shown("a", steps, 8))
 }
 
 // ## Against the model
