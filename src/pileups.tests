@@ -1,7 +1,12 @@
+import random
 import ./build { arm, branch, burst, email, pause, sequence, start, written }
+import ./draw { random_sequences }
 import ./journeys
+import ./lead_ins { LeadIns }
+import ./model { World }
 import ./overlaps
 import ./routes { Sequence }
+import ./warnings
 
 fn most_of_all(sequences: [Sequence], limit: Int = 1_000) -> Int? {
   joined = journeys.join(sequences)
@@ -48,4 +53,57 @@ test "a count is exact up to the largest cap, and none past its limit" {
   }
 
   expect most_of_all(doubled(63), Int.max_value()) is none
+}
+
+// ## Showing the week
+
+// The lowest limit on steps under which the busiest week is shown, or none if there's no such week.
+fn fewest_steps(sequences: [Sequence]) -> Int? {
+  joined = journeys.join(sequences)
+  (net, overlap) = (joined.network, overlaps.find(joined).longest)
+  if overlap > overlaps.max_hours { return none }
+  paced = try pacing.find(net)
+  pileup = try busiest(joined, paced, overlap, 100)
+  if pileup.emails == 0 { return none }
+
+  ways = LeadIns.new(joined, net.graph())
+  var limit = 50_000
+  while pileup.example(net, ways.to(pileup.first), limit) is some(example) {
+    warning = warnings.tell_example(joined, :over_cap, example, 0)
+    World { sequences: copy sequences }.replay(warning, 0)
+    expect warning.emails == pileup.emails
+
+    in_days = warning.days.sum(day => day.steps.size)
+    steps = if example.story.passes_start(net) { warning.lead_in.size + in_days } else { in_days }
+    if steps > limit { break }
+    limit = steps - 1
+  }
+
+  expect limit < 50_000
+  limit + 1
+}
+
+// The same sequence, with its arms and all but its first step listed in another order.
+fn shuffled(edit rng: random.Rng, original: Sequence) -> Sequence {
+  var listed = original.steps.map(step => {
+    :branch(fork) = step else return copy step
+    var arms = copy fork.arms[..]
+    rng.shuffle(edit arms)
+    branch(fork.id, arms)
+  })
+
+  rng.shuffle(edit listed[1..])
+  sequence(original.name, listed)
+}
+
+test "a week that's shown under some limit is shown under it in every order" (seed: u64) {
+  set_time_limit(120s)
+  var rng = random.new(seed)
+  for _ in 0..10 {
+    sequences = random_sequences(edit rng)
+    fewest = fewest_steps(sequences) else continue
+    for _ in 0..3 {
+      expect fewest_steps(sequences.map(it => shuffled(edit rng, it))) == fewest
+    }
+  }
 }
