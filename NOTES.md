@@ -15,6 +15,7 @@
 10. A resume puts back exactly the steps that were stopped, and never the draft's.
 11. A resume that doesn't succeed changes nothing.
 12. A draft that a live loop can begin again and again always has a warning.
+13. The order of a branch's arms never decides whether a resume succeeds, or whether a flood is shown.
 
 ## Other rules
 - A week is any 168 hours in a row, and not a calendar week. Two emails that are exactly 168 hours
@@ -25,9 +26,10 @@
   isn't counted.
 - The service knows of no prospects, so it counts the versions that are live together. The emails that
   someone got from a replaced or stopped version aren't added to those of a new one.
-- A week that's over the cap and too long to show gets 422, with no example. So does any blocking
-  example with starts, and its `lead_in` counts toward its length. If earlier warnings fill a page,
-  it's a later page that gets the 422.
+- A flood's example is the first that's found, which may not be the shortest. Only if that's too long to
+  show is a shorter one looked for, among the weeks that are just as busy.
+- A blocking example that's too long to show gets 422 in place of its page. If earlier warnings fill a
+  page, or one of them is a flood, it's a later page that gets the 422.
 - One account's reviews aren't limited, though dozens of large ones at once delay other callers.
 - An account is never deleted, and its token works until the admin ends it, whoever gave it out.
 - A draft is refused if two steps share an id, if a `next` names no step, or if no route leads from

@@ -175,6 +175,7 @@ A sequence can have 500 steps, a marketer 1,000 sequences, and 20,000 steps can 
 arm as a step. A draft that would pass that last limit gets 422 in place of a review, and can't launch.
 So does one that's over the cap in a week that takes more than 50,000 steps to show, or that has any
 blocking example with starts that's as long, counting its `lead_in`. That's 422 `too_tangled`.
+A flood only gets it if every way to that many emails in a week is too long.
 
 With 20,000 live steps and an overlap of 90 days, a review, a launch or a resume takes up to about
 3 seconds and 250 MB, or 400 MB under a cap of over 65,535.
@@ -233,8 +234,9 @@ The claims hold with or without starts. They share two gaps:
   they're all in order of time.
 - A lap closes, with or without a wait as its warning says. An `email_after_unsubscribe` example goes
   from an unsubscribe to an email, and a `repeated_offer` example has one offer at both ends.
-- With starts, an `over_cap` example has all of the busiest week's emails within 168 hours, and both
-  sides of a `long_overlap` pass 90 days. In a leak between strands, the email is at a later hour, no
+- With starts, or if the first route was too long to show, an `over_cap` example has all of the busiest
+  week's emails within 168 hours.
+- Both sides of a `long_overlap` pass 90 days. In a leak between strands, the email is at a later hour, no
   unsubscribe is at an earlier one, and every later branch takes its `unsubscribed` arm.
 
 **Only tested:**
@@ -246,8 +248,10 @@ The claims hold with or without starts. They share two gaps:
   all of that again, that each long overlap, each arm that leaks to another strand, each offer on
   two sides and each start that keeps beginning the draft is shown, that `strand` and `starts` are right,
   and that no needless strand is shown.
-- By examples: which spellings are one offer, a draft's other flaws, the quotas and the 422s, the JSON
-  of a reply, and that the stamp changes with the review.
+- On random inputs: that the order of arms and steps doesn't decide whether a flood is shown, and which
+  spellings are one offer.
+- By examples: a draft's other flaws, the quotas and the 422s, the JSON of a reply, and that the stamp
+  changes with the review.
 - On Postgres: that the SQL reads every launch and the cap, that the tables follow the model through
   random edits, launches, stops, resumes and caps, who may do what, that a stop works whatever is live,
   and that those changes can't together break a rule when they're made at the same time. The scripts in

@@ -8,7 +8,7 @@ import ./mirror
 import ./offers
 import ./overlaps { LongWays, Overlaps }
 import ./pacing { Pacing }
-import ./pileups
+import ./pileups { Pileup }
 import ./routes { Sequence }
 import ./safety
 import ./stories { Example }
@@ -216,17 +216,23 @@ fn Search.report_example(edit self, problem: Problem, found: Example?) {
       and warning.blocks_launch == problem.blocks_launch
   }
 
-  example = found else fail TooTangled { problem }
-  steps = example.story.events.size
-  if problem.blocks_launch
-      and steps > max_steps_shown
-      and example.story.passes_start(@joined.network) {
-    fail TooTangled { problem }
+  example = found else return @give_up(problem)
+  if problem.blocks_launch and example.story.is_too_long(@joined.network, max_steps_shown) {
+    return @give_up(problem)
   }
 
-  if @makes_room(steps) {
+  if @makes_room(example.story.events.size) {
     @found.push(warnings.tell_example(@joined, problem, example, @cap))
   }
+}
+
+// The latest suspect is too long to show, which fails its page. If this page has a flood, it ends
+// here instead, so that whether a flood is shown depends on nothing else.
+fn Search.give_up(edit self, problem: Problem) {
+  claim if succeeds { not (old @found).is_empty() }
+
+  if @found.first()?.problem != :over_cap { fail TooTangled { problem } }
+  @next = @suspects - 1
 }
 
 // Returns false, and ends the page before the latest suspect, if these steps don't fit on it.
@@ -270,8 +276,12 @@ fn Search.count_week(edit self) -> Int? {
   }
 
   if busiest.emails > @cap and @next_suspect() {
-    if busiest.route.size > max_steps_shown { fail TooTangled {} }
-    @report(:over_cap, busiest.route)
+    if busiest.route.size <= max_steps_shown {
+      @report(:over_cap, busiest.route)
+    } else {
+      // Another route may send as many in fewer steps, and the search of strands finds that too.
+      @report_flood(@pileup(paced), paced, busiest.emails)
+    }
   }
 
   busiest.emails
@@ -290,21 +300,38 @@ fn Search.count_strands(edit self, paced: Pacing) -> Int? {
   }
 
   proof mirror.starts_agree(@joined)
-  (net, overlap) = (@joined.network, @overlaps.longest)
-  if overlap > overlaps.max_hours {
+  if @overlaps.longest > overlaps.max_hours {
     @report_long_overlaps()
     return none
   }
 
-  // A week with more emails than this is both over the cap and too long to show.
-  pileup = pileups.busiest(@joined, paced, overlap, max(@cap, max_steps_shown))
-    else fail TooTangled {}
-  if pileup.emails > @cap and @next_suspect() {
-    @report_example(:over_cap, pileup.example(net, @lead_ins.to(pileup.first), max_steps_shown))
-    if @found[0].emails != pileup.emails { panic("the example has all of the week's emails") }
-  }
+  pileup = @pileup(paced)
+  if pileup.emails > @cap and @next_suspect() { @report_flood(pileup, paced, pileup.emails) }
 
   pileup.emails
+}
+
+fn Search.pileup(self, paced: Pacing) -> Pileup {
+  proved require paced.fits(@joined.network), @overlaps.longest <= overlaps.max_hours
+  claim if fails { not routes.are_safe(@joined.sequences, @cap) }
+  claim if succeeds { lives.is_most_in_a_week(@joined.sequences, result.emails) }
+
+  // A week with more emails than this is both over the cap and too long to show.
+  pileups.busiest(@joined, paced, @overlaps.longest, max(@cap, max_steps_shown))
+    else fail TooTangled {}
+}
+
+fn Search.report_flood(edit self, pileup: Pileup, paced: Pacing, emails: Int) {
+  proved require not routes.are_safe(@joined.sequences, @cap), @found.is_empty()
+  claim if succeeds {
+    @found.first() is some(warning)
+      and warning.problem == :over_cap
+      and warning.blocks_launch
+      and warning.emails == emails
+  }
+
+  @report_example(:over_cap, pileup.example(@joined, paced, max_steps_shown))
+  if @found[0].emails != emails { panic("the example has all of the week's emails") }
 }
 
 // The gate refuses these wherever they are, so they're shown even if the draft can't lead to them.

@@ -199,7 +199,7 @@ pub fn too_tangled(tangled: TooTangled) -> error.Error {
 
   error.new(
     422,
-    "A route is over the cap, but its week has too many steps to show. Look for a loop that barely waits.",
+    "A route is over the cap, but its week has too many steps to show. Look for starts that multiply the strands, or a loop that barely waits.",
     code: "too_tangled",
   )
 }

@@ -38,3 +38,22 @@ pub fn LeadIns.to(self, goal: Int) -> List<Int> {
   way = @links.shortest_path(beginning, at => at == goal) else panic("every step can be reached")
   way[..way.size - 1].map(at => at % size)
 }
+
+// How many steps `to` gives for each node, or none if no beginning leads there.
+pub fn LeadIns.sizes(self) -> List<Int?> {
+  var sizes = List<Int?>.filled(@links.node_count, none)
+  beginnings = @joined.sequences.map(sequence => @joined.beginning_of(sequence.name))
+  for origins in [beginnings[..1], beginnings[1..]] {
+    unreached = origins.filter(at => sizes[at] is none)
+    for at in unreached { sizes[at] = 0 }
+
+    // allow(slow-guard): checking the starts costs less than the search.
+    for from in @links.reachable(unreached) {
+      for to in @links.successors(from) {
+        if sizes[to] is none { sizes[to] = sizes[from].map(size => size + 1) }
+      }
+    }
+  }
+
+  sizes
+}

@@ -1,8 +1,7 @@
 import random
-import ./build { arm, branch, burst, email, pause, sequence, start, written }
+import ./build { arm, branch, burst, either, email, pause, sequence, start, written }
 import ./draw { random_sequences }
 import ./journeys
-import ./lead_ins { LeadIns }
 import ./model { World }
 import ./overlaps
 import ./routes { Sequence }
@@ -66,21 +65,34 @@ fn fewest_steps(sequences: [Sequence]) -> Int? {
   pileup = try busiest(joined, paced, overlap, 100)
   if pileup.emails == 0 { return none }
 
-  ways = LeadIns.new(joined, net.graph())
   var limit = 50_000
-  while pileup.example(net, ways.to(pileup.first), limit) is some(example) {
+  while pileup.example(joined, paced, limit) is some(example) {
     warning = warnings.tell_example(joined, :over_cap, example, 0)
     World { sequences: copy sequences }.replay(warning, 0)
     expect warning.emails == pileup.emails
 
     in_days = warning.days.sum(day => day.steps.size)
     steps = if example.story.passes_start(net) { warning.lead_in.size + in_days } else { in_days }
-    if steps > limit { break }
+    expect steps <= limit
     limit = steps - 1
   }
 
   expect limit < 50_000
   limit + 1
+}
+
+test "a later week is shown if it's as busy, and takes fewer steps" {
+  expect fewest_steps([
+    sequence("a", written("email, wait 1, wait 1, email, wait 168, email, email")),
+  ]) == 2
+}
+
+test "a lead-in doesn't count if some way to the week passes no start" {
+  (one, other) = each(("s", "w"), ("w", "s"))
+  starting = [start("s", "absent", "e1")] + burst(2)
+  expect fewest_steps([sequence("a", starting)]) == 3
+  expect fewest_steps([sequence("a", [either("b", one, other), pause("w", 0, "e1")] + starting)])
+    == 2
 }
 
 // The same sequence, with its arms and all but its first step listed in another order.

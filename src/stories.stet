@@ -122,6 +122,11 @@ pub fn Story.passes_start(self, net: Network) -> Bool {
   @events.any(event => net.nodes[event.at].kind is :start(_))
 }
 
+// The limit on a whole story, with its lead-in, only applies if it has strands.
+pub fn Story.is_too_long(self, net: Network, max_steps: Int) -> Bool {
+  @events.size > max_steps and @passes_start(net)
+}
+
 // Each event's strand. They're numbered in the order that they're started, and only if the story
 // passes a start.
 pub fn Story.strands(self, net: Network) -> List<Strand> {
