@@ -178,7 +178,10 @@ blocking example with starts that's as long, counting its `lead_in`. That's 422 
 A flood only gets it if every way to that many emails in a week is too long.
 
 With 20,000 live steps and an overlap of 90 days, a review, a launch or a resume takes up to about
-3 seconds and 250 MB, or 400 MB under a cap of over 65,535.
+3 seconds and 250 MB, or 400 MB under a cap of over 65,535. The slowest page of a review takes about
+4 seconds. A refused resume can take twice as long as one that succeeds, since it also finds its warning.
+The slow resumes in REVIEWS.md take 0.3 seconds for the ring of 39 sequences, which slow/ring.py times,
+and 1.2 seconds for the ring of 666.
 
 ## What's proved, and what's tested
 

@@ -1,7 +1,7 @@
 #!/usr/bin/env python3
 """Runs the built server on the longest overlaps that its quotas allow."""
-from harness import PORTS, STEPS, email, fill_quota, handoff, ok, prompt_review
-from harness import remove_all, save, serving, start_of, wait
+from harness import PORTS, STEPS, call, email, fill_quota, handoff, launch, ok, prompt_review
+from harness import remove_all, save, serving, start_of, stop, timed, wait
 
 
 def check(at):
@@ -30,6 +30,29 @@ def longest_overlap():
     assert prompt_review("a long overlap", "beside")["warnings"][0]["hours"] == 2161
 
 
+def shortest_flood():
+    """The first arm is an hourly lap of every live step, and the second is a short way to the flood."""
+    ok("PUT", "/policy", {"weekly_cap": 2})
+    fill_quota(lambda n: [wait(0) for _ in range(STEPS - 1)], handoff("trial"))
+    arms = [{"when": "matches", "next": f"s{at}"} for at in (1, 3, 4)]
+    save("trial", [{"type": "branch", "arms": arms}, wait(1), handoff("part0"), wait(2160), email()])
+    launch("trial")
+    save("main", [start_of("trial"), wait(2160), email()])
+    launch("main")
+
+    lowered = timed("a lower cap", lambda: call("PUT", "/policy", {"weekly_cap": 1}))
+    stop("main")
+    ok("PUT", "/policy", {"weekly_cap": 1})
+    resumed = timed("a refused resume", lambda: call("POST", "/sequences/main/resume"))
+    assert lowered[0] == resumed[0] == 409
+    for reply in [lowered[1], resumed[1], prompt_review("the shortest flood", "main")]:
+        flood = reply["warnings"][0]
+        assert (flood["emails"], len(flood["lead_in"]), len(flood["days"][0]["steps"])) == (2, 5, 2)
+
+    save("main", [start_of("part0"), wait(1900), email(), wait(260)])
+    assert prompt_review("a flood with no short way", "main") == (422, "too_tangled")
+
+
 def most_long_overlaps():
     """Thousands of starts, whose sides all come to one hourly loop once that launches."""
     ok("PUT", "/policy", {"weekly_cap": 5})
@@ -43,6 +66,6 @@ def most_long_overlaps():
 
 
 with serving(PORTS[:1]):
-    for trial in [longest_overlap, most_long_overlaps]:
+    for trial in [longest_overlap, shortest_flood, most_long_overlaps]:
         trial()
         remove_all()
