@@ -56,6 +56,7 @@ fn Search.on_loops(self, joined: Journeys) -> List<Bool> {
     if @is_own[at] and tangle is not none { wanted.add(tangle) }
   }
 
+  // allow(slow-guard): checking the starts costs less than the search.
   is_fed = links.reached(feeders.map(it => it.other))
   is_before = links.ancestors(joined.only_beginning())
   List.filled_by(tangles.size, at => wanted.has(tangles[at]) or (is_fed[at] and is_before[at]))
