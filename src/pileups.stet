@@ -31,6 +31,7 @@ pub fn busiest(joined: Journeys, pacing: Pacing, overlap: Int, limit: Int) -> Pi
 
   var rows = List<Row>(), emails = 0, first = 0, first_left = 0
   for left in 0..overlap + week_hours {
+    // There's an exact row for each hour so far.
     invariant rows.size == left and are_rows(joined, rows)
 
     // No week so far has more, and one has that many.

@@ -198,6 +198,7 @@ fn exposed_rows(
   size = joined.network.nodes.size
   var rows = List.filled(lingering.size, List.filled(size, impossible))
   for left in reverse 0..lingering.size {
+    // The rows with more hours left are finished.
     invariant every done in left..rows.size {
       every at in 0..size { is_settled(joined, latest, rows, at, done) }
     }

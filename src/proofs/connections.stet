@@ -123,6 +123,7 @@ proof fn finds_all_beside(
       )
       mirror.sides_of(joined, at, onward, started)
       if onward.visits(first) {
+        // This side leads to the first sequence, so the search followed the other.
         visitor_is_leading(joined, leading, first, a, onward)
         follower_keeps_to(joined, following, names, b, started)
       }

@@ -323,6 +323,8 @@ proof fn leaver_is_not_exposed(
 
   if life is :at(spot, onward, started) and life.heeds(left) and is_set(exposed, left, at) {
     rest = left - spot.hours()
+
+    // So an exposed strand can't unsubscribe here.
     prove not is_leak(joined, latest, exposed, at)
     if onward.unsubscribes_at(rest) {
       to = mirror.node_of(joined, onward)
