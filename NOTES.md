@@ -1,5 +1,9 @@
 # Notes
 
+## Open questions
+1. Should an upgrade end the stamps that were read before it? It's taken not to. So a review that was
+   read on an older build can still launch its draft, even if this build would show it another warning.
+
 ## Rules that must always hold
 1. The live sequences never send a prospect more emails in a week than the cap, over all their strands.
 2. No loop without waiting time is ever live, whether or not it sends email.
