@@ -208,8 +208,9 @@ The claims hold with or without starts. They share two gaps:
   sequence can't make the others unsafe.
 - A launch is of the stored draft, and needs the stamp of its current review, which only the last
   page has. That the stamp changes when the review does is only tested.
-- A resume is of the stopped version, and one that's refused writes nothing. What's proved or checked of
-  a review's warnings holds for a refused resume's too. That it's the review's first is only tested.
+- A resume is of the stopped version, and one that's refused writes nothing. Any warning that it gives shows
+  a real problem among that version and what's live, with exact counts. That it gives one, and that this
+  is the review's first, is only tested.
 - A safe draft that's within the quota gets a review whose first page says `can_launch`, and its launch
   with the current stamp isn't refused. Nor is a cap under which the live sequences are safe.
 - A safe resume that's within the quota is refused only as `unreviewed`. Every resume has to pass that
