@@ -16,7 +16,7 @@ import ./draw { pick, random_sequence }
 import ./model { World }
 import ./review
 import ./routes { Sequence }
-import ./steps { Step, Steps }
+import ./steps { Arm, Step, Steps }
 import ./warnings { Warning }
 
 with scenarios
@@ -353,6 +353,57 @@ test "a draft whose steps don't join up is refused, and the reply says where" {
   })
 }
 
+test "a name that no sequence can have gets 404" {
+  with_server(() => {
+    for name in ["Welcome", "a".repeat(65)] {
+      refusal = save_json(admin(), name, hello)
+      expect refusal.status() == 404 and refusal.text_at("field") == "name"
+    }
+
+    expect save_json(admin(), "a-1_".repeat(16), hello).status() == 200
+  })
+}
+
+test "a draft with a flaw is refused, and the one that was saved stays" {
+  with_server(() => {
+    expect save_json(admin(), "a", hello).status() == 200
+    flawed: List<(List<Step>, Str, Str)> = [
+      ([email("e"), email("e")], "repeated_id", "steps[1] has an earlier step's id."),
+      ([email("e", "f"), email("f", "g")], "unknown_next", "steps[1] leads to an unknown id."),
+      (
+        written(List.filled(501, "wait 1").join(", ")),
+        "too_long",
+        "A sequence can have 500 steps and arms.",
+      ),
+    ]
+
+    for (steps, code, why) in flawed {
+      refusal = save(admin(), "a", steps)
+      expect refusal.status() == 400 and refusal.text_at("code") == code
+      expect refusal.text_at("error") == why and detail_of("a").int_at("version") == 1
+    }
+  })
+}
+
+test "a subject can have 200 characters and a wait ten years, but an offer can't be invisible" {
+  with_server(() => {
+    for step in [hello.replace("Hello", "\u{E9}".repeat(200)), json.encode(pause("w", 87_600))] {
+      expect save_json(admin(), "a", step).status() == 200
+    }
+
+    refused: List<(Text, Str)> = [
+      (hello.replace("Hello", "\u{E9}".repeat(201)), "steps[0].subject"),
+      (`{"type":"wait","id":"w","hours":87601}`, "steps[0].hours"),
+      (hello.replace(`}`, ",\"offer\":\"\u{200B}\"}"), "steps[0].offer"),
+    ]
+
+    for (step, field) in refused {
+      refusal = save_json(admin(), "a", step)
+      expect refusal.status() == 400 and refusal.text_at("field") == field
+    }
+  })
+}
+
 test "a review shows a draft's busiest week, day by day" {
   with_server(() => {
     ann = add_marketer("ann")
@@ -370,6 +421,18 @@ test "a review shows a draft's busiest week, day by day" {
     expect anonymous().get("/sequences/daily/review").status() == 401
     _ = save(ann, "daily", burst(400, pause("w", 1, "e1")))
     expect review_of("daily").status() == 422
+  })
+}
+
+test "an example shows which arm the prospect takes, with its note" {
+  big_firm = Arm { when: :matches, note: "Big firm", next: "e1" }
+  steps = [email("e", "b"), branch("b", [big_firm, arm(:otherwise)])] + burst(5)
+  with_server(() => {
+    expect save(admin(), "a", steps).status() == 200
+    shown = review_of("a")
+    expect problems(shown) == ["over_cap 6 0"]
+    expect shown.json_at("warnings.0.days.0.steps.2")
+      == `{"hour":0,"sequence":"a","step":"b","action":"arm","when":"matches","note":"Big firm"}`
   })
 }
 
@@ -462,6 +525,18 @@ test "a launch can be sent again if its reply is lost" {
   })
 }
 
+// The stamp is written out, since one that was read on an older build has to go on working.
+test "an old stamp launches a stopped sequence again" {
+  stamp = "727c6849b0a120f15d2790fdcee7fbc488070183f9a19c1ee55beed1d182034c"
+  with_server(() => {
+    expect save_json(admin(), "a", `{"type":"email","id":"e","subject":"Hello"}`).status() == 200
+    expect stamp_of("a") == stamp and launch("a") == "live"
+    stop("a")
+    expect launch_with(reviewer(), "a", stamp).status() == 200
+    expect listed() == `[{"name":"a","owner_id":1,"version":1,"live_version":1}]`
+  })
+}
+
 test "a reviewer may launch a weekly loop, having seen it" {
   with_server(() => {
     _ = save(add_marketer("ann"), "news", [email("issue", "w"), pause("w", 168, "issue")])
@@ -514,6 +589,18 @@ test "the cap can't be lowered past a live route until one of its sequences is s
     expect reviewer().delete("/sequences/b/launch").status() == 204
     expect reviewer().delete("/sequences/b/launch").status() == 404
     expect set_cap(2).status() == 200 and ann.get("/policy").int_at("weekly_cap") == 2
+  })
+}
+
+test "a lower cap gets 422 if the week that passes it is too long to show" {
+  with_server(() => {
+    expect set_cap(100_000).status() == 200
+    make_steps_live("a", burst(400, pause("w", 1, "e1")))
+    expect review_of("a").int_at("most_in_a_week") == 67_200
+
+    refusal = set_cap(5)
+    expect refusal.status() == 422 and refusal.text_at("code") == "too_tangled"
+    expect saved_cap() == 100_000
   })
 }
 
@@ -1171,6 +1258,26 @@ test "a loop that begins the stopped version on every lap has to have been live 
   })
 }
 
+test "a loop that keeps beginning the stopped version doesn't gather what comes after that" {
+  steps_of_d = each("email", "email SAVE20")
+  with_server(() => {
+    make_live("d", steps_of_d)
+    stop("d")
+    make_live("via", "handoff d")
+    make_live("aside", "email")
+    make_live("p", "wait 168, start via, start aside, again")
+    expect refusal_to_resume("d") == "409 unreviewed [p, via]"
+
+    stop("via")
+    expect resume("d") == "live"
+    if steps_of_d == "email" {
+      expect resume("via") == "live"
+    } else {
+      expect refusal_to_resume("via") == "409 unreviewed [d, p]"
+    }
+  })
+}
+
 test "a loop that was live before the upgrade counts as shown" {
   stored: Sql = """
     insert into sequence (name, owner_id, draft) values
@@ -1296,6 +1403,17 @@ test "a flood on one path is shown whichever arm comes first" {
   ]))
   steps = [email("e", "b"), either("b", one, other), pause("w", 1, "b0")] + lap + burst(5)
   with_server(() => expect_flood_shown("a", steps, 8))
+}
+
+test "a flood's example takes the first arm, if that fits" {
+  (one, other, size, hours) = each(("w", "e1", 10, 2), ("e1", "w", 8, 0))
+  steps = [email("e", "b"), either("b", one, other), pause("w", 1, "v"), pause("v", 1, "e1")]
+  with_server(() => {
+    expect save(admin(), "a", steps + burst(5)).status() == 200
+    shown = review_of("a")
+    expect problems(shown) == ["over_cap 6 {hours}"] and shown.json_at("warnings.0.lead_in") == "[]"
+    expect shown.int_at("warnings.0.days.0.steps.size") == size
+  })
 }
 
 // ## Against the model
