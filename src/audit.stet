@@ -14,7 +14,7 @@ import ./safety
 import ./stories { Example }
 import ./stragglers { Stragglers }
 import ./unsubscribes
-import ./warnings { Finding, Problem, Warning }
+import ./warnings { Problem, Warning }
 import ./week
 
 // `most_in_a_week` is none if a loop has no wait or an overlap is long, since a week may then have
@@ -183,31 +183,9 @@ fn Search.next_suspect(edit self) -> Bool {
   @suspects > @page.from and @next is none
 }
 
-// Adds a warning about the latest suspect, or else leaves it to begin the next page.
-fn Search.report(edit self, problem: Problem, route: [Int]) {
-  proved require if problem == :over_cap {
-    @joined.network.hours_on(route) < 7 * 24 and @joined.network.emails_on(route) > @cap
-  }
-
-  claim if (old @found).is_empty() {
-    @found.first() is some(warning)
-      and warning.problem == problem
-      and warning.blocks_launch == problem.blocks_launch
-      and warning.emails == @joined.network.emails_on(route)
-  }
-
-  lead_in = @lead_ins.to(route[0])
-  if @makes_room(lead_in.size + route.size) {
-    warning = warnings.tell(@joined, Finding { problem, lead_in, route: copy route }, @cap)
-
-    // A route that shows a blocking problem breaks a rule.
-    proof warnings.blocks_for_a_reason(warning, @joined.sequences, @cap)
-    @found.push(warning)
-  }
-}
-
-// The same, for a problem between strands. `found` is none if its search gave up for its length.
-fn Search.report_example(edit self, problem: Problem, found: Example?) {
+// Adds a warning about the latest suspect, or else leaves it to begin the next page. `found` is
+// none if its example is too long to show.
+fn Search.report(edit self, problem: Problem, found: Example?) {
   proved require if problem.blocks_launch { not routes.are_safe(@joined.sequences, @cap) }
   claim if fails { problem.blocks_launch or found is none }
   claim if succeeds and (old @found).is_empty() {
@@ -217,12 +195,8 @@ fn Search.report_example(edit self, problem: Problem, found: Example?) {
   }
 
   example = found else return @give_up(problem)
-  if problem.blocks_launch and example.story.is_too_long(@joined.network, max_steps_shown) {
-    return @give_up(problem)
-  }
-
   if @makes_room(example.story.events.size) {
-    @found.push(warnings.tell_example(@joined, problem, example, @cap))
+    @found.push(warnings.tell(@joined, problem, example, @cap))
   }
 }
 
@@ -277,7 +251,7 @@ fn Search.count_week(edit self) -> Int? {
 
   if busiest.emails > @cap and @next_suspect() {
     if busiest.route.size <= max_steps_shown {
-      @report(:over_cap, busiest.route)
+      @report(:over_cap, @lead_ins.example_along(busiest.route))
     } else {
       // Another route may send as many in fewer steps, and the search of strands finds that too.
       @report_flood(@pileup(paced), paced, busiest.emails)
@@ -330,7 +304,7 @@ fn Search.report_flood(edit self, pileup: Pileup, paced: Pacing, emails: Int) {
       and warning.emails == emails
   }
 
-  @report_example(:over_cap, pileup.example(@joined, paced, max_steps_shown))
+  @report(:over_cap, pileup.example(@joined, paced, max_steps_shown))
   if @found[0].emails != emails { panic("the example has all of the week's emails") }
 }
 
@@ -346,7 +320,9 @@ fn Search.report_loops_without_wait(edit self) {
       if done == 0 { @found.is_empty() } else { blocks(@found) }
     }
 
-    if @next_suspect() { @report(:loop_without_wait, laps.from(start)) }
+    if @next_suspect() {
+      @report(:loop_without_wait, @lead_ins.example_along(laps.from(start)))
+    }
   }
 }
 
@@ -365,7 +341,7 @@ fn Search.report_long_overlaps(edit self) {
     }
 
     if @next_suspect() {
-      @report_example(:long_overlap, ways.example(@lead_ins.to(start), start))
+      @report(:long_overlap, ways.example(@lead_ins.to(start), start))
     }
   }
 }
@@ -380,7 +356,7 @@ fn Search.report_unsubscribe_leaks(edit self, leaks: [Int]) {
     if not @next_suspect() { continue }
     route = @links.shortest_path(leak, at => net.nodes[at].kind is :email)
       else panic("a leak leads to an email")
-    @report(:email_after_unsubscribe, route)
+    @report(:email_after_unsubscribe, @lead_ins.example_along(route))
   }
 }
 
@@ -416,7 +392,7 @@ fn Search.report_stragglers(edit self, own_path: [Int]) -> Bool {
     }
 
     if not reported.has(arm) and @next_suspect() {
-      @report_example(:email_after_unsubscribe, stragglers.example(arm, max_steps_shown))
+      @report(:email_after_unsubscribe, stragglers.example(arm, max_steps_shown))
     }
   }
 
@@ -431,7 +407,7 @@ fn Search.report_endless_loops(edit self) {
   for start in laps.starts {
     if not @next_suspect() { continue }
     lap = laps.from(start)
-    if lap.any(at => nodes[at].hours() > 0) { @report(:endless_loop, lap) }
+    if lap.any(at => nodes[at].hours() > 0) { @report(:endless_loop, @lead_ins.example_along(lap)) }
   }
 }
 
@@ -443,11 +419,9 @@ fn Search.report_repeated_offers(edit self) {
     if not @next_suspect() { continue }
     repeat = finder.repeat(emails) else continue
     match repeat {
-      :along(route) => @report(:repeated_offer, route)
-      :beside(fork) => @report_example(
-        :repeated_offer,
-        offers.example(@joined.network, @lead_ins.to(fork.start), fork),
-      )
+      :along(route) => @report(:repeated_offer, @lead_ins.example_along(route))
+      :beside(fork) =>
+        @report(:repeated_offer, offers.example(@joined.network, @lead_ins.to(fork.start), fork))
     }
   }
 }

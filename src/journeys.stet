@@ -159,8 +159,6 @@ pub fn Journeys.beginning_of(self, sequence: Str) -> Int {
   (@numbers.get(:first(sequence)) else panic("only a sequence that was joined is looked up"))[0]
 }
 
-pub fn Journeys.spots_at(self, numbers: [Int]) -> List<Spot> { numbers.map(at => @spots[at]) }
-
 pub fn Journeys.is_beginning(self, at: Int) -> Bool {
   spot = @spots[at]
   spot.arm is none and spot.step.id() == spot.sequence.steps[0].id()

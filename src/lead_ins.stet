@@ -1,6 +1,7 @@
 // Brings a prospect from the beginning of a sequence to where an example's problem is.
 import graph { Graph }
 import ./journeys { Journeys }
+import ./stories { Example }
 
 // `came_from` has each node's predecessor on a shortest way from node 0. So one search serves all
 // the lead-ins, of which there may be thousands.
@@ -37,6 +38,11 @@ pub fn LeadIns.to(self, goal: Int) -> List<Int> {
   if beginning == goal { return [] }
   way = @links.shortest_path(beginning, at => at == goal) else panic("every step can be reached")
   way[..way.size - 1].map(at => at % size)
+}
+
+// The example of a problem that's on this route.
+pub fn LeadIns.example_along(self, route: [Int]) -> Example {
+  Example.along(@joined.network, @to(route[0]), route)
 }
 
 // How many steps `to` gives for each node, or none if no beginning leads there.

@@ -100,7 +100,7 @@ fn longest_waits(joined: Journeys) -> List<Int> {
 // ## Showing a long overlap
 
 // `fewest[at][hours]` is the fewest steps in which a route from `at` waits for more than `hours`.
-pub type LongWays { net: read Network, fewest: List<List<u16>> }
+pub type LongWays { net: read Network, max_steps: Int, fewest: List<List<u16>> }
 
 // Searches backward from the waits, a step at a time, and leaves out routes of over `max_steps`.
 pub fn LongWays.new(net: Network, max_steps: u16) -> LongWays {
@@ -123,15 +123,18 @@ pub fn LongWays.new(net: Network, max_steps: u16) -> LongWays {
     }
   }
 
-  LongWays { net, fewest }
+  LongWays { net, max_steps, fewest }
 }
 
-// Follows both sides of a start until they pass the limit. It's none if one takes too many steps.
+// Follows both sides of a start until they pass the limit. It's none if that takes too many steps,
+// counting the lead-in.
 pub fn LongWays.example(self, lead_in: [Int], start: Int) -> Example? {
   route = try @route_from(start, :started)
   other_route = try @route_from(start, :onward)
   fork = Fork { start, side: :started, route, other_route }
-  Example { story: fork.story(@net, lead_in), from: lead_in.size }
+  story = fork.story(@net, lead_in)
+  if story.is_too_long(@net, @max_steps) { return none }
+  Example { story, from: lead_in.size }
 }
 
 fn LongWays.route_from(self, start: Int, side: Side) -> List<Int>? {

@@ -67,7 +67,7 @@ fn fewest_steps(sequences: [Sequence]) -> Int? {
 
   var limit = 50_000
   while pileup.example(joined, paced, limit) is some(example) {
-    warning = warnings.tell_example(joined, :over_cap, example, 0)
+    warning = warnings.tell(joined, :over_cap, example, 0)
     World { sequences: copy sequences }.replay(warning, 0)
     expect warning.emails == pileup.emails
 

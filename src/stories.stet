@@ -10,9 +10,16 @@ pub data Event { at: Int, hour: Int, after: Int?, side: Side }
 // Only the first event comes after no other.
 pub data Story { events: List<Event> = [] }
 
-// A story that's in order of time. Its problem begins at the event `from`, and the rest is its
-// lead-in.
+// A story that's in order of time. Its problem begins at the event `from`, and what comes before
+// that is its lead-in.
 pub data Example { story: Story, from: Int }
+
+// One path, on which `route` shows the problem.
+pub fn Example.along(net: Network, lead_in: [Int], route: [Int]) -> Example {
+  claim result.emails(net) == net.emails_on(route)
+
+  Example { story: Story.along(net, lead_in + route), from: lead_in.size }
+}
 
 // Two routes from a start: `route` from its `side`, and `other_route` from the other.
 pub data Fork { start: Int, side: Side, route: List<Int>, other_route: List<Int> }
@@ -32,6 +39,8 @@ pub fn Fork.story(self, net: Network, lead_in: [Int]) -> Story {
 }
 
 pub fn Story.along(net: Network, route: [Int]) -> Story {
+  claim result.nodes() == route
+
   var story = Story {}
   _ = story.follow(net, story.add(net, none, :onward, route[0]), route[1..])
   story
@@ -46,8 +55,12 @@ pub fn Story.add(edit self, net: Network, after: Int?, side: Side, at: Int) -> I
 
 // Goes on from an event by whichever sides lead along the route, and returns the last event.
 pub fn Story.follow(edit self, net: Network, from: Int, route: [Int]) -> Int {
+  claim @nodes() == (old self).nodes() + route
+
   var last = from
-  for to in route {
+  for done, to in route {
+    invariant @nodes() == (old self).nodes() + route[..done]
+
     is_started = net.nodes[@events[last].at].side(:started).has(to)
     last = @add(net, last, if is_started { :started } else { :onward }, to)
   }
@@ -118,6 +131,16 @@ pub fn Story.heeds_unsubscribe(self, joined: Journeys, hour: Int) -> Bool {
 // The hour at which the prospect moves on.
 pub fn Event.end(self, net: Network) -> Int { @hour + net.nodes[@at].hours() }
 
+pub fn Story.is_one_path(self) -> Bool {
+  claim result == are_one_path(@events)
+
+  for i in 1..@events.size {
+    if @events[i].after != i - 1 { return false }
+  }
+
+  true
+}
+
 pub fn Story.passes_start(self, net: Network) -> Bool {
   @events.any(event => net.nodes[event.at].kind is :start(_))
 }
@@ -155,6 +178,18 @@ pub fn Story.strands(self, net: Network) -> List<Strand> {
 }
 
 // ## Terms for claims
+
+pub spec fn Story.nodes(self) -> [Int] { @events.map(event => event.at) }
+
+// The emails that come after the lead-in.
+pub spec fn Example.emails(self, net: Network) -> Int {
+  if not 0 <= @from <= @story.events.size { return 0 }
+  net.emails_on(@story.nodes()[@from..])
+}
+
+pub spec fn are_one_path(events: [Event]) -> Bool {
+  every i in 1..events.size { events[i].after == i - 1 }
+}
 
 // Each event but the first follows an earlier one, which nothing else follows on that side.
 spec fn branch_in_order(events: [Event]) -> Bool {

@@ -267,7 +267,7 @@ fn steps_by(
 // ## Showing a leak
 
 // For an arm whose own path has no email. It goes from there to the other strand's next, and is
-// none if it takes over `max_steps` to get to the arm.
+// none if it takes over `max_steps`, counting its lead-in.
 pub fn Stragglers.example(self, arm: Int, max_steps: Int) -> Example? {
   if @exposed[0][arm] > max_steps { return none }
 
@@ -287,6 +287,7 @@ pub fn Stragglers.example(self, arm: Int, max_steps: Int) -> Example? {
 
       lead_in = @ways.to(from)
       story = fork.story(@joined.network, lead_in)
+      if story.is_too_long(@joined.network, max_steps) { return none }
 
       // The arm is the last event of its hour, so what's sent in that hour is in the lead-in.
       hour = story.events[lead_in.size].hour + left
