@@ -1,5 +1,6 @@
 // Looks for the problems on the routes through the first sequence, and finds an example of each.
 import graph { Graph }
+import ./floods
 import ./journeys { Journeys }
 import ./lead_ins { LeadIns }
 import ./lives
@@ -7,8 +8,7 @@ import ./loops { Laps }
 import ./mirror
 import ./offers
 import ./overlaps { LongWays, Overlaps }
-import ./pacing { Pacing }
-import ./pileups { Pileup }
+import ./pacing
 import ./routes { Sequence }
 import ./safety
 import ./stories { Example }
@@ -239,73 +239,19 @@ fn Search.count_week(edit self) -> Int? {
     return none
   }
 
-  if @joined.network.has_starts() { return @count_strands(paced) }
-
-  busiest = week.busiest(@joined.network, paced)
-  proof mirror.busiest_agrees(@joined, busiest)
-  proof mirror.starts_agree(@joined)
-  proof week.bounds_every_life(@joined, busiest.emails)
-  proof if lives.stay_within(@joined.sequences, busiest.emails - 1) {
-    lives.routes_stay_within(@joined.sequences, busiest.emails - 1)
-  }
-
-  if busiest.emails > @cap and @next_suspect() {
-    if busiest.route.size <= max_steps_shown {
-      @report(:over_cap, @lead_ins.example_along(busiest.route))
-    } else {
-      // Another route may send as many in fewer steps, and the search of strands finds that too.
-      @report_flood(@pileup(paced), paced, busiest.emails)
-    }
-  }
-
-  busiest.emails
-}
-
-fn Search.count_strands(edit self, paced: Pacing) -> Int? {
-  proved require paced.fits(@joined.network), @joined.network.has_starts(), @found.is_empty()
-  proved require not routes.have_instant_loop(@joined.sequences)
-  claim if fails { not routes.are_safe(@joined.sequences, @cap) }
-  claim if succeeds {
-    counts_week(result, @found, @joined.sequences, @cap, @page.from == 0)
-  }
-
-  claim if succeeds and @page.from == 0 {
-    if result is some(most) and most <= @cap { @found.is_empty() } else { blocks(@found) }
-  }
-
-  proof mirror.starts_agree(@joined)
   if @overlaps.longest > overlaps.max_hours {
     @report_long_overlaps()
     return none
   }
 
-  pileup = @pileup(paced)
-  if pileup.emails > @cap and @next_suspect() { @report_flood(pileup, paced, pileup.emails) }
-
-  pileup.emails
-}
-
-fn Search.pileup(self, paced: Pacing) -> Pileup {
-  proved require paced.fits(@joined.network), @overlaps.longest <= overlaps.max_hours
-  claim if fails { not routes.are_safe(@joined.sequences, @cap) }
-  claim if succeeds { lives.is_most_in_a_week(@joined.sequences, result.emails) }
-
   // A week with more emails than this is both over the cap and too long to show.
-  pileups.busiest(@joined, paced, @overlaps.longest, max(@cap, max_steps_shown))
-    else fail TooTangled {}
-}
-
-fn Search.report_flood(edit self, pileup: Pileup, paced: Pacing, emails: Int) {
-  proved require not routes.are_safe(@joined.sequences, @cap), @found.is_empty()
-  claim if succeeds {
-    @found.first() is some(warning)
-      and warning.problem == :over_cap
-      and warning.blocks_launch
-      and warning.emails == emails
+  limit = max(@cap, max_steps_shown)
+  busiest = floods.busiest_week(@joined, paced, @overlaps.longest, limit) else fail TooTangled {}
+  if busiest.emails > @cap and @next_suspect() {
+    @report(:over_cap, busiest.example(@lead_ins, max_steps_shown))
   }
 
-  @report(:over_cap, pileup.example(@joined, paced, max_steps_shown))
-  if @found[0].emails != emails { panic("the example has all of the week's emails") }
+  busiest.emails
 }
 
 // The gate refuses these wherever they are, so they're shown even if the draft can't lead to them.

@@ -5,18 +5,25 @@
 // that begin later, for as long as an overlap can last. After that only one side of a start is
 // left, so any later week is counted from a later node.
 import ./journeys { Journeys }
-import ./lead_ins { LeadIns }
 import ./lives { Life }
 import ./mirror
-import ./network { Network, Side, most_of }
+import ./network { most_of }
 import ./pacing { Pacing }
-import ./stories { Example, Story }
 import ./week { week_hours }
 
 part proofs/pileups
 
-// The busiest week ends `left` hours after a prospect gets to the node `first`.
-pub type Pileup { rows: List<Row>, pub readonly emails: Int, first: Int, left: Int }
+// The week that ends `left` hours after a prospect gets to the node `first`.
+pub data Week { first: Int, left: Int }
+
+// The table, and a week in it that has the most `emails`.
+pub type Pileup { rows: List<Row>, pub readonly emails: Int, pub readonly week: Week }
+
+// The most emails from a node, in the week that ends `left` hours after a prospect gets there.
+pub fn Pileup.count(self, at: Int, left: Int) -> Int { @rows[left].get(at) }
+
+// `count` takes any `left` that's less than this.
+pub fn Pileup.hours(self) -> Int { @rows.size }
 
 // `overlap` is the longest that both sides of any start can go on. Starts can double a count at
 // each step, so this gives up and returns none as soon as a week has more than `limit`.
@@ -29,7 +36,7 @@ pub fn busiest(joined: Journeys, pacing: Pacing, overlap: Int, limit: Int) -> Pi
     not lives.stay_within(joined.sequences, limit)
   }
 
-  var rows = List<Row>(), emails = 0, first = 0, first_left = 0
+  var rows = List<Row>(), emails = 0, best = Week { first: 0, left: 0 }
   for left in 0..overlap + week_hours {
     // There's an exact row for each hour so far.
     invariant rows.size == left and are_rows(joined, rows)
@@ -44,8 +51,7 @@ pub fn busiest(joined: Journeys, pacing: Pacing, overlap: Int, limit: Int) -> Pi
     // Of several that tie, it's the week that ends soonest after its node.
     if counts.find_max_by(count => count) is some(at) and counts[at] > emails {
       emails = counts[at]
-      first = at
-      first_left = left
+      best = Week { first: at, left }
     }
 
     proof row_bounds_week(joined, left, counts, before, emails)
@@ -53,7 +59,7 @@ pub fn busiest(joined: Journeys, pacing: Pacing, overlap: Int, limit: Int) -> Pi
   }
 
   proof lives.bounds_every_week(joined.sequences, overlap, emails)
-  Pileup { rows, emails, first, left: first_left }
+  Pileup { rows, emails, week: best }
 }
 
 // A node that doesn't wait depends on this same row, so the nodes are taken in the pacing's order.
@@ -144,126 +150,4 @@ fn Row.most_of(self, choices: [Int]) -> Int {
   for at in choices { most = max(most, @get(at)) }
 
   most
-}
-
-// ## Showing the week
-
-// It's none only if every example of the busiest week takes more than `max_steps`. A lead-in counts
-// if its example passes a start.
-pub fn Pileup.example(self, joined: Journeys, pacing: Pacing, max_steps: Int) -> Example? {
-  require @emails > 0, max_steps < too_many
-
-  if @emails > max_steps { return none }
-
-  // Finding the shortest takes another table, so this first tries the first way that it comes to.
-  // An example with no start can be longer than the shortest, and still fit.
-  lead_in = LeadIns.new(joined, joined.network.graph()).to(@first)
-  @trace(joined.network, lead_in + [@first], @left, max_steps, (_, _) => 0)
-    else @shortest(joined, pacing, max_steps, may_start: true)
-    else @shortest(joined, pacing, max_steps, may_start: false)
-}
-
-// An event that's still to be added, `left` hours before the week ends.
-data Pending { after: Int, side: Side, at: Int, left: Int }
-
-// Goes on from `route`, whose last node is `left` hours before the week ends, and follows each
-// strand for as long as it has an email to add.
-fn Pileup.trace(
-  self,
-  net: Network,
-  route: [Int],
-  left: Int,
-  max_steps: Int,
-  cost: fn(Int, Int) -> Int,
-) -> Example? {
-  var story = Story.along(net, route)
-  last = route.size - 1
-  week_begins = story.events[last].hour + left - (week_hours - 1)
-  var pending = @following(net, last, route[last], left, cost)
-  while pending.pop() is some(next) {
-    if story.events.size - last >= max_steps { return none }
-    added = story.add(net, next.after, next.side, next.at)
-    pending.append(@following(net, added, next.at, next.left, cost))
-  }
-
-  if story.is_too_long(net, max_steps) { return none }
-
-  story = story.in_order()
-  from = story.events.find_where(it => it.hour >= week_begins and net.nodes[it.at].kind is :email)
-  Example { story, from: from else panic("the week has an email") }
-}
-
-// The best way on from each side of a node, unless it has no email to add.
-fn Pileup.following(
-  self,
-  net: Network,
-  after: Int,
-  at: Int,
-  left_before: Int,
-  cost: fn(Int, Int) -> Int,
-) -> List<Pending> {
-  node = net.nodes[at]
-  left = left_before - node.hours()
-  Side.all.filter_map(side => {
-    to = try @best_of(node.side(side), left, cost)
-    if @rows[left].get(to) > 0 { Pending { after, side, at: to, left } } else { none }
-  })
-}
-
-// The node with the most emails, and then the least `cost(left, node)`.
-fn Pileup.best_of(self, choices: [Int], left: Int, cost: fn(Int, Int) -> Int) -> Int? {
-  choices.max_by(at => (@rows[left].get(at), -cost(left, at)))
-}
-
-// Of all the weeks that are as busy, and all the ways through them, this has the fewest steps with
-// its lead-in.
-fn Pileup.shortest(
-  self,
-  joined: Journeys,
-  pacing: Pacing,
-  max_steps: Int,
-  may_start: Bool,
-) -> Example? {
-  net = joined.network
-  links = net.graph().filter_edges((from, _) => may_start or net.nodes[from].kind is not :start(_))
-  ways = LeadIns.new(joined, links)
-  (lead_ins, lengths) = (ways.sizes(), @lengths(net, pacing, may_start))
-  var best: (Int, Int, Int)? = none
-  for left, row in lengths {
-    for at, length in row {
-      if length > max_steps or @rows[left].get(at) != @emails { continue }
-      steps = length + (lead_ins[at] else continue)
-      if best is not some((fewest, _, _)) or steps < fewest { best = (steps, at, left) }
-    }
-  }
-
-  (_, first, first_left) = try best
-  @trace(net, ways.to(first) + [first], first_left, max_steps, (left, at) => lengths[left][at])
-}
-
-// Any length that's too large to keep is kept as this.
-const too_many = 65_535
-
-// For each entry of `rows`, the fewest steps in which its emails can be sent.
-fn Pileup.lengths(self, net: Network, pacing: Pacing, may_start: Bool) -> List<List<u16>> {
-  // On one path, a week can be counted from its first email.
-  hours = if may_start { @rows.size } else { week_hours }
-  var lengths = List.filled(hours, List.filled(net.nodes.size, u16(0)))
-  for left_before in 0..hours {
-    for at in pacing.order {
-      if @rows[left_before].get(at) == 0 { continue }
-
-      node = net.nodes[at]
-      left = left_before - node.hours()
-      var steps = if may_start or node.kind is not :start(_) { 1 } else { too_many }
-      for side in Side.all {
-        to = @best_of(node.side(side), left, (_, it) => lengths[left][it]) else continue
-        steps += lengths[left][to]
-      }
-
-      lengths[left_before][at] = u16(min(steps, too_many))
-    }
-  }
-
-  lengths
 }

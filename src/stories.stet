@@ -21,6 +21,12 @@ pub fn Example.along(net: Network, lead_in: [Int], route: [Int]) -> Example {
   Example { story: Story.along(net, lead_in + route), from: lead_in.size }
 }
 
+pub fn Example.count_emails(self, net: Network) -> Int {
+  claim result == @emails(net)
+
+  @story.events.map(event => event.at)[@from..].count(at => net.nodes[at].kind is :email)
+}
+
 // Two routes from a start: `route` from its `side`, and `other_route` from the other.
 pub data Fork { start: Int, side: Side, route: List<Int>, other_route: List<Int> }
 
