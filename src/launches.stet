@@ -6,7 +6,7 @@ import server/db { Tx }
 import server/http
 import server/verbs { Verbs }
 import ./access { Credential, Marketer, Reviewer }
-import ./audit { TooTangled }
+import ./pages { TooTangled }
 import ./live { Live }
 import ./review { Changed, Review }
 import ./routes { Sequence }

@@ -4,7 +4,8 @@ import server/db { Tx }
 import server/http
 import server/verbs { Verbs }
 import ./access { Credential, Marketer, Policy, Reviewer }
-import ./audit { TooTangled }
+import ./pages { TooTangled }
+import ./audit
 import ./journeys
 import ./launches
 import ./live

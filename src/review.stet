@@ -3,7 +3,8 @@ import codec
 import format
 import json { Json }
 import sha256
-import ./audit { Page }
+import ./audit
+import ./pages { Page }
 import ./connections
 import ./journeys
 import ./routes { Sequence }
@@ -41,7 +42,7 @@ pub spec fn Report.is_true_of(self, proposed: [Sequence], cap: Int, is_first_pag
     and @steps == draft.steps
     and @cap == cap
     and (every warning in @warnings { warning.is_true_of(proposed, cap) })
-    and (if is_first_page { @can_launch == not audit.blocks(@warnings) })
+    and (if is_first_page { @can_launch == not pages.blocks(@warnings) })
     // Whatever keeps the rules can launch. Nothing else can, given that the others keep them.
     and (if routes.are_safe(proposed, cap) { @can_launch })
     and (if @can_launch and routes.are_safe(proposed[1..], cap) { routes.are_safe(proposed, cap) })
@@ -61,7 +62,7 @@ pub fn of(
   proposed: [Sequence],
   cap: Int,
   after: Str? = none,
-  page_steps: Int = audit.max_steps_shown,
+  page_steps: Int = pages.max_steps_shown,
 ) -> Review {
   require not proposed.is_empty()
   claim if succeeds { result.report.value.is_true_of(proposed, cap, after is none) }

@@ -56,7 +56,7 @@ fn size_of(warning: Warning) -> Int { warning.lead_in.size + spots_shown(warning
 test "a draft that leads to four year-long newsletters gets a review, which shows what blocks it" {
   newsletters = names.map(name => newsletter(name))
   proposed = [sequence("welcome", hub(names))] + newsletters
-  (_, whole) = read_all(proposed, 5, audit.max_steps_shown)
+  (_, whole) = read_all(proposed, 5, pages.max_steps_shown)
   expect whole.can_launch and whole.warnings.size == 4 + 4 * 52
 
   report = of(proposed, 0).report.value
@@ -172,7 +172,7 @@ fn launch_starters_at_random(seed: u64, edit seen: Map<Text, Int>) {
     name = pick(edit rng, names)
     proposed = [random_starter(edit rng, name)] + live.filter(other => other.name != name)
     cleared = safety.clear(proposed, cap)
-    (_, report) = read_all(proposed, cap, rng.below(100)) catch audit.TooTangled(_) {
+    (_, report) = read_all(proposed, cap, rng.below(100)) catch pages.TooTangled(_) {
       expect cleared is none
       most = prospects.most_in_a_week(World { sequences: proposed })
       expect most is not some(emails) or emails > cap
