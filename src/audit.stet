@@ -13,6 +13,7 @@ import ./pacing { Pacing }
 import ./pages { Page, Pager, TooTangled, blocks, max_steps_shown }
 import ./routes { Sequence }
 import ./safety
+import ./standings { Standings }
 import ./stragglers { Stragglers }
 import ./unsubscribes
 import ./warnings { Warning }
@@ -60,8 +61,10 @@ pub fn run(joined: Journeys, cap: Int, page: Page = Page {}) -> Audit {
   survey = Survey.new(joined)
   var pager = Pager.new(joined, cap, page)
   most_in_a_week = survey.report_blockers(edit pager)
-  survey.report_endless_loops(edit pager)
-  survey.report_repeated_offers(edit pager)
+
+  standings = Standings.new(joined)
+  survey.report_endless_loops(edit pager, standings)
+  survey.report_repeated_offers(edit pager, standings)
 
   Audit {
     can_launch: not pager.is_blocked,
@@ -202,7 +205,6 @@ fn Survey.report_week(self, edit pager: Pager) -> Int? {
   busiest.emails
 }
 
-// The gate refuses these wherever they are, so they're shown even if the draft can't lead to them.
 fn Survey.report_loops_without_wait(self, edit pager: Pager) {
   proved require @is_for(pager)
   claim pager.continues(old pager)
@@ -211,7 +213,7 @@ fn Survey.report_loops_without_wait(self, edit pager: Pager) {
 
   if @pacing is not none { return }
 
-  laps = Laps.new(@joined, pacing.instant_moves(@joined.network), _ => true)
+  laps = Laps.without_wait(@joined)
   if laps.starts.is_empty() { panic("there's a pacing unless some loop has no wait") }
   for start in laps.starts {
     pager.report_blocker(:loop_without_wait, () => @lead_ins.example_along(laps.from(start)))
@@ -276,15 +278,12 @@ fn Survey.report_leaks_between_strands(self, edit pager: Pager, reported: [Int])
 
 // ## The problems that only warn
 
-// A loop counts even if it has a way out, since a prospect may never take it.
-fn Survey.report_endless_loops(self, edit pager: Pager) {
+fn Survey.report_endless_loops(self, edit pager: Pager, standings: Standings) {
   proved require @is_for(pager)
   claim succeeds and pager.continues(old pager)
 
   nodes = @joined.network.nodes
-  is_after = @links.descendants(@joined.only_beginning())
-  feeders = Set.of(loops.feeders(@joined, @links).map(it => it.start))
-  laps = Laps.new(@joined, @links, at => is_after[at] or feeders.has(at))
+  laps = Laps.of_first(@joined, standings)
   for start in laps.starts {
     pager.report_suspect(:endless_loop, () => {
       lap = laps.from(start)
@@ -293,11 +292,11 @@ fn Survey.report_endless_loops(self, edit pager: Pager) {
   }
 }
 
-fn Survey.report_repeated_offers(self, edit pager: Pager) {
+fn Survey.report_repeated_offers(self, edit pager: Pager, standings: Standings) {
   proved require @is_for(pager)
   claim succeeds and pager.continues(old pager)
 
-  finder = offers.Finder.new(@joined)
+  finder = offers.Finder.new(standings)
   for emails in offers.emails_by_offer(@joined) {
     pager.report_suspect(:repeated_offer, () => match try finder.repeat(emails) {
       :along(route) => @lead_ins.example_along(route)

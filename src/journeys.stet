@@ -4,7 +4,11 @@ import ./network { Kind, Network, Node, Sides }
 import ./routes { Sequence, Spot }
 import ./steps { Step }
 
-// The network has a node for each spot, at the same position. The first sequence begins at node 0.
+// The node where the first sequence begins. Nodes are in the order of the sequences and their
+// steps.
+pub const first_beginning = 0
+
+// The network has a node for each spot, at the same position.
 pub type Journeys {
   pub readonly sequences: [Sequence],
   pub readonly spots: List<Spot>,
@@ -151,9 +155,6 @@ fn numbers_at(named: Address?, numbers: Map<Address, List<Int>>) -> List<Int> {
   if address is not :first(_) { panic("a saved sequence has every step that it names") }
   []
 }
-
-// A flag for each node, which is only set where the first sequence begins.
-pub fn Journeys.only_beginning(self) -> List<Bool> { List.filled_by(@spots.size, at => at == 0) }
 
 pub fn Journeys.beginning_of(self, sequence: Str) -> Int {
   (@numbers.get(:first(sequence)) else panic("only a sequence that was joined is looked up"))[0]

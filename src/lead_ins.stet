@@ -1,19 +1,19 @@
 // Brings a prospect from the beginning of a sequence to where an example's problem is.
 import graph { Graph }
-import ./journeys { Journeys }
+import ./journeys { Journeys, first_beginning }
 import ./stories { Example }
 
-// `came_from` has each node's predecessor on a shortest way from node 0. So one search serves all
-// the lead-ins, of which there may be thousands.
+// `came_from` has each node's predecessor on a shortest way from the first sequence's beginning. So
+// one search serves all the lead-ins, of which there may be thousands.
 pub type LeadIns { joined: read Journeys, links: Graph, came_from: List<Int?> }
 
 pub fn LeadIns.new(joined: Journeys, take links: Graph) -> LeadIns {
   var came_from = List<Int?>.filled(links.node_count, none)
 
   // allow(slow-guard): it checks one start.
-  for from in links.reachable([0]) {
+  for from in links.reachable([first_beginning]) {
     for to in links.successors(from) {
-      if to != 0 and came_from[to] is none { came_from[to] = Int(from) }
+      if to != first_beginning and came_from[to] is none { came_from[to] = Int(from) }
     }
   }
 

@@ -3,22 +3,28 @@
 // tangle of loops.
 import graph { Graph }
 import ./journeys { Journeys }
-import ./network { Parting }
-
-// The starts that can begin the first sequence again and again. The side `one` comes back to the
-// start, and `other` can lead to that sequence.
-pub fn feeders(joined: Journeys, moves: Graph) -> List<Parting> {
-  (tangles, is_before) = (moves.cycles(), moves.ancestors(joined.only_beginning()))
-  joined.network.partings().filter(it => {
-    tangles[it.start] is some(tangle) and tangles[it.one] == tangle and is_before[it.other]
-  })
-}
+import ./pacing
+import ./standings { Standings }
 
 // Only where each lap starts is kept, since there may be thousands of long ones.
 pub type Laps { inner: Graph, pub readonly starts: List<Int> }
 
-pub fn Laps.new(joined: Journeys, moves: Graph, is_wanted: fn(Int) -> Bool) -> Laps {
-  tangles = moves.cycles()
+// The gate refuses these wherever they are, so they're shown even if the draft can't lead to them.
+pub fn Laps.without_wait(joined: Journeys) -> Laps {
+  moves = pacing.instant_moves(joined.network)
+  Laps.new(joined, moves, moves.cycles(), _ => true)
+}
+
+// The loops that the first sequence can lead to, and those that keep beginning it. A loop counts
+// even if it has a way out, since a prospect may never take it.
+pub fn Laps.of_first(joined: Journeys, standings: Standings) -> Laps {
+  feeders = Set.of(standings.feeders().map(it => it.start))
+  Laps.new(joined, standings.forward, standings.tangles, at => {
+    standings.is_after[at] or feeders.has(at)
+  })
+}
+
+fn Laps.new(joined: Journeys, moves: Graph, tangles: [Int?], is_wanted: fn(Int) -> Bool) -> Laps {
   inner = moves.filter_edges((from, edge) => tangles[from] == tangles[edge.target])
   var looping = List<Int>()
   for at, tangle in tangles {

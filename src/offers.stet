@@ -1,10 +1,10 @@
 // Finds ways for a prospect who passes through the first sequence to get the same offer twice, on
 // one route or on the two sides of a start.
-import graph { Graph }
 import unicode
-import ./journeys { Journeys }
+import ./journeys { Journeys, first_beginning }
 import ./network { Network, Parting }
 import ./routes { Spot }
+import ./standings { Standings }
 import ./stories { Example, Fork }
 
 fn offer_at(spot: Spot) -> Text? {
@@ -40,30 +40,17 @@ pub fn emails_by_offer(joined: Journeys) -> List<Set<Int>> {
 pub type Repeat = along(List<Int>) | beside(Fork)
 
 pub type Finder {
-  forward: Graph,
-  backward: Graph,
-  is_own: List<Bool>,  // whether each node is in the first sequence
-  is_after: List<Bool>,
-  is_before: List<Bool>,
-  tangles: List<Int?>,
+  standings: read Standings,
   partings_after: List<Parting>,
   partings_before: List<Parting>,  // those whose `one` can lead to the first sequence
 }
 
-pub fn Finder.new(joined: Journeys) -> Finder {
-  forward = joined.network.graph()
-  is_after = forward.descendants(joined.only_beginning())
-  is_before = forward.ancestors(joined.only_beginning())
-  partings = joined.network.partings()
+pub fn Finder.new(standings: Standings) -> Finder {
+  partings = standings.partings
   Finder {
-    backward: forward.reversed(),
-    is_own: joined.spots.map(spot => spot.sequence.name == joined.sequences[0].name),
-    partings_after: partings.filter(it => it.side == :started and is_after[it.start]),
-    partings_before: partings.filter(it => is_before[it.one]),
-    is_after,
-    is_before,
-    tangles: forward.cycles(),
-    forward,
+    standings,
+    partings_after: partings.filter(it => it.side == :started and standings.is_after[it.start]),
+    partings_before: partings.filter(it => standings.is_before[it.one]),
   }
 }
 
@@ -71,56 +58,59 @@ pub fn Finder.new(joined: Journeys) -> Finder {
 // first sequence causes, so that one which was already live further on doesn't hide it.
 pub fn Finder.repeat(self, emails: Set<Int>) -> Repeat? {
   all = emails.keys()
-  is_on_routes = all.size > 1 or @tangles[all[0]] is not none
-  if is_on_routes
-      and (@repeat_from(all.filter(at => @is_own[at]), emails) else @repeat_across(emails))
-        is some(route) {
-    return :along(route)
+  is_on_routes = all.size > 1 or @standings.tangles[all[0]] is not none
+  if is_on_routes {
+    own = all.filter(at => @standings.is_own[at])
+    if (@repeat_from(own, emails) else @repeat_across(emails)) is some(route) {
+      return :along(route)
+    }
   }
 
   if @repeat_beside(emails) is some(fork) { return :beside(fork) }
   if not is_on_routes { return none }
-  :along(try @repeat_from(all.filter(at => @is_after[at]), emails))
+  :along(try @repeat_from(all.filter(at => @standings.is_after[at]), emails))
 }
 
 // The shortest route from one of `firsts` to one of `emails`.
 fn Finder.repeat_from(self, firsts: [Int], emails: Set<Int>) -> List<Int>? {
   var following = List<Int>()
   for first in firsts {
-    for to in @forward.successors(first) { following.push(Int(to)) }
+    for to in @standings.forward.successors(first) { following.push(Int(to)) }
   }
 
   if following.is_empty() { return none }
 
   // allow(slow-guard): checking the starts costs less than the search.
-  second = Int(try @forward.reachable(following).first_where(at => emails.has(Int(at))))
+  second = Int(try @standings.forward.reachable(following).first_where(at => emails.has(Int(at))))
   is_first = Set.of(firsts)
-  way_back = @backward.shortest_path(second, at => is_first.has(at))
+  way_back = @standings.backward.shortest_path(second, at => is_first.has(at))
     else panic("it was reached from one of them")
   way_back.reversed()
 }
 
 // The offer is made before the first sequence begins, and again once it has.
 fn Finder.repeat_across(self, emails: Set<Int>) -> List<Int>? {
-  if not emails.any(at => @is_before[at]) or not emails.any(at => @is_after[at]) { return none }
+  if not emails.any(at => @standings.is_before[at]) { return none }
+  if not emails.any(at => @standings.is_after[at]) { return none }
 
-  way_in = (try @backward.shortest_path(0, at => emails.has(at))).reversed()
-  if emails.has(0) { return way_in }
-  way_on = try @forward.shortest_path(0, at => emails.has(at))
+  way_in = (try @standings.backward.shortest_path(first_beginning, at => emails.has(at))).reversed()
+  if emails.has(first_beginning) { return way_in }
+  way_on = try @standings.forward.shortest_path(first_beginning, at => emails.has(at))
   way_in + way_on[1..]
 }
 
 // Both sides of a start reach the offer, and at least one does in the first sequence or after it.
 fn Finder.repeat_beside(self, emails: Set<Int>) -> Fork? {
   if @partings_after.is_empty() and @partings_before.is_empty() { return none }
-  if not emails.any(at => @is_after[at]) { return none }
+  if not emails.any(at => @standings.is_after[at]) { return none }
 
-  can_offer = @backward.reached(emails.keys())
+  can_offer = @standings.backward.reached(emails.keys())
   inner = @partings_after.first_where(it => can_offer[it.one] and can_offer[it.other])
-  if inner is not some(own) or not @is_own[own.start] {
+  if inner is not some(own) or not @standings.is_own[own.start] {
     if @partings_before.first_where(it => can_offer[it.other]) is some(parting) {
-      way_in = @way(parting.one, at => at == 0)
-      return @fork(parting, way_in + @way(0, at => emails.has(at))[1..], emails)
+      way_in = @way(parting.one, at => at == first_beginning)
+      way_on = @way(first_beginning, at => emails.has(at))
+      return @fork(parting, way_in + way_on[1..], emails)
     }
   }
 
@@ -135,7 +125,7 @@ fn Finder.fork(self, parting: Parting, take route: List<Int>, emails: Set<Int>) 
 
 fn Finder.way(self, from: Int, is_goal: fn(Int) -> Bool) -> List<Int> {
   if is_goal(from) { return [from] }
-  @forward.shortest_path(from, is_goal) else panic("the goal is known to be reachable")
+  @standings.forward.shortest_path(from, is_goal) else panic("the goal is known to be reachable")
 }
 
 // It goes from the earlier of the fork's two offers to the later.
