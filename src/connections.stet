@@ -17,7 +17,7 @@ pub fn of_first(sequences: [Sequence]) -> List<Sequence> {
   claim every sequence in result { sequences.has(sequence) }
   claim cover_first(result, sequences)
 
-  links = handoffs(sequences)
+  links = links_between(sequences)
   after = reached(sequences[0].name, links)
   before = reached(sequences[0].name, links.map(link => Link { from: link.to, to: link.from }))
   beside = beside_first(sequences)
@@ -101,9 +101,10 @@ fn beside_first_in(joined: Journeys) -> Set<Text> {
   names
 }
 
+// A handoff or a start, by the names of its two sequences.
 data Link { from: Str, to: Str }
 
-fn handoffs(sequences: [Sequence]) -> List<Link> {
+fn links_between(sequences: [Sequence]) -> List<Link> {
   claim every sequence in sequences {
     every step in sequence.steps {
       if step.target() is some(to) { result.has(Link { from: sequence.name, to }) }

@@ -160,6 +160,9 @@ pub fn Journeys.beginning_of(self, sequence: Str) -> Int {
   (@numbers.get(:first(sequence)) else panic("only a sequence that was joined is looked up"))[0]
 }
 
+// Where this node's own sequence begins.
+pub fn Journeys.own_beginning(self, at: Int) -> Int { @beginning_of(@spots[at].sequence.name) }
+
 pub fn Journeys.is_beginning(self, at: Int) -> Bool {
   spot = @spots[at]
   spot.arm is none and spot.step.id() == spot.sequence.steps[0].id()

@@ -8,13 +8,13 @@ import server/verbs { Verbs }
 import ./access { Credential, Marketer, Reviewer }
 import ./pages { TooTangled }
 import ./live { Live }
+import ./refusals { refused, review_changed, too_tangled, unreviewed }
 import ./review { Changed, Review }
 import ./routes { Sequence }
 import ./safety
 import ./sequences
 import ./spells { History }
 import ./steps { Name }
-import ./warnings { Warning }
 
 pub fn add_routes(edit router: http.Router<Credential>) {
   router.read("GET /sequences/:name/review", show_review)
@@ -125,20 +125,6 @@ fn resume(reviewer: Reviewer, edit tx: Tx, name: Name) -> http.Response {
   http.json(200, json.encode(receipt))
 }
 
-data Refused is Json { error: Text, code: Text = "refused", warnings: List<Warning> }
-data Unreviewed is Json { error: Text, code: Text = "unreviewed", sequences: List<Text> }
-
-// These two are replies and not failures, so they don't undo what their transaction has written.
-pub fn refused(why: Str, take shown: List<Warning>) -> http.Response {
-  http.json(409, json.encode(Refused { error: why, warnings: shown }))
-}
-
-fn unreviewed(take others: List<Text>) -> http.Response {
-  why =
-    "With what has launched since, it makes a loop or a repeated offer that no review has shown."
-  http.json(409, json.encode(Unreviewed { error: why, sequences: others }))
-}
-
 // Every review reads all that's live, so this bounds its time and memory.
 const max_live_steps = 20_000
 
@@ -182,24 +168,4 @@ fn review_of(proposal: Live, after: Str?) -> Review {
       TooTangled(tangled) => fail too_tangled(tangled)
     }
   }
-}
-
-fn review_changed() -> error.Error {
-  error.conflict("The review has changed, so read it again.", code: "review_changed")
-}
-
-pub fn too_tangled(tangled: TooTangled) -> error.Error {
-  if tangled.problem != :over_cap {
-    return error.new(
-      422,
-      "A problem between strands blocks a launch, but has too many steps to show. Look for a loop that barely waits.",
-      code: "too_tangled",
-    )
-  }
-
-  error.new(
-    422,
-    "A route is over the cap, but its week has too many steps to show. Look for starts that multiply the strands, or a loop that barely waits.",
-    code: "too_tangled",
-  )
 }

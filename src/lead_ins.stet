@@ -21,23 +21,23 @@ pub fn LeadIns.new(joined: Journeys, take links: Graph) -> LeadIns {
 }
 
 // The shortest way there from the beginning of the first sequence, or else from that of its own.
-// `links` may have several copies of the network, one after another.
-pub fn LeadIns.to(self, goal: Int) -> List<Int> {
-  size = @joined.spots.size
+pub fn LeadIns.to(self, goal: Int) -> List<Int> { @way_to(goal, @joined.own_beginning(goal)) }
+
+// The shortest way there from the beginning of the first sequence, or else from `otherwise`.
+pub fn LeadIns.way_to(self, goal: Int, otherwise: Int) -> List<Int> {
   if @came_from[goal] is not none {
     var way_back = List<Int>(), at = goal
     while @came_from[at] is some(previous) {
-      way_back.push(previous % size)
+      way_back.push(previous)
       at = previous
     }
 
     return way_back.reversed()
   }
 
-  beginning = @joined.beginning_of(@joined.spots[goal % size].sequence.name)
-  if beginning == goal { return [] }
-  way = @links.shortest_path(beginning, at => at == goal) else panic("every step can be reached")
-  way[..way.size - 1].map(at => at % size)
+  if otherwise == goal { return [] }
+  way = @links.shortest_path(otherwise, at => at == goal) else panic("every step can be reached")
+  copy way[..way.size - 1]
 }
 
 // The example of a problem that's on this route.

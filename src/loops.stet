@@ -36,8 +36,10 @@ fn Laps.new(joined: Journeys, moves: Graph, tangles: [Int?], is_wanted: fn(Int) 
   var laps = Laps { inner, starts: [] }
   var is_shown = List.filled(tangles.size, false), tangles_shown = Set<Int?>()
   for start in looping {
-    is_handoff = joined.spots[start].step.target() is not none
-    if is_shown[start] or (not is_handoff and tangles_shown.has(tangles[start])) { continue }
+    is_handoff_or_start = joined.spots[start].step.target() is not none
+    if is_shown[start] or (not is_handoff_or_start and tangles_shown.has(tangles[start])) {
+      continue
+    }
 
     for at in laps.from(start) { is_shown[at] = true }
     tangles_shown.add(tangles[start])

@@ -124,7 +124,9 @@ pub fn World.tangles(self, may_wait: Bool) -> List<List<Spot>> {
     .filter(tangle => not tangle.is_empty())
 }
 
-pub fn World.is_handoff(self, spot: Spot) -> Bool { @step_at(spot) is :handoff(_) | :start(_) }
+pub fn World.is_handoff_or_start(self, spot: Spot) -> Bool {
+  @step_at(spot) is :handoff(_) | :start(_)
+}
 
 // A start's two sides, each way round, if it has both.
 fn World.pairs_at(self, spot: Spot) -> List<(Spot, Spot)> {

@@ -7,8 +7,8 @@ import ./access { Credential, Marketer, Policy, Reviewer }
 import ./pages { TooTangled }
 import ./audit
 import ./journeys
-import ./launches
 import ./live
+import ./refusals
 import ./routes
 import ./safety
 
@@ -41,8 +41,8 @@ fn set_cap(reviewer: Reviewer, edit tx: Tx, new: NewPolicy) -> http.Response {
   }
 
   found = audit.run_week_only(journeys.join(sequences), new.weekly_cap) catch TooTangled(tangled) {
-    fail launches.too_tangled(tangled)
+    fail refusals.too_tangled(tangled)
   }
 
-  launches.refused("A live route is over that cap. Change or stop its sequences first.", found)
+  refusals.refused("A live route is over that cap. Change or stop its sequences first.", found)
 }

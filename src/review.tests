@@ -136,13 +136,13 @@ fn first_steps(report: Report, problem: Problem) -> List<Text> {
 
 fn in_order(spots: [Spot]) -> List<Text> { spots.map(it => "{it.sequence}.{it.step}").sorted() }
 
-// Every tangle of loops is shown, with each of its handoffs. So is each start that begins the draft
-// on every lap, and no other loop is.
+// Every tangle of loops is shown, with each of its handoffs and starts. So is each start that
+// begins the draft on every lap, and no other loop is.
 fn expect_laps(laps: [List<Spot>], world: World, may_wait: Bool) {
   (shown, tangles) = (Set.of(laps.flat_map(lap => lap)), world.tangles(may_wait))
   for tangle in tangles {
     expect tangle.any(spot => shown.has(spot))
-    expect tangle.all(spot => shown.has(spot) or not world.is_handoff(spot))
+    expect tangle.all(spot => shown.has(spot) or not world.is_handoff_or_start(spot))
   }
 
   feeders = if may_wait { world.feeders() } else { List<Spot>() }

@@ -16,16 +16,16 @@ import ./subscribers { Ways }
 part proofs/stragglers
 
 // An entry is the fewest steps that something takes, so that an example is as short as it can be.
-type Steps = u16
+type StepCount = u16
 
-const impossible: Steps = 65_535
+const impossible: StepCount = 65_535
 
 // Any number that's too large to keep is kept as the largest.
-fn one_more(steps: Steps) -> Steps {
+fn one_more(steps: StepCount) -> StepCount {
   if steps < impossible - 1 { steps + 1 } else { steps }
 }
 
-fn fewest_of(row: [Steps], choices: [Int]) -> Steps {
+fn fewest_of(row: [StepCount], choices: [Int]) -> StepCount {
   claim every at in choices { 0 <= at < row.size }
   claim (result != impossible) == any at in choices { row[at] != impossible }
 
@@ -43,10 +43,10 @@ pub type Stragglers {
   forced: Graph,  // the moves that are left once a prospect has unsubscribed
 
   // The steps from each node until its strand has waited past the unsubscribe, and can still email.
-  lingering: List<List<Steps>>,
+  lingering: List<List<StepCount>>,
 
   // The steps on both sides of a start that bring one strand to each node, while the other lingers.
-  exposed: List<List<Steps>>,
+  exposed: List<List<StepCount>>,
 
   // The arms that a prospect can take first, and then get an email at a later hour on any strand.
   pub readonly leaks: List<Int>,
@@ -122,12 +122,12 @@ fn is_too_soon(net: Network, at: Int, left: Int) -> Bool {
   left > 0 and net.nodes[at].kind is :unsubscribe
 }
 
-fn lingering_rows(joined: Journeys, pacing: Pacing, overlap: Int) -> List<List<Steps>> {
+fn lingering_rows(joined: Journeys, pacing: Pacing, overlap: Int) -> List<List<StepCount>> {
   proved require pacing.fits(joined.network), overlap >= 0
   claim result.size == overlap + 1 and are_lingering_rows(joined, result)
 
   can_email = emailers(joined)
-  var rows = List<List<Steps>>()
+  var rows = List<List<StepCount>>()
   for left in 0..overlap + 1 {
     invariant rows.size == left and are_lingering_rows(joined, rows)
 
@@ -141,8 +141,8 @@ fn lingering_row(
   joined: Journeys,
   pacing: Pacing,
   can_email: Set<Int>,
-  earlier: [List<Steps>],
-) -> List<Steps> {
+  earlier: [List<StepCount>],
+) -> List<StepCount> {
   proved require pacing.fits(joined.network),
     are_emailers(joined, can_email),
     are_lingering_rows(joined, earlier)
@@ -184,8 +184,8 @@ fn exposed_rows(
   pacing: Pacing,
   sources: [List<Int>],
   latest: [Int],
-  lingering: [List<Steps>],
-) -> List<List<Steps>> {
+  lingering: [List<StepCount>],
+) -> List<List<StepCount>> {
   proved require pacing.fits(joined.network),
     subscribers.are_latest(joined, latest),
     are_lingering_rows(joined, lingering)
@@ -236,12 +236,12 @@ fn exposed_rows(
 fn steps_by(
   joined: Journeys,
   latest: [Int],
-  lingering: [List<Steps>],
-  exposed: [List<Steps>],
+  lingering: [List<StepCount>],
+  exposed: [List<StepCount>],
   from: Int,
   at: Int,
   left: Int,
-) -> Steps {
+) -> StepCount {
   claim if left >= 0 and are_lingering_rows(joined, lingering) {
     (result != impossible) == exposes(joined, latest, exposed, from, at, left)
   }

@@ -54,14 +54,17 @@ pub fn latest_first_unsubscribes(joined: Journeys) -> List<Int> {
 }
 
 // The lead-ins that pass no unsubscribe at an earlier hour than they end.
-pub type Ways { lead_ins: LeadIns, latest: List<Int> }
+pub type Ways { joined: read Journeys, lead_ins: LeadIns, latest: List<Int> }
 
 pub fn Ways.new(joined: Journeys) -> Ways {
   links =
     Graph.filled_by(2 * joined.spots.size, (edges, state) => edges.add_all(moves(joined, state)))
-  Ways { lead_ins: LeadIns.new(joined, links), latest: latest_first_unsubscribes(joined) }
+  Ways { joined, lead_ins: LeadIns.new(joined, links), latest: latest_first_unsubscribes(joined) }
 }
 
+// The way is found among the states of both copies, and then given as nodes of the network.
 pub fn Ways.to(self, goal: Int) -> List<Int> {
-  @lead_ins.to(if @latest[goal] == any_hour { goal } else { @latest.size + goal })
+  size = @joined.spots.size
+  state = if @latest[goal] == any_hour { goal } else { size + goal }
+  @lead_ins.way_to(state, otherwise: @joined.own_beginning(goal)).map(it => it % size)
 }

@@ -128,12 +128,12 @@ proof fn found_can_email(joined: Journeys, order: [Int], i: Int) {
   }
 }
 
-spec fn is_lingering_row(joined: Journeys, left: Int, row: [Steps]) -> Bool {
+spec fn is_lingering_row(joined: Journeys, left: Int, row: [StepCount]) -> Bool {
   row.size == joined.network.nodes.size
     and every at, steps in row { (steps != impossible) == can_linger(joined, at, left) }
 }
 
-spec fn are_lingering_rows(joined: Journeys, rows: [List<Steps>]) -> Bool {
+spec fn are_lingering_rows(joined: Journeys, rows: [List<StepCount>]) -> Bool {
   every left, row in rows { is_lingering_row(joined, left, row) }
 }
 
@@ -148,7 +148,7 @@ spec fn can_leave(joined: Journeys, at: Int, left: Int) -> Bool {
   }
 }
 
-spec fn is_set(table: [List<Steps>], left: Int, at: Int) -> Bool {
+spec fn is_set(table: [List<StepCount>], left: Int, at: Int) -> Bool {
   0 <= left < table.size and 0 <= at < table[left].size and table[left][at] != impossible
 }
 
@@ -166,7 +166,7 @@ spec fn is_beside_lingerer(joined: Journeys, from: Int, at: Int, left: Int) -> B
 spec fn exposes(
   joined: Journeys,
   latest: [Int],
-  exposed: [List<Steps>],
+  exposed: [List<StepCount>],
   from: Int,
   at: Int,
   left: Int,
@@ -183,7 +183,7 @@ spec fn exposes(
 spec fn is_settled(
   joined: Journeys,
   latest: [Int],
-  exposed: [List<Steps>],
+  exposed: [List<StepCount>],
   at: Int,
   left: Int,
 ) -> Bool {
@@ -194,7 +194,7 @@ spec fn is_settled(
   }
 }
 
-spec fn are_real(joined: Journeys, exposed: [List<Steps>]) -> Bool {
+spec fn are_real(joined: Journeys, exposed: [List<StepCount>]) -> Bool {
   every left, row in exposed {
     row.size == joined.network.nodes.size and every at, steps in row {
       if steps != impossible and can_leave(joined, at, left) { lives.have_leak(joined.sequences) }
@@ -205,7 +205,7 @@ spec fn are_real(joined: Journeys, exposed: [List<Steps>]) -> Bool {
 proof fn exposure_is_real(
   joined: Journeys,
   latest: [Int],
-  exposed: [List<Steps>],
+  exposed: [List<StepCount>],
   from: Int,
   at: Int,
   left: Int,
@@ -273,14 +273,14 @@ proof fn sides_leak(joined: Journeys, start: Int, a: Int, b: Int, left: Int) {
 }
 
 // An arm leaks if it's exposed, or if a subscriber who takes it can linger beyond it.
-spec fn is_leak(joined: Journeys, latest: [Int], exposed: [List<Steps>], at: Int) -> Bool {
+spec fn is_leak(joined: Journeys, latest: [Int], exposed: [List<StepCount>], at: Int) -> Bool {
   joined.network.has(at)
     and joined.network.nodes[at].kind is :unsubscribe
     and at < latest.size
     and (is_set(exposed, 0, at) or (latest[at] >= 0 and can_linger(joined, at, 0)))
 }
 
-proof fn leak_is_real(joined: Journeys, latest: [Int], exposed: [List<Steps>], at: Int) {
+proof fn leak_is_real(joined: Journeys, latest: [Int], exposed: [List<StepCount>], at: Int) {
   require subscribers.are_latest(joined, latest),
     are_real(joined, exposed),
     is_leak(joined, latest, exposed, at)
@@ -300,7 +300,7 @@ proof fn leak_is_real(joined: Journeys, latest: [Int], exposed: [List<Steps>], a
 
 // ## No leak is missed
 
-spec fn finds_nothing(joined: Journeys, latest: [Int], exposed: [List<Steps>]) -> Bool {
+spec fn finds_nothing(joined: Journeys, latest: [Int], exposed: [List<StepCount>]) -> Bool {
   subscribers.are_latest(joined, latest)
     and exposed.size <= subscribers.any_hour
     and lives.overlaps_end_within(joined.sequences, exposed.size - 1)
@@ -313,7 +313,7 @@ spec fn finds_nothing(joined: Journeys, latest: [Int], exposed: [List<Steps>]) -
 proof fn leaver_is_not_exposed(
   joined: Journeys,
   latest: [Int],
-  exposed: [List<Steps>],
+  exposed: [List<StepCount>],
   at: Int,
   life: Life,
   left: Int,
@@ -342,7 +342,7 @@ proof fn leaver_is_not_exposed(
 proof fn sides_do_not_leak(
   joined: Journeys,
   latest: [Int],
-  exposed: [List<Steps>],
+  exposed: [List<StepCount>],
   start: Int,
   leaver: Life,
   other: Life,
@@ -375,7 +375,7 @@ proof fn sides_do_not_leak(
 proof fn subscriber_has_no_leak(
   joined: Journeys,
   latest: [Int],
-  exposed: [List<Steps>],
+  exposed: [List<StepCount>],
   at: Int,
   life: Life,
   left: Int,
@@ -416,7 +416,7 @@ proof fn subscriber_has_no_leak(
   }
 }
 
-proof fn no_leak_is_missed(joined: Journeys, latest: [Int], exposed: [List<Steps>]) {
+proof fn no_leak_is_missed(joined: Journeys, latest: [Int], exposed: [List<StepCount>]) {
   require finds_nothing(joined, latest, exposed)
   claim not lives.have_leak(joined.sequences)
 
