@@ -1,12 +1,10 @@
 // These tests run the real server beside an empty database, on a simulated network and clock.
 import json
-import keys { FakeKeys }
 import random
 import sim
 import sql
 import tasks
 import server/access_test { Customer }
-import server/db { Schema }
 import server/scenarios { Reply, TestClient, anonymous, as_user, kill, start }
 import server/test_db
 import ./build {
@@ -16,77 +14,16 @@ import ./draw { pick, random_sequence }
 import ./model { World }
 import ./review
 import ./routes { Sequence }
+import ./scenes/calls {
+  add_account, add_marketer, add_team, admin, can_sign_in, detail_of, draft, give_token, goodbye,
+  hello, launch, launch_with, listed, make_live, make_steps_live, outcome, problems,
+  refusal_to_resume, resume, resume_as, review_of, reviewer, save, save_json, saved_cap,
+  sequences_in, set_cap, stamp_of, stop, warnings_in, with_old_rows, with_rows, with_server,
+  with_token,
+}
 import ./steps { Arm, Step, Steps }
-import ./warnings { Warning }
 
-with scenarios
-
-const admin_token: Str = "the admin's token for tests"
-
-// The test database accepts any client, so its password is empty.
-with Keys, KeyChecks =
-  FakeKeys.with_keys([("DATABASE_URL", "".bytes), ("ADMIN_TOKEN", admin_token.bytes)])
-
-fn with_server(scene: fn()) { test_db.run(main, database.Migrations.steps, scene) }
-
-fn with_token(name: Str, token: Str) -> TestClient {
-  as_user(name).with_header("authorization", "Bearer {token}")
-}
-
-fn admin() -> TestClient { with_token("admin", admin_token) }
-
-// The admin is a reviewer too, so a test that only needs one doesn't have to add any.
-fn reviewer() -> TestClient { admin() }
-
-fn add_marketer(name: Str) -> TestClient { add_account(name, "marketer") }
-
-fn add_account(name: Str, role: Str) -> TestClient {
-  body = json.object().text("name", name).text("role", role).finish()
-  give_token(name, admin().post("/accounts", body).int_at("id"))
-}
-
-fn give_token(name: Str, id: Int) -> TestClient {
-  reply = admin().post("/accounts/{id}/token", "")
-  expect reply.status() == 201
-  with_token(name, reply.text_at("token"))
-}
-
-fn can_sign_in(client: TestClient) -> Bool {
-  status = client.get("/policy").status()
-  expect status is 200 | 401
-  status == 200
-}
-
-// Each step is a JSON object.
-fn save_json(client: TestClient, name: Str, steps: Str) -> Reply {
-  client.put("/sequences/{name}", "\{\"steps\":[{steps}]}")
-}
-
-fn save(client: TestClient, name: Str, steps: [Step]) -> Reply {
-  save_json(client, name, steps.map(step => json.encode(step)).join(","))
-}
-
-fn review_of(name: Str) -> Reply { reviewer().get("/sequences/{name}/review") }
-
-fn stamp_of(name: Str) -> Text { review_of(name).text_at("stamp") }
-
-fn launch_with(client: TestClient, name: Str, stamp: Str) -> Reply {
-  client.post("/sequences/{name}/launch", json.object().text("stamp", stamp).finish())
-}
-
-// Reads the review and launches, and returns "live" or the refusal's code.
-fn launch(name: Str) -> Text { outcome(launch_with(reviewer(), name, stamp_of(name))) }
-
-fn outcome(reply: Reply) -> Text {
-  if reply.status() == 200 { "live" } else { reply.text_at("code") }
-}
-
-fn set_cap(cap: Int) -> Reply {
-  reviewer().put("/policy", json.object().int("weekly_cap", cap).finish())
-}
-
-const hello: Str = `{"type":"email","id":"hello","subject":"Hello"}`
-const goodbye: Str = `{"type":"email","id":"goodbye","subject":"Goodbye"}`
+with main
 
 test "only the admin hands out tokens, and a new token ends the last one" {
   with_server(() => {
@@ -98,13 +35,6 @@ test "only the admin hands out tokens, and a new token ends the last one" {
     expect admin().post("/accounts/2/token", "").status() == 201
     expect save_json(ann, "welcome", hello).status() == 401
   })
-}
-
-// Adds the marketer Ann (2), who has saved `welcome`, and the reviewers Rex (3) and Sue (4).
-fn add_team() -> (TestClient, TestClient, TestClient) {
-  ann = add_marketer("ann")
-  expect save_json(ann, "welcome", hello).status() == 200
-  (ann, add_account("rex", "reviewer"), add_account("sue", "reviewer"))
 }
 
 test "only the admin gets or ends a token, whatever the id" {
@@ -160,7 +90,7 @@ test "only the admin lists the accounts, in pages that say who can sign in" {
 test "the pages of accounts have each one once, in order of id" {
   many: Sql =
     "insert into account (name, role) select 'm' || n, 'marketer' from generate_series(2, 250) n"
-  test_db.run(main, database.Migrations.steps, inserts: [many], () => {
+  with_rows([many], () => {
     _ = give_token("m2", 2)  // This moves its row to the end of the table.
     var page = admin().get("/accounts"), pages: List<List<Int>> = [ids_on(page)]
     while page.contains(`"next"`) {
@@ -228,7 +158,7 @@ test "a spare that a reviewer added on an older build works, until the admin fin
     insert into account (name, role, token_hash)
     values ('spare', 'reviewer', sha256('the token that Rex kept'))
     """
-  test_db.run(main, database.Migrations.steps, inserts: [stored], () => {
+  with_rows([stored], () => {
     spare = with_token("rex", "the token that Rex kept")
     expect spare.put("/policy", `{"weekly_cap":6}`).status() == 200
     expect admin().get("/accounts").json_at("items.1")
@@ -240,7 +170,7 @@ test "a spare that a reviewer added on an older build works, until the admin fin
 
 test "a token that an older build stored for the admin stops working" {
   stored: Sql = "update account set token_hash = sha256('an old token of the admin')"
-  test_db.run(main, database.Migrations.steps[..5], inserts: [stored], () => {
+  with_old_rows(migrations: 5, [stored], () => {
     expect with_token("eve", "an old token of the admin").get("/policy").status() == 401
     expect reviewer().get("/policy").status() == 200
   })
@@ -668,7 +598,7 @@ test "a marketer at the quota can still edit, but can't add a sequence" {
     insert into sequence (name, owner_id, draft)
     select 's' || n, 1, '[]' from generate_series(1, 999) n
     """
-  test_db.run(main, database.Migrations.steps, inserts: [many], () => {
+  with_rows([many], () => {
     expect save_json(reviewer(), "last", hello).status() == 200
     expect save_json(reviewer(), "more", hello).text_at("code") == "too_many_sequences"
     expect save_json(reviewer(), "last", goodbye).status() == 200
@@ -682,7 +612,7 @@ test "a review reads every live sequence, with as many as the quota allows" {
     select 's' || n, 1, '[\{"type":"handoff","id":"go","sequence":"last"}]' from generate_series(1, 19999) n;
     insert into launch (name, version, steps, reviewer_id) select name, 1, draft, 1 from sequence
     """
-  test_db.run(main, database.Migrations.steps, inserts: [many], () => {
+  with_rows([many], () => {
     ann = add_marketer("ann")
     _ = save(ann, "last", burst(1))
     expect review_of("last").int_at("connected.size") == 19_999
@@ -711,7 +641,7 @@ test "a launch, a stop or a new cap is undone if it saves something else" {
     create trigger zero_cap after insert or delete on launch for each row execute function zero_cap();
     create trigger zero_cap after update on policy for each row execute function zero_cap()
     """
-  test_db.run(main, database.Migrations.steps, inserts: [faulty], () => {
+  with_rows([faulty], () => {
     _ = save(reviewer(), "b", burst(1))
     expect launch_with(reviewer(), "b", stamp_of("b")).status() == 500
     expect reviewer().delete("/sequences/a/launch").status() == 500
@@ -726,7 +656,7 @@ test "if another program makes what's live unsafe, nothing launches until a revi
     values ('spin', 1, '[\{"type":"handoff","id":"go","sequence":"spin"}]');
     insert into launch (name, version, steps, reviewer_id) select name, 1, draft, 1 from sequence
     """
-  test_db.run(main, database.Migrations.steps, inserts: [unsafe], () => {
+  with_rows([unsafe], () => {
     _ = save(reviewer(), "a", burst(1))
     expect launch("a") == "refused" and set_cap(9).status() == 409
     expect reviewer().delete("/sequences/spin/launch").status() == 204
@@ -741,7 +671,7 @@ test "a reviewer can stop a sequence that another program made live with steps t
     values ('odd', 1, '[\{"type":"wait","id":"w","hours":100000}]');
     insert into launch (name, version, steps, reviewer_id) select name, 1, draft, 1 from sequence
     """
-  test_db.run(main, database.Migrations.steps, inserts: [unreadable], () => {
+  with_rows([unreadable], () => {
     expect reviewer().delete("/sequences/odd/launch").status() == 204
     expect save_json(reviewer(), "odd", hello).status() == 200
     expect detail_of("odd").int_at("stopped.version") == 1 and refusal_to_resume("odd") == "500"
@@ -768,7 +698,7 @@ test "whatever is live, a stop takes that sequence away and leaves the rest" (se
     insert into launch (name, version, steps, reviewer_id)
     select name, 1, {damaged_steps(edit rng)}::text::jsonb, 1 from drafted
     """)
-  test_db.run(main, database.Migrations.steps, inserts: planted, () => {
+  with_rows(planted, () => {
     for name in draw.names {
       others = test_db.rows("select * from launch where name <> {name} order by name")
       own = test_db.rows("select * from launch where name = {name}")
@@ -780,26 +710,6 @@ test "whatever is live, a stop takes that sequence away and leaves the rest" (se
 }
 
 // ## Starts
-
-// The admin saves a draft, in the words of `written`, and reads its review.
-fn draft(name: Str, steps: Str) -> Reply {
-  expect save(admin(), name, written(steps)).status() == 200
-  review_of(name)
-}
-
-fn make_live(name: Str, steps: Str) { make_steps_live(name, written(steps)) }
-
-fn make_steps_live(name: Str, steps: [Step]) {
-  expect save(admin(), name, steps).status() == 200 and launch(name) == "live"
-}
-
-// Each warning as its problem, its emails and its hours.
-fn problems(shown: Reply) -> List<Text> {
-  List.filled_by(shown.int_at("warnings.size"), i => {
-    at = "warnings.{i}"
-    "{shown.text_at("{at}.problem")} {shown.int_at("{at}.emails")} {shown.int_at("{at}.hours")}"
-  })
-}
 
 test "a sequence that starts another and carries on is counted with it" {
   with_server(() => {
@@ -971,19 +881,6 @@ test "of two launches at once that would run side by side over the cap, one goes
 
 // ## Stopped versions
 
-fn stop(name: Str) {
-  expect reviewer().delete("/sequences/{name}/launch").status() == 204
-}
-
-fn resume_as(client: TestClient, name: Str) -> Reply { client.post("/sequences/{name}/resume", "") }
-
-// Returns "live" or the refusal's code.
-fn resume(name: Str) -> Text { outcome(resume_as(reviewer(), name)) }
-
-fn detail_of(name: Str) -> Reply { reviewer().get("/sequences/{name}") }
-
-fn listed() -> Text { reviewer().get("/sequences").json_at("items") }
-
 test "a stop keeps the version that it takes down, until the next launch" {
   with_server(() => {
     make_live("welcome", "email, wait 24, email")
@@ -1035,30 +932,6 @@ test "only a reviewer resumes, and only what's stopped" {
     expect resume("welcome") == "live" and resume_as(reviewer(), "nothing").status() == 404
   })
 }
-
-// Returns the status, and any code and reasons, and expects that no table has changed.
-fn refusal_to_resume(name: Str) -> Text {
-  tables: List<Sql> = [
-    "select * from sequence order by name",
-    "select * from launch order by name",
-    "select * from stopped order by name",
-    "select * from spell order by id",
-    "select * from policy",
-  ]
-  before = tables.map(query => test_db.rows(query))
-  reply = resume_as(reviewer(), name)
-  expect tables.map(query => test_db.rows(query)) == before
-  if reply.status() == 500 { return "500" }
-
-  code = reply.text_at("code")
-  match code {
-    "refused" => "{reply.status()} {code} [{problems(reply).join(", ")}]"
-    "unreviewed" => "{reply.status()} {code} [{sequences_in(reply).join(", ")}]"
-    else => "{reply.status()} {code}"
-  }
-}
-
-fn sequences_in(reply: Reply) -> List<Text> { json.decode<List<Text>>(reply.json_at("sequences")) }
 
 test "a stopped sequence isn't live until it's resumed, in either order" {
   (first, second) = each(("welcome", "tips"), ("tips", "welcome"))
@@ -1146,10 +1019,6 @@ test "a refused resume shows the stopped steps, and leaves them and the draft as
   })
 }
 
-fn warnings_in(reply: Reply) -> List<Warning> {
-  json.decode<List<Warning>>(reply.json_at("warnings"))
-}
-
 test "a resume whose week is too long to show is still refused, with no warning" {
   with_server(() => {
     expect set_cap(100_000).status() == 200
@@ -1167,7 +1036,7 @@ test "a resume that another program's sequence blocks doesn't blame a loop that 
     insert into launch select name, 1, draft, 1, now() from sequence where name = 'spin';
     insert into stopped select name, 1, draft, 1, now() from sequence where name = 'a'
     """
-  test_db.run(main, database.Migrations.steps, inserts: [unsafe], () => {
+  with_rows([unsafe], () => {
     expect problems(review_of("a")) == ["endless_loop 0 1"]
     expect refusal_to_resume("a") == "409 refused []"
   })
@@ -1285,7 +1154,7 @@ test "a loop that was live before the upgrade counts as shown" {
       ('b', 1, '[\{"type":"handoff","id":"go","sequence":"a"}]');
     insert into launch (name, version, steps, reviewer_id) select name, 1, draft, 1 from sequence
     """
-  test_db.run(main, database.Migrations.steps[..6], inserts: [stored], () => {
+  with_old_rows(migrations: 6, [stored], () => {
     stop("a")
     stop("b")
     expect resume("a") == "live" and resume("b") == "live"
@@ -1299,7 +1168,7 @@ test "a resume is refused while it would pass the quota of live steps" {
     select 's' || n, 1, '[\{"type":"wait","id":"w","hours":1}]' from generate_series(1, 19999) n;
     insert into launch (name, version, steps, reviewer_id) select name, 1, draft, 1 from sequence
     """
-  test_db.run(main, database.Migrations.steps, inserts: [many], () => {
+  with_rows([many], () => {
     ann = add_marketer("ann")
     for name in ["a", "b"] { _ = save_json(ann, name, hello) }
     expect launch("a") == "live"
@@ -1317,7 +1186,7 @@ test "a sequence that was live before the upgrade can be resumed, but not one st
     insert into launch (name, version, steps, reviewer_id) select name, 1, draft, 1 from sequence
     where name = 'on'
     """
-  test_db.run(main, database.Migrations.steps[..6], inserts: [stored], () => {
+  with_old_rows(migrations: 6, [stored], () => {
     stop("on")
     expect resume("on") == "live" and resume("off") == "not_stopped"
   })
@@ -1333,9 +1202,7 @@ test "a resume is undone if it saves other steps" {
       'begin new.steps = (select draft from sequence); return new; end';
     create trigger use_draft before insert on launch for each row execute function use_draft()
     """
-  test_db.run(main, database.Migrations.steps, inserts: [faulty], () => {
-    expect refusal_to_resume("a") == "500"
-  })
+  with_rows([faulty], () => { expect refusal_to_resume("a") == "500" })
 }
 
 test "a stop is undone if it keeps other steps" {
@@ -1345,7 +1212,7 @@ test "a stop is undone if it keeps other steps" {
       'begin new.steps = ''[]''; return new; end';
     create trigger empty_steps before insert on stopped for each row execute function empty_steps()
     """
-  test_db.run(main, database.Migrations.steps, inserts: [faulty], () => {
+  with_rows([faulty], () => {
     make_live("a", "email")
     expect reviewer().delete("/sequences/a/launch").status() == 500
     expect listed() == `[{"name":"a","owner_id":1,"version":1,"live_version":1}]`
@@ -1359,7 +1226,7 @@ test "a stop replaces a version that an older build's launch left behind" {
     insert into launch (name, version, steps, reviewer_id) select name, 2, draft, 1 from sequence;
     insert into stopped select name, 1, steps, 1, launched_at from launch
     """
-  test_db.run(main, database.Migrations.steps, inserts: [both], () => {
+  with_rows([both], () => {
     stop("a")
     expect detail_of("a").int_at("stopped.version") == 2
   })
@@ -1457,8 +1324,6 @@ fn expect_reasons(reply: Reply, world: World, cap: Int) {
     world.replay(shown[0], cap)
   }
 }
-
-fn saved_cap() -> Int { reviewer().get("/policy").int_at("weekly_cap") }
 
 // Returns the kinds of reply that came up.
 fn act_at_random(seed: u64, count: Int) -> Set<Text> {
