@@ -15,25 +15,24 @@ import ./model { World }
 import ./review
 import ./routes { Sequence }
 import ./scenes/calls {
-  add_account, add_marketer, add_team, admin, can_sign_in, detail_of, draft, give_token, goodbye,
-  hello, launch, launch_with, listed, make_live, make_steps_live, outcome, problems,
-  refusal_to_resume, resume, resume_as, review_of, reviewer, save, save_json, saved_cap,
-  sequences_in, set_cap, stamp_of, stop, warnings_in, with_old_rows, with_rows, with_server,
-  with_token,
+  add_account, add_marketer, add_team, admin, can_sign_in, detail_of, give_token, goodbye, hello,
+  launch, launch_with, listed, make_live, outcome, problems, refusal_to_resume, resume, resume_as,
+  review_of, reviewer, save, save_as, saved_cap, sequences_in, set_cap, stamp_of, stop, warnings_in,
+  with_old_rows, with_rows, with_server, with_token,
 }
-import ./steps { Arm, Step, Steps }
+import ./steps { Arm, Email, Step, Steps }
 
 with main
 
 test "only the admin hands out tokens, and a new token ends the last one" {
   with_server(() => {
     ann = add_marketer("ann")
-    expect save_json(ann, "welcome", hello).status() == 200
-    expect save_json(anonymous(), "welcome", hello).status() == 401
+    expect save_as(ann, "welcome", hello).status() == 200
+    expect save_as(anonymous(), "welcome", hello).status() == 401
     expect ann.post("/accounts/2/token", "").status() == 403
     expect admin().post("/accounts", `{"name":"ann","role":"marketer"}`).status() == 409
     expect admin().post("/accounts/2/token", "").status() == 201
-    expect save_json(ann, "welcome", hello).status() == 401
+    expect save_as(ann, "welcome", hello).status() == 401
   })
 }
 
@@ -144,11 +143,13 @@ test "a marketer whose token is ended keeps her sequences, and can be given anot
     expect launch("welcome") == "live"
     expect admin().delete("/accounts/2/token").status() == 204
     shown = admin().get("/sequences/welcome")
-    expect shown.json_at("steps.0") == hello and shown.json_at("live.steps.0") == hello
+    for steps in ["steps.0", "live.steps.0"] {
+      expect shown.json_at(steps) == `{"type":"email","id":"hello","subject":"Hello"}`
+    }
 
     back = give_token("ann", 2)
     expect not can_sign_in(ann)
-    saved = save_json(back, "welcome", goodbye)
+    saved = save_as(back, "welcome", goodbye)
     expect saved.status() == 200 and saved.int_at("version") == 2
   })
 }
@@ -245,12 +246,17 @@ test "no route serves a request whose token ended while it was arriving" {
 test "a draft's version goes up when its steps change, and only its marketer changes them" {
   with_server(() => {
     (ann, bo) = (add_marketer("ann"), add_marketer("bo"))
-    expect save_json(ann, "welcome", hello).int_at("version") == 1
-    expect save_json(ann, "welcome", hello).int_at("version") == 1
-    expect save_json(bo, "welcome", goodbye).status() == 403
-    expect save_json(reviewer(), "welcome", goodbye).status() == 403
-    expect save_json(ann, "welcome", goodbye).int_at("version") == 2
+    expect save_as(ann, "welcome", hello).int_at("version") == 1
+    expect save_as(ann, "welcome", hello).int_at("version") == 1
+    expect save_as(bo, "welcome", goodbye).status() == 403
+    expect save_as(reviewer(), "welcome", goodbye).status() == 403
+    expect save_as(ann, "welcome", goodbye).int_at("version") == 2
   })
+}
+
+// For what a `Step` can't hold. `steps` is their JSON, without the brackets.
+fn save_json(client: TestClient, name: Str, steps: Str) -> Reply {
+  client.put("/sequences/{name}", "\{\"steps\":[{steps}]}")
 }
 
 test "a draft with a malformed step is refused" {
@@ -277,7 +283,7 @@ test "a draft with a malformed step is refused" {
 
 test "a draft whose steps don't join up is refused, and the reply says where" {
   with_server(() => {
-    reply = save_json(add_marketer("ann"), "welcome", "{hello},{goodbye}")
+    reply = save_as(add_marketer("ann"), "welcome", hello + goodbye)
     expect reply.status() == 400 and reply.text_at("code") == "unreachable"
     expect reply.text_at("error") == "No route leads to steps[1]."
   })
@@ -286,17 +292,17 @@ test "a draft whose steps don't join up is refused, and the reply says where" {
 test "a name that no sequence can have gets 404" {
   with_server(() => {
     for name in ["Welcome", "a".repeat(65)] {
-      refusal = save_json(admin(), name, hello)
+      refusal = save_as(admin(), name, hello)
       expect refusal.status() == 404 and refusal.text_at("field") == "name"
     }
 
-    expect save_json(admin(), "a-1_".repeat(16), hello).status() == 200
+    expect save_as(admin(), "a-1_".repeat(16), hello).status() == 200
   })
 }
 
 test "a draft with a flaw is refused, and the one that was saved stays" {
   with_server(() => {
-    expect save_json(admin(), "a", hello).status() == 200
+    save("a", hello)
     flawed: List<(List<Step>, Str, Str)> = [
       ([email("e"), email("e")], "repeated_id", "steps[1] has an earlier step's id."),
       ([email("e", "f"), email("f", "g")], "unknown_next", "steps[1] leads to an unknown id."),
@@ -308,7 +314,7 @@ test "a draft with a flaw is refused, and the one that was saved stays" {
     ]
 
     for (steps, code, why) in flawed {
-      refusal = save(admin(), "a", steps)
+      refusal = save_as(admin(), "a", steps)
       expect refusal.status() == 400 and refusal.text_at("code") == code
       expect refusal.text_at("error") == why and detail_of("a").int_at("version") == 1
     }
@@ -316,15 +322,16 @@ test "a draft with a flaw is refused, and the one that was saved stays" {
 }
 
 test "a subject can have 200 characters and a wait ten years, but an offer can't be invisible" {
+  plain = `{"type":"email","id":"e","subject":"Hello"}`
   with_server(() => {
-    for step in [hello.replace("Hello", "\u{E9}".repeat(200)), json.encode(pause("w", 87_600))] {
+    for step in [plain.replace("Hello", "\u{E9}".repeat(200)), json.encode(pause("w", 87_600))] {
       expect save_json(admin(), "a", step).status() == 200
     }
 
     refused: List<(Text, Str)> = [
-      (hello.replace("Hello", "\u{E9}".repeat(201)), "steps[0].subject"),
+      (plain.replace("Hello", "\u{E9}".repeat(201)), "steps[0].subject"),
       (`{"type":"wait","id":"w","hours":87601}`, "steps[0].hours"),
-      (hello.replace(`}`, ",\"offer\":\"\u{200B}\"}"), "steps[0].offer"),
+      (plain.replace(`}`, ",\"offer\":\"\u{200B}\"}"), "steps[0].offer"),
     ]
 
     for (step, field) in refused {
@@ -337,7 +344,7 @@ test "a subject can have 200 characters and a wait ten years, but an offer can't
 test "a review shows a draft's busiest week, day by day" {
   with_server(() => {
     ann = add_marketer("ann")
-    _ = save(ann, "daily", [email("tip", "sleep"), pause("sleep", 24, "tip")])
+    _ = save_as(ann, "daily", [email("tip", "sleep"), pause("sleep", 24, "tip")])
     shown = ann.get("/sequences/daily/review")
     expect shown.json_at("can_launch") == "false"
     expect shown.int_at("cap") == 5 and shown.int_at("most_in_a_week") == 7
@@ -349,7 +356,7 @@ test "a review shows a draft's busiest week, day by day" {
 
     expect review_of("absent").status() == 404
     expect anonymous().get("/sequences/daily/review").status() == 401
-    _ = save(ann, "daily", burst(400, pause("w", 1, "e1")))
+    _ = save_as(ann, "daily", burst(400, pause("w", 1, "e1")))
     expect review_of("daily").status() == 422
   })
 }
@@ -358,7 +365,7 @@ test "an example shows which arm the prospect takes, with its note" {
   big_firm = Arm { when: :matches, note: "Big firm", next: "e1" }
   steps = [email("e", "b"), branch("b", [big_firm, arm(:otherwise)])] + burst(5)
   with_server(() => {
-    expect save(admin(), "a", steps).status() == 200
+    save("a", steps)
     shown = review_of("a")
     expect problems(shown) == ["over_cap 6 0"]
     expect shown.json_at("warnings.0.days.0.steps.2")
@@ -369,16 +376,16 @@ test "an example shows which arm the prospect takes, with its note" {
 test "a sequence can't launch if a live one would hand its prospects over the cap" {
   with_server(() => {
     (ann, bo) = (add_marketer("ann"), add_marketer("bo"))
-    _ = save(ann, "welcome", burst(3, handoff("go", "trial")))
+    _ = save_as(ann, "welcome", burst(3, handoff("go", "trial")))
     expect review_of("welcome").json_at("dormant_handoffs") == `["trial"]`
     expect launch("welcome") == "live"
     kill()
     start([])
 
-    _ = save(bo, "trial", burst(3))
+    _ = save_as(bo, "trial", burst(3))
     expect review_of("trial").int_at("warnings.0.emails") == 6
     expect launch("trial") == "refused"
-    _ = save(bo, "trial", burst(2))
+    _ = save_as(bo, "trial", burst(2))
     expect launch("trial") == "live"
   })
 }
@@ -386,14 +393,14 @@ test "a sequence can't launch if a live one would hand its prospects over the ca
 test "a launch is refused if it closes a loop without a wait, or mails after an unsubscribe" {
   with_server(() => {
     ann = add_marketer("ann")
-    _ = save(ann, "a", [branch("b", [arm(:unsubscribed, "go")]), handoff("go", "b")])
+    _ = save_as(ann, "a", [branch("b", [arm(:unsubscribed, "go")]), handoff("go", "b")])
     expect launch("a") == "live"
 
-    _ = save(ann, "b", [handoff("go", "a")])
+    _ = save_as(ann, "b", [handoff("go", "a")])
     expect review_of("b").text_at("warnings.0.problem") == "loop_without_wait"
     expect launch("b") == "refused"
 
-    _ = save(ann, "b", [pause("w", 2_000, "e"), email("e")])
+    _ = save_as(ann, "b", [pause("w", 2_000, "e"), email("e")])
     expect review_of("b").text_at("warnings.0.problem") == "email_after_unsubscribe"
     expect launch("b") == "refused"
   })
@@ -402,10 +409,10 @@ test "a launch is refused if it closes a loop without a wait, or mails after an 
 test "editing a draft leaves its live version as it was, until the edit is launched" {
   with_server(() => {
     ann = add_marketer("ann")
-    _ = save(ann, "trial", burst(4))
+    _ = save_as(ann, "trial", burst(4))
     expect launch("trial") == "live"
-    _ = save(ann, "trial", burst(1))
-    _ = save(ann, "welcome", burst(3, handoff("go", "trial")))
+    _ = save_as(ann, "trial", burst(1))
+    _ = save_as(ann, "welcome", burst(3, handoff("go", "trial")))
     expect launch("welcome") == "refused"
     expect launch("trial") == "live" and launch("welcome") == "live"
   })
@@ -414,16 +421,16 @@ test "editing a draft leaves its live version as it was, until the edit is launc
 test "only a reviewer launches, and only what their review showed" {
   with_server(() => {
     ann = add_marketer("ann")
-    _ = save(ann, "welcome", burst(1, handoff("go", "trial")))
+    _ = save_as(ann, "welcome", burst(1, handoff("go", "trial")))
     stamp = stamp_of("welcome")
     expect launch_with(ann, "welcome", stamp).status() == 403
     expect launch_with(reviewer(), "absent", stamp).status() == 404
 
-    _ = save(ann, "welcome", burst(2, handoff("go", "trial")))
+    _ = save_as(ann, "welcome", burst(2, handoff("go", "trial")))
     expect outcome(launch_with(reviewer(), "welcome", stamp)) == "review_changed"
 
     second_stamp = stamp_of("welcome")
-    _ = save(ann, "trial", burst(1))
+    _ = save_as(ann, "trial", burst(1))
     expect launch("trial") == "live"
     expect outcome(launch_with(reviewer(), "welcome", second_stamp)) == "review_changed"
     expect test_db.rows("select name from launch").size == 1
@@ -433,8 +440,8 @@ test "only a reviewer launches, and only what their review showed" {
 test "of two launches at once that are only safe apart, one goes live" {
   with_server(() => {
     ann = add_marketer("ann")
-    _ = save(ann, "a", burst(3, handoff("go", "b")))
-    _ = save(ann, "b", burst(3))
+    _ = save_as(ann, "a", burst(3, handoff("go", "b")))
+    _ = save_as(ann, "b", burst(3))
     (names, stamps) = (["a", "b"], [stamp_of("a"), stamp_of("b")])
     outcomes = simulate(only: [], () => {
       tasks.map_index(2, i => outcome(launch_with(reviewer(), names[i], stamps[i])))
@@ -447,7 +454,7 @@ test "of two launches at once that are only safe apart, one goes live" {
 
 test "a launch can be sent again if its reply is lost" {
   with_server(() => {
-    _ = save(add_marketer("ann"), "a", burst(1))
+    _ = save_as(add_marketer("ann"), "a", burst(1))
     stamp = stamp_of("a")
     _ = simulate(only: [:lost_reply], () => launch_with(reviewer(), "a", stamp))
     expect launch_with(reviewer(), "a", stamp).int_at("live_version") == 1
@@ -459,7 +466,7 @@ test "a launch can be sent again if its reply is lost" {
 test "an old stamp launches a stopped sequence again" {
   stamp = "727c6849b0a120f15d2790fdcee7fbc488070183f9a19c1ee55beed1d182034c"
   with_server(() => {
-    expect save_json(admin(), "a", `{"type":"email","id":"e","subject":"Hello"}`).status() == 200
+    save("a", [:email(Email { id: "e", subject: "Hello" })])
     expect stamp_of("a") == stamp and launch("a") == "live"
     stop("a")
     expect launch_with(reviewer(), "a", stamp).status() == 200
@@ -469,7 +476,7 @@ test "an old stamp launches a stopped sequence again" {
 
 test "a reviewer may launch a weekly loop, having seen it" {
   with_server(() => {
-    _ = save(add_marketer("ann"), "news", [email("issue", "w"), pause("w", 168, "issue")])
+    _ = save_as(add_marketer("ann"), "news", [email("issue", "w"), pause("w", 168, "issue")])
     shown = review_of("news")
     expect shown.text_at("warnings.0.problem") == "endless_loop"
     expect shown.int_at("warnings.0.hours") == 168 and shown.json_at("can_launch") == "true"
@@ -482,11 +489,11 @@ test "a long review has pages, and only the last has the stamp" {
   with_server(() => {
     ann = add_marketer("ann")
     for name in draw.names {
-      _ = save(ann, name, newsletter(name).steps)
+      _ = save_as(ann, name, newsletter(name).steps)
       expect launch(name) == "live"
     }
 
-    _ = save(ann, "welcome", hub(draw.names))
+    _ = save_as(ann, "welcome", hub(draw.names))
     first = review_of("welcome")
     expect first.json_at("can_launch") == "true" and not first.contains(`"stamp"`)
 
@@ -505,8 +512,8 @@ test "a long review has pages, and only the last has the stamp" {
 test "the cap can't be lowered past a live route until one of its sequences is stopped" {
   with_server(() => {
     ann = add_marketer("ann")
-    _ = save(ann, "a", burst(2, handoff("go", "b")))
-    _ = save(ann, "b", burst(4))
+    _ = save_as(ann, "a", burst(2, handoff("go", "b")))
+    _ = save_as(ann, "b", burst(4))
     expect launch("a") == "live" and launch("b") == "refused"
     expect ann.put("/policy", `{"weekly_cap":6}`).status() == 403 and set_cap(-1).status() == 400
     expect set_cap(6).status() == 200 and launch("b") == "live"
@@ -525,7 +532,7 @@ test "the cap can't be lowered past a live route until one of its sequences is s
 test "a lower cap gets 422 if the week that passes it is too long to show" {
   with_server(() => {
     expect set_cap(100_000).status() == 200
-    make_steps_live("a", burst(400, pause("w", 1, "e1")))
+    make_live("a", burst(400, pause("w", 1, "e1")))
     expect review_of("a").int_at("most_in_a_week") == 67_200
 
     refusal = set_cap(5)
@@ -536,7 +543,7 @@ test "a lower cap gets 422 if the week that passes it is too long to show" {
 
 test "a launch and a lower cap at once can't both succeed" {
   with_server(() => {
-    _ = save(add_marketer("ann"), "a", burst(4))
+    _ = save_as(add_marketer("ann"), "a", burst(4))
     stamp = stamp_of("a")
     statuses = simulate(only: [], () => tasks.map_index(2, i => {
       if i == 0 { launch_with(reviewer(), "a", stamp).status() } else { set_cap(3).status() }
@@ -551,13 +558,14 @@ test "a launch and a lower cap at once can't both succeed" {
 test "everyone can read each sequence's draft and its live version" {
   with_server(() => {
     (ann, bo) = (add_marketer("ann"), add_marketer("bo"))
-    _ = save_json(ann, "a", hello)
+    _ = save_as(ann, "a", hello)
     expect launch("a") == "live"
-    _ = save_json(ann, "a", goodbye)
-    _ = save_json(bo, "b", hello)
+    _ = save_as(ann, "a", goodbye)
+    _ = save_as(bo, "b", hello)
 
     shown = bo.get("/sequences/a")
-    expect shown.json_at("steps.0") == goodbye and shown.json_at("live.steps.0") == hello
+    expect shown.json_at("steps.0") == `{"type":"email","id":"goodbye","subject":"Goodbye"}`
+    expect shown.json_at("live.steps.0") == `{"type":"email","id":"hello","subject":"Hello"}`
     expect shown.int_at("live.reviewer_id") == 1
 
     first_page = bo.get("/sequences?limit=1")
@@ -572,7 +580,7 @@ test "everyone can read each sequence's draft and its live version" {
 test "only its marketer deletes a sequence, and not while it's live" {
   with_server(() => {
     (ann, bo) = (add_marketer("ann"), add_marketer("bo"))
-    _ = save_json(ann, "a", hello)
+    _ = save_as(ann, "a", hello)
     expect launch("a") == "live"
     expect ann.delete("/sequences/a").text_at("code") == "is_live"
     _ = reviewer().delete("/sequences/a/launch")
@@ -586,7 +594,7 @@ test "when two marketers take a name at once, one of them gets it" {
   with_server(() => {
     marketers = [add_marketer("ann"), add_marketer("bo")]
     statuses = simulate(only: [], () => {
-      tasks.map_index(2, i => save_json(marketers[i], "a", hello).status())
+      tasks.map_index(2, i => save_as(marketers[i], "a", hello).status())
     })
 
     expect statuses.sorted() == [200, 403]
@@ -599,9 +607,9 @@ test "a marketer at the quota can still edit, but can't add a sequence" {
     select 's' || n, 1, '[]' from generate_series(1, 999) n
     """
   with_rows([many], () => {
-    expect save_json(reviewer(), "last", hello).status() == 200
-    expect save_json(reviewer(), "more", hello).text_at("code") == "too_many_sequences"
-    expect save_json(reviewer(), "last", goodbye).status() == 200
+    expect save_as(reviewer(), "last", hello).status() == 200
+    expect save_as(reviewer(), "more", hello).text_at("code") == "too_many_sequences"
+    expect save_as(reviewer(), "last", goodbye).status() == 200
   })
 }
 
@@ -614,9 +622,9 @@ test "a review reads every live sequence, with as many as the quota allows" {
     """
   with_rows([many], () => {
     ann = add_marketer("ann")
-    _ = save(ann, "last", burst(1))
+    _ = save_as(ann, "last", burst(1))
     expect review_of("last").int_at("connected.size") == 19_999
-    _ = save(ann, "last", burst(2))
+    _ = save_as(ann, "last", burst(2))
     expect review_of("last").text_at("code") == "too_many_live_steps"
   })
 }
@@ -624,7 +632,7 @@ test "a review reads every live sequence, with as many as the quota allows" {
 test "with nothing live, any cap can be set, and a cap of 0 lets no email launch" {
   with_server(() => {
     expect set_cap(0).status() == 200
-    _ = save_json(add_marketer("ann"), "a", hello)
+    _ = save_as(add_marketer("ann"), "a", hello)
     expect launch("a") == "refused"
   })
 }
@@ -642,7 +650,7 @@ test "a launch, a stop or a new cap is undone if it saves something else" {
     create trigger zero_cap after update on policy for each row execute function zero_cap()
     """
   with_rows([faulty], () => {
-    _ = save(reviewer(), "b", burst(1))
+    save("b", burst(1))
     expect launch_with(reviewer(), "b", stamp_of("b")).status() == 500
     expect reviewer().delete("/sequences/a/launch").status() == 500
     expect set_cap(4).status() == 500
@@ -657,7 +665,7 @@ test "if another program makes what's live unsafe, nothing launches until a revi
     insert into launch (name, version, steps, reviewer_id) select name, 1, draft, 1 from sequence
     """
   with_rows([unsafe], () => {
-    _ = save(reviewer(), "a", burst(1))
+    save("a", burst(1))
     expect launch("a") == "refused" and set_cap(9).status() == 409
     expect reviewer().delete("/sequences/spin/launch").status() == 204
     expect launch("a") == "live"
@@ -673,9 +681,9 @@ test "a reviewer can stop a sequence that another program made live with steps t
     """
   with_rows([unreadable], () => {
     expect reviewer().delete("/sequences/odd/launch").status() == 204
-    expect save_json(reviewer(), "odd", hello).status() == 200
+    expect save_as(reviewer(), "odd", hello).status() == 200
     expect detail_of("odd").int_at("stopped.version") == 1 and refusal_to_resume("odd") == "500"
-    _ = save(reviewer(), "a", burst(1))
+    save("a", burst(1))
     expect launch("a") == "live"
   })
 }
@@ -713,8 +721,9 @@ test "whatever is live, a stop takes that sequence away and leaves the rest" (se
 
 test "a sequence that starts another and carries on is counted with it" {
   with_server(() => {
-    make_live("webinar", "email, wait 24, email, wait 24, email")
-    shown = draft("welcome", "email, start webinar, wait 48, email, wait 48, email")
+    make_live("webinar", written("email, wait 24, email, wait 24, email"))
+    save("welcome", written("email, start webinar, wait 48, email, wait 48, email"))
+    shown = review_of("welcome")
     expect shown.int_at("most_in_a_week") == 6 and problems(shown) == ["over_cap 6 96"]
     days = List.filled_by(shown.int_at("warnings.0.days.size"), i => "warnings.0.days.{i}")
     expect days.map(day => (shown.int_at("{day}.day"), shown.int_at("{day}.emails")))
@@ -737,71 +746,80 @@ test "a sequence that starts another and carries on is counted with it" {
 
 test "strands are counted as their waits really line up" {
   with_server(() => {
-    make_live("late", "wait 1000, email, wait 1, email, wait 1, email")
-    shown = draft("trial", "start late, wait 1167, email, email, email")
+    make_live("late", written("wait 1000, email, wait 1, email, wait 1, email"))
+    save("trial", written("start late, wait 1167, email, email, email"))
+    shown = review_of("trial")
     expect problems(shown) == ["over_cap 6 167"]
     expect shown.json_at("warnings.0.lead_in")
       == `[{"sequence":"trial","step":"s0","action":"start","to":"late","strand":1,"starts":2},`
         + `{"sequence":"late","step":"s0","action":"wait","hours":1000,"strand":2},`
         + `{"sequence":"trial","step":"s1","action":"wait","hours":1167,"strand":1}]`
 
-    expect draft("trial", "start late, wait 1168, email, email, email").int_at("most_in_a_week")
-      == 5
+    save("trial", written("start late, wait 1168, email, email, email"))
+    expect review_of("trial").int_at("most_in_a_week") == 5
     expect launch("trial") == "live"
   })
 }
 
 test "a review covers a sequence that runs beside the draft, and its stamp changes with that" {
   with_server(() => {
-    expect draft("hub", "start x, handoff y").json_at("dormant_handoffs") == `["x","y"]`
+    save("hub", written("start x, handoff y"))
+    expect review_of("hub").json_at("dormant_handoffs") == `["x","y"]`
     expect launch("hub") == "live"
-    make_live("x", "email, email, email")
+    make_live("x", written("email, email, email"))
 
-    shown = draft("y", "email, email, email")
+    save("y", written("email, email, email"))
+    shown = review_of("y")
     expect shown.json_at("connected") == `[{"name":"hub","version":1},{"name":"x","version":1}]`
     expect shown.int_at("most_in_a_week") == 6 and launch("y") == "refused"
 
-    cut = draft("y", "email, email")
+    save("y", written("email, email"))
+    cut = review_of("y")
     expect cut.int_at("most_in_a_week") == 5 and cut.json_at("can_launch") == "true"
-    make_live("x", "email")
+    make_live("x", written("email"))
     expect outcome(launch_with(reviewer(), "y", cut.text_at("stamp"))) == "review_changed"
   })
 }
 
 test "a loop may start a short sequence on every lap, but it has to wait" {
   with_server(() => {
-    make_live("ping", "email, wait 100, email")
-    shown = draft("drum", "start ping, wait 48, again")
+    make_live("ping", written("email, wait 100, email"))
+    save("drum", written("start ping, wait 48, again"))
+    shown = review_of("drum")
     expect shown.int_at("most_in_a_week") == 8
     expect problems(shown) == ["over_cap 8 148", "endless_loop 0 48"]
-    expect problems(draft("me", "start me")) == ["loop_without_wait 0 0"]
+    save("me", written("start me"))
+    expect problems(review_of("me")) == ["loop_without_wait 0 0"]
   })
 }
 
 test "a draft is warned of a live loop that begins it on every lap, and not of one that's over" {
   with_server(() => {
-    make_live("p", "wait 168, start d, again")
-    shown = draft("d", "email")
+    make_live("p", written("wait 168, start d, again"))
+    save("d", written("email"))
+    shown = review_of("d")
     expect shown.json_at("can_launch") == "true" and shown.int_at("most_in_a_week") == 1
     expect problems(shown) == ["endless_loop 0 168"]
     expect shown.json_at("warnings.0.days.0.steps.0")
       == `{"hour":0,"sequence":"p","step":"s1","action":"start","to":"d","strand":1}`
 
-    make_live("p", "wait 168, start p, handoff d")
+    make_live("p", written("wait 168, start p, handoff d"))
     expect problems(review_of("d")) == ["endless_loop 0 168"]
 
-    make_steps_live("p", [pause("w", 168, "b"), either("b", "w", "go"), handoff("go", "d")])
+    make_live("p", [pause("w", 168, "b"), either("b", "w", "go"), handoff("go", "d")])
     expect problems(review_of("d")).is_empty()
   })
 }
 
 test "an overlap may last 90 days, and not an hour more" {
   with_server(() => {
-    make_live("news", "email, wait 168, again")
-    allowed = draft("intro", "start news, wait 2160, email")
+    make_live("news", written("email, wait 168, again"))
+    save("intro", written("start news, wait 2160, email"))
+    allowed = review_of("intro")
     expect allowed.int_at("most_in_a_week") == 2 and allowed.json_at("can_launch") == "true"
 
-    shown = draft("intro", "start news, wait 2161, email")
+    save("intro", written("start news, wait 2161, email"))
+    shown = review_of("intro")
     expect problems(shown) == ["long_overlap 13 2184", "endless_loop 1 168"]
     expect shown.json_at("most_in_a_week") == "null" and launch("intro") == "refused"
   })
@@ -809,25 +827,29 @@ test "an overlap may last 90 days, and not an hour more" {
 
 test "an unsubscribe on one strand has to stop the emails of another" {
   with_server(() => {
-    make_live("tips", "wait 48, email")
-    expect problems(draft("poll", "start tips, wait 24, check")) == ["email_after_unsubscribe 1 24"]
+    make_live("tips", written("wait 48, email"))
+    save("poll", written("start tips, wait 24, check"))
+    expect problems(review_of("poll")) == ["email_after_unsubscribe 1 24"]
     expect launch("poll") == "refused"
-    expect problems(draft("poll", "start tips, wait 48, check")).is_empty()
+    save("poll", written("start tips, wait 48, check"))
+    expect problems(review_of("poll")).is_empty()
 
-    make_live("tips", "wait 48, check, email")
-    expect problems(draft("poll", "start tips, wait 24, check")).is_empty()
-    make_live("tips", "check, wait 48, email")
+    make_live("tips", written("wait 48, check, email"))
+    save("poll", written("start tips, wait 24, check"))
+    expect problems(review_of("poll")).is_empty()
+    make_live("tips", written("check, wait 48, email"))
     expect problems(review_of("poll")) == ["email_after_unsubscribe 1 24"]
   })
 }
 
 test "an offer on both sides of a start only warns, and an unsubscribe can't start an email" {
   with_server(() => {
-    make_live("promo", "email SAVE20")
-    expect problems(draft("sale", "start promo, wait 24, email save20")) == ["repeated_offer 2 24"]
+    make_live("promo", written("email SAVE20"))
+    save("sale", written("start promo, wait 24, email save20"))
+    expect problems(review_of("sale")) == ["repeated_offer 2 24"]
     expect launch("sale") == "live"
 
-    _ = save(admin(), "bye", [branch("b", [arm(:unsubscribed, "s0")])] + written("start promo"))
+    save("bye", [branch("b", [arm(:unsubscribed, "s0")])] + written("start promo"))
     expect problems(review_of("bye")) == ["email_after_unsubscribe 1 0"]
       and launch("bye") == "refused"
   })
@@ -842,7 +864,8 @@ test "offers that differ only by odd spaces are one offer, and keep their spelli
     ("İNDİRİM", "indirim", false),
   )
   with_server(() => {
-    shown = draft("a", "email {first}, email {second}")
+    save("a", written("email {first}, email {second}"))
+    shown = review_of("a")
     expect problems(shown).join(", ") == if is_repeat { "repeated_offer 2 0" } else { "" }
     for at, offer in [first, second] {
       expect detail_of("a").text_at("steps.{at}.offer") == offer
@@ -856,20 +879,23 @@ test "offers that differ only by odd spaces are one offer, and keep their spelli
 test "starts that double 69 times are too tangled to show, unless they send nothing" {
   set_time_limit(120s)
   with_server(() => {
-    for n in 1..=69 { make_live("s{n}", "start s{n + 1}, start s{n + 1}") }
+    for n in 1..=69 { make_live("s{n}", written("start s{n + 1}, start s{n + 1}")) }
 
-    refusal = draft("s70", "email")
+    save("s70", written("email"))
+    refusal = review_of("s70")
     expect refusal.status() == 422 and refusal.text_at("code") == "too_tangled"
     expect refusal.text_at("error").contains("starts")
-    expect draft("s70", "wait 1").int_at("most_in_a_week") == 0 and launch("s70") == "live"
+    save("s70", written("wait 1"))
+    expect review_of("s70").int_at("most_in_a_week") == 0 and launch("s70") == "live"
   })
 }
 
 test "of two launches at once that would run side by side over the cap, one goes live" {
   with_server(() => {
-    make_live("hub", "start x, handoff y")
+    make_live("hub", written("start x, handoff y"))
     names = ["x", "y"]
-    stamps = names.map(name => draft(name, "email, email, email").text_at("stamp"))
+    for name in names { save(name, written("email, email, email")) }
+    stamps = names.map(name => stamp_of(name))
     outcomes = simulate(only: [], () => {
       tasks.map_index(2, i => outcome(launch_with(reviewer(), names[i], stamps[i])))
     })
@@ -883,13 +909,13 @@ test "of two launches at once that would run side by side over the cap, one goes
 
 test "a stop keeps the version that it takes down, until the next launch" {
   with_server(() => {
-    make_live("welcome", "email, wait 24, email")
+    make_live("welcome", written("email, wait 24, email"))
     was_live = detail_of("welcome").json_at("live")
     expect not detail_of("welcome").contains(`"stopped"`)
 
     stop("welcome")
     expect reviewer().delete("/sequences/welcome/launch").status() == 404
-    _ = draft("welcome", "email")
+    save("welcome", written("email"))
     expect detail_of("welcome").json_at("stopped") == was_live
     expect not detail_of("welcome").contains(`"live"`)
     expect listed() == `[{"name":"welcome","owner_id":1,"version":2,"stopped_version":1}]`
@@ -905,9 +931,9 @@ test "a stop keeps the version that it takes down, until the next launch" {
 test "a resume puts back the launch that was stopped, and leaves the draft alone" {
   with_server(() => {
     (ann, rex, sue) = add_team()
-    _ = save(ann, "welcome", written("email, wait 24, email"))
+    _ = save_as(ann, "welcome", written("email, wait 24, email"))
     receipt = launch_with(rex, "welcome", stamp_of("welcome"))
-    _ = save(ann, "welcome", burst(3))
+    _ = save_as(ann, "welcome", burst(3))
     before = detail_of("welcome")
     stop("welcome")
     scenarios.wait(24h)
@@ -936,8 +962,8 @@ test "only a reviewer resumes, and only what's stopped" {
 test "a stopped sequence isn't live until it's resumed, in either order" {
   (first, second) = each(("welcome", "tips"), ("tips", "welcome"))
   with_server(() => {
-    make_live("welcome", "email, wait 24, handoff tips")
-    make_live("tips", "email, wait 24, email")
+    make_live("welcome", written("email, wait 24, handoff tips"))
+    make_live("tips", written("email, wait 24, email"))
     stop("welcome")
     stop("tips")
 
@@ -961,7 +987,7 @@ test "deleting a sequence clears its stopped version" {
     stop("welcome")
     expect ann.delete("/sequences/welcome").status() == 204
 
-    expect save_json(add_marketer("bo"), "welcome", goodbye).status() == 200
+    expect save_as(add_marketer("bo"), "welcome", goodbye).status() == 200
     expect not detail_of("welcome").contains(`"stopped"`)
     expect refusal_to_resume("welcome") == "409 not_stopped"
   })
@@ -969,7 +995,7 @@ test "deleting a sequence clears its stopped version" {
 
 test "a stopped weekly loop can be resumed after a restart" {
   with_server(() => {
-    make_live("news", "email, wait 168, again")
+    make_live("news", written("email, wait 168, again"))
     stop("news")
     kill()
     start([])
@@ -986,10 +1012,10 @@ test "a resume is refused while what has launched since would make it break a ru
     ("start b, wait 2161", "wait 2161", "long_overlap 0 2161"),
   )
   with_server(() => {
-    make_live("a", stopped)
+    make_live("a", written(stopped))
     stop("a")
-    make_live("b", since)
-    _ = draft("a", "wait 1")  // The gate would clear this.
+    make_live("b", written(since))
+    save("a", written("wait 1"))  // The gate would clear this.
     expect refusal_to_resume("a") == "409 refused [{problem}]"
     stop("b")
     expect resume("a") == "live" and refusal_to_resume("b") == "409 refused [{problem}]"
@@ -998,7 +1024,7 @@ test "a resume is refused while what has launched since would make it break a ru
 
 test "a resume is refused while it's over a cap that was lowered since" {
   with_server(() => {
-    make_live("a", "email, email, email")
+    make_live("a", written("email, email, email"))
     stop("a")
     expect set_cap(2).status() == 200 and refusal_to_resume("a") == "409 refused [over_cap 3 0]"
     expect set_cap(3).status() == 200 and resume("a") == "live"
@@ -1007,10 +1033,10 @@ test "a resume is refused while it's over a cap that was lowered since" {
 
 test "a refused resume shows the stopped steps, and leaves them and the draft as they were" {
   with_server(() => {
-    make_live("a", "email, email, email, handoff b")
-    _ = draft("a", "email")
+    make_live("a", written("email, email, email, handoff b"))
+    save("a", written("email"))
     stop("a")
-    make_live("b", "email, email, email")
+    make_live("b", written("email, email, email"))
     expect refusal_to_resume("a") == "409 refused [over_cap 6 0]"
 
     shown = model.spots_shown(warnings_in(resume_as(reviewer(), "a"))[0])
@@ -1022,7 +1048,7 @@ test "a refused resume shows the stopped steps, and leaves them and the draft as
 test "a resume whose week is too long to show is still refused, with no warning" {
   with_server(() => {
     expect set_cap(100_000).status() == 200
-    make_steps_live("a", burst(400, pause("w", 1, "e1")))
+    make_live("a", burst(400, pause("w", 1, "e1")))
     stop("a")
     expect set_cap(5).status() == 200 and refusal_to_resume("a") == "409 refused []"
   })
@@ -1044,9 +1070,9 @@ test "a resume that another program's sequence blocks doesn't blame a loop that 
 
 test "a resume can't make a loop live that no review has shown, until one has" {
   with_server(() => {
-    make_live("a", "email, wait 168, handoff b")
+    make_live("a", written("email, wait 168, handoff b"))
     stop("a")
-    make_live("b", "handoff a")
+    make_live("b", written("handoff a"))
     expect refusal_to_resume("a") == "409 unreviewed [b]"
 
     stop("b")
@@ -1060,8 +1086,8 @@ test "a resume can't make a loop live that no review has shown, until one has" {
 test "a repeat that was live comes back in any order, but not with a new version" {
   (first, second) = each(("a", "b"), ("b", "a"))
   with_server(() => {
-    make_live("a", "email SAVE20, handoff b")
-    make_live("b", "email SAVE20")
+    make_live("a", written("email SAVE20, handoff b"))
+    make_live("b", written("email SAVE20"))
     for comes_back in ["resumed", "launched"] {
       stop("a")
       stop("b")
@@ -1070,9 +1096,9 @@ test "a repeat that was live comes back in any order, but not with a new version
     }
 
     stop("a")
-    make_live("b", "email SAVE20, wait 1")
+    make_live("b", written("email SAVE20, wait 1"))
     expect refusal_to_resume("a") == "409 unreviewed [b]"
-    make_live("b", "email SAVE30")
+    make_live("b", written("email SAVE30"))
     expect resume("a") == "live"
   })
 }
@@ -1080,34 +1106,34 @@ test "a repeat that was live comes back in any order, but not with a new version
 test "an old repeat on one arm doesn't hide a new one on another" {
   (one, other) = each(("b", "c"), ("c", "b"))
   with_server(() => {
-    make_live("b", "email SAVE20")
-    make_steps_live("a", [email("e", "pick", "SAVE20")] + handoff_to_either(one, other))
+    make_live("b", written("email SAVE20"))
+    make_live("a", [email("e", "pick", "SAVE20")] + handoff_to_either(one, other))
     stop("a")
-    make_live("c", "email SAVE20")
+    make_live("c", written("email SAVE20"))
     expect refusal_to_resume("a") == "409 unreviewed [b, c]"
-    make_live("c", "email OTHER")
+    make_live("c", written("email OTHER"))
     expect resume("a") == "live"
   })
 }
 
 test "the stopped version's own repeat doesn't hide a new one that leads into it" {
   with_server(() => {
-    make_live("a", "email SAVE20, wait 24, email SAVE20")
+    make_live("a", written("email SAVE20, wait 24, email SAVE20"))
     stop("a")
-    make_live("c", "email SAVE20, handoff a")
+    make_live("c", written("email SAVE20, handoff a"))
     expect refusal_to_resume("a") == "409 unreviewed [c]"
-    make_live("c", "email OTHER, handoff a")
+    make_live("c", written("email OTHER, handoff a"))
     expect resume("a") == "live"
   })
 }
 
 test "a loop is new even if each of its handoffs has been shown on some other lap" {
   with_server(() => {
-    make_live("a", "wait 24, handoff b")
-    make_steps_live("b", handoff_to_either("d", "c"))
-    make_steps_live("d", [pause("w", 168, "pick")] + handoff_to_either("a", "b"))
+    make_live("a", written("wait 24, handoff b"))
+    make_live("b", handoff_to_either("d", "c"))
+    make_live("d", [pause("w", 168, "pick")] + handoff_to_either("a", "b"))
     stop("a")
-    make_live("c", "email, handoff d")
+    make_live("c", written("email, handoff d"))
     expect refusal_to_resume("a") == "409 unreviewed [b, c, d]"
     stop("c")
     expect resume("a") == "live"
@@ -1116,9 +1142,9 @@ test "a loop is new even if each of its handoffs has been shown on some other la
 
 test "a loop that begins the stopped version on every lap has to have been live with it" {
   with_server(() => {
-    make_live("d", "email")
+    make_live("d", written("email"))
     stop("d")
-    make_live("p", "wait 168, start d, again")
+    make_live("p", written("wait 168, start d, again"))
     expect refusal_to_resume("d") == "409 unreviewed [p]"
 
     expect launch("d") == "live"
@@ -1130,11 +1156,11 @@ test "a loop that begins the stopped version on every lap has to have been live 
 test "a loop that keeps beginning the stopped version doesn't gather what comes after that" {
   steps_of_d = each("email", "email SAVE20")
   with_server(() => {
-    make_live("d", steps_of_d)
+    make_live("d", written(steps_of_d))
     stop("d")
-    make_live("via", "handoff d")
-    make_live("aside", "email")
-    make_live("p", "wait 168, start via, start aside, again")
+    make_live("via", written("handoff d"))
+    make_live("aside", written("email"))
+    make_live("p", written("wait 168, start via, start aside, again"))
     expect refusal_to_resume("d") == "409 unreviewed [p, via]"
 
     stop("via")
@@ -1170,7 +1196,7 @@ test "a resume is refused while it would pass the quota of live steps" {
     """
   with_rows([many], () => {
     ann = add_marketer("ann")
-    for name in ["a", "b"] { _ = save_json(ann, name, hello) }
+    for name in ["a", "b"] { _ = save_as(ann, name, hello) }
     expect launch("a") == "live"
     stop("a")
     expect launch("b") == "live" and refusal_to_resume("a") == "422 too_many_live_steps"
@@ -1213,7 +1239,7 @@ test "a stop is undone if it keeps other steps" {
     create trigger empty_steps before insert on stopped for each row execute function empty_steps()
     """
   with_rows([faulty], () => {
-    make_live("a", "email")
+    make_live("a", written("email"))
     expect reviewer().delete("/sequences/a/launch").status() == 500
     expect listed() == `[{"name":"a","owner_id":1,"version":1,"live_version":1}]`
   })
@@ -1236,7 +1262,7 @@ test "a stop replaces a version that an older build's launch left behind" {
 
 // The draft sends 6 in a week, which has to be shown in this many steps wherever it's refused.
 fn expect_flood_shown(name: Str, steps: [Step], size: Int) {
-  expect save(admin(), name, steps).status() == 200
+  save(name, steps)
   reviewed = review_of(name)
   expect reviewed.status() == 200 and reviewed.json_at("can_launch") == "false"
 
@@ -1258,7 +1284,7 @@ test "a flood between strands is shown whichever arm comes first" {
   poll = List.filled_by(12, n => either("b{n}", if n < 11 { "b{n + 1}" } else { "poll" }, "e1"))
   trial = [either("b", one, other), pause("poll", 1, "b0")] + poll + [pause("long", 2_160, "e1")]
   with_server(() => {
-    make_steps_live("trial", trial + burst(3))
+    make_live("trial", trial + burst(3))
     expect_flood_shown("main", written("start trial, wait 2160, email, email, email"), 11)
   })
 }
@@ -1276,7 +1302,7 @@ test "a flood's example takes the first arm, if that fits" {
   (one, other, size, hours) = each(("w", "e1", 10, 2), ("e1", "w", 8, 0))
   steps = [email("e", "b"), either("b", one, other), pause("w", 1, "v"), pause("v", 1, "e1")]
   with_server(() => {
-    expect save(admin(), "a", steps + burst(5)).status() == 200
+    save("a", steps + burst(5))
     shown = review_of("a")
     expect problems(shown) == ["over_cap 6 {hours}"] and shown.json_at("warnings.0.lead_in") == "[]"
     expect shown.int_at("warnings.0.days.0.steps.size") == size
@@ -1333,7 +1359,7 @@ fn act_at_random(seed: u64, count: Int) -> Set<Text> {
   for _ in 0..count {
     name = pick(edit rng, draw.names)
     drawn = random_sequence(edit rng, name)
-    saved = save(ann, name, drawn.steps)
+    saved = save_as(ann, name, drawn.steps)
     expect saved.status() == 200
     draft = Sequence { ..drawn, version: saved.int_at("version") }
     others = launched.filter(other => other.name != name)
@@ -1402,8 +1428,8 @@ test "the tables agree with the model for any seed" (seed: u64) {
 test "a stop, a launch that needs it and a lower cap, all at once, leave what's live safe" {
   with_server(() => {
     ann = add_marketer("ann")
-    _ = save(ann, "a", burst(2, handoff("go", "b")))
-    _ = save(ann, "b", burst(3))
+    _ = save_as(ann, "a", burst(2, handoff("go", "b")))
+    _ = save_as(ann, "b", burst(3))
     stamp_of_b_alone = stamp_of("b")
     expect launch("a") == "live"
     statuses = simulate(only: [], () => tasks.map_index(3, i => match i {
@@ -1426,7 +1452,7 @@ test "of two resumes at once that only work apart, one goes live" {
   with_server(() => {
     names = ["a", "b"]
     for i, steps in [a, b] {
-      make_live(names[i], steps)
+      make_live(names[i], written(steps))
       stop(names[i])
     }
 
@@ -1439,7 +1465,7 @@ test "of two resumes at once that only work apart, one goes live" {
 
 test "a resume and a lower cap at once can't both succeed" {
   with_server(() => {
-    make_live("a", "email, email, email")
+    make_live("a", written("email, email, email"))
     stop("a")
     statuses = simulate(only: [], () => tasks.map_index(2, i => {
       if i == 0 { resume_as(reviewer(), "a").status() } else { set_cap(2).status() }
@@ -1453,9 +1479,10 @@ test "a resume and a lower cap at once can't both succeed" {
 
 test "a resume at the same time as a launch of the draft leaves the draft live" {
   with_server(() => {
-    make_live("a", "email")
+    make_live("a", written("email"))
     stop("a")
-    stamp = draft("a", "email, email").text_at("stamp")
+    save("a", written("email, email"))
+    stamp = stamp_of("a")
     outcomes = simulate(only: [], () => tasks.map_index(2, i => {
       if i == 0 { resume("a") } else { outcome(launch_with(reviewer(), "a", stamp)) }
     }))
@@ -1467,7 +1494,7 @@ test "a resume at the same time as a launch of the draft leaves the draft live" 
 
 test "a resume and a deletion at once can't both succeed" {
   with_server(() => {
-    make_live("a", "email")
+    make_live("a", written("email"))
     stop("a")
     statuses = simulate(only: [], () => tasks.map_index(2, i => {
       (if i == 0 { resume_as(reviewer(), "a") } else { admin().delete("/sequences/a") }).status()
@@ -1480,10 +1507,10 @@ test "a resume and a deletion at once can't both succeed" {
 test "an edit at the same time as a launch never goes live unread" {
   with_server(() => {
     ann = add_marketer("ann")
-    _ = save(ann, "a", burst(1))
+    _ = save_as(ann, "a", burst(1))
     stamp = stamp_of("a")
     replies = simulate(only: [], () => tasks.map_index(2, i => {
-      if i == 0 { launch_with(reviewer(), "a", stamp) } else { save(ann, "a", burst(2)) }
+      if i == 0 { launch_with(reviewer(), "a", stamp) } else { save_as(ann, "a", burst(2)) }
     }))
 
     expect replies[1].int_at("version") == 2
@@ -1554,13 +1581,11 @@ test "if a token is ended and replaced at once, it stops, and the list says if t
 fn set_up_marketer(name: Str) -> Customer {
   marketer = add_marketer(name)
   (launched, drafted) = ("{name.lower_ascii()}-live", "{name.lower_ascii()}-draft")
-  for sequence in [launched, drafted] {
-    expect save_json(marketer, sequence, hello).status() == 200
-  }
+  for sequence in [launched, drafted] { expect save_as(marketer, sequence, hello).status() == 200 }
 
   expect launch(launched) == "live"
-  expect save(marketer, drafted, burst(2)).status() == 200
-  expect save(add_marketer("{name}-colleague"), "{drafted}-too", burst(2)).status() == 200
+  expect save_as(marketer, drafted, burst(2)).status() == 200
+  expect save_as(add_marketer("{name}-colleague"), "{drafted}-too", burst(2)).status() == 200
   expect launch("{drafted}-too") == "live"
   stop("{drafted}-too")
   _ = marketer.get("/sequences?after={marketer.get("/sequences?limit=1").text_at("next")}")

@@ -5,10 +5,9 @@ import sql
 import server/db { Schema }
 import server/scenarios { Reply, TestClient, as_user }
 import server/test_db
-import ../build { written }
 import ../database
 import ../main { admin_token }
-import ../steps { Step }
+import ../steps { Email, Step }
 import ../warnings { Warning }
 
 pub fn with_server(scene: fn()) { with_rows([], scene) }
@@ -44,7 +43,7 @@ pub fn add_account(name: Str, role: Str) -> TestClient {
 // Adds the marketer Ann (2), who has saved `welcome`, and the reviewers Rex (3) and Sue (4).
 pub fn add_team() -> (TestClient, TestClient, TestClient) {
   ann = add_marketer("ann")
-  expect save_json(ann, "welcome", hello).status() == 200
+  expect save_as(ann, "welcome", hello).status() == 200
   (ann, add_account("rex", "reviewer"), add_account("sue", "reviewer"))
 }
 
@@ -62,23 +61,15 @@ pub fn can_sign_in(client: TestClient) -> Bool {
 
 // ## Drafts
 
-pub const hello: Str = `{"type":"email","id":"hello","subject":"Hello"}`
-pub const goodbye: Str = `{"type":"email","id":"goodbye","subject":"Goodbye"}`
+pub const hello: List<Step> = [:email(Email { id: "hello", subject: "Hello" })]
+pub const goodbye: List<Step> = [:email(Email { id: "goodbye", subject: "Goodbye" })]
 
-// Each step is a JSON object.
-pub fn save_json(client: TestClient, name: Str, steps: Str) -> Reply {
-  client.put("/sequences/{name}", "\{\"steps\":[{steps}]}")
+pub fn save_as(client: TestClient, name: Str, steps: [Step]) -> Reply {
+  client.put("/sequences/{name}", "\{\"steps\":{json.encode(steps)}}")
 }
 
-pub fn save(client: TestClient, name: Str, steps: [Step]) -> Reply {
-  save_json(client, name, steps.map(step => json.encode(step)).join(","))
-}
-
-// The admin saves a draft, in the words of `written`, and reads its review.
-pub fn draft(name: Str, steps: Str) -> Reply {
-  expect save(admin(), name, written(steps)).status() == 200
-  review_of(name)
-}
+// The admin saves a draft, which has to work.
+pub fn save(name: Str, steps: [Step]) { expect save_as(admin(), name, steps).status() == 200 }
 
 pub fn detail_of(name: Str) -> Reply { reviewer().get("/sequences/{name}") }
 
@@ -115,10 +106,9 @@ pub fn outcome(reply: Reply) -> Text {
   if reply.status() == 200 { "live" } else { reply.text_at("code") }
 }
 
-pub fn make_live(name: Str, steps: Str) { make_steps_live(name, written(steps)) }
-
-pub fn make_steps_live(name: Str, steps: [Step]) {
-  expect save(admin(), name, steps).status() == 200 and launch(name) == "live"
+pub fn make_live(name: Str, steps: [Step]) {
+  save(name, steps)
+  expect launch(name) == "live"
 }
 
 pub fn stop(name: Str) {
