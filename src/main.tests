@@ -20,6 +20,7 @@ import ./scenes/calls {
   review_of, reviewer, save, save_as, saved_cap, sequences_in, set_cap, stamp_of, stop, warnings_in,
   with_old_rows, with_rows, with_server, with_token,
 }
+import ./scenes/seeds
 import ./steps { Arm, Email, Step, Steps }
 
 with main
@@ -602,11 +603,7 @@ test "when two marketers take a name at once, one of them gets it" {
 }
 
 test "a marketer at the quota can still edit, but can't add a sequence" {
-  many: Sql = """
-    insert into sequence (name, owner_id, draft)
-    select 's' || n, 1, '[]' from generate_series(1, 999) n
-    """
-  with_rows([many], () => {
+  with_rows([seeds.drafts(seeds.numbered(999), "[]")], () => {
     expect save_as(reviewer(), "last", hello).status() == 200
     expect save_as(reviewer(), "more", hello).text_at("code") == "too_many_sequences"
     expect save_as(reviewer(), "last", goodbye).status() == 200
@@ -615,12 +612,8 @@ test "a marketer at the quota can still edit, but can't add a sequence" {
 
 test "a review reads every live sequence, with as many as the quota allows" {
   set_time_limit(120s)
-  many: Sql = """
-    insert into sequence (name, owner_id, draft)
-    select 's' || n, 1, '[\{"type":"handoff","id":"go","sequence":"last"}]' from generate_series(1, 19999) n;
-    insert into launch (name, version, steps, reviewer_id) select name, 1, draft, 1 from sequence
-    """
-  with_rows([many], () => {
+  many = seeds.live(seeds.numbered(19_999), `[{"type":"handoff","id":"go","sequence":"last"}]`)
+  with_rows(many, () => {
     ann = add_marketer("ann")
     _ = save_as(ann, "last", burst(1))
     expect review_of("last").int_at("connected.size") == 19_999
@@ -641,15 +634,12 @@ test "with nothing live, any cap can be set, and a cap of 0 lets no email launch
 test "a launch, a stop or a new cap is undone if it saves something else" {
   sim.allow_panics(3)
   faulty: Sql = """
-    insert into sequence (name, owner_id, draft)
-    values ('a', 1, '[\{"type":"email","id":"e","subject":"Hello"}]');
-    insert into launch (name, version, steps, reviewer_id) select name, 1, draft, 1 from sequence;
     create function zero_cap() returns trigger language plpgsql as
       'begin update policy set weekly_cap = 0 where weekly_cap <> 0; return null; end';
     create trigger zero_cap after insert or delete on launch for each row execute function zero_cap();
     create trigger zero_cap after update on policy for each row execute function zero_cap()
     """
-  with_rows([faulty], () => {
+  with_rows(seeds.live(["a"], seeds.one_email) + [faulty], () => {
     save("b", burst(1))
     expect launch_with(reviewer(), "b", stamp_of("b")).status() == 500
     expect reviewer().delete("/sequences/a/launch").status() == 500
@@ -659,12 +649,7 @@ test "a launch, a stop or a new cap is undone if it saves something else" {
 }
 
 test "if another program makes what's live unsafe, nothing launches until a reviewer stops it" {
-  unsafe: Sql = """
-    insert into sequence (name, owner_id, draft)
-    values ('spin', 1, '[\{"type":"handoff","id":"go","sequence":"spin"}]');
-    insert into launch (name, version, steps, reviewer_id) select name, 1, draft, 1 from sequence
-    """
-  with_rows([unsafe], () => {
+  with_rows(seeds.live(["spin"], seeds.spin), () => {
     save("a", burst(1))
     expect launch("a") == "refused" and set_cap(9).status() == 409
     expect reviewer().delete("/sequences/spin/launch").status() == 204
@@ -674,12 +659,7 @@ test "if another program makes what's live unsafe, nothing launches until a revi
 
 // The server can't read these steps, since it allows no wait of over ten years.
 test "a reviewer can stop a sequence that another program made live with steps that can't be read" {
-  unreadable: Sql = """
-    insert into sequence (name, owner_id, draft)
-    values ('odd', 1, '[\{"type":"wait","id":"w","hours":100000}]');
-    insert into launch (name, version, steps, reviewer_id) select name, 1, draft, 1 from sequence
-    """
-  with_rows([unreadable], () => {
+  with_rows(seeds.live(["odd"], `[{"type":"wait","id":"w","hours":100000}]`), () => {
     expect reviewer().delete("/sequences/odd/launch").status() == 204
     expect save_as(reviewer(), "odd", hello).status() == 200
     expect detail_of("odd").int_at("stopped.version") == 1 and refusal_to_resume("odd") == "500"
@@ -701,12 +681,8 @@ fn damaged_steps(edit rng: random.Rng) -> Text {
 test "whatever is live, a stop takes that sequence away and leaves the rest" (seed: u64) {
   set_time_limit(120s)
   var rng = random.new(seed)
-  planted: List<Sql> = draw.names.map(name => """
-    with drafted as (insert into sequence (name, owner_id, draft) values ({name}, 1, '[]') returning name)
-    insert into launch (name, version, steps, reviewer_id)
-    select name, 1, {damaged_steps(edit rng)}::text::jsonb, 1 from drafted
-    """)
-  with_rows(planted, () => {
+  damaged = draw.names.map(name => seeds.launches([name], damaged_steps(edit rng)))
+  with_rows([seeds.drafts(draw.names, "[]")] + damaged, () => {
     for name in draw.names {
       others = test_db.rows("select * from launch where name <> {name} order by name")
       own = test_db.rows("select * from launch where name = {name}")
@@ -1055,14 +1031,10 @@ test "a resume whose week is too long to show is still refused, with no warning"
 }
 
 test "a resume that another program's sequence blocks doesn't blame a loop that only warns" {
-  unsafe: Sql = """
-    insert into sequence (name, owner_id, draft) values
-      ('spin', 1, '[\{"type":"handoff","id":"go","sequence":"spin"}]'),
-      ('a', 1, '[\{"type":"wait","id":"w","hours":1,"next":"w"}]');
-    insert into launch select name, 1, draft, 1, now() from sequence where name = 'spin';
-    insert into stopped select name, 1, draft, 1, now() from sequence where name = 'a'
-    """
-  with_rows([unsafe], () => {
+  hourly = `[{"type":"wait","id":"w","hours":1,"next":"w"}]`
+  rows =
+    seeds.live(["spin"], seeds.spin) + [seeds.drafts(["a"], hourly), seeds.stopped("a", hourly)]
+  with_rows(rows, () => {
     expect problems(review_of("a")) == ["endless_loop 0 1"]
     expect refusal_to_resume("a") == "409 refused []"
   })
@@ -1174,13 +1146,9 @@ test "a loop that keeps beginning the stopped version doesn't gather what comes 
 }
 
 test "a loop that was live before the upgrade counts as shown" {
-  stored: Sql = """
-    insert into sequence (name, owner_id, draft) values
-      ('a', 1, '[\{"type":"wait","id":"w","hours":1,"next":"go"},\{"type":"handoff","id":"go","sequence":"b"}]'),
-      ('b', 1, '[\{"type":"handoff","id":"go","sequence":"a"}]');
-    insert into launch (name, version, steps, reviewer_id) select name, 1, draft, 1 from sequence
-    """
-  with_old_rows(migrations: 6, [stored], () => {
+  rows = seeds.live(["a"], json.encode(written("wait 1, handoff b")))
+    + seeds.live(["b"], json.encode(written("handoff a")))
+  with_old_rows(migrations: 6, rows, () => {
     stop("a")
     stop("b")
     expect resume("a") == "live" and resume("b") == "live"
@@ -1189,12 +1157,7 @@ test "a loop that was live before the upgrade counts as shown" {
 
 test "a resume is refused while it would pass the quota of live steps" {
   set_time_limit(120s)
-  many: Sql = """
-    insert into sequence (name, owner_id, draft)
-    select 's' || n, 1, '[\{"type":"wait","id":"w","hours":1}]' from generate_series(1, 19999) n;
-    insert into launch (name, version, steps, reviewer_id) select name, 1, draft, 1 from sequence
-    """
-  with_rows([many], () => {
+  with_rows(seeds.live(seeds.numbered(19_999), `[{"type":"wait","id":"w","hours":1}]`), () => {
     ann = add_marketer("ann")
     for name in ["a", "b"] { _ = save_as(ann, name, hello) }
     expect launch("a") == "live"
@@ -1206,13 +1169,8 @@ test "a resume is refused while it would pass the quota of live steps" {
 }
 
 test "a sequence that was live before the upgrade can be resumed, but not one stopped before it" {
-  stored: Sql = """
-    insert into sequence (name, owner_id, draft)
-    select name, 1, '[\{"type":"email","id":"e","subject":"Hello"}]' from unnest(array['on', 'off']) name;
-    insert into launch (name, version, steps, reviewer_id) select name, 1, draft, 1 from sequence
-    where name = 'on'
-    """
-  with_old_rows(migrations: 6, [stored], () => {
+  rows = seeds.live(["on"], seeds.one_email) + [seeds.drafts(["off"], seeds.one_email)]
+  with_old_rows(migrations: 6, rows, () => {
     stop("on")
     expect resume("on") == "live" and resume("off") == "not_stopped"
   })
@@ -1221,14 +1179,14 @@ test "a sequence that was live before the upgrade can be resumed, but not one st
 test "a resume is undone if it saves other steps" {
   sim.allow_panics(1)
   faulty: Sql = """
-    insert into sequence (name, owner_id, draft)
-    values ('a', 1, '[\{"type":"email","id":"e","subject":"Draft"}]');
-    insert into stopped values ('a', 1, '[\{"type":"email","id":"e","subject":"Kept"}]', 1, now());
     create function use_draft() returns trigger language plpgsql as
       'begin new.steps = (select draft from sequence); return new; end';
     create trigger use_draft before insert on launch for each row execute function use_draft()
     """
-  with_rows([faulty], () => { expect refusal_to_resume("a") == "500" })
+  kept = seeds.one_email.replace("Hello", "Kept")
+  with_rows([seeds.drafts(["a"], seeds.one_email), seeds.stopped("a", kept), faulty], () => {
+    expect refusal_to_resume("a") == "500"
+  })
 }
 
 test "a stop is undone if it keeps other steps" {
@@ -1246,13 +1204,8 @@ test "a stop is undone if it keeps other steps" {
 }
 
 test "a stop replaces a version that an older build's launch left behind" {
-  both: Sql = """
-    insert into sequence (name, owner_id, version, draft)
-    values ('a', 1, 2, '[\{"type":"email","id":"e","subject":"Hello"}]');
-    insert into launch (name, version, steps, reviewer_id) select name, 2, draft, 1 from sequence;
-    insert into stopped select name, 1, steps, 1, launched_at from launch
-    """
-  with_rows([both], () => {
+  rows = seeds.live(["a"], seeds.one_email, version: 2) + [seeds.stopped("a", seeds.one_email)]
+  with_rows(rows, () => {
     stop("a")
     expect detail_of("a").int_at("stopped.version") == 2
   })
