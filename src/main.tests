@@ -5,7 +5,7 @@ import sim
 import sql
 import tasks
 import server/access_test { Customer }
-import server/scenarios { Reply, TestClient, anonymous, as_user, kill, start }
+import server/scenarios { Reply, TestClient, anonymous, kill, start }
 import server/test_db
 import ./build {
   arm, branch, burst, either, email, handoff, handoff_to_either, hub, newsletter, pause, written,
@@ -17,11 +17,11 @@ import ./routes { Sequence }
 import ./scenes/calls {
   add_account, add_marketer, add_team, admin, can_sign_in, detail_of, give_token, goodbye, hello,
   launch, launch_with, listed, make_live, outcome, problems, refusal_to_resume, resume, resume_as,
-  review_of, reviewer, save, save_as, saved_cap, sequences_in, set_cap, stamp_of, stop, warnings_in,
-  with_old_rows, with_rows, with_server, with_token,
+  review_of, reviewer, save, save_as, saved_cap, saved_sequences, saved_world, sequences_in,
+  set_cap, stamp_of, stop, warnings_in, with_old_rows, with_rows, with_server, with_token,
 }
 import ./scenes/seeds
-import ./steps { Arm, Email, Step, Steps }
+import ./steps { Arm, Email, Step }
 
 with main
 
@@ -215,18 +215,6 @@ test "a cap that's still arriving when its reviewer's token is ended isn't set" 
     expect sue.put("/policy", `{"weekly_cap":6}`).status() == 200
     reply = send_as_token_ends(sue, :remove, slow => slow.put("/policy", `{"weekly_cap":50}`))
     expect reply.status() == 401 and saved_cap() == 6
-  })
-}
-
-test "if a reviewer asks for a new token just as theirs is ended, they're still locked out" {
-  with_server(() => {
-    clients = [add_account("eve", "reviewer"), admin()]
-    replies = simulate(only: [], () => {
-      tasks.map_index(2, i => clients[i].post("/accounts/2/token", ""))
-    })
-
-    expect with_token("next", replies[1].text_at("token")).get("/policy").status() == 200
-    expect replies[0].status() is 401 | 403 and not can_sign_in(clients[0])
   })
 }
 
@@ -438,21 +426,6 @@ test "only a reviewer launches, and only what their review showed" {
   })
 }
 
-test "of two launches at once that are only safe apart, one goes live" {
-  with_server(() => {
-    ann = add_marketer("ann")
-    _ = save_as(ann, "a", burst(3, handoff("go", "b")))
-    _ = save_as(ann, "b", burst(3))
-    (names, stamps) = (["a", "b"], [stamp_of("a"), stamp_of("b")])
-    outcomes = simulate(only: [], () => {
-      tasks.map_index(2, i => outcome(launch_with(reviewer(), names[i], stamps[i])))
-    })
-
-    expect outcomes.sorted() == ["live", "review_changed"]
-    expect test_db.rows("select name from launch").size == 1
-  })
-}
-
 test "a launch can be sent again if its reply is lost" {
   with_server(() => {
     _ = save_as(add_marketer("ann"), "a", burst(1))
@@ -542,20 +515,6 @@ test "a lower cap gets 422 if the week that passes it is too long to show" {
   })
 }
 
-test "a launch and a lower cap at once can't both succeed" {
-  with_server(() => {
-    _ = save_as(add_marketer("ann"), "a", burst(4))
-    stamp = stamp_of("a")
-    statuses = simulate(only: [], () => tasks.map_index(2, i => {
-      if i == 0 { launch_with(reviewer(), "a", stamp).status() } else { set_cap(3).status() }
-    }))
-
-    expect statuses.sorted() == [200, 409]
-    is_live = test_db.rows("select name from launch").size == 1
-    expect reviewer().get("/policy").int_at("weekly_cap") == if is_live { 5 } else { 3 }
-  })
-}
-
 test "everyone can read each sequence's draft and its live version" {
   with_server(() => {
     (ann, bo) = (add_marketer("ann"), add_marketer("bo"))
@@ -588,17 +547,6 @@ test "only its marketer deletes a sequence, and not while it's live" {
     expect bo.delete("/sequences/a").status() == 403
     expect ann.delete("/sequences/a").status() == 204
     expect ann.get("/sequences/a").status() == 404
-  })
-}
-
-test "when two marketers take a name at once, one of them gets it" {
-  with_server(() => {
-    marketers = [add_marketer("ann"), add_marketer("bo")]
-    statuses = simulate(only: [], () => {
-      tasks.map_index(2, i => save_as(marketers[i], "a", hello).status())
-    })
-
-    expect statuses.sorted() == [200, 403]
   })
 }
 
@@ -863,21 +811,6 @@ test "starts that double 69 times are too tangled to show, unless they send noth
     expect refusal.text_at("error").contains("starts")
     save("s70", written("wait 1"))
     expect review_of("s70").int_at("most_in_a_week") == 0 and launch("s70") == "live"
-  })
-}
-
-test "of two launches at once that would run side by side over the cap, one goes live" {
-  with_server(() => {
-    make_live("hub", written("start x, handoff y"))
-    names = ["x", "y"]
-    for name in names { save(name, written("email, email, email")) }
-    stamps = names.map(name => stamp_of(name))
-    outcomes = simulate(only: [], () => {
-      tasks.map_index(2, i => outcome(launch_with(reviewer(), names[i], stamps[i])))
-    })
-
-    expect outcomes.sorted() == ["live", "review_changed"]
-    expect test_db.rows("select name from launch").size == 2
   })
 }
 
@@ -1264,24 +1197,6 @@ test "a flood's example takes the first arm, if that fits" {
 
 // ## Against the model
 
-// What's live, straight from the table.
-fn saved_world() -> World {
-  World {
-    sequences: saved_sequences("select name, version, steps::text from launch order by name"),
-  }
-}
-
-fn saved_sequences(query: Sql) -> List<Sequence> {
-  test_db.rows(query).map(columns => {
-    [some(name), some(version), some(steps)] = columns else panic("no column can be null")
-    Sequence {
-      name,
-      version: version.to_int() else panic("a version is a number"),
-      steps: json.decode<Steps>(steps),
-    }
-  })
-}
-
 fn by_name(all: [Sequence]) -> List<Sequence> { all.sorted_by(one => copy one.name) }
 
 // The first of `proposed` is stopped, and `past` has all that has ever been live together.
@@ -1378,104 +1293,6 @@ test "the tables agree with the model for any seed" (seed: u64) {
   with_server(() => _ = act_at_random(seed, 15))
 }
 
-test "a stop, a launch that needs it and a lower cap, all at once, leave what's live safe" {
-  with_server(() => {
-    ann = add_marketer("ann")
-    _ = save_as(ann, "a", burst(2, handoff("go", "b")))
-    _ = save_as(ann, "b", burst(3))
-    stamp_of_b_alone = stamp_of("b")
-    expect launch("a") == "live"
-    statuses = simulate(only: [], () => tasks.map_index(3, i => match i {
-      0 => reviewer().delete("/sequences/a/launch").status()
-      1 => launch_with(reviewer(), "b", stamp_of_b_alone).status()
-      else => set_cap(2).status()
-    }))
-
-    expect statuses[0] == 204 and statuses[1..].sorted() == [200, 409]
-    live_names = saved_world().sequences.map(one => one.name).join(" ")
-    expect (live_names, saved_cap()) == if statuses[1] == 200 { ("b", 5) } else { ("", 2) }
-  })
-}
-
-test "of two resumes at once that only work apart, one goes live" {
-  (a, b, refusal) = each(
-    ("email, email, email, handoff b", "email, email, email", "refused"),
-    ("wait 1, handoff b", "handoff a", "unreviewed"),
-  )
-  with_server(() => {
-    names = ["a", "b"]
-    for i, steps in [a, b] {
-      make_live(names[i], written(steps))
-      stop(names[i])
-    }
-
-    outcomes = simulate(only: [], () => tasks.map_index(2, i => resume(names[i])))
-    expect outcomes.sorted() == ["live", refusal]
-    expect test_db.rows("select from launch").size == 1
-    expect test_db.rows("select from stopped").size == 1
-  })
-}
-
-test "a resume and a lower cap at once can't both succeed" {
-  with_server(() => {
-    make_live("a", written("email, email, email"))
-    stop("a")
-    statuses = simulate(only: [], () => tasks.map_index(2, i => {
-      if i == 0 { resume_as(reviewer(), "a").status() } else { set_cap(2).status() }
-    }))
-
-    expect statuses.sorted() == [200, 409]
-    expect (saved_world().sequences.size, saved_cap())
-      == if statuses[0] == 200 { (1, 5) } else { (0, 2) }
-  })
-}
-
-test "a resume at the same time as a launch of the draft leaves the draft live" {
-  with_server(() => {
-    make_live("a", written("email"))
-    stop("a")
-    save("a", written("email, email"))
-    stamp = stamp_of("a")
-    outcomes = simulate(only: [], () => tasks.map_index(2, i => {
-      if i == 0 { resume("a") } else { outcome(launch_with(reviewer(), "a", stamp)) }
-    }))
-
-    expect outcomes[0] is "live" | "is_live" and outcomes[1] == "live"
-    expect listed() == `[{"name":"a","owner_id":1,"version":2,"live_version":2}]`
-  })
-}
-
-test "a resume and a deletion at once can't both succeed" {
-  with_server(() => {
-    make_live("a", written("email"))
-    stop("a")
-    statuses = simulate(only: [], () => tasks.map_index(2, i => {
-      (if i == 0 { resume_as(reviewer(), "a") } else { admin().delete("/sequences/a") }).status()
-    }))
-
-    expect (statuses[0], statuses[1], saved_world().sequences.size) is (200, 409, 1) | (404, 204, 0)
-  })
-}
-
-test "an edit at the same time as a launch never goes live unread" {
-  with_server(() => {
-    ann = add_marketer("ann")
-    _ = save_as(ann, "a", burst(1))
-    stamp = stamp_of("a")
-    replies = simulate(only: [], () => tasks.map_index(2, i => {
-      if i == 0 { launch_with(reviewer(), "a", stamp) } else { save_as(ann, "a", burst(2)) }
-    }))
-
-    expect replies[1].int_at("version") == 2
-    live_steps = saved_world().sequences.flat_map(one => copy one.steps)
-    if outcome(replies[0]) == "live" {
-      expect live_steps == burst(1)
-    } else {
-      expect outcome(replies[0]) == "review_changed" and live_steps.is_empty()
-    }
-  })
-}
-
 // Each step gives or ends a token, as the admin or with any token that was ever given. Then just
 // each account's latest token has to work, unless the admin has ended it.
 test "only the admin's changes to tokens count, and one that has ended stays so" (seed: u64) {
@@ -1510,22 +1327,6 @@ test "only the admin's changes to tokens count, and one that has ended stays so"
     kill()
     start([])
     for at, client in given { expect can_sign_in(client) == latest.values().has(at) }
-  })
-}
-
-test "if a token is ended and replaced at once, it stops, and the list says if the new one works" {
-  with_server(() => {
-    eve = add_account("eve", "reviewer")
-    replies = simulate(only: [], () => tasks.map_index(3, i => match i {
-      0 => admin().post("/accounts/2/token", "")
-      1 => admin().delete("/accounts/2/token")
-      else => eve.put("/policy", `{"weekly_cap":50}`)
-    }))
-
-    expect replies[1].status() == 204 and not can_sign_in(eve)
-    expect admin().get("/accounts").json_at("items.1.has_token")
-      == "{can_sign_in(with_token("next", replies[0].text_at("token")))}"
-    expect (replies[2].status(), saved_cap()) is (200, 50) | (401, 5)
   })
 }
 

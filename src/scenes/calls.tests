@@ -7,7 +7,9 @@ import server/scenarios { Reply, TestClient, as_user }
 import server/test_db
 import ../database
 import ../main { admin_token }
-import ../steps { Email, Step }
+import ../model { World }
+import ../routes { Sequence }
+import ../steps { Email, Step, Steps }
 import ../warnings { Warning }
 
 pub fn with_server(scene: fn()) { with_rows([], scene) }
@@ -153,3 +155,21 @@ pub fn set_cap(cap: Int) -> Reply {
 }
 
 pub fn saved_cap() -> Int { reviewer().get("/policy").int_at("weekly_cap") }
+
+// What's live, straight from the table.
+pub fn saved_world() -> World {
+  World {
+    sequences: saved_sequences("select name, version, steps::text from launch order by name"),
+  }
+}
+
+pub fn saved_sequences(query: Sql) -> List<Sequence> {
+  test_db.rows(query).map(columns => {
+    [some(name), some(version), some(steps)] = columns else panic("no column can be null")
+    Sequence {
+      name,
+      version: version.to_int() else panic("a version is a number"),
+      steps: json.decode<Steps>(steps),
+    }
+  })
+}
