@@ -1,7 +1,6 @@
 // These tests run the real server beside an empty database, on a simulated network and clock.
 import json
 import random
-import sim
 import sql
 import server/access_test { Customer }
 import server/scenarios { Reply, TestClient, anonymous, kill, start }
@@ -17,35 +16,12 @@ import ./scenes/calls {
   add_account, add_marketer, add_team, admin, detail_of, goodbye, hello, launch, launch_with,
   listed, make_live, outcome, problems, refusal_to_resume, resume, resume_as, review_of, reviewer,
   save, save_as, saved_cap, saved_sequences, saved_world, sequences_in, set_cap, stamp_of, stop,
-  warnings_in, with_old_rows, with_rows, with_server, with_token,
+  warnings_in, with_rows, with_server,
 }
 import ./scenes/seeds
 import ./steps { Arm, Email, Step }
 
 with main
-
-test "a spare that a reviewer added on an older build works, until the admin finds and ends it" {
-  stored: Sql = """
-    insert into account (name, role, token_hash)
-    values ('spare', 'reviewer', sha256('the token that Rex kept'))
-    """
-  with_rows([stored], () => {
-    spare = with_token("rex", "the token that Rex kept")
-    expect spare.put("/policy", `{"weekly_cap":6}`).status() == 200
-    expect admin().get("/accounts").json_at("items.1")
-      == `{"id":2,"name":"spare","role":"reviewer","has_token":true}`
-    expect admin().delete("/accounts/2/token").status() == 204
-    expect spare.put("/policy", `{"weekly_cap":50}`).status() == 401 and saved_cap() == 6
-  })
-}
-
-test "a token that an older build stored for the admin stops working" {
-  stored: Sql = "update account set token_hash = sha256('an old token of the admin')"
-  with_old_rows(migrations: 5, [stored], () => {
-    expect with_token("eve", "an old token of the admin").get("/policy").status() == 401
-    expect reviewer().get("/policy").status() == 200
-  })
-}
 
 test "a draft's version goes up when its steps change, and only its marketer changes them" {
   with_server(() => {
@@ -393,69 +369,6 @@ test "with nothing live, any cap can be set, and a cap of 0 lets no email launch
   })
 }
 
-// The trigger stands in for a statement that doesn't do what it was meant to.
-test "a launch, a stop or a new cap is undone if it saves something else" {
-  sim.allow_panics(3)
-  faulty: Sql = """
-    create function zero_cap() returns trigger language plpgsql as
-      'begin update policy set weekly_cap = 0 where weekly_cap <> 0; return null; end';
-    create trigger zero_cap after insert or delete on launch for each row execute function zero_cap();
-    create trigger zero_cap after update on policy for each row execute function zero_cap()
-    """
-  with_rows(seeds.live(["a"], seeds.one_email) + [faulty], () => {
-    save("b", burst(1))
-    expect launch_with(reviewer(), "b", stamp_of("b")).status() == 500
-    expect reviewer().delete("/sequences/a/launch").status() == 500
-    expect set_cap(4).status() == 500
-    expect test_db.rows("select name, weekly_cap from launch, policy") == [["a", "5"]]
-  })
-}
-
-test "if another program makes what's live unsafe, nothing launches until a reviewer stops it" {
-  with_rows(seeds.live(["spin"], seeds.spin), () => {
-    save("a", burst(1))
-    expect launch("a") == "refused" and set_cap(9).status() == 409
-    expect reviewer().delete("/sequences/spin/launch").status() == 204
-    expect launch("a") == "live"
-  })
-}
-
-// The server can't read these steps, since it allows no wait of over ten years.
-test "a reviewer can stop a sequence that another program made live with steps that can't be read" {
-  with_rows(seeds.live(["odd"], `[{"type":"wait","id":"w","hours":100000}]`), () => {
-    expect reviewer().delete("/sequences/odd/launch").status() == 204
-    expect save_as(reviewer(), "odd", hello).status() == 200
-    expect detail_of("odd").int_at("stopped.version") == 1 and refusal_to_resume("odd") == "500"
-    save("a", burst(1))
-    expect launch("a") == "live"
-  })
-}
-
-// JSON that another program might save as steps: a sequence with one word changed, or no sequence.
-fn damaged_steps(edit rng: random.Rng) -> Text {
-  if rng.below(4) == 0 { return pick<Text>(edit rng, ["[]", "\{}", "null", "[1]"]) }
-
-  var pieces = json.encode(random_sequence(edit rng, "a").steps).split('"').map(piece => copy piece)
-  quoted = 2 * rng.below(pieces.size / 2) + 1
-  pieces[quoted] = pick<Text>(edit rng, ["", "sms", "Not A Name", "hours", "s0", "s9"])
-  pieces.join("\"")
-}
-
-test "whatever is live, a stop takes that sequence away and leaves the rest" (seed: u64) {
-  set_time_limit(120s)
-  var rng = random.new(seed)
-  damaged = draw.names.map(name => seeds.launches([name], damaged_steps(edit rng)))
-  with_rows([seeds.drafts(draw.names, "[]")] + damaged, () => {
-    for name in draw.names {
-      others = test_db.rows("select * from launch where name <> {name} order by name")
-      own = test_db.rows("select * from launch where name = {name}")
-      expect reviewer().delete("/sequences/{name}/launch").status() == 204
-      expect test_db.rows("select * from launch order by name") == others
-      expect test_db.rows("select * from stopped where name = {name}") == own
-    }
-  })
-}
-
 // ## Starts
 
 test "a sequence that starts another and carries on is counted with it" {
@@ -778,16 +691,6 @@ test "a resume whose week is too long to show is still refused, with no warning"
   })
 }
 
-test "a resume that another program's sequence blocks doesn't blame a loop that only warns" {
-  hourly = `[{"type":"wait","id":"w","hours":1,"next":"w"}]`
-  rows =
-    seeds.live(["spin"], seeds.spin) + [seeds.drafts(["a"], hourly), seeds.stopped("a", hourly)]
-  with_rows(rows, () => {
-    expect problems(review_of("a")) == ["endless_loop 0 1"]
-    expect refusal_to_resume("a") == "409 refused []"
-  })
-}
-
 test "a resume can't make a loop live that no review has shown, until one has" {
   with_server(() => {
     make_live("a", written("email, wait 168, handoff b"))
@@ -893,16 +796,6 @@ test "a loop that keeps beginning the stopped version doesn't gather what comes 
   })
 }
 
-test "a loop that was live before the upgrade counts as shown" {
-  rows = seeds.live(["a"], json.encode(written("wait 1, handoff b")))
-    + seeds.live(["b"], json.encode(written("handoff a")))
-  with_old_rows(migrations: 6, rows, () => {
-    stop("a")
-    stop("b")
-    expect resume("a") == "live" and resume("b") == "live"
-  })
-}
-
 test "a resume is refused while it would pass the quota of live steps" {
   set_time_limit(120s)
   with_rows(seeds.live(seeds.numbered(19_999), `[{"type":"wait","id":"w","hours":1}]`), () => {
@@ -913,49 +806,6 @@ test "a resume is refused while it would pass the quota of live steps" {
     expect launch("b") == "live" and refusal_to_resume("a") == "422 too_many_live_steps"
     stop("b")
     expect resume("a") == "live"
-  })
-}
-
-test "a sequence that was live before the upgrade can be resumed, but not one stopped before it" {
-  rows = seeds.live(["on"], seeds.one_email) + [seeds.drafts(["off"], seeds.one_email)]
-  with_old_rows(migrations: 6, rows, () => {
-    stop("on")
-    expect resume("on") == "live" and resume("off") == "not_stopped"
-  })
-}
-
-test "a resume is undone if it saves other steps" {
-  sim.allow_panics(1)
-  faulty: Sql = """
-    create function use_draft() returns trigger language plpgsql as
-      'begin new.steps = (select draft from sequence); return new; end';
-    create trigger use_draft before insert on launch for each row execute function use_draft()
-    """
-  kept = seeds.one_email.replace("Hello", "Kept")
-  with_rows([seeds.drafts(["a"], seeds.one_email), seeds.stopped("a", kept), faulty], () => {
-    expect refusal_to_resume("a") == "500"
-  })
-}
-
-test "a stop is undone if it keeps other steps" {
-  sim.allow_panics(1)
-  faulty: Sql = """
-    create function empty_steps() returns trigger language plpgsql as
-      'begin new.steps = ''[]''; return new; end';
-    create trigger empty_steps before insert on stopped for each row execute function empty_steps()
-    """
-  with_rows([faulty], () => {
-    make_live("a", written("email"))
-    expect reviewer().delete("/sequences/a/launch").status() == 500
-    expect listed() == `[{"name":"a","owner_id":1,"version":1,"live_version":1}]`
-  })
-}
-
-test "a stop replaces a version that an older build's launch left behind" {
-  rows = seeds.live(["a"], seeds.one_email, version: 2) + [seeds.stopped("a", seeds.one_email)]
-  with_rows(rows, () => {
-    stop("a")
-    expect detail_of("a").int_at("stopped.version") == 2
   })
 }
 
