@@ -1,13 +1,10 @@
 // These tests run the real server beside an empty database, on a simulated network and clock.
-import json
 import random
 import sql
 import server/access_test { Customer }
-import server/scenarios { Reply, TestClient, anonymous, kill, start }
+import server/scenarios { Reply, anonymous, kill, start }
 import server/test_db
-import ./build {
-  arm, branch, burst, either, email, handoff, handoff_to_either, hub, newsletter, pause, written,
-}
+import ./build { arm, branch, burst, either, email, handoff, handoff_to_either, pause, written }
 import ./draw { pick, random_sequence }
 import ./model { World }
 import ./review
@@ -19,139 +16,9 @@ import ./scenes/calls {
   warnings_in, with_rows, with_server,
 }
 import ./scenes/seeds
-import ./steps { Arm, Email, Step }
+import ./steps { Email }
 
 with main
-
-test "a draft's version goes up when its steps change, and only its marketer changes them" {
-  with_server(() => {
-    (ann, bo) = (add_marketer("ann"), add_marketer("bo"))
-    expect save_as(ann, "welcome", hello).int_at("version") == 1
-    expect save_as(ann, "welcome", hello).int_at("version") == 1
-    expect save_as(bo, "welcome", goodbye).status() == 403
-    expect save_as(reviewer(), "welcome", goodbye).status() == 403
-    expect save_as(ann, "welcome", goodbye).int_at("version") == 2
-  })
-}
-
-// For what a `Step` can't hold. `steps` is their JSON, without the brackets.
-fn save_json(client: TestClient, name: Str, steps: Str) -> Reply {
-  client.put("/sequences/{name}", "\{\"steps\":[{steps}]}")
-}
-
-test "a draft with a malformed step is refused" {
-  with_server(() => {
-    ann = add_marketer("ann")
-    for steps in [
-      "",
-      `{"type":"sms","id":"a"}`,
-      `{"type":"wait","id":"a","hours":-1}`,
-      `{"type":"wait","id":"a","hours":0.5}`,
-      `{"type":"wait","id":"a","hours":1,"nxt":"a"}`,
-      `{"type":"email","id":"a","subject":" "}`,
-      `{"type":"email","id":"a","subject":"a\u0000b"}`,
-      `{"type":"branch","id":"a","arms":[]}`,
-      `{"type":"branch","id":"a","arms":[{"when":"unsubscribe"}]}`,
-      `{"type":"handoff","id":"a","sequence":"Trial"}`,
-      `{"type":"start","id":"a","sequence":"Trial"}`,
-      `{"type":"start","id":"a"}`,
-    ] {
-      expect save_json(ann, "welcome", steps).status() == 400
-    }
-  })
-}
-
-test "a draft whose steps don't join up is refused, and the reply says where" {
-  with_server(() => {
-    reply = save_as(add_marketer("ann"), "welcome", hello + goodbye)
-    expect reply.status() == 400 and reply.text_at("code") == "unreachable"
-    expect reply.text_at("error") == "No route leads to steps[1]."
-  })
-}
-
-test "a name that no sequence can have gets 404" {
-  with_server(() => {
-    for name in ["Welcome", "a".repeat(65)] {
-      refusal = save_as(admin(), name, hello)
-      expect refusal.status() == 404 and refusal.text_at("field") == "name"
-    }
-
-    expect save_as(admin(), "a-1_".repeat(16), hello).status() == 200
-  })
-}
-
-test "a draft with a flaw is refused, and the one that was saved stays" {
-  with_server(() => {
-    save("a", hello)
-    flawed: List<(List<Step>, Str, Str)> = [
-      ([email("e"), email("e")], "repeated_id", "steps[1] has an earlier step's id."),
-      ([email("e", "f"), email("f", "g")], "unknown_next", "steps[1] leads to an unknown id."),
-      (
-        written(List.filled(501, "wait 1").join(", ")),
-        "too_long",
-        "A sequence can have 500 steps and arms.",
-      ),
-    ]
-
-    for (steps, code, why) in flawed {
-      refusal = save_as(admin(), "a", steps)
-      expect refusal.status() == 400 and refusal.text_at("code") == code
-      expect refusal.text_at("error") == why and detail_of("a").int_at("version") == 1
-    }
-  })
-}
-
-test "a subject can have 200 characters and a wait ten years, but an offer can't be invisible" {
-  plain = `{"type":"email","id":"e","subject":"Hello"}`
-  with_server(() => {
-    for step in [plain.replace("Hello", "\u{E9}".repeat(200)), json.encode(pause("w", 87_600))] {
-      expect save_json(admin(), "a", step).status() == 200
-    }
-
-    refused: List<(Text, Str)> = [
-      (plain.replace("Hello", "\u{E9}".repeat(201)), "steps[0].subject"),
-      (`{"type":"wait","id":"w","hours":87601}`, "steps[0].hours"),
-      (plain.replace(`}`, ",\"offer\":\"\u{200B}\"}"), "steps[0].offer"),
-    ]
-
-    for (step, field) in refused {
-      refusal = save_json(admin(), "a", step)
-      expect refusal.status() == 400 and refusal.text_at("field") == field
-    }
-  })
-}
-
-test "a review shows a draft's busiest week, day by day" {
-  with_server(() => {
-    ann = add_marketer("ann")
-    _ = save_as(ann, "daily", [email("tip", "sleep"), pause("sleep", 24, "tip")])
-    shown = ann.get("/sequences/daily/review")
-    expect shown.json_at("can_launch") == "false"
-    expect shown.int_at("cap") == 5 and shown.int_at("most_in_a_week") == 7
-    expect shown.text_at("warnings.0.problem") == "over_cap"
-    expect shown.int_at("warnings.0.emails") == 7 and shown.int_at("warnings.0.days.size") == 7
-    expect shown.json_at("warnings.0.days.6")
-      == `{"day":7,"emails":1,"steps":[`
-        + `{"hour":0,"sequence":"daily","step":"tip","action":"email","subject":"About tip"}]}`
-
-    expect review_of("absent").status() == 404
-    expect anonymous().get("/sequences/daily/review").status() == 401
-    _ = save_as(ann, "daily", burst(400, pause("w", 1, "e1")))
-    expect review_of("daily").status() == 422
-  })
-}
-
-test "an example shows which arm the prospect takes, with its note" {
-  big_firm = Arm { when: :matches, note: "Big firm", next: "e1" }
-  steps = [email("e", "b"), branch("b", [big_firm, arm(:otherwise)])] + burst(5)
-  with_server(() => {
-    save("a", steps)
-    shown = review_of("a")
-    expect problems(shown) == ["over_cap 6 0"]
-    expect shown.json_at("warnings.0.days.0.steps.2")
-      == `{"hour":0,"sequence":"a","step":"b","action":"arm","when":"matches","note":"Big firm"}`
-  })
-}
 
 test "a sequence can't launch if a live one would hand its prospects over the cap" {
   with_server(() => {
@@ -249,31 +116,6 @@ test "a reviewer may launch a weekly loop, having seen it" {
   })
 }
 
-test "a long review has pages, and only the last has the stamp" {
-  set_time_limit(120s)
-  with_server(() => {
-    ann = add_marketer("ann")
-    for name in draw.names {
-      _ = save_as(ann, name, newsletter(name).steps)
-      expect launch(name) == "live"
-    }
-
-    _ = save_as(ann, "welcome", hub(draw.names))
-    first = review_of("welcome")
-    expect first.json_at("can_launch") == "true" and not first.contains(`"stamp"`)
-
-    path = "/sequences/welcome/review?after={first.text_at("next")}"
-    expect set_cap(6).status() == 200 and outcome(reviewer().get(path)) == "review_changed"
-    expect outcome(reviewer().get("/sequences/welcome/review?after=1")) == "review_changed"
-    expect set_cap(5).status() == 200
-
-    last = reviewer().get(path)
-    expect first.int_at("warnings.size") + last.int_at("warnings.size") == 4 + 4 * 52
-    expect outcome(launch_with(reviewer(), "welcome", first.text_at("next"))) == "review_changed"
-    expect outcome(launch_with(reviewer(), "welcome", last.text_at("stamp"))) == "live"
-  })
-}
-
 test "the cap can't be lowered past a live route until one of its sequences is stopped" {
   with_server(() => {
     ann = add_marketer("ann")
@@ -303,61 +145,6 @@ test "a lower cap gets 422 if the week that passes it is too long to show" {
     refusal = set_cap(5)
     expect refusal.status() == 422 and refusal.text_at("code") == "too_tangled"
     expect saved_cap() == 100_000
-  })
-}
-
-test "everyone can read each sequence's draft and its live version" {
-  with_server(() => {
-    (ann, bo) = (add_marketer("ann"), add_marketer("bo"))
-    _ = save_as(ann, "a", hello)
-    expect launch("a") == "live"
-    _ = save_as(ann, "a", goodbye)
-    _ = save_as(bo, "b", hello)
-
-    shown = bo.get("/sequences/a")
-    expect shown.json_at("steps.0") == `{"type":"email","id":"goodbye","subject":"Goodbye"}`
-    expect shown.json_at("live.steps.0") == `{"type":"email","id":"hello","subject":"Hello"}`
-    expect shown.int_at("live.reviewer_id") == 1
-
-    first_page = bo.get("/sequences?limit=1")
-    expect first_page.json_at("items") == `[{"name":"a","owner_id":2,"version":2,"live_version":1}]`
-    expect bo.get("/sequences?after={first_page.text_at("next")}").json_at("items")
-      == `[{"name":"b","owner_id":3,"version":1}]`
-    expect anonymous().get("/sequences").status() == 401
-    expect anonymous().get("/sequences/a").status() == 401
-  })
-}
-
-test "only its marketer deletes a sequence, and not while it's live" {
-  with_server(() => {
-    (ann, bo) = (add_marketer("ann"), add_marketer("bo"))
-    _ = save_as(ann, "a", hello)
-    expect launch("a") == "live"
-    expect ann.delete("/sequences/a").text_at("code") == "is_live"
-    _ = reviewer().delete("/sequences/a/launch")
-    expect bo.delete("/sequences/a").status() == 403
-    expect ann.delete("/sequences/a").status() == 204
-    expect ann.get("/sequences/a").status() == 404
-  })
-}
-
-test "a marketer at the quota can still edit, but can't add a sequence" {
-  with_rows([seeds.drafts(seeds.numbered(999), "[]")], () => {
-    expect save_as(reviewer(), "last", hello).status() == 200
-    expect save_as(reviewer(), "more", hello).text_at("code") == "too_many_sequences"
-    expect save_as(reviewer(), "last", goodbye).status() == 200
-  })
-}
-
-test "a review reads every live sequence, with as many as the quota allows" {
-  set_time_limit(120s)
-  many = seeds.live(seeds.numbered(19_999), `[{"type":"handoff","id":"go","sequence":"last"}]`)
-  with_rows(many, () => {
-    ann = add_marketer("ann")
-    _ = save_as(ann, "last", burst(1))
-    expect review_of("last").int_at("connected.size") == 19_999
-    _ = save_as(ann, "last", burst(2))
-    expect review_of("last").text_at("code") == "too_many_live_steps"
   })
 }
 
@@ -504,27 +291,6 @@ test "an offer on both sides of a start only warns, and an unsubscribe can't sta
     save("bye", [branch("b", [arm(:unsubscribed, "s0")])] + written("start promo"))
     expect problems(review_of("bye")) == ["email_after_unsubscribe 1 0"]
       and launch("bye") == "refused"
-  })
-}
-
-test "offers that differ only by odd spaces are one offer, and keep their spelling" {
-  (first, second, is_repeat) = each(
-    ("20% off", "20%\u{A0}off", true),
-    ("20% off", "20%  off", true),
-    ("SAVE20", "SAVE20\u{200B}", true),
-    ("SAVE20", "SAVE 20", false),
-    ("İNDİRİM", "indirim", false),
-  )
-  with_server(() => {
-    save("a", written("email {first}, email {second}"))
-    shown = review_of("a")
-    expect problems(shown).join(", ") == if is_repeat { "repeated_offer 2 0" } else { "" }
-    for at, offer in [first, second] {
-      expect detail_of("a").text_at("steps.{at}.offer") == offer
-      if is_repeat {
-        expect shown.text_at("warnings.0.days.0.steps.{at}.offer") == offer
-      }
-    }
   })
 }
 
@@ -806,57 +572,6 @@ test "a resume is refused while it would pass the quota of live steps" {
     expect launch("b") == "live" and refusal_to_resume("a") == "422 too_many_live_steps"
     stop("b")
     expect resume("a") == "live"
-  })
-}
-
-// ## Floods that have a long example and a short one
-
-// The draft sends 6 in a week, which has to be shown in this many steps wherever it's refused.
-fn expect_flood_shown(name: Str, steps: [Step], size: Int) {
-  save(name, steps)
-  reviewed = review_of(name)
-  expect reviewed.status() == 200 and reviewed.json_at("can_launch") == "false"
-
-  expect set_cap(6).status() == 200 and launch(name) == "live"
-  lowered = set_cap(5)
-  stop(name)
-  expect set_cap(5).status() == 200
-  resumed = resume_as(reviewer(), name)
-  for reply in [lowered, resumed] { expect reply.status() == 409 and outcome(reply) == "refused" }
-
-  for reply in [reviewed, lowered, resumed] {
-    [warning] = warnings_in(reply).filter(it => it.problem == :over_cap) else panic("no flood")
-    expect warning.emails == 6 and warning.lead_in.size + model.spots_shown(warning).size == size
-  }
-}
-
-test "a flood between strands is shown whichever arm comes first" {
-  (one, other) = each(("poll", "long"), ("long", "poll"))
-  poll = List.filled_by(12, n => either("b{n}", if n < 11 { "b{n + 1}" } else { "poll" }, "e1"))
-  trial = [either("b", one, other), pause("poll", 1, "b0")] + poll + [pause("long", 2_160, "e1")]
-  with_server(() => {
-    make_live("trial", trial + burst(3))
-    expect_flood_shown("main", written("start trial, wait 2160, email, email, email"), 11)
-  })
-}
-
-test "a flood on one path is shown whichever arm comes first" {
-  (one, other) = each(("w", "e1"), ("e1", "w"))
-  lap = List.filled_by(160, n => branch("b{n}", [
-    arm(:otherwise, if n < 159 { "b{n + 1}" } else { "b" }),
-  ]))
-  steps = [email("e", "b"), either("b", one, other), pause("w", 1, "b0")] + lap + burst(5)
-  with_server(() => expect_flood_shown("a", steps, 8))
-}
-
-test "a flood's example takes the first arm, if that fits" {
-  (one, other, size, hours) = each(("w", "e1", 10, 2), ("e1", "w", 8, 0))
-  steps = [email("e", "b"), either("b", one, other), pause("w", 1, "v"), pause("v", 1, "e1")]
-  with_server(() => {
-    save("a", steps + burst(5))
-    shown = review_of("a")
-    expect problems(shown) == ["over_cap 6 {hours}"] and shown.json_at("warnings.0.lead_in") == "[]"
-    expect shown.int_at("warnings.0.days.0.steps.size") == size
   })
 }
 

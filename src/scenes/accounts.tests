@@ -6,7 +6,6 @@ import server/scenarios { Reply, TestClient, anonymous, kill, start }
 import server/test_db
 import ../draw { pick }
 import ../main
-import ../steps
 import ./calls {
   add_account, add_marketer, add_team, admin, can_sign_in, give_token, goodbye, hello, launch,
   launch_with, listed, save_as, saved_cap, stamp_of, with_rows, with_server,
