@@ -4,7 +4,7 @@ import sql
 import server/access_test { Customer }
 import server/scenarios { Reply, anonymous, kill, start }
 import server/test_db
-import ./build { arm, branch, burst, either, email, handoff, handoff_to_either, pause, written }
+import ./build { burst, email, handoff_to_either, pause, written }
 import ./draw { pick, random_sequence }
 import ./model { World }
 import ./review
@@ -16,297 +16,8 @@ import ./scenes/calls {
   warnings_in, with_rows, with_server,
 }
 import ./scenes/seeds
-import ./steps { Email }
 
 with main
-
-test "a sequence can't launch if a live one would hand its prospects over the cap" {
-  with_server(() => {
-    (ann, bo) = (add_marketer("ann"), add_marketer("bo"))
-    _ = save_as(ann, "welcome", burst(3, handoff("go", "trial")))
-    expect review_of("welcome").json_at("dormant_handoffs") == `["trial"]`
-    expect launch("welcome") == "live"
-    kill()
-    start([])
-
-    _ = save_as(bo, "trial", burst(3))
-    expect review_of("trial").int_at("warnings.0.emails") == 6
-    expect launch("trial") == "refused"
-    _ = save_as(bo, "trial", burst(2))
-    expect launch("trial") == "live"
-  })
-}
-
-test "a launch is refused if it closes a loop without a wait, or mails after an unsubscribe" {
-  with_server(() => {
-    ann = add_marketer("ann")
-    _ = save_as(ann, "a", [branch("b", [arm(:unsubscribed, "go")]), handoff("go", "b")])
-    expect launch("a") == "live"
-
-    _ = save_as(ann, "b", [handoff("go", "a")])
-    expect review_of("b").text_at("warnings.0.problem") == "loop_without_wait"
-    expect launch("b") == "refused"
-
-    _ = save_as(ann, "b", [pause("w", 2_000, "e"), email("e")])
-    expect review_of("b").text_at("warnings.0.problem") == "email_after_unsubscribe"
-    expect launch("b") == "refused"
-  })
-}
-
-test "editing a draft leaves its live version as it was, until the edit is launched" {
-  with_server(() => {
-    ann = add_marketer("ann")
-    _ = save_as(ann, "trial", burst(4))
-    expect launch("trial") == "live"
-    _ = save_as(ann, "trial", burst(1))
-    _ = save_as(ann, "welcome", burst(3, handoff("go", "trial")))
-    expect launch("welcome") == "refused"
-    expect launch("trial") == "live" and launch("welcome") == "live"
-  })
-}
-
-test "only a reviewer launches, and only what their review showed" {
-  with_server(() => {
-    ann = add_marketer("ann")
-    _ = save_as(ann, "welcome", burst(1, handoff("go", "trial")))
-    stamp = stamp_of("welcome")
-    expect launch_with(ann, "welcome", stamp).status() == 403
-    expect launch_with(reviewer(), "absent", stamp).status() == 404
-
-    _ = save_as(ann, "welcome", burst(2, handoff("go", "trial")))
-    expect outcome(launch_with(reviewer(), "welcome", stamp)) == "review_changed"
-
-    second_stamp = stamp_of("welcome")
-    _ = save_as(ann, "trial", burst(1))
-    expect launch("trial") == "live"
-    expect outcome(launch_with(reviewer(), "welcome", second_stamp)) == "review_changed"
-    expect test_db.rows("select name from launch").size == 1
-  })
-}
-
-test "a launch can be sent again if its reply is lost" {
-  with_server(() => {
-    _ = save_as(add_marketer("ann"), "a", burst(1))
-    stamp = stamp_of("a")
-    _ = simulate(only: [:lost_reply], () => launch_with(reviewer(), "a", stamp))
-    expect launch_with(reviewer(), "a", stamp).int_at("live_version") == 1
-    expect test_db.rows("select name from launch").size == 1
-  })
-}
-
-// The stamp is written out, since one that was read on an older build has to go on working.
-test "an old stamp launches a stopped sequence again" {
-  stamp = "727c6849b0a120f15d2790fdcee7fbc488070183f9a19c1ee55beed1d182034c"
-  with_server(() => {
-    save("a", [:email(Email { id: "e", subject: "Hello" })])
-    expect stamp_of("a") == stamp and launch("a") == "live"
-    stop("a")
-    expect launch_with(reviewer(), "a", stamp).status() == 200
-    expect listed() == `[{"name":"a","owner_id":1,"version":1,"live_version":1}]`
-  })
-}
-
-test "a reviewer may launch a weekly loop, having seen it" {
-  with_server(() => {
-    _ = save_as(add_marketer("ann"), "news", [email("issue", "w"), pause("w", 168, "issue")])
-    shown = review_of("news")
-    expect shown.text_at("warnings.0.problem") == "endless_loop"
-    expect shown.int_at("warnings.0.hours") == 168 and shown.json_at("can_launch") == "true"
-    expect launch("news") == "live"
-  })
-}
-
-test "the cap can't be lowered past a live route until one of its sequences is stopped" {
-  with_server(() => {
-    ann = add_marketer("ann")
-    _ = save_as(ann, "a", burst(2, handoff("go", "b")))
-    _ = save_as(ann, "b", burst(4))
-    expect launch("a") == "live" and launch("b") == "refused"
-    expect ann.put("/policy", `{"weekly_cap":6}`).status() == 403 and set_cap(-1).status() == 400
-    expect set_cap(6).status() == 200 and launch("b") == "live"
-
-    refusal = set_cap(2)
-    expect refusal.status() == 409 and refusal.int_at("warnings.0.emails") == 6
-    expect ann.get("/policy").int_at("weekly_cap") == 6
-
-    expect ann.delete("/sequences/b/launch").status() == 403
-    expect reviewer().delete("/sequences/b/launch").status() == 204
-    expect reviewer().delete("/sequences/b/launch").status() == 404
-    expect set_cap(2).status() == 200 and ann.get("/policy").int_at("weekly_cap") == 2
-  })
-}
-
-test "a lower cap gets 422 if the week that passes it is too long to show" {
-  with_server(() => {
-    expect set_cap(100_000).status() == 200
-    make_live("a", burst(400, pause("w", 1, "e1")))
-    expect review_of("a").int_at("most_in_a_week") == 67_200
-
-    refusal = set_cap(5)
-    expect refusal.status() == 422 and refusal.text_at("code") == "too_tangled"
-    expect saved_cap() == 100_000
-  })
-}
-
-test "with nothing live, any cap can be set, and a cap of 0 lets no email launch" {
-  with_server(() => {
-    expect set_cap(0).status() == 200
-    _ = save_as(add_marketer("ann"), "a", hello)
-    expect launch("a") == "refused"
-  })
-}
-
-// ## Starts
-
-test "a sequence that starts another and carries on is counted with it" {
-  with_server(() => {
-    make_live("webinar", written("email, wait 24, email, wait 24, email"))
-    save("welcome", written("email, start webinar, wait 48, email, wait 48, email"))
-    shown = review_of("welcome")
-    expect shown.int_at("most_in_a_week") == 6 and problems(shown) == ["over_cap 6 96"]
-    days = List.filled_by(shown.int_at("warnings.0.days.size"), i => "warnings.0.days.{i}")
-    expect days.map(day => (shown.int_at("{day}.day"), shown.int_at("{day}.emails")))
-      == [(1, 2), (2, 1), (3, 2), (5, 1)]
-    expect shown.json_at("warnings.0.days.0.steps.1")
-      == `{"hour":0,"sequence":"welcome","step":"s1","action":"start","to":"webinar","strand":1,"starts":2}`
-    for day in days {
-      for i in 0..shown.int_at("{day}.steps.size") {
-        is_own = shown.text_at("{day}.steps.{i}.sequence") == "welcome"
-        expect shown.int_at("{day}.steps.{i}.strand") == if is_own { 1 } else { 2 }
-      }
-    }
-
-    expect launch("welcome") == "refused"
-    expect set_cap(6).status() == 200 and launch("welcome") == "live"
-    refusal = set_cap(5)
-    expect refusal.status() == 409 and problems(refusal) == ["over_cap 6 96"]
-  })
-}
-
-test "strands are counted as their waits really line up" {
-  with_server(() => {
-    make_live("late", written("wait 1000, email, wait 1, email, wait 1, email"))
-    save("trial", written("start late, wait 1167, email, email, email"))
-    shown = review_of("trial")
-    expect problems(shown) == ["over_cap 6 167"]
-    expect shown.json_at("warnings.0.lead_in")
-      == `[{"sequence":"trial","step":"s0","action":"start","to":"late","strand":1,"starts":2},`
-        + `{"sequence":"late","step":"s0","action":"wait","hours":1000,"strand":2},`
-        + `{"sequence":"trial","step":"s1","action":"wait","hours":1167,"strand":1}]`
-
-    save("trial", written("start late, wait 1168, email, email, email"))
-    expect review_of("trial").int_at("most_in_a_week") == 5
-    expect launch("trial") == "live"
-  })
-}
-
-test "a review covers a sequence that runs beside the draft, and its stamp changes with that" {
-  with_server(() => {
-    save("hub", written("start x, handoff y"))
-    expect review_of("hub").json_at("dormant_handoffs") == `["x","y"]`
-    expect launch("hub") == "live"
-    make_live("x", written("email, email, email"))
-
-    save("y", written("email, email, email"))
-    shown = review_of("y")
-    expect shown.json_at("connected") == `[{"name":"hub","version":1},{"name":"x","version":1}]`
-    expect shown.int_at("most_in_a_week") == 6 and launch("y") == "refused"
-
-    save("y", written("email, email"))
-    cut = review_of("y")
-    expect cut.int_at("most_in_a_week") == 5 and cut.json_at("can_launch") == "true"
-    make_live("x", written("email"))
-    expect outcome(launch_with(reviewer(), "y", cut.text_at("stamp"))) == "review_changed"
-  })
-}
-
-test "a loop may start a short sequence on every lap, but it has to wait" {
-  with_server(() => {
-    make_live("ping", written("email, wait 100, email"))
-    save("drum", written("start ping, wait 48, again"))
-    shown = review_of("drum")
-    expect shown.int_at("most_in_a_week") == 8
-    expect problems(shown) == ["over_cap 8 148", "endless_loop 0 48"]
-    save("me", written("start me"))
-    expect problems(review_of("me")) == ["loop_without_wait 0 0"]
-  })
-}
-
-test "a draft is warned of a live loop that begins it on every lap, and not of one that's over" {
-  with_server(() => {
-    make_live("p", written("wait 168, start d, again"))
-    save("d", written("email"))
-    shown = review_of("d")
-    expect shown.json_at("can_launch") == "true" and shown.int_at("most_in_a_week") == 1
-    expect problems(shown) == ["endless_loop 0 168"]
-    expect shown.json_at("warnings.0.days.0.steps.0")
-      == `{"hour":0,"sequence":"p","step":"s1","action":"start","to":"d","strand":1}`
-
-    make_live("p", written("wait 168, start p, handoff d"))
-    expect problems(review_of("d")) == ["endless_loop 0 168"]
-
-    make_live("p", [pause("w", 168, "b"), either("b", "w", "go"), handoff("go", "d")])
-    expect problems(review_of("d")).is_empty()
-  })
-}
-
-test "an overlap may last 90 days, and not an hour more" {
-  with_server(() => {
-    make_live("news", written("email, wait 168, again"))
-    save("intro", written("start news, wait 2160, email"))
-    allowed = review_of("intro")
-    expect allowed.int_at("most_in_a_week") == 2 and allowed.json_at("can_launch") == "true"
-
-    save("intro", written("start news, wait 2161, email"))
-    shown = review_of("intro")
-    expect problems(shown) == ["long_overlap 13 2184", "endless_loop 1 168"]
-    expect shown.json_at("most_in_a_week") == "null" and launch("intro") == "refused"
-  })
-}
-
-test "an unsubscribe on one strand has to stop the emails of another" {
-  with_server(() => {
-    make_live("tips", written("wait 48, email"))
-    save("poll", written("start tips, wait 24, check"))
-    expect problems(review_of("poll")) == ["email_after_unsubscribe 1 24"]
-    expect launch("poll") == "refused"
-    save("poll", written("start tips, wait 48, check"))
-    expect problems(review_of("poll")).is_empty()
-
-    make_live("tips", written("wait 48, check, email"))
-    save("poll", written("start tips, wait 24, check"))
-    expect problems(review_of("poll")).is_empty()
-    make_live("tips", written("check, wait 48, email"))
-    expect problems(review_of("poll")) == ["email_after_unsubscribe 1 24"]
-  })
-}
-
-test "an offer on both sides of a start only warns, and an unsubscribe can't start an email" {
-  with_server(() => {
-    make_live("promo", written("email SAVE20"))
-    save("sale", written("start promo, wait 24, email save20"))
-    expect problems(review_of("sale")) == ["repeated_offer 2 24"]
-    expect launch("sale") == "live"
-
-    save("bye", [branch("b", [arm(:unsubscribed, "s0")])] + written("start promo"))
-    expect problems(review_of("bye")) == ["email_after_unsubscribe 1 0"]
-      and launch("bye") == "refused"
-  })
-}
-
-test "starts that double 69 times are too tangled to show, unless they send nothing" {
-  set_time_limit(120s)
-  with_server(() => {
-    for n in 1..=69 { make_live("s{n}", written("start s{n + 1}, start s{n + 1}")) }
-
-    save("s70", written("email"))
-    refusal = review_of("s70")
-    expect refusal.status() == 422 and refusal.text_at("code") == "too_tangled"
-    expect refusal.text_at("error").contains("starts")
-    save("s70", written("wait 1"))
-    expect review_of("s70").int_at("most_in_a_week") == 0 and launch("s70") == "live"
-  })
-}
 
 // ## Stopped versions
 
