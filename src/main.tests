@@ -1,4 +1,4 @@
-// These tests run the real server beside an empty database, on a simulated network and clock.
+// Calls every route as every kind of caller. The server's other tests are in scenes/, by topic.
 import sql
 import server/access_test { Customer }
 import server/test_db
@@ -8,8 +8,6 @@ import ./scenes/calls {
 }
 
 with main
-
-// ## Every route
 
 fn set_up_marketer(name: Str) -> Customer {
   marketer = add_marketer(name)

@@ -97,6 +97,12 @@ def stop(name):
     ok("DELETE", f"/sequences/{name}/launch")
 
 
+def resume(name, port=PORTS[0]):
+    """Returns "live" or the refusal's code."""
+    status, reply = call("POST", f"/sequences/{name}/resume", port=port)
+    return "live" if status == 200 else reply["code"]
+
+
 def remove_all():
     while sequences := ok("GET", "/sequences?limit=100")["items"]:
         for sequence in sequences:

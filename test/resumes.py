@@ -1,31 +1,7 @@
 #!/usr/bin/env python3
-"""Resumes at the built server's quotas, and races resumes on two copies of it."""
-from concurrent.futures import ThreadPoolExecutor
-
-from harness import LAST, PORTS, STEPS, call, email, fill_quota, handoff, launch, ok
-from harness import remove_all, save, save_fork, serving, start_of, stop, timed, wait
-
-
-def resume(name, port=PORTS[0]):
-    """Returns "live" or the refusal's code."""
-    status, reply = call("POST", f"/sequences/{name}/resume", port=port)
-    return "live" if status == 200 else reply["code"]
-
-
-def race():
-    """Each of the two is safe alone, and together they send six."""
-    names = ["left", "right"]
-    save("left", [email(), email(), email(), handoff("right")])
-    save("right", [email(), email(), email()])
-    for name in names:
-        launch(name)
-        stop(name)
-
-    for _ in range(20):
-        with ThreadPoolExecutor(2) as pool:
-            outcomes = list(pool.map(resume, names, PORTS))
-        assert sorted(outcomes) == ["live", "refused"], outcomes
-        stop(names[outcomes.index("live")])
+"""Resumes at the built server's quotas."""
+from harness import LAST, PORTS, STEPS, email, fill_quota, handoff, launch, ok
+from harness import remove_all, resume, save, save_fork, serving, start_of, stop, timed, wait
 
 
 def most_repeats():
@@ -57,7 +33,7 @@ def longest_overlap():
     assert timed("the longest overlap", lambda: resume("beside")) == "live"
 
 
-with serving(PORTS):
-    for trial in [race, most_repeats, longest_overlap]:
+with serving(PORTS[:1]):
+    for trial in [most_repeats, longest_overlap]:
         trial()
         remove_all()

@@ -8,7 +8,7 @@ import ../draw { pick }
 import ../main
 import ./calls {
   add_account, add_marketer, add_team, admin, can_sign_in, give_token, goodbye, hello, launch,
-  launch_with, listed, save_as, saved_cap, stamp_of, with_rows, with_server,
+  launch_with, save_as, saved_cap, stamp_of, with_rows, with_server,
 }
 
 with main

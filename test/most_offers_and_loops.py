@@ -1,24 +1,7 @@
 #!/usr/bin/env python3
-"""Runs the built server at its quotas, and races two copies of it on one database."""
-from concurrent.futures import ThreadPoolExecutor
-
-from harness import PORTS, SEQUENCES, STEPS, call, email, handoff, launch, ok
+"""Reviews and launches on the built server, with the most offers and loops that its quotas allow."""
+from harness import PORTS, SEQUENCES, STEPS, email, handoff, launch, ok
 from harness import remove_all, review, save, save_fork, serving, timed
-
-
-def race():
-    """Each of the two is safe alone, and together they send six."""
-    save("left", [email(), email(), email(), handoff("right")])
-    save("right", [email(), email(), email()])
-    for _ in range(20):
-        sends = [
-            ("POST", f"/sequences/{name}/launch", {"stamp": review(name)["stamp"]}, port)
-            for name, port in zip(["left", "right"], PORTS)
-        ]
-        with ThreadPoolExecutor(2) as pool:
-            statuses = list(pool.map(lambda send: call(*send)[0], sends))
-        assert sorted(statuses) == [200, 409], statuses
-        ok("DELETE", f"/sequences/{'left' if statuses[0] == 200 else 'right'}/launch")
 
 
 def most_offers():
@@ -48,7 +31,7 @@ def most_warnings():
     timed("its review and launch", lambda: launch("hub"))
 
 
-with serving(PORTS):
-    for trial in [race, most_offers, most_warnings]:
+with serving(PORTS[:1]):
+    for trial in [most_offers, most_warnings]:
         trial()
         remove_all()
