@@ -20,10 +20,13 @@ pub type Standings {
 pub fn Standings.new(joined: Journeys) -> Standings {
   forward = joined.network.graph()
   backward = forward.reversed()
+
+  // allow(slow-guard): it checks one start.
+  (is_before, is_after) = (backward.reached([first_beginning]), forward.reached([first_beginning]))
   Standings {
     is_own: joined.spots.map(spot => spot.sequence.name == joined.sequences[0].name),
-    is_before: backward.reached([first_beginning]),
-    is_after: forward.reached([first_beginning]),
+    is_before,
+    is_after,
     tangles: forward.cycles(),
     partings: joined.network.partings(),
     forward,

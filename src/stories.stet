@@ -92,16 +92,17 @@ pub fn Story.in_order(self) -> Story {
 pub fn Story.can_happen(self, net: Network) -> Bool {
   claim if result { are_in_network(@events, net) }
 
-  var taken = Set<(Int, Side)>()
+  var is_taken = List.filled(@events.size, [false; 2])  // for each side of each event
   for i, event in @events {
     invariant are_in_network(@events[..i], net)
-    invariant every earlier in @events[..i] {
-      if earlier.after is some(it) { taken.has((it, earlier.side)) }
+    invariant is_taken.size == @events.size and every earlier in @events[..i] {
+      if earlier.after is some(it) { 0 <= it < i and is_taken[it][Int(earlier.side)] }
     }
 
     if not 0 <= event.at < net.nodes.size or (event.after is none) != (i == 0) { return false }
     previous = event.after else continue
-    if not (0 <= previous < i and taken.add((previous, event.side))) { return false }
+    if not 0 <= previous < i or is_taken[previous][Int(event.side)] { return false }
+    is_taken[previous][Int(event.side)] = true
     if not net.nodes[@events[previous].at].side(event.side).has(event.at) { return false }
     if event.hour != @events[previous].end(net) or event.hour < @events[i - 1].hour { return false }
   }

@@ -28,6 +28,13 @@ test "a route that skips a step, or names one that isn't there, can't be followe
   expect is_real == [true, false, false, false]
 }
 
+test "a story can't take one side of a step twice" {
+  net = journeys.join(two_sequences()).network
+  var story = stories.Story.along(net, [0, 1])
+  _ = story.add(net, after: 0, side: :onward, at: 1)
+  expect not story.can_happen(net)
+}
+
 // The nodes are a branch, its unsubscribe arm, and two emails with different offers, in a loop.
 fn shows(problem: Problem, route: List<Int>, emails: Int, hours: Int) -> Bool {
   fork = branch("b", [arm(:unsubscribed, "e")])
