@@ -1,5 +1,6 @@
-// Looks for the problems on the routes through the first sequence, and reports them in the order
-// that a review shows them. pages.stet decides which are on the page that was asked for.
+// Looks for the problems on the routes through the first sequence. `run` and `report_blockers` give
+// the order that a review shows them in, and pages.stet decides which are on the page that was
+// asked for.
 import graph { Graph }
 import ./floods
 import ./journeys { Journeys }
@@ -123,8 +124,9 @@ fn Survey.new(joined: Journeys) -> Survey {
   }
 }
 
-// Strands can only be lined up in time if every loop waits and every overlap ends.
-fn Survey.pacing_of_strands(self) -> read Pacing? {
+// A week can only be counted, and strands lined up in time, if every loop waits and every overlap
+// ends.
+fn Survey.pacing_if_countable(self) -> read Pacing? {
   if @overlaps.longest <= overlaps.max_hours and @pacing is some(paced) { paced } else { none }
 }
 
@@ -132,6 +134,7 @@ spec fn Survey.is_for(self, pager: Pager) -> Bool { identical(@joined, pager.joi
 
 // ## The problems that block a launch
 
+// Reports the week or what keeps it from being counted, and then the leaks past an unsubscribe.
 // Returns the most emails in a week.
 fn Survey.report_blockers(self, edit pager: Pager) -> Int? {
   proved require @is_for(pager), pager.suspects == 0
@@ -179,7 +182,7 @@ proof fn week_is_safe(joined: Journeys, cap: Int) {
 // being counted. Returns the count.
 fn Survey.report_week(self, edit pager: Pager) -> Int? {
   proved require @is_for(pager), pager.suspects == 0
-  claim pager.continues(old pager)
+  claim pager.continues(old pager) and pager.can_take_blocker()
   claim if fails { not routes.are_safe(@joined.sequences, pager.cap) }
   claim if succeeds {
     counts_week(result, pager.shown, @joined.sequences, pager.cap, pager.page.from == 0)
@@ -189,7 +192,7 @@ fn Survey.report_week(self, edit pager: Pager) -> Int? {
     pager.is_blocked or (result is some(most) and most <= pager.cap)
   }
 
-  paced = @pacing_of_strands() else {
+  paced = @pacing_if_countable() else {
     @report_loops_without_wait(edit pager)
     @report_long_overlaps(edit pager)
     return none
@@ -206,8 +209,8 @@ fn Survey.report_week(self, edit pager: Pager) -> Int? {
 }
 
 fn Survey.report_loops_without_wait(self, edit pager: Pager) {
-  proved require @is_for(pager)
-  claim pager.continues(old pager)
+  proved require @is_for(pager), pager.can_take_blocker()
+  claim pager.continues(old pager) and pager.can_take_blocker()
   claim if fails { not routes.are_safe(@joined.sequences, pager.cap) }
   claim if succeeds and @pacing is none { pager.is_blocked }
 
@@ -221,8 +224,8 @@ fn Survey.report_loops_without_wait(self, edit pager: Pager) {
 }
 
 fn Survey.report_long_overlaps(self, edit pager: Pager) {
-  proved require @is_for(pager)
-  claim pager.continues(old pager)
+  proved require @is_for(pager), pager.can_take_blocker()
+  claim pager.continues(old pager) and pager.can_take_blocker()
   claim if fails { not routes.are_safe(@joined.sequences, pager.cap) }
   claim if succeeds {
     pager.is_blocked or lives.overlaps_end_within(@joined.sequences, 90 * 24)
@@ -238,8 +241,9 @@ fn Survey.report_long_overlaps(self, edit pager: Pager) {
 
 fn Survey.report_leaks_on_one_path(self, edit pager: Pager, leaks: [Int]) {
   proved require @is_for(pager),
+    pager.can_take_blocker(),
     leaks.is_empty() or not routes.are_safe(@joined.sequences, pager.cap)
-  claim pager.continues(old pager)
+  claim pager.continues(old pager) and pager.can_take_blocker()
   claim if fails { not routes.are_safe(@joined.sequences, pager.cap) }
   claim if succeeds { pager.is_blocked or leaks.is_empty() }
 
@@ -253,7 +257,7 @@ fn Survey.report_leaks_on_one_path(self, edit pager: Pager, leaks: [Int]) {
 
 // No arm gets two warnings, so this leaves out those that have been `reported`.
 fn Survey.report_leaks_between_strands(self, edit pager: Pager, reported: [Int]) {
-  proved require @is_for(pager)
+  proved require @is_for(pager), pager.can_take_blocker()
   claim pager.continues(old pager)
   claim if fails { not routes.are_safe(@joined.sequences, pager.cap) }
   claim if succeeds
@@ -266,7 +270,7 @@ fn Survey.report_leaks_between_strands(self, edit pager: Pager, reported: [Int])
   }
 
   if not @joined.network.has_starts() { return }
-  paced = @pacing_of_strands() else return
+  paced = @pacing_if_countable() else return
 
   stragglers = Stragglers.new(@joined, paced, @overlaps.longest)
   skipped = Set.of(reported)

@@ -30,7 +30,9 @@ pub type BusiestWeek {
 }
   claim @pacing.fits(@joined.network)
   claim if @evidence is :route(route) {
-    not @joined.network.has_starts() and @joined.network.emails_on(route) == @emails
+    not @joined.network.has_starts()
+      and @joined.network.hours_on(route) < 7 * 24
+      and @joined.network.emails_on(route) == @emails
   }
 
 // `overlap` is the longest that both sides of any start can go on. Starts can multiply a count past

@@ -54,6 +54,9 @@ pub spec fn Pager.continues(self, earlier: Pager) -> Bool {
     and if earlier.is_blocked { @is_blocked }
 }
 
+// Blockers have to be reported before anything else, so that the first page shows one.
+pub spec fn Pager.can_take_blocker(self) -> Bool { @is_blocked or @suspects == 0 }
+
 pub fn Pager.new(joined: Journeys, cap: Int, page: Page) -> Pager { Pager { joined, cap, page } }
 
 // A first page that ends as soon as it has a warning.
@@ -77,7 +80,7 @@ fn Pager.has_room_for(self, example: Example) -> Bool {
 // if the example is too long for any page.
 fn Pager.place(edit self, problem: Problem, found: Example?) {
   proved require if problem.blocks_launch {
-    not routes.are_safe(@joined.sequences, @cap) and (@is_blocked or @suspects == 0)
+    not routes.are_safe(@joined.sequences, @cap) and @can_take_blocker()
   }
 
   claim if fails { found is none }
@@ -110,8 +113,9 @@ fn Pager.place(edit self, problem: Problem, found: Example?) {
 
 // Reports a problem that blocks a launch. `find_example` gives none if that's too long to show.
 pub fn Pager.report_blocker(edit self, problem: Problem, find_example: fn() -> Example?) {
-  require @is_blocked or @suspects == 0  // Blockers come first, so the first page has one.
-  proved require problem.blocks_launch, not routes.are_safe(@joined.sequences, @cap)
+  proved require @can_take_blocker(),
+    problem.blocks_launch,
+    not routes.are_safe(@joined.sequences, @cap)
 
   if @wants_next_suspect() {
     @place(problem, find_example())

@@ -16,6 +16,7 @@ pub data Example { story: Story, from: Int }
 
 // One path, on which `route` shows the problem.
 pub fn Example.along(net: Network, lead_in: [Int], route: [Int]) -> Example {
+  claim result.story.nodes() == lead_in + route and result.from == lead_in.size
   claim result.emails(net) == net.emails_on(route)
 
   Example { story: Story.along(net, lead_in + route), from: lead_in.size }
