@@ -18,14 +18,6 @@
 13. The order of a branch's arms never decides whether a resume succeeds, or whether a flood is shown.
 
 ## Other rules
-- A week is any 168 hours in a row, and not a calendar week. Two emails that are exactly 168 hours
-  apart are in different weeks, so a weekly newsletter counts once.
-- A draft is refused if two steps share an id, if a `next` names no step, or if no route leads from
-  the first step to some other.
-- A handoff to a sequence that isn't live ends its route, and a start of one starts nothing. Each is
-  checked when that sequence launches or resumes.
-- A review covers the draft, the live sequences that can lead to it, those that it can lead to, and those
-  that one side of a start can lead to if the other side can lead to the draft.
 - Only a start puts a prospect on two paths at once. One who is put in two sequences in some other way
   isn't counted.
 - Every arm of a branch is taken to be possible, whatever the prospect did before, and so is matching
@@ -55,5 +47,3 @@
   it so is refused, even where the draft's review says `can_launch`. If it saves steps that can't be read,
   every review, launch, resume and cap gets 500. A reviewer can always stop sequences. Such a version is
   then shown as `stopped` without its `steps`, and only its resume gets 500.
-- A loop is endless if a prospect could stay on it, even if it has a way out. An offer is repeated if one
-  route has it twice, or both sides of a start can reach it, however far apart.
