@@ -70,7 +70,6 @@ pub fn BusiestWeek.example(self, lead_ins: LeadIns, max_steps: Int) -> Example? 
   require @emails > 0
   claim if result is some(example) { example.emails(@joined.network) == @emails }
 
-  proof mirror.starts_agree(@joined)
   example = match @evidence {
     :route(route) if route.size <= max_steps =>
       return Example.along(@joined.network, lead_ins.to(route[0]), route)

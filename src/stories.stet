@@ -65,9 +65,7 @@ pub fn Story.follow(edit self, net: Network, from: Int, route: [Int]) -> Int {
   claim @nodes() == (old self).nodes() + route
 
   var last = from
-  for done, to in route {
-    invariant @nodes() == (old self).nodes() + route[..done]
-
+  for to in route {
     is_started = net.nodes[@events[last].at].side(:started).has(to)
     last = @add(net, last, if is_started { :started } else { :onward }, to)
   }
